@@ -1,0 +1,99 @@
+// The correspondent's settings, which she writes in keeper.json.
+import json { Json }
+import time
+import ./tariff { Amount, MinimumUnits, Money, Tariff, UnitLength }
+
+// A link's name is passed to the dialer, so it mustn't look like an option.
+pub type LinkName = Text where is_link_name(it), "must be letters, digits, - and _, from a letter"
+pub type Speed = Int where 1 <= it <= 10_000_000_000  // in bytes a second
+
+pub data Link {
+  name: LinkName,
+  dial_delay: Duration,
+  tariff: Tariff,
+  speed: Speed,
+  allowance: Size?,          // the bytes that it may carry in all, if there's a limit
+  check_in_allowance: Size,  // the part of those that's kept for check-ins
+  is_cheap: Bool,            // whether it's worth dialing for routine items
+}
+
+// The reserve is a part of the total.
+pub data Budget { total: Amount, reserve: Amount }
+
+pub data Config {
+  budget: Budget,
+  check_in_every: Duration,
+  deadline_margin: Duration,  // how early an item should arrive
+  hang_up_time: Duration,     // how long before a unit begins to start hanging up
+  links: List<Link>,
+}
+
+type Span = time.NanoDuration where it.ns >= 0, "can't be negative"
+
+data ConfigFile is Json {
+  budget: Amount,
+  check_in_reserve: Amount,
+  check_in_every: Span,
+  cheap_price_per_mb: Amount,
+  deadline_margin: Span = time.NanoDuration.of(5m),
+  hang_up_time: Span = time.NanoDuration.of(4s),
+  links: List<LinkEntry>,
+}
+  where check_in_reserve <= budget, "check_in_reserve is more than the budget",
+    check_in_every.duration() >= 1s, "check_in_every is under 1s",
+    100ms <= hang_up_time.duration() <= 1m, "hang_up_time isn't from 100ms to 1m",
+    not links.is_empty(), "there are no links",
+    has_distinct_names(links), "two links have the same name"
+
+data LinkEntry is Json {
+  name: LinkName,
+  dial_delay: Span,
+  unit: Span,
+  unit_price: Amount,
+  minimum_units: MinimumUnits = 1,
+  bytes_per_second: Speed,
+  allowance_bytes: Size? = none,
+  check_in_bytes: Size = 0,
+}
+  where 1s <= unit.duration() <= 24h, "unit isn't from 1s to 24h",
+    check_in_bytes <= (allowance_bytes else 0), "check_in_bytes is more than allowance_bytes"
+
+fn is_link_name(name: Str) -> Bool {
+  first = name.get(0) else return false
+  first.is_letter() and name.bytes.all(c => c.is_letter() or c.is_digit() or c is '-' | '_')
+}
+
+fn has_distinct_names(links: [LinkEntry]) -> Bool {
+  links.all(link => links.count(other => other.name == link.name) == 1)
+}
+
+// Says whether a megabyte, sent at the link's full speed, costs at most `price_per_mb`.
+fn is_cheap(tariff: Tariff, speed: Speed, price_per_mb: Amount) -> Bool {
+  millibytes_per_unit = i128(speed) * tariff.unit.ms()
+  i128(tariff.unit_price.units) * 1_000_000_000 <= millibytes_per_unit * price_per_mb.units
+}
+
+fn LinkEntry.link(self, cheap_price_per_mb: Amount) -> Link {
+  unit: UnitLength = @unit.duration()
+  tariff = Tariff { unit, unit_price: @unit_price, minimum_units: @minimum_units }
+  Link {
+    name: @name,
+    dial_delay: @dial_delay.duration(),
+    tariff,
+    speed: @bytes_per_second,
+    allowance: @allowance_bytes,
+    check_in_allowance: @check_in_bytes,
+    is_cheap: is_cheap(tariff, @bytes_per_second, cheap_price_per_mb),
+  }
+}
+
+pub fn parse(text: [u8]) -> Config {
+  file = json.decode_strict<ConfigFile>(text)
+  Config {
+    budget: Budget { total: file.budget, reserve: file.check_in_reserve },
+    check_in_every: file.check_in_every.duration(),
+    deadline_margin: file.deadline_margin.duration(),
+    hang_up_time: file.hang_up_time.duration(),
+    links: file.links.map(entry => entry.link(file.cheap_price_per_mb)),
+  }
+}
