@@ -1,0 +1,166 @@
+// The calls that were made, and what they cost. Every unit is bought here, within the budget.
+import json { Json }
+import time
+import ./config { Budget, Link }
+import ./tariff { Amount, Money }
+
+// What a unit is bought for. Drafts and photographs are work.
+pub type Purpose = check_in | work
+
+pub table Outcome | text: Str {
+  open            | "open, or cut off"
+  hung_up         | "hung up"
+  dropped         | "dropped"
+  stalled         | "stalled"
+  unanswered      | "not answered"
+}
+
+// While a call is open, its units and bytes are the most that it may use before they're next
+// raised. So a call that a crash leaves open is never undercharged.
+pub data Call is Json {
+  link: Text,
+  dialed_at: Moment,
+  unit_price: Amount,
+  check_in_units: Size = 0,
+  work_units: Size = 0,
+  bytes: Size = 0,
+  length: time.Milliseconds = 0s,
+  outcome: Outcome = :open,
+}
+
+pub fn Call.units(self) -> Int { @check_in_units + @work_units }
+pub fn Call.cost(self) -> Money { @check_in_cost() + @work_cost() }
+fn Call.check_in_cost(self) -> Money { @unit_price * @check_in_units }
+fn Call.work_cost(self) -> Money { @unit_price * @work_units }
+
+// Returns the call with this many more units.
+fn Call.extended(self, units: Size, purpose: Purpose) -> Call {
+  match purpose {
+    :check_in => Call { ..self, check_in_units: @check_in_units + units }
+    :work => Call { ..self, work_units: @work_units + units }
+  }
+}
+
+// Returns the call with exactly this many units. The difference falls first on the purpose that
+// the latest units were bought for.
+pub fn Call.settled(self, units: Size, latest: Purpose) -> Call {
+  claim result.units() == units
+  claim if latest is :work { result.check_in_units <= @check_in_units }
+
+  check_in_units = match latest {
+    :work => min(@check_in_units, units)
+    :check_in => max(units - @work_units, 0)
+  }
+
+  Call { ..self, check_in_units, work_units: units - check_in_units }
+}
+
+// A call's number is its position in `calls`.
+pub type Ledger {
+  pub readonly calls: List<Call> = [],
+  pub readonly spent_on_check_ins: Money = 0,
+  pub readonly spent_on_work: Money = 0,
+  bytes_by_link: Map<Text, Int> = Map(),
+}
+  claim @spent_on_check_ins == @calls.sum(call => call.unit_price * call.check_in_units)
+  claim @spent_on_work == @calls.sum(call => call.unit_price * call.work_units)
+
+pub fn Ledger.new() -> Ledger { Ledger {} }
+
+pub fn Ledger.spent(self) -> Money { @spent_on_check_ins + @spent_on_work }
+
+// Check-ins use up the reserve before they touch the rest of the budget.
+pub fn Ledger.reserve_left(self, budget: Budget) -> Money {
+  max(min(budget.reserve - @spent_on_check_ins, budget.total - @spent()), 0)
+}
+
+// Returns how much more may be spent for this purpose.
+pub fn Ledger.funds(self, budget: Budget, purpose: Purpose) -> Money {
+  left = max(budget.total - @spent(), 0)
+  match purpose {
+    :check_in => left
+    :work => left - @reserve_left(budget)
+  }
+}
+
+pub fn Ledger.bytes_used(self, link: Str) -> Int { @bytes_by_link.get(link) else 0 }
+
+// Adds a call, or replaces the one that has this number. It records what has already happened, so
+// it asks nothing of the budget.
+pub fn Ledger.put(edit self, number: Size, take call: Call) {
+  require number <= @calls.size
+
+  @spent_on_check_ins += call.check_in_cost()
+  @spent_on_work += call.work_cost()
+  @bytes_by_link.get_or_insert(call.link, 0) += call.bytes
+  if number == @calls.size { return @calls.push(call) }
+
+  before = replace(edit @calls[number], call)
+  @spent_on_check_ins -= before.check_in_cost()
+  @spent_on_work -= before.work_cost()
+  @bytes_by_link.get_or_insert(before.link, 0) -= before.bytes
+}
+
+// Buys a new call's first units, and returns its number, or none if the budget doesn't allow it.
+pub fn Ledger.open(
+  edit self,
+  budget: Budget,
+  link: Link,
+  units: Size,
+  purpose: Purpose,
+  now: Moment,
+) -> Size? {
+  claim (result is not none)
+    == (link.tariff.unit_price * units <= (old self).funds(budget, purpose))
+  claim if result is none { identical(self, old self) }
+  claim if result is some(number) {
+    number == old @calls.size and @calls[number].units() == units
+  }
+
+  claim keeps_budget(old self, self, budget)
+  claim if purpose is :work { keeps_reserve(old self, self, budget) }
+
+  unit_price = link.tariff.unit_price
+  if unit_price * units > @funds(budget, purpose) { return none }
+  number = @calls.size
+  @put(number, Call { link: link.name, dialed_at: now, unit_price }.extended(units, purpose))
+  number
+}
+
+// Buys more units for a call. Returns false if the budget doesn't allow it.
+pub fn Ledger.extend(
+  edit self,
+  budget: Budget,
+  number: Size,
+  units: Size,
+  purpose: Purpose,
+) -> Bool {
+  require number < @calls.size
+  claim result == (old @calls[number].unit_price * units <= (old self).funds(budget, purpose))
+  claim if not result { identical(self, old self) }
+  claim if result {
+    @calls[number].units() == (old @calls[number]).units() + units
+  }
+
+  claim keeps_budget(old self, self, budget)
+  claim if purpose is :work { keeps_reserve(old self, self, budget) }
+
+  if @calls[number].unit_price * units > @funds(budget, purpose) { return false }
+  @put(number, @calls[number].extended(units, purpose))
+  true
+}
+
+// Either nothing was spent, or the total is within the budget. A budget that she has lowered may
+// already be exceeded.
+spec fn keeps_budget(before: Ledger, after: Ledger, budget: Budget) -> Bool {
+  total = after.spent_on_check_ins + after.spent_on_work
+  total <= budget.total or total == before.spent_on_check_ins + before.spent_on_work
+}
+
+// None of it was put down to check-ins, and if anything was spent, the whole reserve is still
+// theirs.
+spec fn keeps_reserve(before: Ledger, after: Ledger, budget: Budget) -> Bool {
+  after.spent_on_check_ins == before.spent_on_check_ins
+    and (after.spent_on_work == before.spent_on_work
+      or after.spent_on_work + budget.reserve <= budget.total)
+}
