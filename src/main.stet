@@ -2,12 +2,8 @@
 //
 // Reads the command line, and reports each command's failure.
 import cli
-import error
 import io
-import json
-import system
-import ./config { Config }
-import ./report
+import ./commands
 
 // Sends a correspondent's work over patchy and costly links, within a budget.
 data Options {
@@ -16,19 +12,34 @@ data Options {
 }
 
 type Command =
-  | links  // list the links and their prices
+  | draft(files: Files, Due)      // queue drafts
+  | photo(files: Files, Due)      // queue photographs
+  | check_in(message: Text, Due)  // queue a check-in
+  | cancel(name: Text)            // take an item out of the outbox
+  | outbox                        // list what's waiting
+  | links                         // list the links and their prices
+
+type Files = List<cli.File> where it.size > 0
+type Wait = Duration where 0s <= it <= 24h * 3650, "has to be from 0s to ten years"
+
+data Due {
+  within: Wait?,  // it's due this long from now, as in 45m
+  by: Moment?,    // it's due at this time, as in 2027-06-04T18:00:00+02:00
+} where within is none or by is none, "give only one of --within and --by"
 
 Options is cli.Cli { folder as "FOLDER", command as "COMMAND" }
+Due is cli.Cli { within as "--within DURATION", by as "--by TIME" }
 
-fn load_config(folder: Path) -> Config {
-  config.parse(io.read("{folder}/keeper.json")) catch json.Error(e) {
-    fail error.other("keeper.json: {e}")
-  }
-}
+fn Due.deadline(self) -> Moment? { @within.map(wait => Clock.now() + wait) else @by }
 
 fn run(folder: Path, command: Command) {
   match command {
-    :links => io.write_stdout(report.links(load_config(folder).links))
+    :draft(files, due) => commands.queue_files(folder, files, :draft, due.deadline())
+    :photo(files, due) => commands.queue_files(folder, files, :photo, due.deadline())
+    :check_in(message, due) => commands.queue_check_in(folder, message, due.deadline())
+    :cancel(name) => commands.cancel(folder, name)
+    :outbox => commands.show_outbox(folder)
+    :links => commands.show_links(folder)
   }
 }
 

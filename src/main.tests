@@ -1,10 +1,13 @@
 // These tests run the commands on a simulated machine.
-import server/scenarios { CommandResult, run_command, write_file }
+import server/scenarios {
+  CommandResult, check_all_or_nothing, check_concurrent, run_command, write_file,
+}
 
 const demo: [u8] = embed "../demo/keeper.json"
 
 fn with_keeper(scene: fn()) {
-  scenarios.run(main, autostart: false, files: [("field/keeper.json", demo)], scene)
+  files: [(Str, [u8])] = [("field/keeper.json", demo), ("story", "words"), ("card/a.jpg", "pixels")]
+  scenarios.run(main, autostart: false, files: files, scene)
 }
 
 test "links shows what each link is dialed for" with scenarios {
@@ -30,5 +33,73 @@ test "missing or wrong settings are reported" with scenarios {
       exit_code: 1,
       stderr: "keeper: keeper.json: check_in_reserve is more than the budget\n",
     }
+  })
+}
+
+test "items are queued, listed and canceled" with scenarios {
+  with_keeper(() => {
+    expect run_command("field outbox").stdout == "Nothing is waiting.\n"
+    expect run_command("field draft story --by 2027-03-02T18:00:00+02:00").stdout
+      == "queued story\n"
+    expect run_command("field photo card/a.jpg").stdout == "queued a.jpg\n"
+    expect run_command("field check-in 'All well' --within 1h").exit_code == 0
+    expect run_command("field outbox").stdout == """
+      WAITING                          KIND      BYTES  DUE
+      story                            draft         5  2027-03-02T16:00:00Z
+      a.jpg                            photo         6  routine
+      check-in-2027-03-01T090000Z.txt  check-in     41  2027-03-01T10:00:00Z
+
+      """
+
+    expect run_command("field cancel story").stdout == "canceled story\n"
+    expect run_command("field cancel story")
+      == CommandResult { exit_code: 1, stderr: "keeper: nothing in the outbox is named story\n" }
+  })
+}
+
+test "queuing a file again changes its deadline, and a new version is another item" with scenarios {
+  with_keeper(() => {
+    _ = run_command("field draft story --within 1h")
+    _ = run_command("field draft story")
+    write_file("story", "more words")
+    _ = run_command("field draft story")
+    expect run_command("field outbox").stdout == """
+      WAITING  KIND   BYTES  DUE
+      story    draft      5  routine
+      story    draft     10  routine
+
+      """
+  })
+}
+
+test "a wrong folder, file or deadline queues nothing" with scenarios {
+  with_keeper(() => {
+    expect run_command("feild draft story").exit_code == 1
+    expect run_command("field draft missing").exit_code == 1
+    expect run_command("field draft card").exit_code == 1
+    expect run_command("field draft story --within=-1h").exit_code == 2
+    expect run_command("field draft story --within 1h --by 2027-03-02T18:00:00Z").exit_code == 2
+    expect run_command("field outbox").stdout == "Nothing is waiting.\n"
+  })
+}
+
+test "a damaged item is reported, and doesn't hide the others" with scenarios {
+  with_keeper(() => {
+    _ = run_command("field draft story")
+    write_file("field/outbox/{"0".repeat(32)}", "rubbish")
+    listed = run_command("field outbox")
+    expect listed.stdout.contains("story") and listed.stderr.contains("can't be read")
+  })
+}
+
+test "whatever fails, an item is queued whole or not at all" with scenarios {
+  with_keeper(() => check_all_or_nothing("field draft story", reads: ["field outbox"]))
+}
+
+test "an item can be queued while the outbox is listed or another is canceled" with scenarios {
+  with_keeper(() => {
+    _ = run_command("field photo card/a.jpg")
+    other = each("field outbox", "field cancel a.jpg")
+    check_concurrent("field draft story", other, reads: ["field outbox"])
   })
 }

@@ -1,0 +1,63 @@
+// The commands that she types while the keeper runs, or while it doesn't.
+import cli
+import error
+import io
+import json
+import printf
+import system
+import ./config { Config }
+import ./item { Item, Kind, Name }
+import ./outbox { Outbox }
+import ./report
+
+pub fn load_config(folder: Path) -> Config {
+  config.parse(io.read("{folder}/keeper.json")) catch json.Error(e) {
+    fail error.other("keeper.json: {e}")
+  }
+}
+
+// Reading the settings first means that a mistyped folder doesn't get an outbox that nobody
+// watches.
+fn open_outbox(folder: Path) -> Outbox {
+  _ = load_config(folder)
+  Outbox.open(folder)
+}
+
+fn waiting_items(box: Outbox) -> List<Item> {
+  box.items(e => Log.line("keeper: skipped an item that can't be read: {e}"))
+}
+
+fn say(line: Str) { io.write_stdout("{printf.replace_control_chars(line)}\n") }
+
+pub fn queue_files(folder: Path, files: [cli.File], kind: Kind, deadline: Moment?) {
+  box = open_outbox(folder)
+  for named in files {
+    file = io.open(named.path())
+    name = Name.of(named.text().split('/').last() else "")
+      else fail error.other("rename {named}, since the desk can't use its name")
+    queued = outbox.describe(file, name, kind, Clock.now(), deadline)
+    box.add_file(queued, file)
+    say("queued {name}")
+  }
+}
+
+pub fn queue_check_in(folder: Path, message: Str, deadline: Moment?) {
+  queued = open_outbox(folder).add_check_in(message, Clock.now(), deadline)
+  say("queued {queued.name}")
+}
+
+pub fn cancel(folder: Path, name: Str) {
+  box = open_outbox(folder)
+  matches = waiting_items(box).filter(waiting => waiting.name == name)
+  if matches.is_empty() { fail error.other("nothing in the outbox is named {name}") }
+  for waiting in matches {
+    box.remove(waiting.id)
+    say("canceled {waiting.name}")
+  }
+}
+
+pub fn show_outbox(folder: Path) {
+  io.write_stdout(report.outbox(waiting_items(open_outbox(folder))))
+}
+
+pub fn show_links(folder: Path) { io.write_stdout(report.links(load_config(folder).links)) }

@@ -1,0 +1,89 @@
+// The items that are waiting to be sent. Each is one file, named by its id, with a line of JSON and
+// then the contents. So an item is added, changed or removed in one step, with no lock.
+import io
+import json { Json }
+import ./item { Fingerprint, Id, Item, Kind, Name }
+import ./words
+
+pub type Outbox { pub readonly folder: Path }
+
+data Header { item: Item }
+Header is Json { is_saved = true }
+
+// Far longer than the header of any item.
+const max_header_bytes = 4096
+
+pub fn Outbox.open(top: Path) -> Outbox {
+  folder: Path = "{top}/outbox"
+  io.make_folders(folder)
+  Outbox { folder }
+}
+
+fn Outbox.path(self, id: Id) -> Path { "{@folder}/{id}" }
+
+fn header_line(item: Item) -> Text { "{json.encode(Header { item })}\n" }
+
+// Reads a file to find what it would be as an item.
+pub fn describe(file: io.File, name: Name, kind: Kind, now: Moment, deadline: Moment?) -> Item {
+  var fingerprint = Fingerprint.new(name)
+  file.read_with(piece => fingerprint.add(piece))
+  Item { id: fingerprint.id(), name, kind, size: fingerprint.size, queued_at: now, deadline }
+}
+
+// Copies in a file that `describe` has read. It replaces an item that has the same id.
+pub fn Outbox.add_file(self, item: Item, file: io.File) {
+  io.save_with(@path(item.id), add => {
+    add(header_line(item))
+    var fingerprint = Fingerprint.new(item.name)
+    file.read_with(piece => {
+      fingerprint.add(piece)
+      add(piece)
+    })
+
+    if fingerprint.id() != item.id { fail file.error(:changed) }
+  })
+}
+
+pub fn Outbox.add_check_in(self, message: Str, now: Moment, deadline: Moment?) -> Item {
+  written_at = words.moment(now)
+  name: Name = "check-in-{written_at.replace(":", "")}.txt"
+  text = "Written at {written_at}\n{message}\n"
+  id = item.id_of(name, text)
+  check_in = Item { id, name, kind: :check_in, size: text.size, queued_at: now, deadline }
+  io.save(@path(id), header_line(check_in) + text)
+  check_in
+}
+
+// Other names, such as that of a save in progress, aren't items.
+pub fn Outbox.ids(self) -> List<Id> { io.list_names(@folder).filter_map(name => Id.of(name)) }
+
+// Returns none if there's no such item, and fails if its file is damaged.
+pub fn Outbox.get(self, id: Id) -> Item? {
+  file = io.open(@path(id)) catch io.Error { reason: :missing, .. } { return none }
+  start = file.read_exact(0, min(file.size(), max_header_bytes)) else fail file.error(:changed)
+  (line, _) = start.cut('\n')
+  header = json.decode_saved<Header>(line) catch _ { fail file.error(:invalid) }
+  is_whole = header.item.id == id and header.item.size == file.size() - line.size - 1
+  if not is_whole { fail file.error(:invalid) }
+  header.item
+}
+
+// Returns the items, oldest first. One that can't be read is passed to `on_damage`.
+pub fn Outbox.items(self, on_damage: fn(io.Error)) -> List<Item> {
+  found = @ids().filter_map(id => @get(id) catch e {
+    on_damage(e)
+    none
+  })
+
+  found.sorted_by(each => (each.queued_at, each.name[..]))
+}
+
+// Reads a part of an item's contents.
+pub fn Outbox.read(self, item: Item, offset: Size, size: Size) -> List<u8> {
+  file = io.open(@path(item.id))
+  header_size = file.size() - item.size
+  if header_size <= 0 { fail file.error(:invalid) }
+  file.read_exact(header_size + offset, size) else fail file.error(:changed)
+}
+
+pub fn Outbox.remove(self, id: Id) { io.remove(@path(id)) }
