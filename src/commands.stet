@@ -7,6 +7,7 @@ import printf
 import system
 import ./config { Config }
 import ./item { Item, Kind, Name }
+import ./journal
 import ./outbox { Outbox }
 import ./report
 
@@ -31,11 +32,17 @@ fn say(line: Str) { io.write_stdout("{printf.replace_control_chars(line)}\n") }
 
 pub fn queue_files(folder: Path, files: [cli.File], kind: Kind, deadline: Moment?) {
   box = open_outbox(folder)
+  past = journal.read(folder)
   for named in files {
     file = io.open(named.path())
     name = Name.of(named.text().split('/').last() else "")
       else fail error.other("rename {named}, since the desk can't use its name")
     queued = outbox.describe(file, name, kind, Clock.now(), deadline)
+    if past.deliveries.has(queued.id) {
+      say("{name} has already been delivered")
+      continue
+    }
+
     box.add_file(queued, file)
     say("queued {name}")
   }
@@ -57,7 +64,13 @@ pub fn cancel(folder: Path, name: Str) {
 }
 
 pub fn show_outbox(folder: Path) {
-  io.write_stdout(report.outbox(waiting_items(open_outbox(folder))))
+  io.write_stdout(report.outbox(waiting_items(open_outbox(folder)), journal.read(folder)))
 }
 
-pub fn show_links(folder: Path) { io.write_stdout(report.links(load_config(folder).links)) }
+pub fn show_links(folder: Path) {
+  io.write_stdout(report.links(load_config(folder).links, journal.read(folder).ledger))
+}
+
+pub fn show_ledger(folder: Path) {
+  io.write_stdout(report.ledger(journal.read(folder), load_config(folder)))
+}

@@ -30,7 +30,7 @@ pub data Call is Json {
 
 pub fn Call.units(self) -> Int { @check_in_units + @work_units }
 pub fn Call.cost(self) -> Money { @check_in_cost() + @work_cost() }
-fn Call.check_in_cost(self) -> Money { @unit_price * @check_in_units }
+pub fn Call.check_in_cost(self) -> Money { @unit_price * @check_in_units }
 fn Call.work_cost(self) -> Money { @unit_price * @work_units }
 
 // Returns the call with this many more units.

@@ -18,6 +18,7 @@ type Command =
   | cancel(name: Text)            // take an item out of the outbox
   | outbox                        // list what's waiting
   | links                         // list the links and their prices
+  | ledger                        // list the costs and the confirmed deliveries
 
 type Files = List<cli.File> where it.size > 0
 type Wait = Duration where 0s <= it <= 24h * 3650, "has to be from 0s to ten years"
@@ -40,6 +41,7 @@ fn run(folder: Path, command: Command) {
     :cancel(name) => commands.cancel(folder, name)
     :outbox => commands.show_outbox(folder)
     :links => commands.show_links(folder)
+    :ledger => commands.show_ledger(folder)
   }
 }
 

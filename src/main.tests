@@ -1,7 +1,11 @@
 // These tests run the commands on a simulated machine.
+import json
 import server/scenarios {
   CommandResult, check_all_or_nothing, check_concurrent, run_command, write_file,
 }
+import ./history { Delivery, Entry }
+import ./item { Item }
+import ./ledger { Call }
 
 const demo: [u8] = embed "../demo/keeper.json"
 
@@ -13,9 +17,9 @@ fn with_keeper(scene: fn()) {
 test "links shows what each link is dialed for" with scenarios {
   with_keeper(() => {
     expect run_command("field links").stdout == """
-      LINK       FOR        DIALS IN  UNIT  PRICE  MINIMUM
-      mobile     anything         1s  1m0s   0.05     0.05
-      satellite  deadlines        3s   20s   0.50     1.50
+      LINK       FOR        DIALS IN  UNIT  PRICE  MINIMUM   BYTES LEFT
+      mobile     anything         1s  1m0s   0.05     0.05  500,000,000
+      satellite  deadlines        3s   20s   0.50     1.50    5,000,000
 
       """
   })
@@ -44,10 +48,10 @@ test "items are queued, listed and canceled" with scenarios {
     expect run_command("field photo card/a.jpg").stdout == "queued a.jpg\n"
     expect run_command("field check-in 'All well' --within 1h").exit_code == 0
     expect run_command("field outbox").stdout == """
-      WAITING                          KIND      BYTES  DUE
-      story                            draft         5  2027-03-02T16:00:00Z
-      a.jpg                            photo         6  routine
-      check-in-2027-03-01T090000Z.txt  check-in     41  2027-03-01T10:00:00Z
+      WAITING                          KIND      BYTES  SENT  DUE
+      story                            draft         5     0  2027-03-02T16:00:00Z
+      a.jpg                            photo         6     0  routine
+      check-in-2027-03-01T090000Z.txt  check-in     41     0  2027-03-01T10:00:00Z
 
       """
 
@@ -64,9 +68,9 @@ test "queuing a file again changes its deadline, and a new version is another it
     write_file("story", "more words")
     _ = run_command("field draft story")
     expect run_command("field outbox").stdout == """
-      WAITING  KIND   BYTES  DUE
-      story    draft      5  routine
-      story    draft     10  routine
+      WAITING  KIND   BYTES  SENT  DUE
+      story    draft      5     0  routine
+      story    draft     10     0  routine
 
       """
   })
@@ -101,5 +105,58 @@ test "an item can be queued while the outbox is listed or another is canceled" w
     _ = run_command("field photo card/a.jpg")
     other = each("field outbox", "field cancel a.jpg")
     check_concurrent("field draft story", other, reads: ["field outbox"])
+  })
+}
+
+// A dropped call that delivered the story late, and a dial that wasn't answered.
+fn write_ledger() {
+  at = Moment.epoch()
+  id = item.id_of("story", "words")
+  story = Item { id, name: "story", kind: :draft, size: 5, queued_at: at, deadline: at + 5s }
+  call = Call { link: "satellite", dialed_at: at, unit_price: 0.50, outcome: :unanswered }
+  entries: [Entry] = [
+    :call(0, call),
+    :call(1, Call {
+      ..call,
+      check_in_units: 3,
+      work_units: 1,
+      bytes: 1200,
+      length: 61s,
+      outcome: :dropped,
+    }),
+    :delivered(Delivery { item: story, link: "satellite", at: at + 50s }),
+  ]
+
+  write_file("field/ledger.jsonl", entries.map(entry => "{json.encode(entry)}\n").join(""))
+}
+
+test "the ledger shows costs and confirmed deliveries" with scenarios {
+  with_keeper(() => {
+    expect run_command("field ledger").stdout.starts_with("No calls have been answered.\n")
+    write_ledger()
+    expect run_command("field ledger").stdout == """
+      DIALED                LINK       LENGTH  UNITS  COST  FOR CHECK-INS  BYTES  ENDING
+      1970-01-01T00:00:00Z  satellite    1m1s      4  2.00           1.50  1,200  dropped
+      Not answered, and not charged: 1
+
+      CONFIRMED             LINK       ITEM   KIND   BYTES  DEADLINE
+      1970-01-01T00:00:50Z  satellite  story  draft      5  missed by 45s
+
+      Budget                      60.00
+      Spent on check-ins           1.50
+      Spent on drafts and photos   0.50
+      Reserved for check-ins      13.50
+      Left for anything           44.50
+
+      """
+    expect run_command("field links").stdout.contains("4,998,800")
+  })
+}
+
+test "a file that was delivered isn't queued again" with scenarios {
+  with_keeper(() => {
+    write_ledger()
+    expect run_command("field draft story").stdout == "story has already been delivered\n"
+    expect run_command("field outbox").stdout == "Nothing is waiting.\n"
   })
 }

@@ -1,11 +1,15 @@
 // The tables that the commands print.
 import unicode
-import ./config { Link }
+import ./config { Config, Link }
+import ./history { History }
 import ./item { Item }
+import ./ledger { Ledger }
 import ./words
 
-pub fn links(all: [Link]) -> Text {
-  var rows: List<List<Text>> = [["LINK", "FOR", "DIALS IN", "UNIT", "PRICE", "MINIMUM"]]
+pub fn links(all: [Link], books: Ledger) -> Text {
+  var rows: List<List<Text>> = [
+    ["LINK", "FOR", "DIALS IN", "UNIT", "PRICE", "MINIMUM", "BYTES LEFT"],
+  ]
   for link in all {
     rows.push([
       link.name,
@@ -14,19 +18,80 @@ pub fn links(all: [Link]) -> Text {
       words.duration(link.tariff.unit),
       "{link.tariff.unit_price}",
       "{link.tariff.minimum_charge()}",
+      link.allowance.map(bytes => (bytes - books.bytes_used(link.name)).with_commas()) else "any",
     ])
   }
 
-  unicode.format_table(rows, [:left, :left, :right, :right, :right, :right])
+  unicode.format_table(rows, [:left, :left, :right, :right, :right, :right, :right])
 }
 
-pub fn outbox(items: [Item]) -> Text {
+pub fn outbox(items: [Item], past: History) -> Text {
   if items.is_empty() { return "Nothing is waiting.\n" }
-  var rows: List<List<Text>> = [["WAITING", "KIND", "BYTES", "DUE"]]
+  var rows: List<List<Text>> = [["WAITING", "KIND", "BYTES", "SENT", "DUE"]]
   for item in items {
     due = item.deadline.map(deadline => words.moment(deadline)) else "routine"
-    rows.push([item.name, item.kind.text, item.size.with_commas(), due])
+    sent = past.bytes_confirmed(item.id)
+    rows.push([item.name, item.kind.text, item.size.with_commas(), sent.with_commas(), due])
   }
 
-  unicode.format_table(rows, [:left, :left, :right])
+  unicode.format_table(rows, [:left, :left, :right, :right])
+}
+
+pub fn ledger(past: History, settings: Config) -> Text {
+  [calls(past.ledger), deliveries(past), totals(past.ledger, settings)].join("\n")
+}
+
+// Dials that weren't answered cost nothing, and a patchy link has many, so they're only counted.
+fn calls(books: Ledger) -> Text {
+  var rows: List<List<Text>> = [
+    ["DIALED", "LINK", "LENGTH", "UNITS", "COST", "FOR CHECK-INS", "BYTES", "ENDING"],
+  ]
+  for call in books.calls {
+    if call.outcome is :unanswered { continue }
+    rows.push([
+      words.moment(call.dialed_at),
+      call.link,
+      words.duration(call.length),
+      "{call.units()}",
+      "{call.cost()}",
+      "{call.check_in_cost()}",
+      call.bytes.with_commas(),
+      call.outcome.text,
+    ])
+  }
+
+  unanswered = books.calls.count(call => call.outcome is :unanswered)
+  footer = if unanswered == 0 { "" } else { "Not answered, and not charged: {unanswered}\n" }
+  if rows.size == 1 { return "No calls have been answered.\n{footer}" }
+  unicode.format_table(rows, [:left, :left, :right, :right, :right, :right, :right]) + footer
+}
+
+fn deliveries(past: History) -> Text {
+  if past.deliveries.is_empty() { return "Nothing has been delivered.\n" }
+  var rows: List<List<Text>> = [["CONFIRMED", "LINK", "ITEM", "KIND", "BYTES", "DEADLINE"]]
+  for _, delivery in past.deliveries {
+    item = delivery.item
+    verdict: Text = match item.deadline {
+      none => "none"
+      some(deadline) if delivery.at <= deadline => "met"
+      some(deadline) => "missed by {words.duration((delivery.at - deadline).round_up(1s))}"
+    }
+
+    size = item.size.with_commas()
+    rows.push([words.moment(delivery.at), delivery.link, item.name, item.kind.text, size, verdict])
+  }
+
+  unicode.format_table(rows, [:left, :left, :left, :left, :right])
+}
+
+fn totals(books: Ledger, settings: Config) -> Text {
+  rows: List<List<Text>> = [
+    ["Budget", "{settings.budget.total}"],
+    ["Spent on check-ins", "{books.spent_on_check_ins}"],
+    ["Spent on drafts and photos", "{books.spent_on_work}"],
+    ["Reserved for check-ins", "{books.reserve_left(settings.budget)}"],
+    ["Left for anything", "{books.funds(settings.budget, :work)}"],
+  ]
+
+  unicode.format_table(rows, [:left, :right])
 }

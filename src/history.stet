@@ -1,0 +1,46 @@
+// All that the keeper remembers from one run to the next, and the entries that build it up.
+import json { Json }
+import ./item { Id, Item }
+import ./ledger { Call, Ledger }
+
+// The desk has confirmed that it has all of this item.
+pub data Delivery is Json { item: Item, link: Text, at: Moment }
+
+pub type Entry =
+  | began(at: Moment)               // the keeper ran for the first time
+  | call(number: Size, call: Call)  // a new call, or a later state of one
+  | progress(id: Id, bytes: Size)   // the desk has this much of an item
+  | delivered(Delivery)
+
+pub Entry is Json { is_saved = true }
+
+pub type History {
+  pub ledger: Ledger,
+  pub readonly deliveries: Map<Id, Delivery> = Map(),
+  pub readonly progress: Map<Id, Size> = Map(),
+  // When the editors last had a check-in, or else when the keeper first ran.
+  pub readonly last_contact: Moment? = none,
+}
+
+pub fn History.new() -> History { History { ledger: Ledger.new() } }
+
+// Returns false if the entry can't follow the earlier ones.
+pub fn History.apply(edit self, entry: Entry) -> Bool {
+  match entry {
+    :began(at) => @last_contact = at
+    :call(number, call) => {
+      if number > @ledger.calls.size { return false }
+      @ledger.put(number, call)
+    }
+    :progress(id, bytes) => @progress[id] = bytes
+    :delivered(delivery) => {
+      @deliveries[delivery.item.id] = delivery
+      _ = @progress.swap_remove(delivery.item.id)
+      if delivery.item.kind is :check_in { @last_contact = delivery.at }
+    }
+  }
+
+  true
+}
+
+pub fn History.bytes_confirmed(self, id: Id) -> Size { @progress.get(id) else 0 }
