@@ -4,10 +4,11 @@
 import cli
 import io
 import ./commands
+import ./desk
 
 // Sends a correspondent's work over patchy and costly links, within a budget.
 data Options {
-  folder: cli.File,  // the folder that has keeper.json
+  folder: cli.File,  // the folder that has keeper.json, or where the desk saves items
   command: Command,
 }
 
@@ -19,6 +20,7 @@ type Command =
   | outbox                        // list what's waiting
   | links                         // list the links and their prices
   | ledger                        // list the costs and the confirmed deliveries
+  | desk                          // at the newsroom, answer one call on standard input
 
 type Files = List<cli.File> where it.size > 0
 type Wait = Duration where 0s <= it <= 24h * 3650, "has to be from 0s to ten years"
@@ -42,6 +44,7 @@ fn run(folder: Path, command: Command) {
     :outbox => commands.show_outbox(folder)
     :links => commands.show_links(folder)
     :ledger => commands.show_ledger(folder)
+    :desk => desk.serve(folder)
   }
 }
 

@@ -1,0 +1,102 @@
+// The newsroom's end of a call. It keeps nothing in memory but the latest offer, so a transfer can
+// break anywhere and resume on any link, even while an older call is still open.
+//
+//   partial/ID   what has arrived of an item
+//   receipts/ID  the item arrived whole, even if an editor has since moved it
+//   inbox/NAME   the items, for the editors
+import error
+import io
+import ./item { Fingerprint }
+import ./wire { Offer, Reply }
+
+type Desk { folder: Path }
+
+// Answers the requests on standard input, until it ends.
+pub fn serve(folder: Path) {
+  io.make_folders("{folder}/partial")
+  io.make_folders("{folder}/receipts")
+  io.make_folders("{folder}/inbox")
+  desk = Desk { folder }
+  var input = io.stdin(), current: Offer? = none
+  while read_line(edit input) is some(line) {
+    request = wire.parse_request(line) else fail error.other("a request is garbled")
+    reply = match request {
+      :offer(offer) => {
+        current = offer
+        desk.receive(offer, 0, [])
+      }
+      :chunk(offset, size) => {
+        offer = current else fail error.other("data came before any offer")
+        if offset + size > offer.size { fail error.other("data came past the end of its item") }
+
+        // If the call drops in the middle of a chunk, the part that came is still worth keeping.
+        arrived = min(input.fill(size), size)
+        answer = desk.receive(offer, offset, input.buffered()[..arrived])
+        input.skip(arrived)
+        answer
+      }
+    }
+
+    io.write_stdout(reply.line())
+  }
+}
+
+// Returns none at the end of the input. A line that was cut off isn't a request, though it may look
+// like one with a shorter name or size.
+fn read_line(edit input: io.Reader) -> List<u8>? {
+  start = input.position()
+  line = try input.read_until('\n', wire.max_offer_bytes)
+  if input.position() > start + line.size { line } else { none }
+}
+
+fn Desk.partial(self, offer: Offer) -> Path { "{@folder}/partial/{offer.id}" }
+
+// Saves whichever of these bytes are the next that the item needs.
+fn Desk.receive(self, offer: Offer, offset: Size, bytes: [u8]) -> Reply {
+  // The lock is never held while waiting for the link, so a dead call can't hold up a new one.
+  _lock = io.lock("{@folder}/")
+  receipt: Path = "{@folder}/receipts/{offer.id}"
+  if not io.exists(receipt) {
+    var part = io.open_appender(@partial(offer))
+    if offset <= part.size < offset + bytes.size { part.add(bytes[part.size - offset..]) }
+    part.sync()
+    if part.size < offer.size { return :have(part.size) }
+    if not is_intact(part.file, offer) {
+      io.remove(@partial(offer))
+      return :bad
+    }
+
+    // The receipt comes first, so that a crash can't put an item in the inbox twice.
+    io.save(receipt, "{offer.name}\n")
+  }
+
+  if io.exists(@partial(offer)) { @move_to_inbox(offer) }
+
+  // A run that was killed may have moved it there, and not synced the move.
+  io.sync("{@folder}/inbox")
+  :done(offer.id)
+}
+
+fn is_intact(file: io.File, offer: Offer) -> Bool {
+  var fingerprint = Fingerprint.new(offer.name)
+  file.read_with(piece => fingerprint.add(piece))
+  fingerprint.id() == offer.id
+}
+
+// Nothing in the inbox is replaced. Later versions of story.txt become 2-story.txt and so on.
+fn Desk.move_to_inbox(self, offer: Offer) {
+  var name: Text = offer.name, version = 1
+  while io.stat_no_follow("{@folder}/inbox/{name}") is some(taken) {
+    // A power cut during the move can leave the item under both names.
+    is_candidate = taken.kind is :file and taken.size == offer.size
+    if is_candidate and is_intact(io.open("{@folder}/inbox/{name}"), offer) {
+      io.sync("{@folder}/inbox")
+      return io.remove(@partial(offer))
+    }
+
+    version += 1
+    name = "{version}-{offer.name.last_bytes(230)}"  // This leaves room for the number.
+  }
+
+  io.rename_new(@partial(offer), "{@folder}/inbox/{name}")
+}
