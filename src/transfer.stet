@@ -1,0 +1,135 @@
+// The keeper's side of the talk on one call: what to ask next, and what each reply means. It uses
+// no ports.
+import ./config { Speed }
+import ./item { Item }
+import ./wire { ChunkSize, Offer, Reply, Request }
+
+// A few chunks are kept in flight, to hide a satellite's round trip. They're sized to take about
+// `target_delay` in all, which is about the longest that a check-in waits behind a photograph.
+const max_in_flight = 4
+const target_delay = 4s
+const min_chunk_bytes = 256
+
+// A link may be far slower than its settings say, so a call begins with small chunks.
+const max_first_chunk_bytes = 4096
+
+// The link's speed is measured over stretches of at least this long.
+const sample_time = 15s
+
+const chunk_overhead = wire.max_chunk_line_bytes + wire.max_reply_bytes
+
+// With this much allowance left, a link can offer any item and send some of it.
+pub const min_room = 512
+
+pub type News =
+  | progress(item: Item, bytes: Size)
+  | delivered(Item)
+  | rejected(Item)  // the desk has thrown away what it had
+  | nothing
+  | garbled  // no working desk would reply so
+
+// Where the next chunk starts. Only the desk knows that at first, so nothing follows an offer until
+// it's answered.
+type Position = offered | at(Size) | finished
+
+data InFlight { request: Request, sent_at: MonotonicTime, is_full_chunk: Bool }
+
+pub type Transfer {
+  item: Item? = none,
+  position: Position = :finished,
+  in_flight: Deque<InFlight> = Deque(),
+  chunk_size: ChunkSize,
+  quiet_since: MonotonicTime,
+  sampled_bytes: Size = 0,
+  sampled_time: Duration = 0s,
+}
+
+pub fn Transfer.new(speed: Speed, now: MonotonicTime) -> Transfer {
+  Transfer { chunk_size: speed.clamp(min_chunk_bytes, max_first_chunk_bytes), quiet_since: now }
+}
+
+// Returns the most of a link's allowance that a request and its reply can use.
+pub fn traffic(request: Request) -> Size {
+  match request {
+    :offer(_) => wire.max_offer_bytes + wire.max_reply_bytes
+    :chunk(_, size) => size + chunk_overhead
+  }
+}
+
+// Returns when the wait for the next reply began, or none if no reply is owed.
+pub fn Transfer.waiting_since(self) -> MonotonicTime? {
+  if @in_flight.is_empty() { none } else { @quiet_since }
+}
+
+// Returns the next request that advances `wanted`, or none if it has to wait. Another item's
+// requests are all answered first, so that each reply is about the current item.
+pub fn Transfer.next_request(edit self, wanted: Item, room: Int, now: MonotonicTime) -> Request? {
+  claim if result is some(request) { traffic(request) <= room }
+
+  var request = Request.offer(Offer { id: wanted.id, size: wanted.size, name: wanted.name })
+  if @item?.id == wanted.id and @position is :at(offset) {
+    size = try ChunkSize.of(min(min(@chunk_size, wanted.size - offset), room - chunk_overhead))
+    if @in_flight.size >= max_in_flight { return none }
+    request = :chunk(offset, size)
+    @position = :at(offset + size)
+  } else {
+    if not @in_flight.is_empty() or room < min_room { return none }
+    @item = wanted
+    @position = :offered
+  }
+
+  if @in_flight.is_empty() { @quiet_since = now }
+  is_full_chunk = request is :chunk(_, size) and size == @chunk_size
+  @in_flight.push_back(InFlight { request, sent_at: now, is_full_chunk })
+  request
+}
+
+pub fn Transfer.hear(edit self, reply: Reply, now: MonotonicTime) -> News {
+  // Only the desk's word, about that very item, makes a delivery.
+  claim if result is :delivered(item) { reply == :done(item.id) }
+
+  answered = @in_flight.pop_front() else return :garbled
+  item = @item else panic("a request in flight has an item")
+  if answered.is_full_chunk and answered.request is :chunk(_, size) {
+    @measure(size, answered.sent_at, now)
+  }
+
+  @quiet_since = now
+  if @position is :finished { return :nothing }
+  sent_end = if answered.request is :chunk(offset, size) { offset + size } else { 0 }
+  match reply {
+    :done(id) if id != item.id => :garbled
+    :have(bytes) if bytes >= item.size => :garbled
+    :done(_) => {
+      @position = :finished
+      :delivered(item)
+    }
+    :have(bytes) if bytes >= sent_end => {
+      // The desk is ahead of us if another call has been carrying the same item.
+      @position = :at(if @position is :at(next) { max(next, bytes) } else { bytes })
+      :progress(item, bytes)
+    }
+    :have(_) | :bad => {
+      @position = :finished
+      :rejected(item)
+    }
+  }
+}
+
+// Only full chunks are measured, since the time for a small request is mostly the round trip.
+fn Transfer.measure(edit self, size: ChunkSize, sent_at: MonotonicTime, now: MonotonicTime) {
+  @sampled_bytes += size
+  @sampled_time += now - @quiet_since
+
+  delay = max(now - sent_at, target_delay / 2)
+  fitting = size * target_delay.ms() / delay.ms()
+  @chunk_size = fitting.clamp(min_chunk_bytes, wire.max_chunk_bytes)
+}
+
+// Returns the speed since the last sample, once there has been enough traffic to tell.
+pub fn Transfer.take_speed_sample(edit self) -> Int? {
+  if @sampled_time < sample_time { return none }
+  speed = (@sampled_bytes * 1000).ceil_div(@sampled_time.ms())
+  (@sampled_bytes, @sampled_time) = (0, 0s)
+  speed
+}

@@ -1,0 +1,88 @@
+import ./item { Name }
+
+const plenty = 1 << 40
+
+fn photo(name: Name, size: Size) -> Item {
+  Item { id: item.id_of(name, ""), name, kind: :photo, size, queued_at: Moment.epoch() }
+}
+
+// Returns every request that can be sent now.
+fn Transfer.requests(edit self, wanted: Item, now: MonotonicTime, room: Int = plenty) -> Text {
+  var lines = ""
+  while @next_request(wanted, room, now) is some(request) { lines.add(request.line()) }
+  lines
+}
+
+// Returns a transfer whose offer the desk has answered.
+fn resumed(wanted: Item, bytes: Size, now: MonotonicTime) -> Transfer {
+  var transfer = Transfer.new(1000, now)
+  expect transfer.requests(wanted, now) == "OFFER {wanted.id} {wanted.size} {wanted.name}\n"
+  expect transfer.hear(:have(bytes), now) == :progress(wanted, bytes)
+  transfer
+}
+
+test "a transfer resumes where the desk says, and ends when it confirms" {
+  (a, now) = (photo("a", 5000), Clock.monotonic())
+  var transfer = resumed(a, 3500, now)
+  expect transfer.requests(a, now) == "DATA 3500 1000\nDATA 4500 500\n"
+  expect transfer.hear(:have(4500), now) == :progress(a, 4500)
+  expect transfer.waiting_since() is not none
+  expect transfer.hear(:done(a.id), now) == :delivered(a)
+  expect transfer.waiting_since() is none
+}
+
+test "another item waits only for the chunks in flight" {
+  (a, b, now) = (photo("a", 50_000), photo("b", 1), Clock.monotonic())
+  var transfer = resumed(a, 0, now)
+  expect transfer.requests(a, now).count("DATA") == 4
+  for chunks in 1..=4 {
+    expect transfer.requests(b, now) == ""
+    _ = transfer.hear(:have(chunks * 1000), now)
+  }
+
+  expect transfer.requests(b, now).starts_with("OFFER {b.id}")
+}
+
+test "what another call has carried is skipped, and delivered only once" {
+  (a, now) = (photo("a", 50_000), Clock.monotonic())
+  var transfer = resumed(a, 0, now)
+  _ = transfer.requests(a, now)
+  _ = transfer.hear(:have(49_900), now)
+  expect transfer.requests(a, now) == "DATA 49900 100\n"
+  expect transfer.hear(:done(a.id), now) == :delivered(a)
+  expect transfer.hear(:done(a.id), now) == :nothing
+}
+
+test "an item that the desk has thrown away is offered afresh" {
+  (a, now) = (photo("a", 2000), Clock.monotonic())
+  var transfer = resumed(a, 0, now)
+  _ = transfer.requests(a, now)
+  expect transfer.hear(each(Reply.bad, :have(0)), now) == :rejected(a)
+  expect transfer.hear(:have(0), now) == :nothing
+  expect transfer.requests(a, now).starts_with("OFFER")
+}
+
+test "a reply that makes no sense is garbled" {
+  (a, now) = (photo("a", 2000), Clock.monotonic())
+  var transfer = resumed(a, 0, now)
+  expect transfer.hear(:done(a.id), now) == :garbled
+  _ = transfer.requests(a, now)
+  expect transfer.hear(each(Reply.done(photo("b", 1).id), :have(2000)), now) == :garbled
+}
+
+test "a chunk is cut to fit the allowance" {
+  (a, now) = (photo("a", 2000), Clock.monotonic())
+  var transfer = resumed(a, 0, now)
+  expect transfer.next_request(a, 72, now) is none
+  expect transfer.next_request(a, 100, now) == :chunk(0, 28)
+}
+
+test "chunks grow on a quick link and shrink on a slow one, whose speed is measured" {
+  (a, now) = (photo("a", 50_000), Clock.monotonic())
+  var transfer = resumed(a, 0, now)
+  _ = transfer.requests(a, now)
+  _ = transfer.hear(:have(1000), now + 100ms)
+  expect transfer.chunk_size == 2000 and transfer.take_speed_sample() is none
+  _ = transfer.hear(:have(2000), now + 20s)
+  expect transfer.chunk_size == 256 and transfer.take_speed_sample() == 100
+}
