@@ -17,6 +17,12 @@ pub data Link {
   is_cheap: Bool,            // whether it's worth dialing for routine items
 }
 
+// Compares what a byte costs on each link, at its full speed.
+pub fn Link.is_cheaper_than(self, other: Link) -> Bool {
+  i128(@tariff.unit_price.units) * other.speed * other.tariff.unit.ms()
+    < i128(other.tariff.unit_price.units) * @speed * @tariff.unit.ms()
+}
+
 // The reserve is a part of the total.
 pub data Budget { total: Amount, reserve: Amount }
 

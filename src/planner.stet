@@ -1,0 +1,190 @@
+// Decides which links are worth paying for just now, and what each should carry. It uses no ports,
+// and is asked again whenever anything changes.
+import ./config { Link }
+import ./item { Kind }
+import ./ledger { Purpose }
+import ./tariff { Money }
+import ./transfer
+
+// An item that's waiting.
+pub data Job { kind: Kind, bytes_left: Size, due_in: Duration? }
+
+pub type Stage =
+  | unusable  // it has no signal, is resting or is hanging up
+  | idle
+  | dialing(wait: Duration)    // it should be answered after this long
+  | online(elapsed: Duration)  // it was answered this long ago
+
+// A link as it is now. A job is named by its position in the list.
+pub data Route {
+  link: Link,
+  stage: Stage,
+  speed: Int,          // as lately measured, or else from the settings
+  failures: Size = 0,  // its calls that went wrong since it last delivered any bytes
+  bytes_used: Int = 0,
+  units_bought: Int = 0,  // for the current call
+  carrying: Size? = none,
+  paid_for: Size? = none,  // the job that the current call last bought units for
+}
+
+pub data Funds { for_check_ins: Money, for_work: Money }
+
+// `payer` is the job that makes the link worth a new call or another unit. `cargo` is the job to
+// send, which may be one that only fills time that's already bought.
+pub data Order { payer: Size?, cargo: Size? }
+
+pub fn Job.purpose(self) -> Purpose {
+  claim (result is :check_in) == (@kind is :check_in)
+
+  match @kind {
+    :check_in => :check_in
+    :draft | :photo => :work
+  }
+}
+
+// Returns how many more bytes the link may carry for this purpose.
+pub fn room(link: Link, bytes_used: Int, purpose: Purpose) -> Int {
+  claim if link.allowance is some(allowance) {
+    bytes_used + result + (if purpose is :work { link.check_in_allowance } else { 0 }) == allowance
+  }
+
+  allowance = link.allowance else return Int.max_value()
+  kept = if purpose is :work { link.check_in_allowance } else { 0 }
+  allowance - kept - bytes_used
+}
+
+fn Route.room_for(self, job: Job) -> Int { room(@link, @bytes_used, job.purpose()) }
+
+fn Route.can_carry(self, job: Job) -> Bool {
+  @stage is not :unusable and @room_for(job) >= transfer.min_room
+}
+
+// Some jobs that a link is to send, one after another.
+data Load { jobs: Size = 0, bytes: Size = 0 }
+
+// A round trip to offer an item, and one to confirm it.
+const time_per_job = 3s
+
+fn Load.plus(self, job: Job) -> Load { Load { jobs: @jobs + 1, bytes: @bytes + job.bytes_left } }
+
+fn Load.time_at(self, speed: Int) -> Duration {
+  time_per_job * @jobs + Duration.from_ms((@bytes * 1000).ceil_div(speed))
+}
+
+// Returns how long the link needs for the load, with half as much again for bad luck.
+fn Route.time_needed(self, load: Load) -> Duration {
+  wait = match @stage {
+    :unusable | :idle => @link.dial_delay
+    :dialing(left) => left
+    :online(_) => 0s
+  }
+
+  wait + load.time_at(@speed) * 3 / 2
+}
+
+// Returns what the load would add to the bill. It goes by the settings' speed, or one bad spell
+// could make a link look too dear to ever be tried again.
+fn Route.quote(self, load: Load) -> Money {
+  elapsed = if @stage is :online(time) { time } else { 0s }
+  units = @link.tariff.units_for(elapsed + load.time_at(@link.speed))
+  @link.tariff.unit_price * max(units - @units_bought, 0)
+}
+
+// It's not worth starting what the money or the allowance looks too small to finish.
+fn Route.can_finish(self, job: Job, load: Load, funds: Funds) -> Bool {
+  money = if job.purpose() is :check_in { funds.for_check_ins } else { funds.for_work }
+  @can_carry(job) and load.bytes + transfer.min_room <= @room_for(job) and @quote(load) <= money
+}
+
+// Returns the link to count on for a deadline: the cheapest that would meet it, or else the
+// quickest. But one that keeps failing gives way to one that doesn't.
+fn best_route(job: Job, due_in: Duration, routes: [Route], loads: [Load], funds: Funds) -> Size? {
+  var best: Size? = none, best_rank = (true, 0, 0s, Money.units(0))
+  for at, route in routes {
+    load = loads[at].plus(job)
+    if not route.can_finish(job, load, funds) { continue }
+    lateness = max(route.time_needed(load) - due_in, 0s)
+    rank = (lateness > 0s, Int(route.failures), lateness, route.quote(load))
+    if best is none or rank < best_rank { (best, best_rank) = (at, rank) }
+  }
+
+  best
+}
+
+// Returns, for each job that can't wait any longer, the link that it needs. A job waits as long as
+// it safely can, since a cheap link may yet turn up.
+fn urgent_routes(jobs: [Job], routes: [Route], funds: Funds, margin: Duration) -> List<Size?> {
+  claim result.size == jobs.size
+  claim every at, route in result { route is none or jobs[at].due_in is not none }
+
+  var loads = List.filled(routes.size, Load {}), urgent = List<Size?>()
+  for at, job in jobs {
+    var needed: Size? = none
+    if job.due_in is some(due_in) and best_route(job, due_in, routes, loads, funds) is some(best) {
+      loads[best] = loads[best].plus(job)
+
+      // A job that the call was bought for goes on to its end, or it would pay to dial again.
+      is_begun = routes[best].paid_for == at
+      if is_begun or due_in <= routes[best].time_needed(loads[best]) + margin { needed = best }
+    }
+
+    urgent.push(needed)
+  }
+
+  urgent
+}
+
+// Says whether a cheaper link that's working could take the job. Of two at one price, the earlier
+// counts as cheaper, so that both aren't dialed for the same job.
+fn is_undercut(job: Job, this: Size, routes: [Route]) -> Bool {
+  link = routes[this].link
+  for other, route in routes {
+    is_cheaper =
+      route.link.is_cheaper_than(link) or (other < this and not link.is_cheaper_than(route.link))
+    if is_cheaper and route.failures == 0 and route.can_carry(job) { return true }
+  }
+
+  false
+}
+
+// Says whether another call is sending the job, or is about to.
+fn is_taken(job: Size, needed: Size?, this: Size, routes: [Route]) -> Bool {
+  for other, route in routes {
+    is_its = route.carrying == job or needed == other
+    if other != this and route.stage is :online(_) and is_its { return true }
+  }
+
+  false
+}
+
+// Returns the order for the route at `this`. The jobs are in order of priority.
+pub fn order_for(
+  this: Size,
+  jobs: [Job],
+  routes: [Route],
+  funds: Funds,
+  margin: Duration,
+) -> Order {
+  urgent = urgent_routes(jobs, routes, funds, margin)
+  route = routes[this]
+  var open = List<Size>()
+  for at, job in jobs {
+    is_free = urgent[at] == this or not is_taken(at, urgent[at], this, routes)
+    if is_free and route.can_carry(job) { open.push(at) }
+  }
+
+  pressing = copy open.first_where(at => urgent[at] == this)
+  routine =
+    copy open.first_where(at => route.link.is_cheap and not is_undercut(jobs[at], this, routes))
+  check_in = copy open.first_where(at => jobs[at].kind is :check_in)
+
+  // A dial goes on for as long as its own job needs it, since it was paid for from that job's
+  // money.
+  payer = if route.stage is :dialing(_) {
+    copy open.first_where(at => route.paid_for == at)
+  } else {
+    pressing else routine
+  }
+
+  Order { payer, cargo: check_in else pressing else copy open.first() }
+}

@@ -1,0 +1,124 @@
+import ./tariff { Tariff }
+
+const mobile = Route {
+  link: Link {
+    name: "mobile",
+    dial_delay: 5s,
+    tariff: Tariff { unit: 1m, unit_price: 0.05, minimum_units: 1 },
+    speed: 50_000,
+    allowance: none,
+    check_in_allowance: 0,
+    is_cheap: true,
+  },
+  stage: :idle,
+  speed: 50_000,
+}
+
+const satellite = Route {
+  link: Link {
+    name: "satellite",
+    dial_delay: 40s,
+    tariff: Tariff { unit: 1m, unit_price: 1, minimum_units: 2 },
+    speed: 1000,
+    allowance: 1_000_000,
+    check_in_allowance: 10_000,
+    is_cheap: false,
+  },
+  stage: :idle,
+  speed: 1000,
+}
+
+const no_mobile = Route { ..mobile, stage: :unusable }
+const on_satellite = Route { ..satellite, stage: :online(10s), units_bought: 2 }
+const photo = Job { kind: :photo, bytes_left: 500_000, due_in: none }
+
+// The satellite needs 40 s to dial and 150 s to send this, so with the margin it waits until 250 s.
+fn draft(due_in: Duration) -> Job { Job { kind: :draft, bytes_left: 97_000, due_in } }
+fn check_in(due_in: Duration) -> Job { Job { kind: :check_in, bytes_left: 100, due_in } }
+
+fn orders(jobs: [Job], routes: [Route], for_work: Money = 50) -> List<Order> {
+  funds = Funds { for_check_ins: for_work + 10, for_work }
+  List.filled_by(routes.size, this => order_for(this, jobs, routes, funds, 1m))
+}
+
+// Names each link that's worth paying for, and the job that makes it so.
+fn payers(jobs: [Job], routes: [Route], for_work: Money = 50) -> Text {
+  var found = List<Text>()
+  for at, order in orders(jobs, routes, for_work) {
+    if order.payer is some(job) { found.push("{routes[at].link.name} {job}") }
+  }
+
+  found.join(", ")
+}
+
+test "a routine item waits for a cheap link" {
+  expect payers([photo], [no_mobile, satellite]) == ""
+  expect payers([photo], [mobile, satellite]) == "mobile 0"
+}
+
+test "the satellite waits for the last safe moment, and still dials when it's late" {
+  expect payers([draft(each(251s, 24h * 3650))], [no_mobile, satellite]) == ""
+  expect payers([draft(each(250s, 0s, -1h))], [no_mobile, satellite]) == "satellite 0"
+}
+
+test "deadlines that share a link are counted together" {
+  expect payers([draft(400s), draft(400s)], [no_mobile, satellite]) == "satellite 1"
+}
+
+test "a cheap link that can meet the deadline spares the satellite" {
+  expect payers([draft(each(200s, 0s))], [mobile, satellite]) == "mobile 0"
+}
+
+test "a cheap link that's crawling or failing is still tried, but isn't counted on" {
+  doubtful = each(Route { ..mobile, speed: 100 }, Route { ..mobile, failures: 1 })
+  expect payers([draft(200s)], [doubtful, satellite]) == "mobile 0, satellite 0"
+}
+
+test "the satellite takes an urgent job over from a crawling call" {
+  crawling = Route { ..mobile, speed: 100, stage: :online(30s), carrying: 0 }
+  expect orders([draft(200s), photo], [crawling, on_satellite])
+    == [Order { payer: 1, cargo: 1 }, Order { payer: 0, cargo: 0 }]
+}
+
+test "bought time is filled with other work, which buys no more" {
+  expect orders([draft(1h), photo], [no_mobile, on_satellite])[1] == Order { payer: none, cargo: 0 }
+  expect orders([photo], [no_mobile, on_satellite])[1] == Order { payer: none, cargo: 0 }
+}
+
+test "a job that a call was bought for is finished, even once it's ahead of time" {
+  expect payers([draft(1h)], [no_mobile, Route { ..on_satellite, paid_for: 0 }]) == "satellite 0"
+}
+
+test "a check-in goes first, but doesn't pay for another job's call" {
+  expect orders([check_in(1h), draft(0s)], [no_mobile, on_satellite])[1]
+    == Order { payer: 1, cargo: 0 }
+}
+
+test "a job that the money or the allowance can't finish isn't started, and blocks no other" {
+  urgent_photo = Job { ..photo, due_in: 0s }
+  expect payers([urgent_photo], [no_mobile, satellite], for_work: 9) == "satellite 0"
+  expect orders([urgent_photo, draft(0s)], [no_mobile, on_satellite], for_work: 6.99)[1]
+    == Order { payer: 1, cargo: 1 }
+  expect payers([urgent_photo], [no_mobile, Route { ..satellite, bytes_used: 500_000 }]) == ""
+}
+
+test "only a check-in gets the last of the money, or of the allowance" {
+  jobs = [draft(0s), check_in(0s)]
+  expect payers(jobs, [no_mobile, satellite], for_work: 0) == "satellite 1"
+  expect payers(jobs, [no_mobile, Route { ..satellite, bytes_used: 990_000 }]) == "satellite 1"
+}
+
+test "only the cheapest link that works is paid for routine items" {
+  tariff = Tariff { ..mobile.link.tariff, unit_price: 0 }
+  wifi = Route { ..mobile, link: Link { ..mobile.link, name: "wifi", tariff } }
+  expect payers([photo], [mobile, wifi]) == "wifi 0"
+  expect payers([photo], [mobile, mobile]) == "mobile 0"
+  expect payers([photo], [mobile, Route { ..wifi, failures: 1 }]) == "mobile 0, wifi 0"
+}
+
+test "a dial is given up once another call has its job" {
+  dialing = Route { ..satellite, stage: :dialing(20s), units_bought: 2, paid_for: 0 }
+  working = Route { ..mobile, stage: :online(1s), units_bought: 1, carrying: 0 }
+  expect orders([draft(200s), photo], [mobile, dialing])[1].payer == 0
+  expect orders([draft(200s), photo], [working, dialing])[1].payer is none
+}
