@@ -1,0 +1,81 @@
+// A call in progress, from the dial until the dialer has exited. It uses no ports.
+import ./config { Link }
+import ./item { Id }
+import ./ledger { Outcome, Purpose }
+import ./tariff { Tariff }
+import ./transfer { News, Transfer }
+import ./wire
+
+pub type LiveCall {
+  pub readonly number: Size,  // in the ledger
+  pub readonly dialed_at: MonotonicTime,
+  pub readonly answered_at: MonotonicTime? = none,
+  pub ending: Outcome? = none,  // why the keeper is hanging up
+  pub purpose: Purpose,         // what its latest units were bought for
+  pub paid_for: Id,             // and for which item
+  pub carrying: Id? = none,
+  pub bytes_used: Size = 0,
+  pub has_delivered_bytes: Bool = false,
+  pub transfer: Transfer,
+  unfinished_line: List<u8> = [],
+}
+
+pub type Event = answered | news(News)
+
+pub fn LiveCall.new(
+  link: Link,
+  number: Size,
+  purpose: Purpose,
+  paid_for: Id,
+  now: MonotonicTime,
+) -> LiveCall {
+  LiveCall { number, dialed_at: now, purpose, paid_for, transfer: Transfer.new(link.speed, now) }
+}
+
+// Takes what the dialer has printed. Before its CONNECT line that's a modem's chatter, and after it
+// the desk's replies.
+pub fn LiveCall.hear(edit self, bytes: [u8], now: MonotonicTime) -> List<Event> {
+  var events = List<Event>()
+  for byte in bytes {
+    if byte == '\n' {
+      line = replace(edit @unfinished_line, [])
+      if @hear_line(line.trim(), now) is some(event) { events.push(event) }
+    } else if @unfinished_line.size <= wire.max_reply_bytes {
+      // A longer line can't be a reply, and only its start matters.
+      @unfinished_line.push(byte)
+    }
+  }
+
+  events
+}
+
+fn LiveCall.hear_line(edit self, line: [u8], now: MonotonicTime) -> Event? {
+  if @answered_at is none {
+    if line != "CONNECT" and not line.starts_with("CONNECT ") { return none }
+    @answered_at = now
+    return :answered
+  }
+
+  reply = wire.parse_reply(line) else return :news(:garbled)
+  :news(@transfer.hear(reply, now))
+}
+
+// Says whether the dial, or the desk, has taken too long to answer.
+pub fn LiveCall.is_stalled(self, link: Link, patience: Duration, now: MonotonicTime) -> Bool {
+  if @answered_at is none { return now - @dialed_at > link.dial_delay + patience }
+  @transfer.waiting_since() is some(since) and now - since > patience
+}
+
+// Returns the ledger's last word on the call, which ended at `now`.
+pub fn LiveCall.bill(self, booked: ledger.Call, tariff: Tariff, now: MonotonicTime) -> ledger.Call {
+  answered_at = @answered_at
+    else return ledger.Call { ..booked.settled(0, @purpose), bytes: 0, outcome: :unanswered }
+
+  length = now - answered_at
+  ledger.Call {
+    ..booked.settled(tariff.units_for(length), @purpose),
+    bytes: @bytes_used,
+    length,
+    outcome: @ending else :dropped,
+  }
+}

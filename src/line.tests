@@ -1,0 +1,85 @@
+import ./item
+import ./tariff { Tariff }
+
+const satellite = Link {
+  name: "satellite",
+  dial_delay: 30s,
+  tariff: Tariff { unit: 1m, unit_price: 1, minimum_units: 2 },
+  speed: 1000,
+  allowance: none,
+  check_in_allowance: 0,
+  is_cheap: false,
+}
+
+const booked = ledger.Call {
+  link: "satellite",
+  dialed_at: Moment.epoch(),
+  unit_price: 1,
+  work_units: 4,
+  bytes: 9000,
+}
+
+// Dials, and has the dialer print these pieces.
+fn Line.dial(edit self, printed: [Str], now: MonotonicTime) {
+  var live = LiveCall.new(@link, 0, :work, item.id_of("a", ""), now)
+  for piece in printed { _ = live.hear(piece, now) }
+  (@has_signal, @call) = (true, live)
+}
+
+// Returns how long it is until the line can be dialed again.
+fn Line.rest(self, now: MonotonicTime) -> Duration {
+  expect @stage(@resting_until) is :idle
+  max(@resting_until - now, 0s)
+}
+
+test "a call is answered by a CONNECT line, however that's split" {
+  now = Clock.monotonic()
+  var line = Line.new(satellite)
+  line.dial(["ATD123\r\nCONNECTING\r\n", "x".repeat(99), "\nCONNECT"], now)
+  expect line.stage(now + 10s) == :dialing(20s)
+  line.dial(["OK\r\nCONN", "ECT 2400\r\n"], now)
+  expect line.stage(now + 10s) == :online(10s)
+}
+
+test "a dropped call pays for the units that it began, and at least the minimum" {
+  now = Clock.monotonic()
+  var line = Line.new(satellite)
+  (length, units) = each((1s, 2), (120s, 2), (121s, 3), (241s, 5))
+  line.dial(["CONNECT\n"], now)
+  expect line.end_call(booked, now + length)
+    == ledger.Call { ..booked, work_units: units, bytes: 0, length, outcome: :dropped }
+}
+
+test "a dial that isn't answered is free, and is soon tried again" {
+  now = Clock.monotonic()
+  var line = Line.new(satellite)
+  for rest in [5s, 10s, 20s, 40s, 80s, 80s] {
+    line.dial([], now)
+    expect line.end_call(booked, now).cost() == 0 and line.rest(now) == rest
+    expect line.stage(now) is :unusable
+  }
+}
+
+test "calls that waste money are spaced far apart, until one delivers something" {
+  now = Clock.monotonic()
+  var line = Line.new(satellite)
+  for rest in [15s, 1m, 4m, 16m, 1h, 1h] {
+    line.dial(["CONNECT\n"], now)
+    _ = line.end_call(booked, now)
+    expect line.rest(now) == rest
+  }
+
+  line.dial(["CONNECT\n"], now)
+  line.note_progress(now)
+  _ = line.end_call(booked, now)
+  expect line.rest(now) == 5s
+}
+
+test "a dial that takes too long has stalled, but a call with no reply owed hasn't" {
+  now = Clock.monotonic()
+  var live = LiveCall.new(satellite, 0, :work, item.id_of("a", ""), now)
+  expect not live.is_stalled(satellite, 45s, now + 75s)
+    and live.is_stalled(satellite, 45s, now + 76s)
+  _ = live.hear("CONNECT\n", now)
+  expect not live.is_stalled(satellite, 45s, now + 1h)
+}
