@@ -1,0 +1,43 @@
+// The running keeper's view of the outbox, in order of priority. It uses no ports.
+import ./history { History }
+import ./item { Id, Item }
+import ./planner { Job }
+
+pub type Backlog { pub readonly items: List<Item> = [], rejected: Set<Id> = Set() }
+
+pub fn Backlog.new() -> Backlog { Backlog {} }
+
+// Check-ins come first, then the nearest deadlines, and then routine items by kind and age.
+fn priority(item: Item) -> (Bool, Bool, Moment, Int, Moment) {
+  deadline = item.deadline else Moment.epoch()
+  (item.kind is not :check_in, item.deadline is none, deadline, Int(item.kind), item.queued_at)
+}
+
+pub fn Backlog.position(self, id: Id?) -> Size? {
+  wanted = try id
+  @items.find_where(item => item.id == wanted)
+}
+
+// Adds an item, or replaces the one that has its id.
+pub fn Backlog.put(edit self, take item: Item) {
+  @remove(item.id)
+  @items.insert(@items.partition_point(other => priority(other) <= priority(item)), item)
+}
+
+pub fn Backlog.remove(edit self, id: Id) {
+  if @position(id) is some(at) { _ = @items.remove(at) }
+  _ = @rejected.swap_remove(id)
+}
+
+// Notes that the desk threw the item away, and returns whether to send it again. Once may be the
+// desk's fault. Twice suggests that our copy is damaged, and more tries would only cost money.
+pub fn Backlog.deserves_retry(edit self, id: Id) -> Bool { @rejected.add(id) }
+
+// Returns a job for each item, in the same order.
+pub fn Backlog.jobs(self, past: History, now: Moment) -> List<Job> {
+  @items.map(item => Job {
+    kind: item.kind,
+    bytes_left: item.size - past.bytes_confirmed(item.id),
+    due_in: item.deadline.map(deadline => deadline - now),
+  })
+}

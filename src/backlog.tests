@@ -1,0 +1,41 @@
+import ./item { Kind, Name }
+
+fn queued(name: Name, kind: Kind, due: Duration? = none) -> Item {
+  deadline = due.map(time => Moment.epoch() + time)
+  Item { id: item.id_of(name, ""), name, kind, size: 100, queued_at: Moment.epoch(), deadline }
+}
+
+fn Backlog.names(self) -> Text { @items.map(item => item.name).join(" ") }
+
+test "items are kept in order of priority, and ties in order of arrival" {
+  var backlog = Backlog.new()
+  backlog.put(queued("a", :photo))
+  backlog.put(queued("b", :photo))
+  backlog.put(queued("c", :draft))
+  backlog.put(queued("d", :draft, 2h))
+  backlog.put(queued("e", :photo, 1h))
+  backlog.put(queued("f", :check_in))
+  expect backlog.names() == "f e d c a b"
+
+  backlog.put(queued("b", :photo, 0s))
+  backlog.remove(item.id_of("d", ""))
+  expect backlog.names() == "f b e c a"
+}
+
+test "a rejected item gets one more try, and another once it's queued again" {
+  var backlog = Backlog.new()
+  a = queued("a", :photo)
+  backlog.put(a)
+  expect backlog.deserves_retry(a.id) and not backlog.deserves_retry(a.id)
+  backlog.put(a)
+  expect backlog.deserves_retry(a.id)
+}
+
+test "a job has what's left of its item, and of its time" {
+  var backlog = Backlog.new(), past = History.new()
+  a = queued("a", :draft, 1h)
+  backlog.put(a)
+  _ = past.apply(:progress(a.id, 30))
+  expect backlog.jobs(past, Moment.epoch() + 20m)
+    == [Job { kind: :draft, bytes_left: 70, due_in: 40m }]
+}
