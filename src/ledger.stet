@@ -8,11 +8,12 @@ import ./tariff { Amount, Money }
 pub type Purpose = check_in | work
 
 pub table Outcome | text: Str {
-  open            | "open, or cut off"
+  open            | "open"
   hung_up         | "hung up"
   dropped         | "dropped"
   stalled         | "stalled"
   unanswered      | "not answered"
+  cut_off         | "cut off"  // the keeper was killed during the call
 }
 
 // While a call is open, its units and bytes are the most that it may use before they're next

@@ -1,0 +1,82 @@
+// Keeps the history and its journal in step, for a running keeper. Money and data are written down
+// before they're used, so no crash can hide a charge.
+import ./config { Budget, Link }
+import ./history { Delivery, Entry, History }
+import ./item { Id }
+import ./journal { Journal }
+import ./ledger { Call, Purpose }
+
+pub type Books {
+  pub readonly past: History,
+  budget: Budget,
+  journal: Journal,
+  unsaved_progress: Set<Id> = Set(),
+}
+
+pub fn Books.open(folder: Path, budget: Budget, now: Moment) -> Books {
+  (file, past) = journal.open(folder)
+  var books = Books { past, budget, journal: file }
+  if books.past.last_contact is none { books.record(:began(now)) }
+
+  // Nobody saw these calls end, so they keep all that was booked for them.
+  for number in 0..books.past.ledger.calls.size {
+    call = books.call(number)
+    if call.outcome is :open {
+      books.record(:call(number, Call { ..call, outcome: :cut_off }))
+    }
+  }
+
+  books
+}
+
+pub fn Books.call(self, number: Size) -> Call { @past.ledger.calls[number] }
+
+fn Books.record(edit self, entry: Entry) {
+  claim if succeeds { Journal.save returned _ }
+
+  @journal.save(entry)
+  if not @past.apply(entry) { panic("the keeper's own entries are in order") }
+}
+
+// Returns the new call's number, or none if the budget doesn't allow it.
+pub fn Books.open_call(edit self, link: Link, units: Size, purpose: Purpose, now: Moment) -> Size? {
+  number = try @past.ledger.open(@budget, link, units, purpose, now)
+  @journal.save(:call(number, @call(number)))
+  number
+}
+
+// Returns false if the budget doesn't allow it.
+pub fn Books.extend_call(edit self, number: Size, units: Size, purpose: Purpose) -> Bool {
+  if not @past.ledger.extend(@budget, number, units, purpose) { return false }
+  @journal.save(:call(number, @call(number)))
+  true
+}
+
+// Raises the bytes that an open call may send.
+pub fn Books.book_bytes(edit self, number: Size, bytes: Size) {
+  @record(:call(number, Call { ..@call(number), bytes }))
+  @save_progress()
+}
+
+pub fn Books.close_call(edit self, number: Size, bill: Call) {
+  @record(:call(number, bill))
+  @save_progress()
+}
+
+// Progress is only saved now and then. It's for planning, and the desk has the last word on it.
+pub fn Books.note_progress(edit self, id: Id, bytes: Size) {
+  _ = @past.apply(:progress(id, bytes))
+  _ = @unsaved_progress.add(id)
+}
+
+fn Books.save_progress(edit self) {
+  for id in replace(edit @unsaved_progress, Set()) {
+    if @past.progress.get(id) is some(bytes) { @journal.save(:progress(id, bytes)) }
+  }
+}
+
+pub fn Books.note_delivery(edit self, delivery: Delivery) {
+  claim if succeeds { Journal.save returned _ }
+
+  @record(:delivered(delivery))
+}
