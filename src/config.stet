@@ -31,6 +31,8 @@ pub data Config {
   check_in_every: Duration,
   deadline_margin: Duration,  // how early an item should arrive
   hang_up_time: Duration,     // how long before a unit begins to start hanging up
+  probe_every: Duration,
+  patience: Duration,  // how long to wait for a reply, or for a dial that's overdue
   links: List<Link>,
 }
 
@@ -43,10 +45,14 @@ data ConfigFile is Json {
   cheap_price_per_mb: Amount,
   deadline_margin: Span = time.NanoDuration.of(5m),
   hang_up_time: Span = time.NanoDuration.of(4s),
+  probe_every: Span = time.NanoDuration.of(10s),
+  patience: Span = time.NanoDuration.of(45s),
   links: List<LinkEntry>,
 }
   where check_in_reserve <= budget, "check_in_reserve is more than the budget",
     check_in_every.duration() >= 1s, "check_in_every is under 1s",
+    probe_every.duration() >= 1s, "probe_every is under 1s",
+    patience.duration() >= 1s, "patience is under 1s",
     100ms <= hang_up_time.duration() <= 1m, "hang_up_time isn't from 100ms to 1m",
     not links.is_empty(), "there are no links",
     has_distinct_names(links), "two links have the same name"
@@ -100,6 +106,8 @@ pub fn parse(text: [u8]) -> Config {
     check_in_every: file.check_in_every.duration(),
     deadline_margin: file.deadline_margin.duration(),
     hang_up_time: file.hang_up_time.duration(),
+    probe_every: file.probe_every.duration(),
+    patience: file.patience.duration(),
     links: file.links.map(entry => entry.link(file.cheap_price_per_mb)),
   }
 }

@@ -2,10 +2,20 @@
 import json { Json }
 import time
 import ./config { Budget, Link }
+import ./item { Kind }
 import ./tariff { Amount, Money }
 
 // What a unit is bought for. Drafts and photographs are work.
 pub type Purpose = check_in | work
+
+pub fn purpose_of(kind: Kind) -> Purpose {
+  claim (result is :check_in) == (kind is :check_in)
+
+  match kind {
+    :check_in => :check_in
+    :draft | :photo => :work
+  }
+}
 
 pub table Outcome | text: Str {
   open            | "open"

@@ -5,6 +5,7 @@ import cli
 import io
 import ./commands
 import ./desk
+import ./keeper
 
 // Sends a correspondent's work over patchy and costly links, within a budget.
 data Options {
@@ -13,6 +14,7 @@ data Options {
 }
 
 type Command =
+  | run(Run)                      // watch the outbox and the links, until Ctrl-C
   | draft(files: Files, Due)      // queue drafts
   | photo(files: Files, Due)      // queue photographs
   | check_in(message: Text, Due)  // queue a check-in
@@ -21,6 +23,10 @@ type Command =
   | links                         // list the links and their prices
   | ledger                        // list the costs and the confirmed deliveries
   | desk                          // at the newsroom, answer one call on standard input
+
+data Run {
+  dialer: cli.Setting,  // the program that probes and dials a link
+}
 
 type Files = List<cli.File> where it.size > 0
 type Wait = Duration where 0s <= it <= 24h * 3650, "has to be from 0s to ten years"
@@ -31,12 +37,14 @@ data Due {
 } where within is none or by is none, "give only one of --within and --by"
 
 Options is cli.Cli { folder as "FOLDER", command as "COMMAND" }
+Run is cli.Cli { dialer as "--dialer PROGRAM" }
 Due is cli.Cli { within as "--within DURATION", by as "--by TIME" }
 
 fn Due.deadline(self) -> Moment? { @within.map(wait => Clock.now() + wait) else @by }
 
 fn run(folder: Path, command: Command) {
   match command {
+    :run(options) => keeper.run(folder, commands.load_config(folder), options.dialer)
     :draft(files, due) => commands.queue_files(folder, files, :draft, due.deadline())
     :photo(files, due) => commands.queue_files(folder, files, :photo, due.deadline())
     :check_in(message, due) => commands.queue_check_in(folder, message, due.deadline())

@@ -2,7 +2,7 @@
 // and is asked again whenever anything changes.
 import ./config { Link }
 import ./item { Kind }
-import ./ledger { Purpose }
+import ./ledger { Purpose, purpose_of }
 import ./tariff { Money }
 import ./transfer
 
@@ -33,15 +33,6 @@ pub data Funds { for_check_ins: Money, for_work: Money }
 // send, which may be one that only fills time that's already bought.
 pub data Order { payer: Size?, cargo: Size? }
 
-pub fn Job.purpose(self) -> Purpose {
-  claim (result is :check_in) == (@kind is :check_in)
-
-  match @kind {
-    :check_in => :check_in
-    :draft | :photo => :work
-  }
-}
-
 // Returns how many more bytes the link may carry for this purpose.
 pub fn room(link: Link, bytes_used: Int, purpose: Purpose) -> Int {
   claim if link.allowance is some(allowance) {
@@ -53,7 +44,7 @@ pub fn room(link: Link, bytes_used: Int, purpose: Purpose) -> Int {
   allowance - kept - bytes_used
 }
 
-fn Route.room_for(self, job: Job) -> Int { room(@link, @bytes_used, job.purpose()) }
+fn Route.room_for(self, job: Job) -> Int { room(@link, @bytes_used, purpose_of(job.kind)) }
 
 fn Route.can_carry(self, job: Job) -> Bool {
   @stage is not :unusable and @room_for(job) >= transfer.min_room
@@ -92,7 +83,7 @@ fn Route.quote(self, load: Load) -> Money {
 
 // It's not worth starting what the money or the allowance looks too small to finish.
 fn Route.can_finish(self, job: Job, load: Load, funds: Funds) -> Bool {
-  money = if job.purpose() is :check_in { funds.for_check_ins } else { funds.for_work }
+  money = if purpose_of(job.kind) is :check_in { funds.for_check_ins } else { funds.for_work }
   @can_carry(job) and load.bytes + transfer.min_room <= @room_for(job) and @quote(load) <= money
 }
 

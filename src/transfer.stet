@@ -84,6 +84,12 @@ pub fn Transfer.next_request(edit self, wanted: Item, room: Int, now: MonotonicT
   request
 }
 
+// Takes back the chunk that was just asked for, since its bytes can't be had.
+pub fn Transfer.withdraw_chunk(edit self) {
+  _ = @in_flight.pop_back()
+  @position = :finished
+}
+
 pub fn Transfer.hear(edit self, reply: Reply, now: MonotonicTime) -> News {
   // Only the desk's word, about that very item, makes a delivery.
   claim if result is :delivered(item) { reply == :done(item.id) }

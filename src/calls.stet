@@ -1,0 +1,160 @@
+// A call's life: the dial, each unit, the items that it carries and the hang-up. `at` is always a
+// link's position in `lines`.
+part of keeper
+
+// An open call's bytes are booked this many requests ahead, so that few need a write to the disk.
+const requests_booked_ahead = 16
+
+fn Keeper.live(self, at: Size) -> edit LiveCall {
+  @lines[at].call else panic("the link has a call")
+}
+
+fn Keeper.dial_if_worthwhile(edit self, at: Size) {
+  payer = @backlog.items[@order_for(at).payer else return]
+  link = @lines[at].link
+  purpose = ledger.purpose_of(payer.kind)
+  units = meter.units_needed(link.tariff, 0s, @settings.hang_up_time)
+  number = @books.open_call(link, units, purpose, Clock.now()) else return
+  @dialer.call(at, link, @settings.hang_up_time)
+  say("{link.name}: dialing for {payer.name}")
+  @lines[at].call = LiveCall.new(link, number, purpose, payer.id, Clock.monotonic())
+}
+
+// Returns when the call's meter next has to be looked at.
+fn Keeper.tend_call(edit self, at: Size) -> MonotonicTime? {
+  if @live(at).ending is not none { return none }
+  if @live(at).is_stalled(@lines[at].link, @settings.patience, Clock.monotonic()) {
+    @hang_up(at, :stalled)
+    return none
+  }
+
+  order = @order_for(at)
+  payer = order.payer.map(job => @backlog.items[job])
+  cargo = order.cargo.map(job => @backlog.items[job])
+  answered_at = @live(at).answered_at else {
+    if payer is none { @hang_up(at, :hung_up) }
+    return none
+  }
+
+  wake_at = @keep_paying(at, answered_at, payer) else {
+    @hang_up(at, :hung_up)
+    return none
+  }
+
+  @live(at).carrying = cargo?.id
+  if cargo is some(item) { @send(at, item) }
+  wake_at
+}
+
+// Buys the next unit if it's time to, and `payer` needs it. Returns when to ask again, or none if
+// the call has to end.
+fn Keeper.keep_paying(
+  edit self,
+  at: Size,
+  answered_at: MonotonicTime,
+  payer: Item?,
+) -> MonotonicTime? {
+  now = Clock.monotonic()
+  number = @live(at).number
+  verdict = meter.decide(
+    @lines[at].link.tariff,
+    @books.call(number).units(),
+    now - answered_at,
+    @settings.hang_up_time,
+    is_needed: payer is not none,
+  )
+
+  match verdict {
+    :stay(time) => now + time
+    :hang_up => none
+    :buy(units) => {
+      item = payer else panic("only a call that's needed buys a unit")
+      purpose = ledger.purpose_of(item.kind)
+      if not @books.extend_call(number, units, purpose) { return none }
+      @live(at).purpose = purpose
+      @live(at).paid_for = item.id
+      now
+    }
+  }
+}
+
+// Sends as much of the item as may be in flight.
+fn Keeper.send(edit self, at: Size, item: Item) {
+  loop {
+    room = planner.room(@lines[at].link, @bytes_used(@lines[at]), ledger.purpose_of(item.kind))
+    request = @live(at).transfer.next_request(item, room, Clock.monotonic()) else return
+    var bytes = request.line().into_bytes()
+    if request is :chunk(offset, size) {
+      bytes.append(@outbox.read(item, offset, size) catch e {
+        @live(at).transfer.withdraw_chunk()
+        return @set_aside(item, "it can't be read: {e}")
+      })
+    }
+
+    traffic = transfer.traffic(request)
+    (number, used) = (@live(at).number, @live(at).bytes_used)
+    if used + traffic > @books.call(number).bytes {
+      @books.book_bytes(number, used + min(traffic * requests_booked_ahead, room))
+    }
+
+    @live(at).bytes_used += traffic
+    @dialer.send(at, bytes)
+  }
+}
+
+fn Keeper.hear(edit self, at: Size, bytes: [u8]) {
+  for event in @live(at).hear(bytes, Clock.monotonic()) {
+    match event {
+      :answered => say("{@lines[at].link.name}: connected")
+      :news(:progress(item, confirmed)) => {
+        if confirmed > @books.past.bytes_confirmed(item.id) {
+          @lines[at].note_progress(Clock.monotonic())
+        }
+
+        @books.note_progress(item.id, confirmed)
+      }
+      :news(:delivered(item)) => @finish_item(at, item)
+      :news(:rejected(item)) => {
+        @books.note_progress(item.id, 0)
+        if not @backlog.deserves_retry(item.id) { @set_aside(item, "it arrived damaged twice") }
+      }
+      :news(:garbled) => @hang_up(at, :dropped)
+      :news(:nothing) => {}
+    }
+  }
+}
+
+fn Keeper.finish_item(edit self, at: Size, offered: Item) {
+  @lines[at].note_progress(Clock.monotonic())
+  if @books.past.deliveries.has(offered.id) { return }  // Another call confirmed it first.
+
+  // She may have changed its deadline since it was offered.
+  item = if @backlog.position(offered.id) is some(job) { copy @backlog.items[job] } else { offered }
+  @books.note_delivery(Delivery { item, link: @lines[at].link.name, at: Clock.now() })
+  @outbox.remove(item.id)
+  @backlog.remove(item.id)
+  say("{@lines[at].link.name}: delivered {item.name}")
+}
+
+// The item stays in the outbox, and is tried again if it's queued again or the keeper restarts.
+fn Keeper.set_aside(edit self, item: Item, reason: Str) {
+  @backlog.remove(item.id)
+  say("set {item.name} aside, since {reason}")
+}
+
+fn Keeper.hang_up(edit self, at: Size, reason: Outcome) {
+  if edit @lines[at].call is some(live) and live.ending is none {
+    live.ending = reason
+    @dialer.hang_up(at)
+  }
+}
+
+fn Keeper.end_call(edit self, at: Size) {
+  number = @live(at).number
+  bill = @lines[at].end_call(@books.call(number), Clock.monotonic())
+  @books.close_call(number, bill)
+  if bill.outcome is :unanswered { return say("{bill.link}: the dial ended without a charge") }
+  length = words.duration(bill.length)
+  units = bill.units().with_noun("unit", "units")
+  say("{bill.link}: {bill.outcome.text} after {length}, and paid {bill.cost()} for {units}")
+}

@@ -1,0 +1,187 @@
+// A simulated field for the keeper's scenes: a dialer that leads to the real desk, and carriers
+// that bill each call by their own clocks and arithmetic.
+import io
+import sockets
+import system
+import tasks
+import server/scenarios { HostProcess, read_file, run_command, start_command, wait, write_file }
+import ./desk
+import ./main
+
+pub const settings = """
+  \{
+    "budget": 20, "check_in_reserve": 6, "check_in_every": "24h", "cheap_price_per_mb": 0.50,
+    "deadline_margin": "1m",
+    "links": [
+      \{"name": "satellite", "dial_delay": "20s", "unit": "30s", "unit_price": 1,
+       "minimum_units": 2, "bytes_per_second": 1000},
+      \{"name": "mobile", "dial_delay": "2s", "unit": "20s", "unit_price": 0.01,
+       "bytes_per_second": 5000}
+    ]
+  }
+  """
+
+pub table Carrier | dial_delay: Duration | unit: Duration | minimum: Int | cents: Int | speed: Int {
+  satellite       | 20s                  | 30s            | 2            | 100        | 1000
+  mobile          | 2s                   | 20s            | 1            | 1          | 5000
+}
+
+// How a link is behaving. A call keeps the conditions that it was dialed in.
+pub data Conditions {
+  has_signal: Bool = true,
+  answers: Bool = true,
+  speed: Int? = none,
+  drops_after: Duration = forever,
+  ignores_sigterm: Bool = false,
+}
+
+// An answered call, as its carrier saw it.
+pub data Bill { carrier: Carrier, from: MonotonicTime, to: MonotonicTime, bytes: Int = 0 }
+
+pub fn Bill.units(self) -> Int {
+  var units = @carrier.minimum
+  while @from + @carrier.unit * units < @to { units += 1 }
+  units
+}
+
+pub shared port Field = Carriers { set, conditions, answer, carry, bills }
+
+pub type Carriers { links: Map<Carrier, Conditions> = Map(), calls: List<Bill> = [] }
+
+pub fn Carriers.new() -> Carriers { Carriers {} }
+pub fn Carriers.set(edit self, carrier: Carrier, to: Conditions) { @links[carrier] = to }
+pub fn Carriers.bills(self) -> List<Bill> { @calls }
+
+pub fn Carriers.conditions(self, carrier: Carrier) -> Conditions {
+  @links.get(carrier) else Conditions { has_signal: false }
+}
+
+pub fn Carriers.answer(edit self, carrier: Carrier, now: MonotonicTime) -> Size {
+  @calls.push(Bill { carrier, from: now, to: now })
+  @calls.size - 1
+}
+
+// Notes that the call is still up.
+pub fn Carriers.carry(edit self, call: Size, bytes: Int, now: MonotonicTime) {
+  @calls[call].bytes += bytes
+  @calls[call].to = now
+}
+
+// Delivers the keeper's bytes to the desk at the link's speed.
+type SlowInput { call: Size, speed: Int }
+
+SlowInput is Stdin {
+  fn read(self, max_bytes: Int) -> Stdin.read {
+    input = Stdin.read(min(max_bytes, @speed))
+    if input is :ok(bytes) {
+      if tasks.sleep(1s * bytes.size / @speed) is not :woke { return :canceled }
+      Field.carry(@call, bytes.size, Clock.monotonic())
+    }
+
+    input
+  }
+
+  fn read_into(self, edit into: [u8]) -> Stdin.read_into {
+    input = Stdin.read_into(edit into[..min(into.size, @speed)])
+    if input is :ok(size) {
+      if tasks.sleep(1s * size / @speed) is not :woke { return :canceled }
+      Field.carry(@call, size, Clock.monotonic())
+    }
+
+    input
+  }
+
+  fn open_file(self) -> Stdin.open_file { :stream }
+  fn stat_file(self) -> Stdin.stat_file { :stream }
+}
+
+fn place_call(carrier: Carrier, conditions: Conditions) {
+  if tasks.sleep(if conditions.answers { carrier.dial_delay } else { 1h }) is not :woke { return }
+  call = Field.answer(carrier, Clock.monotonic())
+  tasks.limit_waits(
+    conditions.drops_after,
+    () => tasks.cancel_when(
+      () => with Stdin = SlowInput { call, speed: conditions.speed else carrier.speed } {
+        io.write_stdout("CONNECT\n") catch _ {}
+        desk.serve("news") catch _ {}
+      },
+      // A dialer that's killed can't say when its call ended.
+      () => while tasks.sleep(500ms) is :woke { Field.carry(call, 0, Clock.monotonic()) },
+    ),
+  )
+
+  Field.carry(call, 0, Clock.monotonic())
+}
+
+fn dial() -> u8 {
+  [verb, name] = Env.args() else panic("the dialer takes a verb and a link")
+  carrier = Carrier.from_name(name) else panic("the link is in the settings")
+  conditions = Field.conditions(carrier)
+  if not conditions.has_signal { return 1 }
+  if verb == "probe" { return 0 }
+  if conditions.ignores_sigterm {
+    sockets.receive_signals([:term], _ => place_call(carrier, conditions))
+  } else {
+    _ = sockets.until_signal([:term], 1s, () => place_call(carrier, conditions))
+  }
+
+  0
+}
+
+pub fn in_the_field(config: Str = settings, scene: fn()) {
+  files: [(Str, [u8])] = [("field/keeper.json", config)]
+  scenarios.run(main.main, autostart: false, files: files, other_programs: _ => dial(), scene)
+}
+
+pub fn start_keeper() -> HostProcess { start_command("field run --dialer dial") }
+
+// Stops the keeper, which has to have been running until now.
+pub fn stop(keeper: HostProcess) {
+  expect keeper.exit_code() is none
+  keeper.signal(:term)
+  expect keeper.wait_for_exit(10s) == 0
+}
+
+// Unlike one long `wait`, this never makes the clock jump.
+pub fn pass_minutes(minutes: Int) {
+  for _ in 0..minutes { wait(1m) }
+}
+
+fn contents(name: Str, size: Size) -> Text {
+  var text = ""
+  while text.size < size { text.add("{name} {text.size}\n") }
+  text.first_bytes(size)
+}
+
+// `command` is such as "photo a.jpg --within 5m".
+pub fn enqueue(command: Str, size: Size) {
+  name = command.words().get(1) else panic("the command names a file")
+  write_file(name, contents(name, size))
+  expect run_command("field {command}").exit_code == 0
+}
+
+pub fn has_arrived(name: Str, size: Size) -> Bool {
+  read_file("news/inbox/{name}") == contents(name, size)
+}
+
+pub fn printed_by(command: Str) -> Text { run_command("field {command}").stdout }
+
+pub fn bills_of(carrier: Carrier) -> List<Bill> {
+  Field.bills().filter(bill => bill.carrier == carrier)
+}
+
+pub fn units_billed(carrier: Carrier) -> List<Int> { bills_of(carrier).map(bill => bill.units()) }
+
+pub fn cents_billed() -> Int { Field.bills().sum(bill => bill.units() * bill.carrier.cents) }
+
+// Reads a line of the ledger's totals, such as "Spent on check-ins".
+pub fn cents_in_ledger(label: Str) -> Int {
+  report = printed_by("ledger")
+  line =
+    report.lines().first_where(each => each.starts_with(label)) else panic("it's in the ledger")
+  line.trim_prefix(label).trim().replace(".", "").to_int() else panic("it's an amount")
+}
+
+pub fn cents_spent() -> Int {
+  cents_in_ledger("Spent on check-ins") + cents_in_ledger("Spent on drafts and photos")
+}

@@ -1,0 +1,218 @@
+// The running keeper. One loop owns all the state, and waits at once for the outbox, each link's
+// probe, each call and the clock. So every link can be busy together, and none holds up another.
+import cli
+import error
+import exec
+import file_watch
+import sockets
+import tasks
+import unix
+import ./backlog { Backlog }
+import ./books { Books }
+import ./call { LiveCall }
+import ./config { Config }
+import ./dialer { Dialer }
+import ./history { Delivery }
+import ./item { Id, Item }
+import ./ledger { Outcome, Purpose }
+import ./line { Line }
+import ./meter
+import ./notices { Notices, say }
+import ./outbox { Outbox }
+import ./planner { Funds, Order, Route }
+import ./transfer { News }
+import ./words
+
+part calls
+
+// The longest that the loop sleeps. Deadlines are on the wall clock, which can jump.
+const tick = 1s
+
+type Keeper {
+  settings: Config,
+  outbox: Outbox,
+  backlog: Backlog,
+  books: Books,
+  dialer: Dialer,
+  lines: List<Line>,
+}
+
+// Runs until a signal or a failure. Either way, it hangs up before it returns.
+pub fn run(folder: Path, settings: Config, program: cli.Setting) {
+  var keeper = Keeper {
+    settings,
+    books: Books.open(folder, settings.budget, Clock.now()),
+    outbox: Outbox.open(folder),
+    backlog: Backlog.new(),
+    dialer: Dialer.new(program),
+    lines: settings.links.map(link => Line.new(link)),
+  }
+
+  with Notices = notices.new_queue() {
+    sockets.receive_signals([:int, :term, :hup], signals => {
+      tasks.cancel_when(() => keeper.run(signals), notices.print_all)
+    })
+  }
+}
+
+fn Keeper.run(edit self, signals: sockets.SignalQueue) {
+  @watch(signals) catch e {
+    // The journal may be what failed, so these calls are left for the next run to find cut off.
+    @dialer.children.stop_all()
+    notices.finish()
+    fail e
+  }
+
+  notices.finish()
+}
+
+fn Keeper.watch(edit self, signals: sockets.SignalQueue) {
+  // The watch begins before the first listing, so that no item can arrive unseen between the two.
+  var watch = file_watch.watch_tree(@outbox.folder, [])
+  @load_all_items()
+  loop {
+    pause = @tend_lines()
+    (changes, signal) = tasks.limit_waits(pause, () => @wait(edit watch, signals))
+    for change in changes { @handle_change(change) }
+    @handle_dialer_events()
+    if signal is not none { return @end_all_calls() }
+  }
+}
+
+// Waits until a dialer has news, the outbox changes or a signal arrives.
+fn Keeper.wait(
+  edit self,
+  edit watch: file_watch.TreeWatch,
+  signals: sockets.SignalQueue,
+) -> (List<unix.Change>, unix.SignalKind?) {
+  var signal: unix.SignalKind? = none
+  changes = tasks.cancel_when_with(
+    edit @dialer.children,
+    () => tasks.cancel_when_with(
+      edit signal,
+      () => watch.next() else [],
+      (edit received) => { received = signals.next() },
+    ),
+    (edit children) => children.wait(),
+  )
+
+  (changes, signal)
+}
+
+fn Keeper.end_all_calls(edit self) {
+  for at in 0..@lines.size { @hang_up(at, :hung_up) }
+  while @lines.any(line => line.call is not none) {
+    @dialer.children.wait()
+    @handle_dialer_events()
+  }
+}
+
+fn Keeper.load_all_items(edit self) {
+  @backlog = Backlog.new()
+  for id in @outbox.ids() { @load_item(id) }
+}
+
+fn Keeper.load_item(edit self, id: Id) {
+  // A crash may have come between recording a delivery and removing the item.
+  if @books.past.deliveries.has(id) { return @outbox.remove(id) }
+  found = @outbox.get(id) catch e {
+    say("skipped an item that can't be read: {e}")
+    none
+  }
+
+  if found is some(item) { @backlog.put(item) } else { @backlog.remove(id) }
+}
+
+fn Keeper.handle_change(edit self, change: unix.Change) {
+  match change.kind {
+    :events_lost => @load_all_items()
+    :watch_ended => fail error.other("the outbox has been moved or removed")
+    else => if Id.of(change.name.utf8_lossy()) is some(id) { @load_item(id) }
+  }
+}
+
+fn Keeper.handle_dialer_events(edit self) {
+  while @dialer.children.next() is some(event) {
+    match event {
+      :exited(:probe(at), result) => @end_probe(at, result.status)
+      :exited(:call(at), _) => @end_call(at)
+      :output(:call(at), bytes) => @hear(at, bytes)
+      :output(:probe(_), _) | :error(_, _) | :writable(_) => {}
+    }
+  }
+}
+
+fn Keeper.end_probe(edit self, at: Size, status: exec.ExitStatus) {
+  edit line = @lines[at]
+  if line.has_signal is none and status is :not_runnable | :failed(_) {
+    fail error.other("the dialer can't be run")
+  }
+
+  has_signal = status is :exited(0)
+  if line.has_signal != has_signal {
+    say("{line.link.name}: {if has_signal { "has a signal" } else { "has no signal" }}")
+  }
+
+  line.has_signal = has_signal
+  line.probe_at = Clock.monotonic() + @settings.probe_every
+}
+
+// Does whatever each link needs now, and returns how long they can all be left alone.
+fn Keeper.tend_lines(edit self) -> Duration {
+  var wake_at = Clock.monotonic() + tick
+  for at in 0..@lines.size {
+    if @lines[at].call is not none {
+      if @tend_call(at) is some(time) { wake_at = min(wake_at, time) }
+    } else if not @dialer.is_probing(at) {
+      // A link is never probed and dialed at once, since both may need the modem.
+      @tend_idle_line(at)
+    }
+  }
+
+  wake_at - Clock.monotonic()
+}
+
+fn Keeper.tend_idle_line(edit self, at: Size) {
+  if Clock.monotonic() >= @lines[at].probe_at { return @dialer.probe(at, @lines[at].link) }
+
+  // Until every link has been probed, a cheaper one may be about to report its signal.
+  is_ready = @lines[at].stage(Clock.monotonic()) is :idle
+  if is_ready and @lines.all(line => line.has_signal is not none) { @dial_if_worthwhile(at) }
+}
+
+fn Keeper.order_for(self, at: Size) -> Order {
+  books = @books.past.ledger
+  funds = Funds {
+    for_check_ins: books.funds(@settings.budget, :check_in),
+    for_work: books.funds(@settings.budget, :work),
+  }
+
+  jobs = @backlog.jobs(@books.past, Clock.now())
+  planner.order_for(at, jobs, @lines.map(line => @route(line)), funds, @settings.deadline_margin)
+}
+
+fn Keeper.route(self, line: Line) -> Route {
+  now = Clock.monotonic()
+  route = Route {
+    link: line.link,
+    stage: line.stage(now),
+    speed: line.speed(now),
+    failures: line.failures,
+    bytes_used: @bytes_used(line),
+  }
+
+  live = line.call else return route
+  Route {
+    ..route,
+    units_bought: @books.call(live.number).units(),
+    carrying: @backlog.position(live.carrying),
+    paid_for: @backlog.position(live.paid_for),
+  }
+}
+
+// The ledger has what's booked for an open call, which is more than it has used.
+fn Keeper.bytes_used(self, line: Line) -> Int {
+  booked = @books.past.ledger.bytes_used(line.link.name)
+  live = line.call else return booked
+  booked - @books.call(live.number).bytes + live.bytes_used
+}

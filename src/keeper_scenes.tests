@@ -1,0 +1,94 @@
+// These tests run the real keeper and the real desk in a simulated field.
+import server/scenarios { run_command, wait }
+import ./field {
+  Carriers, Conditions, Field, bills_of, cents_billed, cents_spent, enqueue, has_arrived,
+  in_the_field, pass_minutes, printed_by, start_keeper, stop, units_billed,
+}
+
+with scenarios, Field = Carriers.new()
+
+test "a routine item is held until a cheap link has a signal" {
+  in_the_field(() => {
+    Field.set(:satellite, Conditions {})
+    keeper = start_keeper()
+    enqueue("photo a.jpg", 30_000)
+    pass_minutes(3)
+    expect Field.bills().is_empty()
+
+    Field.set(:mobile, Conditions {})
+    pass_minutes(1)
+    expect has_arrived("a.jpg", 30_000) and printed_by("outbox") == "Nothing is waiting.\n"
+    expect units_billed(:mobile) == [1] and units_billed(:satellite) == [] and cents_spent() == 1
+    stop(keeper)
+    expect keeper.stdout().contains("mobile: delivered a.jpg")
+  })
+}
+
+test "the satellite is dialed in time for a deadline, and closed before its next unit" {
+  in_the_field(() => {
+    Field.set(:satellite, Conditions {})
+    keeper = start_keeper()
+    enqueue("draft story --within 6m", 70_000)
+    pass_minutes(2)
+    expect Field.bills().is_empty()
+
+    pass_minutes(4)
+    expect has_arrived("story", 70_000) and printed_by("ledger").contains("70,000  met")
+    expect units_billed(:satellite) == [3] and cents_spent() == 300
+    stop(keeper)
+  })
+}
+
+test "bought minutes are filled with a photograph, which a cheap link later finishes" {
+  in_the_field(() => {
+    Field.set(:satellite, Conditions {})
+    enqueue("photo a.jpg", 100_000)
+    enqueue("draft story --within 1m", 2000)
+    keeper = start_keeper()
+    pass_minutes(3)
+    expect has_arrived("story", 2000) and units_billed(:satellite) == [2]
+    expect bills_of(:satellite)[0].bytes > 50_000
+
+    Field.set(:mobile, Conditions {})
+    pass_minutes(1)
+    expect has_arrived("a.jpg", 100_000) and Field.bills().sum(bill => bill.bytes) < 105_000
+    stop(keeper)
+  })
+}
+
+test "a transfer resumes after each dropped call, and each is charged" {
+  in_the_field(() => {
+    Field.set(:satellite, Conditions { drops_after: 25s })
+    enqueue("draft story --within 0s", 60_000)
+    keeper = start_keeper()
+    pass_minutes(4)
+    expect has_arrived("story", 60_000) and Field.bills().sum(bill => bill.bytes) < 65_000
+    expect units_billed(:satellite) == [2, 2, 2] and cents_spent() == 600
+    expect printed_by("ledger").count("dropped") == 3
+    stop(keeper)
+  })
+}
+
+test "Ctrl-C hangs up and settles the call" {
+  in_the_field(() => {
+    Field.set(:satellite, Conditions {})
+    enqueue("draft story --within 0s", 200_000)
+    keeper = start_keeper()
+    wait(90s)
+    stop(keeper)
+    pass_minutes(2)
+    expect units_billed(:satellite) == [3] and cents_spent() == 300
+    expect printed_by("ledger").contains("hung up")
+  })
+}
+
+test "a second keeper is refused" {
+  in_the_field(() => {
+    keeper = start_keeper()
+    wait(1s)
+    second = run_command("field run --dialer dial")
+    expect second.exit_code == 1
+      and second.stderr == "keeper: another keeper is using this folder\n"
+    stop(keeper)
+  })
+}
