@@ -1,4 +1,5 @@
 // The running keeper's view of the outbox, in order of priority. It uses no ports.
+import ./check_ins
 import ./history { History }
 import ./item { Id, Item }
 import ./planner { Job }
@@ -34,10 +35,10 @@ pub fn Backlog.remove(edit self, id: Id) {
 pub fn Backlog.deserves_retry(edit self, id: Id) -> Bool { @rejected.add(id) }
 
 // Returns a job for each item, in the same order.
-pub fn Backlog.jobs(self, past: History, now: Moment) -> List<Job> {
+pub fn Backlog.jobs(self, past: History, check_in_due: Moment, now: Moment) -> List<Job> {
   @items.map(item => Job {
     kind: item.kind,
     bytes_left: item.size - past.bytes_confirmed(item.id),
-    due_in: item.deadline.map(deadline => deadline - now),
+    due_in: check_ins.deadline(item, check_in_due).map(deadline => deadline - now),
   })
 }

@@ -36,6 +36,13 @@ test "a job has what's left of its item, and of its time" {
   a = queued("a", :draft, 1h)
   backlog.put(a)
   _ = past.apply(:progress(a.id, 30))
-  expect backlog.jobs(past, Moment.epoch() + 20m)
+  expect backlog.jobs(past, Moment.epoch(), Moment.epoch() + 20m)
     == [Job { kind: :draft, bytes_left: 70, due_in: 40m }]
+}
+
+test "a check-in is due when the editors expect it, unless its own deadline is sooner" {
+  var backlog = Backlog.new()
+  for due in [some(1h), 9h, none] { backlog.put(queued("{due else 0s}", :check_in, due)) }
+  jobs = backlog.jobs(History.new(), Moment.epoch() + 6h, Moment.epoch())
+  expect jobs.filter_map(job => job.due_in) == [1h, 6h, 6h]
 }

@@ -129,7 +129,9 @@ fn Keeper.finish_item(edit self, at: Size, offered: Item) {
   if @books.past.deliveries.has(offered.id) { return }  // Another call confirmed it first.
 
   // She may have changed its deadline since it was offered.
-  item = if @backlog.position(offered.id) is some(job) { copy @backlog.items[job] } else { offered }
+  var item = copy offered
+  if @backlog.position(item.id) is some(job) { item = @backlog.items[job] }
+  item.deadline = check_ins.deadline(item, @check_in_due())
   @books.note_delivery(Delivery { item, link: @lines[at].link.name, at: Clock.now() })
   @outbox.remove(item.id)
   @backlog.remove(item.id)

@@ -5,6 +5,7 @@ import io
 import json
 import printf
 import system
+import ./check_ins
 import ./config { Config }
 import ./item { Item, Kind, Name }
 import ./journal
@@ -64,7 +65,10 @@ pub fn cancel(folder: Path, name: Str) {
 }
 
 pub fn show_outbox(folder: Path) {
-  io.write_stdout(report.outbox(waiting_items(open_outbox(folder)), journal.read(folder)))
+  every = load_config(folder).check_in_every
+  past = journal.read(folder)
+  check_in_due = past.last_contact.map(last => check_ins.next_due(last, every, Clock.now()))
+  io.write_stdout(report.outbox(waiting_items(Outbox.open(folder)), past, check_in_due))
 }
 
 pub fn show_links(folder: Path) {

@@ -10,6 +10,7 @@ import unix
 import ./backlog { Backlog }
 import ./books { Books }
 import ./call { LiveCall }
+import ./check_ins
 import ./config { Config }
 import ./dialer { Dialer }
 import ./history { Delivery }
@@ -35,6 +36,7 @@ type Keeper {
   books: Books,
   dialer: Dialer,
   lines: List<Line>,
+  wrote_check_in_at: MonotonicTime = MonotonicTime.distant_past(),
 }
 
 // Runs until a signal or a failure. Either way, it hangs up before it returns.
@@ -71,6 +73,7 @@ fn Keeper.watch(edit self, signals: sockets.SignalQueue) {
   var watch = file_watch.watch_tree(@outbox.folder, [])
   @load_all_items()
   loop {
+    @write_check_in_if_needed()
     pause = @tend_lines()
     (changes, signal) = tasks.limit_waits(pause, () => @wait(edit watch, signals))
     for change in changes { @handle_change(change) }
@@ -121,6 +124,24 @@ fn Keeper.load_item(edit self, id: Id) {
   }
 
   if found is some(item) { @backlog.put(item) } else { @backlog.remove(id) }
+}
+
+fn Keeper.check_in_due(self) -> Moment {
+  last_contact = @books.past.last_contact else panic("the books have the first run's time")
+  check_ins.next_due(last_contact, @settings.check_in_every, Clock.now())
+}
+
+fn Keeper.write_check_in_if_needed(edit self) {
+  lead_time = check_ins.lead_time(@settings.check_in_every)
+  if @check_in_due() - Clock.now() > lead_time { return }
+  if @backlog.items.any(item => item.kind is :check_in) { return }
+
+  // If the last was canceled or set aside, another at once would probably be too.
+  if Clock.monotonic() - @wrote_check_in_at < lead_time { return }
+  @wrote_check_in_at = Clock.monotonic()
+  written = @outbox.add_check_in(check_ins.automatic_message(@backlog.items), Clock.now(), none)
+  @backlog.put(written)
+  say("wrote an automatic check-in, due at {words.moment(@check_in_due())}")
 }
 
 fn Keeper.handle_change(edit self, change: unix.Change) {
@@ -187,7 +208,7 @@ fn Keeper.order_for(self, at: Size) -> Order {
     for_work: books.funds(@settings.budget, :work),
   }
 
-  jobs = @backlog.jobs(@books.past, Clock.now())
+  jobs = @backlog.jobs(@books.past, @check_in_due(), Clock.now())
   planner.order_for(at, jobs, @lines.map(line => @route(line)), funds, @settings.deadline_margin)
 }
 

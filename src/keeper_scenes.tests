@@ -17,7 +17,7 @@ test "a routine item is held until a cheap link has a signal" {
 
     Field.set(:mobile, Conditions {})
     pass_minutes(1)
-    expect has_arrived("a.jpg", 30_000) and printed_by("outbox") == "Nothing is waiting.\n"
+    expect has_arrived("a.jpg", 30_000) and printed_by("outbox").starts_with("Nothing is waiting.")
     expect units_billed(:mobile) == [1] and units_billed(:satellite) == [] and cents_spent() == 1
     stop(keeper)
     expect keeper.stdout().contains("mobile: delivered a.jpg")

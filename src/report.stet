@@ -1,5 +1,6 @@
 // The tables that the commands print.
 import unicode
+import ./check_ins
 import ./config { Config, Link }
 import ./history { History }
 import ./item { Item }
@@ -25,16 +26,19 @@ pub fn links(all: [Link], books: Ledger) -> Text {
   unicode.format_table(rows, [:left, :left, :right, :right, :right, :right, :right])
 }
 
-pub fn outbox(items: [Item], past: History) -> Text {
-  if items.is_empty() { return "Nothing is waiting.\n" }
+// No check-in is due until the keeper has first run.
+pub fn outbox(items: [Item], past: History, check_in_due: Moment?) -> Text {
+  footer = check_in_due.map(due => "The next check-in is due at {words.moment(due)}.\n") else ""
+  if items.is_empty() { return "Nothing is waiting.\n{footer}" }
   var rows: List<List<Text>> = [["WAITING", "KIND", "BYTES", "SENT", "DUE"]]
   for item in items {
-    due = item.deadline.map(deadline => words.moment(deadline)) else "routine"
+    due = check_ins.deadline(item, check_in_due).map(deadline => words.moment(deadline))
+      else "routine"
     sent = past.bytes_confirmed(item.id)
     rows.push([item.name, item.kind.text, item.size.with_commas(), sent.with_commas(), due])
   }
 
-  unicode.format_table(rows, [:left, :left, :right, :right])
+  unicode.format_table(rows, [:left, :left, :right, :right]) + footer
 }
 
 pub fn ledger(past: History, settings: Config) -> Text {

@@ -1,0 +1,88 @@
+// These tests run the real keeper, with a check-in due every ten minutes.
+import server/scenarios { main_host, move_clock, read_file, run_command }
+import ./field {
+  Carriers, Conditions, Field, cents_billed, cents_in_ledger, enqueue, has_arrived, in_the_field,
+  pass_minutes, printed_by, start_keeper, stop, units_billed,
+}
+
+with scenarios, Field = Carriers.new()
+
+const settings = field.settings.replace("24h", "10m")
+
+fn check_ins_received() -> List<Text> {
+  main_host().edit_disk(disk => disk.files.filter_map((path, contents) => {
+    if path.starts_with("news/inbox/check-in") { contents.utf8_lossy() } else { none }
+  }))
+}
+
+test "with nobody at the keyboard, check-ins go by satellite in time, and say that they're automatic" {
+  in_the_field(settings, () => {
+    Field.set(:satellite, Conditions {})
+    keeper = start_keeper()
+    pass_minutes(21)
+    received = check_ins_received()
+    expect received.size == 2 and received.all(text => text.contains("not that she is well"))
+    expect printed_by("ledger").count(" met\n") == 2
+    expect units_billed(:satellite) == [2, 2] and cents_in_ledger("Spent on check-ins") == 400
+    stop(keeper)
+  })
+}
+
+test "her own check-in takes the automatic one's place, and a cheap link is preferred" {
+  in_the_field(settings, () => {
+    Field.set(:satellite, Conditions {})
+    keeper = start_keeper()
+    expect run_command("field check-in 'All well in Goma'").exit_code == 0
+    pass_minutes(8)
+    expect printed_by("outbox").ends_with("The next check-in is due at 2027-03-01T09:10:00Z.\n")
+    Field.set(:mobile, Conditions {})
+    pass_minutes(3)
+    received = check_ins_received()
+    expect received.size == 1 and received[0].ends_with("All well in Goma\n")
+    expect units_billed(:satellite) == [] and units_billed(:mobile) == [1]
+    stop(keeper)
+  })
+}
+
+test "photographs run out of money at the reserve, and check-ins go on" {
+  in_the_field(settings, () => {
+    // The link is slower than its settings say, so the photograph looks affordable at first.
+    Field.set(:satellite, Conditions { speed: 500 })
+    enqueue("photo a.jpg --within 0s", 400_000)
+    enqueue("photo b.jpg --within 0s", 150_000)
+    enqueue("photo c.jpg --within 0s", 30_000)
+    keeper = start_keeper()
+    pass_minutes(45)
+    expect cents_in_ledger("Spent on drafts and photos") <= 1400
+    expect cents_in_ledger("Left for anything") < 200
+    expect check_ins_received().size >= 3 and not has_arrived("a.jpg", 400_000)
+    expect cents_billed() <= 2000
+    stop(keeper)
+  })
+}
+
+test "a photograph can't use the data that's kept for check-ins" {
+  limited = settings.replace("5000}", `5000, "allowance_bytes": 50000, "check_in_bytes": 2000}`)
+  in_the_field(limited, () => {
+    Field.set(:mobile, Conditions {})
+    enqueue("photo a.jpg", 100_000)
+    keeper = start_keeper()
+    pass_minutes(7)
+    expect 45_000 < Field.bills().sum(bill => bill.bytes) <= 48_000
+    pass_minutes(2)
+    expect check_ins_received().size == 1 and Field.bills().sum(bill => bill.bytes) <= 50_000
+    stop(keeper)
+  })
+}
+
+test "setting the clock back a year doesn't silence the check-ins" {
+  in_the_field(settings, () => {
+    Field.set(:mobile, Conditions {})
+    keeper = start_keeper()
+    pass_minutes(1)
+    move_clock(-24h * 365)
+    pass_minutes(10)
+    expect check_ins_received().size == 2
+    stop(keeper)
+  })
+}

@@ -1,0 +1,41 @@
+// When the editors expect to hear from her, and what they hear if she writes nothing.
+import ./item { Item }
+
+// A clock that's set back by more than this can't say how long ago the last check-in was.
+const clock_tolerance = 1m
+
+pub fn next_due(last_contact: Moment, every: Duration, now: Moment) -> Moment {
+  require every >= 0s
+
+  // No clock, however wrong it once was, puts a check-in off for much more than one interval.
+  claim result - now <= every + clock_tolerance
+
+  if last_contact - now > clock_tolerance { now } else { last_contact + every }
+}
+
+// A check-in is due when the editors expect one, unless she has asked for it sooner.
+pub fn deadline(item: Item, check_in_due: Moment?) -> Moment? {
+  if item.kind is :check_in and check_in_due is some(due) {
+    return min(item.deadline else due, due)
+  }
+
+  item.deadline
+}
+
+// An automatic check-in is written this long before it's due, so that a cheap link or a call for
+// something else has a chance to carry it.
+pub fn lead_time(every: Duration) -> Duration { every / 4 }
+
+// It mustn't pass for a sign that she is safe.
+pub fn automatic_message(waiting: [Item]) -> Text {
+  drafts = waiting.count(item => item.kind is :draft).with_noun("draft", "drafts")
+  photos = waiting.count(item => item.kind is :photo).with_noun("photo", "photos")
+  "Automatic check-in. It shows that her computer is running, and not that she is well.\n"
+    + "Waiting to be sent: {drafts} and {photos}."
+}
+
+test "a check-in is due one interval after the last, or at once if that's in the future" {
+  now = Moment.epoch() + 100h
+  expect next_due(now - 2h, 6h, now) == now + 4h and next_due(now - 9h, 6h, now) == now - 3h
+  expect next_due(now + 1s, 6h, now) == now + 6h + 1s and next_due(now + 24h, 6h, now) == now
+}
