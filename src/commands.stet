@@ -7,6 +7,7 @@ import printf
 import system
 import ./check_ins
 import ./config { Config }
+import ./history { History }
 import ./item { Item, Kind, Name }
 import ./journal
 import ./outbox { Outbox }
@@ -25,8 +26,10 @@ fn open_outbox(folder: Path) -> Outbox {
   Outbox.open(folder)
 }
 
-fn waiting_items(box: Outbox) -> List<Item> {
-  box.items(e => Log.line("keeper: skipped an item that can't be read: {e}"))
+// After a crash, the outbox may still have an item that was delivered.
+fn waiting_items(box: Outbox, past: History) -> List<Item> {
+  items = box.items(e => Log.line("keeper: skipped an item that can't be read: {e}"))
+  items.filter(item => not past.deliveries.has(item.id))
 }
 
 fn say(line: Str) { io.write_stdout("{printf.replace_control_chars(line)}\n") }
@@ -56,7 +59,7 @@ pub fn queue_check_in(folder: Path, message: Str, deadline: Moment?) {
 
 pub fn cancel(folder: Path, name: Str) {
   box = open_outbox(folder)
-  matches = waiting_items(box).filter(waiting => waiting.name == name)
+  matches = waiting_items(box, journal.read(folder)).filter(waiting => waiting.name == name)
   if matches.is_empty() { fail error.other("nothing in the outbox is named {name}") }
   for waiting in matches {
     box.remove(waiting.id)
@@ -68,7 +71,7 @@ pub fn show_outbox(folder: Path) {
   every = load_config(folder).check_in_every
   past = journal.read(folder)
   check_in_due = past.last_contact.map(last => check_ins.next_due(last, every, Clock.now()))
-  io.write_stdout(report.outbox(waiting_items(Outbox.open(folder)), past, check_in_due))
+  io.write_stdout(report.outbox(waiting_items(Outbox.open(folder), past), past, check_in_due))
 }
 
 pub fn show_links(folder: Path) {

@@ -61,7 +61,11 @@ fn Desk.receive(self, offer: Offer, offset: Size, bytes: [u8]) -> Reply {
     if offset <= part.size < offset + bytes.size { part.add(bytes[part.size - offset..]) }
     part.sync()
     if part.size < offer.size { return :have(part.size) }
-    if not is_intact(part.file, offer) {
+
+    // If an earlier call's sync failed, its bytes may read back and yet not be on the disk. The
+    // keeper is about to drop its own copy, so ours is written afresh.
+    io.save_with(@partial(offer), add => part.file.read_with(add))
+    if not is_intact(io.open(@partial(offer)), offer) {
       io.remove(@partial(offer))
       return :bad
     }

@@ -90,3 +90,12 @@ test "whatever fails, a confirmed item is in the inbox, and it arrives once" {
     expect read_file("news/inbox/story") == "0123456789" and read_file("news/inbox/2-story") is none
   })
 }
+
+test "bytes that a failed sync left behind aren't trusted" {
+  with_desk(() => {
+    requests = "{offer}DATA 0 4\n0123DATA 4 6\n456789"
+    faults = "error(Disk.sync_yielding, 11, failed(other)), error(Disk.size, 1, failed(other)), late_power_loss(after_failed_sync, 1)"
+    _ = simulate(replay: faults, () => call(requests))
+    expect call(requests).ends_with("DONE {id}\n") and read_file("news/inbox/story") == "0123456789"
+  })
+}

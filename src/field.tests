@@ -97,12 +97,15 @@ SlowInput is Stdin {
 
 fn place_call(carrier: Carrier, conditions: Conditions) {
   if tasks.sleep(if conditions.answers { carrier.dial_delay } else { 1h }) is not :woke { return }
+
+  // A dialer's one promise is that charging starts with this line. No keeper could tell a charge
+  // without it from a dial that wasn't answered.
+  io.write_stdout("CONNECT\n") catch _ { return }
   call = Field.answer(carrier, Clock.monotonic())
   tasks.limit_waits(
     conditions.drops_after,
     () => tasks.cancel_when(
       () => with Stdin = SlowInput { call, speed: conditions.speed else carrier.speed } {
-        io.write_stdout("CONNECT\n") catch _ {}
         desk.serve("news") catch _ {}
       },
       // A dialer that's killed can't say when its call ended.

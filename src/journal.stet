@@ -40,6 +40,9 @@ pub fn open(folder: Path) -> (Journal, History) {
 
   (past, end) = replay(file.file.read_all())
   file.cut_to(end)
+
+  // This run acts on the last entry, which a run that was killed may not have synced.
+  io.sync(path(folder))
   (Journal { file }, past)
 }
 

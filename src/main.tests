@@ -153,8 +153,9 @@ test "the ledger shows costs and confirmed deliveries" with scenarios {
   })
 }
 
-test "a file that was delivered isn't queued again" with scenarios {
+test "a file that was delivered isn't queued again, or listed if a crash left it" with scenarios {
   with_keeper(() => {
+    _ = run_command("field draft story")
     write_ledger()
     expect run_command("field draft story").stdout == "story has already been delivered\n"
     expect run_command("field outbox").stdout == "Nothing is waiting.\n"

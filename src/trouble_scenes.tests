@@ -1,0 +1,232 @@
+// These tests run the real keeper while links, dialers, files and the machine itself go wrong.
+import server/scenarios {
+  main_host, power_loss, read_file, run_command, set_disk_fault, wait, write_file,
+}
+import ./field {
+  Carriers, Conditions, Field, bills_of, cents_billed, cents_spent, enqueue, has_arrived,
+  in_the_field, pass_minutes, printed_by, start_keeper, stop, units_billed,
+}
+
+with scenarios, Field = Carriers.new()
+
+test "the satellite meets a deadline when the mobile link crawls, hangs, drops or never answers" {
+  in_the_field(() => {
+    Field.set(:satellite, Conditions {})
+    Field.set(
+      :mobile,
+      each(
+        Conditions { speed: 150 },
+        Conditions { speed: 1 },
+        Conditions { drops_after: 100ms },
+        Conditions { answers: false },
+      ),
+    )
+    enqueue("draft story --within 6m", 80_000)
+    keeper = start_keeper()
+    pass_minutes(6)
+    expect has_arrived("story", 80_000) and printed_by("ledger").contains("80,000  met")
+    expect bills_of(:satellite).size == 1
+    stop(keeper)
+    expect cents_spent() == cents_billed()
+  })
+}
+
+test "two links carry different items at the same time" {
+  in_the_field(() => {
+    Field.set(:satellite, Conditions {})
+    Field.set(:mobile, Conditions { speed: 200 })
+    enqueue("draft story --within 4m", 80_000)
+    enqueue("photo a.jpg", 8000)
+    keeper = start_keeper()
+    pass_minutes(4)
+    stop(keeper)
+    expect has_arrived("story", 80_000) and has_arrived("a.jpg", 8000)
+    output = keeper.stdout()
+    expect output.cut_text("mobile: delivered a.jpg").1 is some(later)
+      and later.contains("satellite: delivered story")
+  })
+}
+
+test "a satellite dial is given up, for nothing, when the mobile link comes back in time" {
+  in_the_field(() => {
+    Field.set(:satellite, Conditions {})
+    enqueue("draft story --within 0s", 2000)
+    enqueue("photo a.jpg", 100_000)
+    keeper = start_keeper()
+    wait(5s)
+    Field.set(:mobile, Conditions {})
+    pass_minutes(2)
+    stop(keeper)
+    expect has_arrived("story", 2000) and units_billed(:satellite) == []
+    expect keeper.stdout().contains("satellite: dialing for story")
+      and cents_spent() == cents_billed()
+  })
+}
+
+test "a dialer that won't hang up is killed before the next unit" {
+  in_the_field(() => {
+    Field.set(:satellite, Conditions { ignores_sigterm: true })
+    enqueue("draft story --within 0s", 2000)
+    keeper = start_keeper()
+    pass_minutes(3)
+    expect units_billed(:satellite) == [2] and cents_spent() == 200
+    stop(keeper)
+  })
+}
+
+test "a desk that never answers doesn't drain the budget" {
+  in_the_field(() => {
+    Field.set(:satellite, Conditions {})
+    write_file("news", "a file, where the desk needs a folder")
+    enqueue("draft story --within 0s", 2000)
+    keeper = start_keeper()
+    pass_minutes(15)
+    expect units_billed(:satellite) == [2, 2, 2, 2] and cents_spent() == 800
+    stop(keeper)
+  })
+}
+
+test "canceling an item stops the spending on it" {
+  in_the_field(() => {
+    Field.set(:satellite, Conditions {})
+    enqueue("photo a.jpg --within 0s", 300_000)
+    keeper = start_keeper()
+    wait(40s)
+    expect run_command("field cancel a.jpg").exit_code == 0
+    pass_minutes(3)
+    expect units_billed(:satellite) == [2] and printed_by("ledger").contains("Nothing has been")
+    stop(keeper)
+  })
+}
+
+test "a damaged item is set aside after two tries, and the others go on" {
+  in_the_field(() => {
+    Field.set(:mobile, Conditions {})
+    enqueue("draft story", 9000)
+    main_host().edit_disk(
+      disk => for path, edit contents in disk.files {
+        if path.starts_with("field/outbox/") { contents[contents.size - 1] = '?' }
+      }
+    )
+
+    enqueue("photo a.jpg", 2000)
+    keeper = start_keeper()
+    pass_minutes(2)
+    stop(keeper)
+    expect keeper.stdout().contains("set story aside, since it arrived damaged twice")
+    expect read_file("news/inbox/story") is none and printed_by("outbox").contains("story")
+    expect has_arrived("a.jpg", 2000) and units_billed(:mobile) == [1]
+  })
+}
+
+test "a keeper that can't write its ledger hangs up, and buys nothing more" {
+  in_the_field(() => {
+    Field.set(:satellite, Conditions { speed: 1 })
+    enqueue("draft story --within 0s", 200_000)
+    keeper = start_keeper()
+    wait(30s)
+    set_disk_fault(:full)
+    pass_minutes(2)
+    expect keeper.exit_code() == 1 and keeper.stderr().contains("ledger.jsonl")
+    set_disk_fault(:ok)
+    expect units_billed(:satellite) == [2] and cents_spent() == 200
+  })
+}
+
+test "after a kill or a power cut in a call, the charge stands and the transfer resumes" {
+  in_the_field(() => {
+    Field.set(:satellite, Conditions {})
+    enqueue("draft story --within 0s", 120_000)
+    first = start_keeper()
+    wait(each(30s, 79s, 100s))
+    if each(true, false) { first.signal(:kill) } else { power_loss() }
+    pass_minutes(1)
+    expect 0 <= cents_spent() - cents_billed() <= 100
+
+    second = start_keeper()
+    pass_minutes(4)
+    stop(second)
+    expect has_arrived("story", 120_000) and printed_by("ledger").contains("cut off")
+    expect Field.bills().sum(bill => bill.bytes) < 127_000
+  })
+}
+
+test "whatever fails, no charge is forgotten and each item arrives once" {
+  in_the_field(() => {
+    Field.set(:mobile, Conditions {})
+    enqueue("draft story", 6000)
+    simulate(() => {
+      first = start_keeper()
+      wait(6s)
+      first.signal(:term)
+      _ = first.wait_for_exit(1m)
+    })
+
+    expect cents_spent() >= cents_billed()
+    second = start_keeper()
+    pass_minutes(1)
+    stop(second)
+    expect has_arrived("story", 6000) and read_file("news/inbox/2-story") is none
+    expect printed_by("ledger").count("story") == 1
+    expect printed_by("outbox").starts_with("Nothing is waiting")
+  })
+}
+
+type Kilobytes = Int where 0 <= it <= 60
+type Seconds = Int where 0 <= it <= 150
+type Weather = clear | none_at_all | slow | drops(Seconds) | unanswered
+
+type Step =
+  | weather(field.Carrier, Weather)
+  | draft(kilobytes: Kilobytes, within: Seconds?)
+  | photo(kilobytes: Kilobytes, within: Seconds?)
+  | check_in
+  | pause(Seconds)
+
+type Steps = List<Step> where it.size <= 12
+
+fn conditions(weather: Weather) -> Conditions {
+  match weather {
+    :clear => Conditions {}
+    :none_at_all => Conditions { has_signal: false }
+    :slow => Conditions { speed: 300 }
+    // Half a second keeps a drop away from a unit's edge, where two clocks may fairly disagree.
+    :drops(seconds) => Conditions { drops_after: 1s * seconds + 500ms }
+    :unanswered => Conditions { answers: false }
+  }
+}
+
+test "on any day, the ledger matches the carriers' bills and keeps to the budget" (steps: Steps) {
+  set_time_limit(120s)
+  in_the_field(() => {
+    Field.set(:satellite, Conditions {})
+    keeper = start_keeper()
+    var files = List<(Text, Size)>()
+    for at, step in steps {
+      match step {
+        :weather(carrier, weather) => Field.set(carrier, conditions(weather))
+        :draft(kilobytes, within) | :photo(kilobytes, within) => {
+          due = within.map(seconds => " --within {seconds}s") else ""
+          enqueue(
+            "{if step is :draft(_, _) { "draft" } else { "photo" }} f{at}{due}",
+            kilobytes * 1000,
+          )
+          files.push(("f{at}", kilobytes * 1000))
+        }
+        :check_in => expect run_command("field check-in 'number {at}' --within 0s").exit_code == 0
+        :pause(seconds) => wait(1s * seconds)
+      }
+    }
+
+    pass_minutes(4)
+    stop(keeper)
+    expect cents_spent() == cents_billed() and cents_billed() <= 2000
+    expect field.cents_in_ledger("Spent on drafts and photos") <= 1400
+    if not steps.has(:check_in) { expect cents_billed() <= 1400 }
+    for (name, size) in files {
+      is_confirmed = printed_by("ledger").contains(" {name} ")
+      expect is_confirmed != printed_by("outbox").contains("\n{name} ")
+      if is_confirmed { expect has_arrived(name, size) }
+    }
+  })
+}
