@@ -4,7 +4,11 @@ import ./history { History }
 import ./item { Id, Item }
 import ./planner { Job }
 
-pub type Backlog { pub readonly items: List<Item> = [], rejected: Set<Id> = Set() }
+pub type Backlog {
+  pub readonly items: List<Item> = [],
+  rejected: Set<Id> = Set(),
+  reported_late: Set<Id> = Set(),
+}
 
 pub fn Backlog.new() -> Backlog { Backlog {} }
 
@@ -28,11 +32,23 @@ pub fn Backlog.put(edit self, take item: Item) {
 pub fn Backlog.remove(edit self, id: Id) {
   if @position(id) is some(at) { _ = @items.remove(at) }
   _ = @rejected.swap_remove(id)
+  _ = @reported_late.swap_remove(id)
 }
 
 // Notes that the desk threw the item away, and returns whether to send it again. Once may be the
 // desk's fault. Twice suggests that our copy is damaged, and more tries would only cost money.
 pub fn Backlog.deserves_retry(edit self, id: Id) -> Bool { @rejected.add(id) }
+
+// Returns the names of the items whose deadlines have passed since the last call.
+pub fn Backlog.newly_late(edit self, check_in_due: Moment, now: Moment) -> List<Text> {
+  var names = List<Text>()
+  for item in @items {
+    is_late = check_ins.deadline(item, check_in_due) is some(deadline) and deadline < now
+    if is_late and @reported_late.add(item.id) { names.push(item.name) }
+  }
+
+  names
+}
 
 // Returns a job for each item, in the same order.
 pub fn Backlog.jobs(self, past: History, check_in_due: Moment, now: Moment) -> List<Job> {

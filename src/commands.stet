@@ -35,7 +35,8 @@ fn waiting_items(box: Outbox, past: History) -> List<Item> {
 fn say(line: Str) { io.write_stdout("{printf.replace_control_chars(line)}\n") }
 
 pub fn queue_files(folder: Path, files: [cli.File], kind: Kind, deadline: Moment?) {
-  box = open_outbox(folder)
+  settings = load_config(folder)
+  box = Outbox.open(folder)
   past = journal.read(folder)
   for named in files {
     file = io.open(named.path())
@@ -49,6 +50,7 @@ pub fn queue_files(folder: Path, files: [cli.File], kind: Kind, deadline: Moment
 
     box.add_file(queued, file)
     say("queued {name}")
+    io.write_stdout(report.forecast(queued, past, settings))
   }
 }
 

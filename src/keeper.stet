@@ -74,6 +74,7 @@ fn Keeper.watch(edit self, signals: sockets.SignalQueue) {
   @load_all_items()
   loop {
     @write_check_in_if_needed()
+    for name in @backlog.newly_late(@check_in_due(), Clock.now()) { say("{name} is overdue") }
     pause = @tend_lines()
     (changes, signal) = tasks.limit_waits(pause, () => @wait(edit watch, signals))
     for change in changes { @handle_change(change) }

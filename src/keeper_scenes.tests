@@ -92,3 +92,15 @@ test "a second keeper is refused" {
     stop(keeper)
   })
 }
+
+test "a deadline that passes with no signal is reported once" {
+  in_the_field(() => {
+    keeper = start_keeper()
+    enqueue("draft story --within 90s", 2000)
+    pass_minutes(1)
+    expect not keeper.stdout().contains("overdue")
+    pass_minutes(2)
+    expect keeper.stdout().count("story is overdue") == 1
+    stop(keeper)
+  })
+}

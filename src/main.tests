@@ -44,7 +44,7 @@ test "items are queued, listed and canceled" with scenarios {
   with_keeper(() => {
     expect run_command("field outbox").stdout == "Nothing is waiting.\n"
     expect run_command("field draft story --by 2027-03-02T18:00:00+02:00").stdout
-      == "queued story\n"
+      == "queued story\n  by satellite it would take about 6s and cost 1.50\n"
     expect run_command("field photo card/a.jpg").stdout == "queued a.jpg\n"
     expect run_command("field check-in 'All well' --within 1h").exit_code == 0
     expect run_command("field outbox").stdout == """
@@ -159,5 +159,20 @@ test "a file that was delivered isn't queued again, or listed if a crash left it
     write_ledger()
     expect run_command("field draft story").stdout == "story has already been delivered\n"
     expect run_command("field outbox").stdout == "Nothing is waiting.\n"
+  })
+}
+
+test "queuing for a deadline warns if the satellite would be late, or won't be dialed"
+    with scenarios {
+  with_keeper(() => {
+    write_file("b.jpg", "x".repeat(200_000))
+    expect run_command("field photo b.jpg --within 1m").stdout
+      .ends_with("about 1m46s and cost 3.00, and arrive late\n")
+    write_file("field/keeper.json", demo.replace("60.00", "17.99"))
+    expect run_command("field photo b.jpg --within 1h").stdout
+      .ends_with("cost 3.00, but only 2.99 is left, so it won't be dialed\n")
+    write_file("field/keeper.json", demo.replace("5000000,", "250000,"))
+    expect run_command("field photo b.jpg --within 1h").stdout
+      .ends_with("but its allowance is too small, so it won't be dialed\n")
   })
 }

@@ -44,6 +44,8 @@ pub fn room(link: Link, bytes_used: Int, purpose: Purpose) -> Int {
   allowance - kept - bytes_used
 }
 
+pub fn fits(bytes: Size, room: Int) -> Bool { bytes + transfer.min_room <= room }
+
 fn Route.room_for(self, job: Job) -> Int { room(@link, @bytes_used, purpose_of(job.kind)) }
 
 fn Route.can_carry(self, job: Job) -> Bool {
@@ -81,10 +83,19 @@ fn Route.quote(self, load: Load) -> Money {
   @link.tariff.unit_price * max(units - @units_bought, 0)
 }
 
+// What a call for one job alone would take, at the link's full speed.
+pub data Estimate { time: Duration, cost: Money }
+
+pub fn estimate(link: Link, job: Job) -> Estimate {
+  load = Load {}.plus(job)
+  route = Route { link, stage: :idle, speed: link.speed }
+  Estimate { time: link.dial_delay + load.time_at(link.speed), cost: route.quote(load) }
+}
+
 // It's not worth starting what the money or the allowance looks too small to finish.
 fn Route.can_finish(self, job: Job, load: Load, funds: Funds) -> Bool {
   money = if purpose_of(job.kind) is :check_in { funds.for_check_ins } else { funds.for_work }
-  @can_carry(job) and load.bytes + transfer.min_room <= @room_for(job) and @quote(load) <= money
+  @can_carry(job) and fits(load.bytes, @room_for(job)) and @quote(load) <= money
 }
 
 // Returns the link to count on for a deadline: the cheapest that would meet it, or else the

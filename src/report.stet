@@ -4,7 +4,8 @@ import ./check_ins
 import ./config { Config, Link }
 import ./history { History }
 import ./item { Item }
-import ./ledger { Ledger }
+import ./ledger { Ledger, purpose_of }
+import ./planner { Job }
 import ./words
 
 pub fn links(all: [Link], books: Ledger) -> Text {
@@ -39,6 +40,35 @@ pub fn outbox(items: [Item], past: History, check_in_due: Moment?) -> Text {
   }
 
   unicode.format_table(rows, [:left, :left, :right, :right]) + footer
+}
+
+// Says what a deadline may cost on each expensive link, while she can still think again.
+pub fn forecast(item: Item, past: History, settings: Config) -> Text {
+  deadline = item.deadline else return ""
+  due_in = deadline - item.queued_at
+  job = Job { kind: item.kind, bytes_left: item.size - past.bytes_confirmed(item.id), due_in }
+  purpose = purpose_of(item.kind)
+  funds = past.ledger.funds(settings.budget, purpose)
+  var lines = ""
+  for link in settings.links {
+    if link.is_cheap { continue }
+    estimate = planner.estimate(link, job)
+    room = planner.room(link, past.ledger.bytes_used(link.name), purpose)
+    caveat: Text = if estimate.cost > funds {
+      ", but only {funds} is left, so it won't be dialed"
+    } else if not planner.fits(job.bytes_left, room) {
+      ", but its allowance is too small, so it won't be dialed"
+    } else if estimate.time > due_in {
+      ", and arrive late"
+    } else {
+      ""
+    }
+
+    time = words.duration(estimate.time)
+    lines.add("  by {link.name} it would take about {time} and cost {estimate.cost}{caveat}\n")
+  }
+
+  lines
 }
 
 pub fn ledger(past: History, settings: Config) -> Text {
