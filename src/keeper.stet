@@ -51,7 +51,8 @@ pub fn run(folder: Path, settings: Config, program: cli.Setting) {
   }
 
   with Notices = notices.new_queue() {
-    sockets.receive_signals([:int, :term, :hup], signals => {
+    // Ctrl-Z stops it too, since a suspended keeper would leave its calls open.
+    sockets.receive_signals([:int, :term, :hup, :quit, :tstp], signals => {
       tasks.cancel_when(() => keeper.run(signals), notices.print_all)
     })
   }
