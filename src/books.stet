@@ -4,7 +4,7 @@ import ./config { Budget, Link }
 import ./history { Delivery, Entry, History }
 import ./item { Id }
 import ./journal { Journal }
-import ./ledger { Call, Purpose }
+import ./ledger { Call, Ledger, Purpose }
 
 pub type Books {
   pub readonly past: History,
@@ -40,6 +40,10 @@ fn Books.record(edit self, entry: Entry) {
 
 // Returns the new call's number, or none if the budget doesn't allow it.
 pub fn Books.open_call(edit self, link: Link, units: Size, purpose: Purpose, now: Moment) -> Size? {
+  claim if succeeds and result is not none {
+    Ledger.open returned some(_) and Journal.save returned _
+  }
+
   number = try @past.ledger.open(@budget, link, units, purpose, now)
   @journal.save(:call(number, @call(number)))
   number
@@ -47,6 +51,8 @@ pub fn Books.open_call(edit self, link: Link, units: Size, purpose: Purpose, now
 
 // Returns false if the budget doesn't allow it.
 pub fn Books.extend_call(edit self, number: Size, units: Size, purpose: Purpose) -> Bool {
+  claim if succeeds and result { Ledger.extend returned true and Journal.save returned _ }
+
   if not @past.ledger.extend(@budget, number, units, purpose) { return false }
   @journal.save(:call(number, @call(number)))
   true

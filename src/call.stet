@@ -68,6 +68,15 @@ pub fn LiveCall.is_stalled(self, link: Link, patience: Duration, now: MonotonicT
 
 // Returns the ledger's last word on the call, which ended at `now`.
 pub fn LiveCall.bill(self, booked: ledger.Call, tariff: Tariff, now: MonotonicTime) -> ledger.Call {
+  claim result.unit_price == booked.unit_price
+  claim if @answered_at is none { result.units() == 0 }
+
+  // How it ended makes no difference.
+  claim if @answered_at is some(at) { result.units() == tariff.units_for(now - at) }
+
+  // Settling a call whose latest units were for work takes nothing more from check-ins.
+  claim if @purpose is :work { result.check_in_units <= booked.check_in_units }
+
   answered_at = @answered_at
     else return ledger.Call { ..booked.settled(0, @purpose), bytes: 0, outcome: :unanswered }
 

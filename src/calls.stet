@@ -10,6 +10,8 @@ fn Keeper.live(self, at: Size) -> edit LiveCall {
 }
 
 fn Keeper.dial_if_worthwhile(edit self, at: Size) {
+  claim before Dialer.call(_, _, _, _) { Books.open_call returned some(_) }
+
   payer = @backlog.items[@order_for(at).payer else return]
   link = @lines[at].link
   purpose = ledger.purpose_of(payer.kind)
@@ -125,6 +127,8 @@ fn Keeper.hear(edit self, at: Size, bytes: [u8]) {
 }
 
 fn Keeper.finish_item(edit self, at: Size, offered: Item) {
+  claim before Outbox.remove(_, _) { Books.note_delivery returned _ }
+
   @lines[at].note_progress(Clock.monotonic())
   if @books.past.deliveries.has(offered.id) { return }  // Another call confirmed it first.
 

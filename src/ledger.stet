@@ -87,6 +87,15 @@ pub fn Ledger.reserve_left(self, budget: Budget) -> Money {
 
 // Returns how much more may be spent for this purpose.
 pub fn Ledger.funds(self, budget: Budget, purpose: Purpose) -> Money {
+  // Check-ins may have all that's left, and work all that's outside the reserve.
+  claim if purpose is :check_in {
+    result == max(budget.total - @spent_on_check_ins - @spent_on_work, 0)
+  }
+
+  claim if purpose is :work {
+    result == max(budget.total - max(budget.reserve, @spent_on_check_ins) - @spent_on_work, 0)
+  }
+
   left = max(budget.total - @spent(), 0)
   match purpose {
     :check_in => left

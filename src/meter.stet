@@ -7,6 +7,9 @@ pub type Verdict =
   | buy(units: Size)
   | hang_up
 
+// A century, which keeps sums of times far from the end of their range.
+const max_call_length = 24h * 36_500
+
 // Returns how many units a call needs in order to stay open at this point.
 pub fn units_needed(tariff: Tariff, elapsed: Duration, hang_up_time: Duration) -> Size {
   tariff.units_for(elapsed + hang_up_time + 1us)
@@ -19,6 +22,22 @@ pub fn decide(
   hang_up_time: Duration,
   is_needed: Bool,
 ) -> Verdict {
+  require units_bought >= tariff.minimum_units, 0s <= elapsed <= max_call_length
+  require 0s <= hang_up_time <= max_call_length
+
+  // This is how long the call can go on, in microseconds, before it has to start hanging up.
+  spec spare = units_bought * tariff.unit.micros() - elapsed.micros() - hang_up_time.micros()
+
+  // It's only left open while there's still time to close it within what's paid for.
+  claim (result is :stay(_)) == (spare > 0)
+  claim if result is :stay(time) { time.micros() <= spare }
+  claim (result is :hang_up) == (spare <= 0 and not is_needed)
+
+  // It buys just enough to have time to spare again.
+  claim if result is :buy(units) {
+    0 < spare + units * tariff.unit.micros() <= tariff.unit.micros()
+  }
+
   missing = units_needed(tariff, elapsed, hang_up_time) - units_bought
   if missing <= 0 {
     return :stay(tariff.unit * units_bought - elapsed - hang_up_time)

@@ -167,6 +167,20 @@ pub fn order_for(
   funds: Funds,
   margin: Duration,
 ) -> Order {
+  // An expensive link is never dialed, or kept open, for a job that has no deadline.
+  claim if result.payer is some(payer) and routes[this].stage is :idle | :online(_) {
+    routes[this].link.is_cheap or jobs[payer].due_in is not none
+  }
+
+  // While a check-in pays, what's sent is a check-in.
+  claim if result.payer is some(payer) and jobs[payer].kind is :check_in {
+    result.cargo is some(cargo) and jobs[cargo].kind is :check_in
+  }
+
+  // With nothing to send, nothing is paid for.
+  claim result.payer is none or result.cargo is not none
+  claim if result.cargo is some(cargo) { cargo < jobs.size }
+
   urgent = urgent_routes(jobs, routes, funds, margin)
   route = routes[this]
   var open = List<Size>()
