@@ -86,3 +86,18 @@ test "setting the clock back a year doesn't silence the check-ins" {
     stop(keeper)
   })
 }
+
+test "an automatic check-in that she cancels isn't written again at once" {
+  in_the_field(settings, () => {
+    keeper = start_keeper()
+    pass_minutes(8)
+    listed = printed_by("outbox")
+    name = listed.words().first_where(word => word.ends_with(".txt")) else panic("one is waiting")
+    expect run_command("field cancel {name}").exit_code == 0
+    pass_minutes(1)
+    expect printed_by("outbox").starts_with("Nothing is waiting")
+    pass_minutes(2)
+    expect printed_by("outbox").count(".txt") == 1
+    stop(keeper)
+  })
+}

@@ -83,3 +83,9 @@ test "a dial that takes too long has stalled, but a call with no reply owed hasn
   _ = live.hear("CONNECT\n", now)
   expect not live.is_stalled(satellite, 45s, now + 1h)
 }
+
+test "once a call is answered, anything but a reply is garbled" {
+  now = Clock.monotonic()
+  var live = LiveCall.new(satellite, 0, :work, item.id_of("a", ""), now)
+  expect live.hear("CONNECT\nNO CARRIER\n", now) == [:answered, :news(:garbled)]
+}

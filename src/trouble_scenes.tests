@@ -230,3 +230,20 @@ test "on any day, the ledger matches the carriers' bills and keeps to the budget
     }
   })
 }
+
+test "an item that's cut short in the outbox is never sent" {
+  in_the_field(() => {
+    Field.set(:mobile, Conditions {})
+    enqueue("draft story", 9000)
+    main_host().edit_disk(
+      disk => for path, edit contents in disk.files {
+        if path.starts_with("field/outbox/") { contents.truncate(5000) }
+      }
+    )
+
+    keeper = start_keeper()
+    pass_minutes(1)
+    stop(keeper)
+    expect keeper.stdout().contains("skipped an item") and Field.bills().is_empty()
+  })
+}
