@@ -19,3 +19,26 @@
 5. I never pay an expensive link for a routine item, and I do for a deadline that needs it.
 6. Nothing leaves my outbox, or shows as delivered, until the desk has confirmed every byte.
 7. A broken transfer resumes where it stopped.
+
+## Other rules
+- Check-ins go first, then items by deadline, and then routine drafts and photographs, oldest first.
+- Check-ins spend the reserve before the rest of the budget. Each unit is put down to the item that
+  made it necessary, so work that fills a check-in's call is free, and so is the reverse.
+- A deadline is left to the cheapest link that would meet it, or else to the quickest. A link whose
+  calls have been failing gives way to one whose calls haven't.
+- Routine items are paid for only on the cheapest cheap link that's working.
+- An idle call stays open for the time that's already bought, in case more work comes.
+- A dial is given up if its item is delivered, canceled or taken by another call meanwhile.
+- After a failed call a link rests for 5 s, doubling up to 80 s. After calls that cost money and
+  delivered nothing, it rests for 15 s, 1 min, 4 min, 16 min and then an hour at a time.
+- A call that a crash cuts off is charged all the units and data that were booked for it, even if it
+  hadn't been answered.
+- If the ledger can't be written, the keeper hangs up and exits. It won't start on a ledger that's
+  damaged anywhere but in its last line.
+- The first check-in is due one interval after the keeper first runs. If the clock is set back to
+  over a minute before the last one, another is due at once.
+- A file with the name and contents of one that was delivered isn't sent again.
+- An item that arrives damaged twice, or can't be read, is set aside until it's queued again or the
+  keeper restarts.
+- A file's name can't have a line break or another control character.
+- The desk replaces nothing in its inbox: a second story.txt becomes 2-story.txt.
