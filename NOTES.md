@@ -40,5 +40,5 @@
 - A file with the name and contents of one that was delivered isn't sent again.
 - An item that arrives damaged twice, or can't be read, is set aside until it's queued again or the
   keeper restarts.
-- A file's name can't have a line break or another control character.
+- A file's name can't have a line break, a tab or any other byte below a space.
 - The desk replaces nothing in its inbox: a second story.txt becomes 2-story.txt.

@@ -74,8 +74,9 @@ into the reserve or pass the budget.
 - The planner only asks for an expensive call, or another unit of one, for an item with a deadline.
   It never asks to pay for a link that has nothing to send, and when it has a check-in pay, the item
   that it picks to send is a check-in.
-- The step that dials has first bought the call's units and saved that. An item counts as delivered
-  only on the desk's confirmation of its id, and that step saves it before it removes the item.
+- The step that dials has first bought the call's units and saved that. A transfer reports a delivery
+  only when the desk confirms that item's id. The step that handles one saves it before it removes
+  the item.
 
 **Only tested:** that the running keeper acts on those answers, and in time; meeting deadlines and
 choosing links; regular check-ins; keeping to data allowances; resuming; the desk's checks; and
