@@ -21,9 +21,21 @@ pub const settings = """
   }
   """
 
+// One link that's quick and costly, with the default timings. All the money is for check-ins.
+pub const broadband_settings = """
+  \{
+    "budget": 15, "check_in_reserve": 15, "check_in_every": "6h", "cheap_price_per_mb": 0.10,
+    "links": [
+      \{"name": "broadband", "dial_delay": "2s", "unit": "20s", "unit_price": 2,
+       "bytes_per_second": 30000}
+    ]
+  }
+  """
+
 pub table Carrier | dial_delay: Duration | unit: Duration | minimum: Int | cents: Int | speed: Int {
   satellite       | 20s                  | 30s            | 2            | 100        | 1000
   mobile          | 2s                   | 20s            | 1            | 1          | 5000
+  broadband       | 2s                   | 20s            | 1            | 200        | 30_000
 }
 
 // How a link is behaving. A call keeps the conditions that it was dialed in.
@@ -32,11 +44,17 @@ pub data Conditions {
   answers: Bool = true,
   speed: Int? = none,
   drops_after: Duration = forever,
-  ignores_sigterm: Bool = false,
+  hangs_up_in: Duration = 0s,  // how long the dialer takes to put the line down, from SIGTERM
 }
 
 // An answered call, as its carrier saw it.
-pub data Bill { carrier: Carrier, from: MonotonicTime, to: MonotonicTime, bytes: Int = 0 }
+pub data Bill {
+  carrier: Carrier,
+  from: MonotonicTime,
+  to: MonotonicTime,
+  bytes: Int = 0,
+  was_put_down: Bool = false,  // its dialer lived to end it
+}
 
 pub fn Bill.units(self) -> Int {
   var units = @carrier.minimum
@@ -44,7 +62,7 @@ pub fn Bill.units(self) -> Int {
   units
 }
 
-pub shared port Field = Carriers { set, conditions, answer, carry, bills }
+pub shared port Field = Carriers { set, conditions, answer, carry, put_down, bills }
 
 pub type Carriers { links: Map<Carrier, Conditions> = Map(), calls: List<Bill> = [] }
 
@@ -65,6 +83,11 @@ pub fn Carriers.answer(edit self, carrier: Carrier, now: MonotonicTime) -> Size 
 pub fn Carriers.carry(edit self, call: Size, bytes: Int, now: MonotonicTime) {
   @calls[call].bytes += bytes
   @calls[call].to = now
+}
+
+pub fn Carriers.put_down(edit self, call: Size, now: MonotonicTime) {
+  @calls[call].to = now
+  @calls[call].was_put_down = true
 }
 
 // Delivers the keeper's bytes to the desk at the link's speed.
@@ -113,7 +136,7 @@ fn place_call(carrier: Carrier, conditions: Conditions) {
     ),
   )
 
-  Field.carry(call, 0, Clock.monotonic())
+  Field.put_down(call, Clock.monotonic())
 }
 
 fn dial() -> u8 {
@@ -122,11 +145,13 @@ fn dial() -> u8 {
   conditions = Field.conditions(carrier)
   if not conditions.has_signal { return 1 }
   if verb == "probe" { return 0 }
-  if conditions.ignores_sigterm {
-    sockets.receive_signals([:term], _ => place_call(carrier, conditions))
-  } else {
-    _ = sockets.until_signal([:term], 1s, () => place_call(carrier, conditions))
-  }
+  sockets.receive_signals(
+    [:term],
+    signals => tasks.cancel_when(
+      () => place_call(carrier, conditions),
+      () => if signals.next() is not none { _ = tasks.sleep(conditions.hangs_up_in) },
+    ),
+  )
 
   0
 }
@@ -161,6 +186,10 @@ pub fn enqueue(command: Str, size: Size) {
   name = command.words().get(1) else panic("the command names a file")
   write_file(name, contents(name, size))
   expect run_command("field {command}").exit_code == 0
+}
+
+pub fn check_in_now(message: Str) {
+  expect run_command("field check-in '{message}' --within 0s").exit_code == 0
 }
 
 pub fn has_arrived(name: Str, size: Size) -> Bool {

@@ -65,7 +65,7 @@ test "a satellite dial is given up, for nothing, when the mobile link comes back
 
 test "a dialer that won't hang up is killed before the next unit" {
   in_the_field(() => {
-    Field.set(:satellite, Conditions { ignores_sigterm: true })
+    Field.set(:satellite, Conditions { hangs_up_in: forever })
     enqueue("draft story --within 0s", 2000)
     keeper = start_keeper()
     pass_minutes(3)
