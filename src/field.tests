@@ -38,12 +38,13 @@ pub table Carrier | dial_delay: Duration | unit: Duration | minimum: Int | cents
   broadband       | 2s                   | 20s            | 1            | 200        | 30_000
 }
 
-// How a link is behaving. A call keeps the conditions that it was dialed in.
+// How a link is behaving. A call keeps the conditions that it was dialed in, apart from the speed.
 pub data Conditions {
   has_signal: Bool = true,
   answers: Bool = true,
-  speed: Int? = none,
+  speed: Int? = none,  // at 0, the dialer stops reading
   drops_after: Duration = forever,
+  garbles_after: Duration = forever,
   hangs_up_in: Duration = 0s,  // how long the dialer takes to put the line down, from SIGTERM
 }
 
@@ -91,13 +92,23 @@ pub fn Carriers.put_down(edit self, call: Size, now: MonotonicTime) {
 }
 
 // Delivers the keeper's bytes to the desk at the link's speed.
-type SlowInput { call: Size, speed: Int }
+type SlowInput { call: Size, carrier: Carrier }
+
+// Waits until the link is moving. Returns none if the call ends first.
+fn SlowInput.speed(self) -> Int? {
+  loop {
+    speed = Field.conditions(@carrier).speed else @carrier.speed
+    if speed > 0 { return speed }
+    if tasks.sleep(1s) is not :woke { return none }
+  }
+}
 
 SlowInput is Stdin {
   fn read(self, max_bytes: Int) -> Stdin.read {
-    input = Stdin.read(min(max_bytes, @speed))
+    speed = @speed() else return :canceled
+    input = Stdin.read(min(max_bytes, speed))
     if input is :ok(bytes) {
-      if tasks.sleep(1s * bytes.size / @speed) is not :woke { return :canceled }
+      if tasks.sleep(1s * bytes.size / speed) is not :woke { return :canceled }
       Field.carry(@call, bytes.size, Clock.monotonic())
     }
 
@@ -105,9 +116,10 @@ SlowInput is Stdin {
   }
 
   fn read_into(self, edit into: [u8]) -> Stdin.read_into {
-    input = Stdin.read_into(edit into[..min(into.size, @speed)])
+    speed = @speed() else return :canceled
+    input = Stdin.read_into(edit into[..min(into.size, speed)])
     if input is :ok(size) {
-      if tasks.sleep(1s * size / @speed) is not :woke { return :canceled }
+      if tasks.sleep(1s * size / speed) is not :woke { return :canceled }
       Field.carry(@call, size, Clock.monotonic())
     }
 
@@ -116,6 +128,17 @@ SlowInput is Stdin {
 
   fn open_file(self) -> Stdin.open_file { :stream }
   fn stat_file(self) -> Stdin.stat_file { :stream }
+}
+
+// Keeps noting that the call is up, since a dialer that's killed can't say when it ended.
+fn hold_line(call: Size, garbles_after: Duration) {
+  garbles_at = Clock.monotonic() + garbles_after
+  while tasks.sleep(500ms) is :woke {
+    Field.carry(call, 0, Clock.monotonic())
+    if Clock.monotonic() >= garbles_at {
+      io.write_stdout("~noise~\n") catch _ {}
+    }
+  }
 }
 
 fn place_call(carrier: Carrier, conditions: Conditions) {
@@ -128,11 +151,10 @@ fn place_call(carrier: Carrier, conditions: Conditions) {
   tasks.limit_waits(
     conditions.drops_after,
     () => tasks.cancel_when(
-      () => with Stdin = SlowInput { call, speed: conditions.speed else carrier.speed } {
+      () => with Stdin = SlowInput { call, carrier } {
         desk.serve("news") catch _ {}
       },
-      // A dialer that's killed can't say when its call ended.
-      () => while tasks.sleep(500ms) is :woke { Field.carry(call, 0, Clock.monotonic()) },
+      () => hold_line(call, conditions.garbles_after),
     ),
   )
 

@@ -1,8 +1,8 @@
 // These tests run the real keeper, and watch how its calls end from the dialer's side.
-import server/scenarios { wait }
+import server/scenarios { run_command, set_disk_fault, wait }
 import ./field {
-  Carriers, Conditions, Field, broadband_settings, cents_spent, check_in_now, enqueue, in_the_field,
-  printed_by, start_keeper, stop, units_billed,
+  Carriers, Conditions, Field, broadband_settings, cents_billed, cents_spent, pass_minutes,
+  check_in_now, enqueue, in_the_field, printed_by, start_keeper, stop, units_billed,
 }
 
 with scenarios, Field = Carriers.new()
@@ -20,5 +20,52 @@ test "a dialer that's busy with a photograph gets to put the line down" {
     expect Field.bills().map(bill => bill.was_put_down) == [true]
     expect units_billed(:broadband) == [1] and cents_spent() == 200
     expect printed_by("ledger").contains("hung up")
+  })
+}
+
+type Ending = canceled | out_of_money | stalled | garbled | stopped | disk_full | killed
+type Speed = Int where 1000 <= it <= 50_000
+type Seconds = Int where 1 <= it <= 30
+
+// The dialer is promised three quarters of the default hang_up_time.
+type Milliseconds = Int where 0 <= it < 3000
+
+test "however a call is ended, the dialer has time to put the line down within what's paid for" (
+  speed: Speed,
+  seconds: Seconds,
+  hangs_up_in: Milliseconds,
+) {
+  set_time_limit(120s)
+  (ending, stops_reading) = (each(Ending.all), each(false, true))
+
+  // At full speed the photograph takes 8.00, on top of the reserve.
+  budget = if ending is :out_of_money { 23 } else { 100 }
+  in_the_field(broadband_settings.replace(`"budget": 15`, "\"budget\": {budget}"), () => {
+    conditions = Conditions {
+      speed,
+      garbles_after: if ending is :garbled { 1s * seconds } else { forever },
+      hangs_up_in: 1ms * hangs_up_in,
+    }
+
+    Field.set(:broadband, conditions)
+    enqueue("photo a.jpg --within 0s", 2_000_000)
+    keeper = start_keeper()
+    wait(2s + 1s * seconds)
+
+    // No signal means that there's no second call, and leaves this one as it is.
+    speed_now = if stops_reading or ending is :stalled { 0 } else { speed }
+    Field.set(:broadband, Conditions { has_signal: false, speed: speed_now })
+    match ending {
+      :canceled => expect run_command("field cancel a.jpg").exit_code == 0
+      :stopped => stop(keeper)
+      :disk_full => set_disk_fault(:full)
+      :killed => keeper.signal(:kill)
+      :out_of_money | :stalled | :garbled => {}
+    }
+
+    pass_minutes(3)
+    set_disk_fault(:ok)
+    expect Field.bills().map(bill => bill.was_put_down) == [true]
+    expect cents_billed() <= cents_spent() <= (budget - 15) * 100
   })
 }
