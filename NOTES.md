@@ -19,6 +19,7 @@
 5. I never pay an expensive link for a routine item, and I do for a deadline that needs it.
 6. Nothing leaves my outbox, or shows as delivered, until the desk has confirmed every byte.
 7. A broken transfer resumes where it stopped.
+8. My dialer always gets its chance to put the line down before the next unit begins.
 
 ## Other rules
 - Check-ins go first, then items by deadline, and then routine drafts and photographs, oldest first.

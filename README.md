@@ -59,6 +59,9 @@ run in two ways:
   which also does the signing in and the encryption. It hangs up at SIGTERM, and exits only once the
   line is down.
 
+Whenever the keeper ends a call, the dialer gets SIGTERM and three quarters of `hang_up_time`,
+however much is unsent and even if it has stopped reading. Only then is it killed.
+
 The charges are only as true as that. Stop the keeper before the computer sleeps. If the computer
 or its disk freezes during a call, the hang-up is late, and the carrier's extra units can break
 into the reserve or pass the budget.
@@ -78,7 +81,8 @@ into the reserve or pass the budget.
   only when the desk confirms that item's id. The step that handles one saves it before it removes
   the item.
 
-**Only tested:** that the running keeper acts on those answers, and in time; meeting deadlines and
+**Only tested:** that the running keeper acts on those answers, and in time; that the dialer gets its
+time to hang up; meeting deadlines and
 choosing links; regular check-ins; keeping to data allowances; resuming; the desk's checks; and
 recovering from kills, power cuts and failing disks. Most of those tests run the real keeper and
 desk against simulated carriers that work out their own bills. The scripts in test/ use real

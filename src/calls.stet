@@ -10,14 +10,14 @@ fn Keeper.live(self, at: Size) -> edit LiveCall {
 }
 
 fn Keeper.dial_if_worthwhile(edit self, at: Size) {
-  claim before Dialer.call(_, _, _, _) { Books.open_call returned some(_) }
+  claim before Dialer.call(_, _, _) { Books.open_call returned some(_) }
 
   payer = @backlog.items[@order_for(at).payer else return]
   link = @lines[at].link
   purpose = ledger.purpose_of(payer.kind)
   units = meter.units_needed(link.tariff, 0s, @settings.hang_up_time)
   number = @books.open_call(link, units, purpose, Clock.now()) else return
-  @dialer.call(at, link, @settings.hang_up_time)
+  @dialer.call(at, link)
   say("{link.name}: dialing for {payer.name}")
   @lines[at].call = LiveCall.new(link, number, purpose, payer.id, Clock.monotonic())
 }

@@ -46,7 +46,7 @@ pub fn run(folder: Path, settings: Config, program: cli.Setting) {
     books: Books.open(folder, settings.budget, Clock.now()),
     outbox: Outbox.open(folder),
     backlog: Backlog.new(),
-    dialer: Dialer.new(program),
+    dialer: Dialer.new(program, settings.hang_up_time),
     lines: settings.links.map(link => Line.new(link)),
   }
 
@@ -61,7 +61,8 @@ pub fn run(folder: Path, settings: Config, program: cli.Setting) {
 fn Keeper.run(edit self, signals: sockets.SignalQueue) {
   @watch(signals) catch e {
     // The journal may be what failed, so these calls are left for the next run to find cut off.
-    @dialer.children.stop_all()
+    for at in 0..@lines.size { @hang_up(at, :hung_up) }
+    for at in 0..@lines.size { @dialer.wait_until_down(at) }
     notices.finish()
     fail e
   }
