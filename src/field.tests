@@ -21,21 +21,27 @@ pub const settings = """
   }
   """
 
-// One link that's quick and costly, with the default timings. All the money is for check-ins.
-pub const broadband_settings = """
-  \{
-    "budget": 15, "check_in_reserve": 15, "check_in_every": "6h", "cheap_price_per_mb": 0.10,
-    "links": [
-      \{"name": "broadband", "dial_delay": "2s", "unit": "20s", "unit_price": 2,
-       "bytes_per_second": 30000}
-    ]
-  }
-  """
-
 pub table Carrier | dial_delay: Duration | unit: Duration | minimum: Int | cents: Int | speed: Int {
   satellite       | 20s                  | 30s            | 2            | 100        | 1000
   mobile          | 2s                   | 20s            | 1            | 1          | 5000
   broadband       | 2s                   | 20s            | 1            | 200        | 30_000
+  handset         | 3s                   | 20s            | 3            | 50         | 2000
+}
+
+// Settings for one link, with the default timings. Unless `for_work` adds to the budget, it's all
+// reserved for check-ins.
+pub fn Carrier.settings(self, for_work: Int = 0) -> Text {
+  """
+    \{
+      "budget": {15 + for_work}, "check_in_reserve": 15, "check_in_every": "6h",
+      "cheap_price_per_mb": 0.50,
+      "links": [
+        \{"name": "{@name}", "dial_delay": "{@dial_delay}", "unit": "{@unit}",
+         "unit_price": {@cents / 100}.{(@cents % 100).zero_pad(2)}, "minimum_units": {@minimum},
+         "bytes_per_second": {@speed}}
+      ]
+    }
+    """
 }
 
 // How a link is behaving. A call keeps the conditions that it was dialed in, apart from the speed.

@@ -1,14 +1,14 @@
 // These tests run the real keeper, and watch how its calls end from the dialer's side.
 import server/scenarios { run_command, set_disk_fault, wait }
 import ./field {
-  Carriers, Conditions, Field, broadband_settings, cents_billed, cents_spent, pass_minutes,
-  check_in_now, enqueue, in_the_field, printed_by, start_keeper, stop, units_billed,
+  Carrier, Carriers, Conditions, Field, cents_billed, cents_spent, pass_minutes, check_in_now,
+  enqueue, in_the_field, printed_by, start_keeper, stop, units_billed,
 }
 
 with scenarios, Field = Carriers.new()
 
 test "a dialer that's busy with a photograph gets to put the line down" {
-  in_the_field(broadband_settings, () => {
+  in_the_field(Carrier.broadband.settings(), () => {
     Field.set(:broadband, Conditions { hangs_up_in: 500ms })
     enqueue("photo a.jpg", 3_000_000)
     check_in_now("All well")
@@ -38,9 +38,9 @@ test "however a call is ended, the dialer has time to put the line down within w
   set_time_limit(120s)
   (ending, stops_reading) = (each(Ending.all), each(false, true))
 
-  // At full speed the photograph takes 8.00, on top of the reserve.
-  budget = if ending is :out_of_money { 23 } else { 100 }
-  in_the_field(broadband_settings.replace(`"budget": 15`, "\"budget\": {budget}"), () => {
+  // At full speed the photograph takes 8.00.
+  for_work = if ending is :out_of_money { 8 } else { 85 }
+  in_the_field(Carrier.broadband.settings(for_work), () => {
     conditions = Conditions {
       speed,
       garbles_after: if ending is :garbled { 1s * seconds } else { forever },
@@ -66,6 +66,6 @@ test "however a call is ended, the dialer has time to put the line down within w
     pass_minutes(3)
     set_disk_fault(:ok)
     expect Field.bills().map(bill => bill.was_put_down) == [true]
-    expect cents_billed() <= cents_spent() <= (budget - 15) * 100
+    expect cents_billed() <= cents_spent() <= for_work * 100
   })
 }
