@@ -24,6 +24,11 @@ fn Keeper.dial_if_worthwhile(edit self, at: Size) {
 
 // Returns when the call's meter next has to be looked at.
 fn Keeper.tend_call(edit self, at: Size) -> MonotonicTime? {
+  // Check-ins' money never buys a unit while a draft or a photograph has the line.
+  claim before Books.extend_call(_, _, _, purpose) {
+    purpose is :work or (old self).live(at).transfer.unanswered_work() is none
+  }
+
   if @live(at).ending is not none { return none }
   if @live(at).is_stalled(@lines[at].link, @settings.patience, Clock.monotonic()) {
     @hang_up(at, :stalled)

@@ -15,7 +15,7 @@ import ./config { Config }
 import ./dialer { Dialer }
 import ./history { Delivery }
 import ./item { Id, Item }
-import ./ledger { Outcome, Purpose }
+import ./ledger { Ledger, Outcome, Purpose }
 import ./line { Line }
 import ./meter
 import ./notices { Notices, say }
@@ -41,6 +41,9 @@ type Keeper {
 
 // Runs until a signal or a failure. Either way, it hangs up before it returns.
 pub fn run(folder: Path, settings: Config, program: cli.Setting) {
+  // So the claim there, on who pays, covers every unit that's added to a call.
+  claim never uses Ledger.extend except [Keeper.tend_call]
+
   var keeper = Keeper {
     settings,
     books: Books.open(folder, settings.budget, Clock.now()),

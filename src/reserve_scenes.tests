@@ -1,8 +1,8 @@
 // These tests run the real keeper while a check-in waits behind other work on a link that slows.
-import server/scenarios { main_host, wait }
+import server/scenarios { main_host, run_command, wait }
 import ./field {
-  Carrier, Carriers, Conditions, Field, cents_in_ledger, check_in_now, enqueue, in_the_field,
-  pass_minutes, printed_by, start_keeper, stop, units_billed,
+  Carrier, Carriers, Conditions, Field, cents_billed, cents_spent, cents_in_ledger, check_in_now,
+  enqueue, in_the_field, pass_minutes, printed_by, start_keeper, stop, units_billed,
 }
 
 with scenarios, Field = Carriers.new()
@@ -48,5 +48,46 @@ test "a check-in that's stuck behind a photograph goes first on a new call" {
     // The photograph filled the second call too, from where it had stopped.
     bytes = Field.bills().map(bill => bill.bytes)
     expect bytes[1] > speed * 10 and partial_bytes() > bytes[0] + bytes[1] / 2
+  })
+}
+
+type Seconds = Int where 0 <= it <= 60
+
+// Even the slowest carries all the check-ins within one unit.
+type Speed = Int where 100 <= it <= 5000
+
+// After a pause, the link changes its speed and she checks in.
+data Spell { pause: Seconds, speed: Speed, cancels_work: Bool }
+
+type Spells = List<Spell> where 1 <= it.size <= 4
+
+test "whatever else is sent, no check-in costs more than a call of its own" (
+  spells: Spells,
+  is_draft: Bool,
+  is_urgent: Bool,
+  has_money_for_work: Bool,
+) {
+  set_time_limit(120s)
+  carrier = each(Carrier.broadband, Carrier.handset, Carrier.mobile)
+  for_work = if has_money_for_work { 20 } else { 0 }
+  in_the_field(carrier.settings(for_work), () => {
+    Field.set(carrier, Conditions {})
+    due = if is_urgent { " --within 0s" } else { "" }
+    enqueue("{if is_draft { "draft" } else { "photo" }} work{due}", carrier.speed * 100)
+    check_in_now("first")
+    keeper = start_keeper()
+    for at, spell in spells {
+      wait(carrier.dial_delay + 1s * spell.pause)
+      Field.set(carrier, Conditions { speed: spell.speed })
+      if spell.cancels_work { _ = run_command("field cancel work") }
+      check_in_now("number {at}")
+    }
+
+    pass_minutes(5)
+    stop(keeper)
+    check_ins = spells.size + 1
+    expect cents_in_ledger("Spent on check-ins") <= check_ins * carrier.minimum * carrier.cents
+    expect cents_in_ledger("Spent on drafts and photos") <= for_work * 100
+    expect check_ins_delivered() == check_ins and cents_spent() == cents_billed()
   })
 }

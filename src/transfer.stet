@@ -1,7 +1,7 @@
 // The keeper's side of the talk on one call: what to ask next, and what each reply means. It uses
 // no ports.
 import ./config { Speed }
-import ./item { Item }
+import ./item { Id, Item }
 import ./wire { ChunkSize, Offer, Reply, Request }
 
 // A few chunks are kept in flight, to hide a satellite's round trip. They're sized to take about
@@ -59,6 +59,12 @@ pub fn traffic(request: Request) -> Size {
 // Returns when the wait for the next reply began, or none if no reply is owed.
 pub fn Transfer.waiting_since(self) -> MonotonicTime? {
   if @in_flight.is_empty() { none } else { @quiet_since }
+}
+
+// Returns the draft or photograph that the desk has yet to answer for. Nothing can overtake it.
+pub fn Transfer.unanswered_work(self) -> Id? {
+  item = try @item
+  if @in_flight.is_empty() or item.kind is :check_in { none } else { item.id }
 }
 
 // Returns the next request that advances `wanted`, or none if it has to wait. Another item's
