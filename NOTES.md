@@ -11,7 +11,8 @@
   them up by raising them in keeper.json.
 
 ## Rules that must always hold
-1. Photographs never spend the money reserved for my check-ins.
+1. Photographs and drafts never spend the money reserved for my check-ins, however the link's speed
+   changes.
 2. The keeper never buys more than my budget, or sends more than a link's data allowance.
 3. Every call is charged in whole billing units, and at least its minimum, even if it drops or the
    keeper crashes.
@@ -25,6 +26,11 @@
 - Check-ins go first, then items by deadline, and then routine drafts and photographs, oldest first.
 - Check-ins spend the reserve before the rest of the budget. Each unit is put down to the item that
   made it necessary, so work that fills a check-in's call is free, and so is the reverse.
+- A check-in never buys a unit while it's waiting behind a draft or a photograph that the desk has
+  yet to answer for on that call, even one that's since been canceled. If that very item would buy
+  the unit in its own right, it does, from outside the reserve. Otherwise the call is closed before
+  the unit begins, and the check-in goes first on a new call, with no rest between them, even if
+  that call's minimum costs more than the unit would have.
 - A deadline is left to the cheapest link that would meet it, or else to the quickest. A link whose
   calls have been failing gives way to one whose calls haven't.
 - Routine items are paid for only on the cheapest cheap link that's working.

@@ -34,6 +34,9 @@ Each begins with the folder that has keeper.json. They work whether or not `run`
 
 If no check-in is waiting in the last quarter of the interval, the keeper writes an automatic one.
 
+If a link slows, a check-in can get stuck behind work that's already on its way. It never pays to
+wait there: unless that work is worth the next unit itself, the keeper hangs up and dials again.
+
 ## Settings
 [demo/keeper.json](demo/keeper.json) is a sample. Restart `run` after a change.
 
@@ -77,16 +80,18 @@ into the reserve or pass the budget.
 - The planner only asks for an expensive call, or another unit of one, for an item with a deadline.
   It never asks to pay for a link that has nothing to send, and when it has a check-in pay, the item
   that it picks to send is a check-in.
+- The running keeper never adds a unit to a call from the check-ins' money while its record of that
+  call has a draft or a photograph that the desk has yet to answer for.
 - The step that dials has first bought the call's units and saved that. A transfer reports a delivery
   only when the desk confirms that item's id. The step that handles one saves it before it removes
   the item.
 
-**Only tested:** that the running keeper acts on those answers, and in time; that the dialer gets its
-time to hang up; meeting deadlines and
-choosing links; regular check-ins; keeping to data allowances; resuming; the desk's checks; and
-recovering from kills, power cuts and failing disks. Most of those tests run the real keeper and
-desk against simulated carriers that work out their own bills. The scripts in test/ use real
-processes, signals and large files. It hasn't been tried with a real modem.
+**Only tested:** that the running keeper acts on those answers, and in time; that the dialer gets
+its time to hang up; keeping that record of what's unanswered, and dialing again for the check-in;
+meeting deadlines and choosing links; regular check-ins; keeping to data allowances; resuming; the
+desk's checks; and recovering from kills, power cuts and failing disks. Most of those tests run the
+real keeper and desk against simulated carriers that work out their own bills. The scripts in test/
+use real processes, signals and large files. It hasn't been tried with a real modem.
 
 ## Where things are
 | In src/ | What it has |

@@ -52,6 +52,8 @@ pub fn Backlog.newly_late(edit self, check_in_due: Moment, now: Moment) -> List<
 
 // Returns a job for each item, in the same order.
 pub fn Backlog.jobs(self, past: History, check_in_due: Moment, now: Moment) -> List<Job> {
+  claim result.size == @items.size and every at, job in result { job.kind == @items[at].kind }
+
   @items.map(item => Job {
     kind: item.kind,
     bytes_left: item.size - past.bytes_confirmed(item.id),

@@ -208,6 +208,10 @@ fn Keeper.tend_idle_line(edit self, at: Size) {
 }
 
 fn Keeper.order_for(self, at: Size) -> Order {
+  claim if result.payer is some(payer) and @backlog.items[payer].kind is :check_in {
+    @lines[at].call?.transfer.unanswered_work() is none
+  }
+
   books = @books.past.ledger
   funds = Funds {
     for_check_ins: books.funds(@settings.budget, :check_in),
@@ -215,10 +219,13 @@ fn Keeper.order_for(self, at: Size) -> Order {
   }
 
   jobs = @backlog.jobs(@books.past, @check_in_due(), Clock.now())
-  planner.order_for(at, jobs, @lines.map(line => @route(line)), funds, @settings.deadline_margin)
+  routes = @lines.map(line => @route(line))
+  planner.order_for(at, jobs, routes, funds, @settings.deadline_margin)
 }
 
 fn Keeper.route(self, line: Line) -> Route {
+  claim (result.unanswered is :nothing) == (line.call?.transfer.unanswered_work() is none)
+
   now = Clock.monotonic()
   route = Route {
     link: line.link,
@@ -234,6 +241,10 @@ fn Keeper.route(self, line: Line) -> Route {
     units_bought: @books.call(live.number).units(),
     carrying: @backlog.position(live.carrying),
     paid_for: @backlog.position(live.paid_for),
+    unanswered: match live.transfer.unanswered_work() {
+      some(id) => :work(@backlog.position(id))
+      none => :nothing
+    },
   }
 }
 

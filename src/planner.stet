@@ -15,6 +15,11 @@ pub type Stage =
   | dialing(wait: Duration)    // it should be answered after this long
   | online(elapsed: Duration)  // it was answered this long ago
 
+// What a call has sent of a draft or a photograph, and the desk has yet to answer for.
+pub type Unanswered =
+  | nothing
+  | work(job: Size?)  // it's no longer a job if it was canceled, set aside or delivered meanwhile
+
 // A link as it is now. A job is named by its position in the list.
 pub data Route {
   link: Link,
@@ -25,6 +30,7 @@ pub data Route {
   units_bought: Int = 0,  // for the current call
   carrying: Size? = none,
   paid_for: Size? = none,  // the job that the current call last bought units for
+  unanswered: Unanswered = :nothing,
 }
 
 pub data Funds { for_check_ins: Money, for_work: Money }
@@ -149,6 +155,11 @@ fn is_undercut(job: Job, this: Size, routes: [Route]) -> Bool {
   false
 }
 
+// Says whether the link is worth paying for the job, even with no deadline.
+fn takes_as_routine(job: Job, this: Size, routes: [Route]) -> Bool {
+  routes[this].link.is_cheap and not is_undercut(job, this, routes)
+}
+
 // Says whether another call is sending the job, or is about to.
 fn is_taken(job: Size, needed: Size?, this: Size, routes: [Route]) -> Bool {
   for other, route in routes {
@@ -177,6 +188,11 @@ pub fn order_for(
     result.cargo is some(cargo) and jobs[cargo].kind is :check_in
   }
 
+  // And it isn't waiting behind other work.
+  claim if result.payer is some(payer) and jobs[payer].kind is :check_in {
+    routes[this].unanswered is :nothing
+  }
+
   // With nothing to send, nothing is paid for.
   claim result.payer is none or result.cargo is not none
   claim if result.cargo is some(cargo) { cargo < jobs.size }
@@ -190,16 +206,25 @@ pub fn order_for(
   }
 
   pressing = copy open.first_where(at => urgent[at] == this)
-  routine =
-    copy open.first_where(at => route.link.is_cheap and not is_undercut(jobs[at], this, routes))
+  routine = copy open.first_where(at => takes_as_routine(jobs[at], this, routes))
   check_in = copy open.first_where(at => jobs[at].kind is :check_in)
 
   // A dial goes on for as long as its own job needs it, since it was paid for from that job's
   // money.
-  payer = if route.stage is :dialing(_) {
+  var payer = if route.stage is :dialing(_) {
     copy open.first_where(at => route.paid_for == at)
   } else {
     pressing else routine
+  }
+
+  // A check-in can't overtake work that's in flight, so its unit would be spent on that work. The
+  // work pays if it would in its own right. Otherwise the call ends, and a new one is dialed.
+  if payer is some(first) and jobs[first].kind is :check_in and route.unanswered is :work(ahead) {
+    payer = copy open.first_where(
+      at => ahead == at
+        and jobs[at].kind is not :check_in
+        and (urgent[at] == this or takes_as_routine(jobs[at], this, routes))
+    )
   }
 
   Order { payer, cargo: check_in else pressing else copy open.first() }

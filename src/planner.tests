@@ -122,3 +122,27 @@ test "a dial is given up once another call has its job" {
   expect orders([draft(200s), photo], [mobile, dialing])[1].payer == 0
   expect orders([draft(200s), photo], [working, dialing])[1].payer is none
 }
+
+test "a check-in doesn't pay while it's behind work, which pays only in its own right" {
+  behind = Route { ..on_satellite, unanswered: :work(1) }
+  expect orders([check_in(0s), draft(0s)], [no_mobile, behind])[1] == Order { payer: 1, cargo: 0 }
+  expect payers([check_in(0s), draft(1h)], [no_mobile, Route { ..behind, paid_for: 1 }])
+    == "satellite 1"
+
+  // It's routine, can wait, can't be afforded or has been canceled.
+  expect orders([check_in(0s), each(photo, draft(1h))], [no_mobile, behind])[1]
+    == Order { payer: none, cargo: 0 }
+  expect payers([check_in(0s), Job { ..photo, due_in: 0s }], [no_mobile, behind], for_work: 1) == ""
+  expect payers([check_in(0s)], [no_mobile, Route { ..behind, unanswered: :work(none) }]) == ""
+}
+
+test "on a cheap link, routine work that's ahead of a check-in pays" {
+  behind = Route { ..mobile, stage: :online(10s), units_bought: 1, unanswered: :work(2) }
+  expect payers([check_in(each(0s, 1h)), photo, photo], [behind]) == "mobile 2"
+}
+
+test "a deadline that's waiting behind a check-in doesn't pay in its place" {
+  behind = Route { ..on_satellite, unanswered: :work(2) }
+  expect payers([check_in(0s), draft(0s), photo], [no_mobile, behind]) == ""
+  expect payers([check_in(1h), draft(0s), photo], [no_mobile, behind]) == "satellite 1"
+}

@@ -1,8 +1,8 @@
 // These tests run the real keeper while a check-in waits behind other work on a link that slows.
-import server/scenarios { main_host, run_command, wait }
+import server/scenarios { becomes_true, main_host, run_command, wait }
 import ./field {
   Carrier, Carriers, Conditions, Field, cents_billed, cents_spent, cents_in_ledger, check_in_now,
-  enqueue, in_the_field, pass_minutes, printed_by, start_keeper, stop, units_billed,
+  enqueue, has_arrived, in_the_field, pass_minutes, printed_by, start_keeper, stop, units_billed,
 }
 
 with scenarios, Field = Carriers.new()
@@ -36,7 +36,10 @@ test "a check-in that's stuck behind a photograph goes first on a new call" {
     keeper = start_keeper()
     wait(carrier.dial_delay + slows_after)
     slow_down_and_check_in(carrier, speed)
-    wait(20s)
+    due = Clock.monotonic() + 20s
+    _ = becomes_true(20s, () => Field.bills()[0].was_put_down)
+    between_calls = partial_bytes()
+    wait(due - Clock.monotonic())
     delivered_in_time = check_ins_delivered()
     pass_minutes(3)
     stop(keeper)
@@ -46,8 +49,35 @@ test "a check-in that's stuck behind a photograph goes first on a new call" {
     expect printed_by("ledger").count("hung up") == 2
 
     // The photograph filled the second call too, from where it had stopped.
-    bytes = Field.bills().map(bill => bill.bytes)
-    expect bytes[1] > speed * 10 and partial_bytes() > bytes[0] + bytes[1] / 2
+    expect between_calls > carrier.speed * 9 and partial_bytes() - between_calls > speed * 10
+  })
+}
+
+test "a deadline's photograph pays for the units that a check-in spends waiting behind it" {
+  in_the_field(Carrier.broadband.settings(for_work: 40), () => {
+    Field.set(:broadband, Conditions {})
+    enqueue("photo a.jpg --within 0s", 450_000)
+    keeper = start_keeper()
+    wait(12s)
+    slow_down_and_check_in(:broadband, 1200)
+    pass_minutes(3)
+    stop(keeper)
+    expect check_ins_delivered() == 1 and has_arrived("a.jpg", 450_000)
+    expect Field.bills().size == 1 and cents_in_ledger("Spent on check-ins") == 0
+    expect cents_spent() == cents_billed()
+  })
+}
+
+test "a check-in that's slow by itself still buys the units that it needs" {
+  in_the_field(Carrier.broadband.settings(), () => {
+    Field.set(:broadband, Conditions { speed: 100 })
+    enqueue("photo a.jpg", 3_000_000)
+    check_in_now("x".repeat(2500))
+    keeper = start_keeper()
+    pass_minutes(2)
+    stop(keeper)
+    expect check_ins_delivered() == 1 and units_billed(:broadband) == [2]
+    expect cents_in_ledger("Spent on check-ins") == 400
   })
 }
 

@@ -86,3 +86,20 @@ test "chunks grow on a quick link and shrink on a slow one, whose speed is measu
   _ = transfer.hear(:have(2000), now + 20s)
   expect transfer.chunk_size == 256 and transfer.take_speed_sample() == 100
 }
+
+test "work is unanswered from its offer until the reply to its last request" {
+  (a, now) = (photo("a", 2000), Clock.monotonic())
+  check_in = Item { ..photo("b", 1), kind: :check_in }
+  var transfer = Transfer.new(1000, now)
+  _ = transfer.requests(a, now)
+  expect transfer.unanswered_work() == a.id
+  _ = transfer.hear(:have(0), now)
+  expect transfer.unanswered_work() is none
+
+  // Another call finishes it, and there's still a chunk in flight on this one.
+  _ = transfer.requests(a, now)
+  _ = transfer.hear(:done(a.id), now)
+  expect transfer.requests(check_in, now) == "" and transfer.unanswered_work() == a.id
+  _ = transfer.hear(:done(a.id), now)
+  expect transfer.requests(check_in, now) != "" and transfer.unanswered_work() is none
+}
