@@ -1,14 +1,9 @@
 # Notes
 
 ## Open questions
-- **May an urgent draft spend the check-in reserve?** The spec only forbids photographs. Here drafts
-  can't either, since a missed check-in may start a search for her.
-- **Is an item still worth the satellite once its deadline can't be met?** Here it is, if the money
-  left can pay for all of it.
-- **Should check-ins go out with nobody at the keyboard?** Here they do, and such a check-in says
-  that it's automatic and doesn't show that she is well.
-- **Do the budget and the allowances renew?** Here they cover the whole assignment, and she tops
-  them up by raising them in keeper.json.
+- **What if the money left would pay for one more unit, but not for a new call's minimum?** Here a
+  check-in that's stuck behind work still doesn't buy the unit, so it waits for a cheaper link or a
+  larger budget.
 
 ## Rules that must always hold
 1. Photographs and drafts never spend the money reserved for my check-ins, however the link's speed
@@ -24,6 +19,10 @@
 
 ## Other rules
 - Check-ins go first, then items by deadline, and then routine drafts and photographs, oldest first.
+- An item whose deadline can't be met still dials, if the money left can pay for all of it.
+- Automatic check-ins go out with nobody at the keyboard. Each says that it's automatic, and doesn't
+  show that she is well.
+- The budget and the allowances don't renew. She tops them up by raising them in keeper.json.
 - Check-ins spend the reserve before the rest of the budget. Each unit is put down to the item that
   made it necessary, so work that fills a check-in's call is free, and so is the reverse.
 - A check-in never buys a unit while it's waiting behind a draft or a photograph that the desk has
