@@ -1,6 +1,6 @@
 // These tests play the keeper's side of a call to the real desk.
 import tasks
-import server/scenarios { read_file, remove_file, run_command }
+import server/scenarios { CommandResult, read_file, remove_file, run_command }
 import ./item
 import ./main
 
@@ -97,5 +97,16 @@ test "bytes that a failed sync left behind aren't trusted" {
     faults = "error(Disk.sync_yielding, 11, failed(other)), error(Disk.size, 1, failed(other)), late_power_loss(after_failed_sync, 1)"
     _ = simulate(replay: faults, () => call(requests))
     expect call(requests).ends_with("DONE {id}\n") and read_file("news/inbox/story") == "0123456789"
+  })
+}
+
+test "a photograph that's cut off in mid-chunk resumes on the next call" {
+  with_desk(() => {
+    bridge = "3ff507b071972cb8daea1cf74e7273c8"
+    offered = "OFFER {bridge} 20 bridge.jpg\n"
+    expect run_command("news desk", input: "{offered}DATA 0 8\n01234567DATA 8 12\n89abc")
+      == CommandResult { exit_code: 0, stdout: "HAVE 0\nHAVE 8\nHAVE 13\n" }
+    expect run_command("news desk", input: "{offered}DATA 13 7\ndefghij")
+      == CommandResult { exit_code: 0, stdout: "HAVE 13\nDONE {bridge}\n" }
   })
 }
