@@ -1,5 +1,5 @@
 // These tests run the real keeper, and watch how its calls end from the dialer's side.
-import server/scenarios { run_command, set_disk_fault, wait }
+import server/scenarios { becomes_true, run_command, set_disk_fault, wait }
 import ./field {
   Carrier, Carriers, Conditions, Field, cents_billed, cents_spent, pass_minutes, check_in_now,
   enqueue, in_the_field, printed_by, start_keeper, stop, units_billed,
@@ -20,6 +20,21 @@ test "a dialer that's busy with a photograph gets to put the line down" {
     expect Field.bills().map(bill => bill.was_put_down) == [true]
     expect units_billed(:broadband) == [1] and cents_spent() == 200
     expect printed_by("ledger").contains("hung up")
+  })
+}
+
+test "a keeper that fails lets all its dialers put their lines down, each in time" {
+  in_the_field(() => {
+    Field.set(:satellite, Conditions { hangs_up_in: 2900ms })
+    Field.set(:mobile, Conditions { speed: 200, hangs_up_in: 2900ms })
+    enqueue("draft story --within 4m", 80_000)
+    enqueue("photo a.jpg", 100_000)
+    keeper = start_keeper()
+    expect becomes_true(3m, () => Field.bills().count(bill => not bill.was_put_down) == 2)
+    set_disk_fault(:full)
+    expect keeper.wait_for_exit(1m) == 1
+    set_disk_fault(:ok)
+    expect Field.bills().all(bill => bill.was_put_down) and cents_billed() <= cents_spent()
   })
 }
 
