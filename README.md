@@ -80,8 +80,8 @@ into the reserve or pass the budget.
 - The planner only asks for an expensive call, or another unit of one, for an item with a deadline.
   It never asks to pay for a link that has nothing to send, and when it has a check-in pay, the item
   that it picks to send is a check-in.
-- The running keeper never adds a unit to a call from the check-ins' money while its record of that
-  call has a draft or a photograph that the desk has yet to answer for.
+- The running keeper never buys another unit of a call for a check-in while its record of that call
+  has a draft or a photograph that the desk has yet to answer for.
 - The step that dials has first bought the call's units and saved that. A transfer reports a delivery
   only when the desk confirms that item's id. The step that handles one saves it before it removes
   the item.
