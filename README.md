@@ -62,12 +62,12 @@ run in two ways:
   which also does the signing in and the encryption. It hangs up at SIGTERM, and exits only once the
   line is down.
 
-Whenever the keeper ends a call, the dialer gets SIGTERM and three quarters of `hang_up_time`,
-however much is unsent and even if it has stopped reading. Only then is it killed.
-
 The charges are only as true as that. Stop the keeper before the computer sleeps. If the computer
 or its disk freezes during a call, the hang-up is late, and the carrier's extra units can break
 into the reserve or pass the budget.
+
+Whenever the keeper ends a call, the dialer gets SIGTERM and three quarters of `hang_up_time`,
+however much is unsent and even if it has stopped reading. Only then is it killed.
 
 ## How we know it works
 **Proved,** for every input:

@@ -41,7 +41,7 @@ type Keeper {
 
 // Runs until a signal or a failure. Either way, it hangs up before it returns.
 pub fn run(folder: Path, settings: Config, program: cli.Setting) {
-  // So the claim there, on who pays, covers every unit that's added to a call.
+  // Only `tend_call` buys more units for a call, so its claim on who pays covers them all.
   claim never uses Ledger.extend except [Keeper.tend_call]
 
   var keeper = Keeper {
@@ -208,6 +208,7 @@ fn Keeper.tend_idle_line(edit self, at: Size) {
 }
 
 fn Keeper.order_for(self, at: Size) -> Order {
+  // A check-in is never asked to pay while it's behind other work.
   claim if result.payer is some(payer) and @backlog.items[payer].kind is :check_in {
     @lines[at].call?.transfer.unanswered_work() is none
   }
@@ -219,8 +220,7 @@ fn Keeper.order_for(self, at: Size) -> Order {
   }
 
   jobs = @backlog.jobs(@books.past, @check_in_due(), Clock.now())
-  routes = @lines.map(line => @route(line))
-  planner.order_for(at, jobs, routes, funds, @settings.deadline_margin)
+  planner.order_for(at, jobs, @lines.map(line => @route(line)), funds, @settings.deadline_margin)
 }
 
 fn Keeper.route(self, line: Line) -> Route {
