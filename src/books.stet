@@ -8,10 +8,17 @@ import ./ledger { Call, Ledger, Purpose }
 
 pub type Books {
   pub readonly past: History,
-  budget: Budget,
+  pub readonly budget: Budget,
   journal: Journal,
   unsaved_progress: Set<Id> = Set(),
 }
+  // Only a call's bill can take the total past the budget, or work's share into the reserve.
+  claim every pub method except [close_call] {
+    @budget == old @budget
+      and ledger.keeps_budget(old @past.ledger, @past.ledger, @budget)
+      and (@past.ledger.spent_on_work == old @past.ledger.spent_on_work
+        or @past.ledger.spent_on_work + @budget.reserve <= @budget.total)
+  }
 
 pub fn Books.open(folder: Path, budget: Budget, now: Moment) -> Books {
   (file, past) = journal.open(folder)
@@ -65,6 +72,19 @@ pub fn Books.book_bytes(edit self, number: Size, bytes: Size) {
 }
 
 pub fn Books.close_call(edit self, number: Size, bill: Call) {
+  require number < @past.ledger.calls.size
+  claim if succeeds {
+    @past.ledger.calls == (old @past.ledger.calls).with_item_at(number, bill)
+  }
+
+  // A bill that's within its booking only gives money back.
+  spec booked = old @past.ledger.calls[number]
+  claim if bill.unit_price == booked.unit_price
+      and bill.check_in_units <= booked.check_in_units
+      and bill.work_units <= booked.work_units {
+    ledger.spends_no_more(old @past.ledger, @past.ledger)
+  }
+
   @record(:call(number, bill))
   @save_progress()
 }

@@ -74,6 +74,11 @@ pub fn LiveCall.bill(self, booked: ledger.Call, tariff: Tariff, now: MonotonicTi
   // How it ended makes no difference.
   claim if @answered_at is some(at) { result.units() == tariff.units_for(now - at) }
 
+  // A call that ended within the units that were bought costs neither purpose any more.
+  claim if result.units() <= booked.units() {
+    result.check_in_units <= booked.check_in_units and result.work_units <= booked.work_units
+  }
+
   // Settling a call whose latest units were for work takes nothing more from check-ins.
   claim if @purpose is :work { result.check_in_units <= booked.check_in_units }
 

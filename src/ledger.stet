@@ -56,7 +56,13 @@ fn Call.extended(self, units: Size, purpose: Purpose) -> Call {
 // the latest units were bought for.
 pub fn Call.settled(self, units: Size, latest: Purpose) -> Call {
   claim result.units() == units
-  claim if latest is :work { result.check_in_units <= @check_in_units }
+
+  // Units that never began only come off, and any beyond those that were bought go to `latest`.
+  claim result.check_in_units <= @check_in_units or (latest is :check_in and units > @units())
+  claim result.work_units <= @work_units or (latest is :work and units > @units())
+  claim if units >= @units() {
+    result.check_in_units >= @check_in_units and result.work_units >= @work_units
+  }
 
   check_in_units = match latest {
     :work => min(@check_in_units, units)
@@ -109,6 +115,12 @@ pub fn Ledger.bytes_used(self, link: Str) -> Int { @bytes_by_link.get(link) else
 // it asks nothing of the budget.
 pub fn Ledger.put(edit self, number: Size, take call: Call) {
   require number <= @calls.size
+  claim @calls
+    == if number == old @calls.size {
+      old @calls + [call]
+    } else {
+      (old @calls).with_item_at(number, call)
+    }
 
   @spent_on_check_ins += call.check_in_cost()
   @spent_on_work += call.work_cost()
@@ -172,15 +184,21 @@ pub fn Ledger.extend(
 
 // Either nothing was spent, or the total is within the budget. A budget that she has lowered may
 // already be exceeded.
-spec fn keeps_budget(before: Ledger, after: Ledger, budget: Budget) -> Bool {
+pub spec fn keeps_budget(before: Ledger, after: Ledger, budget: Budget) -> Bool {
   total = after.spent_on_check_ins + after.spent_on_work
   total <= budget.total or total == before.spent_on_check_ins + before.spent_on_work
 }
 
 // None of it was put down to check-ins, and if anything was spent, the whole reserve is still
 // theirs.
-spec fn keeps_reserve(before: Ledger, after: Ledger, budget: Budget) -> Bool {
+pub spec fn keeps_reserve(before: Ledger, after: Ledger, budget: Budget) -> Bool {
   after.spent_on_check_ins == before.spent_on_check_ins
     and (after.spent_on_work == before.spent_on_work
       or after.spent_on_work + budget.reserve <= budget.total)
+}
+
+// Neither check-ins nor work have been charged any more.
+pub spec fn spends_no_more(before: Ledger, after: Ledger) -> Bool {
+  after.spent_on_check_ins <= before.spent_on_check_ins
+    and after.spent_on_work <= before.spent_on_work
 }
