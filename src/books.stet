@@ -67,6 +67,11 @@ pub fn Books.extend_call(edit self, number: Size, units: Size, purpose: Purpose)
 
 // Raises the bytes that an open call may send.
 pub fn Books.book_bytes(edit self, number: Size, bytes: Size) {
+  require number < @past.ledger.calls.size
+  spec before = old @past.ledger.calls
+  spec raised = before.with_item_at(number, Call { ..before[number], bytes })
+  claim @past.ledger.calls == raised or (fails and @past.ledger.calls == before)
+
   @record(:call(number, Call { ..@call(number), bytes }))
   @save_progress()
 }

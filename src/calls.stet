@@ -9,6 +9,16 @@ fn Keeper.live(self, at: Size) -> edit LiveCall {
   @lines[at].call else panic("the link has a call")
 }
 
+// The link has no answered call, or else what's been bought for it lasts until `extra` after
+// `time`.
+spec fn is_paid_for(keeper: Keeper, at: Int, time: MonotonicTime, extra: Duration) -> Bool {
+  line = keeper.lines.get(at) else return true
+  live = line.call else return true
+  answered_at = live.answered_at else return true
+  units = keeper.books.past.ledger.calls[live.number].units()
+  (time - answered_at).micros() + extra.micros() <= units * line.link.tariff.unit.micros()
+}
+
 fn Keeper.dial_if_worthwhile(edit self, at: Size) {
   claim before Dialer.call(_, _, _) { Books.open_call returned some(_) }
 
@@ -161,6 +171,21 @@ fn Keeper.hang_up(edit self, at: Size, reason: Outcome) {
 }
 
 fn Keeper.end_call(edit self, at: Size) {
+  // A call that ends within what's paid for takes nothing more from the budget or the reserve.
+  claim if every Clock.monotonic returned now { is_paid_for(old self, at, now, 0s) } {
+    ledger.spends_no_more(old @books.past.ledger, @books.past.ledger)
+  }
+
+  // The ledger is left with the whole units from the answer until now.
+  claim if succeeds and (old @lines[at]).call is some(live) {
+    any Clock.monotonic returned now {
+      @books.call(live.number).units() == match live.answered_at {
+        some(answered_at) => @lines[at].link.tariff.units_for(now - answered_at)
+        none => 0
+      }
+    }
+  }
+
   number = @live(at).number
   bill = @lines[at].end_call(@books.call(number), Clock.monotonic())
   @books.close_call(number, bill)

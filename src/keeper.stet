@@ -11,11 +11,11 @@ import ./backlog { Backlog }
 import ./books { Books }
 import ./call { LiveCall }
 import ./check_ins
-import ./config { Config }
+import ./config { Config, Link }
 import ./dialer { Dialer }
 import ./history { Delivery }
 import ./item { Id, Item }
-import ./ledger { Ledger, Outcome, Purpose }
+import ./ledger { Call, Ledger, Outcome, Purpose }
 import ./line { Line }
 import ./meter
 import ./notices { Notices, say }
@@ -38,11 +38,33 @@ type Keeper {
   lines: List<Line>,
   wrote_check_in_at: MonotonicTime = MonotonicTime.distant_past(),
 }
+  // Each open call has an entry of its own in the ledger, for its link and at that link's price.
+  claim every line in @lines {
+    if line.call is some(live) {
+      is_entry_for(line.link, @books.past.ledger.calls, live.number)
+    }
+  }
+
+  claim every one in 0..@lines.size {
+    every other in 0..@lines.size {
+      if @lines[one].call is some(first) and @lines[other].call is some(second) {
+        one == other or first.number != second.number
+      }
+    }
+  }
+
+spec fn is_entry_for(link: Link, calls: [Call], number: Int) -> Bool {
+  0 <= number < calls.size
+    and calls[number].link == link.name
+    and calls[number].unit_price == link.tariff.unit_price
+    and calls[number].units() >= link.tariff.minimum_units
+}
 
 // Runs until a signal or a failure. Either way, it hangs up before it returns.
 pub fn run(folder: Path, settings: Config, program: cli.Setting) {
-  // Only `tend_call` buys more units for a call, so its claim on who pays covers them all.
+  // Each of these has one caller, whose claims therefore cover the whole run.
   claim never uses Ledger.extend except [Keeper.tend_call]
+  claim never uses Books.close_call except [Keeper.end_call]
 
   var keeper = Keeper {
     settings,
