@@ -9,18 +9,12 @@ fn Keeper.live(self, at: Size) -> edit LiveCall {
   @lines[at].call else panic("the link has a call")
 }
 
-// The link has no answered call, or else what's been bought for it lasts until `extra` after
-// `time`.
-spec fn is_paid_for(keeper: Keeper, at: Int, time: MonotonicTime, extra: Duration) -> Bool {
-  line = keeper.lines.get(at) else return true
-  live = line.call else return true
-  answered_at = live.answered_at else return true
-  units = keeper.books.past.ledger.calls[live.number].units()
-  (time - answered_at).micros() + extra.micros() <= units * line.link.tariff.unit.micros()
-}
-
 fn Keeper.dial_if_worthwhile(edit self, at: Size) {
   claim before Dialer.call(_, _, _) { Books.open_call returned some(_) }
+  claim is_charged_to_payer(old self, self, at)
+
+  // The call remembers who paid, for the planner and for its bill.
+  claim fails or not Dialer.call called or is_bought_by_payer(self, at, old @backlog.items)
 
   payer = @backlog.items[@order_for(at).payer else return]
   link = @lines[at].link
@@ -38,6 +32,11 @@ fn Keeper.tend_call(edit self, at: Size) -> MonotonicTime? {
   claim before Books.extend_call(_, _, _, purpose) {
     purpose is :work or (old self).live(at).transfer.unanswered_work() is none
   }
+
+  claim is_charged_to_payer(old self, self, at)
+  claim fails
+    or not Books.extend_call returned true
+    or is_bought_by_payer(self, at, old @backlog.items)
 
   if @live(at).ending is not none { return none }
   if @live(at).is_stalled(@lines[at].link, @settings.patience, Clock.monotonic()) {
@@ -71,6 +70,8 @@ fn Keeper.keep_paying(
   answered_at: MonotonicTime,
   payer: Item?,
 ) -> MonotonicTime? {
+  claim is_charged_to(payer, old @books, @books)
+
   now = Clock.monotonic()
   number = @live(at).number
   verdict = meter.decide(
@@ -97,7 +98,12 @@ fn Keeper.keep_paying(
 
 // Sends as much of the item as may be in flight.
 fn Keeper.send(edit self, at: Size, item: Item) {
+  proved require at < @lines.size and @lines[at].call is not none
+  claim has_same_terms(old self, self, at)
+
   loop {
+    invariant has_same_terms(old self, self, at)
+
     room = planner.room(@lines[at].link, @bytes_used(@lines[at]), ledger.purpose_of(item.kind))
     request = @live(at).transfer.next_request(item, room, Clock.monotonic()) else return
     var bytes = request.line().into_bytes()

@@ -24,7 +24,7 @@ import ./planner { Funds, Order, Route }
 import ./transfer { News }
 import ./words
 
-part calls
+part calls, call_rules
 
 // The longest that the loop sleeps. Deadlines are on the wall clock, which can jump.
 const tick = 1s
@@ -63,6 +63,8 @@ spec fn is_entry_for(link: Link, calls: [Call], number: Int) -> Bool {
 // Runs until a signal or a failure. Either way, it hangs up before it returns.
 pub fn run(folder: Path, settings: Config, program: cli.Setting) {
   // Each of these has one caller, whose claims therefore cover the whole run.
+  claim never uses Ledger.open except [Keeper.dial_if_worthwhile]
+  claim never uses Dialer.call except [Keeper.dial_if_worthwhile]
   claim never uses Ledger.extend except [Keeper.tend_call]
   claim never uses Books.close_call except [Keeper.end_call]
 

@@ -149,6 +149,10 @@ pub fn Ledger.open(
     number == old @calls.size and @calls[number].units() == units
   }
 
+  claim if result is not none {
+    is_charged(old self, self, link.tariff.unit_price * units, purpose)
+  }
+
   claim keeps_budget(old self, self, budget)
   claim if purpose is :work { keeps_reserve(old self, self, budget) }
 
@@ -174,12 +178,26 @@ pub fn Ledger.extend(
     @calls[number].units() == (old @calls[number]).units() + units
   }
 
+  claim if result {
+    is_charged(old self, self, old @calls[number].unit_price * units, purpose)
+  }
+
   claim keeps_budget(old self, self, budget)
   claim if purpose is :work { keeps_reserve(old self, self, budget) }
 
   if @calls[number].unit_price * units > @funds(budget, purpose) { return false }
   @put(number, @calls[number].extended(units, purpose))
   true
+}
+
+// The cost was put down to this purpose, and nothing to the other.
+spec fn is_charged(before: Ledger, after: Ledger, cost: Money, purpose: Purpose) -> Bool {
+  on_check_ins = after.spent_on_check_ins - before.spent_on_check_ins
+  on_work = after.spent_on_work - before.spent_on_work
+  match purpose {
+    :check_in => on_check_ins == cost and on_work == 0
+    :work => on_work == cost and on_check_ins == 0
+  }
 }
 
 // Either nothing was spent, or the total is within the budget. A budget that she has lowered may

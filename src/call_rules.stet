@@ -1,0 +1,61 @@
+// The terms that the claims about calls use. None of this runs.
+part of keeper
+
+// The link has no answered call, or else what's been bought for it lasts until `extra` after
+// `time`.
+spec fn is_paid_for(keeper: Keeper, at: Int, time: MonotonicTime, extra: Duration) -> Bool {
+  line = keeper.lines.get(at) else return true
+  live = line.call else return true
+  answered_at = live.answered_at else return true
+  units = keeper.books.past.ledger.calls[live.number].units()
+  (time - answered_at).micros() + extra.micros() <= units * line.link.tariff.unit.micros()
+}
+
+// Whatever was spent was put down to the payer's kind of item. If that's a draft or a photograph,
+// the reserve is untouched, and with no payer nothing was spent.
+spec fn is_charged_to(payer: Item?, before: Books, after: Books) -> Bool {
+  (was, now) = (before.past.ledger, after.past.ledger)
+  match payer?.kind {
+    some(:check_in) => now.spent_on_work == was.spent_on_work
+    some(:draft | :photo) => ledger.keeps_reserve(was, now, before.budget)
+    none =>
+      now.spent_on_check_ins == was.spent_on_check_ins and now.spent_on_work == was.spent_on_work
+  }
+}
+
+// The payer is the one in the planner's order for this link.
+spec fn is_charged_to_payer(before: Keeper, after: Keeper, at: Size) -> Bool {
+  is_charged_to(none, before.books, after.books)
+    or any Keeper.order_for(_, line) returned order {
+      line == at
+        and order.payer is some(payer)
+        and is_charged_to(before.backlog.items.get(payer), before.books, after.books)
+    }
+}
+
+// The link's call has the planner's payer, from these items, as the one that bought its latest
+// units.
+spec fn is_bought_by_payer(keeper: Keeper, at: Size, items: [Item]) -> Bool {
+  any Keeper.order_for returned order {
+    order.payer is some(payer)
+      and items.get(payer) is some(item)
+      and keeper.lines.get(at) is some(line)
+      and line.call is some(live)
+      and live.paid_for == item.id
+      and (live.purpose is :check_in) == (item.kind is :check_in)
+  }
+}
+
+// Nothing was bought or given back, and the link's call is on the same terms as before.
+spec fn has_same_terms(before: Keeper, after: Keeper, at: Int) -> Bool {
+  was = before.books.past.ledger
+  now = after.books.past.ledger
+  now.spent_on_check_ins == was.spent_on_check_ins
+    and now.spent_on_work == was.spent_on_work
+    and before.lines.get(at) is some(line)
+    and line.call is some(first)
+    and after.lines.get(at) is some(later)
+    and later.call is some(second)
+    and second.purpose == first.purpose
+    and second.paid_for == first.paid_for
+}
