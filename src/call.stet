@@ -19,6 +19,8 @@ pub type LiveCall {
   pub transfer: Transfer,
   unfinished_line: List<u8> = [],
 }
+  // Its time is counted from the first CONNECT.
+  claim every method { old @answered_at is none or @answered_at == old @answered_at }
 
 pub type Event = answered | news(News)
 
@@ -35,6 +37,8 @@ pub fn LiveCall.new(
 // Takes what the dialer has printed. Before its CONNECT line that's a modem's chatter, and after it
 // the desk's replies.
 pub fn LiveCall.hear(edit self, bytes: [u8], now: MonotonicTime) -> List<Event> {
+  claim @answered_at == old @answered_at or @answered_at == now
+
   var events = List<Event>()
   for byte in bytes {
     if byte == '\n' {

@@ -58,4 +58,33 @@ spec fn has_same_terms(before: Keeper, after: Keeper, at: Int) -> Bool {
     and later.call is some(second)
     and second.purpose == first.purpose
     and second.paid_for == first.paid_for
+    and second.ending == first.ending
+    and hang_up_by(after, at) == hang_up_by(before, at)
+    and leaves_other_calls(before, after, at)
+}
+
+// A reading of the clock, as a number of microseconds.
+spec fn instant(time: MonotonicTime) -> Int { (time - MonotonicTime.distant_past()).micros() }
+
+// Returns the last instant at which the link's call can start hanging up within what's paid for.
+// It's none if there's no answered call, or it's already hanging up.
+spec fn hang_up_by(keeper: Keeper, at: Int) -> Int? {
+  line = keeper.lines.get(at) else return none
+  live = line.call else return none
+  answered_at = live.answered_at else return none
+  if live.ending is not none { return none }
+  units = keeper.books.past.ledger.calls[live.number].units()
+  instant(answered_at)
+    + units * line.link.tariff.unit.micros()
+    - keeper.settings.hang_up_time.micros()
+}
+
+spec fn can_be_left_until(keeper: Keeper, at: Int, time: Int) -> Bool {
+  time <= (hang_up_by(keeper, at) else time)
+}
+
+spec fn leaves_other_calls(before: Keeper, after: Keeper, at: Int) -> Bool {
+  after.lines.size == before.lines.size and every other in 0..before.lines.size {
+    other == at or hang_up_by(after, other) == hang_up_by(before, other)
+  }
 }

@@ -10,6 +10,7 @@ fn Keeper.live(self, at: Size) -> edit LiveCall {
 }
 
 fn Keeper.dial_if_worthwhile(edit self, at: Size) {
+  claim leaves_other_calls(old self, self, at)
   claim before Dialer.call(_, _, _) { Books.open_call returned some(_) }
   claim is_charged_to_payer(old self, self, at)
 
@@ -37,6 +38,20 @@ fn Keeper.tend_call(edit self, at: Size) -> MonotonicTime? {
   claim fails
     or not Books.extend_call returned true
     or is_bought_by_payer(self, at, old @backlog.items)
+
+  // The call is hanging up, or else will be looked at again while there's still time to.
+  claim if succeeds {
+    match result {
+      some(time) => can_be_left_until(self, at, instant(time))
+      none => hang_up_by(self, at) is none
+    }
+  }
+
+  // If it has begun hanging up, its dialer has been told.
+  claim hang_up_by(old self, at) is none
+    or hang_up_by(self, at) is not none
+    or Dialer.hang_up(line: at) called
+  claim leaves_other_calls(old self, self, at)
 
   if @live(at).ending is not none { return none }
   if @live(at).is_stalled(@lines[at].link, @settings.patience, Clock.monotonic()) {
@@ -70,7 +85,30 @@ fn Keeper.keep_paying(
   answered_at: MonotonicTime,
   payer: Item?,
 ) -> MonotonicTime? {
+  proved require at < @lines.size
+    and @lines[at].call is some(live)
+    and live.answered_at == answered_at
+    and live.ending is none
   claim is_charged_to(payer, old @books, @books)
+  claim leaves_other_calls(old self, self, at)
+  claim if succeeds and result is some(time) { can_be_left_until(self, at, instant(time)) }
+
+  // Until it's time to hang up, the call stays as it is. Then it ends, unless a payer needs it and
+  // the money allows, in which case it buys just enough to go on.
+  spec limit = hang_up_by(old self, at) else 0
+  claim if succeeds {
+    any Clock.monotonic returned now {
+      if instant(now) < limit {
+        result is not none and hang_up_by(self, at) == limit
+      } else if result is none {
+        payer is none or Books.extend_call returned false
+      } else {
+        payer is not none
+          and hang_up_by(self, at) is some(later)
+          and 0 < later - instant(now) <= @lines[at].link.tariff.unit.micros()
+      }
+    }
+  }
 
   now = Clock.monotonic()
   number = @live(at).number

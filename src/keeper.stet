@@ -210,8 +210,17 @@ fn Keeper.end_probe(edit self, at: Size, status: exec.ExitStatus) {
 
 // Does whatever each link needs now, and returns how long they can all be left alone.
 fn Keeper.tend_lines(edit self) -> Duration {
+  // No call is left past the moment when it has to start hanging up.
+  claim if succeeds {
+    last Clock.monotonic returned now
+      and every at in 0..@lines.size { can_be_left_until(self, at, instant(now) + result.micros()) }
+  }
+
   var wake_at = Clock.monotonic() + tick
   for at in 0..@lines.size {
+    invariant @lines.size == old @lines.size
+    invariant every done in 0..at { can_be_left_until(self, done, instant(wake_at)) }
+
     if @lines[at].call is not none {
       if @tend_call(at) is some(time) { wake_at = min(wake_at, time) }
     } else if not @dialer.is_probing(at) {
@@ -224,6 +233,9 @@ fn Keeper.tend_lines(edit self) -> Duration {
 }
 
 fn Keeper.tend_idle_line(edit self, at: Size) {
+  claim leaves_other_calls(old self, self, at)
+  claim if hang_up_by(old self, at) is none { hang_up_by(self, at) is none }
+
   if Clock.monotonic() >= @lines[at].probe_at { return @dialer.probe(at, @lines[at].link) }
 
   // Until every link has been probed, a cheaper one may be about to report its signal.
