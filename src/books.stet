@@ -20,6 +20,10 @@ pub type Books {
         or @past.ledger.spent_on_work + @budget.reserve <= @budget.total)
   }
 
+  claim every pub method except [open_call, extend_call, book_bytes, close_call] {
+    identical(@past.ledger, old @past.ledger)
+  }
+
 pub fn Books.open(folder: Path, budget: Budget, now: Moment) -> Books {
   (file, past) = journal.open(folder)
   var books = Books { past, budget, journal: file }
@@ -70,6 +74,7 @@ pub fn Books.book_bytes(edit self, number: Size, bytes: Size) {
   require number < @past.ledger.calls.size
   spec before = old @past.ledger.calls
   spec raised = before.with_item_at(number, Call { ..before[number], bytes })
+  claim if succeeds { Journal.save returned _ }
   claim @past.ledger.calls == raised or (fails and @past.ledger.calls == before)
 
   @record(:call(number, Call { ..@call(number), bytes }))

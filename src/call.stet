@@ -14,11 +14,13 @@ pub type LiveCall {
   pub purpose: Purpose,         // what its latest units were bought for
   pub paid_for: Id,             // and for which item
   pub carrying: Id? = none,
-  pub bytes_used: Size = 0,
+  pub readonly bytes_used: Size = 0,
   pub has_delivered_bytes: Bool = false,
   pub transfer: Transfer,
   unfinished_line: List<u8> = [],
 }
+  claim @answered_at is not none or @bytes_used == 0
+
   // Its time is counted from the first CONNECT.
   claim every method { old @answered_at is none or @answered_at == old @answered_at }
 
@@ -38,6 +40,7 @@ pub fn LiveCall.new(
 // the desk's replies.
 pub fn LiveCall.hear(edit self, bytes: [u8], now: MonotonicTime) -> List<Event> {
   claim @answered_at == old @answered_at or @answered_at == now
+  claim @number == old @number and @bytes_used == old @bytes_used
 
   var events = List<Event>()
   for byte in bytes {
@@ -64,6 +67,12 @@ fn LiveCall.hear_line(edit self, line: [u8], now: MonotonicTime) -> Event? {
   :news(@transfer.hear(reply, now))
 }
 
+pub fn LiveCall.count_traffic(edit self, bytes: Size) {
+  proved require @answered_at is not none
+
+  @bytes_used += bytes
+}
+
 // Says whether the dial, or the desk, has taken too long to answer.
 pub fn LiveCall.is_stalled(self, link: Link, patience: Duration, now: MonotonicTime) -> Bool {
   if @answered_at is none { return now - @dialed_at > link.dial_delay + patience }
@@ -72,7 +81,8 @@ pub fn LiveCall.is_stalled(self, link: Link, patience: Duration, now: MonotonicT
 
 // Returns the ledger's last word on the call, which ended at `now`.
 pub fn LiveCall.bill(self, booked: ledger.Call, tariff: Tariff, now: MonotonicTime) -> ledger.Call {
-  claim result.unit_price == booked.unit_price
+  claim result.unit_price == booked.unit_price and result.link == booked.link
+  claim result.bytes == @bytes_used
   claim if @answered_at is none { result.units() == 0 }
 
   // How it ended makes no difference.

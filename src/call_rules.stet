@@ -58,6 +58,8 @@ spec fn has_same_terms(before: Keeper, after: Keeper, at: Int) -> Bool {
     and later.call is some(second)
     and second.purpose == first.purpose
     and second.paid_for == first.paid_for
+    and identical(later.link, line.link)
+    and second.answered_at == first.answered_at
     and second.ending == first.ending
     and hang_up_by(after, at) == hang_up_by(before, at)
     and leaves_other_calls(before, after, at)
@@ -87,4 +89,32 @@ spec fn leaves_other_calls(before: Keeper, after: Keeper, at: Int) -> Bool {
   after.lines.size == before.lines.size and every other in 0..before.lines.size {
     other == at or hang_up_by(after, other) == hang_up_by(before, other)
   }
+}
+
+spec fn is_answered(keeper: Keeper, at: Int) -> Bool {
+  keeper.lines.get(at) is some(line) and line.call is some(live) and live.answered_at is not none
+}
+
+// All the bytes that the ledger has for the link, which a crash would leave it charged with.
+spec fn bytes_booked(keeper: Keeper, at: Int) -> Int {
+  line = keeper.lines.get(at) else return 0
+  ledger.bytes_on(keeper.books.past.ledger.calls, line.link.name)
+}
+
+// All the bytes of the link's earlier calls, and those that its open call has used so far.
+spec fn bytes_carried(keeper: Keeper, at: Int) -> Int {
+  line = keeper.lines.get(at) else return 0
+  live = line.call else return bytes_booked(keeper, at)
+  ledger.bytes_on(keeper.books.past.ledger.calls.without(live.number), line.link.name)
+    + live.bytes_used
+}
+
+// Whatever was sent or booked for this kind of item is within the link's allowance. If it's a draft
+// or a photograph, it leaves all of the part that's kept for check-ins.
+spec fn keeps_allowance(before: Keeper, after: Keeper, at: Int, kind: Kind) -> Bool {
+  line = before.lines.get(at) else return true
+  allowance = line.link.allowance else return true
+  limit = if kind is :check_in { Int(allowance) } else { allowance - line.link.check_in_allowance }
+  bytes_carried(after, at) <= max(bytes_carried(before, at), limit)
+    and bytes_booked(after, at) <= max(bytes_booked(before, at), limit)
 }

@@ -136,11 +136,13 @@ fn Keeper.keep_paying(
 
 // Sends as much of the item as may be in flight.
 fn Keeper.send(edit self, at: Size, item: Item) {
-  proved require at < @lines.size and @lines[at].call is not none
+  proved require is_answered(self, at)
   claim has_same_terms(old self, self, at)
+  claim keeps_allowance(old self, self, at, item.kind)
 
   loop {
     invariant has_same_terms(old self, self, at)
+    invariant keeps_allowance(old self, self, at, item.kind)
 
     room = planner.room(@lines[at].link, @bytes_used(@lines[at]), ledger.purpose_of(item.kind))
     request = @live(at).transfer.next_request(item, room, Clock.monotonic()) else return
@@ -152,15 +154,37 @@ fn Keeper.send(edit self, at: Size, item: Item) {
       })
     }
 
-    traffic = transfer.traffic(request)
-    (number, used) = (@live(at).number, @live(at).bytes_used)
-    if used + traffic > @books.call(number).bytes {
-      @books.book_bytes(number, used + min(traffic * requests_booked_ahead, room))
-    }
-
-    @live(at).bytes_used += traffic
-    @dialer.send(at, bytes)
+    @transmit(at, bytes, transfer.traffic(request), room)
   }
+}
+
+// Books and counts a request's traffic, and then sends its bytes.
+fn Keeper.transmit(edit self, at: Size, bytes: [u8], traffic: Size, room: Int) {
+  proved require is_answered(self, at)
+
+  // The traffic covers both the request and its reply.
+  proved require bytes.size + wire.max_reply_bytes <= traffic <= room
+  claim has_same_terms(old self, self, at)
+  claim bytes_carried(self, at) == bytes_carried(old self, at) + if succeeds { traffic } else { 0 }
+  claim Dialer.send.calls.size <= 1
+  claim before Dialer.send(_, line, sent) { line == at and sent == bytes }
+
+  // A crash can't hide any of it, since it's in the journal first.
+  claim before Dialer.send(_, _, _) {
+    bytes_carried(old self, at) + traffic <= bytes_booked(old self, at)
+      or Books.book_bytes returned _
+  }
+
+  claim bytes_booked(self, at)
+    <= max(bytes_booked(old self, at), bytes_carried(old self, at) + room)
+
+  (number, used) = (@live(at).number, @live(at).bytes_used)
+  if used + traffic > @books.call(number).bytes {
+    @books.book_bytes(number, used + min(traffic * requests_booked_ahead, room))
+  }
+
+  @live(at).count_traffic(traffic)
+  @dialer.send(at, bytes)
 }
 
 fn Keeper.hear(edit self, at: Size, bytes: [u8]) {
@@ -219,6 +243,8 @@ fn Keeper.end_call(edit self, at: Size) {
   claim if every Clock.monotonic returned now { is_paid_for(old self, at, now, 0s) } {
     ledger.spends_no_more(old @books.past.ledger, @books.past.ledger)
   }
+
+  claim if succeeds { bytes_booked(self, at) == bytes_carried(old self, at) }
 
   // The ledger is left with the whole units from the answer until now.
   claim if succeeds and (old @lines[at]).call is some(live) {

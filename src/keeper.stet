@@ -14,7 +14,7 @@ import ./check_ins
 import ./config { Config, Link }
 import ./dialer { Dialer }
 import ./history { Delivery }
-import ./item { Id, Item }
+import ./item { Id, Item, Kind }
 import ./ledger { Call, Ledger, Outcome, Purpose }
 import ./line { Line }
 import ./meter
@@ -22,6 +22,7 @@ import ./notices { Notices, say }
 import ./outbox { Outbox }
 import ./planner { Funds, Order, Route }
 import ./transfer { News }
+import ./wire
 import ./words
 
 part calls, call_rules
@@ -42,6 +43,12 @@ type Keeper {
   claim every line in @lines {
     if line.call is some(live) {
       is_entry_for(line.link, @books.past.ledger.calls, live.number)
+    }
+  }
+
+  claim every line in @lines {
+    if line.call is some(live) {
+      live.bytes_used <= @books.past.ledger.calls[live.number].bytes
     }
   }
 
@@ -67,6 +74,9 @@ pub fn run(folder: Path, settings: Config, program: cli.Setting) {
   claim never uses Dialer.call except [Keeper.dial_if_worthwhile]
   claim never uses Ledger.extend except [Keeper.tend_call]
   claim never uses Books.close_call except [Keeper.end_call]
+  claim never uses Books.book_bytes except [Keeper.transmit]
+  claim never uses Dialer.send except [Keeper.transmit]
+  claim never uses Keeper.transmit except [Keeper.send]
 
   var keeper = Keeper {
     settings,

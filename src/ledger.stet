@@ -81,6 +81,12 @@ pub type Ledger {
 }
   claim @spent_on_check_ins == @calls.sum(call => call.unit_price * call.check_in_units)
   claim @spent_on_work == @calls.sum(call => call.unit_price * call.work_units)
+  claim every link: Text { (@bytes_by_link.get(link) else 0) == bytes_on(@calls, link) }
+
+// All the bytes that these calls have on one link.
+pub spec fn bytes_on(calls: [Call], link: Str) -> Int {
+  calls.sum(call => if call.link == link { call.bytes } else { 0 })
+}
 
 pub fn Ledger.new() -> Ledger { Ledger {} }
 
@@ -109,7 +115,11 @@ pub fn Ledger.funds(self, budget: Budget, purpose: Purpose) -> Money {
   }
 }
 
-pub fn Ledger.bytes_used(self, link: Str) -> Int { @bytes_by_link.get(link) else 0 }
+pub fn Ledger.bytes_used(self, link: Str) -> Int {
+  claim result == bytes_on(@calls, link)
+
+  @bytes_by_link.get(link) else 0
+}
 
 // Adds a call, or replaces the one that has this number. It records what has already happened, so
 // it asks nothing of the budget.

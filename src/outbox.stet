@@ -80,6 +80,8 @@ pub fn Outbox.items(self, on_damage: fn(io.Error)) -> List<Item> {
 
 // Reads a part of an item's contents.
 pub fn Outbox.read(self, item: Item, offset: Size, size: Size) -> List<u8> {
+  claim if succeeds { result.size == size }
+
   file = io.open(@path(item.id))
   header_size = file.size() - item.size
   if header_size <= 0 { fail file.error(:invalid) }

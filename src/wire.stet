@@ -22,6 +22,8 @@ pub const max_chunk_line_bytes = 32
 pub const max_reply_bytes = 40
 
 pub fn Request.line(self) -> Text {
+  claim result.size <= if self is :offer(_) { max_offer_bytes } else { max_chunk_line_bytes }
+
   match self {
     :offer(offer) => "OFFER {offer.id} {offer.size} {offer.name}\n"
     :chunk(offset, size) => "DATA {offset} {size}\n"
@@ -29,6 +31,8 @@ pub fn Request.line(self) -> Text {
 }
 
 pub fn Reply.line(self) -> Text {
+  claim result.size <= max_reply_bytes
+
   match self {
     :have(size) => "HAVE {size}\n"
     :done(id) => "DONE {id}\n"
