@@ -1,0 +1,69 @@
+// These tests run the real keeper on a link with a small data allowance, over many calls and runs.
+import server/scenarios { power_loss, wait }
+import ./field {
+  Carriers, Conditions, Field, check_in_now, enqueue, in_the_field, pass_minutes, printed_by,
+  start_keeper, stop,
+}
+
+with scenarios, Field = Carriers.new()
+
+const allowance = 60_000
+const kept_for_check_ins = 3000
+
+const settings = field.settings.replace(
+  "5000}",
+  `5000, "allowance_bytes": ` + "{allowance}" + `, "check_in_bytes": ` + "{kept_for_check_ins}}",
+)
+
+fn bytes_carried() -> Int { Field.bills().sum(bill => bill.bytes) }
+
+fn bytes_left() -> Int {
+  left = printed_by("links").words().list().last() else panic("the mobile link is the last row")
+  left.replace(",", "").to_int() else panic("it's a number")
+}
+
+type Seconds = Int where 1 <= it <= 8
+type Trouble = drop | restart | kill | power_cut
+type Troubles = List<(Seconds, Trouble)> where it.size <= 4
+
+test "however calls and runs end, work stops at the data that's kept for check-ins" (
+  troubles: Troubles,
+) {
+  set_time_limit(120s)
+  in_the_field(settings, () => {
+    enqueue("draft story", 20_000)
+    enqueue("photo a.jpg", 100_000)
+    for (seconds, trouble) in troubles {
+      Field.set(:mobile, Conditions {
+        drops_after: if trouble is :drop { 1s * seconds } else { 1h },
+      })
+
+      troubled = start_keeper()
+      wait(field.Carrier.mobile.dial_delay + 1s * seconds + 500ms)
+      match trouble {
+        :drop | :restart => stop(troubled)
+        :kill => troubled.signal(:kill)
+        :power_cut => power_loss()
+      }
+
+      wait(5s)
+      expect kept_for_check_ins <= bytes_left() <= allowance - bytes_carried()
+    }
+
+    // Work takes nearly all that it may, and then stops dialing.
+    Field.set(:mobile, Conditions {})
+    keeper = start_keeper()
+    pass_minutes(1)
+    calls = Field.bills().size
+    pass_minutes(1)
+    expect Field.bills().size == calls and bytes_left() < kept_for_check_ins + 512
+    expect kept_for_check_ins <= bytes_left() <= allowance - bytes_carried()
+
+    // Check-ins then have the rest, and no more.
+    for number in 0..10 { check_in_now("number {number}") }
+    pass_minutes(2)
+    stop(keeper)
+    expect 5 <= printed_by("ledger").count(" check-in-") < 10
+    expect 0 <= bytes_left() <= allowance - bytes_carried()
+  })
+}
