@@ -73,7 +73,9 @@ pub fn Transfer.next_request(edit self, wanted: Item, room: Int, now: MonotonicT
   claim if result is some(request) { traffic(request) <= room }
 
   var request = Request.offer(Offer { id: wanted.id, size: wanted.size, name: wanted.name })
-  if @item?.id == wanted.id and @position is :at(offset) {
+
+  // The same file may be queued again as another kind, which changes who pays for it.
+  if @item?.id == wanted.id and @item?.kind == wanted.kind and @position is :at(offset) {
     size = try ChunkSize.of(min(min(@chunk_size, wanted.size - offset), room - chunk_overhead))
     if @in_flight.size >= max_in_flight { return none }
     request = :chunk(offset, size)

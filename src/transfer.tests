@@ -103,3 +103,73 @@ test "work is unanswered from its offer until the reply to its last request" {
   _ = transfer.hear(:done(a.id), now)
   expect transfer.requests(check_in, now) != "" and transfer.unanswered_work() is none
 }
+
+test "a check-in that's queued again as a photograph is then unanswered work" {
+  (a, now) = (photo("a", 50_000), Clock.monotonic())
+  var transfer = resumed(Item { ..a, kind: :check_in }, 0, now)
+  expect transfer.requests(a, now) != "" and transfer.unanswered_work() == a.id
+}
+
+type Wanted = story | picture | note
+type Move = want(Wanted) | answer | other_call_sends(Wanted) | desk_loses(Wanted)
+
+fn Wanted.item(self) -> Item {
+  match self {
+    :story => Item { ..photo("story", 2500), kind: :draft }
+    :picture => photo("picture", 9000)
+    :note => Item { ..photo("note", 1200), kind: :check_in }
+  }
+}
+
+// The far end of a call: the requests on their way, and how much the desk has of each item.
+type FarEnd { on_the_way: Deque<(Wanted, Request)> = Deque(), saved: List<Size> = [0, 0, 0] }
+
+fn FarEnd.answer(edit self) -> Reply? {
+  (wanted, request) = try @on_the_way.pop_front()
+  edit saved = @saved[Int(wanted)]
+  if request is :chunk(offset, size) and offset <= saved { saved = max(saved, offset + size) }
+  if saved == wanted.item().size { :done(wanted.item().id) } else { :have(saved) }
+}
+
+test "a transfer agrees with a plain list of requests, and always gets to the end" (
+  moves: List<Move>,
+) {
+  now = Clock.monotonic()
+  var transfer = Transfer.new(1000, now), far = FarEnd {}
+  for move in moves {
+    match move {
+      :want(wanted) => if transfer.next_request(wanted.item(), plenty, now) is some(request) {
+        far.on_the_way.push_back((wanted, request))
+      }
+      :answer => if far.answer() is some(reply) {
+        news = transfer.hear(reply, now)
+        expect news is not :garbled
+        if news is :delivered(delivered) { expect reply == :done(delivered.id) }
+      }
+      :other_call_sends(wanted) => {
+        far.saved[Int(wanted)] = min(far.saved[Int(wanted)] + 1500, wanted.item().size)
+      }
+      :desk_loses(wanted) => far.saved[Int(wanted)] = 0
+    }
+
+    work = far.on_the_way.filter_map(((wanted, _)) => if wanted is :note { none } else { wanted })
+    expect transfer.unanswered_work() == work.first().map(wanted => wanted.item().id)
+    expect (transfer.waiting_since() is none) == far.on_the_way.is_empty()
+  }
+
+  // The call drops, and a new one sends exactly the bytes that the desk lacks.
+  wanted = each(Wanted.all)
+  lacking = wanted.item().size - far.saved[Int(wanted)]
+  var next_call = Transfer.new(1000, now), sent = 0, news = News.nothing
+  far.on_the_way = Deque()
+  while news is not :delivered(_) {
+    while next_call.next_request(wanted.item(), plenty, now) is some(request) {
+      if request is :chunk(_, size) { sent += size }
+      far.on_the_way.push_back((wanted, request))
+    }
+
+    news = next_call.hear(far.answer() else panic("an unfinished item has a request"), now)
+  }
+
+  expect sent == lacking
+}
