@@ -140,6 +140,15 @@ fn Keeper.send(edit self, at: Size, item: Item) {
   claim has_same_terms(old self, self, at)
   claim keeps_allowance(old self, self, at, item.kind)
 
+  // What's sent is the transfer's request for this item, and the part of the item that it names.
+  claim before Keeper.transmit(_, _, bytes, _, _) {
+    last Transfer.next_request(_, item) returned some(request) and match request {
+      :offer(_) => bytes == request.line().bytes
+      :chunk(offset, size) => last Outbox.read(_, item, offset, size) returned contents
+        and bytes == request.line().bytes + contents
+    }
+  }
+
   loop {
     invariant has_same_terms(old self, self, at)
     invariant keeps_allowance(old self, self, at, item.kind)

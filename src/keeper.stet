@@ -21,7 +21,7 @@ import ./meter
 import ./notices { Notices, say }
 import ./outbox { Outbox }
 import ./planner { Funds, Order, Route }
-import ./transfer { News }
+import ./transfer { News, Transfer }
 import ./wire
 import ./words
 

@@ -42,7 +42,18 @@ pub type Transfer {
   quiet_since: MonotonicTime,
   sampled_bytes: Size = 0,
   sampled_time: Duration = 0s,
+  // The item that asked unanswered request was made for, oldest first.
+  awaited: ProofOnly<List<Item>> = proof_only([]),
 }
+  claim @awaited.size == @in_flight.size
+  claim every asked in @awaited {
+    @item is some(item) and item.id == asked.id and item.kind == asked.kind
+  }
+
+  // Nothing follows an offer until it's answered.
+  claim if @position is :offered {
+    @in_flight.is_empty() or (@in_flight.size == 1 and @in_flight[0].request is :offer(_))
+  }
 
 pub fn Transfer.new(speed: Speed, now: MonotonicTime) -> Transfer {
   Transfer { chunk_size: speed.clamp(min_chunk_bytes, max_first_chunk_bytes), quiet_since: now }
@@ -63,14 +74,48 @@ pub fn Transfer.waiting_since(self) -> MonotonicTime? {
 
 // Returns the draft or photograph that the desk has yet to answer for. Nothing can overtake it.
 pub fn Transfer.unanswered_work(self) -> Id? {
+  claim (result is none) == every asked in @awaited { asked.kind is :check_in }
+  claim if result is some(id) {
+    every asked in @awaited { asked.id == id }
+  }
+
   item = try @item
   if @in_flight.is_empty() or item.kind is :check_in { none } else { item.id }
+}
+
+// Returns where the item's next chunk starts, or none if it has to be offered first.
+spec fn Transfer.next_byte_of(self, wanted: Item) -> Int? {
+  item = @item else return none
+  :at(offset) = @position else return none
+  if item.id == wanted.id and item.kind == wanted.kind { offset } else { none }
 }
 
 // Returns the next request that advances `wanted`, or none if it has to wait. Another item's
 // requests are all answered first, so that each reply is about the current item.
 pub fn Transfer.next_request(edit self, wanted: Item, room: Int, now: MonotonicTime) -> Request? {
   claim if result is some(request) { traffic(request) <= room }
+  claim @awaited == if result is none { old @awaited } else { old @awaited + [wanted] }
+
+  // Chunks follow on from each other, with no gap or overlap, and never pass the item's end.
+  claim if result is some(:chunk(offset, size)) {
+    (old self).next_byte_of(wanted) == offset
+      and @next_byte_of(wanted) == offset + size
+      and offset + size <= wanted.size
+  }
+
+  claim if result is some(:offer(offer)) {
+    offer == Offer { id: wanted.id, size: wanted.size, name: wanted.name }
+      and (old self).next_byte_of(wanted) is none
+      and @item == wanted
+      and @position is :offered
+  }
+
+  claim if result is none { identical(self, old self) }
+
+  // With room to spare and no reply owed, it only stops at the item's end.
+  claim if (old @awaited).is_empty() and room >= min_room and result is none {
+    @next_byte_of(wanted) is some(offset) and offset >= wanted.size
+  }
 
   var request = Request.offer(Offer { id: wanted.id, size: wanted.size, name: wanted.name })
 
@@ -89,12 +134,16 @@ pub fn Transfer.next_request(edit self, wanted: Item, room: Int, now: MonotonicT
   if @in_flight.is_empty() { @quiet_since = now }
   is_full_chunk = request is :chunk(_, size) and size == @chunk_size
   @in_flight.push_back(InFlight { request, sent_at: now, is_full_chunk })
+  @awaited = proof_only(@awaited + [wanted])
   request
 }
 
 // Takes back the chunk that was just asked for, since its bytes can't be had.
 pub fn Transfer.withdraw_chunk(edit self) {
+  claim @awaited == (old @awaited)[..max(old @awaited.size - 1, 0)]
+
   _ = @in_flight.pop_back()
+  @awaited = proof_only(@awaited[..max(@awaited.size - 1, 0)])
   @position = :finished
 }
 
@@ -102,7 +151,27 @@ pub fn Transfer.hear(edit self, reply: Reply, now: MonotonicTime) -> News {
   // Only the desk's word, about that very item, makes a delivery.
   claim if result is :delivered(item) { reply == :done(item.id) }
 
+  claim @awaited == (old @awaited)[min(old @awaited.size, 1)..]
+
+  // An item resumes at the very byte that the desk asks for, and while the desk keeps up, no byte
+  // is sent twice.
+  claim if old @item is some(item) and reply is :have(bytes) and bytes < item.size {
+    if old @position is :offered and old @awaited.size > 0 { @next_byte_of(item) == bytes }
+  }
+
+  claim if old @position is :at(before) and @position is :at(after) {
+    after
+      == if reply is :have(bytes) and result is not :garbled { max(before, bytes) } else { before }
+  }
+
+  claim if old @position is :at(_)
+      and old @in_flight.first() is some(first)
+      and first.request is :chunk(offset, size) {
+    if reply is :have(bytes) and bytes >= offset + size { @position is :at(_) }
+  }
+
   answered = @in_flight.pop_front() else return :garbled
+  @awaited = proof_only(@awaited[1..])
   item = @item else panic("a request in flight has an item")
   if answered.is_full_chunk and answered.request is :chunk(_, size) {
     @measure(size, answered.sent_at, now)
