@@ -41,9 +41,12 @@ pub fn LiveCall.new(
 pub fn LiveCall.hear(edit self, bytes: [u8], now: MonotonicTime) -> List<Event> {
   claim @answered_at == old @answered_at or @answered_at == now
   claim @number == old @number and @bytes_used == old @bytes_used
+  claim are_confirmed(result)
 
   var events = List<Event>()
   for byte in bytes {
+    invariant are_confirmed(events)
+
     if byte == '\n' {
       line = replace(edit @unfinished_line, [])
       if @hear_line(line.trim(), now) is some(event) { events.push(event) }
@@ -54,6 +57,13 @@ pub fn LiveCall.hear(edit self, bytes: [u8], now: MonotonicTime) -> List<Event> 
   }
 
   events
+}
+
+// The desk has said DONE for each item that these events deliver.
+spec fn are_confirmed(events: [Event]) -> Bool {
+  every event in events {
+    if event is :news(:delivered(item)) { wire.parse_reply returned some(:done(item.id)) }
+  }
 }
 
 fn LiveCall.hear_line(edit self, line: [u8], now: MonotonicTime) -> Event? {

@@ -197,6 +197,8 @@ fn Keeper.transmit(edit self, at: Size, bytes: [u8], traffic: Size, room: Int) {
 }
 
 fn Keeper.hear(edit self, at: Size, bytes: [u8]) {
+  claim before Keeper.finish_item(_, _, item) { wire.parse_reply returned some(:done(item.id)) }
+
   for event in @live(at).hear(bytes, Clock.monotonic()) {
     match event {
       :answered => say("{@lines[at].link.name}: connected")
@@ -219,7 +221,8 @@ fn Keeper.hear(edit self, at: Size, bytes: [u8]) {
 }
 
 fn Keeper.finish_item(edit self, at: Size, offered: Item) {
-  claim before Outbox.remove(_, _) { Books.note_delivery returned _ }
+  claim before Books.note_delivery(_, delivery) { delivery.item.id == offered.id }
+  claim before Outbox.remove(_, id) { id == offered.id and Books.note_delivery returned _ }
 
   @lines[at].note_progress(Clock.monotonic())
   if @books.past.deliveries.has(offered.id) { return }  // Another call confirmed it first.

@@ -13,6 +13,11 @@ type Desk { folder: Path }
 
 // Answers the requests on standard input, until it ends.
 pub fn serve(folder: Path) {
+  // Each reply is what `receive` has just answered.
+  claim before io.write_stdout(line) {
+    last Desk.receive returned reply and line == reply.line().bytes
+  }
+
   io.make_folders("{folder}/partial")
   io.make_folders("{folder}/receipts")
   io.make_folders("{folder}/inbox")
@@ -50,12 +55,36 @@ fn read_line(edit input: io.Reader) -> List<u8>? {
 }
 
 fn Desk.partial(self, offer: Offer) -> Path { "{@folder}/partial/{offer.id}" }
+fn Desk.receipt(self, offer: Offer) -> Path { "{@folder}/receipts/{offer.id}" }
 
 // Saves whichever of these bytes are the next that the item needs.
 fn Desk.receive(self, offer: Offer, offset: Size, bytes: [u8]) -> Reply {
+  // An item is only given a receipt, put in the inbox or confirmed once it has matched its id, now
+  // or in an earlier call.
+  claim before io.save(_, _, _) { last is_intact(_, offer) returned true }
+  claim before Desk.move_to_inbox(_, moved) { moved == offer and has_receipt(@receipt(offer)) }
+  claim if succeeds and result is :done(id) { id == offer.id and has_receipt(@receipt(offer)) }
+
+  // It's only thrown away if it didn't match.
+  claim before io.remove(_, _) { is_intact returned false or has_receipt(@receipt(offer)) }
+  claim if succeeds and result is :bad { last is_intact(_, offer) returned false }
+
+  // Each byte is saved at its own offset, once.
+  claim before io.Appender.add(part, added) {
+    offset <= part.size < offset + bytes.size and added == bytes[part.size - offset..]
+  }
+
+  // It asks for the rest from the end of what's synced, having kept all that follows on from what
+  // it had.
+  claim if succeeds and result is :have(size) {
+    size < offer.size
+      and not (offset <= size < offset + bytes.size)
+      and any io.Appender.sync(part) returned _ { part.size == size }
+  }
+
   // The lock is never held while waiting for the link, so a dead call can't hold up a new one.
   _lock = io.lock("{@folder}/")
-  receipt: Path = "{@folder}/receipts/{offer.id}"
+  receipt = @receipt(offer)
   if not io.exists(receipt) {
     var part = io.open_appender(@partial(offer))
     if offset <= part.size < offset + bytes.size { part.add(bytes[part.size - offset..]) }
@@ -81,7 +110,15 @@ fn Desk.receive(self, offer: Offer, offset: Size, bytes: [u8]) -> Reply {
   :done(offer.id)
 }
 
+spec fn has_receipt(receipt: Path) -> Bool {
+  io.exists(receipt) returned true or io.save(receipt) returned _
+}
+
 fn is_intact(file: io.File, offer: Offer) -> Bool {
+  claim if succeeds {
+    last Fingerprint.id returned id and result == (id == offer.id)
+  }
+
   var fingerprint = Fingerprint.new(offer.name)
   file.read_with(piece => fingerprint.add(piece))
   fingerprint.id() == offer.id
@@ -89,6 +126,15 @@ fn is_intact(file: io.File, offer: Offer) -> Bool {
 
 // Nothing in the inbox is replaced. Later versions of story.txt become 2-story.txt and so on.
 fn Desk.move_to_inbox(self, offer: Offer) {
+  claim never uses files except [files.read, io.sync, io.rename_new, io.remove]
+
+  // Our copy only goes once the inbox has one.
+  claim before io.remove(path, _) {
+    path == @partial(offer) and last is_intact(_, offer) returned true
+  }
+
+  claim if succeeds { io.rename_new returned _ or io.remove returned _ }
+
   var name: Text = offer.name, version = 1
   while io.stat_no_follow("{@folder}/inbox/{name}") is some(taken) {
     // A power cut during the move can leave the item under both names.

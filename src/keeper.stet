@@ -77,6 +77,9 @@ pub fn run(folder: Path, settings: Config, program: cli.Setting) {
   claim never uses Books.book_bytes except [Keeper.transmit]
   claim never uses Dialer.send except [Keeper.transmit]
   claim never uses Keeper.transmit except [Keeper.send]
+  claim never uses Keeper.finish_item except [Keeper.hear]
+  claim never uses Books.note_delivery except [Keeper.finish_item]
+  claim never uses Outbox.remove except [Keeper.finish_item, Keeper.load_item]
 
   var keeper = Keeper {
     settings,
@@ -156,6 +159,8 @@ fn Keeper.load_all_items(edit self) {
 }
 
 fn Keeper.load_item(edit self, id: Id) {
+  claim before Outbox.remove(_, removed) { (old @books.past.deliveries).has(removed) }
+
   // A crash may have come between recording a delivery and removing the item.
   if @books.past.deliveries.has(id) { return @outbox.remove(id) }
   found = @outbox.get(id) catch e {
