@@ -101,3 +101,30 @@ test "an automatic check-in that she cancels isn't written again at once" {
     stop(keeper)
   })
 }
+
+test "a due check-in isn't left to a link whose first units it can't afford" {
+  // Broadband is quicker, and one unit would do. But with 20 s to hang up, a call starts with two.
+  two_links = """
+    \{
+      "budget": 3, "check_in_reserve": 3, "check_in_every": "6h", "cheap_price_per_mb": 0.50,
+      "hang_up_time": "20s",
+      "links": [
+        \{"name": "broadband", "dial_delay": "2s", "unit": "20s", "unit_price": 2,
+         "bytes_per_second": 30000},
+        \{"name": "handset", "dial_delay": "3s", "unit": "20s", "unit_price": 0.50,
+         "minimum_units": 3, "bytes_per_second": 2000}
+      ]
+    }
+    """
+
+  in_the_field(two_links, () => {
+    Field.set(:broadband, Conditions {})
+    Field.set(:handset, Conditions {})
+    field.check_in_now("All well")
+    keeper = start_keeper()
+    pass_minutes(2)
+    stop(keeper)
+    expect check_ins_received().size == 1
+    expect units_billed(:broadband) == [] and units_billed(:handset) == [3]
+  })
+}
