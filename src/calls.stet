@@ -20,7 +20,7 @@ fn Keeper.dial_if_worthwhile(edit self, at: Size) {
   payer = @backlog.items[@order_for(at).payer else return]
   link = @lines[at].link
   purpose = ledger.purpose_of(payer.kind)
-  units = meter.units_needed(link.tariff, 0s, @settings.hang_up_time)
+  units = meter.first_units(link.tariff, @settings.hang_up_time)
   number = @books.open_call(link, units, purpose, Clock.now()) else return
   @dialer.call(at, link)
   say("{link.name}: dialing for {payer.name}")

@@ -286,7 +286,8 @@ fn Keeper.route(self, line: Line) -> Route {
     bytes_used: @bytes_used(line),
   }
 
-  live = line.call else return route
+  first_units = meter.first_units(line.link.tariff, @settings.hang_up_time)
+  live = line.call else return Route { ..route, first_units }
   Route {
     ..route,
     units_bought: @books.call(live.number).units(),

@@ -176,3 +176,12 @@ test "queuing for a deadline warns if the satellite would be late, or won't be d
       .ends_with("but its allowance is too small, so it won't be dialed\n")
   })
 }
+
+test "queuing for a deadline warns if the money would pay the bill, but can't start the call"
+    with scenarios {
+  with_keeper(() => {
+    write_file("field/keeper.json", demo.replace("60.00,", `16.50, "hang_up_time": "1m",`))
+    expect run_command("field draft story --within 1h").stdout
+      .ends_with("cost 1.50, but dialing takes 2.00 and only 1.50 is left, so it won't be dialed\n")
+  })
+}

@@ -15,6 +15,12 @@ pub fn units_needed(tariff: Tariff, elapsed: Duration, hang_up_time: Duration) -
   tariff.units_for(elapsed + hang_up_time + 1us)
 }
 
+// Returns how many units a call buys before it's dialed. With a long hang-up or short units, that
+// can be more than a small item would be billed.
+pub fn first_units(tariff: Tariff, hang_up_time: Duration) -> Size {
+  units_needed(tariff, 0s, hang_up_time)
+}
+
 pub fn decide(
   tariff: Tariff,
   units_bought: Int,

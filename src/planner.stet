@@ -28,6 +28,7 @@ pub data Route {
   failures: Size = 0,  // its calls that went wrong since it last delivered any bytes
   bytes_used: Int = 0,
   units_bought: Int = 0,  // for the current call
+  first_units: Size = 0,  // what a new call would have to buy before it's dialed
   carrying: Size? = none,
   paid_for: Size? = none,  // the job that the current call last bought units for
   unanswered: Unanswered = :nothing,
@@ -101,7 +102,8 @@ pub fn estimate(link: Link, job: Job) -> Estimate {
 // It's not worth starting what the money or the allowance looks too small to finish.
 fn Route.can_finish(self, job: Job, load: Load, funds: Funds) -> Bool {
   money = if purpose_of(job.kind) is :check_in { funds.for_check_ins } else { funds.for_work }
-  @can_carry(job) and fits(load.bytes, @room_for(job)) and @quote(load) <= money
+  cost = max(@quote(load), @link.tariff.unit_price * @first_units)
+  @can_carry(job) and fits(load.bytes, @room_for(job)) and cost <= money
 }
 
 // Returns the link to count on for a deadline: the cheapest that would meet it, or else the

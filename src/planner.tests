@@ -102,6 +102,17 @@ test "a job that the money or the allowance can't finish isn't started, and bloc
   expect payers([urgent_photo], [no_mobile, Route { ..satellite, bytes_used: 500_000 }]) == ""
 }
 
+test "a link isn't counted on if the money can't start its call" {
+  quick = Route {
+    ..satellite,
+    link: Link { ..satellite.link, name: "quick", dial_delay: 1s },
+    first_units: 5,
+  }
+
+  expect payers([draft(0s)], [quick, satellite], for_work: 5) == "quick 0"
+  expect payers([draft(0s)], [quick, satellite], for_work: 4.99) == "satellite 0"
+}
+
 test "only a check-in gets the last of the money, or of the allowance" {
   jobs = [draft(0s), check_in(0s)]
   expect payers(jobs, [no_mobile, satellite], for_work: 0) == "satellite 1"
