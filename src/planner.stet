@@ -6,6 +6,8 @@ import ./ledger { Purpose, purpose_of }
 import ./tariff { Money }
 import ./transfer
 
+part planner_rules
+
 // An item that's waiting.
 pub data Job { kind: Kind, bytes_left: Size, due_in: Duration? }
 
@@ -73,6 +75,11 @@ fn Load.time_at(self, speed: Int) -> Duration {
 
 // Returns how long the link needs for the load, with half as much again for bad luck.
 fn Route.time_needed(self, load: Load) -> Duration {
+  claim if is_sane(self) { result.micros() <= arrival(self, work_in(load)) }
+  claim if is_sane(self) {
+    result.micros() >= min(arrival(self, work_in(load)), far_future)
+  }
+
   wait = match @stage {
     :unusable | :idle => @link.dial_delay
     :dialing(left) => left
@@ -101,6 +108,9 @@ pub fn estimate(link: Link, job: Job) -> Estimate {
 
 // It's not worth starting what the money or the allowance looks too small to finish.
 fn Route.can_finish(self, job: Job, load: Load, funds: Funds) -> Bool {
+  claim if can_afford(self, work_in(load), job.kind, funds) { result }
+  claim if result and load.bytes >= job.bytes_left { can_start(self, job, funds) }
+
   money = if purpose_of(job.kind) is :check_in { funds.for_check_ins } else { funds.for_work }
   cost = max(@quote(load), @link.tariff.unit_price * @first_units)
   @can_carry(job) and fits(load.bytes, @room_for(job)) and cost <= money
@@ -109,8 +119,22 @@ fn Route.can_finish(self, job: Job, load: Load, funds: Funds) -> Bool {
 // Returns the link to count on for a deadline: the cheapest that would meet it, or else the
 // quickest. But one that keeps failing gives way to one that doesn't.
 fn best_route(job: Job, due_in: Duration, routes: [Route], loads: [Load], funds: Funds) -> Size? {
+  require loads.size == routes.size
+  claim if result is some(best) { best < routes.size and can_start(routes[best], job, funds) }
+  claim every at in 0..routes.size { is_no_better(at, result, job, due_in, routes, loads, funds) }
+
   var best: Size? = none, best_rank = (true, 0, 0s, Money.units(0))
   for at, route in routes {
+    invariant if best is some(held) {
+      held < at
+        and can_start(routes[held], job, funds)
+        and if is_sane(routes[held]) and due_in.micros() < far_future {
+          best_rank.0 == (arrival(routes[held], with_job(loads[held], job)) > due_in.micros())
+        }
+    }
+
+    invariant every done in 0..at { is_no_better(done, best, job, due_in, routes, loads, funds) }
+
     load = loads[at].plus(job)
     if not route.can_finish(job, load, funds) { continue }
     lateness = max(route.time_needed(load) - due_in, 0s)
@@ -126,9 +150,56 @@ fn best_route(job: Job, due_in: Duration, routes: [Route], loads: [Load], funds:
 fn urgent_routes(jobs: [Job], routes: [Route], funds: Funds, margin: Duration) -> List<Size?> {
   claim result.size == jobs.size
   claim every at, route in result { route is none or jobs[at].due_in is not none }
+  claim every at, route in result {
+    if route is some(best) {
+      best < routes.size and can_start(routes[best], jobs[at], funds)
+    }
+  }
+
+  claim every at in 0..jobs.size { is_served(at, result[at], jobs, routes, funds, margin) }
 
   var loads = List.filled(routes.size, Load {}), urgent = List<Size?>()
   for at, job in jobs {
+    invariant urgent.size == at and loads.size == routes.size
+    invariant every done in 0..at { is_served(done, urgent[done], jobs, routes, funds, margin) }
+    invariant every load in loads { is_part_of(work_in(load), due_work(jobs[..at])) }
+
+    prove if job.due_in is not none {
+      every other in 0..routes.size {
+        is_easier(
+          routes[other],
+          with_job(loads[other], job),
+          due_work(jobs[..=at]),
+          job.kind,
+          funds,
+        ) and is_easier(routes[other], alone(job), with_job(loads[other], job), job.kind, funds)
+      }
+    } by {
+      prove every other in 0..routes.size {
+        is_easier(
+          routes[other],
+          with_job(loads[other], job),
+          due_work(jobs[..=at]),
+          job.kind,
+          funds,
+        )
+      } by {
+        less_work(
+          routes[other],
+          with_job(loads[other], job),
+          due_work(jobs[..=at]),
+          job.kind,
+          funds,
+        )
+      }
+
+      prove every other in 0..routes.size {
+        is_easier(routes[other], alone(job), with_job(loads[other], job), job.kind, funds)
+      } by {
+        less_work(routes[other], alone(job), with_job(loads[other], job), job.kind, funds)
+      }
+    }
+
     var needed: Size? = none
     if job.due_in is some(due_in) and best_route(job, due_in, routes, loads, funds) is some(best) {
       loads[best] = loads[best].plus(job)
@@ -195,6 +266,12 @@ pub fn order_for(
     routes[this].unanswered is :nothing
   }
 
+  // A job that needs this link gets its call, unless that's for another job that needs it first.
+  spec needs = urgent_routes(jobs, routes, funds, margin)
+  claim every at in 0..jobs.size {
+    needs[at] != this or pays_for(result, at, this, needs, jobs, routes, funds)
+  }
+
   // With nothing to send, nothing is paid for.
   claim result.payer is none or result.cargo is not none
   claim if result.cargo is some(cargo) { cargo < jobs.size }
@@ -203,11 +280,19 @@ pub fn order_for(
   route = routes[this]
   var open = List<Size>()
   for at, job in jobs {
+    invariant every done in 0..at { urgent[done] != this or open.has(done) }
+    invariant every position in open { position < at }
+    invariant open.is_sorted()
+
     is_free = urgent[at] == this or not is_taken(at, urgent[at], this, routes)
     if is_free and route.can_carry(job) { open.push(at) }
   }
 
   pressing = copy open.first_where(at => urgent[at] == this)
+  prove every at in 0..jobs.size {
+    urgent[at] != this or (pressing is some(first) and first <= at and urgent[first] == this)
+  }
+
   routine = copy open.first_where(at => takes_as_routine(jobs[at], this, routes))
   check_in = copy open.first_where(at => jobs[at].kind is :check_in)
 

@@ -1,0 +1,199 @@
+// That deadlines and check-ins get their calls. The terms here are worked out afresh from the
+// README, in microseconds, and share no helper with the planner. None of this runs.
+part of planner
+
+// A check-in or a deadline that can't wait gets a call, on a link that's in time if an affordable
+// one would be. So if only the satellite would do, the satellite is dialed or kept open.
+pub proof fn deadlines_get_a_call(
+  at: Size,
+  jobs: [Job],
+  routes: [Route],
+  funds: Funds,
+  margin: Duration,
+  affordable: Route,
+) {
+  require at < jobs.size, cannot_wait(jobs[at], routes, funds, margin)
+
+  // The check-ins and earlier deadlines may go first on that link, so they count too.
+  require routes.has(affordable),
+    can_afford(affordable, due_work(jobs[..=at]), jobs[at].kind, funds)
+
+  claim if urgent_routes(jobs, routes, funds, margin) returns urgent {
+    urgent[at] is some(this)
+      and this < routes.size
+      and (is_in_time(routes[this], alone(jobs[at]), jobs[at])
+        or not is_in_time(affordable, due_work(jobs[..=at]), jobs[at]))
+      and if order_for(this, jobs, routes, funds, margin) returns order {
+        pays_for(order, at, this, urgent, jobs, routes, funds)
+      }
+  }
+}
+
+// The order has a payer, which is this job or one before it, and whose money can start a call. The
+// exceptions are a dial that's under way for another job, and a check-in that's stuck behind work.
+spec fn pays_for(
+  order: Order,
+  at: Size,
+  this: Size,
+  urgent: [Size?],
+  jobs: [Job],
+  routes: [Route],
+  funds: Funds,
+) -> Bool {
+  route = routes.get(this) else return false
+  is_stuck = route.unanswered is :work(_) and any other, job in jobs {
+    job.kind is :check_in and urgent.get(other) is some(needed) and needed == this
+  }
+
+  if is_stuck { return true }
+  if route.stage is :dialing(_) { return route.paid_for != at or order.payer == at }
+  order.payer is some(payer)
+    and payer <= at
+    and jobs.get(payer) is some(job)
+    and can_start(route, job, funds)
+}
+
+// Some jobs to send: how many, and their bytes.
+spec data Work { jobs: Int, bytes: Int }
+
+spec fn alone(job: Job) -> Work { Work { jobs: 1, bytes: job.bytes_left } }
+
+// All of these jobs that have deadlines.
+spec fn due_work(jobs: [Job]) -> Work {
+  Work {
+    jobs: jobs.count(job => job.due_in is not none),
+    bytes: jobs.sum(job => if job.due_in is none { 0 } else { job.bytes_left }),
+  }
+}
+
+spec fn sending_time(work: Work, speed: Int) -> Int {
+  3_000_000 * work.jobs + (work.bytes * 1000).ceil_div(max(speed, 1)) * 1000
+}
+
+// How long until the link has sent the work, with half its sending time allowed on top.
+spec fn arrival(route: Route, work: Work) -> Int {
+  opaque
+  wait = match route.stage {
+    :unusable | :idle => route.link.dial_delay.micros()
+    :dialing(left) => left.micros()
+    :online(_) => 0
+  }
+
+  wait + sending_time(work, route.speed) * 3 / 2
+}
+
+spec fn money_for(kind: Kind, funds: Funds) -> Money {
+  if kind is :check_in { funds.for_check_ins } else { funds.for_work }
+}
+
+// The link is working, and the money and the data that this kind of item may use cover the work.
+spec fn can_afford(route: Route, work: Work, kind: Kind, funds: Funds) -> Bool {
+  opaque
+  tariff = route.link.tariff
+  elapsed = if route.stage is :online(time) { time.micros() } else { 0 }
+  length = elapsed + sending_time(work, route.link.speed)
+  units = max(length.ceil_div(tariff.unit.micros()), tariff.minimum_units)
+  route.stage is not :unusable
+    and tariff.unit_price * max(units - route.units_bought, route.first_units)
+      <= money_for(kind, funds)
+    and has_data(route, work.bytes, kind)
+}
+
+spec fn work_in(load: Load) -> Work { Work { jobs: load.jobs, bytes: load.bytes } }
+
+// Over 4,000 years, which keeps sums of times far from the end of their range.
+const far_future = 1 << 57
+
+spec fn is_sane(route: Route) -> Bool {
+  route.speed >= 1 and arrival(route, Work { jobs: 0, bytes: 0 }) >= 0
+}
+
+// The link is working, has the data for the job, and could buy a call's first units for it.
+spec fn can_start(route: Route, job: Job, funds: Funds) -> Bool {
+  route.stage is not :unusable
+    and has_data(route, job.bytes_left, job.kind)
+    and route.link.tariff.unit_price * route.first_units <= money_for(job.kind, funds)
+}
+
+spec fn has_data(route: Route, bytes: Int, kind: Kind) -> Bool {
+  allowance = route.link.allowance else return true
+  kept = if kind is :check_in { 0 } else { route.link.check_in_allowance }
+  route.bytes_used + bytes + 512 + kept <= allowance
+}
+
+// No link that the job could use has time to spare, beyond the margin.
+spec fn cannot_wait(job: Job, routes: [Route], funds: Funds, margin: Duration) -> Bool {
+  job.due_in is some(due) and due.micros() < far_future and margin >= 0s and every route in routes {
+    is_sane(route)
+      and (not can_start(route, job, funds)
+        or due.micros() <= arrival(route, alone(job)) + margin.micros())
+  }
+}
+
+spec fn is_in_time(route: Route, work: Work, job: Job) -> Bool {
+  job.due_in is some(due) and arrival(route, work) <= due.micros()
+}
+
+// If the job can't wait, and a link can afford it along with the deadlines that come before it,
+// then it's given a link. If that link would be in time, so is the one that it's given.
+spec fn is_served(
+  at: Int,
+  given: Size?,
+  jobs: [Job],
+  routes: [Route],
+  funds: Funds,
+  margin: Duration,
+) -> Bool {
+  job = jobs.get(at) else return true
+  work = due_work(jobs[..=at])
+  every route in routes {
+    if cannot_wait(job, routes, funds, margin) and can_afford(route, work, job.kind, funds) {
+      given is some(best)
+        and best < routes.size
+        and can_start(routes[best], job, funds)
+        and (not is_in_time(route, work, job) or is_in_time(routes[best], alone(job), job))
+    }
+  }
+}
+
+spec fn with_job(load: Load, job: Job) -> Work {
+  Work { jobs: load.jobs + 1, bytes: load.bytes + job.bytes_left }
+}
+
+// If the route at `other` could finish the job, one has been chosen, which is in time if that one
+// is.
+spec fn is_no_better(
+  other: Int,
+  chosen: Size?,
+  job: Job,
+  due_in: Duration,
+  routes: [Route],
+  loads: [Load],
+  funds: Funds,
+) -> Bool {
+  route = routes.get(other) else return true
+  work = with_job(loads.get(other) else Load {}, job)
+  not can_afford(route, work, job.kind, funds)
+    or (chosen is some(best)
+      and best < routes.size
+      and best < loads.size
+      and if routes.all(any_route => is_sane(any_route))
+          and arrival(route, work) <= due_in.micros() < far_future {
+            arrival(routes[best], with_job(loads[best], job)) <= due_in.micros()
+          })
+}
+
+spec fn is_part_of(less: Work, more: Work) -> Bool {
+  0 <= less.jobs <= more.jobs and 0 <= less.bytes <= more.bytes
+}
+
+spec fn is_easier(route: Route, less: Work, more: Work, kind: Kind, funds: Funds) -> Bool {
+  arrival(route, less) <= arrival(route, more)
+    and (can_afford(route, less, kind, funds) or not can_afford(route, more, kind, funds))
+}
+
+// Less work is never dearer or slower.
+proof fn less_work(route: Route, less: Work, more: Work, kind: Kind, funds: Funds) {
+  require is_part_of(less, more)
+  claim is_easier(route, less, more, kind, funds)
+}
