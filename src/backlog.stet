@@ -53,6 +53,20 @@ pub fn Backlog.newly_late(edit self, check_in_due: Moment, now: Moment) -> List<
 // Returns a job for each item, in the same order.
 pub fn Backlog.jobs(self, past: History, check_in_due: Moment, now: Moment) -> List<Job> {
   claim result.size == @items.size and every at, job in result { job.kind == @items[at].kind }
+  claim every at, job in result {
+    job.bytes_left == @items[at].size - past.bytes_confirmed(@items[at].id)
+  }
+
+  // Work is due at its own deadline. A check-in is always due by the time that the editors expect
+  // it.
+  claim every at, job in result {
+    own = @items[at].deadline
+    if job.kind is :check_in {
+      job.due_in == min(own else check_in_due, check_in_due) - now
+    } else {
+      job.due_in == own.map(deadline => deadline - now)
+    }
+  }
 
   @items.map(item => Job {
     kind: item.kind,

@@ -14,6 +14,22 @@ fn Keeper.dial_if_worthwhile(edit self, at: Size) {
   claim before Dialer.call(_, _, _) { Books.open_call returned some(_) }
   claim is_charged_to_payer(old self, self, at)
 
+  // It dials whenever the planner names a payer whose money can start the call.
+  spec dialed = (old @lines[at]).link
+  spec price =
+    dialed.tariff.unit_price * meter.first_units(dialed.tariff, (old @settings).hang_up_time)
+  claim fails
+    or Dialer.call(line: at, link: dialed) called
+    or any Keeper.order_for(_, line) returned order {
+      line == at
+        and if order.payer is some(payer) {
+          price > (old @books.past.ledger).funds(
+            @settings.budget,
+            ledger.purpose_of((old @backlog.items)[payer].kind),
+          )
+        }
+    }
+
   // The call remembers who paid, for the planner and for its bill.
   claim fails or not Dialer.call called or is_bought_by_payer(self, at, old @backlog.items)
 
@@ -45,6 +61,19 @@ fn Keeper.tend_call(edit self, at: Size) -> MonotonicTime? {
       some(time) => can_be_left_until(self, at, instant(time))
       none => hang_up_by(self, at) is none
     }
+  }
+
+  // It only ends an answered call that has stalled, or that the planner or the money has given up.
+  claim before Dialer.hang_up(_, line) {
+    line == at
+      and (LiveCall.is_stalled returned true
+        or Books.extend_call returned false
+        or any Keeper.order_for(_, asked) returned order { asked == at and order.payer is none })
+  }
+
+  // And it only buys a unit, even a free one, if the planner has a payer.
+  claim before Books.extend_call(_, _, _, _) {
+    last Keeper.order_for(_, at) returned order and order.payer is not none
   }
 
   // If it has begun hanging up, its dialer has been told.

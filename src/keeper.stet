@@ -39,6 +39,8 @@ type Keeper {
   lines: List<Line>,
   wrote_check_in_at: MonotonicTime = MonotonicTime.distant_past(),
 }
+  claim @books.budget == @settings.budget
+
   // Each open call has an entry of its own in the ledger, for its link and at that link's price.
   claim every line in @lines {
     if line.call is some(live) {
@@ -177,6 +179,15 @@ fn Keeper.check_in_due(self) -> Moment {
 }
 
 fn Keeper.write_check_in_if_needed(edit self) {
+  // In the last quarter of the interval a check-in is waiting, unless one was written too lately.
+  spec quarter = (old @settings).check_in_every / 4
+  claim fails
+    or @backlog.items.any(item => item.kind is :check_in)
+    or any Clock.monotonic returned now { now - old @wrote_check_in_at < quarter }
+    or any Keeper.check_in_due returned due {
+      any Clock.now returned now { due - now > quarter }
+    }
+
   lead_time = check_ins.lead_time(@settings.check_in_every)
   if @check_in_due() - Clock.now() > lead_time { return }
   if @backlog.items.any(item => item.kind is :check_in) { return }
@@ -264,6 +275,26 @@ fn Keeper.order_for(self, at: Size) -> Order {
     @lines[at].call?.transfer.unanswered_work() is none
   }
 
+  // An expensive link is only dialed, or kept open, for a check-in or a deadline.
+  claim if result.payer is some(payer)
+      and not @lines[at].link.is_cheap
+      and not is_dialing(@lines[at]) {
+    @backlog.items[payer].kind is :check_in or @backlog.items[payer].deadline is not none
+  }
+
+  // The order is the planner's, for the true items, money, links and data.
+  claim last planner.order_for returned order and order == result
+  claim before planner.order_for(this, jobs, routes, funds, margin) {
+    this == at
+      and margin == @settings.deadline_margin
+      and last Backlog.jobs returned listed
+      and jobs == listed
+      and funds.for_check_ins == @books.past.ledger.funds(@settings.budget, :check_in)
+      and funds.for_work == @books.past.ledger.funds(@settings.budget, :work)
+      and routes.size == @lines.size
+      and every line, route in routes { is_route_of(self, line, route) }
+  }
+
   books = @books.past.ledger
   funds = Funds {
     for_check_ins: books.funds(@settings.budget, :check_in),
@@ -271,12 +302,19 @@ fn Keeper.order_for(self, at: Size) -> Order {
   }
 
   jobs = @backlog.jobs(@books.past, @check_in_due(), Clock.now())
-  planner.order_for(at, jobs, @lines.map(line => @route(line)), funds, @settings.deadline_margin)
+  planner.order_for(at, jobs, @routes(), funds, @settings.deadline_margin)
 }
 
-fn Keeper.route(self, line: Line) -> Route {
-  claim (result.unanswered is :nothing) == (line.call?.transfer.unanswered_work() is none)
+fn Keeper.routes(self) -> List<Route> {
+  claim result.size == @lines.size and every at, route in result { is_route_of(self, at, route) }
 
+  List.filled_by(@lines.size, at => @route(at))
+}
+
+fn Keeper.route(self, at: Size) -> Route {
+  claim is_route_of(self, at, result)
+
+  line = @lines[at]
   now = Clock.monotonic()
   route = Route {
     link: line.link,

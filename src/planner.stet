@@ -252,7 +252,7 @@ pub fn order_for(
   margin: Duration,
 ) -> Order {
   // An expensive link is never dialed, or kept open, for a job that has no deadline.
-  claim if result.payer is some(payer) and routes[this].stage is :idle | :online(_) {
+  claim if result.payer is some(payer) and routes[this].stage is not :dialing(_) {
     routes[this].link.is_cheap or jobs[payer].due_in is not none
   }
 
@@ -281,7 +281,7 @@ pub fn order_for(
   var open = List<Size>()
   for at, job in jobs {
     invariant every done in 0..at { urgent[done] != this or open.has(done) }
-    invariant every position in open { position < at }
+    invariant every position in open { position < at and route.stage is not :unusable }
     invariant open.is_sorted()
 
     is_free = urgent[at] == this or not is_taken(at, urgent[at], this, routes)
