@@ -42,8 +42,14 @@ pub fn Books.open(folder: Path, budget: Budget, now: Moment) -> Books {
 
 pub fn Books.call(self, number: Size) -> Call { @past.ledger.calls[number] }
 
+// The journal has been given this call just as it now stands in the ledger.
+pub spec fn is_saved(books: Books, number: Size) -> Bool {
+  books.past.ledger.calls.get(number) is some(call)
+    and Journal.save(entry: Entry.call(number, call)) returned _
+}
+
 fn Books.record(edit self, entry: Entry) {
-  claim if succeeds { Journal.save returned _ }
+  claim if succeeds { Journal.save(entry: entry) returned _ }
 
   @journal.save(entry)
   if not @past.apply(entry) { panic("the keeper's own entries are in order") }
@@ -51,8 +57,8 @@ fn Books.record(edit self, entry: Entry) {
 
 // Returns the new call's number, or none if the budget doesn't allow it.
 pub fn Books.open_call(edit self, link: Link, units: Size, purpose: Purpose, now: Moment) -> Size? {
-  claim if succeeds and result is not none {
-    Ledger.open returned some(_) and Journal.save returned _
+  claim if succeeds and result is some(number) {
+    Ledger.open returned some(_) and is_saved(self, number)
   }
 
   number = try @past.ledger.open(@budget, link, units, purpose, now)
@@ -62,7 +68,7 @@ pub fn Books.open_call(edit self, link: Link, units: Size, purpose: Purpose, now
 
 // Returns false if the budget doesn't allow it.
 pub fn Books.extend_call(edit self, number: Size, units: Size, purpose: Purpose) -> Bool {
-  claim if succeeds and result { Ledger.extend returned true and Journal.save returned _ }
+  claim if succeeds and result { Ledger.extend returned true and is_saved(self, number) }
 
   if not @past.ledger.extend(@budget, number, units, purpose) { return false }
   @journal.save(:call(number, @call(number)))
@@ -74,7 +80,7 @@ pub fn Books.book_bytes(edit self, number: Size, bytes: Size) {
   require number < @past.ledger.calls.size
   spec before = old @past.ledger.calls
   spec raised = before.with_item_at(number, Call { ..before[number], bytes })
-  claim if succeeds { Journal.save returned _ }
+  claim if succeeds { is_saved(self, number) }
   claim @past.ledger.calls == raised or (fails and @past.ledger.calls == before)
 
   @record(:call(number, Call { ..@call(number), bytes }))
@@ -86,6 +92,8 @@ pub fn Books.close_call(edit self, number: Size, bill: Call) {
   claim if succeeds {
     @past.ledger.calls == (old @past.ledger.calls).with_item_at(number, bill)
   }
+
+  claim if succeeds { is_saved(self, number) }
 
   // A bill that's within its booking only gives money back.
   spec booked = old @past.ledger.calls[number]
@@ -112,7 +120,7 @@ fn Books.save_progress(edit self) {
 }
 
 pub fn Books.note_delivery(edit self, delivery: Delivery) {
-  claim if succeeds { Journal.save returned _ }
+  claim if succeeds { Journal.save(entry: Entry.delivered(delivery)) returned _ }
 
   @record(:delivered(delivery))
 }
