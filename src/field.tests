@@ -47,6 +47,7 @@ pub fn Carrier.settings(self, for_work: Int = 0) -> Text {
 // How a link is behaving. A call keeps the conditions that it was dialed in, apart from the speed.
 pub data Conditions {
   has_signal: Bool = true,
+  probe_takes: Duration = 0s,
   answers: Bool = true,
   speed: Int? = none,  // at 0, the dialer stops reading
   drops_after: Duration = forever,
@@ -172,7 +173,10 @@ fn dial() -> u8 {
   carrier = Carrier.from_name(name) else panic("the link is in the settings")
   conditions = Field.conditions(carrier)
   if not conditions.has_signal { return 1 }
-  if verb == "probe" { return 0 }
+  if verb == "probe" {
+    return if tasks.sleep(conditions.probe_takes) is :woke { 0 } else { 1 }
+  }
+
   sockets.receive_signals(
     [:term],
     signals => tasks.cancel_when(

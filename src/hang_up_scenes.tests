@@ -84,3 +84,18 @@ test "however a call is ended, the dialer has time to put the line down within w
     expect cents_billed() <= cents_spent() <= for_work * 100
   })
 }
+
+test "a hang-up that's shorter than the keeper's longest sleep still starts in time" {
+  hasty = field.settings.replace(`"1m",`, `"1m", "hang_up_time": "200ms",`)
+  in_the_field(hasty, () => {
+    Field.set(:satellite, Conditions { hangs_up_in: 100ms })
+
+    // The draft's last reply, and so each later tick, comes at a different part of the second.
+    enqueue("draft story --within 0s", each(2000, 2300, 2600))
+    keeper = start_keeper()
+    pass_minutes(2)
+    stop(keeper)
+    expect Field.bills().map(bill => bill.was_put_down) == [true]
+    expect units_billed(:satellite) == [2] and cents_spent() == 200
+  })
+}

@@ -104,3 +104,35 @@ test "a deadline that passes with no signal is reported once" {
     stop(keeper)
   })
 }
+
+test "the satellite isn't dialed while a cheap link has yet to report its signal" {
+  in_the_field(() => {
+    Field.set(:satellite, Conditions {})
+    Field.set(:mobile, Conditions { probe_takes: 8s })
+    enqueue("draft story --within 1m", 2000)
+    keeper = start_keeper()
+    pass_minutes(1)
+    stop(keeper)
+    expect has_arrived("story", 2000) and not keeper.stdout().contains("satellite: dialing")
+  })
+}
+
+test "bought minutes aren't filled with what another call is already sending" {
+  in_the_field(() => {
+    Field.set(:satellite, Conditions {})
+    enqueue("draft story --within 0s", 2000)
+    keeper = start_keeper()
+    wait(25s)
+    expect has_arrived("story", 2000)
+
+    // The satellite takes the first photograph, so the mobile link is dialed for the second.
+    enqueue("photo a.jpg", 45_000)
+    enqueue("photo b.jpg", 100_000)
+    Field.set(:mobile, Conditions {})
+    pass_minutes(2)
+    stop(keeper)
+    expect has_arrived("a.jpg", 45_000) and has_arrived("b.jpg", 100_000)
+    expect units_billed(:satellite) == [2] and bills_of(:satellite)[0].bytes > 47_000
+    expect Field.bills().sum(bill => bill.bytes) < 149_000
+  })
+}

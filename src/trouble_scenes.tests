@@ -116,6 +116,9 @@ test "a damaged item is set aside after two tries, and the others go on" {
     expect keeper.stdout().contains("set story aside, since it arrived damaged twice")
     expect read_file("news/inbox/story") is none and printed_by("outbox").contains("story")
     expect has_arrived("a.jpg", 2000) and units_billed(:mobile) == [1]
+
+    // The desk threw it away, so none of it counts as sent.
+    expect printed_by("outbox").contains("9,000     0  routine")
   })
 }
 
@@ -245,5 +248,26 @@ test "an item that's cut short in the outbox is never sent" {
     pass_minutes(1)
     stop(keeper)
     expect keeper.stdout().contains("skipped an item") and Field.bills().is_empty()
+  })
+}
+
+test "an item that's cut short while it's being sent is set aside, and the call goes on" {
+  in_the_field(() => {
+    Field.set(:satellite, Conditions {})
+    enqueue("draft story --within 0s", 40_000)
+    enqueue("photo a.jpg", 2000)
+    keeper = start_keeper()
+    wait(25s)
+    main_host().edit_disk(
+      disk => for path, edit contents in disk.files {
+        if path.starts_with("field/outbox/") and contents.size > 40_000 { contents.truncate(5000) }
+      }
+    )
+
+    pass_minutes(2)
+    stop(keeper)
+    expect keeper.stdout().contains("set story aside, since it can't be read")
+    expect read_file("news/inbox/story") is none and has_arrived("a.jpg", 2000)
+    expect units_billed(:satellite) == [2] and printed_by("ledger").contains("hung up")
   })
 }
