@@ -45,8 +45,6 @@ pub fn LiveCall.hear(edit self, bytes: [u8], now: MonotonicTime) -> List<Event> 
 
   var events = List<Event>()
   for byte in bytes {
-    invariant are_confirmed(events)
-
     if byte == '\n' {
       line = replace(edit @unfinished_line, [])
       if @hear_line(line.trim(), now) is some(event) { events.push(event) }

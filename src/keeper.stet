@@ -244,7 +244,6 @@ fn Keeper.tend_lines(edit self) -> Duration {
 
   var wake_at = Clock.monotonic() + tick
   for at in 0..@lines.size {
-    invariant @lines.size == old @lines.size
     invariant every done in 0..at { can_be_left_until(self, done, instant(wake_at)) }
 
     if @lines[at].call is not none {

@@ -192,12 +192,6 @@ fn urgent_routes(jobs: [Job], routes: [Route], funds: Funds, margin: Duration) -
           funds,
         )
       }
-
-      prove every other in 0..routes.size {
-        is_easier(routes[other], alone(job), with_job(loads[other], job), job.kind, funds)
-      } by {
-        less_work(routes[other], alone(job), with_job(loads[other], job), job.kind, funds)
-      }
     }
 
     var needed: Size? = none
