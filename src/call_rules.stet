@@ -1,14 +1,20 @@
 // The terms that the claims about calls use. None of this runs.
 part of keeper
 
-// The link has no answered call, or else what's been bought for it lasts until `extra` after
-// `time`.
-spec fn is_paid_for(keeper: Keeper, at: Int, time: MonotonicTime, extra: Duration) -> Bool {
+spec fn is_entry_for(link: Link, calls: [Call], number: Int) -> Bool {
+  0 <= number < calls.size
+    and calls[number].link == link.name
+    and calls[number].unit_price == link.tariff.unit_price
+    and calls[number].units() >= link.tariff.minimum_units
+}
+
+// The link has no answered call, or else what's been bought for it lasts until this time.
+spec fn is_paid_for(keeper: Keeper, at: Int, time: MonotonicTime) -> Bool {
   line = keeper.lines.get(at) else return true
   live = line.call else return true
   answered_at = live.answered_at else return true
   units = keeper.books.past.ledger.calls[live.number].units()
-  (time - answered_at).micros() + extra.micros() <= units * line.link.tariff.unit.micros()
+  (time - answered_at).micros() <= units * line.link.tariff.unit.micros()
 }
 
 // Whatever was spent was put down to the payer's kind of item. If that's a draft or a photograph,

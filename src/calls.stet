@@ -63,7 +63,7 @@ fn Keeper.tend_call(edit self, at: Size) -> MonotonicTime? {
     }
   }
 
-  // It only ends an answered call that has stalled, or that the planner or the money has given up.
+  // It only ends a call that has stalled, or that the planner or the money has given up.
   claim before Dialer.hang_up(_, line) {
     line == at
       and (LiveCall.is_stalled returned true
@@ -281,7 +281,7 @@ fn Keeper.hang_up(edit self, at: Size, reason: Outcome) {
 
 fn Keeper.end_call(edit self, at: Size) {
   // A call that ends within what's paid for takes nothing more from the budget or the reserve.
-  claim if every Clock.monotonic returned now { is_paid_for(old self, at, now, 0s) } {
+  claim if every Clock.monotonic returned now { is_paid_for(old self, at, now) } {
     ledger.spends_no_more(old @books.past.ledger, @books.past.ledger)
   }
 

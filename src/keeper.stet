@@ -41,19 +41,21 @@ type Keeper {
 }
   claim @books.budget == @settings.budget
 
-  // Each open call has an entry of its own in the ledger, for its link and at that link's price.
+  // Each open call has an entry in the ledger, for its link and at that link's price.
   claim every line in @lines {
     if line.call is some(live) {
       is_entry_for(line.link, @books.past.ledger.calls, live.number)
     }
   }
 
+  // It has never used more data than that entry has booked.
   claim every line in @lines {
     if line.call is some(live) {
       live.bytes_used <= @books.past.ledger.calls[live.number].bytes
     }
   }
 
+  // No two calls share an entry.
   claim every one in 0..@lines.size {
     every other in 0..@lines.size {
       if @lines[one].call is some(first) and @lines[other].call is some(second) {
@@ -62,16 +64,9 @@ type Keeper {
     }
   }
 
-spec fn is_entry_for(link: Link, calls: [Call], number: Int) -> Bool {
-  0 <= number < calls.size
-    and calls[number].link == link.name
-    and calls[number].unit_price == link.tariff.unit_price
-    and calls[number].units() >= link.tariff.minimum_units
-}
-
 // Runs until a signal or a failure. Either way, it hangs up before it returns.
 pub fn run(folder: Path, settings: Config, program: cli.Setting) {
-  // Each of these has one caller, whose claims therefore cover the whole run.
+  // These are only reached through the functions named, whose claims therefore cover the whole run.
   claim never uses Ledger.open except [Keeper.dial_if_worthwhile]
   claim never uses Dialer.call except [Keeper.dial_if_worthwhile]
   claim never uses Ledger.extend except [Keeper.tend_call]

@@ -6,7 +6,7 @@ import ./ledger { Purpose, purpose_of }
 import ./tariff { Money }
 import ./transfer
 
-part planner_rules
+part planner_rules, planner_lemmas
 
 // An item that's waiting.
 pub data Job { kind: Kind, bytes_left: Size, due_in: Duration? }
@@ -164,34 +164,8 @@ fn urgent_routes(jobs: [Job], routes: [Route], funds: Funds, margin: Duration) -
     invariant every done in 0..at { is_served(done, urgent[done], jobs, routes, funds, margin) }
     invariant every load in loads { is_part_of(work_in(load), due_work(jobs[..at])) }
 
-    prove if job.due_in is not none {
-      every other in 0..routes.size {
-        is_easier(
-          routes[other],
-          with_job(loads[other], job),
-          due_work(jobs[..=at]),
-          job.kind,
-          funds,
-        ) and is_easier(routes[other], alone(job), with_job(loads[other], job), job.kind, funds)
-      }
-    } by {
-      prove every other in 0..routes.size {
-        is_easier(
-          routes[other],
-          with_job(loads[other], job),
-          due_work(jobs[..=at]),
-          job.kind,
-          funds,
-        )
-      } by {
-        less_work(
-          routes[other],
-          with_job(loads[other], job),
-          due_work(jobs[..=at]),
-          job.kind,
-          funds,
-        )
-      }
+    proof if job.due_in is not none {
+      each_load_is_easier(routes, loads, job, due_work(jobs[..=at]), funds)
     }
 
     var needed: Size? = none

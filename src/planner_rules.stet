@@ -1,5 +1,5 @@
-// That deadlines and check-ins get their calls. The terms here are worked out afresh from the
-// README, in microseconds, and share no helper with the planner. None of this runs.
+// That deadlines and check-ins get their calls. The terms here are in microseconds and exact
+// numbers, and share no helper with the planner. None of this runs.
 part of planner
 
 // A check-in or a deadline that can't wait gets a call, on a link that's in time if an affordable
@@ -104,6 +104,7 @@ spec fn work_in(load: Load) -> Work { Work { jobs: load.jobs, bytes: load.bytes 
 // Over 4,000 years, which keeps sums of times far from the end of their range.
 const far_future = 1 << 57
 
+// It has some speed, and its wait for an answer isn't negative.
 spec fn is_sane(route: Route) -> Bool {
   route.speed >= 1 and arrival(route, Work { jobs: 0, bytes: 0 }) >= 0
 }
@@ -181,19 +182,4 @@ spec fn is_no_better(
           and arrival(route, work) <= due_in.micros() < far_future {
             arrival(routes[best], with_job(loads[best], job)) <= due_in.micros()
           })
-}
-
-spec fn is_part_of(less: Work, more: Work) -> Bool {
-  0 <= less.jobs <= more.jobs and 0 <= less.bytes <= more.bytes
-}
-
-spec fn is_easier(route: Route, less: Work, more: Work, kind: Kind, funds: Funds) -> Bool {
-  arrival(route, less) <= arrival(route, more)
-    and (can_afford(route, less, kind, funds) or not can_afford(route, more, kind, funds))
-}
-
-// Less work is never dearer or slower.
-proof fn less_work(route: Route, less: Work, more: Work, kind: Kind, funds: Funds) {
-  require is_part_of(less, more)
-  claim is_easier(route, less, more, kind, funds)
 }

@@ -42,7 +42,7 @@ pub type Transfer {
   quiet_since: MonotonicTime,
   sampled_bytes: Size = 0,
   sampled_time: Duration = 0s,
-  // The item that asked unanswered request was made for, oldest first.
+  // The item that each unanswered request was made for, oldest first.
   awaited: ProofOnly<List<Item>> = proof_only([]),
 }
   claim @awaited.size == @in_flight.size
@@ -153,17 +153,18 @@ pub fn Transfer.hear(edit self, reply: Reply, now: MonotonicTime) -> News {
 
   claim @awaited == (old @awaited)[min(old @awaited.size, 1)..]
 
-  // An item resumes at the very byte that the desk asks for, and while the desk keeps up, no byte
-  // is sent twice.
+  // An item resumes at the very byte that the desk asks for.
   claim if old @item is some(item) and reply is :have(bytes) and bytes < item.size {
     if old @position is :offered and old @awaited.size > 0 { @next_byte_of(item) == bytes }
   }
 
+  // From there it never goes back, and only skips what the desk says that it has.
   claim if old @position is :at(before) and @position is :at(after) {
     after
       == if reply is :have(bytes) and result is not :garbled { max(before, bytes) } else { before }
   }
 
+  // While the desk keeps up, it isn't offered again.
   claim if old @position is :at(_)
       and old @in_flight.first() is some(first)
       and first.request is :chunk(offset, size) {
