@@ -4,6 +4,9 @@
 - **What if the money left would pay for one more unit, but not for a new call's minimum?** Here a
   check-in that's stuck behind work still doesn't buy the unit, so it waits for a cheaper link or a
   larger budget.
+- **What if her own check-in is too long for the money or the data that's left?** Here it waits, and
+  no automatic one is written while it does, even if a short one could be afforded. It's reported as
+  overdue, and she can cancel it.
 
 ## Rules that must always hold
 1. Photographs and drafts never spend the money reserved for my check-ins, however the link's speed
@@ -20,6 +23,8 @@
 ## Other rules
 - Check-ins go first, then items by deadline, and then routine drafts and photographs, oldest first.
 - An item whose deadline can't be met still dials, if the money left can pay for all of it.
+- A call starts by buying its minimum, or enough units to outlast `hang_up_time` if that's more. A
+  link isn't counted on unless the money left covers those, even if the item's bill would be less.
 - Automatic check-ins go out with nobody at the keyboard. Each says that it's automatic, and doesn't
   show that she is well.
 - The budget and the allowances don't renew. She tops them up by raising them in keeper.json.

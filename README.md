@@ -70,28 +70,58 @@ Whenever the keeper ends a call, the dialer gets SIGTERM and three quarters of `
 however much is unsent and even if it has stopped reading. Only then is it killed.
 
 ## How we know it works
-**Proved,** for every input:
-- No purchase of units takes the total past the budget. One for drafts or photographs leaves the
-  whole reserve to check-ins, and none that fits is refused.
-- An answered call is billed the fewest whole units that cover it and its minimum, whether it was
-  hung up or dropped. One that wasn't answered is billed none. The totals are the sum of the calls.
-- Once only the time to hang up is left of what's paid for, the meter says to hang up a call that
-  nothing needs, and otherwise to buy just enough to go on. It never asks to be left past that point.
-- The planner only asks for an expensive call, or another unit of one, for an item with a deadline.
-  It never asks to pay for a link that has nothing to send, and when it has a check-in pay, the item
-  that it picks to send is a check-in.
-- The running keeper never buys another unit of a call for a check-in while its record of that call
-  has a draft or a photograph that the desk has yet to answer for.
-- The step that dials has first bought the call's units and saved that. A transfer reports a delivery
-  only when the desk confirms that item's id. The step that handles one saves it before it removes
-  the item.
+These are **proved,** for every input. Each ends with what's only tested.
 
-**Only tested:** that the running keeper acts on those answers, and in time; that the dialer gets
-its time to hang up; keeping that record of what's unanswered, and dialing again for the check-in;
-meeting deadlines and choosing links; regular check-ins; keeping to data allowances; resuming; the
-desk's checks; and recovering from kills, power cuts and failing disks. Most of those tests run the
-real keeper and desk against simulated carriers that work out their own bills. The scripts in test/
-use real processes, signals and large files. It hasn't been tried with a real modem.
+- **The budget.** No purchase of units takes the total past the budget, and none that fits is
+  refused. A call's first units are journaled before it's dialed, and each later one as it's bought.
+  Closing a call that ended within its paid time takes nothing more, for check-ins or for work. Only
+  the bill for one that ran over can. Reading the journal back after a crash is tested.
+- **The reserve.** Each unit that the running keeper buys is put down to the item that the planner
+  asked to pay for it. One for a draft or a photograph leaves the whole reserve to check-ins. When a
+  check-in pays, the planner picks a check-in to send, and the keeper never buys it another unit
+  while a request for work is unanswered on that call. Sending the planner's pick, and dialing again
+  for a check-in that was stuck, are tested.
+- **Whole units.** An answered call is billed the fewest whole units that cover it and its minimum,
+  whether it was hung up or dropped. One that wasn't answered is billed none. The totals are the sum
+  of the calls. Spotting the dialer's CONNECT and its exit is tested.
+- **Hanging up.** Each time the keeper has tended its links, every answered call has been told to
+  hang up, or is due another look while there's still `hang_up_time` left of what's paid for. At
+  that point it buys just enough to go on if the planner has a payer and the money allows, and
+  otherwise hangs up. The planner never pays for a link that has nothing to send. That the keeper
+  wakes when it means to, and that the dialer gets its signal and its time, are tested.
+- **Routine items.** An expensive link is only dialed, or given another unit, for a check-in or an
+  item with a deadline. Which links count as cheap, and sending routine items on them, are tested.
+- **Deadlines and check-ins.** Suppose that no link that an item could use has time to spare for it,
+  and that a working link has the money and the data for it and for the check-ins and deadlines
+  ahead of it. Then the planner gives it a link, one that's in time by its estimates if that one
+  would be, and has that link paid for. The exceptions are a link that's being dialed for something
+  else, and one where a check-in is stuck behind work. The keeper gives the planner the ledger's
+  money and data, and when it asks about an idle link, it dials if there's a payer whose money can
+  start the call. In the last quarter of the interval it writes a check-in, unless one is waiting or
+  it wrote one within a quarter. Asking about each link in good time, its signal, speed and rests,
+  the order of the items, when the next check-in is due, choosing the cheapest link and really
+  arriving in time are tested.
+- **Allowances.** Every request is counted with the longest reply that the desk can give, and is
+  journaled before it's sent. No request takes a link's total, over all its calls, past the
+  allowance, and none for work takes it into the part that's kept for check-ins. Closing a call
+  keeps that total. Carrying it from one run to the next is tested.
+- **Resuming.** An item goes on from the byte that the desk answers its offer with, and from there
+  never goes back, and only skips what the desk says that it has. Each chunk is sent with the bytes
+  that were read for it. The desk adds bytes only at their own offset, and asks for the rest from
+  the end of what it has synced. Reading the outbox's files, and the lines' wording and parsing, are
+  tested.
+- **Deliveries.** The keeper only records a delivery after the desk's DONE for that item's id, and
+  only removes an item whose delivery is recorded. The desk only says DONE, or puts an item in the
+  inbox, once it has a receipt, and only writes one after its checksum has matched. Hashing the
+  right file, never replacing one in the inbox, and surviving kills, power cuts and failing disks
+  are tested.
+
+Most of the tests run the real keeper and desk against simulated carriers that work out their own
+bills. The scripts in test/ use real processes, signals and large files. It hasn't been tried with a
+real modem.
+
+**Checked at run time:** the settings, the journal's lines, each item's checksum, and indexes and
+overflow. Nothing proves that the keeper never panics, and most claims are about calls that return.
 
 ## Where things are
 | In src/ | What it has |
@@ -99,6 +129,7 @@ use real processes, signals and large files. It hasn't been tried with a real mo
 | tariff, ledger, meter | The money: billing units, the budget, and when to hang up |
 | planner, backlog, check_ins | What to send, when, and on which link |
 | keeper, calls, line, call, dialer, notices | The running loop, and each link's state and child processes |
+| call_rules, planner_rules, planner_lemmas | The terms and steps of the proofs about calls and deadlines |
 | wire, transfer, desk | The protocol and its two ends |
 | item, outbox, history, journal, books | What's saved |
 | main, commands, config, report, words | The command line, the settings and the tables |
