@@ -101,20 +101,20 @@ These are **proved,** for every input. Each ends with what's only tested.
   it wrote one within a quarter. Asking about each link in good time, its signal, speed and rests,
   the order of the items, when the next check-in is due, choosing the cheapest link and really
   arriving in time are tested.
-- **Allowances.** Every request is counted with the longest reply that the desk can give, and is
-  journaled before it's sent. No request takes a link's total, over all its calls, past the
-  allowance, and none for work takes it into the part that's kept for check-ins. Closing a call
-  keeps that total. Carrying it from one run to the next is tested.
-- **Resuming.** An item goes on from the byte that the desk answers its offer with, and from there
-  never goes back, and only skips what the desk says that it has. Each chunk is sent with the bytes
-  that were read for it. The desk adds bytes only at their own offset, and asks for the rest from
-  the end of what it has synced. Reading the outbox's files, and the lines' wording and parsing, are
-  tested.
-- **Deliveries.** The keeper only records a delivery after the desk's DONE for that item's id, and
-  only removes an item whose delivery is recorded. The desk only says DONE, or puts an item in the
-  inbox, once it has a receipt, and only writes one after its checksum has matched. Hashing the
-  right file, never replacing one in the inbox, and surviving kills, power cuts and failing disks
-  are tested.
+- **Allowances.** Every request is counted with the longest reply that the desk can give, and those
+  bytes are booked in the journal before it's sent. No request takes a link's total, over all its
+  calls, past the allowance, and none for work takes it into the part that's kept for check-ins.
+  Closing a call keeps that total. Carrying it from one run to the next is tested.
+- **Resuming.** An item goes on from the byte that the desk answers its offer with. Until it's next
+  offered, it never goes back, and only skips what the desk says that it has. Each chunk is sent
+  with the bytes that were read for it. The desk adds bytes only at their own offset, and asks for
+  the rest from the end of what it has synced. Reading the outbox's files, and the lines' wording
+  and parsing, are tested.
+- **Deliveries.** The running keeper only records a delivery after the desk's DONE for that item's
+  id, and only removes an item whose delivery is recorded. The desk only says DONE, or puts an item
+  in the inbox, once it has a receipt, and only writes one after its checksum has matched. Hashing
+  the right file, never replacing one in the inbox, and surviving kills, power cuts and failing
+  disks are tested.
 
 Most of the tests run the real keeper and desk against simulated carriers that work out their own
 bills. The scripts in test/ use real processes, signals and large files. It hasn't been tried with a
