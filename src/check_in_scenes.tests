@@ -128,3 +128,22 @@ test "a due check-in isn't left to a link whose first units it can't afford" {
     expect units_billed(:broadband) == [] and units_billed(:handset) == [3]
   })
 }
+
+test "a clock that starts at the same time twice still sends a check-in each time, for one call" {
+  in_the_field(settings, () => {
+    Field.set(:satellite, Conditions {})
+    (boot_time, is_hers) = (Clock.now() - 24h, each(false, true))
+    first = start_keeper()
+    pass_minutes(1)
+    stop(first)
+    for minutes in [11, 3] {
+      move_clock(boot_time - Clock.now())
+      if is_hers { field.check_in_now("All well") }
+      keeper = start_keeper()
+      pass_minutes(minutes)
+      stop(keeper)
+    }
+
+    expect units_billed(:satellite) == [2, 2, 2] and check_ins_received().size == 3
+  })
+}
