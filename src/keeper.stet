@@ -41,6 +41,9 @@ type Keeper {
 }
   claim @books.budget == @settings.budget
 
+  // Nothing that has been delivered is still waiting, so it can't make a link worth paying for.
+  claim every item in @backlog.items { not @books.past.deliveries.has(item.id) }
+
   // Each open call has an entry in the ledger, for its link and at that link's price.
   claim every line in @lines {
     if line.call is some(live) {
