@@ -30,7 +30,7 @@ pub fn Backlog.put(edit self, take item: Item) {
 }
 
 pub fn Backlog.remove(edit self, id: Id) {
-  if @position(id) is some(at) { _ = @items.remove(at) }
+  @items.retain(item => item.id != id)
   _ = @rejected.swap_remove(id)
   _ = @reported_late.swap_remove(id)
 }

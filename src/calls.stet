@@ -260,9 +260,9 @@ fn Keeper.finish_item(edit self, at: Size, offered: Item) {
   var item = copy offered
   if @backlog.position(item.id) is some(job) { item = @backlog.items[job] }
   item.deadline = check_ins.deadline(item, @check_in_due())
+  @backlog.remove(item.id)
   @books.note_delivery(Delivery { item, link: @lines[at].link.name, at: Clock.now() })
   @outbox.remove(item.id)
-  @backlog.remove(item.id)
   say("{@lines[at].link.name}: delivered {item.name}")
 }
 

@@ -55,7 +55,7 @@ pub fn queue_files(folder: Path, files: [cli.File], kind: Kind, deadline: Moment
 }
 
 pub fn queue_check_in(folder: Path, message: Str, deadline: Moment?) {
-  queued = open_outbox(folder).add_check_in(message, Clock.now(), deadline)
+  queued = open_outbox(folder).add_check_in(message, Clock.now(), deadline, journal.read(folder))
   say("queued {queued.name}")
 }
 

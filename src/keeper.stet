@@ -193,7 +193,8 @@ fn Keeper.write_check_in_if_needed(edit self) {
   // If the last was canceled or set aside, another at once would probably be too.
   if Clock.monotonic() - @wrote_check_in_at < lead_time { return }
   @wrote_check_in_at = Clock.monotonic()
-  written = @outbox.add_check_in(check_ins.automatic_message(@backlog.items), Clock.now(), none)
+  message = check_ins.automatic_message(@backlog.items)
+  written = @outbox.add_check_in(message, Clock.now(), none, @books.past)
   @backlog.put(written)
   say("wrote an automatic check-in, due at {words.moment(@check_in_due())}")
 }

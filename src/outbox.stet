@@ -2,6 +2,7 @@
 // then the contents. So an item is added, changed or removed in one step, with no lock.
 import io
 import json { Json }
+import ./history { History }
 import ./item { Fingerprint, Id, Item, Kind, Name }
 import ./words
 
@@ -44,11 +45,27 @@ pub fn Outbox.add_file(self, item: Item, file: io.File) {
   })
 }
 
-pub fn Outbox.add_check_in(self, message: Str, now: Moment, deadline: Moment?) -> Item {
+pub fn Outbox.add_check_in(
+  self,
+  message: Str,
+  now: Moment,
+  deadline: Moment?,
+  past: History,
+) -> Item {
+  claim if succeeds { not past.deliveries.has(result.id) }
+
   written_at = words.moment(now)
-  name: Name = "check-in-{written_at.replace(":", "")}.txt"
+  stem = "check-in-{written_at.replace(":", "")}"
   text = "Written at {written_at}\n{message}\n"
-  id = item.id_of(name, text)
+
+  // A clock can show the same time twice, and the desk wouldn't pass on a check-in that it has had.
+  var name: Name = "{stem}.txt", id = item.id_of(name, text), version = 1
+  while past.deliveries.has(id) {
+    version += 1
+    name = "{stem}-{version}.txt"
+    id = item.id_of(name, text)
+  }
+
   check_in = Item { id, name, kind: :check_in, size: text.size, queued_at: now, deadline }
   io.save(@path(id), header_line(check_in) + text)
   check_in
