@@ -99,3 +99,23 @@ test "a hang-up that's shorter than the keeper's longest sleep still starts in t
     expect units_billed(:satellite) == [2] and cents_spent() == 200
   })
 }
+
+test "a call that finishes just after booking its next unit is closed before that unit begins" {
+  in_the_field(() => {
+    Field.set(:satellite, Conditions { hangs_up_in: 500ms })
+
+    // The third unit is booked after 56 s and begins after 60 s. Each of these takes about 57 s.
+    if each(true, false) {
+      enqueue("draft story --within 0s", 55_500)
+    } else {
+      check_in_now("x".repeat(55_500))
+      enqueue("photo a.jpg", 100_000)
+    }
+
+    keeper = start_keeper()
+    pass_minutes(3)
+    stop(keeper)
+    expect keeper.stdout().contains("09:01:17Z satellite: delivered")
+    expect units_billed(:satellite) == [2] and cents_spent() == 200
+  })
+}
