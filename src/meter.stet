@@ -21,6 +21,11 @@ pub fn first_units(tariff: Tariff, hang_up_time: Duration) -> Size {
   units_needed(tariff, 0s, hang_up_time)
 }
 
+// The carrier would charge all these units, even if the call ended after this many microseconds.
+pub spec fn are_all_owed(tariff: Tariff, units: Int, elapsed: Int) -> Bool {
+  units <= tariff.minimum_units or (units - 1) * tariff.unit.micros() <= elapsed
+}
+
 pub fn decide(
   tariff: Tariff,
   units_bought: Int,
@@ -30,6 +35,11 @@ pub fn decide(
 ) -> Verdict {
   require units_bought >= tariff.minimum_units, 0s <= elapsed <= max_call_length
   require 0s <= hang_up_time <= max_call_length
+
+  // A call that isn't needed never stays for a unit that the carrier has yet to charge.
+  claim if result is :stay(_) and not is_needed {
+    are_all_owed(tariff, units_bought, elapsed.micros())
+  }
 
   // This is how long the call can go on, in microseconds, before it has to start hanging up.
   spec spare = units_bought * tariff.unit.micros() - elapsed.micros() - hang_up_time.micros()
