@@ -17,6 +17,15 @@ spec fn is_paid_for(keeper: Keeper, at: Int, time: MonotonicTime) -> Bool {
   (time - answered_at).micros() <= units * line.link.tariff.unit.micros()
 }
 
+// The link's call would be charged all that's been bought for it, even if it ended at this time.
+spec fn owes_all_its_units(keeper: Keeper, at: Int, time: MonotonicTime) -> Bool {
+  line = keeper.lines.get(at) else return false
+  live = line.call else return false
+  answered_at = live.answered_at else return false
+  units = keeper.books.past.ledger.calls[live.number].units()
+  meter.are_all_owed(line.link.tariff, units, (time - answered_at).micros())
+}
+
 // Whatever was spent was put down to the payer's kind of item. If that's a draft or a photograph,
 // the reserve is untouched, and with no payer nothing was spent.
 spec fn is_charged_to(payer: Item?, before: Books, after: Books) -> Bool {

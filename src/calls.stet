@@ -122,13 +122,15 @@ fn Keeper.keep_paying(
   claim leaves_other_calls(old self, self, at)
   claim if succeeds and result is some(time) { can_be_left_until(self, at, instant(time)) }
 
-  // Until it's time to hang up, the call stays as it is. Then it ends, unless a payer needs it and
-  // the money allows, in which case it buys just enough to go on.
+  // Until it's time to hang up, the call stays as it is, if it has a payer or staying costs
+  // nothing. Then it ends, unless a payer needs it and the money allows, in which case it buys just
+  // enough to go on.
   spec limit = hang_up_by(old self, at) else 0
   claim if succeeds {
     any Clock.monotonic returned now {
       if instant(now) < limit {
-        result is not none and hang_up_by(self, at) == limit
+        (result is not none) == (payer is not none or owes_all_its_units(old self, at, now))
+          and hang_up_by(self, at) == limit
       } else if result is none {
         payer is none or Books.extend_call returned false
       } else {

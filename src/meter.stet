@@ -1,5 +1,5 @@
 // Decides whether an answered call stays open. Hanging up takes time, so each unit is either bought
-// or refused that long before it would begin.
+// or refused that long before it would begin. Until it does begin, it can still be given up.
 import ./tariff { Tariff }
 
 pub type Verdict =
@@ -37,23 +37,23 @@ pub fn decide(
   require 0s <= hang_up_time <= max_call_length
 
   // A call that isn't needed never stays for a unit that the carrier has yet to charge.
-  claim if result is :stay(_) and not is_needed {
-    are_all_owed(tariff, units_bought, elapsed.micros())
-  }
+  spec is_free_to_stay = are_all_owed(tariff, units_bought, elapsed.micros())
+  claim is_needed or is_free_to_stay or result is :hang_up
 
   // This is how long the call can go on, in microseconds, before it has to start hanging up.
   spec spare = units_bought * tariff.unit.micros() - elapsed.micros() - hang_up_time.micros()
 
   // It's only left open while there's still time to close it within what's paid for.
-  claim (result is :stay(_)) == (spare > 0)
+  claim (result is :stay(_)) == (spare > 0 and (is_needed or is_free_to_stay))
   claim if result is :stay(time) { time.micros() <= spare }
-  claim (result is :hang_up) == (spare <= 0 and not is_needed)
+  claim (result is :buy(_)) == (spare <= 0 and is_needed)
 
   // It buys just enough to have time to spare again.
   claim if result is :buy(units) {
     0 < spare + units * tariff.unit.micros() <= tariff.unit.micros()
   }
 
+  if not is_needed and tariff.units_for(elapsed + 1us) < units_bought { return :hang_up }
   missing = units_needed(tariff, elapsed, hang_up_time) - units_bought
   if missing <= 0 {
     return :stay(tariff.unit * units_bought - elapsed - hang_up_time)
