@@ -271,3 +271,17 @@ test "an item that's cut short while it's being sent is set aside, and the call 
     expect units_billed(:satellite) == [2] and printed_by("ledger").contains("hung up")
   })
 }
+
+test "a satellite dial is given up when its item is queued again as routine" {
+  in_the_field(() => {
+    Field.set(:satellite, Conditions {})
+    enqueue("photo a.jpg --within 0s", 200_000)
+    keeper = start_keeper()
+    wait(5s)
+    enqueue("photo a.jpg", 200_000)
+    pass_minutes(2)
+    stop(keeper)
+    expect keeper.stdout().contains("satellite: dialing for a.jpg")
+    expect units_billed(:satellite) == [] and cents_spent() == 0
+  })
+}
