@@ -274,9 +274,7 @@ fn Keeper.order_for(self, at: Size) -> Order {
   }
 
   // An expensive link is only dialed, or kept open, for a check-in or a deadline.
-  claim if result.payer is some(payer)
-      and not @lines[at].link.is_cheap
-      and not is_dialing(@lines[at]) {
+  claim if result.payer is some(payer) and not @lines[at].link.is_cheap {
     @backlog.items[payer].kind is :check_in or @backlog.items[payer].deadline is not none
   }
 

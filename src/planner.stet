@@ -220,7 +220,7 @@ pub fn order_for(
   margin: Duration,
 ) -> Order {
   // An expensive link is never dialed, or kept open, for a job that has no deadline.
-  claim if result.payer is some(payer) and routes[this].stage is not :dialing(_) {
+  claim if result.payer is some(payer) {
     routes[this].link.is_cheap or jobs[payer].due_in is not none
   }
 
