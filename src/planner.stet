@@ -267,7 +267,9 @@ pub fn order_for(
   // A dial goes on for as long as its own job needs it, since it was paid for from that job's
   // money.
   var payer = if route.stage is :dialing(_) {
-    copy open.first_where(at => route.paid_for == at)
+    copy open.first_where(
+      at => route.paid_for == at and (route.link.is_cheap or jobs[at].due_in is not none)
+    )
   } else {
     pressing else routine
   }
