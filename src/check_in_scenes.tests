@@ -147,3 +147,18 @@ test "a clock that starts at the same time twice still sends a check-in each tim
     expect units_billed(:satellite) == [2, 2, 2] and check_ins_received().size == 3
   })
 }
+
+test "a short check-in gets through when the one before it is too long for the money" {
+  in_the_field(settings.replace(`20, "check_in_reserve": 6`, `3, "check_in_reserve": 3`), () => {
+    Field.set(:satellite, Conditions {})
+    field.check_in_now("x".repeat(100_000))
+    pass_minutes(1)
+    field.check_in_now("All well")
+    keeper = start_keeper()
+    pass_minutes(3)
+    stop(keeper)
+    received = check_ins_received()
+    expect received.size == 1 and received[0].ends_with("All well\n")
+    expect units_billed(:satellite) == [2]
+  })
+}
