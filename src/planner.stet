@@ -240,6 +240,13 @@ pub fn order_for(
     needs[at] != this or pays_for(result, at, this, needs, jobs, routes, funds)
   }
 
+  // Nothing else is sent in its place, unless its money and data would stretch to both.
+  claim if needs.find(this) is some(first) and result.cargo is some(cargo) {
+    cargo == first
+      or cargo == result.payer
+      or can_afford_both(routes[this], jobs[cargo], jobs[first], funds)
+  }
+
   // With nothing to send, nothing is paid for.
   claim result.payer is none or result.cargo is not none
   claim if result.cargo is some(cargo) { cargo < jobs.size }

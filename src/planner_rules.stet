@@ -99,6 +99,18 @@ spec fn can_afford(route: Route, work: Work, kind: Kind, funds: Funds) -> Bool {
     and has_data(route, work.bytes, kind)
 }
 
+// What `payer` may use covers the job ahead of it too. A call that would last for millennia is let
+// off, since its length can't be counted.
+spec fn can_afford_both(route: Route, ahead: Job, payer: Job, funds: Funds) -> Bool {
+  work = Work { jobs: 2, bytes: ahead.bytes_left + payer.bytes_left }
+  can_afford(route, work, payer.kind, funds) or is_endless(route, work)
+}
+
+spec fn is_endless(route: Route, work: Work) -> Bool {
+  sending_time(work, route.link.speed) >= far_future
+    or (route.stage is :online(time) and time.micros().abs() >= far_future)
+}
+
 spec fn work_in(load: Load) -> Work { Work { jobs: load.jobs, bytes: load.bytes } }
 
 // Over 4,000 years, which keeps sums of times far from the end of their range.
