@@ -109,11 +109,22 @@ pub fn estimate(link: Link, job: Job) -> Estimate {
 // It's not worth starting what the money or the allowance looks too small to finish.
 fn Route.can_finish(self, job: Job, load: Load, funds: Funds) -> Bool {
   claim if can_afford(self, work_in(load), job.kind, funds) { result }
+  claim if result {
+    can_afford(self, work_in(load), job.kind, funds) or is_endless(self, work_in(load))
+  }
+
   claim if result and load.bytes >= job.bytes_left { can_start(self, job, funds) }
 
   money = if purpose_of(job.kind) is :check_in { funds.for_check_ins } else { funds.for_work }
   cost = max(@quote(load), @link.tariff.unit_price * @first_units)
   @can_carry(job) and fits(load.bytes, @room_for(job)) and cost <= money
+}
+
+// Says whether sending the job at `at` next would leave the money and the data to finish
+// `pressing`.
+fn Route.leaves_enough(self, at: Size, pressing: Size?, jobs: [Job], funds: Funds) -> Bool {
+  first = pressing else return true
+  at == first or @can_finish(jobs[first], Load {}.plus(jobs[at]).plus(jobs[first]), funds)
 }
 
 // Returns the link to count on for a deadline: the cheapest that would meet it, or else the
@@ -269,7 +280,6 @@ pub fn order_for(
   }
 
   routine = copy open.first_where(at => takes_as_routine(jobs[at], this, routes))
-  check_in = copy open.first_where(at => jobs[at].kind is :check_in)
 
   // A dial goes on for as long as its own job needs it, since it was paid for from that job's
   // money.
@@ -290,6 +300,11 @@ pub fn order_for(
         and (urgent[at] == this or takes_as_routine(jobs[at], this, routes))
     )
   }
+
+  check_in = copy open.first_where(
+    at => jobs[at].kind is :check_in
+      and (at == payer or route.leaves_enough(at, pressing, jobs, funds))
+  )
 
   Order { payer, cargo: check_in else pressing else copy open.first() }
 }
