@@ -136,3 +136,16 @@ test "bought minutes aren't filled with what another call is already sending" {
     expect Field.bills().sum(bill => bill.bytes) < 149_000
   })
 }
+
+test "on a cheap link, a nearer deadline goes ahead of the one that the call was dialed for" {
+  in_the_field(() => {
+    Field.set(:mobile, Conditions {})
+    enqueue("photo a.jpg --within 10h", 500_000)
+    keeper = start_keeper()
+    wait(10s)
+    enqueue("draft story --within 10m", 5000)
+    wait(20s)
+    stop(keeper)
+    expect has_arrived("story", 5000)
+  })
+}
