@@ -157,3 +157,18 @@ test "a deadline that's waiting behind a check-in doesn't pay in its place" {
   expect payers([check_in(0s), draft(0s), photo], [no_mobile, behind]) == ""
   expect payers([check_in(1h), draft(0s), photo], [no_mobile, behind]) == "satellite 1"
 }
+
+type Seconds = Int where 0 <= it <= 600
+type Kilobytes = Int where 0 <= it <= 5000
+type Drafts = List<(Seconds, Kilobytes)> where 1 <= it.size <= 6
+
+test "a cheap call with money to spare sends the nearest deadline, whichever it was bought for" (
+  drafts: Drafts,
+) {
+  jobs = drafts.sorted()
+    .map(((seconds, kilobytes)) => Job { ..draft(1s * seconds), bytes_left: kilobytes * 1000 })
+
+  begun = each(0..jobs.size)
+  call = Route { ..mobile, stage: :online(10s), units_bought: 1, paid_for: begun, carrying: begun }
+  expect orders(jobs, [call, satellite])[0].cargo == 0
+}
