@@ -306,5 +306,12 @@ pub fn order_for(
       and (at == payer or route.leaves_enough(at, pressing, jobs, funds))
   )
 
-  Order { payer, cargo: check_in else pressing else copy open.first() }
+  // A cheap link sends its jobs in order. An expensive one starts with what it's being paid for.
+  next = if route.link.is_cheap {
+    copy open.first_where(at => route.leaves_enough(at, pressing, jobs, funds))
+  } else {
+    pressing else copy open.first()
+  }
+
+  Order { payer, cargo: check_in else next }
 }
