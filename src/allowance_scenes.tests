@@ -67,3 +67,28 @@ test "however calls and runs end, work stops at the data that's kept for check-i
     expect 0 <= bytes_left() <= allowance - bytes_carried()
   })
 }
+
+const limited_satellite = field.settings.replace("1000}", `1000, "allowance_bytes": 100000}`)
+
+test "a deadline that only just fits the allowance is sent to its end" {
+  in_the_field(limited_satellite, () => {
+    Field.set(:satellite, Conditions {})
+    enqueue("draft story --within 0s", 91_000)
+    keeper = start_keeper()
+    pass_minutes(3)
+    stop(keeper)
+    expect field.has_arrived("story", 91_000) and field.units_billed(:satellite) == [4]
+  })
+}
+
+test "a deadline isn't dialed for if its requests and replies wouldn't fit the allowance" {
+  in_the_field(limited_satellite, () => {
+    Field.set(:satellite, Conditions {})
+    enqueue("draft story --within 0s", 98_000)
+    keeper = start_keeper()
+    pass_minutes(3)
+    stop(keeper)
+    expect Field.bills().is_empty()
+    expect printed_by("draft story --within 0s").contains("its allowance is too small")
+  })
+}
