@@ -92,3 +92,27 @@ test "a deadline isn't dialed for if its requests and replies wouldn't fit the a
     expect printed_by("draft story --within 0s").contains("its allowance is too small")
   })
 }
+
+type StoryBytes = Int where 1 <= it <= 120_000
+type Percent = Int where 0 <= it <= 10
+type SpareBytes = Int where 0 <= it <= 1500
+
+test "on a steady link, a deadline is delivered, or else she was warned and pays nothing" (
+  size: StoryBytes,
+  spare_percent: Percent,
+  spare_bytes: SpareBytes,
+) {
+  set_time_limit(120s)
+  limit = size + size * spare_percent / 100 + spare_bytes
+  in_the_field(limited_satellite.replace("100000", "{limit}"), () => {
+    Field.set(:satellite, Conditions {})
+    enqueue("draft story", size)
+    was_warned = printed_by("draft story --within 0s").contains("it won't be dialed")
+    keeper = start_keeper()
+    pass_minutes(3)
+    stop(keeper)
+    expect field.has_arrived("story", size) != was_warned
+    expect Field.bills().size == if was_warned { 0 } else { 1 }
+    if spare_percent >= 9 and spare_bytes >= 1000 { expect not was_warned }
+  })
+}
