@@ -324,6 +324,7 @@ fn Keeper.route(self, at: Size) -> Route {
   live = line.call else return Route { ..route, first_units }
   Route {
     ..route,
+    bytes_used: route.bytes_used - live.transfer.traffic_in_flight(),
     units_bought: @books.call(live.number).units(),
     carrying: @backlog.position(live.carrying),
     paid_for: @backlog.position(live.paid_for),

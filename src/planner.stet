@@ -26,9 +26,9 @@ pub type Unanswered =
 pub data Route {
   link: Link,
   stage: Stage,
-  speed: Int,          // as lately measured, or else from the settings
+  speed: Int,  // as lately measured, or else from the settings
   failures: Size = 0,  // its calls that went wrong since it last delivered any bytes
-  bytes_used: Int = 0,
+  bytes_used: Int = 0,  // leaving out those in flight, which are still in their job's `bytes_left`
   units_bought: Int = 0,  // for the current call
   first_units: Size = 0,  // what a new call would have to buy before it's dialed
   carrying: Size? = none,
@@ -53,7 +53,10 @@ pub fn room(link: Link, bytes_used: Int, purpose: Purpose) -> Int {
   allowance - kept - bytes_used
 }
 
-pub fn fits(bytes: Size, room: Int) -> Bool { bytes + transfer.min_room <= room }
+// Says whether a new call looks able to send this many bytes.
+pub fn fits(link: Link, bytes: Size, room: Int) -> Bool {
+  bytes + transfer.overhead(bytes, link.speed) + transfer.min_room <= room
+}
 
 fn Route.room_for(self, job: Job) -> Int { room(@link, @bytes_used, purpose_of(job.kind)) }
 
@@ -117,7 +120,15 @@ fn Route.can_finish(self, job: Job, load: Load, funds: Funds) -> Bool {
 
   money = if purpose_of(job.kind) is :check_in { funds.for_check_ins } else { funds.for_work }
   cost = max(@quote(load), @link.tariff.unit_price * @first_units)
-  @can_carry(job) and fits(load.bytes, @room_for(job)) and cost <= money
+
+  // The overhead is only an estimate, so a call that's been paid for isn't given up because of it.
+  has_room = if @stage is :online(_) {
+    load.bytes + transfer.min_room <= @room_for(job)
+  } else {
+    fits(@link, load.bytes, @room_for(job))
+  }
+
+  @can_carry(job) and has_room and cost <= money
 }
 
 // Says whether sending the job at `at` next would leave the money and the data to finish

@@ -60,7 +60,7 @@ pub fn forecast(item: Item, past: History, settings: Config) -> Text {
       ", but only {funds} is left, so it won't be dialed"
     } else if to_dial > funds {
       ", but dialing takes {to_dial} and only {funds} is left, so it won't be dialed"
-    } else if not planner.fits(job.bytes_left, room) {
+    } else if not planner.fits(link, job.bytes_left, room) {
       ", but its allowance is too small, so it won't be dialed"
     } else if estimate.time > due_in {
       ", and arrive late"

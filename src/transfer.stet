@@ -16,6 +16,7 @@ const max_first_chunk_bytes = 4096
 // The link's speed is measured over stretches of at least this long.
 const sample_time = 15s
 
+const offer_traffic = wire.max_offer_bytes + wire.max_reply_bytes
 const chunk_overhead = wire.max_chunk_line_bytes + wire.max_reply_bytes
 
 // With this much allowance left, a link can offer any item and send some of it.
@@ -62,9 +63,20 @@ pub fn Transfer.new(speed: Speed, now: MonotonicTime) -> Transfer {
 // Returns the most of a link's allowance that a request and its reply can use.
 pub fn traffic(request: Request) -> Size {
   match request {
-    :offer(_) => wire.max_offer_bytes + wire.max_reply_bytes
+    :offer(_) => offer_traffic
     :chunk(_, size) => size + chunk_overhead
   }
+}
+
+// Returns about how much more than its own bytes an item takes of a link's allowance.
+pub fn overhead(bytes: Size, speed: Speed) -> Int {
+  // Chunks settle at about a second's worth.
+  offer_traffic + bytes / speed.clamp(min_chunk_bytes, wire.max_chunk_bytes) * chunk_overhead
+}
+
+// Returns the traffic of the requests that the desk has yet to answer.
+pub fn Transfer.traffic_in_flight(self) -> Int {
+  @in_flight.map(sent => traffic(sent.request)).sum()
 }
 
 // Returns when the wait for the next reply began, or none if no reply is owed.
