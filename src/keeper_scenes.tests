@@ -149,3 +149,23 @@ test "on a cheap link, a nearer deadline goes ahead of the one that the call was
     expect has_arrived("story", 5000)
   })
 }
+
+// Work has this much money, and hanging up takes this long.
+fn tight_settings(for_work: Int, hang_up_time: Duration) -> Text {
+  field.settings.replace(
+    `"budget": 20,`,
+    "\"budget\": {6 + for_work}, \"hang_up_time\": \"{hang_up_time}\",",
+  )
+}
+
+test "a deadline isn't dialed for if the money would make it hang up before its end" {
+  in_the_field(tight_settings(2, 20s), () => {
+    Field.set(:satellite, Conditions {})
+    enqueue("draft story --within 0s", 50_000)
+    keeper = start_keeper()
+    pass_minutes(2)
+    stop(keeper)
+    expect Field.bills().is_empty()
+    expect printed_by("draft story --within 0s").contains("takes 3.00 and only 2.00 is left")
+  })
+}
