@@ -169,3 +169,26 @@ test "a deadline isn't dialed for if the money would make it hang up before its 
     expect printed_by("draft story --within 0s").contains("takes 3.00 and only 2.00 is left")
   })
 }
+
+type Units = Int where 2 <= it <= 4
+type Seconds = Int where 1 <= it <= 40
+
+test "however tight the money, a deadline is delivered, or else she was warned and pays nothing" (
+  units: Units,
+  spare: Seconds,
+  hang_up: Seconds,
+) {
+  set_time_limit(120s)
+  size = (units * 30 - spare) * 1000
+  in_the_field(tight_settings(units, 1s * hang_up), () => {
+    Field.set(:satellite, Conditions {})
+    enqueue("draft story", size)
+    was_warned = printed_by("draft story --within 0s").contains("it won't be dialed")
+    keeper = start_keeper()
+    pass_minutes(3)
+    stop(keeper)
+    expect has_arrived("story", size) != was_warned
+    expect Field.bills().size == if was_warned { 0 } else { 1 }
+    if spare >= hang_up + 3 { expect not was_warned }
+  })
+}
