@@ -137,18 +137,18 @@ spec fn keeps_allowance(before: Keeper, after: Keeper, at: Int, kind: Kind) -> B
 spec fn is_dialing(line: Line) -> Bool { line.call is some(live) and live.answered_at is none }
 
 // The route has the link's settings, the data that it has finished carrying, what's unanswered, and
-// the units that its call has bought or would have to.
+// the units that its call has bought.
 spec fn is_route_of(keeper: Keeper, at: Int, route: Route) -> Bool {
   line = keeper.lines.get(at) else return false
   route.link == line.link
+    and route.hang_up_time == keeper.settings.hang_up_time
+    and (line.call is not none or route.stage is :idle | :unusable)
     and (route.stage is not :dialing(_) or is_dialing(line))
     and (route.unanswered is :nothing) == (line.call?.transfer.unanswered_work() is none)
     and route.bytes_used
       == bytes_carried(keeper, at) - (line.call?.transfer.traffic_in_flight() else 0)
     and match line.call {
       some(live) => route.units_bought == keeper.books.past.ledger.calls[live.number].units()
-        and route.first_units == 0
       none => route.units_bought == 0
-        and route.first_units == meter.first_units(line.link.tariff, keeper.settings.hang_up_time)
     }
 }

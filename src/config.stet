@@ -6,6 +6,7 @@ import ./tariff { Amount, MinimumUnits, Money, Tariff, UnitLength }
 // A link's name is passed to the dialer, so it mustn't look like an option.
 pub type LinkName = Text where is_link_name(it), "must be letters, digits, - and _, from a letter"
 pub type Speed = Int where 1 <= it <= 10_000_000_000  // in bytes a second
+pub type HangUpTime = Duration where 0s <= it <= 1m
 
 pub data Link {
   name: LinkName,
@@ -30,7 +31,7 @@ pub data Config {
   budget: Budget,
   check_in_every: Duration,
   deadline_margin: Duration,  // how early an item should arrive
-  hang_up_time: Duration,     // how long before a unit begins to start hanging up
+  hang_up_time: HangUpTime,   // how long before a unit begins to start hanging up
   probe_every: Duration,
   patience: Duration,  // how long to wait for a reply, or for a dial that's overdue
   links: List<Link>,

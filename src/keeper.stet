@@ -318,10 +318,10 @@ fn Keeper.route(self, at: Size) -> Route {
     speed: line.speed(now),
     failures: line.failures,
     bytes_used: @bytes_used(line),
+    hang_up_time: @settings.hang_up_time,
   }
 
-  first_units = meter.first_units(line.link.tariff, @settings.hang_up_time)
-  live = line.call else return Route { ..route, first_units }
+  live = line.call else return route
   Route {
     ..route,
     bytes_used: route.bytes_used - live.transfer.traffic_in_flight(),

@@ -1,6 +1,6 @@
 // Decides which links are worth paying for just now, and what each should carry. It uses no ports,
 // and is asked again whenever anything changes.
-import ./config { Link }
+import ./config { HangUpTime, Link }
 import ./item { Kind }
 import ./ledger { Purpose, purpose_of }
 import ./tariff { Money }
@@ -30,7 +30,7 @@ pub data Route {
   failures: Size = 0,  // its calls that went wrong since it last delivered any bytes
   bytes_used: Int = 0,  // leaving out those in flight, which are still in their job's `bytes_left`
   units_bought: Int = 0,  // for the current call
-  first_units: Size = 0,  // what a new call would have to buy before it's dialed
+  hang_up_time: HangUpTime = 0s,
   carrying: Size? = none,
   paid_for: Size? = none,  // the job that the current call last bought units for
   unanswered: Unanswered = :nothing,
@@ -94,19 +94,27 @@ fn Route.time_needed(self, load: Load) -> Duration {
 
 // Returns what the load would add to the bill. It goes by the settings' speed, or one bad spell
 // could make a link look too dear to ever be tried again.
-fn Route.quote(self, load: Load) -> Money {
+fn Route.quote(self, load: Load, extra_time: Duration = 0s) -> Money {
   elapsed = if @stage is :online(time) { time } else { 0s }
-  units = @link.tariff.units_for(elapsed + load.time_at(@link.speed))
+  units = @link.tariff.units_for(elapsed + extra_time + load.time_at(@link.speed))
   @link.tariff.unit_price * max(units - @units_bought, 0)
 }
 
 // What a call for one job alone would take, at the link's full speed.
-pub data Estimate { time: Duration, cost: Money }
+pub data Estimate {
+  time: Duration,
+  cost: Money,
+  to_book: Money,  // the cost, and any unit that's booked near the end and then given back
+}
 
-pub fn estimate(link: Link, job: Job) -> Estimate {
+pub fn estimate(link: Link, job: Job, hang_up_time: Duration) -> Estimate {
   load = Load {}.plus(job)
   route = Route { link, stage: :idle, speed: link.speed }
-  Estimate { time: link.dial_delay + load.time_at(link.speed), cost: route.quote(load) }
+  Estimate {
+    time: link.dial_delay + load.time_at(link.speed),
+    cost: route.quote(load),
+    to_book: route.quote(load, hang_up_time),
+  }
 }
 
 // It's not worth starting what the money or the allowance looks too small to finish.
@@ -116,10 +124,18 @@ fn Route.can_finish(self, job: Job, load: Load, funds: Funds) -> Bool {
     can_afford(self, work_in(load), job.kind, funds) or is_endless(self, work_in(load))
   }
 
-  claim if result and load.bytes >= job.bytes_left { can_start(self, job, funds) }
+  claim if result and load.jobs > 0 and load.bytes >= job.bytes_left { can_start(self, job, funds) }
 
   money = if purpose_of(job.kind) is :check_in { funds.for_check_ins } else { funds.for_work }
-  cost = max(@quote(load), @link.tariff.unit_price * @first_units)
+
+  // The units have to outlast the hang-up. An open call may have used its time for round trips.
+  extra_time = if @stage is :online(_) {
+    max(@hang_up_time - time_per_job, 0s)
+  } else {
+    @hang_up_time
+  }
+
+  cost = @quote(load, extra_time)
 
   // The overhead is only an estimate, so a call that's been paid for isn't given up because of it.
   has_room = if @stage is :online(_) {

@@ -102,15 +102,15 @@ test "a job that the money or the allowance can't finish isn't started, and bloc
   expect payers([urgent_photo], [no_mobile, Route { ..satellite, bytes_used: 500_000 }]) == ""
 }
 
-test "a link isn't counted on if the money can't start its call" {
+test "a link isn't counted on if the money can't cover its hang-up too" {
   quick = Route {
     ..satellite,
     link: Link { ..satellite.link, name: "quick", dial_delay: 1s },
-    first_units: 5,
+    hang_up_time: 1m,
   }
 
-  expect payers([draft(0s)], [quick, satellite], for_work: 5) == "quick 0"
-  expect payers([draft(0s)], [quick, satellite], for_work: 4.99) == "satellite 0"
+  expect payers([draft(0s)], [quick, satellite], for_work: 3) == "quick 0"
+  expect payers([draft(0s)], [quick, satellite], for_work: 2.99) == "satellite 0"
 }
 
 test "only a check-in gets the last of the money, or of the allowance" {

@@ -86,16 +86,32 @@ spec fn money_for(kind: Kind, funds: Funds) -> Money {
   if kind is :check_in { funds.for_check_ins } else { funds.for_work }
 }
 
+// What a call's units have to cover besides its sending: the time so far, and the hang-up.
+spec fn other_time(route: Route) -> Int {
+  hang_up = route.hang_up_time.micros()
+  if route.stage is :online(elapsed) {
+    elapsed.micros() + max(hang_up - 3_000_000, 0)
+  } else {
+    hang_up
+  }
+}
+
+// The units that an idle link would have to buy before it's dialed.
+spec fn first_units(route: Route) -> Int {
+  if route.stage is not :idle { return 0 }
+  tariff = route.link.tariff
+  units = (route.hang_up_time.micros() + 1).ceil_div(tariff.unit.micros())
+  max(units, tariff.minimum_units) - route.units_bought
+}
+
 // The link is working, and the money and the data that this kind of item may use cover the work.
 spec fn can_afford(route: Route, work: Work, kind: Kind, funds: Funds) -> Bool {
   opaque
   tariff = route.link.tariff
-  elapsed = if route.stage is :online(time) { time.micros() } else { 0 }
-  length = elapsed + sending_time(work, route.link.speed)
+  length = other_time(route) + sending_time(work, route.link.speed)
   units = max(length.ceil_div(tariff.unit.micros()), tariff.minimum_units)
   route.stage is not :unusable
-    and tariff.unit_price * max(units - route.units_bought, route.first_units)
-      <= money_for(kind, funds)
+    and tariff.unit_price * max(units - route.units_bought, 0) <= money_for(kind, funds)
     and has_data(route, work.bytes, kind)
 }
 
@@ -107,8 +123,7 @@ spec fn can_afford_both(route: Route, ahead: Job, payer: Job, funds: Funds) -> B
 }
 
 spec fn is_endless(route: Route, work: Work) -> Bool {
-  sending_time(work, route.link.speed) >= far_future
-    or (route.stage is :online(time) and time.micros().abs() >= far_future)
+  sending_time(work, route.link.speed) >= far_future or other_time(route).abs() >= far_future
 }
 
 spec fn work_in(load: Load) -> Work { Work { jobs: load.jobs, bytes: load.bytes } }
@@ -125,7 +140,7 @@ spec fn is_sane(route: Route) -> Bool {
 spec fn can_start(route: Route, job: Job, funds: Funds) -> Bool {
   route.stage is not :unusable
     and has_data(route, job.bytes_left, job.kind)
-    and route.link.tariff.unit_price * route.first_units <= money_for(job.kind, funds)
+    and route.link.tariff.unit_price * first_units(route) <= money_for(job.kind, funds)
 }
 
 spec fn has_data(route: Route, bytes: Int, kind: Kind) -> Bool {

@@ -5,7 +5,6 @@ import ./config { Config, Link }
 import ./history { History }
 import ./item { Item }
 import ./ledger { Ledger, purpose_of }
-import ./meter
 import ./planner { Job }
 import ./words
 
@@ -53,13 +52,12 @@ pub fn forecast(item: Item, past: History, settings: Config) -> Text {
   var lines = ""
   for link in settings.links {
     if link.is_cheap { continue }
-    estimate = planner.estimate(link, job)
+    estimate = planner.estimate(link, job, settings.hang_up_time)
     room = planner.room(link, past.ledger.bytes_used(link.name), purpose)
-    to_dial = link.tariff.unit_price * meter.first_units(link.tariff, settings.hang_up_time)
     caveat: Text = if estimate.cost > funds {
       ", but only {funds} is left, so it won't be dialed"
-    } else if to_dial > funds {
-      ", but dialing takes {to_dial} and only {funds} is left, so it won't be dialed"
+    } else if estimate.to_book > funds {
+      ", but dialing takes {estimate.to_book} and only {funds} is left, so it won't be dialed"
     } else if not planner.fits(link, job.bytes_left, room) {
       ", but its allowance is too small, so it won't be dialed"
     } else if estimate.time > due_in {
