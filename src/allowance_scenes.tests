@@ -116,3 +116,15 @@ test "on a steady link, a deadline is delivered, or else she was warned and pays
     if spare_percent >= 9 and spare_bytes >= 1000 { expect not was_warned }
   })
 }
+
+test "a deadline that can't fit the allowance buys no units on a check-in's call" {
+  in_the_field(limited_satellite, () => {
+    Field.set(:satellite, Conditions {})
+    enqueue("draft story --within 1m", 94_000)
+    check_in_now("All well")
+    keeper = start_keeper()
+    pass_minutes(3)
+    stop(keeper)
+    expect field.units_billed(:satellite) == [2]
+  })
+}

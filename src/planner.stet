@@ -55,7 +55,7 @@ pub fn room(link: Link, bytes_used: Int, purpose: Purpose) -> Int {
 
 // Says whether a new call looks able to send this many bytes.
 pub fn fits(link: Link, bytes: Size, room: Int) -> Bool {
-  bytes + transfer.overhead(bytes, link.speed) + transfer.min_room <= room
+  transfer.offer_traffic + transfer.likely_traffic(bytes, link.speed) + transfer.min_room <= room
 }
 
 fn Route.room_for(self, job: Job) -> Int { room(@link, @bytes_used, purpose_of(job.kind)) }
@@ -137,9 +137,9 @@ fn Route.can_finish(self, job: Job, load: Load, funds: Funds) -> Bool {
 
   cost = @quote(load, extra_time)
 
-  // The overhead is only an estimate, so a call that's been paid for isn't given up because of it.
+  // Likewise, it may have used the bytes that a new call keeps to spare.
   has_room = if @stage is :online(_) {
-    load.bytes + transfer.min_room <= @room_for(job)
+    transfer.likely_traffic(load.bytes, @link.speed) <= @room_for(job)
   } else {
     fits(@link, load.bytes, @room_for(job))
   }

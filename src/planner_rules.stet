@@ -147,8 +147,9 @@ spec fn has_data(route: Route, bytes: Int, kind: Kind) -> Bool {
   allowance = route.link.allowance else return true
   kept = if kind is :check_in { 0 } else { route.link.check_in_allowance }
   chunks = bytes / max(min(route.link.speed, 262_144), 256)
-  overhead = if route.stage is :online(_) { 0 } else { 360 + 72 * chunks }
-  route.bytes_used + bytes + overhead + 512 + kept <= allowance
+  traffic = bytes + 72 * chunks
+  needed = if route.stage is :online(_) { max(traffic, 512) } else { 360 + traffic + 512 }
+  route.bytes_used + needed + kept <= allowance
 }
 
 // No link that the job could use has time to spare, beyond the margin.

@@ -16,7 +16,7 @@ const max_first_chunk_bytes = 4096
 // The link's speed is measured over stretches of at least this long.
 const sample_time = 15s
 
-const offer_traffic = wire.max_offer_bytes + wire.max_reply_bytes
+pub const offer_traffic = wire.max_offer_bytes + wire.max_reply_bytes
 const chunk_overhead = wire.max_chunk_line_bytes + wire.max_reply_bytes
 
 // With this much allowance left, a link can offer any item and send some of it.
@@ -68,10 +68,10 @@ pub fn traffic(request: Request) -> Size {
   }
 }
 
-// Returns about how much more than its own bytes an item takes of a link's allowance.
-pub fn overhead(bytes: Size, speed: Speed) -> Int {
+// Returns about how much of a link's allowance the chunks for this many bytes will use.
+pub fn likely_traffic(bytes: Size, speed: Speed) -> Int {
   // Chunks settle at about a second's worth.
-  offer_traffic + bytes / speed.clamp(min_chunk_bytes, wire.max_chunk_bytes) * chunk_overhead
+  bytes + bytes / speed.clamp(min_chunk_bytes, wire.max_chunk_bytes) * chunk_overhead
 }
 
 // Returns the traffic of the requests that the desk has yet to answer.
