@@ -170,6 +170,17 @@ test "a deadline isn't dialed for if the money would make it hang up before its 
   })
 }
 
+test "a deadline that the money only just covers isn't given up for the bytes in flight" {
+  in_the_field(tight_settings(3, 5s), () => {
+    Field.set(:satellite, Conditions {})
+    enqueue("draft story --within 0s", 82_000)
+    keeper = start_keeper()
+    pass_minutes(3)
+    stop(keeper)
+    expect has_arrived("story", 82_000) and units_billed(:satellite) == [3]
+  })
+}
+
 type Units = Int where 2 <= it <= 4
 type Seconds = Int where 1 <= it <= 40
 

@@ -70,6 +70,9 @@ data Load { jobs: Size = 0, bytes: Size = 0 }
 // A round trip to offer an item, and one to confirm it.
 const time_per_job = 3s
 
+// How far an open call may seem to be behind: those round trips, and the chunks in flight.
+const leeway = time_per_job + transfer.target_delay
+
 fn Load.plus(self, job: Job) -> Load { Load { jobs: @jobs + 1, bytes: @bytes + job.bytes_left } }
 
 fn Load.time_at(self, speed: Int) -> Duration {
@@ -128,23 +131,14 @@ fn Route.can_finish(self, job: Job, load: Load, funds: Funds) -> Bool {
 
   money = if purpose_of(job.kind) is :check_in { funds.for_check_ins } else { funds.for_work }
 
-  // The units have to outlast the hang-up. An open call may have used its time for round trips.
-  extra_time = if @stage is :online(_) {
-    max(@hang_up_time - time_per_job, 0s)
+  // A new call needs time and data to spare. An open one isn't given up for having used those.
+  (extra_time, has_room) = if @stage is :online(_) {
+    (@hang_up_time - leeway, transfer.likely_traffic(load.bytes, @link.speed) <= @room_for(job))
   } else {
-    @hang_up_time
+    (@hang_up_time, fits(@link, load.bytes, @room_for(job)))
   }
 
-  cost = @quote(load, extra_time)
-
-  // Likewise, it may have used the bytes that a new call keeps to spare.
-  has_room = if @stage is :online(_) {
-    transfer.likely_traffic(load.bytes, @link.speed) <= @room_for(job)
-  } else {
-    fits(@link, load.bytes, @room_for(job))
-  }
-
-  @can_carry(job) and has_room and cost <= money
+  @can_carry(job) and has_room and @quote(load, extra_time) <= money
 }
 
 // Says whether sending the job at `at` next would leave the money and the data to finish

@@ -89,11 +89,7 @@ spec fn money_for(kind: Kind, funds: Funds) -> Money {
 // What a call's units have to cover besides its sending: the time so far, and the hang-up.
 spec fn other_time(route: Route) -> Int {
   hang_up = route.hang_up_time.micros()
-  if route.stage is :online(elapsed) {
-    elapsed.micros() + max(hang_up - 3_000_000, 0)
-  } else {
-    hang_up
-  }
+  if route.stage is :online(elapsed) { elapsed.micros() + hang_up - 7_000_000 } else { hang_up }
 }
 
 // The units that an idle link would have to buy before it's dialed.

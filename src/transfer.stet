@@ -7,7 +7,7 @@ import ./wire { ChunkSize, Offer, Reply, Request }
 // A few chunks are kept in flight, to hide a satellite's round trip. They're sized to take about
 // `target_delay` in all, which is about the longest that a check-in waits behind a photograph.
 const max_in_flight = 4
-const target_delay = 4s
+pub const target_delay = 4s
 const min_chunk_bytes = 256
 
 // A link may be far slower than its settings say, so a call begins with small chunks.
