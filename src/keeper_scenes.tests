@@ -190,8 +190,11 @@ test "however tight the money, a deadline is delivered, or else she was warned a
   hang_up: Seconds,
 ) {
   set_time_limit(120s)
-  size = (units * 30 - spare) * 1000
-  in_the_field(tight_settings(units, 1s * hang_up), () => {
+
+  // The requests' lines and the desk's writes take a few percent of the carrier's speed.
+  speed = 950
+  size = (units * 30 - spare) * speed
+  in_the_field(tight_settings(units, 1s * hang_up).replace("1000}", "{speed}}"), () => {
     Field.set(:satellite, Conditions {})
     enqueue("draft story", size)
     was_warned = printed_by("draft story --within 0s").contains("it won't be dialed")
