@@ -285,3 +285,20 @@ test "a satellite dial is given up when its item is queued again as routine" {
     expect units_billed(:satellite) == [] and cents_spent() == 0
   })
 }
+
+test "a mobile link that keeps failing doesn't keep the satellite from a deadline" {
+  (mobile, within, size) = each(
+    (Conditions { speed: 500, drops_after: 10s }, 6m, 150_000),
+    (Conditions { answers: false }, 5m, 200_000),
+  )
+
+  in_the_field(() => {
+    Field.set(:satellite, Conditions {})
+    Field.set(:mobile, mobile)
+    enqueue("draft story --within {within}", size)
+    keeper = start_keeper()
+    pass_minutes(6)
+    stop(keeper)
+    expect printed_by("ledger").contains("000  met") and bills_of(:satellite).size == 1
+  })
+}
