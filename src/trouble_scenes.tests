@@ -302,3 +302,25 @@ test "a mobile link that keeps failing doesn't keep the satellite from a deadlin
     expect printed_by("ledger").contains("000  met") and bills_of(:satellite).size == 1
   })
 }
+
+type MobileSpeed = Int where 1 <= it <= 5000
+type Slowness = Int where 1 <= it <= 10
+type CallSeconds = Int where 0 <= it <= 40
+
+test "however the mobile link behaves, a deadline that the satellite can meet is met" (
+  speed: MobileSpeed,
+  slowness: Slowness,
+  lasts: CallSeconds?,
+) {
+  set_time_limit(120s)
+  in_the_field(() => {
+    Field.set(:satellite, Conditions {})
+    drops_after = lasts.map(seconds => 1s * seconds + 500ms) else forever
+    Field.set(:mobile, Conditions { speed: speed.ceil_div(slowness), drops_after })
+    enqueue("draft story --within 6m", 150_000)
+    keeper = start_keeper()
+    pass_minutes(6)
+    stop(keeper)
+    expect printed_by("ledger").contains("150,000  met")
+  })
+}
