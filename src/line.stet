@@ -13,6 +13,14 @@ const speed_memory = 10m
 const rests = [5s, 10s, 20s, 40s, 80s]
 const rests_after_waste = [15s, 1m, 4m, 16m, 1h]
 
+// A bad spell ends at its first progress. After one of its calls has made some and then failed, it
+// takes a call that's still making progress after this long.
+const steady_time = 1m
+
+// Calls that failed with work to do: what they got through, and the time that they took, with their
+// dials and rests.
+data BadSpell { calls: Size = 0, bytes: Int = 0, time: Duration = 0s }
+
 pub type Line {
   pub readonly link: Link,
   pub has_signal: Bool? = none,  // none until the first probe has ended
@@ -22,6 +30,7 @@ pub type Line {
   wasted_calls: Size = 0,
   resting_until: MonotonicTime = MonotonicTime.distant_past(),
   measured: (Int, MonotonicTime)? = none,
+  bad_spell: BadSpell = BadSpell {},
 }
 
 pub fn Line.new(link: Link) -> Line { Line { link } }
@@ -37,14 +46,33 @@ pub fn Line.stage(self, now: MonotonicTime) -> Stage {
 }
 
 pub fn Line.speed(self, now: MonotonicTime) -> Int {
-  if @measured is some((speed, at)) and now - at < speed_memory { speed } else { @link.speed }
+  while_up = if @measured is some((speed, at)) and now - at < speed_memory {
+    speed
+  } else {
+    @link.speed
+  }
+
+  min(while_up, @speed_over_bad_spell(now) else while_up)
 }
+
+// A link that keeps failing is only as quick as its calls have been all told. An expensive one that
+// got nothing through is left out, or it would seem so slow that it's dialed days before a
+// deadline.
+fn Line.speed_over_bad_spell(self, now: MonotonicTime) -> Int? {
+  BadSpell { calls, bytes, time } = @bad_spell
+  if calls < 2 or not @has_failed_lately(now) or (bytes == 0 and not @link.is_cheap) { return none }
+  max(bytes * 1000 / time.ms(), 1)
+}
+
+fn Line.has_failed_lately(self, now: MonotonicTime) -> Bool { now - @resting_until < speed_memory }
 
 // The desk has confirmed bytes that it didn't have, so the link works.
 pub fn Line.note_progress(edit self, now: MonotonicTime) {
   (@failures, @wasted_calls) = (0, 0)
   if edit @call is some(live) {
     live.has_delivered_bytes = true
+    is_steady = live.answered_at is some(at) and now - at >= steady_time
+    if is_steady or @bad_spell.bytes == 0 { @bad_spell = BadSpell {} }
     if live.transfer.take_speed_sample() is some(speed) { @measured = (speed, now) }
   }
 }
@@ -60,12 +88,21 @@ pub fn Line.end_call(edit self, booked: ledger.Call, now: MonotonicTime) -> ledg
   @probe_at = now
   if live.ending is some(:hung_up) { return bill }
 
+  if not @has_failed_lately(now) { @bad_spell = BadSpell {} }
   @failures += 1
   if bill.cost() > 0 and not live.has_delivered_bytes {
     @wasted_calls += 1
     @resting_until = now + nth_rest(rests_after_waste, @wasted_calls)
   } else {
     @resting_until = now + nth_rest(rests, @failures)
+  }
+
+  if live.answered_at is none or live.transfer.waiting_since() is not none {
+    @bad_spell.calls += 1
+    @bad_spell.time += @resting_until - live.dialed_at
+    if live.has_delivered_bytes {
+      @bad_spell.bytes += live.bytes_used - live.transfer.traffic_in_flight()
+    }
   }
 
   bill

@@ -324,3 +324,15 @@ test "however the mobile link behaves, a deadline that the satellite can meet is
     expect printed_by("ledger").contains("150,000  met")
   })
 }
+
+test "a mobile link that keeps dropping, but is quick enough all told, spares the satellite" {
+  in_the_field(() => {
+    Field.set(:satellite, Conditions {})
+    Field.set(:mobile, Conditions { drops_after: 12s })
+    enqueue("draft story --within 4m", 300_000)
+    keeper = start_keeper()
+    pass_minutes(4)
+    stop(keeper)
+    expect has_arrived("story", 300_000) and units_billed(:satellite) == []
+  })
+}
