@@ -37,3 +37,58 @@ test "a mobile link that comes back takes a deadline off the satellite" {
     expect has_arrived("story", 300_000) and units_billed(:satellite) == [2]
   })
 }
+
+type Trouble = drops | never_answers | garbles
+type Seconds = Int where 1 <= it <= 100
+
+fn Trouble.conditions(self) -> Conditions {
+  match self {
+    :drops => Conditions { drops_after: 3s }
+    :never_answers => Conditions { answers: false }
+    :garbles => Conditions { garbles_after: 3s }
+  }
+}
+
+test "whatever went wrong with the satellite earlier, it's dialed for a deadline that needs it" (
+  trouble: Trouble,
+  seconds: Seconds,
+) {
+  set_time_limit(120s)
+  in_the_field(() => {
+    Field.set(:satellite, trouble.conditions())
+    enqueue("draft first --within 0s", 20_000)
+    keeper = start_keeper()
+    wait(1s * seconds)
+    Field.set(:mobile, Conditions {})
+    pass_minutes(12)
+
+    Field.set(:satellite, Conditions {})
+    Field.set(:mobile, Conditions { speed: 150 })
+    enqueue("draft story --within 3m", 110_000)
+    pass_minutes(3)
+    stop(keeper)
+    expect printed_by("ledger").contains("110,000  met")
+  })
+}
+
+test "whatever went wrong with the mobile link, the satellite stops soon after it's back" (
+  trouble: Trouble,
+  seconds: Seconds,
+) {
+  set_time_limit(120s)
+  in_the_field(field.settings.replace(`"1m"`, `"5m"`), () => {
+    Field.set(:satellite, Conditions {})
+    Field.set(:mobile, trouble.conditions())
+    enqueue("draft story --within 11m", 400_000)
+    keeper = start_keeper()
+    wait(1s * seconds)
+    Field.set(:mobile, Conditions { has_signal: false })
+    pass_minutes(1)
+    Field.set(:mobile, Conditions {})
+    back_at = Clock.monotonic()
+    pass_minutes(7)
+    stop(keeper)
+    expect has_arrived("story", 400_000)
+    expect field.bills_of(:satellite).all(bill => bill.to < back_at + 2m)
+  })
+}
