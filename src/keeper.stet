@@ -316,7 +316,7 @@ fn Keeper.route(self, at: Size) -> Route {
     link: line.link,
     stage: line.stage(now),
     speed: line.speed(now),
-    failures: line.failures,
+    failures: line.recent_failures(now),
     bytes_used: @bytes_used(line),
     hang_up_time: @settings.hang_up_time,
   }

@@ -5,8 +5,8 @@ import ./config { Link }
 import ./ledger
 import ./planner { Stage }
 
-// Conditions change, so a measured speed is only believed for this long.
-const speed_memory = 10m
+// Conditions change, so a measured speed or a failure only counts for this long.
+const memory = 10m
 
 // How long a link rests after each failure in a row. The last repeats. Calls that cost money and
 // delivered nothing are spaced much further apart, or a desk that's down would drain the budget.
@@ -26,7 +26,7 @@ pub type Line {
   pub has_signal: Bool? = none,  // none until the first probe has ended
   pub probe_at: MonotonicTime = MonotonicTime.distant_past(),
   pub call: LiveCall? = none,
-  pub readonly failures: Size = 0,
+  failures: Size = 0,
   wasted_calls: Size = 0,
   resting_until: MonotonicTime = MonotonicTime.distant_past(),
   measured: (Int, MonotonicTime)? = none,
@@ -46,11 +46,7 @@ pub fn Line.stage(self, now: MonotonicTime) -> Stage {
 }
 
 pub fn Line.speed(self, now: MonotonicTime) -> Int {
-  while_up = if @measured is some((speed, at)) and now - at < speed_memory {
-    speed
-  } else {
-    @link.speed
-  }
+  while_up = if @measured is some((speed, at)) and now - at < memory { speed } else { @link.speed }
 
   min(while_up, @speed_over_bad_spell(now) else while_up)
 }
@@ -64,7 +60,13 @@ fn Line.speed_over_bad_spell(self, now: MonotonicTime) -> Int? {
   max(bytes * 1000 / time.ms(), 1)
 }
 
-fn Line.has_failed_lately(self, now: MonotonicTime) -> Bool { now - @resting_until < speed_memory }
+// Returns the failures that still count against the link. They lapse, or it might never be tried
+// again, unless trying it has been wasting money.
+pub fn Line.recent_failures(self, now: MonotonicTime) -> Size {
+  if @has_failed_lately(now) or @wasted_calls >= 2 { @failures } else { 0 }
+}
+
+fn Line.has_failed_lately(self, now: MonotonicTime) -> Bool { now - @resting_until < memory }
 
 // The desk has confirmed bytes that it didn't have, so the link works.
 pub fn Line.note_progress(edit self, now: MonotonicTime) {

@@ -27,7 +27,7 @@ pub data Route {
   link: Link,
   stage: Stage,
   speed: Int,  // as lately measured, or else from the settings
-  failures: Size = 0,  // its calls that went wrong since it last delivered any bytes
+  failures: Size = 0,  // its recent calls that went wrong since it last delivered any bytes
   bytes_used: Int = 0,  // leaving out those in flight, which are still in their job's `bytes_left`
   units_bought: Int = 0,  // for the current call
   hang_up_time: HangUpTime = 0s,
@@ -170,7 +170,10 @@ fn best_route(job: Job, due_in: Duration, routes: [Route], loads: [Load], funds:
     load = loads[at].plus(job)
     if not route.can_finish(job, load, funds) { continue }
     lateness = max(route.time_needed(load) - due_in, 0s)
-    rank = (lateness > 0s, Int(route.failures), lateness, route.quote(load))
+
+    // One failure isn't a reason to be later still.
+    failures = if lateness > 0s { max(route.failures - 1, 0) } else { Int(route.failures) }
+    rank = (lateness > 0s, failures, lateness, route.quote(load))
     if best is none or rank < best_rank { (best, best_rank) = (at, rank) }
   }
 
@@ -243,6 +246,13 @@ fn is_taken(job: Size, needed: Size?, this: Size, routes: [Route]) -> Bool {
   false
 }
 
+// Says whether a cheap link that has failed should try for a job that an expensive one is paying
+// for. It has no other way to show that it works again.
+fn may_win_back(needed: Size?, this: Size, routes: [Route]) -> Bool {
+  other = needed else return false
+  routes[this].link.is_cheap and routes[this].failures > 0 and not routes[other].link.is_cheap
+}
+
 // Returns the order for the route at `this`. The jobs are in order of priority.
 pub fn order_for(
   this: Size,
@@ -291,7 +301,9 @@ pub fn order_for(
     invariant every position in open { position < at and route.stage is not :unusable }
     invariant open.is_sorted()
 
-    is_free = urgent[at] == this or not is_taken(at, urgent[at], this, routes)
+    is_free = urgent[at] == this
+      or may_win_back(urgent[at], this, routes)
+      or not is_taken(at, urgent[at], this, routes)
     if is_free and route.can_carry(job) { open.push(at) }
   }
 
