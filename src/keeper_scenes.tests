@@ -206,3 +206,16 @@ test "however tight the money, a deadline is delivered, or else she was warned a
     if spare >= hang_up + 3 { expect not was_warned }
   })
 }
+
+test "a routine item isn't left to a cheaper link whose minimum it can't afford" {
+  // By the byte the satellite is now the cheapest, but its minimum is 2.00.
+  in_the_field(tight_settings(1, 4s).replace("1000}", "10000000}"), () => {
+    Field.set(:satellite, Conditions {})
+    Field.set(:mobile, Conditions {})
+    enqueue("photo a.jpg", 2000)
+    keeper = start_keeper()
+    pass_minutes(1)
+    stop(keeper)
+    expect has_arrived("a.jpg", 2000) and cents_spent() == 1
+  })
+}
