@@ -172,3 +172,28 @@ test "a cheap call with money to spare sends the nearest deadline, whichever it 
   call = Route { ..mobile, stage: :online(10s), units_bought: 1, paid_for: begun, carrying: begun }
   expect orders(jobs, [call, satellite])[0].cargo == 0
 }
+
+type Cents = Int where 0 <= it <= 50
+type Count = Int where 1 <= it <= 9
+data CheapLink { cents: Cents, minimum: Count, speed: Count, has_failed: Bool }
+type CheapLinks = List<CheapLink> where it.size <= 4
+
+test "a routine item gets a call that it can afford, if any cheap link has one" (
+  links: CheapLinks,
+  cents: Cents,
+) {
+  routes = links.map(link => {
+    tariff = Tariff { unit: 1m, unit_price: Money.units(link.cents), minimum_units: link.minimum }
+    failures: Size = if link.has_failed { 1 } else { 0 }
+    Route { ..mobile, link: Link { ..mobile.link, tariff, speed: link.speed * 1000 }, failures }
+  })
+
+  var could_dial = false, dials = false
+  for at, order in orders([photo], routes, Money.units(cents)) {
+    if links[at].cents * links[at].minimum > cents { continue }
+    could_dial = true
+    if order.payer is not none { dials = true }
+  }
+
+  expect dials == could_dial
+}
