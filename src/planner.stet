@@ -38,6 +38,10 @@ pub data Route {
 
 pub data Funds { for_check_ins: Money, for_work: Money }
 
+fn Funds.for_job(self, job: Job) -> Money {
+  if purpose_of(job.kind) is :check_in { @for_check_ins } else { @for_work }
+}
+
 // `payer` is the job that makes the link worth a new call or another unit. `cargo` is the job to
 // send, which may be one that only fills time that's already bought.
 pub data Order { payer: Size?, cargo: Size? }
@@ -120,6 +124,11 @@ pub fn estimate(link: Link, job: Job, hang_up_time: Duration) -> Estimate {
   }
 }
 
+// Says whether the link has the data for some of the job, and the money to be open for it.
+fn Route.can_begin(self, job: Job, funds: Funds) -> Bool {
+  @can_carry(job) and @quote(Load {}, @hang_up_time + 1us) <= funds.for_job(job)
+}
+
 // It's not worth starting what the money or the allowance looks too small to finish.
 fn Route.can_finish(self, job: Job, load: Load, funds: Funds) -> Bool {
   claim if can_afford(self, work_in(load), job.kind, funds) { result }
@@ -129,8 +138,6 @@ fn Route.can_finish(self, job: Job, load: Load, funds: Funds) -> Bool {
 
   claim if result and load.jobs > 0 and load.bytes >= job.bytes_left { can_start(self, job, funds) }
 
-  money = if purpose_of(job.kind) is :check_in { funds.for_check_ins } else { funds.for_work }
-
   // A new call needs time and data to spare. An open one isn't given up for having used those.
   (extra_time, has_room) = if @stage is :online(_) {
     (@hang_up_time - leeway, transfer.likely_traffic(load.bytes, @link.speed) <= @room_for(job))
@@ -138,7 +145,7 @@ fn Route.can_finish(self, job: Job, load: Load, funds: Funds) -> Bool {
     (@hang_up_time, fits(@link, load.bytes, @room_for(job)))
   }
 
-  @can_carry(job) and has_room and @quote(load, extra_time) <= money
+  @can_carry(job) and has_room and @quote(load, extra_time) <= funds.for_job(job)
 }
 
 // Says whether sending the job at `at` next would leave the money and the data to finish
@@ -220,20 +227,20 @@ fn urgent_routes(jobs: [Job], routes: [Route], funds: Funds, margin: Duration) -
 
 // Says whether a cheaper link that's working could take the job. Of two at one price, the earlier
 // counts as cheaper, so that both aren't dialed for the same job.
-fn is_undercut(job: Job, this: Size, routes: [Route]) -> Bool {
+fn is_undercut(job: Job, this: Size, routes: [Route], funds: Funds) -> Bool {
   link = routes[this].link
   for other, route in routes {
     is_cheaper =
       route.link.is_cheaper_than(link) or (other < this and not link.is_cheaper_than(route.link))
-    if is_cheaper and route.failures == 0 and route.can_carry(job) { return true }
+    if is_cheaper and route.failures == 0 and route.can_begin(job, funds) { return true }
   }
 
   false
 }
 
 // Says whether the link is worth paying for the job, even with no deadline.
-fn takes_as_routine(job: Job, this: Size, routes: [Route]) -> Bool {
-  routes[this].link.is_cheap and not is_undercut(job, this, routes)
+fn takes_as_routine(job: Job, this: Size, routes: [Route], funds: Funds) -> Bool {
+  routes[this].link.is_cheap and not is_undercut(job, this, routes, funds)
 }
 
 // Says whether another call is sending the job, or is about to.
@@ -312,7 +319,7 @@ pub fn order_for(
     urgent[at] != this or (pressing is some(first) and first <= at and urgent[first] == this)
   }
 
-  routine = copy open.first_where(at => takes_as_routine(jobs[at], this, routes))
+  routine = copy open.first_where(at => takes_as_routine(jobs[at], this, routes, funds))
 
   // A dial goes on for as long as its own job needs it, since it was paid for from that job's
   // money.
@@ -330,7 +337,7 @@ pub fn order_for(
     payer = copy open.first_where(
       at => ahead == at
         and jobs[at].kind is not :check_in
-        and (urgent[at] == this or takes_as_routine(jobs[at], this, routes))
+        and (urgent[at] == this or takes_as_routine(jobs[at], this, routes, funds))
     )
   }
 
