@@ -219,3 +219,15 @@ test "a routine item isn't left to a cheaper link whose minimum it can't afford"
     expect has_arrived("a.jpg", 2000) and cents_spent() == 1
   })
 }
+
+test "a call isn't closed on a deadline that a new call would be too late for" {
+  in_the_field(field.settings.replace(`"1m"`, `"5s"`), () => {
+    Field.set(:satellite, Conditions { hangs_up_in: 2s })
+    field.check_in_now("All well")
+    enqueue("draft story --within 96s", 58_000)
+    keeper = start_keeper()
+    pass_minutes(3)
+    stop(keeper)
+    expect printed_by("ledger").contains("58,000  met") and units_billed(:satellite) == [3]
+  })
+}
