@@ -197,3 +197,13 @@ test "a routine item gets a call that it can afford, if any cheap link has one" 
 
   expect dials == could_dial
 }
+
+test "a call isn't closed if the link would have to be dialed again as soon as it's down" (
+  seconds: Seconds,
+) {
+  hang_up_time: HangUpTime = each(1s, 4s, 1m)
+  open = Route { ..on_satellite, stage: :online(2m - hang_up_time), hang_up_time }
+  if payers([draft(1s * seconds)], [open]) == "" {
+    expect payers([draft(1s * seconds - hang_up_time)], [Route { ..satellite, hang_up_time }]) == ""
+  }
+}
