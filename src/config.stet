@@ -6,11 +6,12 @@ import ./tariff { Amount, MinimumUnits, Money, Tariff, UnitLength }
 // A link's name is passed to the dialer, so it mustn't look like an option.
 pub type LinkName = Text where is_link_name(it), "must be letters, digits, - and _, from a letter"
 pub type Speed = Int where 1 <= it <= 10_000_000_000  // in bytes a second
+pub type Delay = Duration where it >= 0s
 pub type HangUpTime = Duration where 0s <= it <= 1m
 
 pub data Link {
   name: LinkName,
-  dial_delay: Duration,
+  dial_delay: Delay,
   tariff: Tariff,
   speed: Speed,
   allowance: Size?,          // the bytes that it may carry in all, if there's a limit

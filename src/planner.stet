@@ -99,6 +99,11 @@ fn Route.time_needed(self, load: Load) -> Duration {
   wait + load.time_at(@speed) * 3 / 2
 }
 
+// Returns the time that a job would lose if the link's call were closed without it.
+fn Route.time_to_redial(self) -> Duration {
+  if @stage is :online(_) { @hang_up_time + @link.dial_delay } else { 0s }
+}
+
 // Returns what the load would add to the bill. It goes by the settings' speed, or one bad spell
 // could make a link look too dear to ever be tried again.
 fn Route.quote(self, load: Load, extra_time: Duration = 0s) -> Money {
@@ -216,7 +221,8 @@ fn urgent_routes(jobs: [Job], routes: [Route], funds: Funds, margin: Duration) -
 
       // A job that the call was bought for goes on to its end, or it would pay to dial again.
       is_begun = routes[best].paid_for == at
-      if is_begun or due_in <= routes[best].time_needed(loads[best]) + margin { needed = best }
+      last_chance = routes[best].time_needed(loads[best]) + margin + routes[best].time_to_redial()
+      if is_begun or due_in <= last_chance { needed = best }
     }
 
     urgent.push(needed)
