@@ -162,3 +162,17 @@ test "a short check-in gets through when the one before it is too long for the m
     expect units_billed(:satellite) == [2]
   })
 }
+
+test "her check-in isn't put off for a whole interval when another arrives just before it" {
+  // With so long a hang-up, a call has only a second that's free to fill.
+  in_the_field(settings.replace(`"1m",`, `"1m", "hang_up_time": "59s",`), () => {
+    keeper = start_keeper()
+    pass_minutes(11)
+    expect run_command("field check-in {"x".repeat(2000)}").exit_code == 0
+    Field.set(:satellite, Conditions {})
+    pass_minutes(2)
+    stop(keeper)
+    expect check_ins_received().any(text => text.ends_with("xxx\n"))
+    expect not printed_by("ledger").contains(" 2,033  met")
+  })
+}
