@@ -55,6 +55,14 @@ pub fn queue_files(folder: Path, files: [cli.File], kind: Kind, deadline: Moment
 }
 
 pub fn queue_check_in(folder: Path, message: Str, deadline: Moment?) {
+  // It's saved with a deadline within the current interval, which no later delivery can put off.
+  claim before Outbox.add_check_in(_, _, _, saved, past) {
+    if past.last_contact is some(contact) {
+      saved is some(due)
+        and any load_config returned settings { due - contact <= settings.check_in_every }
+    }
+  }
+
   queued = open_outbox(folder).add_check_in(message, Clock.now(), deadline, journal.read(folder))
   say("queued {queued.name}")
 }
