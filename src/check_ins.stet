@@ -15,11 +15,12 @@ pub fn next_due(last_contact: Moment, every: Duration, now: Moment) -> Moment {
 
 // A check-in is due when the editors expect one, unless she has asked for it sooner.
 pub fn deadline(item: Item, check_in_due: Moment?) -> Moment? {
-  if item.kind is :check_in and check_in_due is some(due) {
-    return min(item.deadline else due, due)
-  }
+  if item.kind is :check_in { sooner(item.deadline, check_in_due) } else { item.deadline }
+}
 
-  item.deadline
+pub fn sooner(own: Moment?, check_in_due: Moment?) -> Moment? {
+  due = check_in_due else return own
+  min(own else due, due)
 }
 
 // An automatic check-in is written this long before it's due, so that a cheap link or a call for

@@ -63,7 +63,11 @@ pub fn queue_check_in(folder: Path, message: Str, deadline: Moment?) {
     }
   }
 
-  queued = open_outbox(folder).add_check_in(message, Clock.now(), deadline, journal.read(folder))
+  every = load_config(folder).check_in_every
+  (past, now) = (journal.read(folder), Clock.now())
+  check_in_due = past.last_contact.map(last => check_ins.next_due(last, every, now))
+  due = check_ins.sooner(deadline, check_in_due)
+  queued = Outbox.open(folder).add_check_in(message, now, due, past)
   say("queued {queued.name}")
 }
 
