@@ -10,6 +10,9 @@ pub type Verdict =
 // A century, which keeps sums of times far from the end of their range.
 const max_call_length = 24h * 36_500
 
+// No hang-up is quicker than this, so a unit that's nearer can't be given up.
+const quickest_hang_up = 100ms
+
 // Returns how many units a call needs in order to stay open at this point.
 pub fn units_needed(tariff: Tariff, elapsed: Duration, hang_up_time: Duration) -> Size {
   tariff.units_for(elapsed + hang_up_time + 1us)
@@ -21,9 +24,11 @@ pub fn first_units(tariff: Tariff, hang_up_time: Duration) -> Size {
   units_needed(tariff, 0s, hang_up_time)
 }
 
-// The carrier would charge all these units, even if the call ended after this many microseconds.
+// The carrier would charge all these units, even if the call were hung up after this many
+// microseconds.
 pub spec fn are_all_owed(tariff: Tariff, units: Int, elapsed: Int) -> Bool {
-  units <= tariff.minimum_units or (units - 1) * tariff.unit.micros() <= elapsed
+  units <= tariff.minimum_units
+    or (units - 1) * tariff.unit.micros() <= elapsed + quickest_hang_up.micros()
 }
 
 pub fn decide(
@@ -53,7 +58,10 @@ pub fn decide(
     0 < spare + units * tariff.unit.micros() <= tariff.unit.micros()
   }
 
-  if not is_needed and tariff.units_for(elapsed + 1us) < units_bought { return :hang_up }
+  if not is_needed and units_needed(tariff, elapsed, quickest_hang_up) < units_bought {
+    return :hang_up
+  }
+
   missing = units_needed(tariff, elapsed, hang_up_time) - units_bought
   if missing <= 0 {
     return :stay(tariff.unit * units_bought - elapsed - hang_up_time)
@@ -68,6 +76,11 @@ test "a call stays open for the time that's paid for, less the time to hang up" 
   expect decide(by_minute, 2, 100s, 4s, each(true, false)) == :stay(16s)
   expect decide(by_minute, 2, 116s, 4s, false) == :hang_up
   expect decide(by_minute, 2, 116s, 4s, true) == :buy(1)
+}
+
+test "a unit that isn't needed is given up, unless it's about to begin" {
+  expect decide(by_minute, 3, each(116s, 119.89s), 4s, false) == :hang_up
+  expect decide(by_minute, 3, each(119.9s, 119.996s, 121s), 4s, false) is :stay(_)
 }
 
 test "units that are shorter than a hang-up are bought several ahead" {
