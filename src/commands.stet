@@ -13,17 +13,11 @@ import ./journal
 import ./outbox { Outbox }
 import ./report
 
+// This comes before the outbox is opened, so a mistyped folder doesn't get one that nobody watches.
 pub fn load_config(folder: Path) -> Config {
   config.parse(io.read("{folder}/keeper.json")) catch json.Error(e) {
     fail error.other("keeper.json: {e}")
   }
-}
-
-// Reading the settings first means that a mistyped folder doesn't get an outbox that nobody
-// watches.
-fn open_outbox(folder: Path) -> Outbox {
-  _ = load_config(folder)
-  Outbox.open(folder)
 }
 
 // After a crash, the outbox may still have an item that was delivered.
@@ -72,7 +66,8 @@ pub fn queue_check_in(folder: Path, message: Str, deadline: Moment?) {
 }
 
 pub fn cancel(folder: Path, name: Str) {
-  box = open_outbox(folder)
+  _ = load_config(folder)
+  box = Outbox.open(folder)
   matches = waiting_items(box, journal.read(folder)).filter(waiting => waiting.name == name)
   if matches.is_empty() { fail error.other("nothing in the outbox is named {name}") }
   for waiting in matches {

@@ -47,7 +47,6 @@ pub fn Line.stage(self, now: MonotonicTime) -> Stage {
 
 pub fn Line.speed(self, now: MonotonicTime) -> Int {
   while_up = if @measured is some((speed, at)) and now - at < memory { speed } else { @link.speed }
-
   min(while_up, @speed_over_bad_spell(now) else while_up)
 }
 

@@ -104,7 +104,7 @@ fn Route.time_to_redial(self) -> Duration {
   if @stage is :online(_) { @hang_up_time + @link.dial_delay } else { 0s }
 }
 
-// Returns what the load would add to the bill. It goes by the settings' speed, or one bad spell
+// Returns what the load would add to the bill. It goes by the settings' speed, or one slow call
 // could make a link look too dear to ever be tried again.
 fn Route.quote(self, load: Load, extra_time: Duration = 0s) -> Money {
   elapsed = if @stage is :online(time) { time } else { 0s }
@@ -153,8 +153,7 @@ fn Route.can_finish(self, job: Job, load: Load, funds: Funds) -> Bool {
   @can_carry(job) and has_room and @quote(load, extra_time) <= funds.for_job(job)
 }
 
-// Says whether sending the job at `at` next would leave the money and the data to finish
-// `pressing`.
+// Says whether sending this job next would leave the money and the data to finish `pressing`.
 fn Route.leaves_enough(self, at: Size, pressing: Size?, jobs: [Job], funds: Funds) -> Bool {
   first = pressing else return true
   at == first or @can_finish(jobs[first], Load {}.plus(jobs[at]).plus(jobs[first]), funds)
