@@ -6,7 +6,20 @@
   larger budget.
 - **What if her own check-in is too long for the money or the data that's left?** Here it waits, and
   no automatic one is written while it does, even if a short one could be afforded. It's reported as
-  overdue, and she can cancel it.
+  overdue, and she can cancel it or write a shorter one. The alternative is to write one anyway.
+- **Should some data be kept for check-ins by default?** `check_in_bytes` is 0 unless she sets it, so
+  a routine photograph that fills a call can use up the allowance, and check-ins then stop. Nothing
+  is kept for later deadlines either.
+- **Should a deadline that's already lost make a later one late?** Here the earlier deadline goes
+  first, even a long photograph that will be late anyway. The alternative is to let pass what can
+  still be on time.
+- **Should putting a deadline off end its satellite call?** Here the item that a call was bought for
+  goes on paying to its end, unless it's canceled or made routine. Stopping would give a cheap link
+  its chance, and might cost a second minimum.
+- **Should a deadline allow for its link not answering?** Here it waits until the last safe moment
+  for the link that it counts on. If that one fails, only `deadline_margin` is left for a slower one.
+- **Should the dialer be told when its paid time ends?** Here only the keeper knows, so while it's
+  frozen the call runs on, into the reserve. Telling it would change what a dialer has to do.
 
 ## Rules that must always hold
 1. Photographs and drafts never spend the money reserved for my check-ins, however the link's speed
@@ -22,9 +35,13 @@
 
 ## Other rules
 - Check-ins go first, then items by deadline, and then routine drafts and photographs, oldest first.
+  But an expensive link starts with the deadline that's paying for it, and nothing goes ahead of an
+  urgent item if that would leave it short of money or data.
 - An item whose deadline can't be met still dials, if the money left can pay for all of it.
 - A call starts by buying its minimum, or enough units to outlast `hang_up_time` if that's more. A
-  link isn't counted on unless the money left covers those, even if the item's bill would be less.
+  link isn't counted on unless the money left covers those. For a deadline, the money has to cover
+  the item and `hang_up_time`, even if the bill would be less, and the data has to cover its requests
+  and replies too.
 - Automatic check-ins go out with nobody at the keyboard. Each says that it's automatic, and doesn't
   show that she is well.
 - The budget and the allowances don't renew. She tops them up by raising them in keeper.json.
@@ -36,18 +53,28 @@
   the unit begins, and the check-in goes first on a new call, with no rest between them, even if
   that call's minimum costs more than the unit would have.
 - A deadline is left to the cheapest link that would meet it, or else to the quickest. A link whose
-  calls have been failing gives way to one whose calls haven't.
-- Routine items are paid for only on the cheapest cheap link that's working.
-- An idle call stays open for the time that's already bought, in case more work comes.
-- A dial is given up if its item is delivered, canceled or taken by another call meanwhile.
+  calls have been failing gives way to one whose calls haven't, though one failure is overlooked if
+  both would be late. Failures lapse ten minutes after the link's rest, unless two wasted money.
+- After two calls fail with work to do, a link's speed is taken to be what they got through, over
+  their time with dials and rests, until it has worked for a minute or ten have passed. Calls that
+  got nothing through only count so on a cheap link, and only until it gets something through.
+- A cheap link that has failed is tried again, even for an item that an expensive call is sending.
+- Routine items are paid for only on the cheapest cheap link that's working and can be afforded.
+- An idle call stays open for the time that's already charged, in case more work comes. A unit that's
+  booked but hasn't begun is given up as soon as nothing would pay for it, unless it's within 100 ms.
+  If the dialer is too slow for that, the unit is charged and goes unused.
+- A dial is given up if its item is delivered, canceled or taken by another call meanwhile, or on an
+  expensive link, if it's made routine.
 - After a failed call a link rests for 5 s, doubling up to 80 s. After calls that cost money and
   delivered nothing, it rests for 15 s, 1 min, 4 min, 16 min and then an hour at a time.
 - A call that a crash cuts off is charged all the units and data that were booked for it, even if it
   hadn't been answered.
 - If the ledger can't be written, the keeper hangs up and exits. It won't start on a ledger that's
-  damaged anywhere but in its last line.
+  damaged anywhere but in its last line. That line is dropped, with any charge in it.
 - The first check-in is due one interval after the keeper first runs. If the clock is set back to
   over a minute before the last one, another is due at once.
+- Her check-in stays due when it was at queuing, even if another is delivered before it.
+- A check-in with the time and words of one that was delivered gets a number, as in ...Z-2.txt.
 - A file with the name and contents of one that was delivered isn't sent again.
 - An item that arrives damaged twice, or can't be read, is set aside until it's queued again or the
   keeper restarts.

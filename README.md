@@ -49,7 +49,7 @@ wait there: unless that work is worth the next unit itself, the keeper hangs up 
 | `hang_up_time` (4s) | How long before a unit begins to start hanging up. The dialer is killed after three quarters of it |
 | `probe_every` (10s) | How often to ask whether an idle link has a signal |
 | `patience` (45s) | How long to wait for the desk's reply, or for a dial that's overdue. It has to cover the desk's copying and checking your largest file |
-| A link's `name`, `dial_delay`, `bytes_per_second` | What the dialer calls it, how long it takes to answer, and its usual speed |
+| A link's `name`, `dial_delay`, `bytes_per_second` | What the dialer calls it, how long it takes to answer, and the speed at which it usually moves a file. Forecasts are only as true as that |
 | Its `unit`, `unit_price`, `minimum_units` (1) | Its billing unit, the price of one, which may be 0, and its minimum charge. They're counted from the answer |
 | Its `allowance_bytes` (no limit), `check_in_bytes` (0) | The data that it may carry in all, and the part of that kept for check-ins. What ssh or PPP adds isn't counted, so leave room |
 
@@ -87,20 +87,26 @@ These are **proved,** for every input. Each ends with what's only tested.
 - **Hanging up.** Each time the keeper has tended its links, every answered call has been told to
   hang up, or is due another look while there's still `hang_up_time` left of what's paid for. At
   that point it buys just enough to go on if the planner has a payer and the money allows, and
-  otherwise hangs up. The planner never pays for a link that has nothing to send. That the keeper
-  wakes when it means to, and that the dialer gets its signal and its time, are tested.
+  otherwise hangs up. With no payer, its meter also ends a call whose last booked unit is more than
+  100 ms away. The planner never pays for a link that has nothing to send, and nothing that was
+  delivered is still waiting. That the keeper wakes when it means to, that it acts on that early
+  ending, and that the dialer gets its signal and its time, are tested.
 - **Routine items.** An expensive link is only dialed, or given another unit, for a check-in or an
-  item with a deadline. Which links count as cheap, and sending routine items on them, are tested.
+  item with a deadline, and the planner never asks for its dial to go on for anything else. Giving
+  that dial up, which links count as cheap, and sending routine items on them, are tested.
 - **Deadlines and check-ins.** Suppose that no link that an item could use has time to spare for it,
   and that a working link has the money and the data for it and for the check-ins and deadlines
-  ahead of it. Then the planner gives it a link, one that's in time by its estimates if that one
-  would be, and has that link paid for. The exceptions are a link that's being dialed for something
-  else, and one where a check-in is stuck behind work. The keeper gives the planner the ledger's
-  money and data, and when it asks about an idle link, it dials if there's a payer whose money can
-  start the call. In the last quarter of the interval it writes a check-in, unless one is waiting or
-  it wrote one within a quarter. Asking about each link in good time, its signal, speed and rests,
-  the order of the items, when the next check-in is due, choosing the cheapest link and really
-  arriving in time are tested.
+  ahead of it, counting the hang-up and the likely requests and replies. Then the planner gives it a
+  link, one that's in time by its estimates if that one would be, and has that link paid for. The
+  exceptions are a link that's being dialed for something else, and one where a check-in is stuck
+  behind work. Apart from the item that's paying, the planner only puts one ahead of a link's first
+  urgent item if that one's money and data would cover both. The keeper gives the planner the
+  ledger's money and data, and when it asks about an idle link, it dials if there's a payer whose
+  money can start the call. In the last quarter of the interval it writes a check-in, unless one is
+  waiting or it wrote one within a quarter. Once it has run, her own is saved with a deadline within
+  the current interval. Asking about each link in good time, its signal, speed, failures, rests and
+  bytes in flight, the order of the items, when the next check-in is due, choosing the cheapest link
+  and really arriving in time are tested.
 - **Allowances.** Every request is counted with the longest reply that the desk can give, and those
   bytes are booked in the journal before it's sent. No request takes a link's total, over all its
   calls, past the allowance, and none for work takes it into the part that's kept for check-ins.
@@ -120,7 +126,7 @@ Most of the tests run the real keeper and desk against simulated carriers that w
 bills. The scripts in test/ use real processes, signals and large files. It hasn't been tried with a
 real modem.
 
-**Checked at run time:** the settings, the journal's lines, each item's checksum, and indexes and
+**Checked at run time:** the settings, the form of the journal's lines, each item's checksum, and indexes and
 overflow. Nothing proves that the keeper never panics, and most claims are about calls that return.
 
 ## Where things are
