@@ -176,6 +176,7 @@ fn best_route(job: Job, due_in: Duration, routes: [Route], loads: [Load], funds:
         }
     }
 
+    // None of the links so far beats the one that's held.
     invariant every done in 0..at { is_no_better(done, best, job, due_in, routes, loads, funds) }
 
     load = loads[at].plus(job)

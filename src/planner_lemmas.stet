@@ -24,6 +24,5 @@ proof fn each_load_is_easier(routes: [Route], loads: [Load], job: Job, total: Wo
       and is_easier(routes[at], alone(job), with_job(loads[at], job), job.kind, funds)
   } by {
     less_work(routes[at], with_job(loads[at], job), total, job.kind, funds)
-    less_work(routes[at], alone(job), with_job(loads[at], job), job.kind, funds)
   }
 }
