@@ -126,8 +126,9 @@ Most of the tests run the real keeper and desk against simulated carriers that w
 bills. The scripts in test/ use real processes, signals and large files. It hasn't been tried with a
 real modem.
 
-**Checked at run time:** the settings, the form of the journal's lines, each item's checksum, and indexes and
-overflow. Nothing proves that the keeper never panics, and most claims are about calls that return.
+**Checked at run time:** the settings, the form of the journal's lines, each item's checksum, and
+indexes and overflow. Nothing proves that the keeper never panics, and most claims are about calls
+that return.
 
 ## Where things are
 | In src/ | What it has |
