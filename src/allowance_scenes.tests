@@ -128,3 +128,18 @@ test "a deadline that can't fit the allowance buys no units on a check-in's call
     expect field.units_billed(:satellite) == [2]
   })
 }
+
+test "a photograph that fills a check-in's call leaves data for the next, with none set aside" {
+  in_the_field(field.handset_with(100_000), () => {
+    Field.set(:handset, Conditions {})
+    enqueue("photo a.jpg", 300_000)
+    keeper = start_keeper()
+    for message in ["first", "second"] {
+      check_in_now(message)
+      pass_minutes(2)
+    }
+
+    stop(keeper)
+    expect printed_by("ledger").count(" check-in-") == 2
+  })
+}

@@ -44,6 +44,11 @@ pub fn Carrier.settings(self, for_work: Int = 0) -> Text {
     """
 }
 
+// Settings for the handset alone, with an allowance and no `check_in_bytes`.
+pub fn handset_with(allowance: Int, for_work: Int = 0) -> Text {
+  Carrier.handset.settings(for_work).replace("2000}", "2000, \"allowance_bytes\": {allowance}}")
+}
+
 // How a link is behaving. A call keeps the conditions that it was dialed in, apart from the speed.
 pub data Conditions {
   has_signal: Bool = true,
