@@ -67,10 +67,11 @@ data LinkEntry is Json {
   minimum_units: MinimumUnits = 1,
   bytes_per_second: Speed,
   allowance_bytes: Size? = none,
-  check_in_bytes: Size = 0,
+  check_in_bytes: Size? = none,
 }
   where 1s <= unit.duration() <= 24h, "unit isn't from 1s to 24h",
-    check_in_bytes <= (allowance_bytes else 0), "check_in_bytes is more than allowance_bytes"
+    (check_in_bytes else 0) <= (allowance_bytes else 0),
+    "check_in_bytes is more than allowance_bytes"
 
 fn is_link_name(name: Str) -> Bool {
   first = name.get(0) else return false
@@ -88,6 +89,14 @@ fn is_cheap(tariff: Tariff, speed: Speed, price_per_mb: Amount) -> Bool {
 }
 
 fn LinkEntry.link(self, cheap_price_per_mb: Amount) -> Link {
+  // Check-ins have a share of every allowance, unless she has said that they shouldn't.
+  spec kept = result.check_in_allowance
+  claim result.allowance == @allowance_bytes
+  claim if @check_in_bytes is some(given) { kept == given }
+  claim if @check_in_bytes is none and @allowance_bytes is some(allowance) {
+    if allowance >= 1_000_000 { kept == 100_000 } else { 0 <= allowance - kept * 10 < 10 }
+  }
+
   unit: UnitLength = @unit.duration()
   tariff = Tariff { unit, unit_price: @unit_price, minimum_units: @minimum_units }
   Link {
@@ -96,7 +105,7 @@ fn LinkEntry.link(self, cheap_price_per_mb: Amount) -> Link {
     tariff,
     speed: @bytes_per_second,
     allowance: @allowance_bytes,
-    check_in_allowance: @check_in_bytes,
+    check_in_allowance: @check_in_bytes else 0,
     is_cheap: is_cheap(tariff, @bytes_per_second, cheap_price_per_mb),
   }
 }
