@@ -7,9 +7,6 @@
 - **What if her own check-in is too long for the money or the data that's left?** Here it waits, and
   no automatic one is written while it does, even if a short one could be afforded. It's reported as
   overdue, and she can cancel it or write a shorter one. The alternative is to write one anyway.
-- **Should some data be kept for check-ins by default?** `check_in_bytes` is 0 unless she sets it, so
-  a routine photograph that fills a call can use up the allowance, and check-ins then stop. Nothing
-  is kept for later deadlines either.
 - **Should a deadline that's already lost make a later one late?** Here the earlier deadline goes
   first, even a long photograph that will be late anyway. The alternative is to let pass what can
   still be on time.
@@ -22,8 +19,8 @@
   frozen the call runs on, into the reserve. Telling it would change what a dialer has to do.
 
 ## Rules that must always hold
-1. Photographs and drafts never spend the money reserved for my check-ins, however the link's speed
-   changes.
+1. Photographs and drafts never use the money or the data kept for my check-ins, however the link's
+   speed changes.
 2. The keeper never buys more than my budget, or sends more than a link's data allowance.
 3. Every call is charged in whole billing units, and at least its minimum, even if it drops or the
    keeper crashes.

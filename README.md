@@ -51,7 +51,7 @@ wait there: unless that work is worth the next unit itself, the keeper hangs up 
 | `patience` (45s) | How long to wait for the desk's reply, or for a dial that's overdue. It has to cover the desk's copying and checking your largest file |
 | A link's `name`, `dial_delay`, `bytes_per_second` | What the dialer calls it, how long it takes to answer, and the speed at which it usually moves a file. Forecasts are only as true as that |
 | Its `unit`, `unit_price`, `minimum_units` (1) | Its billing unit, the price of one, which may be 0, and its minimum charge. They're counted from the answer |
-| Its `allowance_bytes` (no limit), `check_in_bytes` (0) | The data that it may carry in all, and the part of that kept for check-ins. What ssh or PPP adds isn't counted, so leave room |
+| Its `allowance_bytes` (no limit), `check_in_bytes` | The data that it may carry in all, and the part of that kept for check-ins. Unless you give a figure, which may be 0, that's a tenth, rounded down, and 100,000 at most. What ssh or PPP adds isn't counted, so leave room |
 
 ## The dialer
 The keeper opens no connections itself. You supply a program, such as [demo/dial](demo/dial), that's

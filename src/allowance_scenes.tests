@@ -68,7 +68,8 @@ test "however calls and runs end, work stops at the data that's kept for check-i
   })
 }
 
-const limited_satellite = field.settings.replace("1000}", `1000, "allowance_bytes": 100000}`)
+const limited_satellite =
+  field.settings.replace("1000}", `1000, "allowance_bytes": 100000, "check_in_bytes": 0}`)
 
 test "a deadline that only just fits the allowance is sent to its end" {
   in_the_field(limited_satellite, () => {

@@ -88,6 +88,8 @@ fn is_cheap(tariff: Tariff, speed: Speed, price_per_mb: Amount) -> Bool {
   i128(tariff.unit_price.units) * 1_000_000_000 <= millibytes_per_unit * price_per_mb.units
 }
 
+fn default_check_in_bytes(allowance: Size) -> Size { min(allowance / 10, 100_000) }
+
 fn LinkEntry.link(self, cheap_price_per_mb: Amount) -> Link {
   // Check-ins have a share of every allowance, unless she has said that they shouldn't.
   spec kept = result.check_in_allowance
@@ -105,7 +107,7 @@ fn LinkEntry.link(self, cheap_price_per_mb: Amount) -> Link {
     tariff,
     speed: @bytes_per_second,
     allowance: @allowance_bytes,
-    check_in_allowance: @check_in_bytes else 0,
+    check_in_allowance: @check_in_bytes else default_check_in_bytes(@allowance_bytes else 0),
     is_cheap: is_cheap(tariff, @bytes_per_second, cheap_price_per_mb),
   }
 }
