@@ -7,6 +7,7 @@ import ./field {
 
 with scenarios, Field = Carriers.new()
 
+const long_message = "x".repeat(6000)
 const settings = field.settings.replace("24h", "10m")
 
 fn check_ins_received() -> List<Text> {
@@ -174,5 +175,52 @@ test "her check-in isn't put off for a whole interval when another arrives just 
     stop(keeper)
     expect check_ins_received().any(text => text.ends_with("xxx\n"))
     expect not printed_by("ledger").contains(" 2,033  met")
+  })
+}
+
+// The satellite has this allowance, and the mobile link has no limit.
+fn with_allowance(bytes: Int) -> Text {
+  settings.replace("1000}", "1000, \"allowance_bytes\": {bytes}}")
+}
+
+test "automatic check-ins go while hers is too long for every link that has a signal" {
+  config = each(field.handset_with(5000).replace("6h", "10m"), with_allowance(5000))
+  in_the_field(config, () => {
+    Field.set(:satellite, Conditions {})
+    Field.set(:handset, Conditions {})
+    field.check_in_now(long_message)
+    keeper = start_keeper()
+    pass_minutes(20)
+    stop(keeper)
+    expect check_ins_received().size == 2 and printed_by("ledger").count(" met\n") == 2
+    expect printed_by("outbox").contains("6,033     0")
+  })
+}
+
+test "a check-in that the data can't finish doesn't fill a short one's call" {
+  in_the_field(field.handset_with(5000), () => {
+    Field.set(:handset, Conditions {})
+    keeper = start_keeper()
+    for message in [long_message, "first", "second"] {
+      field.check_in_now(message)
+      pass_minutes(2)
+    }
+
+    stop(keeper)
+    expect check_ins_received().size == 2 and printed_by("outbox").contains("6,033     0")
+  })
+}
+
+test "a check-in that the money can't finish doesn't spend it all on a cheap link" {
+  in_the_field(settings.replace(`20, "check_in_reserve": 6`, `0.01, "check_in_reserve": 0`), () => {
+    Field.set(:mobile, Conditions {})
+    keeper = start_keeper()
+    for message in ["x".repeat(100_000), "All well"] {
+      field.check_in_now(message)
+      pass_minutes(1)
+    }
+
+    stop(keeper)
+    expect check_ins_received().any(text => text.ends_with("All well\n"))
   })
 }
