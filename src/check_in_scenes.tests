@@ -224,3 +224,56 @@ test "a check-in that the money can't finish doesn't spend it all on a cheap lin
     expect check_ins_received().any(text => text.ends_with("All well\n"))
   })
 }
+
+type SpareBytes = Int where 0 <= it <= 1500
+
+test "in paid time, a check-in of any length is either delivered or not begun" (spare: SpareBytes) {
+  set_time_limit(120s)
+  in_the_field(field.handset_with(5000), () => {
+    Field.set(:handset, Conditions {})
+    field.check_in_now("All well")
+    expect run_command("field check-in {"x".repeat(4500 - spare)}").exit_code == 0
+    keeper = start_keeper()
+    pass_minutes(2)
+    stop(keeper)
+    expect check_ins_received().size == 2 or (spare < 1100 and Field.bills()[0].bytes < 200)
+  })
+}
+
+// Whether the satellite has a signal for the next three minutes, and whether the keeper restarts.
+data Spell { has_signal: Bool, restarts: Bool }
+
+type Spells = List<Spell> where it.size <= 4
+
+test "whatever the signal does, one automatic check-in at most waits with hers, and it goes" (
+  spells: Spells,
+) {
+  set_time_limit(120s)
+  in_the_field(with_allowance(5000), () => {
+    field.check_in_now(long_message)
+    var keeper = start_keeper()
+    pass_minutes(1)
+    move_clock(7m)
+    for spell in spells {
+      Field.set(:satellite, Conditions { has_signal: spell.has_signal, answers: false })
+      if spell.restarts {
+        stop(keeper)
+        keeper = start_keeper()
+      }
+
+      pass_minutes(3)
+    }
+
+    waiting = printed_by("outbox").count(".txt  check-in")
+    expect waiting == if spells.any(spell => spell.has_signal) { 2 } else { 1 }
+    Field.set(:satellite, Conditions {})
+    pass_minutes(4)
+    expect check_ins_received().size == 1
+
+    // Hers has stayed queued for a link that can take it.
+    Field.set(:mobile, Conditions {})
+    pass_minutes(1)
+    stop(keeper)
+    expect check_ins_received().size == 2 and printed_by("outbox").starts_with("Nothing is waiting")
+  })
+}

@@ -289,6 +289,11 @@ pub fn order_for(
     routes[this].unanswered is :nothing
   }
 
+  // None of a check-in is sent on a link whose data would run out before its end.
+  claim if result.cargo is some(cargo) and jobs[cargo].kind is :check_in {
+    has_data_to_end(routes[this], jobs[cargo])
+  }
+
   // A job that needs this link gets its call, unless that's for another job that needs it first.
   spec needs = urgent_routes(jobs, routes, funds, margin)
   claim every at in 0..jobs.size {

@@ -148,6 +148,11 @@ spec fn has_data(route: Route, bytes: Int, kind: Kind) -> Bool {
   route.bytes_used + needed + kept <= allowance
 }
 
+spec fn has_data_to_end(route: Route, check_in: Job) -> Bool {
+  allowance = route.link.allowance else return true
+  route.bytes_used + check_in.bytes_left <= allowance
+}
+
 // No link that the job could use has time to spare, beyond the margin.
 spec fn cannot_wait(job: Job, routes: [Route], funds: Funds, margin: Duration) -> Bool {
   job.due_in is some(due) and due.micros() < far_future and margin >= 0s and every route in routes {
