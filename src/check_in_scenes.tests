@@ -1,5 +1,5 @@
 // These tests run the real keeper, with a check-in due every ten minutes.
-import server/scenarios { main_host, move_clock, read_file, run_command }
+import server/scenarios { main_host, move_clock, read_file, run_command, wait }
 import ./field {
   Carriers, Conditions, Field, cents_billed, cents_in_ledger, enqueue, has_arrived, in_the_field,
   pass_minutes, printed_by, start_keeper, stop, units_billed,
@@ -232,6 +232,7 @@ test "in paid time, a check-in of any length is either delivered or not begun" (
   in_the_field(field.handset_with(5000), () => {
     Field.set(:handset, Conditions {})
     field.check_in_now("All well")
+    wait(1s)
     expect run_command("field check-in {"x".repeat(4500 - spare)}").exit_code == 0
     keeper = start_keeper()
     pass_minutes(2)

@@ -327,6 +327,7 @@ fn Keeper.route(self, at: Size) -> Route {
     bytes_used: route.bytes_used - live.transfer.traffic_in_flight(),
     units_bought: @books.call(live.number).units(),
     carrying: @backlog.position(live.carrying),
+    accepted: @backlog.position(live.transfer.accepted()),
     paid_for: @backlog.position(live.paid_for),
     unanswered: match live.transfer.unanswered_work() {
       some(id) => :work(@backlog.position(id))

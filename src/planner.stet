@@ -32,6 +32,7 @@ pub data Route {
   units_bought: Int = 0,  // for the current call
   hang_up_time: HangUpTime = 0s,
   carrying: Size? = none,
+  accepted: Size? = none,  // the job whose offer the desk has answered
   paid_for: Size? = none,  // the job that the current call last bought units for
   unanswered: Unanswered = :nothing,
 }
@@ -66,6 +67,19 @@ fn Route.room_for(self, job: Job) -> Int { room(@link, @bytes_used, purpose_of(j
 
 fn Route.can_carry(self, job: Job) -> Bool {
   @stage is not :unusable and @room_for(job) >= transfer.min_room
+}
+
+// Says whether the job is a check-in that the link's data couldn't finish. A part of one is no use
+// to the editors, and takes data that the next will need.
+fn Route.would_cut_short(self, at: Size, job: Job) -> Bool {
+  claim result == not has_data_to_end(self, at, job)
+
+  if job.kind is not :check_in { return false }
+  if @accepted == at {
+    return transfer.likely_traffic(job.bytes_left, @link.speed) > @room_for(job)
+  }
+
+  not fits(@link, job.bytes_left, @room_for(job))
 }
 
 // Some jobs that a link is to send, one after another.
@@ -129,8 +143,10 @@ pub fn estimate(link: Link, job: Job, hang_up_time: Duration) -> Estimate {
   }
 }
 
-// Says whether the link has the data for some of the job, and the money to be open for it.
-fn Route.can_begin(self, job: Job, funds: Funds) -> Bool {
+// Says whether the link has the data for some of the job, and the money to be open for it. A
+// check-in needs them for all of it.
+fn Route.can_begin(self, at: Size, job: Job, funds: Funds) -> Bool {
+  if job.kind is :check_in { return @can_deliver(at, job, funds) }
   @can_carry(job) and @quote(Load {}, @hang_up_time + 1us) <= funds.for_job(job)
 }
 
@@ -153,6 +169,11 @@ fn Route.can_finish(self, job: Job, load: Load, funds: Funds) -> Bool {
   @can_carry(job) and has_room and @quote(load, extra_time) <= funds.for_job(job)
 }
 
+// Says whether the link has the money and the data for this job, if it sent nothing else.
+fn Route.can_deliver(self, at: Size, job: Job, funds: Funds) -> Bool {
+  not @would_cut_short(at, job) and @can_finish(job, Load {}.plus(job), funds)
+}
+
 // Says whether sending this job next would leave the money and the data to finish `pressing`.
 fn Route.leaves_enough(self, at: Size, pressing: Size?, jobs: [Job], funds: Funds) -> Bool {
   first = pressing else return true
@@ -161,26 +182,39 @@ fn Route.leaves_enough(self, at: Size, pressing: Size?, jobs: [Job], funds: Fund
 
 // Returns the link to count on for a deadline: the cheapest that would meet it, or else the
 // quickest. But one that keeps failing gives way to one that doesn't.
-fn best_route(job: Job, due_in: Duration, routes: [Route], loads: [Load], funds: Funds) -> Size? {
+fn best_route(
+  position: Size,
+  job: Job,
+  due_in: Duration,
+  routes: [Route],
+  loads: [Load],
+  funds: Funds,
+) -> Size? {
   require loads.size == routes.size
   claim if result is some(best) { best < routes.size and can_start(routes[best], job, funds) }
-  claim every at in 0..routes.size { is_no_better(at, result, job, due_in, routes, loads, funds) }
+  claim if result is some(best) { has_data_to_end(routes[best], position, job) }
+  claim every at in 0..routes.size {
+    is_no_better(at, result, position, job, due_in, routes, loads, funds)
+  }
 
   var best: Size? = none, best_rank = (true, 0, 0s, Money.units(0))
   for at, route in routes {
     invariant if best is some(held) {
       held < at
         and can_start(routes[held], job, funds)
+        and has_data_to_end(routes[held], position, job)
         and if is_sane(routes[held]) and due_in.micros() < far_future {
           best_rank.0 == (arrival(routes[held], with_job(loads[held], job)) > due_in.micros())
         }
     }
 
     // None of the links so far beats the one that's held.
-    invariant every done in 0..at { is_no_better(done, best, job, due_in, routes, loads, funds) }
+    invariant every done in 0..at {
+      is_no_better(done, best, position, job, due_in, routes, loads, funds)
+    }
 
     load = loads[at].plus(job)
-    if not route.can_finish(job, load, funds) { continue }
+    if route.would_cut_short(position, job) or not route.can_finish(job, load, funds) { continue }
     lateness = max(route.time_needed(load) - due_in, 0s)
 
     // One failure isn't a reason to be later still.
@@ -199,7 +233,9 @@ fn urgent_routes(jobs: [Job], routes: [Route], funds: Funds, margin: Duration) -
   claim every at, route in result { route is none or jobs[at].due_in is not none }
   claim every at, route in result {
     if route is some(best) {
-      best < routes.size and can_start(routes[best], jobs[at], funds)
+      best < routes.size
+        and can_start(routes[best], jobs[at], funds)
+        and has_data_to_end(routes[best], at, jobs[at])
     }
   }
 
@@ -216,7 +252,8 @@ fn urgent_routes(jobs: [Job], routes: [Route], funds: Funds, margin: Duration) -
     }
 
     var needed: Size? = none
-    if job.due_in is some(due_in) and best_route(job, due_in, routes, loads, funds) is some(best) {
+    if job.due_in is some(due_in)
+        and best_route(at, job, due_in, routes, loads, funds) is some(best) {
       loads[best] = loads[best].plus(job)
 
       // A job that the call was bought for goes on to its end, or it would pay to dial again.
@@ -233,20 +270,20 @@ fn urgent_routes(jobs: [Job], routes: [Route], funds: Funds, margin: Duration) -
 
 // Says whether a cheaper link that's working could take the job. Of two at one price, the earlier
 // counts as cheaper, so that both aren't dialed for the same job.
-fn is_undercut(job: Job, this: Size, routes: [Route], funds: Funds) -> Bool {
+fn is_undercut(at: Size, job: Job, this: Size, routes: [Route], funds: Funds) -> Bool {
   link = routes[this].link
   for other, route in routes {
     is_cheaper =
       route.link.is_cheaper_than(link) or (other < this and not link.is_cheaper_than(route.link))
-    if is_cheaper and route.failures == 0 and route.can_begin(job, funds) { return true }
+    if is_cheaper and route.failures == 0 and route.can_begin(at, job, funds) { return true }
   }
 
   false
 }
 
 // Says whether the link is worth paying for the job, even with no deadline.
-fn takes_as_routine(job: Job, this: Size, routes: [Route], funds: Funds) -> Bool {
-  routes[this].link.is_cheap and not is_undercut(job, this, routes, funds)
+fn takes_as_routine(at: Size, job: Job, this: Size, routes: [Route], funds: Funds) -> Bool {
+  routes[this].link.is_cheap and not is_undercut(at, job, this, routes, funds)
 }
 
 // Says whether another call is sending the job, or is about to.
@@ -290,9 +327,7 @@ pub fn order_for(
   }
 
   // None of a check-in is sent on a link whose data would run out before its end.
-  claim if result.cargo is some(cargo) and jobs[cargo].kind is :check_in {
-    has_data_to_end(routes[this], jobs[cargo])
-  }
+  claim if result.cargo is some(cargo) { has_data_to_end(routes[this], cargo, jobs[cargo]) }
 
   // A job that needs this link gets its call, unless that's for another job that needs it first.
   spec needs = urgent_routes(jobs, routes, funds, margin)
@@ -313,16 +348,28 @@ pub fn order_for(
 
   urgent = urgent_routes(jobs, routes, funds, margin)
   route = routes[this]
-  var open = List<Size>()
+
+  // A check-in that the money couldn't finish only gets time that no other job is paying for.
+  var open = List<Size>(), unaffordable: Size? = none
   for at, job in jobs {
     invariant every done in 0..at { urgent[done] != this or open.has(done) }
     invariant every position in open { position < at and route.stage is not :unusable }
+    invariant every position in open { has_data_to_end(route, position, jobs[position]) }
+    invariant if unaffordable is some(position) {
+      position < at and has_data_to_end(route, position, jobs[position])
+    }
+
     invariant open.is_sorted()
 
     is_free = urgent[at] == this
       or may_win_back(urgent[at], this, routes)
       or not is_taken(at, urgent[at], this, routes)
-    if is_free and route.can_carry(job) { open.push(at) }
+    if not is_free or not route.can_carry(job) or route.would_cut_short(at, job) { continue }
+    if job.kind is :check_in and urgent[at] != this and not route.can_deliver(at, job, funds) {
+      unaffordable = unaffordable else at
+    } else {
+      open.push(at)
+    }
   }
 
   pressing = copy open.first_where(at => urgent[at] == this)
@@ -330,7 +377,7 @@ pub fn order_for(
     urgent[at] != this or (pressing is some(first) and first <= at and urgent[first] == this)
   }
 
-  routine = copy open.first_where(at => takes_as_routine(jobs[at], this, routes, funds))
+  routine = copy open.first_where(at => takes_as_routine(at, jobs[at], this, routes, funds))
 
   // A dial goes on for as long as its own job needs it, since it was paid for from that job's
   // money.
@@ -348,7 +395,7 @@ pub fn order_for(
     payer = copy open.first_where(
       at => ahead == at
         and jobs[at].kind is not :check_in
-        and (urgent[at] == this or takes_as_routine(jobs[at], this, routes, funds))
+        and (urgent[at] == this or takes_as_routine(at, jobs[at], this, routes, funds))
     )
   }
 
@@ -364,5 +411,6 @@ pub fn order_for(
     pressing else copy open.first()
   }
 
-  Order { payer, cargo: check_in else next }
+  spare = if payer is none and pressing is none { unaffordable } else { none }
+  Order { payer, cargo: check_in else spare else next }
 }

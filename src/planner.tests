@@ -207,3 +207,18 @@ test "a call isn't closed if the link would have to be dialed again as soon as i
     expect payers([draft(1s * seconds - hang_up_time)], [Route { ..satellite, hang_up_time }]) == ""
   }
 }
+
+test "a check-in that the money can't finish buys nothing, and only fills time that's spare" {
+  long = Job { ..check_in(0s), bytes_left: 800_000 }
+  expect orders([long, photo], [on_satellite], for_work: 0) == [Order { payer: none, cargo: 0 }]
+  expect orders([long, check_in(1h)], [on_satellite], for_work: 0)
+    == [Order { payer: none, cargo: 1 }]
+  expect orders([Job { ..long, bytes_left: 5_000_000_000 }, photo], [mobile])
+    == [Order { payer: 1, cargo: 1 }]
+}
+
+test "a check-in isn't left to a cheaper link whose data can't finish it" {
+  tariff = Tariff { ..mobile.link.tariff, unit_price: 0 }
+  wifi = Route { ..mobile, link: Link { ..mobile.link, name: "wifi", tariff, allowance: 5000 } }
+  expect payers([Job { ..check_in(1h), bytes_left: 6000 }], [mobile, wifi]) == "mobile 0"
+}

@@ -16,7 +16,8 @@ pub proof fn deadlines_get_a_call(
 
   // The check-ins and earlier deadlines may go first on that link, so they count too.
   require routes.has(affordable),
-    can_afford(affordable, due_work(jobs[..=at]), jobs[at].kind, funds)
+    can_afford(affordable, due_work(jobs[..=at]), jobs[at].kind, funds),
+    has_data_to_end(affordable, at, jobs[at])
 
   claim if urgent_routes(jobs, routes, funds, margin) returns urgent {
     urgent[at] is some(this)
@@ -142,15 +143,22 @@ spec fn can_start(route: Route, job: Job, funds: Funds) -> Bool {
 spec fn has_data(route: Route, bytes: Int, kind: Kind) -> Bool {
   allowance = route.link.allowance else return true
   kept = if kind is :check_in { 0 } else { route.link.check_in_allowance }
-  chunks = bytes / max(min(route.link.speed, 262_144), 256)
-  traffic = bytes + 72 * chunks
+  traffic = chunk_traffic(route, bytes)
   needed = if route.stage is :online(_) { max(traffic, 512) } else { 360 + traffic + 512 }
   route.bytes_used + needed + kept <= allowance
 }
 
-spec fn has_data_to_end(route: Route, check_in: Job) -> Bool {
+// If the job at `at` is a check-in, the link has the data for the rest of it. Until the desk has
+// accepted it, that includes its offer and some to spare.
+spec fn has_data_to_end(route: Route, at: Int, job: Job) -> Bool {
   allowance = route.link.allowance else return true
-  route.bytes_used + check_in.bytes_left <= allowance
+  extra = if route.accepted is some(accepted) and accepted == at { 0 } else { 360 + 512 }
+  job.kind is not :check_in
+    or route.bytes_used + chunk_traffic(route, job.bytes_left) + extra <= allowance
+}
+
+spec fn chunk_traffic(route: Route, bytes: Int) -> Int {
+  bytes + 72 * (bytes / max(min(route.link.speed, 262_144), 256))
 }
 
 // No link that the job could use has time to spare, beyond the margin.
@@ -179,7 +187,9 @@ spec fn is_served(
   job = jobs.get(at) else return true
   work = due_work(jobs[..=at])
   every route in routes {
-    if cannot_wait(job, routes, funds, margin) and can_afford(route, work, job.kind, funds) {
+    if cannot_wait(job, routes, funds, margin)
+        and can_afford(route, work, job.kind, funds)
+        and has_data_to_end(route, at, job) {
       given is some(best)
         and best < routes.size
         and can_start(routes[best], job, funds)
@@ -197,6 +207,7 @@ spec fn with_job(load: Load, job: Job) -> Work {
 spec fn is_no_better(
   other: Int,
   chosen: Size?,
+  position: Size,
   job: Job,
   due_in: Duration,
   routes: [Route],
@@ -206,6 +217,7 @@ spec fn is_no_better(
   route = routes.get(other) else return true
   work = with_job(loads.get(other) else Load {}, job)
   not can_afford(route, work, job.kind, funds)
+    or not has_data_to_end(route, position, job)
     or (chosen is some(best)
       and best < routes.size
       and best < loads.size

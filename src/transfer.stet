@@ -95,6 +95,11 @@ pub fn Transfer.unanswered_work(self) -> Id? {
   if @in_flight.is_empty() or item.kind is :check_in { none } else { item.id }
 }
 
+// Returns the item whose offer the desk has answered, so that only its chunks are left to send.
+pub fn Transfer.accepted(self) -> Id? {
+  if @position is :at(_) { @item?.id } else { none }
+}
+
 // Returns where the item's next chunk starts, or none if it has to be offered first.
 spec fn Transfer.next_byte_of(self, wanted: Item) -> Int? {
   item = @item else return none
