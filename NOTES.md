@@ -4,9 +4,6 @@
 - **What if the money left would pay for one more unit, but not for a new call's minimum?** Here a
   check-in that's stuck behind work still doesn't buy the unit, so it waits for a cheaper link or a
   larger budget.
-- **What if her own check-in is too long for the money or the data that's left?** Here it waits, and
-  no automatic one is written while it does, even if a short one could be afforded. It's reported as
-  overdue, and she can cancel it or write a shorter one. The alternative is to write one anyway.
 - **Should a deadline that's already lost make a later one late?** Here the earlier deadline goes
   first, even a long photograph that will be late anyway. The alternative is to let pass what can
   still be on time.
@@ -29,6 +26,7 @@
 6. Nothing leaves my outbox, or shows as delivered, until the desk has confirmed every byte.
 7. A broken transfer resumes where it stopped.
 8. My dialer always gets its chance to put the line down before the next unit begins.
+9. A check-in that can't be sent never stops one that can.
 
 ## Other rules
 - Check-ins go first, then items by deadline, and then routine drafts and photographs, oldest first.
@@ -41,6 +39,10 @@
   and replies too.
 - Automatic check-ins go out with nobody at the keyboard. Each says that it's automatic, and doesn't
   show that she is well.
+- Beside her own, an automatic check-in is only written once every link has been probed. A link
+  that's resting still has its signal.
+- A check-in that the money can't finish buys nothing, even on a cheap link. It fills paid time that
+  no other item is paying for, after any check-in that can be finished.
 - The budget and the allowances don't renew. She tops them up by raising them in keeper.json.
 - Check-ins spend the reserve before the rest of the budget. Each unit is put down to the item that
   made it necessary, so work that fills a check-in's call is free, and so is the reverse.
@@ -74,6 +76,7 @@
 - A check-in with the time and words of one that was delivered gets a number, as in ...Z-2.txt.
 - A file with the name and contents of one that was delivered isn't sent again.
 - An item that arrives damaged twice, or can't be read, is set aside until it's queued again or the
-  keeper restarts.
+  keeper restarts. An automatic check-in is also tried again in place of writing the next, unless its
+  own file is damaged. Then it no longer counts as waiting.
 - A file's name can't have a line break, a tab or any other byte below a space.
 - The desk replaces nothing in its inbox: a second story.txt becomes 2-story.txt.

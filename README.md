@@ -32,7 +32,11 @@ Each begins with the folder that has keeper.json. They work whether or not `run`
 | `outbox`, `links`, `ledger` | List what's waiting, the prices and the data left, and the costs and deliveries |
 | `desk` | At the newsroom, answers one call on standard input and output, and saves what arrives in the folder's inbox/ |
 
-If no check-in is waiting in the last quarter of the interval, the keeper writes an automatic one.
+If no check-in is waiting in the last quarter of the interval, the keeper writes an automatic one. It
+also does if a link with a signal has the money and the data for that, and no link with a signal has
+them for any check-in that's waiting. Two automatic ones never wait, and yours stays queued until it
+can go. None of a check-in is sent on a link whose data can't finish it, even in paid time. That's
+an estimate, so on a link far slower than its settings one can be begun and then left.
 
 If a link slows, a check-in can get stuck behind work that's already on its way. It never pays to
 wait there: unless that work is worth the next unit itself, the keeper hangs up and dials again.

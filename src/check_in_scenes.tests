@@ -278,3 +278,53 @@ test "whatever the signal does, one automatic check-in at most waits with hers, 
     expect check_ins_received().size == 2 and printed_by("outbox").starts_with("Nothing is waiting")
   })
 }
+
+test "no automatic check-in is written while a slow probe is about to find a link for hers" {
+  in_the_field(with_allowance(5000), () => {
+    first = start_keeper()
+    pass_minutes(1)
+    stop(first)
+    field.check_in_now(long_message)
+    move_clock(7m)
+    Field.set(:satellite, Conditions {})
+    Field.set(:mobile, Conditions { probe_takes: 8s })
+    keeper = start_keeper()
+    pass_minutes(2)
+    stop(keeper)
+    expect check_ins_received().size == 1 and not keeper.stdout().contains("automatic")
+  })
+}
+
+test "a second automatic check-in isn't written after a restart, even if only it would fit" {
+  // With "1 draft" it takes 1,031 bytes, and with "0 drafts" one more.
+  in_the_field(with_allowance(1031), () => {
+    Field.set(:satellite, Conditions {})
+    is_first_written = each(true, false)
+    first = start_keeper()
+    pass_minutes(if is_first_written { 8 } else { 7 })
+    stop(first)
+    enqueue("draft story", 10)
+    keeper = start_keeper()
+    pass_minutes(3)
+    stop(keeper)
+    expect keeper.stdout().contains("wrote an automatic") != is_first_written
+    expect check_ins_received().is_empty() == is_first_written
+  })
+}
+
+test "an automatic check-in that's damaged doesn't stop the next" {
+  in_the_field(settings, () => {
+    keeper = start_keeper()
+    pass_minutes(8)
+    main_host().edit_disk(
+      disk => for path, edit contents in disk.files {
+        if path.starts_with("field/outbox/") { contents[contents.size - 1] = '?' }
+      }
+    )
+
+    Field.set(:mobile, Conditions {})
+    pass_minutes(4)
+    stop(keeper)
+    expect keeper.stdout().contains("arrived damaged twice") and check_ins_received().size == 1
+  })
+}

@@ -1,5 +1,6 @@
 // When the editors expect to hear from her, and what they hear if she writes nothing.
 import ./item { Item }
+import ./words
 
 // A clock that's set back by more than this can't say how long ago the last check-in was.
 const clock_tolerance = 1m
@@ -27,12 +28,26 @@ pub fn sooner(own: Moment?, check_in_due: Moment?) -> Moment? {
 // something else has a chance to carry it.
 pub fn lead_time(every: Duration) -> Duration { every / 4 }
 
-// It mustn't pass for a sign that she is safe.
+// Returns the file that the editors get.
+pub fn contents(message: Str, now: Moment) -> Text { "Written at {words.moment(now)}\n{message}\n" }
+
+// It mustn't pass for a sign that she is safe. These words are also all that marks a saved check-in
+// as automatic.
+const automatic_words =
+  "Automatic check-in. It shows that her computer is running, and not that she is well.\n"
+    + "Waiting to be sent: "
+
+// Longer than any automatic check-in.
+pub const max_automatic_bytes = 200
+
+pub fn is_automatic(text: [u8]) -> Bool {
+  text.cut('\n').1 is some(message) and message.starts_with(automatic_words)
+}
+
 pub fn automatic_message(waiting: [Item]) -> Text {
   drafts = waiting.count(item => item.kind is :draft).with_noun("draft", "drafts")
   photos = waiting.count(item => item.kind is :photo).with_noun("photo", "photos")
-  "Automatic check-in. It shows that her computer is running, and not that she is well.\n"
-    + "Waiting to be sent: {drafts} and {photos}."
+  "{automatic_words}{drafts} and {photos}."
 }
 
 test "a check-in is due one interval after the last, or at once if that's in the future" {

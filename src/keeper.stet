@@ -20,7 +20,7 @@ import ./line { Line }
 import ./meter
 import ./notices { Notices, say }
 import ./outbox { Outbox }
-import ./planner { Funds, Order, Route }
+import ./planner { Funds, Job, Order, Route }
 import ./transfer { News, Transfer }
 import ./wire
 import ./words
@@ -186,17 +186,49 @@ fn Keeper.write_check_in_if_needed(edit self) {
       any Clock.now returned now { due - now > quarter }
     }
 
+  // It only writes one after finding no automatic one in the outbox.
+  claim before Outbox.add_check_in(_, _, _, _, _) { Outbox.automatic_check_in returned none }
+
   lead_time = check_ins.lead_time(@settings.check_in_every)
   if @check_in_due() - Clock.now() > lead_time { return }
-  if @backlog.items.any(item => item.kind is :check_in) { return }
 
   // If the last was canceled or set aside, another at once would probably be too.
   if Clock.monotonic() - @wrote_check_in_at < lead_time { return }
-  @wrote_check_in_at = Clock.monotonic()
   message = check_ins.automatic_message(@backlog.items)
+  if @backlog.items.any(item => item.kind is :check_in) and not @is_only_way_to_check_in(message) {
+    return
+  }
+
+  @wrote_check_in_at = Clock.monotonic()
+
+  // Two never wait, so one that was set aside is tried again.
+  if @outbox.automatic_check_in(@books.past) is some(waiting) { return @backlog.put(waiting) }
   written = @outbox.add_check_in(message, Clock.now(), none, @books.past)
   @backlog.put(written)
   say("wrote an automatic check-in, due at {words.moment(@check_in_due())}")
+}
+
+// Says whether the links with a signal could send this message, but no check-in that's waiting.
+fn Keeper.is_only_way_to_check_in(self, message: Str) -> Bool {
+  // A link that has yet to be probed may be about to take hers.
+  if @lines.any(line => line.has_signal is none) { return false }
+
+  jobs = @backlog.jobs(@books.past, @check_in_due(), Clock.now())
+  for at, job in jobs {
+    if job.kind is :check_in and @could_send(at, job) { return false }
+  }
+
+  bytes_left = check_ins.contents(message, Clock.now()).size
+  @could_send(jobs.size, Job { kind: :check_in, bytes_left, due_in: none })
+}
+
+// Says whether a link with a signal has the money and the data for the job at this position.
+fn Keeper.could_send(self, position: Size, job: Job) -> Bool {
+  for at, line in @lines {
+    if line.has_signal == true and @route(at).has_means_for(position, job, @funds()) { return true }
+  }
+
+  false
 }
 
 fn Keeper.handle_change(edit self, change: unix.Change) {
@@ -291,14 +323,16 @@ fn Keeper.order_for(self, at: Size) -> Order {
       and every line, route in routes { is_route_of(self, line, route) }
   }
 
+  jobs = @backlog.jobs(@books.past, @check_in_due(), Clock.now())
+  planner.order_for(at, jobs, @routes(), @funds(), @settings.deadline_margin)
+}
+
+fn Keeper.funds(self) -> Funds {
   books = @books.past.ledger
-  funds = Funds {
+  Funds {
     for_check_ins: books.funds(@settings.budget, :check_in),
     for_work: books.funds(@settings.budget, :work),
   }
-
-  jobs = @backlog.jobs(@books.past, @check_in_due(), Clock.now())
-  planner.order_for(at, jobs, @routes(), funds, @settings.deadline_margin)
 }
 
 fn Keeper.routes(self) -> List<Route> {

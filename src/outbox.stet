@@ -2,6 +2,7 @@
 // then the contents. So an item is added, changed or removed in one step, with no lock.
 import io
 import json { Json }
+import ./check_ins
 import ./history { History }
 import ./item { Fingerprint, Id, Item, Kind, Name }
 import ./words
@@ -54,9 +55,8 @@ pub fn Outbox.add_check_in(
 ) -> Item {
   claim if succeeds { not past.deliveries.has(result.id) }
 
-  written_at = words.moment(now)
-  stem = "check-in-{written_at.replace(":", "")}"
-  text = "Written at {written_at}\n{message}\n"
+  stem = "check-in-{words.moment(now).replace(":", "")}"
+  text = check_ins.contents(message, now)
 
   // A clock can show the same time twice, and the desk wouldn't pass on a check-in that it has had.
   var name: Name = "{stem}.txt", id = item.id_of(name, text), version = 1
@@ -93,6 +93,22 @@ pub fn Outbox.items(self, on_damage: fn(io.Error)) -> List<Item> {
   })
 
   found.sorted_by(each => (each.queued_at, each.name[..]))
+}
+
+// Returns an automatic check-in that's waiting. One that's damaged can't be sent, so it's left out.
+pub fn Outbox.automatic_check_in(self, past: History) -> Item? {
+  claim if succeeds and result is some(found) {
+    found.kind is :check_in and not past.deliveries.has(found.id)
+  }
+
+  for found in @items(_ => {}) {
+    if found.kind is not :check_in or past.deliveries.has(found.id) { continue }
+    if found.size > check_ins.max_automatic_bytes { continue }
+    text = @read(found, 0, found.size) catch _ { continue }
+    if check_ins.is_automatic(text) and item.id_of(found.name, text) == found.id { return found }
+  }
+
+  none
 }
 
 // Reads a part of an item's contents.

@@ -174,6 +174,17 @@ fn Route.can_deliver(self, at: Size, job: Job, funds: Funds) -> Bool {
   not @would_cut_short(at, job) and @can_finish(job, Load {}.plus(job), funds)
 }
 
+// Says whether the link has the money and the data for the job at `at`, on its current call or, if
+// it's resting or hanging up, on its next.
+pub fn Route.has_means_for(self, at: Size, job: Job, funds: Funds) -> Bool {
+  route = if @stage is :unusable { @between_calls() } else { self }
+  route.can_deliver(at, job, funds)
+}
+
+fn Route.between_calls(self) -> Route {
+  Route { ..self, stage: :idle, units_bought: 0, accepted: none }
+}
+
 // Says whether sending this job next would leave the money and the data to finish `pressing`.
 fn Route.leaves_enough(self, at: Size, pressing: Size?, jobs: [Job], funds: Funds) -> Bool {
   first = pressing else return true
