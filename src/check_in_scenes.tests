@@ -328,3 +328,17 @@ test "an automatic check-in that's damaged doesn't stop the next" {
     expect keeper.stdout().contains("arrived damaged twice") and check_ins_received().size == 1
   })
 }
+
+test "the keeper says once why a check-in is waiting, signal or not" {
+  in_the_field(with_allowance(5000), () => {
+    Field.set(:satellite, Conditions { has_signal: each(true, false) })
+    field.check_in_now(long_message)
+    enqueue("draft story --within 1h", 6000)
+    keeper = start_keeper()
+    pass_minutes(12)
+    stop(keeper)
+    expect keeper.stdout().count("too little") == 1
+    expect keeper.stdout()
+      .contains(" satellite has too little data left for check-in-2027-03-01T090000Z.txt\n")
+  })
+}

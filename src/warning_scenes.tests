@@ -1,8 +1,11 @@
 // These tests run the commands that tell her what the money and the data won't stretch to.
-import server/scenarios { CommandResult, run_command }
+import server/scenarios { CommandResult, run_command, write_file }
+import ./item { Name }
 import ./main
 
 with scenarios
+
+const story = "The bridge is open again.\n"
 
 // `more` is any other settings, each after a comma.
 fn link(name: Str, more: Str = "", price: Str = "0.5", minimum: Int = 3) -> Text {
@@ -31,7 +34,7 @@ fn with_folder(config: Str, entries: Str, scene: fn()) {
   files: [(Str, [u8])] = [
     ("field/keeper.json", config),
     ("field/ledger.jsonl", ledger),
-    ("story.txt", "The bridge is open again.\n"),
+    ("story.txt", story),
   ]
 
   scenarios.run(main.main, autostart: false, files: files, scene)
@@ -52,5 +55,95 @@ test "a draft can't count on the data that's kept for check-ins by default" {
 
   with_folder(settings([link("sat", ",\"allowance_bytes\":{allowance}")]), call_of(used), () => {
     expect_output("draft story.txt --within 1h", "{story_forecast}{caveat}\n")
+  })
+}
+
+// Puts an item in the outbox, as a command would have at this time of the ledger's day.
+fn queue_at(time: Str, kind: Str, name: Name, text: Str, deadline: Str? = none) {
+  id = item.id_of(name, text)
+  due = deadline.map(by => ",\"deadline\":\"2026-01-08T{by}Z\"") else ""
+  header = "\{\"item\":\{\"id\":\"{id}\",\"name\":\"{name}\",\"kind\":\"{kind}\","
+    + "\"size\":{text.size},\"queued_at\":\"2026-01-08T{time}Z\"{due}}}"
+  write_file("field/outbox/{id}", "{header}\n{text}")
+}
+
+const long: Name = "check-in-2026-01-08T100500Z.txt"
+const short: Name = "check-in-2026-01-08T100600Z.txt"
+
+fn queue_two_check_ins() {
+  message = "word ".repeat(200)
+  queue_at("10:05:00", "check_in", long, "Written at 2026-01-08T10:05:00Z\n{message}\n", "16:00:00")
+  queue_at("10:06:00", "check_in", short, "Written at 2026-01-08T10:06:00Z\nSafe.\n", "16:00:00")
+}
+
+const sat = link("sat", `,"allowance_bytes":100000`)
+
+test "outbox names a link with too little data for a check-in, but not for a draft" {
+  with_folder(settings([link("mobile", price: "0"), sat]), call_of(98_500), () => {
+    queue_two_check_ins()
+    queue_at("10:07:00", "draft", "story.txt", story, "12:00:00")
+    expect_output(
+      "outbox",
+      """
+        WAITING                          KIND      BYTES  SENT  DUE
+        check-in-2026-01-08T100500Z.txt  check-in  1,033     0  2026-01-08T16:00:00Z
+        check-in-2026-01-08T100600Z.txt  check-in     38     0  2026-01-08T16:00:00Z
+        story.txt                        draft        26     0  2026-01-08T12:00:00Z
+        sat has too little data left for check-in-2026-01-08T100500Z.txt
+        The next check-in is due at 2026-01-08T16:00:00Z.
+
+        """,
+    )
+  })
+}
+
+// After one call, the money can't start another on sat.
+const nearly_spent =
+  settings([sat, link("backup", `,"allowance_bytes":1500`, minimum: 1)], "2.5", "2.5")
+
+test "outbox names money before data, by check-in and then by link" {
+  with_folder(nearly_spent, call_of(98_500), () => {
+    queue_two_check_ins()
+    expect_output(
+      "outbox",
+      """
+        WAITING                          KIND      BYTES  SENT  DUE
+        check-in-2026-01-08T100500Z.txt  check-in  1,033     0  2026-01-08T16:00:00Z
+        check-in-2026-01-08T100600Z.txt  check-in     38     0  2026-01-08T16:00:00Z
+        sat has too little money left for check-in-2026-01-08T100500Z.txt
+        backup has too little data left for check-in-2026-01-08T100500Z.txt
+        sat has too little money left for check-in-2026-01-08T100600Z.txt
+        The next check-in is due at 2026-01-08T16:00:00Z.
+
+        """,
+    )
+  })
+}
+
+test "check-in warns about the new one alone, and still succeeds" {
+  with_folder(nearly_spent, call_of(98_500), () => {
+    queue_two_check_ins()
+    expect_output(
+      "check-in {"x".repeat(1000)}",
+      """
+        queued check-in-2027-03-01T090000Z.txt
+        sat has too little money left for check-in-2027-03-01T090000Z.txt
+        backup has too little data left for check-in-2027-03-01T090000Z.txt
+
+        """,
+    )
+  })
+}
+
+test "there's no warning about a link with a call open, or with enough for the rest" {
+  with_folder(settings([sat]), call_of(98_500, "open"), () => {
+    queue_two_check_ins()
+    expect not run_command("field outbox").stdout.contains("too little")
+  })
+
+  progress = `{"progress":["3ad6041200b306ac43fd9a20fbf4539c",500]}`
+  with_folder(settings([sat]), "{call_of(98_500)}{progress}\n", () => {
+    queue_two_check_ins()
+    expect not run_command("field outbox").stdout.contains("too little")
   })
 }
