@@ -4,6 +4,7 @@ import ./field {
   Carriers, Conditions, Field, cents_billed, cents_in_ledger, enqueue, has_arrived, in_the_field,
   pass_minutes, printed_by, start_keeper, stop, units_billed,
 }
+import ./tariff
 
 with scenarios, Field = Carriers.new()
 
@@ -340,5 +341,37 @@ test "the keeper says once why a check-in is waiting, signal or not" {
     expect keeper.stdout().count("too little") == 1
     expect keeper.stdout()
       .contains(" satellite has too little data left for check-in-2027-03-01T090000Z.txt\n")
+  })
+}
+
+type MessageBytes = Int where 1 <= it <= 120_000
+type Percent = Int where 95 <= it <= 115
+type Units = Int where 0 <= it <= 5
+
+test "on any link, a check-in is delivered, or else she was told why and pays nothing" (
+  size: MessageBytes,
+  percent: Percent,
+  spare: SpareBytes,
+  units: Units,
+) {
+  set_time_limit(120s)
+  carrier = each(field.Carrier.handset, field.Carrier.mobile)
+  money = tariff.Money.units(units * carrier.cents)
+  config = carrier.settings()
+    .replace(": 15,", ": {money},")
+    .replace(
+      "{carrier.speed}}",
+      "{carrier.speed}, \"allowance_bytes\": {size * percent / 100 + spare}}",
+    )
+
+  in_the_field(config, () => {
+    Field.set(carrier, Conditions {})
+    was_warned = printed_by("check-in {"x".repeat(size)} --within 0s").contains("too little")
+    keeper = start_keeper()
+    pass_minutes(2)
+    stop(keeper)
+    expect check_ins_received().is_empty() == was_warned and Field.bills().is_empty() == was_warned
+    expect keeper.stdout().contains("too little") == was_warned
+    expect printed_by("outbox").contains("too little") == was_warned
   })
 }
