@@ -43,6 +43,8 @@
   that's resting still has its signal.
 - A check-in that the money can't finish buys nothing, even on a cheap link. It fills paid time that
   no other item is paying for, after any check-in that can be finished.
+- `run` logs a check-in's shortage once in each run. After a crash, the commands take the call that
+  it cut off to be open, and say nothing of that link, until the keeper next runs.
 - The budget and the allowances don't renew. She tops them up by raising them in keeper.json.
 - Check-ins spend the reserve before the rest of the budget. Each unit is put down to the item that
   made it necessary, so work that fills a check-in's call is free, and so is the reverse.

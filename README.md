@@ -38,6 +38,11 @@ them for any check-in that's waiting. Two automatic ones never wait, and yours s
 can go. None of a check-in is sent on a link whose data can't finish it, even in paid time. That's
 an estimate, so on a link far slower than its settings one can be begun and then left.
 
+If a link has no call open, and lacks the money or the data to send the rest of a check-in alone on a
+new one, you're told so, signal or not: `sat has too little money left for NAME`, or `data` if only
+that's short. `check-in` prints these lines for the new one, `outbox` for all, and `run` logs each
+once.
+
 If a link slows, a check-in can get stuck behind work that's already on its way. It never pays to
 wait there: unless that work is worth the next unit itself, the keeper hangs up and dials again.
 

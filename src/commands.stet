@@ -53,16 +53,18 @@ pub fn queue_check_in(folder: Path, message: Str, deadline: Moment?) {
   claim before Outbox.add_check_in(_, _, _, saved, past) {
     if past.last_contact is some(contact) {
       saved is some(due)
-        and any load_config returned settings { due - contact <= settings.check_in_every }
+        and any load_config returned loaded { due - contact <= loaded.check_in_every }
     }
   }
 
-  every = load_config(folder).check_in_every
+  settings = load_config(folder)
   (past, now) = (journal.read(folder), Clock.now())
-  check_in_due = past.last_contact.map(last => check_ins.next_due(last, every, now))
+  check_in_due =
+    past.last_contact.map(last => check_ins.next_due(last, settings.check_in_every, now))
   due = check_ins.sooner(deadline, check_in_due)
   queued = Outbox.open(folder).add_check_in(message, now, due, past)
   say("queued {queued.name}")
+  for line in report.shortages(queued, past, settings) { say(line) }
 }
 
 pub fn cancel(folder: Path, name: Str) {
@@ -77,10 +79,12 @@ pub fn cancel(folder: Path, name: Str) {
 }
 
 pub fn show_outbox(folder: Path) {
-  every = load_config(folder).check_in_every
-  past = journal.read(folder)
-  check_in_due = past.last_contact.map(last => check_ins.next_due(last, every, Clock.now()))
-  io.write_stdout(report.outbox(waiting_items(Outbox.open(folder), past), past, check_in_due))
+  settings = load_config(folder)
+  (past, now) = (journal.read(folder), Clock.now())
+  check_in_due =
+    past.last_contact.map(last => check_ins.next_due(last, settings.check_in_every, now))
+  items = waiting_items(Outbox.open(folder), past)
+  io.write_stdout(report.outbox(items, past, settings, check_in_due))
 }
 
 pub fn show_links(folder: Path) {

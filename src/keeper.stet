@@ -21,6 +21,7 @@ import ./meter
 import ./notices { Notices, say }
 import ./outbox { Outbox }
 import ./planner { Funds, Job, Order, Route }
+import ./report
 import ./transfer { News, Transfer }
 import ./wire
 import ./words
@@ -38,6 +39,7 @@ type Keeper {
   dialer: Dialer,
   lines: List<Line>,
   wrote_check_in_at: MonotonicTime = MonotonicTime.distant_past(),
+  reported_shortages: Set<(Id, Text)> = Set(),
 }
   claim @books.budget == @settings.budget
 
@@ -117,6 +119,7 @@ fn Keeper.watch(edit self, signals: sockets.SignalQueue) {
   loop {
     @write_check_in_if_needed()
     for name in @backlog.newly_late(@check_in_due(), Clock.now()) { say("{name} is overdue") }
+    @report_shortages()
     pause = @tend_lines()
     (changes, signal) = tasks.limit_waits(pause, () => @wait(edit watch, signals))
     for change in changes { @handle_change(change) }
@@ -229,6 +232,14 @@ fn Keeper.could_send(self, position: Size, job: Job) -> Bool {
   }
 
   false
+}
+
+fn Keeper.report_shortages(edit self) {
+  for item in @backlog.items {
+    for line in report.shortages(item, @books.past, @settings) {
+      if @reported_shortages.add((item.id, line)) { say(line) }
+    }
+  }
 }
 
 fn Keeper.handle_change(edit self, change: unix.Change) {

@@ -121,6 +121,10 @@ pub fn Ledger.bytes_used(self, link: Str) -> Int {
   @bytes_by_link.get(link) else 0
 }
 
+pub fn Ledger.has_open_call(self, link: Str) -> Bool {
+  @calls.last_where(call => call.link == link)?.outcome is some(:open)
+}
+
 // Adds a call, or replaces the one that has this number. It records what has already happened, so
 // it asks nothing of the budget.
 pub fn Ledger.put(edit self, number: Size, take call: Call) {

@@ -28,7 +28,7 @@ pub fn links(all: [Link], books: Ledger) -> Text {
 }
 
 // No check-in is due until the keeper has first run.
-pub fn outbox(items: [Item], past: History, check_in_due: Moment?) -> Text {
+pub fn outbox(items: [Item], past: History, settings: Config, check_in_due: Moment?) -> Text {
   footer = check_in_due.map(due => "The next check-in is due at {words.moment(due)}.\n") else ""
   if items.is_empty() { return "Nothing is waiting.\n{footer}" }
   var rows: List<List<Text>> = [["WAITING", "KIND", "BYTES", "SENT", "DUE"]]
@@ -39,7 +39,27 @@ pub fn outbox(items: [Item], past: History, check_in_due: Moment?) -> Text {
     rows.push([item.name, item.kind.text, item.size.with_commas(), sent.with_commas(), due])
   }
 
-  unicode.format_table(rows, [:left, :left, :right, :right]) + footer
+  warnings = items.flat_map(item => shortages(item, past, settings)).map(line => "{line}\n")
+  unicode.format_table(rows, [:left, :left, :right, :right]) + warnings.join("") + footer
+}
+
+// For a check-in, returns a line about each link that has no call open, and couldn't send the rest
+// of it on a new one.
+pub fn shortages(item: Item, past: History, settings: Config) -> List<Text> {
+  if item.kind is not :check_in { return [] }
+  job = Job { kind: :check_in, bytes_left: item.size - past.bytes_confirmed(item.id), due_in: none }
+  funds = past.ledger.funds(settings.budget, :check_in)
+  var lines = List<Text>()
+  for link in settings.links {
+    has_money = planner.estimate(link, job, settings.hang_up_time).to_book <= funds
+    room = planner.room(link, past.ledger.bytes_used(link.name), :check_in)
+    if has_money and planner.fits(link, job.bytes_left, room) { continue }
+    if past.ledger.has_open_call(link.name) { continue }
+    lacking = if has_money { "data" } else { "money" }
+    lines.push("{link.name} has too little {lacking} left for {item.name}")
+  }
+
+  lines
 }
 
 // Says what a deadline may cost on each expensive link, while she can still think again.
