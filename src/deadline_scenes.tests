@@ -1,0 +1,62 @@
+// These tests run the real keeper with deadlines that are already lost.
+import server/scenarios { wait }
+import ./field {
+  Carrier, Carriers, Conditions, Field, cents_spent, enqueue, has_arrived, in_the_field,
+  pass_minutes, printed_by, start_keeper, stop, units_billed,
+}
+
+with scenarios, Field = Carriers.new()
+
+const settings = Carrier.handset.settings(for_work: 45)
+
+// The kinds of the items that were delivered, in order.
+fn deliveries() -> Text {
+  printed_by("ledger").words().filter(word => word is "check-in" | "draft" | "photo").join(" ")
+}
+
+test "a photograph that will be late anyway lets a story pass, and one call sends both" {
+  in_the_field(settings, () => {
+    Field.set(:handset, Conditions {})
+    enqueue("photo a.jpg --within 20s", 240_000)
+    keeper = start_keeper()
+    wait(each(0s, 2s, 30s))
+    enqueue("draft story --within 60s", 4000)
+    pass_minutes(3)
+    stop(keeper)
+    expect printed_by("ledger").contains("4,000  met") and has_arrived("a.jpg", 240_000)
+    expect units_billed(:handset) == [7] and cents_spent() == 350
+  })
+}
+
+test "a check-in goes first, and the order stays if the later deadline is lost too, or safe" {
+  (within, order) = each((1s, "photo draft"), (60s, "draft photo"), (150s, "photo draft"))
+  in_the_field(settings, () => {
+    Field.set(:handset, Conditions {})
+    enqueue("photo a.jpg --within 0s", 240_000)
+    enqueue("draft story --within {within}", 4000)
+    field.check_in_now("All well")
+    keeper = start_keeper()
+    pass_minutes(3)
+    stop(keeper)
+    expect deliveries() == "check-in {order}"
+  })
+}
+
+test "a photograph that will be late anyway doesn't take the money or the data that a story needs" {
+  config = each(
+    Carrier.handset.settings(for_work: 4),
+    field.handset_with(300_000, for_work: 45),
+    Carrier.mobile.settings(for_work: 45).replace("5000}", `5000, "allowance_bytes": 100000}`),
+  )
+
+  in_the_field(config, () => {
+    Field.set(:handset, Conditions {})
+    Field.set(:mobile, Conditions {})
+    enqueue("photo a.jpg --within 20s", 240_000)
+    enqueue("draft story --within 10m", each(40_000, 80_000))
+    keeper = start_keeper()
+    pass_minutes(10)
+    stop(keeper)
+    expect printed_by("ledger").contains("0,000  met")
+  })
+}
