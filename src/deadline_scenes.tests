@@ -60,3 +60,30 @@ test "a photograph that will be late anyway doesn't take the money or the data t
     expect printed_by("ledger").contains("0,000  met")
   })
 }
+
+type Seconds = Int where 0 <= it <= 90
+type Kilobytes = Int where 1 <= it <= 60
+
+test "whenever it's queued, a story that has the time to go alone isn't late for a lost photograph" (
+  pause: Seconds,
+  spare: Seconds,
+  kilobytes: Kilobytes,
+  has_margin: Bool,
+) {
+  set_time_limit(120s)
+  carrier = each(Carrier.handset, Carrier.mobile)
+  margin = if has_margin { "" } else { `"deadline_margin": "0s", ` }
+  in_the_field(carrier.settings(for_work: 45).replace(`"links"`, margin + `"links"`), () => {
+    Field.set(carrier, Conditions {})
+    enqueue("photo a.jpg --within 0s", carrier.speed * 100)
+    keeper = start_keeper()
+    wait(1s * pause)
+
+    // Ten seconds cover the dial or the chunks in flight, and the round trips.
+    size = kilobytes * 1000
+    enqueue("draft story --within {size / carrier.speed + 10 + spare}s", size)
+    pass_minutes(3)
+    stop(keeper)
+    expect printed_by("ledger").contains("000  met") and has_arrived("a.jpg", carrier.speed * 100)
+  })
+}

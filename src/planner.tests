@@ -222,3 +222,37 @@ test "a check-in isn't left to a cheaper link whose data can't finish it" {
   wifi = Route { ..mobile, link: Link { ..mobile.link, name: "wifi", tariff, allowance: 5000 } }
   expect payers([Job { ..check_in(1h), bytes_left: 6000 }], [mobile, wifi]) == "mobile 0"
 }
+
+type SmallKilobytes = Int where 1 <= it <= 300
+type Deadlines = List<(Seconds, SmallKilobytes)> where 1 <= it.size <= 6
+
+test "late work costs no deadline, is still paid for, and keeps its place if it's in nobody's way" (
+  drawn: Deadlines,
+  is_cheap: Bool,
+) {
+  // The link takes a second for each kilobyte, and three more for each item.
+  var waiting = List<(Int, Int, Bool)>(), all_time = 0, time_without_late = 0, is_in_way = false
+  for (due, kilobytes) in drawn.sorted() {
+    can_be_met = time_without_late + 3 + kilobytes <= due
+    all_time += 3 + kilobytes
+    if can_be_met { time_without_late += 3 + kilobytes }
+    if can_be_met and all_time > due { is_in_way = true }
+    waiting.push((due, kilobytes, can_be_met))
+  }
+
+  route = Route { ..on_satellite, link: Link { ..satellite.link, allowance: none, is_cheap } }
+  var now = 0
+  while not waiting.is_empty() {
+    jobs = waiting.map(((due, kilobytes, _)) => Job {
+      ..draft(1s * (due - now)),
+      bytes_left: kilobytes * 1000,
+    })
+
+    order = order_for(0, jobs, [route], Funds { for_check_ins: 50, for_work: 50 }, 10m)
+    cargo = order.cargo else panic("there's work to send")
+    expect order.payer is not none and (is_in_way or cargo == 0)
+    (due, kilobytes, can_be_met) = waiting.remove(cargo)
+    now += 3 + kilobytes
+    if can_be_met { expect now <= due }
+  }
+}
