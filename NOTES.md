@@ -4,9 +4,6 @@
 - **What if the money left would pay for one more unit, but not for a new call's minimum?** Here a
   check-in that's stuck behind work still doesn't buy the unit, so it waits for a cheaper link or a
   larger budget.
-- **Should a deadline that's already lost make a later one late?** Here the earlier deadline goes
-  first, even a long photograph that will be late anyway. The alternative is to let pass what can
-  still be on time.
 - **Should putting a deadline off end its satellite call?** Here the item that a call was bought for
   goes on paying to its end, unless it's canceled or made routine. Stopping would give a cheap link
   its chance, and might cost a second minimum.
@@ -27,12 +24,18 @@
 7. A broken transfer resumes where it stopped.
 8. My dialer always gets its chance to put the line down before the next unit begins.
 9. A check-in that can't be sent never stops one that can.
+10. Work that will be late anyway never costs me a deadline that the keeper estimates it could meet.
 
 ## Other rules
 - Check-ins go first, then items by deadline, and then routine drafts and photographs, oldest first.
   But an expensive link starts with the deadline that's paying for it, and nothing goes ahead of an
   urgent item if that would leave it short of money or data.
 - An item whose deadline can't be met still dials, if the money left can pay for all of it.
+- A later deadline also passes lost work if the money or the data wouldn't cover both, even if the
+  lost work then can't be finished. It doesn't pass if another link will meet it. Work that no link
+  can finish counts as lost, and goes behind all the deadlines that a link is counted on for.
+- A draft or a photograph buys units on an open call, however far off its deadline, if that call has
+  the money and the data to finish it and no later one on a working link would.
 - A call starts by buying its minimum, or enough units to outlast `hang_up_time` if that's more. A
   link isn't counted on unless the money left covers those. For a deadline, the money has to cover
   the item and `hang_up_time`, even if the bill would be less, and the data has to cover its requests

@@ -43,6 +43,12 @@ new one, you're told so, signal or not: `sat has too little money left for NAME`
 that's short. `check-in` prints these lines for the new one, `outbox` for all, and `run` logs each
 once.
 
+A draft or a photograph that will be late anyway lets a later deadline pass, even in mid-transfer, if
+that one can still be met and otherwise wouldn't be. Then it resumes, and is still paid for. If both
+are lost, or the later is safe, the order stays, and check-ins still go first. **The keeper's
+estimates decide:** the dial, three seconds for each item, and the bytes at the link's speed as
+lately measured, or else as set, with no margin. If they're wrong, a deadline can still be missed.
+
 If a link slows, a check-in can get stuck behind work that's already on its way. It never pays to
 wait there: unless that work is worth the next unit itself, the keeper hangs up and dials again.
 

@@ -104,13 +104,18 @@ fn Route.time_needed(self, load: Load) -> Duration {
     result.micros() >= min(arrival(self, work_in(load)), far_future)
   }
 
-  wait = match @stage {
+  @time_to_answer() + load.time_at(@speed) * 3 / 2
+}
+
+// Returns how long the load should take with no bad luck, which decides whether a deadline is lost.
+fn Route.time_expected(self, load: Load) -> Duration { @time_to_answer() + load.time_at(@speed) }
+
+fn Route.time_to_answer(self) -> Duration {
+  match @stage {
     :unusable | :idle => @link.dial_delay
     :dialing(left) => left
     :online(_) => 0s
   }
-
-  wait + load.time_at(@speed) * 3 / 2
 }
 
 // Returns the time that a job would lose if the link's call were closed without it.
@@ -185,6 +190,13 @@ fn Route.between_calls(self) -> Route {
   Route { ..self, stage: :idle, units_bought: 0, accepted: none }
 }
 
+// Says whether a later call could finish the load. Hanging up would waste the chunks in flight.
+fn Route.could_finish_later(self, job: Job, load: Load, funds: Funds) -> Bool {
+  if @stage is not :online(_) { return @can_finish(job, load, funds) }
+  wasted = @link.speed * leeway.seconds()
+  Route { ..@between_calls(), bytes_used: @bytes_used + wasted }.can_finish(job, load, funds)
+}
+
 // Says whether sending this job next would leave the money and the data to finish `pressing`.
 fn Route.leaves_enough(self, at: Size, pressing: Size?, jobs: [Job], funds: Funds) -> Bool {
   first = pressing else return true
@@ -237,12 +249,45 @@ fn best_route(
   best
 }
 
-// Returns, for each job that can't wait any longer, the link that it needs. A job waits as long as
-// it safely can, since a cheap link may yet turn up.
-fn urgent_routes(jobs: [Job], routes: [Route], funds: Funds, margin: Duration) -> List<Size?> {
-  claim result.size == jobs.size
-  claim every at, route in result { route is none or jobs[at].due_in is not none }
-  claim every at, route in result {
+// How a job's deadline stands, and the link that it's counting on.
+type Standing =
+  | unplanned  // it's routine, or is a check-in that no link can finish
+  | in_turn(route: Size)
+  | passing(route: Size)  // it's only in time if no lost work goes first
+  | lost(route: Size?)    // it's a draft or a photograph that will be late anyway
+
+// `loads` are each link's earlier deadlines, and `timely_loads` are those without the lost work.
+fn standing_of(
+  at: Size,
+  job: Job,
+  routes: [Route],
+  loads: [Load],
+  timely_loads: [Load],
+  funds: Funds,
+) -> Standing {
+  due_in = job.due_in else return :unplanned
+  in_turn = best_route(at, job, due_in, routes, loads, funds)
+  if job.kind is :check_in { return :in_turn(in_turn else return :unplanned) }
+  if in_turn is some(best) and routes[best].time_expected(loads[best].plus(job)) <= due_in {
+    return :in_turn(best)
+  }
+
+  best = best_route(at, job, due_in, routes, timely_loads, funds) else return :lost(in_turn)
+
+  // A job that's under way isn't given up for the round trips that it has already made.
+  spent = if routes[best].carrying == at { time_per_job } else { 0s }
+  is_in_time = routes[best].time_expected(timely_loads[best].plus(job)) - spent <= due_in
+  if is_in_time { :passing(best) } else { :lost(in_turn) }
+}
+
+// For each job, the link that it needs if it can't wait any longer, and how it stands.
+data Plan { urgent: List<Size?>, standings: List<Standing> }
+
+// A job waits as long as it safely can, since a cheap link may yet turn up.
+fn plan(jobs: [Job], routes: [Route], funds: Funds, margin: Duration) -> Plan {
+  claim result.urgent.size == jobs.size and result.standings.size == jobs.size
+  claim every at, route in result.urgent { route is none or jobs[at].due_in is not none }
+  claim every at, route in result.urgent {
     if route is some(best) {
       best < routes.size
         and can_start(routes[best], jobs[at], funds)
@@ -250,9 +295,12 @@ fn urgent_routes(jobs: [Job], routes: [Route], funds: Funds, margin: Duration) -
     }
   }
 
-  claim every at in 0..jobs.size { is_served(at, result[at], jobs, routes, funds, margin) }
+  claim every at in 0..jobs.size {
+    is_served(at, result.urgent[at], jobs, routes, funds, margin)
+  }
 
-  var loads = List.filled(routes.size, Load {}), urgent = List<Size?>()
+  var loads = List.filled(routes.size, Load {}), timely_loads = copy loads
+  var urgent = List<Size?>(), standings = List<Standing>()
   for at, job in jobs {
     invariant urgent.size == at and loads.size == routes.size
     invariant every done in 0..at { is_served(done, urgent[done], jobs, routes, funds, margin) }
@@ -262,21 +310,42 @@ fn urgent_routes(jobs: [Job], routes: [Route], funds: Funds, margin: Duration) -
       each_load_is_easier(routes, loads, job, due_work(jobs[..=at]), funds)
     }
 
+    standing = standing_of(at, job, routes, loads, timely_loads, funds)
     var needed: Size? = none
     if job.due_in is some(due_in)
-        and best_route(at, job, due_in, routes, loads, funds) is some(best) {
+        and standing is :in_turn(best) | :passing(best) | :lost(some(best)) {
+      route = routes[best]
       loads[best] = loads[best].plus(job)
+      if standing is not :lost(_) { timely_loads[best] = timely_loads[best].plus(job) }
 
       // A job that the call was bought for goes on to its end, or it would pay to dial again.
-      is_begun = routes[best].paid_for == at
-      last_chance = routes[best].time_needed(loads[best]) + margin + routes[best].time_to_redial()
-      if is_begun or due_in <= last_chance { needed = best }
+      is_begun = route.paid_for == at
+      is_last_call = route.stage is :online(_)
+        and job.kind is not :check_in
+        and not routes.any(other => other.could_finish_later(job, loads[best], funds))
+      last_chance = route.time_needed(loads[best]) + margin + route.time_to_redial()
+      if standing is :passing(_) or is_begun or is_last_call or due_in <= last_chance {
+        needed = best
+      }
     }
 
     urgent.push(needed)
+    standings.push(standing)
   }
 
-  urgent
+  Plan { urgent, standings }
+}
+
+// Returns the open jobs, without the lost work that has to let a later one pass on this link. Lost
+// work that isn't in this link's load lets all its deadlines pass, since they haven't allowed for
+// it.
+fn without_yielding(open: [Size], this: Size, standings: [Standing]) -> List<Size> {
+  last_passing = open.last_where(at => standings[at] == :passing(this)) else 0
+  last_in_turn = open.last_where(at => standings[at] == :in_turn(this)) else 0
+  open.filter(at => match standings[at] {
+    :lost(route) => at >= last_passing and (route == this or at >= last_in_turn)
+    else => true
+  })
 }
 
 // Says whether a cheaper link that's working could take the job. Of two at one price, the earlier
@@ -341,7 +410,7 @@ pub fn order_for(
   claim if result.cargo is some(cargo) { has_data_to_end(routes[this], cargo, jobs[cargo]) }
 
   // A job that needs this link gets its call, unless that's for another job that needs it first.
-  spec needs = urgent_routes(jobs, routes, funds, margin)
+  spec needs = plan(jobs, routes, funds, margin).urgent
   claim every at in 0..jobs.size {
     needs[at] != this or pays_for(result, at, this, needs, jobs, routes, funds)
   }
@@ -357,7 +426,7 @@ pub fn order_for(
   claim result.payer is none or result.cargo is not none
   claim if result.cargo is some(cargo) { cargo < jobs.size }
 
-  urgent = urgent_routes(jobs, routes, funds, margin)
+  Plan { urgent, standings } = plan(jobs, routes, funds, margin)
   route = routes[this]
 
   // A check-in that the money couldn't finish only gets time that no other job is paying for.
@@ -383,7 +452,8 @@ pub fn order_for(
     }
   }
 
-  pressing = copy open.first_where(at => urgent[at] == this)
+  ready = without_yielding(open, this, standings)
+  pressing = copy ready.first_where(at => urgent[at] == this)
   prove every at in 0..jobs.size {
     urgent[at] != this or (pressing is some(first) and first <= at and urgent[first] == this)
   }
@@ -417,9 +487,9 @@ pub fn order_for(
 
   // A cheap link sends its jobs in order. An expensive one starts with what it's being paid for.
   next = if route.link.is_cheap {
-    copy open.first_where(at => route.leaves_enough(at, pressing, jobs, funds))
+    copy ready.first_where(at => route.leaves_enough(at, pressing, jobs, funds))
   } else {
-    pressing else copy open.first()
+    pressing else copy ready.first()
   }
 
   spare = if payer is none and pressing is none { unaffordable } else { none }

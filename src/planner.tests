@@ -170,7 +170,15 @@ test "a cheap call with money to spare sends the nearest deadline, whichever it 
 
   begun = each(0..jobs.size)
   call = Route { ..mobile, stage: :online(10s), units_bought: 1, paid_for: begun, carrying: begun }
-  expect orders(jobs, [call, satellite])[0].cargo == 0
+  cargo = orders(jobs, [call, satellite])[0].cargo else panic("there's work to send")
+
+  // The exception is one that's lost, for one that isn't.
+  in_time = List.filled_by(jobs.size, at => {
+    round_trips = if at == begun { 0s } else { 3s }
+    jobs[at].due_in is some(due_in) and round_trips + 20us * jobs[at].bytes_left <= due_in
+  })
+
+  expect cargo == 0 or (in_time[cargo] and not in_time[0])
 }
 
 type Cents = Int where 0 <= it <= 50
@@ -255,4 +263,15 @@ test "late work costs no deadline, is still paid for, and keeps its place if it'
     now += 3 + kilobytes
     if can_be_met { expect now <= due }
   }
+}
+
+test "lost work lets a deadline pass on one link, and goes on being paid for on another" {
+  lost = Job { ..photo, due_in: 0s }
+  expect orders([lost, lost, draft(200s)], [on_satellite, on_satellite])
+    == [Order { payer: 2, cargo: 2 }, Order { payer: 1, cargo: 1 }]
+}
+
+test "a late check-in lets nothing pass, and nor does work that only bad luck would make late" {
+  first = each(Job { ..check_in(0s), bytes_left: 97_000 }, draft(100s))
+  expect orders([first, draft(150s)], [on_satellite]) == [Order { payer: 0, cargo: 0 }]
 }

@@ -19,13 +19,13 @@ pub proof fn deadlines_get_a_call(
     can_afford(affordable, due_work(jobs[..=at]), jobs[at].kind, funds),
     has_data_to_end(affordable, at, jobs[at])
 
-  claim if urgent_routes(jobs, routes, funds, margin) returns urgent {
-    urgent[at] is some(this)
+  claim if plan(jobs, routes, funds, margin) returns planned {
+    planned.urgent[at] is some(this)
       and this < routes.size
       and (is_in_time(routes[this], alone(jobs[at]), jobs[at])
         or not is_in_time(affordable, due_work(jobs[..=at]), jobs[at]))
       and if order_for(this, jobs, routes, funds, margin) returns order {
-        pays_for(order, at, this, urgent, jobs, routes, funds)
+        pays_for(order, at, this, planned.urgent, jobs, routes, funds)
       }
   }
 }
