@@ -1,4 +1,4 @@
-// These tests run the real keeper with deadlines that are already lost.
+// These tests run the real keeper with deadlines that are already lost, or that she puts off.
 import server/scenarios { wait }
 import ./field {
   Carrier, Carriers, Conditions, Field, cents_spent, enqueue, has_arrived, in_the_field,
@@ -85,5 +85,19 @@ test "whenever it's queued, a story that has the time to go alone isn't late for
     pass_minutes(3)
     stop(keeper)
     expect printed_by("ledger").contains("000  met") and has_arrived("a.jpg", carrier.speed * 100)
+  })
+}
+
+test "a photograph whose deadline is put off fills its paid time, and buys no more" {
+  in_the_field(settings, () => {
+    Field.set(:handset, Conditions {})
+    enqueue("photo a.jpg --within 5m", 300_000)
+    keeper = start_keeper()
+    wait(Carrier.handset.dial_delay + 10s)
+    enqueue("photo a.jpg --within 48h", 300_000)
+    pass_minutes(3)
+    stop(keeper)
+    expect units_billed(:handset) == [3] and cents_spent() == 150
+    expect Field.bills()[0].bytes > 105_000
   })
 }
