@@ -101,3 +101,31 @@ test "a photograph whose deadline is put off fills its paid time, and buys no mo
     expect Field.bills()[0].bytes > 105_000
   })
 }
+
+type Minutes = Int where 6 <= it <= 30
+
+test "whenever a deadline is put off, it's still met, and a distant one costs no unit more" (
+  pause: Seconds,
+  minutes: Minutes,
+) {
+  set_time_limit(120s)
+  in_the_field(settings, () => {
+    Field.set(:handset, Conditions {})
+    enqueue("photo a.jpg --within 5m", 300_000)
+    keeper = start_keeper()
+    wait(1s * pause + 500ms)
+    enqueue("photo a.jpg --within {minutes}m", 300_000)
+    owed = Field.bills().map(bill => field.Bill { ..bill, to: Clock.monotonic() }.units())
+    pass_minutes(3)
+    if minutes >= 13 {
+      expect units_billed(:handset) == owed
+    } else {
+      pass_minutes(minutes - 5)
+      expect printed_by("ledger").contains("300,000  met")
+    }
+
+    // The new deadline can't wait either, so neither the dial nor the call is given up.
+    if minutes == 6 { expect keeper.stdout().count("dialing") == 1 }
+    stop(keeper)
+  })
+}
