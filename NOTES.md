@@ -4,9 +4,6 @@
 - **What if the money left would pay for one more unit, but not for a new call's minimum?** Here a
   check-in that's stuck behind work still doesn't buy the unit, so it waits for a cheaper link or a
   larger budget.
-- **Should putting a deadline off end its satellite call?** Here the item that a call was bought for
-  goes on paying to its end, unless it's canceled or made routine. Stopping would give a cheap link
-  its chance, and might cost a second minimum.
 - **Should a deadline allow for its link not answering?** Here it waits until the last safe moment
   for the link that it counts on. If that one fails, only `deadline_margin` is left for a slower one.
 - **Should the dialer be told when its paid time ends?** Here only the keeper knows, so while it's
@@ -68,7 +65,9 @@
   booked but hasn't begun is given up as soon as nothing would pay for it, unless it's within 100 ms.
   If the dialer is too slow for that, the unit is charged and goes unused.
 - A dial is given up if its item is delivered, canceled or taken by another call meanwhile, or on an
-  expensive link, if it's made routine.
+  expensive link, if it's made routine or put off until it can wait.
+- The item that a unit was bought for goes on paying to its end, unless its deadline is put off. Once
+  the new deadline has needed a unit, it goes on to its end again, and spares a second minimum.
 - After a failed call a link rests for 5 s, doubling up to 80 s. After calls that cost money and
   delivered nothing, it rests for 15 s, 1 min, 4 min, 16 min and then an hour at a time.
 - A call that a crash cuts off is charged all the units and data that were booked for it, even if it

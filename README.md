@@ -49,6 +49,9 @@ are lost, or the later is safe, the order stays, and check-ins still go first. *
 estimates decide:** the dial, three seconds for each item, and the bytes at the link's speed as
 lately measured, or else as set, with no margin. If they're wrong, a deadline can still be missed.
 
+An item whose deadline you put off still fills paid time, but buys another unit only if its new
+deadline needs it: if it can't wait, or the money or the data wouldn't stretch to a later call.
+
 If a link slows, a check-in can get stuck behind work that's already on its way. It never pays to
 wait there: unless that work is worth the next unit itself, the keeper hangs up and dials again.
 

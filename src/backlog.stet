@@ -23,6 +23,12 @@ pub fn Backlog.position(self, id: Id?) -> Size? {
   @items.find_where(item => item.id == wanted)
 }
 
+// Says whether this item has since been queued again with a later deadline.
+pub fn Backlog.is_put_off(self, earlier: Item) -> Bool {
+  at = @position(earlier.id) else return false
+  earlier.deadline is some(before) and @items[at].deadline is some(now) and now > before
+}
+
 // Adds an item, or replaces the one that has its id.
 pub fn Backlog.put(edit self, take item: Item) {
   @remove(item.id)

@@ -1,6 +1,6 @@
 // A call in progress, from the dial until the dialer has exited. It uses no ports.
 import ./config { Link }
-import ./item { Id }
+import ./item { Id, Item }
 import ./ledger { Outcome, Purpose }
 import ./tariff { Tariff }
 import ./transfer { News, Transfer }
@@ -12,7 +12,7 @@ pub type LiveCall {
   pub readonly answered_at: MonotonicTime? = none,
   pub ending: Outcome? = none,  // why the keeper is hanging up
   pub purpose: Purpose,         // what its latest units were bought for
-  pub paid_for: Id,             // and for which item
+  pub paid_for: Item,           // and for which item, as it was then
   pub carrying: Id? = none,
   pub readonly bytes_used: Size = 0,
   pub has_delivered_bytes: Bool = false,
@@ -30,7 +30,7 @@ pub fn LiveCall.new(
   link: Link,
   number: Size,
   purpose: Purpose,
-  paid_for: Id,
+  paid_for: Item,
   now: MonotonicTime,
 ) -> LiveCall {
   LiveCall { number, dialed_at: now, purpose, paid_for, transfer: Transfer.new(link.speed, now) }

@@ -56,7 +56,7 @@ spec fn is_bought_by_payer(keeper: Keeper, at: Size, items: [Item]) -> Bool {
       and items.get(payer) is some(item)
       and keeper.lines.get(at) is some(line)
       and line.call is some(live)
-      and live.paid_for == item.id
+      and live.paid_for == item
       and (live.purpose is :check_in) == (item.kind is :check_in)
   }
 }

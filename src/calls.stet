@@ -40,7 +40,7 @@ fn Keeper.dial_if_worthwhile(edit self, at: Size) {
   number = @books.open_call(link, units, purpose, Clock.now()) else return
   @dialer.call(at, link)
   say("{link.name}: dialing for {payer.name}")
-  @lines[at].call = LiveCall.new(link, number, purpose, payer.id, Clock.monotonic())
+  @lines[at].call = LiveCall.new(link, number, purpose, payer, Clock.monotonic())
 }
 
 // Returns when the call's meter next has to be looked at.
@@ -159,7 +159,7 @@ fn Keeper.keep_paying(
       purpose = ledger.purpose_of(item.kind)
       if not @books.extend_call(number, units, purpose) { return none }
       @live(at).purpose = purpose
-      @live(at).paid_for = item.id
+      @live(at).paid_for = item
       now
     }
   }

@@ -129,3 +129,16 @@ test "whenever a deadline is put off, it's still met, and a distant one costs no
     stop(keeper)
   })
 }
+
+test "a deadline that's put off keeps its call, if the money wouldn't stretch to a second" {
+  in_the_field(Carrier.handset.settings(for_work: 2), () => {
+    Field.set(:handset, Conditions {})
+    enqueue("photo a.jpg --within 5m", 130_000)
+    keeper = start_keeper()
+    wait(10s)
+    enqueue("photo a.jpg --within 48h", 130_000)
+    pass_minutes(2)
+    stop(keeper)
+    expect units_billed(:handset) == [4] and has_arrived("a.jpg", 130_000)
+  })
+}

@@ -373,7 +373,8 @@ fn Keeper.route(self, at: Size) -> Route {
     units_bought: @books.call(live.number).units(),
     carrying: @backlog.position(live.carrying),
     accepted: @backlog.position(live.transfer.accepted()),
-    paid_for: @backlog.position(live.paid_for),
+    paid_for: @backlog.position(live.paid_for.id),
+    is_put_off: @backlog.is_put_off(live.paid_for),
     unanswered: match live.transfer.unanswered_work() {
       some(id) => :work(@backlog.position(id))
       none => :nothing

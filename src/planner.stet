@@ -32,8 +32,9 @@ pub data Route {
   units_bought: Int = 0,  // for the current call
   hang_up_time: HangUpTime = 0s,
   carrying: Size? = none,
-  accepted: Size? = none,  // the job whose offer the desk has answered
-  paid_for: Size? = none,  // the job that the current call last bought units for
+  accepted: Size? = none,    // the job whose offer the desk has answered
+  paid_for: Size? = none,    // the job that the current call last bought units for
+  is_put_off: Bool = false,  // that job's deadline is now later than it was then
   unanswered: Unanswered = :nothing,
 }
 
@@ -319,7 +320,7 @@ fn plan(jobs: [Job], routes: [Route], funds: Funds, margin: Duration) -> Plan {
       if standing is not :lost(_) { timely_loads[best] = timely_loads[best].plus(job) }
 
       // A job that the call was bought for goes on to its end, or it would pay to dial again.
-      is_begun = route.paid_for == at
+      is_begun = route.paid_for == at and not route.is_put_off
       is_last_call = route.stage is :online(_)
         and job.kind is not :check_in
         and not routes.any(other => other.could_finish_later(job, loads[best], funds))
@@ -464,7 +465,10 @@ pub fn order_for(
   // money.
   var payer = if route.stage is :dialing(_) {
     copy open.first_where(
-      at => route.paid_for == at and (route.link.is_cheap or jobs[at].due_in is not none)
+      at => route.paid_for == at
+        and (route.link.is_cheap
+          or urgent[at] == this
+          or (jobs[at].due_in is not none and not route.is_put_off))
     )
   } else {
     pressing else routine
