@@ -6,6 +6,7 @@ import ./field {
   Carriers, Conditions, Field, bills_of, cents_billed, cents_spent, enqueue, has_arrived,
   in_the_field, pass_minutes, printed_by, start_keeper, stop, units_billed,
 }
+import ./item
 
 with scenarios, Field = Carriers.new()
 
@@ -334,5 +335,22 @@ test "a mobile link that keeps dropping, but is quick enough all told, spares th
     pass_minutes(4)
     stop(keeper)
     expect has_arrived("story", 300_000) and units_billed(:satellite) == []
+  })
+}
+
+test "after a progress line beyond its size, an item resumes where the desk says" {
+  in_the_field(() => {
+    Field.set(:mobile, Conditions {})
+    enqueue("draft story", 100_000)
+    first = start_keeper()
+    wait(12s)
+    stop(first)
+    id = item.id_of("story", read_file("story") else "")
+    ledger = read_file("field/ledger.jsonl") else ""
+    write_file("field/ledger.jsonl", "{ledger}\{\"progress\":[\"{id}\",100001]}\n")
+    second = start_keeper()
+    pass_minutes(1)
+    stop(second)
+    expect has_arrived("story", 100_000) and Field.bills().sum(bill => bill.bytes) < 107_000
   })
 }

@@ -147,3 +147,21 @@ test "there's no warning about a link with a call open, or with enough for the r
     expect not run_command("field outbox").stdout.contains("too little")
   })
 }
+
+test "progress beyond an item's size is listed and forecast as nothing sent" {
+  progress = `{"progress":["4c2c9149f78960fab43eaa3159a84858",999]}`
+  with_folder(settings([link("sat")]), "{progress}\n", () => {
+    queue_at("10:07:00", "draft", "story.txt", story)
+    expect_output(
+      "outbox",
+      """
+        WAITING    KIND   BYTES  SENT  DUE
+        story.txt  draft     26     0  routine
+        The next check-in is due at 2026-01-08T16:00:00Z.
+
+        """,
+    )
+
+    expect_output("draft story.txt --within 1h", "{story_forecast}\n")
+  })
+}
