@@ -60,7 +60,7 @@ pub fn Backlog.newly_late(edit self, check_in_due: Moment, now: Moment) -> List<
 pub fn Backlog.jobs(self, past: History, check_in_due: Moment, now: Moment) -> List<Job> {
   claim result.size == @items.size and every at, job in result { job.kind == @items[at].kind }
   claim every at, job in result {
-    job.bytes_left == @items[at].size - past.bytes_confirmed(@items[at].id)
+    job.bytes_left == @items[at].size - past.bytes_confirmed(@items[at])
   }
 
   // Work is due at its own deadline. A check-in is always due by the time that the editors expect
@@ -76,7 +76,7 @@ pub fn Backlog.jobs(self, past: History, check_in_due: Moment, now: Moment) -> L
 
   @items.map(item => Job {
     kind: item.kind,
-    bytes_left: item.size - past.bytes_confirmed(item.id),
+    bytes_left: item.size - past.bytes_confirmed(item),
     due_in: check_ins.deadline(item, check_in_due).map(deadline => deadline - now),
   })
 }

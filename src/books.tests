@@ -31,7 +31,7 @@ test "a call that the power cuts off is charged all that was booked for it" {
   Disk.restart(each(0..9))
   after = open_books(start + 1h)
   expect after.call(0).outcome is :cut_off and after.call(0).cost() == 3
-  expect after.past.ledger.bytes_used("satellite") == 5000 and after.past.bytes_confirmed(id) == 700
+  expect after.past.ledger.bytes_used("satellite") == 5000 and after.past.progress.get(id) == 700
   expect after.past.last_contact == start
 }
 

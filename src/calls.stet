@@ -234,7 +234,7 @@ fn Keeper.hear(edit self, at: Size, bytes: [u8]) {
     match event {
       :answered => say("{@lines[at].link.name}: connected")
       :news(:progress(item, confirmed)) => {
-        if confirmed > @books.past.bytes_confirmed(item.id) {
+        if confirmed > @books.past.bytes_confirmed(item) {
           @lines[at].note_progress(Clock.monotonic())
         }
 

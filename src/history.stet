@@ -43,4 +43,13 @@ pub fn History.apply(edit self, entry: Entry) -> Bool {
   true
 }
 
-pub fn History.bytes_confirmed(self, id: Id) -> Size { @progress.get(id) else 0 }
+pub fn History.bytes_confirmed(self, item: Item) -> Size {
+  claim result <= item.size
+  claim if @progress.get(item.id) is some(bytes) and bytes <= item.size {
+    result == bytes
+  } else {
+    result == 0
+  }
+
+  @progress.get(item.id) else 0
+}

@@ -35,7 +35,7 @@ pub fn outbox(items: [Item], past: History, settings: Config, check_in_due: Mome
   for item in items {
     due = check_ins.deadline(item, check_in_due).map(deadline => words.moment(deadline))
       else "routine"
-    sent = past.bytes_confirmed(item.id)
+    sent = past.bytes_confirmed(item)
     rows.push([item.name, item.kind.text, item.size.with_commas(), sent.with_commas(), due])
   }
 
@@ -47,7 +47,7 @@ pub fn outbox(items: [Item], past: History, settings: Config, check_in_due: Mome
 // of it on a new one.
 pub fn shortages(item: Item, past: History, settings: Config) -> List<Text> {
   if item.kind is not :check_in { return [] }
-  job = Job { kind: :check_in, bytes_left: item.size - past.bytes_confirmed(item.id), due_in: none }
+  job = Job { kind: :check_in, bytes_left: item.size - past.bytes_confirmed(item), due_in: none }
   funds = past.ledger.funds(settings.budget, :check_in)
   var lines = List<Text>()
   for link in settings.links {
@@ -66,7 +66,7 @@ pub fn shortages(item: Item, past: History, settings: Config) -> List<Text> {
 pub fn forecast(item: Item, past: History, settings: Config) -> Text {
   deadline = item.deadline else return ""
   due_in = deadline - item.queued_at
-  job = Job { kind: item.kind, bytes_left: item.size - past.bytes_confirmed(item.id), due_in }
+  job = Job { kind: item.kind, bytes_left: item.size - past.bytes_confirmed(item), due_in }
   purpose = purpose_of(item.kind)
   funds = past.ledger.funds(settings.budget, purpose)
   var lines = ""
