@@ -74,6 +74,8 @@
   hadn't been answered.
 - If the ledger can't be written, the keeper hangs up and exits. It won't start on a ledger that's
   damaged anywhere but in its last line. That line is dropped, with any charge in it.
+- A progress figure in the ledger that's above its item's size counts as nothing sent, and the
+  desk's answer settles where it resumes. One that's negative or above 2^56 is a damaged line.
 - The first check-in is due one interval after the keeper first runs. If the clock is set back to
   over a minute before the last one, another is due at once.
 - Her check-in stays due when it was at queuing, even if another is delivered before it.

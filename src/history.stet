@@ -51,5 +51,7 @@ pub fn History.bytes_confirmed(self, item: Item) -> Size {
     result == 0
   }
 
-  @progress.get(item.id) else 0
+  // A larger figure can't be right. The desk's answer to the next offer will replace it.
+  recorded = @progress.get(item.id) else 0
+  if recorded <= item.size { recorded } else { 0 }
 }
