@@ -257,6 +257,14 @@ type Standing =
   | passing(route: Size)  // it's only in time if no lost work goes first
   | lost(route: Size?)    // it's a draft or a photograph that will be late anyway
 
+fn Standing.route(self) -> Size? {
+  match self {
+    :unplanned => none
+    :in_turn(route) | :passing(route) => route
+    :lost(route) => route
+  }
+}
+
 // `loads` are each link's earlier deadlines, and `timely_loads` are those without the lost work.
 fn standing_of(
   at: Size,
@@ -266,6 +274,36 @@ fn standing_of(
   timely_loads: [Load],
   funds: Funds,
 ) -> Standing {
+  require loads.size == routes.size, timely_loads.size == routes.size
+  claim if result.route() is some(best) {
+    best < routes.size
+      and job.due_in is not none
+      and can_start(routes[best], job, funds)
+      and has_data_to_end(routes[best], at, job)
+  }
+
+  claim if job.due_in is some(due_in) {
+    every other in 0..routes.size {
+      if result is :passing(_) {
+        is_no_better(other, result.route(), at, job, due_in, routes, timely_loads, funds)
+      } else {
+        is_no_better(other, result.route(), at, job, due_in, routes, loads, funds)
+      }
+    }
+  }
+
+  // Only work is ever lost, and not if a link would have time to spare without the other lost work.
+  claim result is not :lost(_) or job.kind is not :check_in
+  claim if result is :lost(_)
+      and routes.all(route => is_sane(route))
+      and job.due_in is some(due_in)
+      and due_in.micros() < far_future {
+    every other, route in routes {
+      not can_afford(route, with_job(timely_loads[other], job), job.kind, funds)
+        or not is_in_time(route, with_job(timely_loads[other], job), job)
+    }
+  }
+
   due_in = job.due_in else return :unplanned
   in_turn = best_route(at, job, due_in, routes, loads, funds)
   if job.kind is :check_in { return :in_turn(in_turn else return :unplanned) }
@@ -300,21 +338,26 @@ fn plan(jobs: [Job], routes: [Route], funds: Funds, margin: Duration) -> Plan {
     is_served(at, result.urgent[at], jobs, routes, funds, margin)
   }
 
+  claim every at in 0..jobs.size { agrees(jobs[at], result.standings[at], result.urgent[at]) }
+
   var loads = List.filled(routes.size, Load {}), timely_loads = copy loads
   var urgent = List<Size?>(), standings = List<Standing>()
   for at, job in jobs {
     invariant urgent.size == at and loads.size == routes.size
+    invariant standings.size == at and timely_loads.size == routes.size
+    invariant every done in 0..at { agrees(jobs[done], standings[done], urgent[done]) }
     invariant every done in 0..at { is_served(done, urgent[done], jobs, routes, funds, margin) }
     invariant every load in loads { is_part_of(work_in(load), due_work(jobs[..at])) }
+    invariant every load in timely_loads { is_part_of(work_in(load), due_work(jobs[..at])) }
 
     proof if job.due_in is not none {
       each_load_is_easier(routes, loads, job, due_work(jobs[..=at]), funds)
+      each_load_is_easier(routes, timely_loads, job, due_work(jobs[..=at]), funds)
     }
 
     standing = standing_of(at, job, routes, loads, timely_loads, funds)
     var needed: Size? = none
-    if job.due_in is some(due_in)
-        and standing is :in_turn(best) | :passing(best) | :lost(some(best)) {
+    if job.due_in is some(due_in) and standing.route() is some(best) {
       route = routes[best]
       loads[best] = loads[best].plus(job)
       if standing is not :lost(_) { timely_loads[best] = timely_loads[best].plus(job) }
@@ -341,6 +384,14 @@ fn plan(jobs: [Job], routes: [Route], funds: Funds, margin: Duration) -> Plan {
 // work that isn't in this link's load lets all its deadlines pass, since they haven't allowed for
 // it.
 fn without_yielding(open: [Size], this: Size, standings: [Standing]) -> List<Size> {
+  proved require open.is_sorted(), every at in open { at < standings.size }
+  proved require every at in 0..standings.size { standings[at] != :passing(this) or open.has(at) }
+  claim result.is_sorted() and result.is_empty() == open.is_empty()
+  claim every at in result { open.has(at) and not must_yield(at, this, standings) }
+  claim every at in open {
+    result.has(at) or standings[at].route() != this or must_yield(at, this, standings)
+  }
+
   last_passing = open.last_where(at => standings[at] == :passing(this)) else 0
   last_in_turn = open.last_where(at => standings[at] == :in_turn(this)) else 0
   open.filter(at => match standings[at] {
@@ -411,17 +462,22 @@ pub fn order_for(
   claim if result.cargo is some(cargo) { has_data_to_end(routes[this], cargo, jobs[cargo]) }
 
   // A job that needs this link gets its call, unless that's for another job that needs it first.
-  spec needs = plan(jobs, routes, funds, margin).urgent
+  spec planned = plan(jobs, routes, funds, margin)
   claim every at in 0..jobs.size {
-    needs[at] != this or pays_for(result, at, this, needs, jobs, routes, funds)
+    planned.urgent[at] != this or pays_for(result, at, this, planned, jobs, routes, funds)
   }
 
   // Nothing else is sent in its place, unless its money and data would stretch to both.
-  claim if needs.find(this) is some(first) and result.cargo is some(cargo) {
-    cargo == first
-      or cargo == result.payer
-      or can_afford_both(routes[this], jobs[cargo], jobs[first], funds)
+  claim every first in 0..jobs.size {
+    if is_first_in_need(first, this, planned) and result.cargo is some(cargo) {
+      cargo == first
+        or cargo == result.payer
+        or can_afford_both(routes[this], jobs[cargo], jobs[first], funds)
+    }
   }
+
+  // Lost work isn't sent while a later deadline has to pass it on this link.
+  claim if result.cargo is some(cargo) { not must_yield(cargo, this, planned.standings) }
 
   // With nothing to send, nothing is paid for.
   claim result.payer is none or result.cargo is not none
@@ -456,7 +512,10 @@ pub fn order_for(
   ready = without_yielding(open, this, standings)
   pressing = copy ready.first_where(at => urgent[at] == this)
   prove every at in 0..jobs.size {
-    urgent[at] != this or (pressing is some(first) and first <= at and urgent[first] == this)
+    urgent[at] != this
+      or (pressing is some(first)
+        and (first <= at or must_yield(at, this, standings))
+        and urgent[first] == this)
   }
 
   routine = copy open.first_where(at => takes_as_routine(at, jobs[at], this, routes, funds))

@@ -25,33 +25,63 @@ pub proof fn deadlines_get_a_call(
       and (is_in_time(routes[this], alone(jobs[at]), jobs[at])
         or not is_in_time(affordable, due_work(jobs[..=at]), jobs[at]))
       and if order_for(this, jobs, routes, funds, margin) returns order {
-        pays_for(order, at, this, planned.urgent, jobs, routes, funds)
+        pays_for(order, at, this, planned, jobs, routes, funds)
       }
   }
 }
 
-// The order has a payer, which is this job or one before it, and whose money can start a call. The
-// exceptions are a dial that's under way for another job, and a check-in that's stuck behind work.
+// The order has a payer, whose money can start a call. It's this job or one before it, unless this
+// one has to yield. The exceptions are a dial that's under way for another job, and a check-in
+// that's stuck behind work.
 spec fn pays_for(
   order: Order,
   at: Size,
   this: Size,
-  urgent: [Size?],
+  planned: Plan,
   jobs: [Job],
   routes: [Route],
   funds: Funds,
 ) -> Bool {
   route = routes.get(this) else return false
   is_stuck = route.unanswered is :work(_) and any other, job in jobs {
-    job.kind is :check_in and urgent.get(other) is some(needed) and needed == this
+    job.kind is :check_in and planned.urgent.get(other) is some(needed) and needed == this
   }
 
   if is_stuck { return true }
   if route.stage is :dialing(_) { return route.paid_for != at or order.payer == at }
   order.payer is some(payer)
-    and payer <= at
+    and (payer <= at or must_yield(at, this, planned.standings))
     and jobs.get(payer) is some(job)
     and can_start(route, job, funds)
+}
+
+// The job is lost, and a later one has to pass it on this link.
+spec fn must_yield(at: Int, this: Size, standings: [Standing]) -> Bool {
+  standings.get(at) is some(:lost(_))
+    and any later, standing in standings { later > at and standing == :passing(this) }
+}
+
+// Of the jobs that need this link and don't have to yield, it's the first.
+spec fn is_first_in_need(at: Int, this: Size, planned: Plan) -> Bool {
+  is_in_need(at, this, planned)
+    and every earlier in 0..at { not is_in_need(earlier, this, planned) }
+}
+
+spec fn is_in_need(at: Int, this: Size, planned: Plan) -> Bool {
+  planned.urgent.get(at) is some(needed)
+    and needed == this
+    and not must_yield(at, this, planned.standings)
+}
+
+// A job only needs the link that it's counting on, and does need it if it's passing. A check-in is
+// never lost.
+spec fn agrees(job: Job, standing: Standing, needed: Size?) -> Bool {
+  match standing {
+    :unplanned => needed is none
+    :in_turn(route) => needed is none or needed == route
+    :passing(route) => needed == route
+    :lost(route) => job.kind is not :check_in and (needed is none or needed == route)
+  }
 }
 
 // Some jobs to send: how many, and their bytes.
