@@ -142,3 +142,42 @@ test "a deadline that's put off keeps its call, if the money wouldn't stretch to
     expect units_billed(:handset) == [4] and has_arrived("a.jpg", 130_000)
   })
 }
+
+test "a story isn't left behind a lost photograph when the money would only just cover both" {
+  in_the_field(Carrier.handset.settings(for_work: 3), () => {
+    Field.set(:handset, Conditions {})
+    enqueue("photo a.jpg --within 0s", 127_000)
+    enqueue("draft story --within 135s", 100_000)
+    keeper = start_keeper()
+    pass_minutes(3)
+    stop(keeper)
+    expect printed_by("ledger").contains("100,000  met")
+  })
+}
+
+fn with_satellite(config: Str) -> Text {
+  satellite = `{"name": "satellite", "dial_delay": "20s", "unit": "30s", "unit_price": 1, `
+    + `"minimum_units": 2, "bytes_per_second": 1000}`
+  config.replace("]", ", {satellite}]")
+}
+
+type Amount = Int where 1 <= it <= 7
+type PhotoKilobytes = Int where 100 <= it <= 200
+
+test "whatever the money, a story that it covers isn't late for a lost photograph" (
+  for_work: Amount,
+  kilobytes: PhotoKilobytes,
+) {
+  set_time_limit(120s)
+  in_the_field(with_satellite(Carrier.handset.settings(for_work)), () => {
+    Field.set(:handset, Conditions {})
+    Field.set(:satellite, Conditions {})
+    enqueue("photo a.jpg --within 0s", kilobytes * 1000)
+    enqueue("draft story --within 135s", 100_000)
+    keeper = start_keeper()
+    pass_minutes(3)
+    stop(keeper)
+    expect printed_by("ledger").contains("100,000  met") == (for_work >= 2)
+    if for_work >= 7 { expect has_arrived("a.jpg", kilobytes * 1000) }
+  })
+}

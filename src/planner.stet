@@ -191,11 +191,21 @@ fn Route.between_calls(self) -> Route {
   Route { ..self, stage: :idle, units_bought: 0, accepted: none }
 }
 
+// Says whether the load could be finished without the leeway that an open call is given.
+fn Route.can_finish_safely(self, job: Job, load: Load, funds: Funds) -> Bool {
+  @can_finish(job, Load { ..load, bytes: load.bytes + @leeway_bytes() }, funds)
+}
+
+fn Route.leeway_bytes(self) -> Size {
+  if @stage is :online(_) { @link.speed * leeway.seconds() } else { 0 }
+}
+
 // Says whether a later call could finish the load. Hanging up would waste the chunks in flight.
 fn Route.could_finish_later(self, job: Job, load: Load, funds: Funds) -> Bool {
   if @stage is not :online(_) { return @can_finish(job, load, funds) }
-  wasted = @link.speed * leeway.seconds()
-  Route { ..@between_calls(), bytes_used: @bytes_used + wasted }.can_finish(job, load, funds)
+  Route { ..@between_calls(), bytes_used: @bytes_used + @leeway_bytes() }.can_finish(
+    job, load, funds,
+  )
 }
 
 // Says whether sending this job next would leave the money and the data to finish `pressing`.
@@ -307,8 +317,10 @@ fn standing_of(
   due_in = job.due_in else return :unplanned
   in_turn = best_route(at, job, due_in, routes, loads, funds)
   if job.kind is :check_in { return :in_turn(in_turn else return :unplanned) }
-  if in_turn is some(best) and routes[best].time_expected(loads[best].plus(job)) <= due_in {
-    return :in_turn(best)
+  if in_turn is some(best) {
+    (route, load) = (routes[best], loads[best].plus(job))
+    has_means = loads[best] == timely_loads[best] or route.can_finish_safely(job, load, funds)
+    if has_means and route.time_expected(load) <= due_in { return :in_turn(best) }
   }
 
   best = best_route(at, job, due_in, routes, timely_loads, funds) else return :lost(in_turn)
