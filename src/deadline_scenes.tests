@@ -181,3 +181,19 @@ test "whatever the money, a story that it covers isn't late for a lost photograp
     if for_work >= 7 { expect has_arrived("a.jpg", kilobytes * 1000) }
   })
 }
+
+test "a lost photograph on one link doesn't spend what a story needs on another" {
+  // The story is too long for the handset's allowance, and costs 7.00 by satellite.
+  for_work = each(7..=10)
+  in_the_field(with_satellite(field.handset_with(130_000, for_work)), () => {
+    Field.set(:handset, Conditions {})
+    Field.set(:satellite, Conditions {})
+    enqueue("photo a.jpg --within 0s", 100_000)
+    enqueue("draft story --within 5m", 190_000)
+    keeper = start_keeper()
+    pass_minutes(5)
+    stop(keeper)
+    expect printed_by("ledger").contains("190,000  met")
+    expect has_arrived("a.jpg", 100_000) == (for_work >= 9)
+  })
+}
