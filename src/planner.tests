@@ -275,3 +275,18 @@ test "a late check-in lets nothing pass, and nor does work that only bad luck wo
   first = each(Job { ..check_in(0s), bytes_left: 97_000 }, draft(100s))
   expect orders([first, draft(150s)], [on_satellite]) == [Order { payer: 0, cargo: 0 }]
 }
+
+type Dollars = Int where 0 <= it <= 20
+
+test "on any link, lost work only pays if that leaves the money for a deadline on another" (
+  kilobytes: SmallKilobytes,
+  for_work: Dollars,
+  is_cheap: Bool,
+) {
+  // Only the satellite has the data for the story, which costs 9.00 there.
+  other = Route { ..satellite, link: Link { ..satellite.link, allowance: 400_000, is_cheap } }
+  jobs = [Job { ..draft(0s), bytes_left: kilobytes * 1000 }, Job { ..photo, due_in: 1h }]
+  cost = max((3 + kilobytes).ceil_div(60), 2)
+  pays = orders(jobs, [other, satellite], Money.units(for_work * 100))[0].payer == 0
+  if for_work >= 9 { expect pays == (cost + 9 <= for_work) }
+}
