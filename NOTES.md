@@ -31,6 +31,7 @@
 - A later deadline also passes lost work if the money or the data wouldn't cover both, even if the
   lost work then can't be finished. It doesn't pass if another link will meet it. Work that no link
   can finish counts as lost, and goes behind all the deadlines that a link is counted on for.
+- Lost work waits while paying for it would leave too little for a deadline on another link.
 - A draft or a photograph buys units on an open call, however far off its deadline, if that call has
   the money and the data to finish it and no later one on a working link would.
 - A call starts by buying its minimum, or enough units to outlast `hang_up_time` if that's more. A

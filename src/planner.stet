@@ -412,6 +412,36 @@ fn without_yielding(open: [Size], this: Size, standings: [Standing]) -> List<Siz
   })
 }
 
+// Says whether paying for the job on this link would leave too little for the drafts and
+// photographs that other links can deliver in time.
+fn would_starve_others(
+  job: Job,
+  this: Size,
+  jobs: [Job],
+  standings: [Standing],
+  routes: [Route],
+  funds: Funds,
+) -> Bool {
+  claim if result { has_timely_work_elsewhere(this, jobs, standings) }
+
+  var loads = List.filled(routes.size, Load {}), has_others = false
+  for at, other in jobs {
+    if other.kind is not :check_in
+        and standings[at] is :in_turn(route) | :passing(route)
+        and route != this {
+      loads[route] = loads[route].plus(other)
+      has_others = true
+    }
+  }
+
+  var left = funds.for_work
+  for at, route in routes {
+    if loads[at].jobs > 0 { left -= route.quote(loads[at], route.hang_up_time) }
+  }
+
+  has_others and routes[this].quote(Load {}.plus(job), routes[this].hang_up_time) > max(left, 0)
+}
+
 // Says whether a cheaper link that's working could take the job. Of two at one price, the earlier
 // counts as cheaper, so that both aren't dialed for the same job.
 fn is_undercut(at: Size, job: Job, this: Size, routes: [Route], funds: Funds) -> Bool {
@@ -553,6 +583,14 @@ pub fn order_for(
         and jobs[at].kind is not :check_in
         and (urgent[at] == this or takes_as_routine(at, jobs[at], this, routes, funds))
     )
+  }
+
+  // The links share one budget, so lost work also yields its money to a deadline on another.
+  if payer is some(first)
+      and standings[first] is :lost(_)
+      and ready.has(first)
+      and would_starve_others(jobs[first], this, jobs, standings, routes, funds) {
+    payer = none
   }
 
   check_in = copy open.first_where(

@@ -31,8 +31,8 @@ pub proof fn deadlines_get_a_call(
 }
 
 // The order has a payer, whose money can start a call. It's this job or one before it, unless this
-// one has to yield. The exceptions are a dial that's under way for another job, and a check-in
-// that's stuck behind work.
+// one has to yield. The exceptions are a dial that's under way for another job, a check-in that's
+// stuck behind work, and lost work whose money another link may need.
 spec fn pays_for(
   order: Order,
   at: Size,
@@ -47,12 +47,25 @@ spec fn pays_for(
     job.kind is :check_in and planned.urgent.get(other) is some(needed) and needed == this
   }
 
-  if is_stuck { return true }
+  may_be_held = has_timely_work_elsewhere(this, jobs, planned.standings) and any first in 0..=at {
+    planned.standings.get(first) is some(:lost(_))
+      and not must_yield(first, this, planned.standings)
+  }
+
+  if is_stuck or (may_be_held and order.payer is none) { return true }
   if route.stage is :dialing(_) { return route.paid_for != at or order.payer == at }
   order.payer is some(payer)
     and (payer <= at or must_yield(at, this, planned.standings))
     and jobs.get(payer) is some(job)
     and can_start(route, job, funds)
+}
+
+spec fn has_timely_work_elsewhere(this: Size, jobs: [Job], standings: [Standing]) -> Bool {
+  any at, job in jobs {
+    job.kind is not :check_in
+      and standings.get(at) is some(:in_turn(route) | :passing(route))
+      and route != this
+  }
 }
 
 // The job is lost, and a later one has to pass it on this link.
