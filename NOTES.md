@@ -1,13 +1,11 @@
 # Notes
 
 ## Open questions
-- **What if the money left would pay for one more unit, but not for a new call's minimum?** Here a
-  check-in that's stuck behind work still doesn't buy the unit, so it waits for a cheaper link or a
-  larger budget.
-- **Should a deadline allow for its link not answering?** Here it waits until the last safe moment
-  for the link that it counts on. If that one fails, only `deadline_margin` is left for a slower one.
-- **Should the dialer be told when its paid time ends?** Here only the keeper knows, so while it's
-  frozen the call runs on, into the reserve. Telling it would change what a dialer has to do.
+- **Should a link that has a signal, but never answers, hold up the automatic check-in?** Here it
+  does, if it has the money and the data for her long one, though another link could send a short
+  one.
+- **Should a story pass lost work to save money?** Here it only passes to meet its deadline. Behind
+  a lost photograph on a cheap link, it dials the satellite if that would be in time.
 
 ## Rules that must always hold
 1. Photographs and drafts never use the money or the data kept for my check-ins, however the link's
@@ -27,17 +25,17 @@
 - Check-ins go first, then items by deadline, and then routine drafts and photographs, oldest first.
   But an expensive link starts with the deadline that's paying for it, and nothing goes ahead of an
   urgent item if that would leave it short of money or data.
-- An item whose deadline can't be met still dials, if the money left can pay for all of it.
+- An item whose deadline can't be met still dials, if the money left can pay for all of it. A draft
+  or a photograph waits while that would leave too little for a deadline on another link.
 - A later deadline also passes lost work if the money or the data wouldn't cover both, even if the
   lost work then can't be finished. It doesn't pass if another link will meet it. Work that no link
   can finish counts as lost, and goes behind all the deadlines that a link is counted on for.
-- Lost work waits while paying for it would leave too little for a deadline on another link.
 - A draft or a photograph buys units on an open call, however far off its deadline, if that call has
   the money and the data to finish it and no later one on a working link would.
 - A call starts by buying its minimum, or enough units to outlast `hang_up_time` if that's more. A
   link isn't counted on unless the money left covers those. For a deadline, the money has to cover
-  the item and `hang_up_time`, even if the bill would be less, and the data has to cover its requests
-  and replies too.
+  the item and `hang_up_time`, even if the bill would be less, and the data has to cover its
+  requests and replies too.
 - Automatic check-ins go out with nobody at the keyboard. Each says that it's automatic, and doesn't
   show that she is well.
 - Beside her own, an automatic check-in is only written once every link has been probed. A link
@@ -53,7 +51,7 @@
   yet to answer for on that call, even one that's since been canceled. If that very item would buy
   the unit in its own right, it does, from outside the reserve. Otherwise the call is closed before
   the unit begins, and the check-in goes first on a new call, with no rest between them, even if
-  that call's minimum costs more than the unit would have.
+  that call's minimum costs more than the unit would have, or more than is left.
 - A deadline is left to the cheapest link that would meet it, or else to the quickest. A link whose
   calls have been failing gives way to one whose calls haven't, though one failure is overlooked if
   both would be late. Failures lapse ten minutes after the link's rest, unless two wasted money.
@@ -62,13 +60,13 @@
   got nothing through only count so on a cheap link, and only until it gets something through.
 - A cheap link that has failed is tried again, even for an item that an expensive call is sending.
 - Routine items are paid for only on the cheapest cheap link that's working and can be afforded.
-- An idle call stays open for the time that's already charged, in case more work comes. A unit that's
-  booked but hasn't begun is given up as soon as nothing would pay for it, unless it's within 100 ms.
-  If the dialer is too slow for that, the unit is charged and goes unused.
+- An idle call stays open for the time that's already charged, in case more work comes. A unit
+  that's booked but hasn't begun is given up as soon as nothing would pay for it, unless it's within
+  100 ms. If the dialer is too slow for that, the unit is charged and goes unused.
 - A dial is given up if its item is delivered, canceled or taken by another call meanwhile, or on an
   expensive link, if it's made routine or put off until it can wait.
-- The item that a unit was bought for goes on paying to its end, unless its deadline is put off. Once
-  the new deadline has needed a unit, it goes on to its end again, and spares a second minimum.
+- The item that a unit was bought for goes on paying to its end, unless its deadline is put off.
+  Once the new deadline has needed a unit, it goes on to its end again, and spares a second minimum.
 - After a failed call a link rests for 5 s, doubling up to 80 s. After calls that cost money and
   delivered nothing, it rests for 15 s, 1 min, 4 min, 16 min and then an hour at a time.
 - A call that a crash cuts off is charged all the units and data that were booked for it, even if it
@@ -83,7 +81,7 @@
 - A check-in with the time and words of one that was delivered gets a number, as in ...Z-2.txt.
 - A file with the name and contents of one that was delivered isn't sent again.
 - An item that arrives damaged twice, or can't be read, is set aside until it's queued again or the
-  keeper restarts. An automatic check-in is also tried again in place of writing the next, unless its
-  own file is damaged. Then it no longer counts as waiting.
+  keeper restarts. An automatic check-in is also tried again in place of writing the next, unless
+  its own file is damaged. Then it no longer counts as waiting.
 - A file's name can't have a line break, a tab or any other byte below a space.
 - The desk replaces nothing in its inbox: a second story.txt becomes 2-story.txt.

@@ -32,20 +32,20 @@ Each begins with the folder that has keeper.json. They work whether or not `run`
 | `outbox`, `links`, `ledger` | List what's waiting, the prices and the data left, and the costs and deliveries |
 | `desk` | At the newsroom, answers one call on standard input and output, and saves what arrives in the folder's inbox/ |
 
-If no check-in is waiting in the last quarter of the interval, the keeper writes an automatic one. It
-also does if a link with a signal has the money and the data for that, and no link with a signal has
-them for any check-in that's waiting. Two automatic ones never wait, and yours stays queued until it
-can go. None of a check-in is sent on a link whose data can't finish it, even in paid time. That's
-an estimate, so on a link far slower than its settings one can be begun and then left.
+If no check-in is waiting in the last quarter of the interval, the keeper writes an automatic one.
+It also does if a link with a signal has the money and the data for that, and no link with a signal
+has them for any check-in that's waiting. Two automatic ones never wait, and yours stays queued
+until it can go. None of a check-in is sent on a link whose data can't finish it, even in paid time.
+That's an estimate, so on a link far slower than its settings one can be begun and then left.
 
-If a link has no call open, and lacks the money or the data to send the rest of a check-in alone on a
-new one, you're told so, signal or not: `sat has too little money left for NAME`, or `data` if only
-that's short. `check-in` prints these lines for the new one, `outbox` for all, and `run` logs each
-once.
+If a link has no call open, and lacks the money or the data to send the rest of a check-in alone on
+a new one, you're told so, signal or not: `sat has too little money left for NAME`, or `data` if
+only that's short. `check-in` prints these lines for the new one, `outbox` for all, and `run` logs
+each once.
 
-A draft or a photograph that will be late anyway lets a later deadline pass, even in mid-transfer, if
-that one can still be met and otherwise wouldn't be. Then it resumes, and is still paid for. If both
-are lost, or the later is safe, the order stays, and check-ins still go first. **The keeper's
+A draft or a photograph that will be late anyway lets a later deadline pass, even in mid-transfer,
+if that one can still be met and otherwise wouldn't be. Then it resumes, and is still paid for. If
+both are lost, or the later is safe, the order stays, and check-ins still go first. **The keeper's
 estimates decide:** the dial, three seconds for each item, and the bytes at the link's speed as
 lately measured, or else as set, with no margin. If they're wrong, a deadline can still be missed.
 
@@ -54,6 +54,16 @@ deadline needs it: if it can't wait, or the money or the data wouldn't stretch t
 
 If a link slows, a check-in can get stuck behind work that's already on its way. It never pays to
 wait there: unless that work is worth the next unit itself, the keeper hangs up and dials again.
+
+## Limits
+- A check-in that's stuck behind work doesn't buy a unit, even if the money would pay for one more
+  but not for a new call's minimum. It then waits for a cheaper link or a larger budget.
+- A deadline waits until the last safe moment for the link that it counts on. If that link doesn't
+  answer, only `deadline_margin` is left for a slower one.
+- Only the keeper knows when a call's paid time ends. While it's frozen the call runs on, and the
+  carrier's extra units can break into the reserve or pass the budget.
+- No data is kept for later deadlines, so work that fills a call can use all but `check_in_bytes`.
+- A damaged last line of the ledger is dropped, with any charge in it.
 
 ## Settings
 [demo/keeper.json](demo/keeper.json) is a sample. Restart `run` after a change.
@@ -81,8 +91,7 @@ run in two ways:
   line is down.
 
 The charges are only as true as that. Stop the keeper before the computer sleeps. If the computer
-or its disk freezes during a call, the hang-up is late, and the carrier's extra units can break
-into the reserve or pass the budget.
+or its disk freezes during a call, the hang-up is late.
 
 Whenever the keeper ends a call, the dialer gets SIGTERM and three quarters of `hang_up_time`,
 however much is unsent and even if it has stopped reading. Only then is it killed.
@@ -116,24 +125,36 @@ These are **proved,** for every input. Each ends with what's only tested.
   and that a working link has the money and the data for it and for the check-ins and deadlines
   ahead of it, counting the hang-up and the likely requests and replies. Then the planner gives it a
   link, one that's in time by its estimates if that one would be, and has that link paid for. The
-  exceptions are a link that's being dialed for something else, and one where a check-in is stuck
-  behind work. Apart from the item that's paying, the planner only puts one ahead of a link's first
-  urgent item if that one's money and data would cover both. The keeper gives the planner the
-  ledger's money and data, and when it asks about an idle link, it dials if there's a payer whose
-  money can start the call. In the last quarter of the interval it writes a check-in, unless one is
-  waiting or it wrote one within a quarter. Once it has run, her own is saved with a deadline within
-  the current interval. Asking about each link in good time, its signal, speed, failures, rests and
-  bytes in flight, the order of the items, when the next check-in is due, choosing the cheapest link
-  and really arriving in time are tested.
+  exceptions are a link that's being dialed for something else, one where a check-in is stuck behind
+  work, and one where lost work comes first while another link has work that can be in time. Apart
+  from the item that's paying, the planner only puts one ahead of a link's first urgent item if that
+  one's money and data would cover both, or it's lost and has to yield. The keeper gives the planner
+  the ledger's money and data, and when it asks about an idle link, it dials if there's a payer
+  whose money can start the call. In the last quarter of the interval it writes a check-in, unless
+  one is waiting or it wrote one within a quarter. Once it has run, her own is saved with a deadline
+  within the current interval. Asking about each link in good time, its signal, speed, failures,
+  rests and bytes in flight, the order of the items, when the next check-in is due, choosing the
+  cheapest link and really arriving in time are tested. So is buying no more for a deadline that's
+  put off.
+- **Long check-ins.** The planner never picks a check-in for a link whose data, by its estimate,
+  wouldn't cover the rest of it. The keeper only writes an automatic one after a search of the
+  outbox has found none. That search, writing one while hers can't go, buying nothing for one that
+  the money can't finish, and the warnings are tested.
+- **Lost deadlines.** The planner never counts a check-in as lost, nor work that a link with the
+  money and the data would deliver in time, with half its sending time to spare and no lost work
+  ahead. Once it has found that a later deadline has to pass on a link, it picks none of the lost
+  work before that one for the link. Finding which have to pass, and when lost work has to leave its
+  money to another link, are tested.
 - **Allowances.** Every request is counted with the longest reply that the desk can give, and those
   bytes are booked in the journal before it's sent. No request takes a link's total, over all its
   calls, past the allowance, and none for work takes it into the part that's kept for check-ins.
-  Closing a call keeps that total. Carrying it from one run to the next is tested.
+  That part is your figure, or else a tenth and 100,000 at most. Closing a call keeps the total.
+  Carrying it from one run to the next is tested.
 - **Resuming.** An item goes on from the byte that the desk answers its offer with. Until it's next
   offered, it never goes back, and only skips what the desk says that it has. Each chunk is sent
   with the bytes that were read for it. The desk adds bytes only at their own offset, and asks for
-  the rest from the end of what it has synced. Reading the outbox's files, and the lines' wording
-  and parsing, are tested.
+  the rest from the end of what it has synced. A progress figure above an item's size counts as
+  nothing sent. Reading the outbox's files, and the lines' wording and parsing, are tested.
 - **Deliveries.** The running keeper only records a delivery after the desk's DONE for that item's
   id, and only removes an item whose delivery is recorded. The desk only says DONE, or puts an item
   in the inbox, once it has a receipt, and only writes one after its checksum has matched. Hashing
