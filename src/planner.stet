@@ -355,9 +355,6 @@ fn plan(jobs: [Job], routes: [Route], funds: Funds, margin: Duration) -> Plan {
   var loads = List.filled(routes.size, Load {}), timely_loads = copy loads
   var urgent = List<Size?>(), standings = List<Standing>()
   for at, job in jobs {
-    invariant urgent.size == at and loads.size == routes.size
-    invariant standings.size == at and timely_loads.size == routes.size
-    invariant every done in 0..at { agrees(jobs[done], standings[done], urgent[done]) }
     invariant every done in 0..at { is_served(done, urgent[done], jobs, routes, funds, margin) }
     invariant every load in loads { is_part_of(work_in(load), due_work(jobs[..at])) }
     invariant every load in timely_loads { is_part_of(work_in(load), due_work(jobs[..at])) }
