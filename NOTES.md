@@ -1,11 +1,10 @@
 # Notes
 
 ## Open questions
-- **Should a link that has a signal, but never answers, hold up the automatic check-in?** Here it
-  does, if it has the money and the data for her long one, though another link could send a short
-  one.
-- **Should a story pass lost work to save money?** Here it only passes to meet its deadline. Behind
-  a lost photograph on a cheap link, it dials the satellite if that would be in time.
+- **Should an urgent reply that the money can't finish be paid for on a cheap link?** Here it buys
+  nothing, though a routine one would buy what it could, as a routine draft does.
+- **Should a short urgent reply pass a long one that's older?** Here it only does if it would buy a
+  unit and the long one wouldn't. So with no `reply_budget`, a warning can wait for several calls.
 
 ## Rules that must always hold
 1. Photographs and drafts never use the money or the data kept for my check-ins, however the link's
@@ -20,6 +19,10 @@
 8. My dialer always gets its chance to put the line down before the next unit begins.
 9. A check-in that can't be sent never stops one that can.
 10. Work that will be late anyway never costs me a deadline that the keeper estimates it could meet.
+11. Replies never buy more than `reply_budget`, or use the money or data kept for my check-ins.
+12. A reply shows as received, at either end, only once it's whole and safe in my inbox, and it
+    lands there once.
+13. A reply never costs me a check-in or a deadline that the keeper estimates it could meet.
 
 ## Other rules
 - Check-ins go first, then items by deadline, and then routine drafts and photographs, oldest first.
@@ -28,8 +31,10 @@
 - An item whose deadline can't be met still dials, if the money left can pay for all of it. A draft
   or a photograph waits while that would leave too little for a deadline on another link.
 - A later deadline also passes lost work if the money or the data wouldn't cover both, even if the
-  lost work then can't be finished. It doesn't pass if another link will meet it. Work that no link
-  can finish counts as lost, and goes behind all the deadlines that a link is counted on for.
+  lost work then can't be finished. Work that no link can finish counts as lost, and goes behind all
+  the deadlines that a link is counted on for.
+- If another link will meet a deadline, it only passes lost work to spare an expensive call or unit.
+  The cheap link has to be one that would be counted on if the lost work weren't there.
 - A draft or a photograph buys units on an open call, however far off its deadline, if that call has
   the money and the data to finish it and no later one on a working link would.
 - A call starts by buying its minimum, or enough units to outlast `hang_up_time` if that's more. A
@@ -39,7 +44,9 @@
 - Automatic check-ins go out with nobody at the keyboard. Each says that it's automatic, and doesn't
   show that she is well.
 - Beside her own, an automatic check-in is only written once every link has been probed. A link
-  that's resting still has its signal.
+  that's resting still has its signal. A link whose last two dials went unanswered doesn't hold it
+  up, but it takes another link to make it worth writing. A dial that the keeper gave up for want
+  of anything to send doesn't count, and an answer or a restart clears the count.
 - A check-in that the money can't finish buys nothing, even on a cheap link. It fills paid time that
   no other item is paying for, after any check-in that can be finished.
 - `run` logs a check-in's shortage once in each run. After a crash, the commands take the call that
@@ -85,3 +92,24 @@
   its own file is damaged. Then it no longer counts as waiting.
 - A file's name can't have a line break, a tab or any other byte below a space.
 - The desk replaces nothing in its inbox: a second story.txt becomes 2-story.txt.
+
+## Other rules, for replies
+- Queuing a reply again without `--urgent` makes it routine. The newsroom's RECEIVED is when the
+  desk had the confirmation, and hers is when the reply was saved.
+- A deadline can't wait once it would dial. On an expensive call it then goes on to its end. A reply
+  only passes work that's paying if every savable deadline on that link can wait for all of it.
+- Replies pass a check-in that the money can't finish, since that only fills spare time.
+- A reply that buys nothing still passes work, or another reply, that would, if they all fit in the
+  paid time with half as much again to spare. One that bought the latest units may use them.
+- The 1,000 bytes that let an urgent reply pass are its whole size, and not what's left of it.
+- Replies, and asking, leave each queued deadline and check-in the money and the data for a new call,
+  even if it's late or its link has no signal. If the money is that tight, the deadline goes first.
+- For an urgent reply, a link whose calls have been failing gives way to one whose calls haven't. A
+  cheap one is still tried, if the money covers both. A dial is given up if a cheaper link turns up.
+- After a failed call that was only for a reply, the link rests from replies, and not from her items.
+- A check-in that's stuck behind a reply is treated as one behind work. But if it couldn't afford a
+  new call, that reply buys the unit within `reply_budget`, unless it's routine on an expensive link.
+- A long list of replies comes a page at a time, urgent ones first. While work is paying, or an urgent
+  reply is coming, each ask only brings one page.
+- A reply is also damaged twice if noise on the line spoils it twice at the same byte.
+- If her disk fills while a reply is coming, what has come is thrown away, to leave the ledger room.
