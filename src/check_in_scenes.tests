@@ -375,3 +375,27 @@ test "on any link, a check-in is delivered, or else she was told why and pays no
     expect printed_by("outbox").contains("too little") == was_warned
   })
 }
+
+test "a link that could take hers, but never answers, doesn't hold up the automatic check-in" {
+  in_the_field(with_allowance(5000), () => {
+    Field.set(:satellite, Conditions {})
+    Field.set(:mobile, Conditions { answers: false })
+    field.check_in_now(long_message)
+    keeper = start_keeper()
+    pass_minutes(10)
+    stop(keeper)
+    expect check_ins_received().size == 1 and printed_by("ledger").count(" met\n") == 1
+    expect printed_by("outbox").contains("6,033     0")
+  })
+}
+
+test "no automatic check-in is written for a link that isn't answering for hers" {
+  in_the_field(settings, () => {
+    Field.set(:mobile, Conditions { answers: false })
+    field.check_in_now("All well")
+    keeper = start_keeper()
+    pass_minutes(10)
+    stop(keeper)
+    expect not keeper.stdout().contains("automatic")
+  })
+}

@@ -211,24 +211,31 @@ fn Keeper.write_check_in_if_needed(edit self) {
   say("wrote an automatic check-in, due at {words.moment(@check_in_due())}")
 }
 
-// Says whether the links with a signal could send this message, but no check-in that's waiting.
+// Says whether a link with a signal could send this message but no check-in that's waiting, and the
+// only links that could send one of those aren't answering.
 fn Keeper.is_only_way_to_check_in(self, message: Str) -> Bool {
   // A link that has yet to be probed may be about to take hers.
   if @lines.any(line => line.has_signal is none) { return false }
 
   jobs = @backlog.jobs(@books.past, @check_in_due(), Clock.now())
-  for at, job in jobs {
-    if job.kind is :check_in and @could_send(at, job) { return false }
+  bytes_left = check_ins.contents(message, Clock.now()).size
+  automatic = Job { kind: :check_in, bytes_left, due_in: none }
+  var has_way = false
+  for at, line in @lines {
+    if line.has_signal != true { continue }
+    if @has_means_for_a_check_in(at, jobs) {
+      if not line.is_not_answering() { return false }
+    } else if @route(at).has_means_for(jobs.size, automatic, @funds()) {
+      has_way = true
+    }
   }
 
-  bytes_left = check_ins.contents(message, Clock.now()).size
-  @could_send(jobs.size, Job { kind: :check_in, bytes_left, due_in: none })
+  has_way
 }
 
-// Says whether a link with a signal has the money and the data for the job at this position.
-fn Keeper.could_send(self, position: Size, job: Job) -> Bool {
-  for at, line in @lines {
-    if line.has_signal == true and @route(at).has_means_for(position, job, @funds()) { return true }
+fn Keeper.has_means_for_a_check_in(self, at: Size, jobs: [Job]) -> Bool {
+  for position, job in jobs {
+    if job.kind is :check_in and @route(at).has_means_for(position, job, @funds()) { return true }
   }
 
   false

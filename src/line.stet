@@ -28,6 +28,7 @@ pub type Line {
   pub call: LiveCall? = none,
   failures: Size = 0,
   wasted_calls: Size = 0,
+  unanswered_dials: Size = 0,  // in a row
   resting_until: MonotonicTime = MonotonicTime.distant_past(),
   measured: (Int, MonotonicTime)? = none,
   bad_spell: BadSpell = BadSpell {},
@@ -67,6 +68,9 @@ pub fn Line.recent_failures(self, now: MonotonicTime) -> Size {
 
 fn Line.has_failed_lately(self, now: MonotonicTime) -> Bool { now - @resting_until < memory }
 
+// Says whether its last two dials went unanswered.
+pub fn Line.is_not_answering(self) -> Bool { @unanswered_dials >= 2 and @call?.answered_at is none }
+
 // The desk has confirmed bytes that it didn't have, so the link works.
 pub fn Line.note_progress(edit self, now: MonotonicTime) {
   (@failures, @wasted_calls) = (0, 0)
@@ -87,8 +91,10 @@ pub fn Line.end_call(edit self, booked: ledger.Call, now: MonotonicTime) -> ledg
   live = @call.take() else panic("only a call that was dialed can end")
   bill = live.bill(booked, @link.tariff, now)
   @probe_at = now
+  if live.answered_at is not none { @unanswered_dials = 0 }
   if live.ending is some(:hung_up) { return bill }
 
+  if live.answered_at is none { @unanswered_dials += 1 }
   if not @has_failed_lately(now) { @bad_spell = BadSpell {} }
   @failures += 1
   if bill.cost() > 0 and not live.has_delivered_bytes {

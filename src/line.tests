@@ -97,3 +97,21 @@ test "once a call is answered, anything but a reply is garbled" {
   var live = LiveCall.new(satellite, 0, :work, story, now)
   expect live.hear("CONNECT\nNO CARRIER\n", now) == [:answered, :news(:garbled)]
 }
+
+test "a link isn't answering from its second unanswered dial in a row, until it next answers" {
+  now = Clock.monotonic()
+  var line = Line.new(satellite)
+  endings: [ledger.Outcome?] = [none, :hung_up, :stalled]
+  for ending in endings {
+    expect not line.is_not_answering()
+    line.dial([], now)
+    if edit line.call is some(live) { live.ending = ending }
+    _ = line.end_call(booked, now)
+  }
+
+  expect line.is_not_answering()
+  line.dial(["CONNECT\n"], now)
+  expect not line.is_not_answering()
+  _ = line.end_call(booked, now)
+  expect not line.is_not_answering()
+}
