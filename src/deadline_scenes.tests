@@ -197,3 +197,22 @@ test "a lost photograph on one link doesn't spend what a story needs on another"
     expect has_arrived("a.jpg", 100_000) == (for_work >= 9)
   })
 }
+
+test "whenever it's due, a story behind a lost photograph on a cheap link doesn't dial the satellite" (
+  spare: Seconds,
+  kilobytes: Kilobytes,
+) {
+  set_time_limit(120s)
+  in_the_field(() => {
+    Field.set(:mobile, Conditions {})
+    Field.set(:satellite, Conditions {})
+    enqueue("photo a.jpg --within 0s", 700_000)
+    keeper = start_keeper()
+    wait(10s)
+    enqueue("draft story --within {25 + spare * 3}s", kilobytes * 1000)
+    pass_minutes(3)
+    stop(keeper)
+    expect printed_by("ledger").contains("000  met") and has_arrived("a.jpg", 700_000)
+    expect not keeper.stdout().contains("satellite: dialing")
+  })
+}

@@ -124,6 +124,11 @@ fn Route.time_to_redial(self) -> Duration {
   if @stage is :online(_) { @hang_up_time + @link.dial_delay } else { 0s }
 }
 
+// Returns how long before its deadline the load can no longer wait for this link.
+fn Route.last_chance(self, load: Load, margin: Duration) -> Duration {
+  @time_needed(load) + margin + @time_to_redial()
+}
+
 // Returns what the load would add to the bill. It goes by the settings' speed, or one slow call
 // could make a link look too dear to ever be tried again.
 fn Route.quote(self, load: Load, extra_time: Duration = 0s) -> Money {
@@ -275,6 +280,38 @@ fn Standing.route(self) -> Size? {
   }
 }
 
+// For a job that's counting on an expensive link, returns a cheap one where it should pass the lost
+// work instead. While the expensive call `can_wait`, the job keeps a turn that would be in time.
+fn cheap_way_past(
+  at: Size,
+  job: Job,
+  due_in: Duration,
+  routes: [Route],
+  loads: [Load],
+  timely_loads: [Load],
+  funds: Funds,
+  can_wait: Bool,
+) -> Size? {
+  require loads.size == routes.size, timely_loads.size == routes.size
+
+  for cheap, route in routes {
+    if not route.link.is_cheap or loads[cheap] == timely_loads[cheap] { continue }
+    (in_turn, passing) = (loads[cheap].plus(job), timely_loads[cheap].plus(job))
+    is_safe =
+      route.time_expected(in_turn) <= due_in and route.can_finish_safely(job, in_turn, funds)
+    if can_wait and is_safe and route.carrying != at { continue }
+    if not route.can_finish(job, passing, funds) or route.time_expected(passing) > due_in {
+      continue
+    }
+
+    // `best_route` alone would prefer an expensive dial that's under way, whose units are booked.
+    is_sure = route.failures == 0 and route.time_needed(passing) <= due_in
+    if is_sure or best_route(at, job, due_in, routes, timely_loads, funds) == cheap { return cheap }
+  }
+
+  none
+}
+
 // `loads` are each link's earlier deadlines, and `timely_loads` are those without the lost work.
 fn standing_of(
   at: Size,
@@ -283,6 +320,7 @@ fn standing_of(
   loads: [Load],
   timely_loads: [Load],
   funds: Funds,
+  margin: Duration,
 ) -> Standing {
   require loads.size == routes.size, timely_loads.size == routes.size
   claim if result.route() is some(best) {
@@ -320,7 +358,13 @@ fn standing_of(
   if in_turn is some(best) {
     (route, load) = (routes[best], loads[best].plus(job))
     has_means = loads[best] == timely_loads[best] or route.can_finish_safely(job, load, funds)
-    if has_means and route.time_expected(load) <= due_in { return :in_turn(best) }
+    if has_means and route.time_expected(load) <= due_in {
+      is_paid_for = route.stage is :online(_) and route.quote(load, route.hang_up_time) == 0
+      if route.link.is_cheap or is_paid_for { return :in_turn(best) }
+      can_wait = route.stage is :idle and due_in > route.last_chance(load, margin)
+      cheap = cheap_way_past(at, job, due_in, routes, loads, timely_loads, funds, can_wait)
+      return :passing(cheap else return :in_turn(best))
+    }
   }
 
   best = best_route(at, job, due_in, routes, timely_loads, funds) else return :lost(in_turn)
@@ -364,7 +408,7 @@ fn plan(jobs: [Job], routes: [Route], funds: Funds, margin: Duration) -> Plan {
       each_load_is_easier(routes, timely_loads, job, due_work(jobs[..=at]), funds)
     }
 
-    standing = standing_of(at, job, routes, loads, timely_loads, funds)
+    standing = standing_of(at, job, routes, loads, timely_loads, funds, margin)
     var needed: Size? = none
     if job.due_in is some(due_in) and standing.route() is some(best) {
       route = routes[best]
@@ -376,7 +420,7 @@ fn plan(jobs: [Job], routes: [Route], funds: Funds, margin: Duration) -> Plan {
       is_last_call = route.stage is :online(_)
         and job.kind is not :check_in
         and not routes.any(other => other.could_finish_later(job, loads[best], funds))
-      last_chance = route.time_needed(loads[best]) + margin + route.time_to_redial()
+      last_chance = route.last_chance(loads[best], margin)
       if standing is :passing(_) or is_begun or is_last_call or due_in <= last_chance {
         needed = best
       }

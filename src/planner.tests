@@ -290,3 +290,13 @@ test "on any link, lost work only pays if that leaves the money for a deadline o
   pays = orders(jobs, [other, satellite], Money.units(for_work * 100))[0].payer == 0
   if for_work >= 9 { expect pays == (cost + 9 <= for_work) }
 }
+
+test "a deadline passes lost work on a cheap link only if that spares an expensive call" {
+  // The lost work has ten minutes to go, and the satellite would dial with 250 s left.
+  lost = Job { ..photo, bytes_left: 30_000_000, due_in: 0s }
+  call = Route { ..mobile, stage: :online(10s), units_bought: 1, paid_for: 0, carrying: 0 }
+  dialing = Route { ..satellite, stage: :dialing(20s), units_bought: 2, paid_for: 1 }
+  expect payers([lost, draft(each(240s, 500s))], [call, each(satellite, dialing)]) == "mobile 1"
+  expect payers([lost, draft(700s)], [call, satellite]) == "mobile 0"
+  expect orders([lost, draft(240s)], [call, on_satellite])[0].cargo == 0
+}
