@@ -76,7 +76,7 @@ wait there: unless that work is worth the next unit itself, the keeper hangs up 
 | `deadline_margin` (5m) | How early an item should arrive. Half its sending time is allowed on top |
 | `hang_up_time` (4s) | How long before a unit begins to start hanging up. The dialer is killed after three quarters of it |
 | `probe_every` (10s) | How often to ask whether an idle link has a signal |
-| `patience` (45s) | How long to wait for the desk's reply, or for a dial that's overdue. It has to cover the desk's copying and checking your largest file |
+| `patience` (45s) | How long to wait for the desk's response, or for a dial that's overdue. It has to cover the desk's copying and checking your largest file |
 | A link's `name`, `dial_delay`, `bytes_per_second` | What the dialer calls it, how long it takes to answer, and the speed at which it usually moves a file. Forecasts are only as true as that |
 | Its `unit`, `unit_price`, `minimum_units` (1) | Its billing unit, the price of one, which may be 0, and its minimum charge. They're counted from the answer |
 | Its `allowance_bytes` (no limit), `check_in_bytes` | The data that it may carry in all, and the part of that kept for check-ins. Unless you give a figure, which may be 0, that's a tenth, rounded down, and 100,000 at most. What ssh or PPP adds isn't counted, so leave room |
@@ -123,7 +123,7 @@ These are **proved,** for every input. Each ends with what's only tested.
   that dial up, which links count as cheap, and sending routine items on them, are tested.
 - **Deadlines and check-ins.** Suppose that no link that an item could use has time to spare for it,
   and that a working link has the money and the data for it and for the check-ins and deadlines
-  ahead of it, counting the hang-up and the likely requests and replies. Then the planner gives it a
+  ahead of it, counting the hang-up and the likely requests and responses. Then the planner gives it a
   link, one that's in time by its estimates if that one would be, and has that link paid for. The
   exceptions are a link that's being dialed for something else, one where a check-in is stuck behind
   work, and one where lost work comes first while another link has work that can be in time. Apart
@@ -145,7 +145,7 @@ These are **proved,** for every input. Each ends with what's only tested.
   ahead. Once it has found that a later deadline has to pass on a link, it picks none of the lost
   work before that one for the link. Finding which have to pass, and when lost work has to leave its
   money to another link, are tested.
-- **Allowances.** Every request is counted with the longest reply that the desk can give, and those
+- **Allowances.** Every request is counted with the longest response that the desk can give, and those
   bytes are booked in the journal before it's sent. No request takes a link's total, over all its
   calls, past the allowance, and none for work takes it into the part that's kept for check-ins.
   That part is your figure, or else a tenth and 100,000 at most. Closing a call keeps the total.

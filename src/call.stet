@@ -37,7 +37,7 @@ pub fn LiveCall.new(
 }
 
 // Takes what the dialer has printed. Before its CONNECT line that's a modem's chatter, and after it
-// the desk's replies.
+// the desk's responses.
 pub fn LiveCall.hear(edit self, bytes: [u8], now: MonotonicTime) -> List<Event> {
   claim @answered_at == old @answered_at or @answered_at == now
   claim @number == old @number and @bytes_used == old @bytes_used
@@ -48,8 +48,8 @@ pub fn LiveCall.hear(edit self, bytes: [u8], now: MonotonicTime) -> List<Event> 
     if byte == '\n' {
       line = replace(edit @unfinished_line, [])
       if @hear_line(line.trim(), now) is some(event) { events.push(event) }
-    } else if @unfinished_line.size <= wire.max_reply_bytes {
-      // A longer line can't be a reply, and only its start matters.
+    } else if @unfinished_line.size <= wire.max_response_bytes {
+      // A longer line can't be a response, and only its start matters.
       @unfinished_line.push(byte)
     }
   }
@@ -60,7 +60,7 @@ pub fn LiveCall.hear(edit self, bytes: [u8], now: MonotonicTime) -> List<Event> 
 // The desk has said DONE for each item that these events deliver.
 spec fn are_confirmed(events: [Event]) -> Bool {
   every event in events {
-    if event is :news(:delivered(item)) { wire.parse_reply returned some(:done(item.id)) }
+    if event is :news(:delivered(item)) { wire.parse_response returned some(:done(item.id)) }
   }
 }
 
@@ -71,8 +71,8 @@ fn LiveCall.hear_line(edit self, line: [u8], now: MonotonicTime) -> Event? {
     return :answered
   }
 
-  reply = wire.parse_reply(line) else return :news(:garbled)
-  :news(@transfer.hear(reply, now))
+  response = wire.parse_response(line) else return :news(:garbled)
+  :news(@transfer.hear(response, now))
 }
 
 pub fn LiveCall.count_traffic(edit self, bytes: Size) {

@@ -202,8 +202,8 @@ fn Keeper.send(edit self, at: Size, item: Item) {
 fn Keeper.transmit(edit self, at: Size, bytes: [u8], traffic: Size, room: Int) {
   proved require is_answered(self, at)
 
-  // The traffic covers both the request and its reply.
-  proved require bytes.size + wire.max_reply_bytes <= traffic <= room
+  // The traffic covers both the request and its response.
+  proved require bytes.size + wire.max_response_bytes <= traffic <= room
   claim has_same_terms(old self, self, at)
   claim bytes_carried(self, at) == bytes_carried(old self, at) + if succeeds { traffic } else { 0 }
   claim Dialer.send.calls.size <= 1
@@ -228,7 +228,7 @@ fn Keeper.transmit(edit self, at: Size, bytes: [u8], traffic: Size, room: Int) {
 }
 
 fn Keeper.hear(edit self, at: Size, bytes: [u8]) {
-  claim before Keeper.finish_item(_, _, item) { wire.parse_reply returned some(:done(item.id)) }
+  claim before Keeper.finish_item(_, _, item) { wire.parse_response returned some(:done(item.id)) }
 
   for event in @live(at).hear(bytes, Clock.monotonic()) {
     match event {

@@ -34,7 +34,7 @@ pub data Config {
   deadline_margin: Duration,  // how early an item should arrive
   hang_up_time: HangUpTime,   // how long before a unit begins to start hanging up
   probe_every: Duration,
-  patience: Duration,  // how long to wait for a reply, or for a dial that's overdue
+  patience: Duration,  // how long to wait for a response, or for a dial that's overdue
   links: List<Link>,
 }
 

@@ -7,15 +7,15 @@
 import error
 import io
 import ./item { Fingerprint }
-import ./wire { Offer, Reply }
+import ./wire { Offer, Response }
 
 type Desk { folder: Path }
 
 // Answers the requests on standard input, until it ends.
 pub fn serve(folder: Path) {
-  // Each reply is what `receive` has just answered.
+  // Each response is what `receive` has just answered.
   claim before io.write_stdout(line) {
-    last Desk.receive returned reply and line == reply.line().bytes
+    last Desk.receive returned response and line == response.line().bytes
   }
 
   io.make_folders("{folder}/partial")
@@ -25,7 +25,7 @@ pub fn serve(folder: Path) {
   var input = io.stdin(), current: Offer? = none
   while read_line(edit input) is some(line) {
     request = wire.parse_request(line) else fail error.other("a request is garbled")
-    reply = match request {
+    response = match request {
       :offer(offer) => {
         current = offer
         desk.receive(offer, 0, [])
@@ -42,7 +42,7 @@ pub fn serve(folder: Path) {
       }
     }
 
-    io.write_stdout(reply.line())
+    io.write_stdout(response.line())
   }
 }
 
@@ -58,7 +58,7 @@ fn Desk.partial(self, offer: Offer) -> Path { "{@folder}/partial/{offer.id}" }
 fn Desk.receipt(self, offer: Offer) -> Path { "{@folder}/receipts/{offer.id}" }
 
 // Saves whichever of these bytes are the next that the item needs.
-fn Desk.receive(self, offer: Offer, offset: Size, bytes: [u8]) -> Reply {
+fn Desk.receive(self, offer: Offer, offset: Size, bytes: [u8]) -> Response {
   // An item is only given a receipt, put in the inbox or confirmed once it has matched its id, now
   // or in an earlier call.
   claim before io.save(_, _, _) { last is_intact(_, offer) returned true }

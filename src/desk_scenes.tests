@@ -72,8 +72,8 @@ test "a garbled call is ended" {
 test "two calls can carry the same item at once" {
   with_desk(() => {
     requests = "{offer}DATA 0 4\n0123DATA 4 6\n456789"
-    replies = simulate(only: [], () => tasks.map_index(2, _ => call(requests)))
-    expect replies.all(reply => reply.ends_with("DONE {id}\n"))
+    responses = simulate(only: [], () => tasks.map_index(2, _ => call(requests)))
+    expect responses.all(response => response.ends_with("DONE {id}\n"))
     expect read_file("news/inbox/story") == "0123456789" and read_file("news/inbox/2-story") is none
   })
 }
@@ -81,8 +81,8 @@ test "two calls can carry the same item at once" {
 test "whatever fails, a confirmed item is in the inbox, and it arrives once" {
   with_desk(() => {
     requests = "{offer}DATA 0 4\n0123DATA 4 6\n456789"
-    replies = simulate(() => call(requests))
-    if not replies.contains("DONE") {
+    responses = simulate(() => call(requests))
+    if not responses.contains("DONE") {
       // A power cut can leave rubbish in a partial file, which costs one more try.
       if call(requests).contains("BAD") { _ = call(requests) }
     }

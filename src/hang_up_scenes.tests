@@ -90,7 +90,7 @@ test "a hang-up that's shorter than the keeper's longest sleep still starts in t
   in_the_field(hasty, () => {
     Field.set(:satellite, Conditions { hangs_up_in: 100ms })
 
-    // The draft's last reply, and so each later tick, comes at a different part of the second.
+    // The draft's last response, and so each later tick, comes at a different part of the second.
     enqueue("draft story --within 0s", each(2000, 2300, 2600))
     keeper = start_keeper()
     pass_minutes(2)

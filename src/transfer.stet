@@ -1,8 +1,8 @@
-// The keeper's side of the talk on one call: what to ask next, and what each reply means. It uses
-// no ports.
+// The keeper's side of the talk on one call: what to ask next, and what each response means. It
+// uses no ports.
 import ./config { Speed }
 import ./item { Id, Item }
-import ./wire { ChunkSize, Offer, Reply, Request }
+import ./wire { ChunkSize, Offer, Response, Request }
 
 // A few chunks are kept in flight, to hide a satellite's round trip. They're sized to take about
 // `target_delay` in all, which is about the longest that a check-in waits behind a photograph.
@@ -16,8 +16,8 @@ const max_first_chunk_bytes = 4096
 // The link's speed is measured over stretches of at least this long.
 const sample_time = 15s
 
-pub const offer_traffic = wire.max_offer_bytes + wire.max_reply_bytes
-const chunk_overhead = wire.max_chunk_line_bytes + wire.max_reply_bytes
+pub const offer_traffic = wire.max_offer_bytes + wire.max_response_bytes
+const chunk_overhead = wire.max_chunk_line_bytes + wire.max_response_bytes
 
 // With this much allowance left, a link can offer any item and send some of it.
 pub const min_room = 512
@@ -27,7 +27,7 @@ pub type News =
   | delivered(Item)
   | rejected(Item)  // the desk has thrown away what it had
   | nothing
-  | garbled  // no working desk would reply so
+  | garbled  // no working desk would respond so
 
 // Where the next chunk starts. Only the desk knows that at first, so nothing follows an offer until
 // it's answered.
@@ -60,7 +60,7 @@ pub fn Transfer.new(speed: Speed, now: MonotonicTime) -> Transfer {
   Transfer { chunk_size: speed.clamp(min_chunk_bytes, max_first_chunk_bytes), quiet_since: now }
 }
 
-// Returns the most of a link's allowance that a request and its reply can use.
+// Returns the most of a link's allowance that a request and its response can use.
 pub fn traffic(request: Request) -> Size {
   match request {
     :offer(_) => offer_traffic
@@ -79,7 +79,7 @@ pub fn Transfer.traffic_in_flight(self) -> Int {
   @in_flight.map(sent => traffic(sent.request)).sum()
 }
 
-// Returns when the wait for the next reply began, or none if no reply is owed.
+// Returns when the wait for the next response began, or none if no response is owed.
 pub fn Transfer.waiting_since(self) -> MonotonicTime? {
   if @in_flight.is_empty() { none } else { @quiet_since }
 }
@@ -108,7 +108,7 @@ spec fn Transfer.next_byte_of(self, wanted: Item) -> Int? {
 }
 
 // Returns the next request that advances `wanted`, or none if it has to wait. Another item's
-// requests are all answered first, so that each reply is about the current item.
+// requests are all answered first, so that each response is about the current item.
 pub fn Transfer.next_request(edit self, wanted: Item, room: Int, now: MonotonicTime) -> Request? {
   claim if result is some(request) { traffic(request) <= room }
   claim @awaited == if result is none { old @awaited } else { old @awaited + [wanted] }
@@ -129,7 +129,7 @@ pub fn Transfer.next_request(edit self, wanted: Item, room: Int, now: MonotonicT
 
   claim if result is none { identical(self, old self) }
 
-  // With room to spare and no reply owed, it only stops at the item's end.
+  // With room to spare and no response owed, it only stops at the item's end.
   claim if (old @awaited).is_empty() and room >= min_room and result is none {
     @next_byte_of(wanted) is some(offset) and offset >= wanted.size
   }
@@ -164,28 +164,32 @@ pub fn Transfer.withdraw_chunk(edit self) {
   @position = :finished
 }
 
-pub fn Transfer.hear(edit self, reply: Reply, now: MonotonicTime) -> News {
+pub fn Transfer.hear(edit self, response: Response, now: MonotonicTime) -> News {
   // Only the desk's word, about that very item, makes a delivery.
-  claim if result is :delivered(item) { reply == :done(item.id) }
+  claim if result is :delivered(item) { response == :done(item.id) }
 
   claim @awaited == (old @awaited)[min(old @awaited.size, 1)..]
 
   // An item resumes at the very byte that the desk asks for.
-  claim if old @item is some(item) and reply is :have(bytes) and bytes < item.size {
+  claim if old @item is some(item) and response is :have(bytes) and bytes < item.size {
     if old @position is :offered and old @awaited.size > 0 { @next_byte_of(item) == bytes }
   }
 
   // From there it never goes back, and only skips what the desk says that it has.
   claim if old @position is :at(before) and @position is :at(after) {
     after
-      == if reply is :have(bytes) and result is not :garbled { max(before, bytes) } else { before }
+      == if response is :have(bytes) and result is not :garbled {
+        max(before, bytes)
+      } else {
+        before
+      }
   }
 
   // While the desk keeps up, it isn't offered again.
   claim if old @position is :at(_)
       and old @in_flight.first() is some(first)
       and first.request is :chunk(offset, size) {
-    if reply is :have(bytes) and bytes >= offset + size { @position is :at(_) }
+    if response is :have(bytes) and bytes >= offset + size { @position is :at(_) }
   }
 
   answered = @in_flight.pop_front() else return :garbled
@@ -198,7 +202,7 @@ pub fn Transfer.hear(edit self, reply: Reply, now: MonotonicTime) -> News {
   @quiet_since = now
   if @position is :finished { return :nothing }
   sent_end = if answered.request is :chunk(offset, size) { offset + size } else { 0 }
-  match reply {
+  match response {
     :done(id) if id != item.id => :garbled
     :have(bytes) if bytes >= item.size => :garbled
     :done(_) => {

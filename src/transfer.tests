@@ -57,7 +57,7 @@ test "an item that the desk has thrown away is offered afresh" {
   (a, now) = (photo("a", 2000), Clock.monotonic())
   var transfer = resumed(a, 0, now)
   _ = transfer.requests(a, now)
-  expect transfer.hear(each(Reply.bad, :have(0)), now) == :rejected(a)
+  expect transfer.hear(each(Response.bad, :have(0)), now) == :rejected(a)
   expect transfer.hear(:have(0), now) == :nothing
   expect transfer.requests(a, now).starts_with("OFFER")
 }
@@ -67,7 +67,7 @@ test "a reply that makes no sense is garbled" {
   var transfer = resumed(a, 0, now)
   expect transfer.hear(:done(a.id), now) == :garbled
   _ = transfer.requests(a, now)
-  expect transfer.hear(each(Reply.done(photo("b", 1).id), :have(2000)), now) == :garbled
+  expect transfer.hear(each(Response.done(photo("b", 1).id), :have(2000)), now) == :garbled
 }
 
 test "a chunk is cut to fit the allowance" {
@@ -124,7 +124,7 @@ fn Wanted.item(self) -> Item {
 // The far end of a call: the requests on their way, and how much the desk has of each item.
 type FarEnd { on_the_way: Deque<(Wanted, Request)> = Deque(), saved: List<Size> = [0, 0, 0] }
 
-fn FarEnd.answer(edit self) -> Reply? {
+fn FarEnd.answer(edit self) -> Response? {
   (wanted, request) = try @on_the_way.pop_front()
   edit saved = @saved[Int(wanted)]
   if request is :chunk(offset, size) and offset <= saved { saved = max(saved, offset + size) }
@@ -141,10 +141,10 @@ test "a transfer agrees with a plain list of requests, and always gets to the en
       :want(wanted) => if transfer.next_request(wanted.item(), plenty, now) is some(request) {
         far.on_the_way.push_back((wanted, request))
       }
-      :answer => if far.answer() is some(reply) {
-        news = transfer.hear(reply, now)
+      :answer => if far.answer() is some(response) {
+        news = transfer.hear(response, now)
         expect news is not :garbled
-        if news is :delivered(delivered) { expect reply == :done(delivered.id) }
+        if news is :delivered(delivered) { expect response == :done(delivered.id) }
       }
       :other_call_sends(wanted) => {
         far.saved[Int(wanted)] = min(far.saved[Int(wanted)] + 1500, wanted.item().size)

@@ -1,5 +1,6 @@
-// What the keeper and the desk say to each other. Each request is a line, and gets a line in reply,
-// in order. It's terse, since a satellite phone carries only a few hundred bytes a second.
+// What the keeper and the desk say to each other. Each request is a line, and gets a line in
+// response, in order. It's terse, since a satellite phone carries only a few hundred bytes a
+// second.
 import ./item { Id, Name }
 
 pub data Offer { id: Id, size: Size, name: Name }
@@ -11,7 +12,7 @@ pub type Request =
   | offer(Offer)                          // begin or resume this item
   | chunk(offset: Size, size: ChunkSize)  // this many of its bytes follow the line
 
-pub type Reply =
+pub type Response =
   | have(Size)  // the desk has saved this much, and needs the rest
   | done(Id)    // the desk has saved all of it, and it matches its id
   | bad         // it didn't match, and the desk has thrown it away
@@ -19,7 +20,7 @@ pub type Reply =
 // These bounds include the line's ending.
 pub const max_offer_bytes = 320
 pub const max_chunk_line_bytes = 32
-pub const max_reply_bytes = 40
+pub const max_response_bytes = 40
 
 pub fn Request.line(self) -> Text {
   claim result.size <= if self is :offer(_) { max_offer_bytes } else { max_chunk_line_bytes }
@@ -30,8 +31,8 @@ pub fn Request.line(self) -> Text {
   }
 }
 
-pub fn Reply.line(self) -> Text {
-  claim result.size <= max_reply_bytes
+pub fn Response.line(self) -> Text {
+  claim result.size <= max_response_bytes
 
   match self {
     :have(size) => "HAVE {size}\n"
@@ -57,7 +58,7 @@ pub fn parse_request(line: [u8]) -> Request? {
 }
 
 // Reads a line that has no ending.
-pub fn parse_reply(line: [u8]) -> Reply? {
+pub fn parse_response(line: [u8]) -> Response? {
   match (try line.utf8()).cut(' ') {
     ("HAVE", some(size)) => :have(try parse_size(size))
     ("DONE", some(id)) => :done(try Id.of(id))
@@ -76,14 +77,14 @@ test "each request reads back, and is within its bound" (size: Size, chunk: Chun
 }
 
 test "each reply reads back, and is within its bound" (size: Size) {
-  for reply in [Reply.have(size), :done(item.id_of("a", "")), :bad] {
-    line = reply.line()
-    expect parse_reply(line.trim_suffix("\n")) == reply and line.size <= max_reply_bytes
+  for response in [Response.have(size), :done(item.id_of("a", "")), :bad] {
+    line = response.line()
+    expect parse_response(line.trim_suffix("\n")) == response and line.size <= max_response_bytes
   }
 }
 
 test "other lines are refused" {
   expect parse_request(each("", "DATA 0 0", "DATA -1 5", "DATA 0 262145", "OFFER ab 1 x")) is none
   expect parse_request("OFFER {"a".repeat(32)} 1 ../x") is none
-  expect parse_reply(each("", "HAVE", "HAVE -1", "DONE x", "NO CARRIER")) is none
+  expect parse_response(each("", "HAVE", "HAVE -1", "DONE x", "NO CARRIER")) is none
 }
