@@ -1,34 +1,25 @@
-// The newsroom's end of a call. It keeps nothing in memory but the latest offer, so a transfer can
-// break anywhere and resume on any link, even while an older call is still open.
-//
-//   partial/ID   what has arrived of an item
-//   receipts/ID  the item arrived whole, even if an editor has since moved it
-//   inbox/NAME   the items, for the editors
+// The newsroom's end of a call. It keeps nothing in memory but the latest offer.
 import error
 import io
-import ./item { Fingerprint }
-import ./wire { Offer, Response }
-
-type Desk { folder: Path }
+import ./inbox { Inbox }
+import ./wire { Offer }
 
 // Answers the requests on standard input, until it ends.
 pub fn serve(folder: Path) {
   // Each response is what `receive` has just answered.
   claim before io.write_stdout(line) {
-    last Desk.receive returned response and line == response.line().bytes
+    last Inbox.receive returned response and line == response.line().bytes
   }
 
-  io.make_folders("{folder}/partial")
-  io.make_folders("{folder}/receipts")
-  io.make_folders("{folder}/inbox")
-  desk = Desk { folder }
+  box = Inbox { folder }
+  box.make_folders()
   var input = io.stdin(), current: Offer? = none
   while read_line(edit input) is some(line) {
     request = wire.parse_request(line) else fail error.other("a request is garbled")
     response = match request {
       :offer(offer) => {
         current = offer
-        desk.receive(offer, 0, [])
+        box.receive(offer, 0, [])
       }
       :chunk(offset, size) => {
         offer = current else fail error.other("data came before any offer")
@@ -36,7 +27,7 @@ pub fn serve(folder: Path) {
 
         // If the call drops in the middle of a chunk, the part that came is still worth keeping.
         arrived = min(input.fill(size), size)
-        answer = desk.receive(offer, offset, input.buffered()[..arrived])
+        answer = box.receive(offer, offset, input.buffered()[..arrived])
         input.skip(arrived)
         answer
       }
@@ -52,101 +43,4 @@ fn read_line(edit input: io.Reader) -> List<u8>? {
   start = input.position()
   line = try input.read_until('\n', wire.max_offer_bytes)
   if input.position() > start + line.size { line } else { none }
-}
-
-fn Desk.partial(self, offer: Offer) -> Path { "{@folder}/partial/{offer.id}" }
-fn Desk.receipt(self, offer: Offer) -> Path { "{@folder}/receipts/{offer.id}" }
-
-// Saves whichever of these bytes are the next that the item needs.
-fn Desk.receive(self, offer: Offer, offset: Size, bytes: [u8]) -> Response {
-  // An item is only given a receipt, put in the inbox or confirmed once it has matched its id, now
-  // or in an earlier call.
-  claim before io.save(_, _, _) { last is_intact(_, offer) returned true }
-  claim before Desk.move_to_inbox(_, moved) { moved == offer and has_receipt(@receipt(offer)) }
-  claim if succeeds and result is :done(id) { id == offer.id and has_receipt(@receipt(offer)) }
-
-  // It's only thrown away if it didn't match.
-  claim before io.remove(_, _) { is_intact returned false or has_receipt(@receipt(offer)) }
-  claim if succeeds and result is :bad { last is_intact(_, offer) returned false }
-
-  // Each byte is saved at its own offset, once.
-  claim before io.Appender.add(part, added) {
-    offset <= part.size < offset + bytes.size and added == bytes[part.size - offset..]
-  }
-
-  // It asks for the rest from the end of what's synced, having kept all that follows on from what
-  // it had.
-  claim if succeeds and result is :have(size) {
-    size < offer.size
-      and not (offset <= size < offset + bytes.size)
-      and any io.Appender.sync(part) returned _ { part.size == size }
-  }
-
-  // The lock is never held while waiting for the link, so a dead call can't hold up a new one.
-  _lock = io.lock("{@folder}/")
-  receipt = @receipt(offer)
-  if not io.exists(receipt) {
-    var part = io.open_appender(@partial(offer))
-    if offset <= part.size < offset + bytes.size { part.add(bytes[part.size - offset..]) }
-    part.sync()
-    if part.size < offer.size { return :have(part.size) }
-
-    // If an earlier call's sync failed, its bytes may read back and yet not be on the disk. The
-    // keeper is about to drop its own copy, so ours is written afresh.
-    io.save_with(@partial(offer), add => part.file.read_with(add))
-    if not is_intact(io.open(@partial(offer)), offer) {
-      io.remove(@partial(offer))
-      return :bad
-    }
-
-    // The receipt comes first, so that a crash can't put an item in the inbox twice.
-    io.save(receipt, "{offer.name}\n")
-  }
-
-  if io.exists(@partial(offer)) { @move_to_inbox(offer) }
-
-  // A run that was killed may have moved it there, and not synced the move.
-  io.sync("{@folder}/inbox")
-  :done(offer.id)
-}
-
-spec fn has_receipt(receipt: Path) -> Bool {
-  io.exists(receipt) returned true or io.save(receipt) returned _
-}
-
-fn is_intact(file: io.File, offer: Offer) -> Bool {
-  claim if succeeds {
-    last Fingerprint.id returned id and result == (id == offer.id)
-  }
-
-  var fingerprint = Fingerprint.new(offer.name)
-  file.read_with(piece => fingerprint.add(piece))
-  fingerprint.id() == offer.id
-}
-
-// Nothing in the inbox is replaced. Later versions of story.txt become 2-story.txt and so on.
-fn Desk.move_to_inbox(self, offer: Offer) {
-  claim never uses files except [files.read, io.sync, io.rename_new, io.remove]
-
-  // Our copy only goes once the inbox has one.
-  claim before io.remove(path, _) {
-    path == @partial(offer) and last is_intact(_, offer) returned true
-  }
-
-  claim if succeeds { io.rename_new returned _ or io.remove returned _ }
-
-  var name: Text = offer.name, version = 1
-  while io.stat_no_follow("{@folder}/inbox/{name}") is some(taken) {
-    // A power cut during the move can leave the item under both names.
-    is_candidate = taken.kind is :file and taken.size == offer.size
-    if is_candidate and is_intact(io.open("{@folder}/inbox/{name}"), offer) {
-      io.sync("{@folder}/inbox")
-      return io.remove(@partial(offer))
-    }
-
-    version += 1
-    name = "{version}-{offer.name.last_bytes(230)}"  // This leaves room for the number.
-  }
-
-  io.rename_new(@partial(offer), "{@folder}/inbox/{name}")
 }
