@@ -1,4 +1,4 @@
-// The commands that she types while the keeper runs, or while it doesn't.
+// The commands that she and her editors type, while the keeper runs or while it doesn't.
 import cli
 import error
 import io
@@ -10,6 +10,7 @@ import ./config { Config }
 import ./history { History }
 import ./item { Item, Kind, Name }
 import ./journal
+import ./mailbag { Mailbag, Queued }
 import ./outbox { Outbox }
 import ./report
 
@@ -28,14 +29,18 @@ fn waiting_items(box: Outbox, past: History) -> List<Item> {
 
 fn say(line: Str) { io.write_stdout("{printf.replace_control_chars(line)}\n") }
 
+fn name_of(file: cli.File) -> Name {
+  Name.of(file.text().split('/').last() else "")
+    else fail error.other("rename {file}, since the desk can't use its name")
+}
+
 pub fn queue_files(folder: Path, files: [cli.File], kind: Kind, deadline: Moment?) {
   settings = load_config(folder)
   box = Outbox.open(folder)
   past = journal.read(folder)
   for named in files {
     file = io.open(named.path())
-    name = Name.of(named.text().split('/').last() else "")
-      else fail error.other("rename {named}, since the desk can't use its name")
+    name = name_of(named)
     queued = outbox.describe(file, name, kind, Clock.now(), deadline)
     if past.deliveries.has(queued.id) {
       say("{name} has already been delivered")
@@ -93,4 +98,26 @@ pub fn show_links(folder: Path) {
 
 pub fn show_ledger(folder: Path) {
   io.write_stdout(report.ledger(journal.read(folder), load_config(folder)))
+}
+
+pub fn queue_replies(folder: Path, files: [cli.File], is_urgent: Bool) {
+  bag = Mailbag.open(folder)
+  replies = bag.replies()
+  for named in files {
+    file = io.open(named.path())
+    name = name_of(named)
+    fingerprint = outbox.fingerprint_of(file, name)
+    id = fingerprint.id()
+    if replies.received.has(id) {
+      say("{name} has already been received")
+      continue
+    }
+
+    bag.add(Queued { id, name, size: fingerprint.size, is_urgent, at: Clock.now() }, file)
+    say("queued {name}")
+  }
+}
+
+pub fn show_replies(folder: Path) {
+  io.write_stdout(report.replies(Mailbag.open(folder).replies()))
 }

@@ -14,18 +14,24 @@ data Options {
 }
 
 type Command =
-  | run(Run)                      // watch the outbox and the links, until Ctrl-C
-  | draft(files: Files, Due)      // queue drafts
-  | photo(files: Files, Due)      // queue photographs
-  | check_in(message: Text, Due)  // queue a check-in
-  | cancel(name: Text)            // take an item out of the outbox
-  | outbox                        // list what's waiting
-  | links                         // list the links and their prices
-  | ledger                        // list the costs and the confirmed deliveries
-  | desk                          // at the newsroom, answer one call on standard input
+  | run(Run)                       // watch the outbox and the links, until Ctrl-C
+  | draft(files: Files, Due)       // queue drafts
+  | photo(files: Files, Due)       // queue photographs
+  | check_in(message: Text, Due)   // queue a check-in
+  | cancel(name: Text)             // take an item out of the outbox
+  | outbox                         // list what's waiting
+  | links                          // list the links and their prices
+  | ledger                         // list the costs and the confirmed deliveries
+  | desk                           // at the newsroom, answer one call on standard input
+  | reply(files: Files, Priority)  // at the newsroom, queue replies
+  | replies                        // at the newsroom, list the replies
 
 data Run {
   dialer: cli.Setting,  // the program that probes and dials a link
+}
+
+data Priority {
+  urgent: Bool,  // they're worth an expensive call
 }
 
 type Files = List<cli.File> where it.size > 0
@@ -53,6 +59,8 @@ fn run(folder: Path, command: Command) {
     :links => commands.show_links(folder)
     :ledger => commands.show_ledger(folder)
     :desk => desk.serve(folder)
+    :reply(files, priority) => commands.queue_replies(folder, files, priority.urgent)
+    :replies => commands.show_replies(folder)
   }
 }
 

@@ -25,10 +25,26 @@ fn Outbox.path(self, id: Id) -> Path { "{@folder}/{id}" }
 
 fn header_line(item: Item) -> Text { "{json.encode(Header { item })}\n" }
 
-// Reads a file to find what it would be as an item.
-pub fn describe(file: io.File, name: Name, kind: Kind, now: Moment, deadline: Moment?) -> Item {
+pub fn fingerprint_of(file: io.File, name: Name) -> Fingerprint {
   var fingerprint = Fingerprint.new(name)
   file.read_with(piece => fingerprint.add(piece))
+  fingerprint
+}
+
+// Passes on a file's contents, and fails if they no longer have this id.
+pub fn copy_unchanged(file: io.File, name: Name, id: Id, add: fn([u8]) fails io.Error) {
+  var fingerprint = Fingerprint.new(name)
+  file.read_with(piece => {
+    fingerprint.add(piece)
+    add(piece)
+  })
+
+  if fingerprint.id() != id { fail file.error(:changed) }
+}
+
+// Reads a file to find what it would be as an item.
+pub fn describe(file: io.File, name: Name, kind: Kind, now: Moment, deadline: Moment?) -> Item {
+  fingerprint = fingerprint_of(file, name)
   Item { id: fingerprint.id(), name, kind, size: fingerprint.size, queued_at: now, deadline }
 }
 
@@ -36,13 +52,7 @@ pub fn describe(file: io.File, name: Name, kind: Kind, now: Moment, deadline: Mo
 pub fn Outbox.add_file(self, item: Item, file: io.File) {
   io.save_with(@path(item.id), add => {
     add(header_line(item))
-    var fingerprint = Fingerprint.new(item.name)
-    file.read_with(piece => {
-      fingerprint.add(piece)
-      add(piece)
-    })
-
-    if fingerprint.id() != item.id { fail file.error(:changed) }
+    copy_unchanged(file, item.name, item.id, add)
   })
 }
 

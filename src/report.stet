@@ -1,4 +1,5 @@
 // The tables that the commands print.
+import printf
 import unicode
 import ./check_ins
 import ./config { Config, Link }
@@ -6,6 +7,7 @@ import ./history { History }
 import ./item { Item }
 import ./ledger { Ledger, purpose_of }
 import ./planner { Job }
+import ./reply { Replies }
 import ./words
 
 pub fn links(all: [Link], books: Ledger) -> Text {
@@ -91,6 +93,21 @@ pub fn forecast(item: Item, past: History, settings: Config) -> Text {
   }
 
   lines
+}
+
+pub fn replies(all: Replies) -> Text {
+  if all.by_id.is_empty() { return "There are no replies.\n" }
+  var rows: List<List<Text>> = [["REPLY", "BYTES", "PRIORITY", "RECEIVED"]]
+  for reply in all.oldest_first() {
+    rows.push([
+      printf.replace_control_chars(reply.name),
+      reply.size.with_commas(),
+      if reply.is_urgent { "urgent" } else { "routine" },
+      all.received.get(reply.id).map(at => words.moment(at)) else "not yet",
+    ])
+  }
+
+  unicode.format_table(rows, [:left, :right])
 }
 
 pub fn ledger(past: History, settings: Config) -> Text {

@@ -1,0 +1,98 @@
+// These tests run the editors' commands on a simulated machine.
+import tasks
+import server/scenarios { CommandResult, main_host, read_file, run_command, write_file }
+import ./main
+
+with scenarios
+
+fn with_newsroom(scene: fn()) {
+  edited = "The bridge is open again.\n".repeat(50)
+  files: [(Str, [u8])] = [
+    ("newsroom/inbox/story.txt", "The bridge is open again.\n"),
+    ("query.txt", "Who says that the bridge is open?\n"),
+    ("notes/edit.txt", edited),
+    ("warning.txt", "The north road is closed. Turn back.\n"),
+  ]
+
+  scenarios.run(main.main, autostart: false, files: files, scene)
+}
+
+fn printed_by(command: Str, input: Str = "") -> Text {
+  result = run_command("newsroom {command}", input: input)
+  expect result.exit_code == 0
+  result.stdout
+}
+
+test "replies are listed in the order queued, and the desk says nothing of them unasked" {
+  with_newsroom(() => {
+    expect printed_by("replies") == "There are no replies.\n"
+    expect printed_by("reply query.txt notes/edit.txt") == "queued query.txt\nqueued edit.txt\n"
+    expect printed_by("reply warning.txt query.txt --urgent")
+      == "queued warning.txt\nqueued query.txt\n"
+
+    answer = "a964fe5be4d80f645c8216393524daa5"
+    expect printed_by("desk", "OFFER {answer} 16 answer.txt\nDATA 0 16\nThe mayor does.\n")
+      == "HAVE 0\nDONE {answer}\n"
+    expect printed_by("replies") == """
+      REPLY        BYTES  PRIORITY  RECEIVED
+      query.txt       34  urgent    not yet
+      edit.txt     1,300  routine   not yet
+      warning.txt     37  urgent    not yet
+
+      """
+  })
+}
+
+test "a reply can be made routine again, and a new version is another reply" {
+  with_newsroom(() => {
+    _ = printed_by("reply query.txt --urgent")
+    _ = printed_by("reply query.txt")
+    write_file("query.txt", "")
+    _ = printed_by("reply query.txt --urgent")
+    expect printed_by("replies") == """
+      REPLY      BYTES  PRIORITY  RECEIVED
+      query.txt     34  routine   not yet
+      query.txt      0  urgent    not yet
+
+      """
+  })
+}
+
+fn names_on_disk() -> Int {
+  main_host().edit_disk(disk => disk.files.size + disk.folders.size)
+}
+
+test "a missing folder, or a correspondent's, is refused and left as it was" {
+  with_newsroom(() => {
+    write_file("field/keeper.json", "")
+    (command, before) = (each("reply query.txt", "replies"), names_on_disk())
+    expect run_command("nowhere {command}")
+      == CommandResult { exit_code: 1, stderr: "keeper: \"nowhere\": no such file or folder\n" }
+    refused = run_command("field {command}")
+    expect refused.exit_code == 1
+      and refused.stdout == ""
+      and refused.stderr.contains("keeper.json")
+    expect names_on_disk() == before
+  })
+}
+
+test "editors can queue replies at the same time" {
+  with_newsroom(() => {
+    files = ["query.txt warning.txt", "warning.txt", "notes/edit.txt query.txt"]
+    _ = simulate(only: [], () => tasks.map_index(3, at => printed_by("reply {files[at]}")))
+    expect printed_by("replies").count("not yet") == 3
+  })
+}
+
+test "whatever fails, a reply that's listed has its copy, and one that was queued is listed" {
+  with_newsroom(() => {
+    result = simulate(() => run_command("newsroom reply query.txt"))
+    _ = printed_by("reply warning.txt")
+    (listed, query) = (printed_by("replies"), read_file("query.txt") else "")
+    expect listed.contains("warning.txt")
+    if result.stdout != "" { expect listed.contains("query.txt") }
+    if listed.contains("query.txt") {
+      expect read_file("newsroom/replies/{item.id_of("query.txt", query)}") == query
+    }
+  })
+}

@@ -1,0 +1,30 @@
+// The things that her editors send back.
+import json { Json }
+import ./item { Id, Name }
+
+// Each time that the editors queue a reply, it gets a higher revision than any before.
+pub data Reply is Json {
+  id: Id,
+  name: Name,
+  size: Size,
+  is_urgent: Bool,
+  place: Size,  // its first revision
+  revision: Size,
+}
+
+// All the replies that one end knows of, and when each was received.
+pub type Replies {
+  pub readonly by_id: Map<Id, Reply> = Map(),
+  pub readonly received: Map<Id, Moment> = Map(),
+}
+
+pub fn Replies.new() -> Replies { Replies {} }
+
+pub fn Replies.put(edit self, reply: Reply) { @by_id[reply.id] = reply }
+
+// Only the first time counts.
+pub fn Replies.note_received(edit self, id: Id, at: Moment) {
+  if @by_id.has(id) and not @received.has(id) { @received[id] = at }
+}
+
+pub fn Replies.oldest_first(self) -> List<Reply> { @by_id.values().sorted_by(reply => reply.place) }
