@@ -12,12 +12,13 @@ pub type Books {
   journal: Journal,
   unsaved_progress: Set<Id> = Set(),
 }
-  // Only a call's bill can take the total past the budget, or work's share into the reserve.
+  // Only a call's bill can take the total past the budget, replies past theirs, or the others'
+  // share into the reserve.
   claim every pub method except [close_call] {
     @budget == old @budget
       and ledger.keeps_budget(old @past.ledger, @past.ledger, @budget)
-      and (@past.ledger.spent_on_work == old @past.ledger.spent_on_work
-        or @past.ledger.spent_on_work + @budget.reserve <= @budget.total)
+      and ledger.keeps_reply_budget(old @past.ledger, @past.ledger, @budget)
+      and ledger.leaves_reserve(old @past.ledger, @past.ledger, @budget)
   }
 
   claim every pub method except [open_call, extend_call, book_bytes, close_call] {
@@ -97,9 +98,7 @@ pub fn Books.close_call(edit self, number: Size, bill: Call) {
 
   // A bill that's within its booking only gives money back.
   spec booked = old @past.ledger.calls[number]
-  claim if bill.unit_price == booked.unit_price
-      and bill.check_in_units <= booked.check_in_units
-      and bill.work_units <= booked.work_units {
+  claim if bill.unit_price == booked.unit_price and ledger.has_no_more_units(bill, booked) {
     ledger.spends_no_more(old @past.ledger, @past.ledger)
   }
 

@@ -96,13 +96,11 @@ pub fn LiveCall.bill(self, booked: ledger.Call, tariff: Tariff, now: MonotonicTi
   // How it ended makes no difference.
   claim if @answered_at is some(at) { result.units() == tariff.units_for(now - at) }
 
-  // A call that ended within the units that were bought costs neither purpose any more.
-  claim if result.units() <= booked.units() {
-    result.check_in_units <= booked.check_in_units and result.work_units <= booked.work_units
-  }
+  // A call that ended within the units that were bought costs no purpose any more.
+  claim if result.units() <= booked.units() { ledger.has_no_more_units(result, booked) }
 
-  // Settling a call whose latest units were for work takes nothing more from check-ins.
-  claim if @purpose is :work { result.check_in_units <= booked.check_in_units }
+  // Settling a call whose latest units were for work or a reply takes nothing more from check-ins.
+  claim if @purpose is not :check_in { result.check_in_units <= booked.check_in_units }
 
   answered_at = @answered_at
     else return ledger.Call { ..booked.settled(0, @purpose), bytes: 0, outcome: :unanswered }

@@ -25,8 +25,8 @@ pub fn Link.is_cheaper_than(self, other: Link) -> Bool {
     < i128(other.tariff.unit_price.units) * @speed * @tariff.unit.ms()
 }
 
-// The reserve is a part of the total.
-pub data Budget { total: Amount, reserve: Amount }
+// The reserve is a part of the total. `replies` only limits what they may take of the rest.
+pub data Budget { total: Amount, reserve: Amount, replies: Amount = 0 }
 
 pub data Config {
   budget: Budget,
@@ -43,6 +43,7 @@ type Span = time.NanoDuration where it.ns >= 0, "can't be negative"
 data ConfigFile is Json {
   budget: Amount,
   check_in_reserve: Amount,
+  reply_budget: Amount = 0,
   check_in_every: Span,
   cheap_price_per_mb: Amount,
   deadline_margin: Span = time.NanoDuration.of(5m),
@@ -115,7 +116,11 @@ fn LinkEntry.link(self, cheap_price_per_mb: Amount) -> Link {
 pub fn parse(text: [u8]) -> Config {
   file = json.decode_strict<ConfigFile>(text)
   Config {
-    budget: Budget { total: file.budget, reserve: file.check_in_reserve },
+    budget: Budget {
+      total: file.budget,
+      reserve: file.check_in_reserve,
+      replies: file.reply_budget,
+    },
     check_in_every: file.check_in_every.duration(),
     deadline_margin: file.deadline_margin.duration(),
     hang_up_time: file.hang_up_time.duration(),

@@ -6,10 +6,10 @@ import ./item { Kind }
 import ./tariff { Amount, Money }
 
 // What a unit is bought for. Drafts and photographs are work.
-pub type Purpose = check_in | work
+pub type Purpose = check_in | work | reply
 
 pub fn purpose_of(kind: Kind) -> Purpose {
-  claim (result is :check_in) == (kind is :check_in)
+  claim (result is :check_in) == (kind is :check_in) and result is not :reply
 
   match kind {
     :check_in => :check_in
@@ -34,21 +34,24 @@ pub data Call is Json {
   unit_price: Amount,
   check_in_units: Size = 0,
   work_units: Size = 0,
+  reply_units: Size = 0,
   bytes: Size = 0,
   length: time.Milliseconds = 0s,
   outcome: Outcome = :open,
 }
 
-pub fn Call.units(self) -> Int { @check_in_units + @work_units }
-pub fn Call.cost(self) -> Money { @check_in_cost() + @work_cost() }
+pub fn Call.units(self) -> Int { @check_in_units + @work_units + @reply_units }
+pub fn Call.cost(self) -> Money { @check_in_cost() + @work_cost() + @reply_cost() }
 pub fn Call.check_in_cost(self) -> Money { @unit_price * @check_in_units }
 fn Call.work_cost(self) -> Money { @unit_price * @work_units }
+fn Call.reply_cost(self) -> Money { @unit_price * @reply_units }
 
 // Returns the call with this many more units.
 fn Call.extended(self, units: Size, purpose: Purpose) -> Call {
   match purpose {
     :check_in => Call { ..self, check_in_units: @check_in_units + units }
     :work => Call { ..self, work_units: @work_units + units }
+    :reply => Call { ..self, reply_units: @reply_units + units }
   }
 }
 
@@ -60,16 +63,29 @@ pub fn Call.settled(self, units: Size, latest: Purpose) -> Call {
   // Units that never began only come off, and any beyond those that were bought go to `latest`.
   claim result.check_in_units <= @check_in_units or (latest is :check_in and units > @units())
   claim result.work_units <= @work_units or (latest is :work and units > @units())
-  claim if units >= @units() {
-    result.check_in_units >= @check_in_units and result.work_units >= @work_units
-  }
+  claim result.reply_units <= @reply_units or (latest is :reply and units > @units())
+  claim if units >= @units() { has_no_more_units(self, result) }
 
+  if units >= @units() { return @extended(units - @units(), latest) }
   check_in_units = match latest {
-    :work => min(@check_in_units, units)
-    :check_in => max(units - @work_units, 0)
+    :work | :reply => min(@check_in_units, units)
+    :check_in => max(units - @work_units - @reply_units, 0)
   }
 
-  Call { ..self, check_in_units, work_units: units - check_in_units }
+  others = units - check_in_units
+  work_units = match latest {
+    :check_in | :reply => min(@work_units, others)
+    :work => max(others - @reply_units, 0)
+  }
+
+  Call { ..self, check_in_units, work_units, reply_units: others - work_units }
+}
+
+// No purpose has more units in `call` than in `other`.
+pub spec fn has_no_more_units(call: Call, other: Call) -> Bool {
+  call.check_in_units <= other.check_in_units
+    and call.work_units <= other.work_units
+    and call.reply_units <= other.reply_units
 }
 
 // A call's number is its position in `calls`.
@@ -77,10 +93,12 @@ pub type Ledger {
   pub readonly calls: List<Call> = [],
   pub readonly spent_on_check_ins: Money = 0,
   pub readonly spent_on_work: Money = 0,
+  pub readonly spent_on_replies: Money = 0,
   bytes_by_link: Map<Text, Int> = Map(),
 }
   claim @spent_on_check_ins == @calls.sum(call => call.unit_price * call.check_in_units)
   claim @spent_on_work == @calls.sum(call => call.unit_price * call.work_units)
+  claim @spent_on_replies == @calls.sum(call => call.unit_price * call.reply_units)
   claim every link: Text { (@bytes_by_link.get(link) else 0) == bytes_on(@calls, link) }
 
 // All the bytes that these calls have on one link.
@@ -90,7 +108,7 @@ pub spec fn bytes_on(calls: [Call], link: Str) -> Int {
 
 pub fn Ledger.new() -> Ledger { Ledger {} }
 
-pub fn Ledger.spent(self) -> Money { @spent_on_check_ins + @spent_on_work }
+pub fn Ledger.spent(self) -> Money { @spent_on_check_ins + @spent_on_work + @spent_on_replies }
 
 // Check-ins use up the reserve before they touch the rest of the budget.
 pub fn Ledger.reserve_left(self, budget: Budget) -> Money {
@@ -99,19 +117,24 @@ pub fn Ledger.reserve_left(self, budget: Budget) -> Money {
 
 // Returns how much more may be spent for this purpose.
 pub fn Ledger.funds(self, budget: Budget, purpose: Purpose) -> Money {
-  // Check-ins may have all that's left, and work all that's outside the reserve.
+  // Check-ins may have all that's left, and work all that's outside the reserve. So may replies, up
+  // to their own budget.
+  spec on_others = @spent_on_work + @spent_on_replies
+  spec unreserved = budget.total - max(budget.reserve, @spent_on_check_ins) - on_others
   claim if purpose is :check_in {
-    result == max(budget.total - @spent_on_check_ins - @spent_on_work, 0)
+    result == max(budget.total - @spent_on_check_ins - on_others, 0)
   }
 
-  claim if purpose is :work {
-    result == max(budget.total - max(budget.reserve, @spent_on_check_ins) - @spent_on_work, 0)
+  claim if purpose is :work { result == max(unreserved, 0) }
+  claim if purpose is :reply {
+    result == max(min(unreserved, budget.replies - @spent_on_replies), 0)
   }
 
   left = max(budget.total - @spent(), 0)
   match purpose {
     :check_in => left
     :work => left - @reserve_left(budget)
+    :reply => min(left - @reserve_left(budget), max(budget.replies - @spent_on_replies, 0))
   }
 }
 
@@ -138,12 +161,14 @@ pub fn Ledger.put(edit self, number: Size, take call: Call) {
 
   @spent_on_check_ins += call.check_in_cost()
   @spent_on_work += call.work_cost()
+  @spent_on_replies += call.reply_cost()
   @bytes_by_link.get_or_insert(call.link, 0) += call.bytes
   if number == @calls.size { return @calls.push(call) }
 
   before = replace(edit @calls[number], call)
   @spent_on_check_ins -= before.check_in_cost()
   @spent_on_work -= before.work_cost()
+  @spent_on_replies -= before.reply_cost()
   @bytes_by_link.get_or_insert(before.link, 0) -= before.bytes
 }
 
@@ -168,7 +193,8 @@ pub fn Ledger.open(
   }
 
   claim keeps_budget(old self, self, budget)
-  claim if purpose is :work { keeps_reserve(old self, self, budget) }
+  claim keeps_reply_budget(old self, self, budget)
+  claim if purpose is not :check_in { keeps_reserve(old self, self, budget) }
 
   unit_price = link.tariff.unit_price
   if unit_price * units > @funds(budget, purpose) { return none }
@@ -197,40 +223,55 @@ pub fn Ledger.extend(
   }
 
   claim keeps_budget(old self, self, budget)
-  claim if purpose is :work { keeps_reserve(old self, self, budget) }
+  claim keeps_reply_budget(old self, self, budget)
+  claim if purpose is not :check_in { keeps_reserve(old self, self, budget) }
 
   if @calls[number].unit_price * units > @funds(budget, purpose) { return false }
   @put(number, @calls[number].extended(units, purpose))
   true
 }
 
-// The cost was put down to this purpose, and nothing to the other.
+// The cost was put down to this purpose, and nothing to the others.
 spec fn is_charged(before: Ledger, after: Ledger, cost: Money, purpose: Purpose) -> Bool {
   on_check_ins = after.spent_on_check_ins - before.spent_on_check_ins
   on_work = after.spent_on_work - before.spent_on_work
+  on_replies = after.spent_on_replies - before.spent_on_replies
   match purpose {
-    :check_in => on_check_ins == cost and on_work == 0
-    :work => on_work == cost and on_check_ins == 0
+    :check_in => on_check_ins == cost and on_work == 0 and on_replies == 0
+    :work => on_work == cost and on_check_ins == 0 and on_replies == 0
+    :reply => on_replies == cost and on_check_ins == 0 and on_work == 0
   }
 }
 
 // Either nothing was spent, or the total is within the budget. A budget that she has lowered may
 // already be exceeded.
 pub spec fn keeps_budget(before: Ledger, after: Ledger, budget: Budget) -> Bool {
-  total = after.spent_on_check_ins + after.spent_on_work
-  total <= budget.total or total == before.spent_on_check_ins + before.spent_on_work
+  total = after.spent_on_check_ins + after.spent_on_work + after.spent_on_replies
+  total <= budget.total
+    or total == before.spent_on_check_ins + before.spent_on_work + before.spent_on_replies
+}
+
+// Either nothing was spent on replies, or all that they have cost is within their budget.
+pub spec fn keeps_reply_budget(before: Ledger, after: Ledger, budget: Budget) -> Bool {
+  after.spent_on_replies <= budget.replies or after.spent_on_replies == before.spent_on_replies
 }
 
 // None of it was put down to check-ins, and if anything was spent, the whole reserve is still
 // theirs.
 pub spec fn keeps_reserve(before: Ledger, after: Ledger, budget: Budget) -> Bool {
-  after.spent_on_check_ins == before.spent_on_check_ins
-    and (after.spent_on_work == before.spent_on_work
-      or after.spent_on_work + budget.reserve <= budget.total)
+  after.spent_on_check_ins == before.spent_on_check_ins and leaves_reserve(before, after, budget)
 }
 
-// Neither check-ins nor work have been charged any more.
+// Either nothing was spent on work or replies, or all that they have cost is outside the reserve.
+pub spec fn leaves_reserve(before: Ledger, after: Ledger, budget: Budget) -> Bool {
+  (after.spent_on_work == before.spent_on_work
+      and after.spent_on_replies == before.spent_on_replies)
+    or after.spent_on_work + after.spent_on_replies + budget.reserve <= budget.total
+}
+
+// No purpose has been charged any more.
 pub spec fn spends_no_more(before: Ledger, after: Ledger) -> Bool {
   after.spent_on_check_ins <= before.spent_on_check_ins
     and after.spent_on_work <= before.spent_on_work
+    and after.spent_on_replies <= before.spent_on_replies
 }

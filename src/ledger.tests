@@ -65,3 +65,28 @@ test "a unit that never began is returned to the purpose that bought it" {
   expect call.settled(6, :work) == Call { ..call, work_units: 3 }
   expect call.settled(0, each(Purpose.all)).cost() == 0
 }
+
+test "replies stop at their own budget or at the reserve, and set nothing aside" {
+  with_replies = Budget { ..budget, replies: 3 }
+  var ledger = Ledger.new()
+  expect ledger.dial(1, :reply) is none and ledger.dial(1, :work) == 0
+  expect ledger.funds(with_replies, :work) == 5 and not ledger.extend(with_replies, 0, 4, :reply)
+  expect ledger.extend(with_replies, 0, 2, :reply) and ledger.funds(with_replies, :reply) == 1
+  expect ledger.extend(with_replies, 0, 3, :work) and not ledger.extend(with_replies, 0, 1, :reply)
+  expect ledger.reserve_left(with_replies) == 4
+}
+
+test "on a call that all three paid for, the latest gains or loses a unit" {
+  call = Call {
+    link: "satellite",
+    dialed_at: Moment.epoch(),
+    unit_price: 1,
+    check_in_units: 3,
+    work_units: 2,
+    reply_units: 1,
+  }
+
+  latest = each(Purpose.all)
+  expect call.settled(7, latest) == call.extended(1, latest)
+  expect call.extended(1, latest).settled(6, latest) == call
+}

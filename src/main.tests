@@ -185,3 +185,47 @@ test "queuing for a deadline warns if the money would pay the bill, but can't st
       .ends_with("cost 1.50, but dialing takes 2.00 and only 1.50 is left, so it won't be dialed\n")
   })
 }
+
+test "the ledger has a line for replies if they have a budget, or have cost something"
+    with scenarios {
+  with_keeper(() => {
+    settings = `{"budget":60,"check_in_reserve":15,"check_in_every":"6h","cheap_price_per_mb":0.1,`
+      + `"reply_budget":6,"links":[{"name":"sat","dial_delay":"2s","unit":"20s","unit_price":0.5,`
+      + `"minimum_units":3,"bytes_per_second":2000}]}`
+    call = `{"call":[0,{"link":"sat","dialed_at":"2026-01-08T10:00:00Z","unit_price":0.5,`
+      + `"check_in_units":3,"work_units":4,"bytes":253072,"length":136000,"outcome":"hung_up"}]}`
+    write_file("field/keeper.json", settings)
+    write_file("field/ledger.jsonl", `{"began":"2026-01-08T10:00:00Z"}` + "\n{call}\n")
+    expect run_command("field ledger").stdout == """
+      DIALED                LINK  LENGTH  UNITS  COST  FOR CHECK-INS    BYTES  ENDING
+      2026-01-08T10:00:00Z  sat    2m16s      7  3.50           1.50  253,072  hung up
+
+      Nothing has been delivered.
+
+      Budget                      60.00
+      Spent on check-ins           1.50
+      Spent on drafts and photos   2.00
+      Spent on replies             0.00
+      Reserved for check-ins      13.50
+      Left for anything           43.00
+
+      """
+
+    write_file("field/keeper.json", settings.replace(`"reply_budget":6`, `"reply_budget":0`))
+    expect not run_command("field ledger").stdout.contains("replies")
+    write_file("field/ledger.jsonl", call.replace(`:4,`, `:1,"reply_units":3,`) + "\n")
+    expect run_command("field ledger").stdout.ends_with("""
+      Spent on drafts and photos   0.50
+      Spent on replies             1.50
+      Reserved for check-ins      13.50
+      Left for anything           43.00
+
+      """)
+
+    write_file("field/keeper.json", settings.replace(`"reply_budget":6`, `"reply_budget":-1`))
+    refused = run_command("field ledger")
+    expect refused.exit_code == 1
+      and refused.stdout == ""
+      and refused.stderr.contains("reply_budget")
+  })
+}

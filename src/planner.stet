@@ -51,11 +51,12 @@ pub data Order { payer: Size?, cargo: Size? }
 // Returns how many more bytes the link may carry for this purpose.
 pub fn room(link: Link, bytes_used: Int, purpose: Purpose) -> Int {
   claim if link.allowance is some(allowance) {
-    bytes_used + result + (if purpose is :work { link.check_in_allowance } else { 0 }) == allowance
+    bytes_used + result + (if purpose is :check_in { 0 } else { link.check_in_allowance })
+      == allowance
   }
 
   allowance = link.allowance else return Int.max_value()
-  kept = if purpose is :work { link.check_in_allowance } else { 0 }
+  kept = if purpose is :check_in { 0 } else { link.check_in_allowance }
   allowance - kept - bytes_used
 }
 

@@ -158,13 +158,17 @@ fn deliveries(past: History) -> Text {
 }
 
 fn totals(books: Ledger, settings: Config) -> Text {
-  rows: List<List<Text>> = [
+  var rows: List<List<Text>> = [
     ["Budget", "{settings.budget.total}"],
     ["Spent on check-ins", "{books.spent_on_check_ins}"],
     ["Spent on drafts and photos", "{books.spent_on_work}"],
-    ["Reserved for check-ins", "{books.reserve_left(settings.budget)}"],
-    ["Left for anything", "{books.funds(settings.budget, :work)}"],
   ]
 
+  if settings.budget.replies > 0 or books.spent_on_replies > 0 {
+    rows.push(["Spent on replies", "{books.spent_on_replies}"])
+  }
+
+  rows.push(["Reserved for check-ins", "{books.reserve_left(settings.budget)}"])
+  rows.push(["Left for anything", "{books.funds(settings.budget, :work)}"])
   unicode.format_table(rows, [:left, :right])
 }
