@@ -2,19 +2,30 @@
 import error
 import io
 import ./inbox { Inbox }
+import ./mailbag { Mailbag }
+import ./reply_wire
 import ./wire { Offer }
 
 // Answers the requests on standard input, until it ends.
 pub fn serve(folder: Path) {
-  // Each response is what `receive` has just answered.
+  // Each response is what `receive` has just answered. It says nothing of replies unless it's
+  // asked.
   claim before io.write_stdout(line) {
-    last Inbox.receive returned response and line == response.line().bytes
+    (last Inbox.receive returned response and line == response.line().bytes)
+      or (last reply_wire.parse_query returned some(query)
+        and last Mailbag.answer(_, query) returned answer
+        and line == answer)
   }
 
   box = Inbox { folder }
   box.make_folders()
   var input = io.stdin(), current: Offer? = none
   while read_line(edit input) is some(line) {
+    if reply_wire.parse_query(line) is some(query) {
+      io.write_stdout(Mailbag { folder }.answer(query))
+      continue
+    }
+
     request = wire.parse_request(line) else fail error.other("a request is garbled")
     response = match request {
       :offer(offer) => {

@@ -8,6 +8,8 @@ import json { Json }
 import ./item { Id, Name }
 import ./outbox
 import ./reply { Replies, Reply }
+import ./reply_wire { Answer, Heard, Query }
+import ./wire
 
 pub data Mailbag { folder: Path }
 
@@ -57,4 +59,51 @@ pub fn Mailbag.replies(self) -> Replies {
   }
 
   replies
+}
+
+// Returns what the desk says to the query. Trouble with the replies mustn't end her call.
+pub fn Mailbag.answer(self, query: Query) -> List<u8> {
+  // It's never more than the keeper has counted against the allowance.
+  claim result.size <= wire.max_response_bytes + query.part_size()
+
+  // Only the keeper's word, about that very reply, makes it received.
+  claim before Mailbag.record(_, entry) { entry is :received(id, _) and query == :confirm(id) }
+
+  @carry_out(query) catch e {
+    Log.line("keeper: {e}")
+    Answer.sorry.line().into_bytes()
+  }
+}
+
+fn Mailbag.carry_out(self, query: Query) -> List<u8> {
+  match query {
+    :ask(heard) => Answer.news(@list_since(heard).size).line().into_bytes()
+    :list(heard, size) => {
+      list = @list_since(heard).into_bytes()
+      last_ending = list.first_items(size).find_last('\n') else return as_part([])
+      as_part(list[..=last_ending])
+    }
+    :get(id, offset, size) => {
+      file = io.open(@copy_of(id))
+      as_part(file.read_exact(offset, size) else fail file.error(:changed))
+    }
+    :confirm(id) => {
+      @record(:received(id, Clock.now()))
+      Answer.noted.line().into_bytes()
+    }
+  }
+}
+
+fn as_part(bytes: [u8]) -> List<u8> {
+  concat([Answer.part(bytes.size).line(), bytes, reply_wire.part_end])
+}
+
+// Lists the replies that are waiting, and have been queued since the keeper last heard.
+fn Mailbag.list_since(self, heard: Heard) -> Text {
+  replies = @replies()
+  replies.by_id.values()
+    .filter(reply => not replies.received.has(reply.id) and not heard.has(reply))
+    .sorted_by(reply => (not reply.is_urgent, reply.revision))
+    .map(reply => reply_wire.listing(reply))
+    .join("")
 }

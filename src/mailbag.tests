@@ -1,4 +1,4 @@
-// These tests run the editors' commands on a simulated machine.
+// These tests run the editors' commands, and the desk's side of fetching, on a simulated machine.
 import tasks
 import server/scenarios { CommandResult, main_host, read_file, run_command, write_file }
 import ./main
@@ -94,5 +94,51 @@ test "whatever fails, a reply that's listed has its copy, and one that was queue
     if listed.contains("query.txt") {
       expect read_file("newsroom/replies/{item.id_of("query.txt", query)}") == query
     }
+  })
+}
+
+const warning = item.id_of("warning.txt", "The north road is closed. Turn back.\n")
+
+// Asks for a page of the list, and returns its names.
+fn next_page(edit heard: Heard, size: wire.ChunkSize) -> Text {
+  answer = printed_by("desk", Query.list(heard, size).line())
+  listed = answer.lines().filter_map(line => reply_wire.parse_listing(line))
+  for each_reply in listed { heard.add(each_reply) }
+  listed.map(each_reply => each_reply.name).join(" ")
+}
+
+test "the desk lists each change once, urgent replies first, in pages of whole lines" {
+  with_newsroom(() => {
+    expect printed_by("desk", "ASK 0 0\n") == "NEWS 0\n"
+    _ = printed_by("reply query.txt notes/edit.txt")
+    _ = printed_by("reply warning.txt --urgent")
+    var heard = Heard {}
+    expect next_page(edit heard, 50) == ""
+    expect next_page(edit heard, 200) == "warning.txt query.txt"
+    _ = printed_by("reply query.txt --urgent")
+    expect next_page(edit heard, 1000) == "query.txt edit.txt"
+    expect printed_by("desk", Query.ask(heard).line()) == "NEWS 0\n"
+  })
+}
+
+test "a reply is received when it's confirmed, and not when it's fetched" {
+  with_newsroom(() => {
+    _ = printed_by("reply warning.txt")
+    write_file("kept/warning.txt", read_file("warning.txt") else "")
+    write_file("warning.txt", "The editors have reused the file.")
+    expect printed_by("desk", "GET {warning} 26 11\n") == "PART 11\nTurn back.\nEND\n"
+    expect printed_by("replies").ends_with("not yet\n")
+    expect printed_by("desk", "GOT {warning}\nASK 0 0\n") == "NOTED\nNEWS 0\n"
+    expect printed_by("reply kept/warning.txt --urgent")
+      == "warning.txt has already been received\n"
+    expect printed_by("replies").ends_with("37  routine   2027-03-01T09:00:00Z\n")
+  })
+}
+
+test "replies that can't be read or confirmed don't end the call" {
+  with_newsroom(() => {
+    write_file("newsroom/replies.jsonl/file", "a folder, where the desk needs a file")
+    expect printed_by("desk", "ASK 0 0\nGET {warning} 0 1\nGOT {warning}\nOFFER {warning} 1 a\n")
+      == "SORRY\nSORRY\nSORRY\nHAVE 0\n"
   })
 }

@@ -41,7 +41,7 @@ pub fn Response.line(self) -> Text {
   }
 }
 
-fn parse_size(digits: Str) -> Size? { Size.of(try digits.parse_digits(10)) }
+pub fn parse_size(digits: Str) -> Size? { Size.of(try digits.parse_digits(10)) }
 
 // Reads a line that has no ending.
 pub fn parse_request(line: [u8]) -> Request? {
