@@ -1,7 +1,9 @@
 // A call in progress, from the dial until the dialer has exited. It uses no ports.
 import ./config { Link }
+import ./fetcher { Fetcher, Tidings }
 import ./item { Id, Item }
 import ./ledger { Outcome, Purpose }
+import ./reply_wire
 import ./tariff { Tariff }
 import ./transfer { News, Transfer }
 import ./wire
@@ -17,6 +19,8 @@ pub type LiveCall {
   pub readonly bytes_used: Size = 0,
   pub has_delivered_bytes: Bool = false,
   pub transfer: Transfer,
+  pub fetcher: Fetcher,
+  heard_at: MonotonicTime = MonotonicTime.distant_past(),  // when the desk last finished an answer
   unfinished_line: List<u8> = [],
 }
   claim @answered_at is not none or @bytes_used == 0
@@ -24,7 +28,7 @@ pub type LiveCall {
   // Its time is counted from the first CONNECT.
   claim every method { old @answered_at is none or @answered_at == old @answered_at }
 
-pub type Event = answered | news(News)
+pub type Event = answered | news(News) | tidings(Tidings)
 
 pub fn LiveCall.new(
   link: Link,
@@ -33,7 +37,14 @@ pub fn LiveCall.new(
   paid_for: Item,
   now: MonotonicTime,
 ) -> LiveCall {
-  LiveCall { number, dialed_at: now, purpose, paid_for, transfer: Transfer.new(link.speed, now) }
+  LiveCall {
+    number,
+    dialed_at: now,
+    purpose,
+    paid_for,
+    transfer: Transfer.new(link.speed, now),
+    fetcher: Fetcher.new(link.speed, now),
+  }
 }
 
 // Takes what the dialer has printed. Before its CONNECT line that's a modem's chatter, and after it
@@ -43,8 +54,18 @@ pub fn LiveCall.hear(edit self, bytes: [u8], now: MonotonicTime) -> List<Event> 
   claim @number == old @number and @bytes_used == old @bytes_used
   claim are_confirmed(result)
 
-  var events = List<Event>()
-  for byte in bytes {
+  var events = List<Event>(), at: Size = 0
+  while at < bytes.size {
+    if @fetcher.part_left() > 0 {
+      end = min(at + @fetcher.part_left(), bytes.size)
+      events.push(:tidings(@fetcher.hear_part(bytes[at..end], now)))
+      if @fetcher.part_left() == 0 { @heard_at = now }
+      at = end
+      continue
+    }
+
+    byte = bytes[at]
+    at += 1
     if byte == '\n' {
       line = replace(edit @unfinished_line, [])
       if @hear_line(line.trim(), now) is some(event) { events.push(event) }
@@ -71,6 +92,8 @@ fn LiveCall.hear_line(edit self, line: [u8], now: MonotonicTime) -> Event? {
     return :answered
   }
 
+  @heard_at = now
+  if reply_wire.parse_answer(line) is some(answer) { return :tidings(@fetcher.hear(answer, now)) }
   response = wire.parse_response(line) else return :news(:garbled)
   :news(@transfer.hear(response, now))
 }
@@ -84,7 +107,10 @@ pub fn LiveCall.count_traffic(edit self, bytes: Size) {
 // Says whether the dial, or the desk, has taken too long to answer.
 pub fn LiveCall.is_stalled(self, link: Link, patience: Duration, now: MonotonicTime) -> Bool {
   if @answered_at is none { return now - @dialed_at > link.dial_delay + patience }
-  @transfer.waiting_since() is some(since) and now - since > patience
+
+  // A request and a query can each be waiting behind the other.
+  since = min(@transfer.waiting_since() else now, @fetcher.waiting_since() else now)
+  now - max(since, @heard_at) > patience
 }
 
 // Returns the ledger's last word on the call, which ended at `now`.

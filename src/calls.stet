@@ -245,7 +245,7 @@ fn Keeper.hear(edit self, at: Size, bytes: [u8]) {
         @books.note_progress(item.id, 0)
         if not @backlog.deserves_retry(item.id) { @set_aside(item, "it arrived damaged twice") }
       }
-      :news(:garbled) => @hang_up(at, :dropped)
+      :news(:garbled) | :tidings(_) => @hang_up(at, :dropped)
       :news(:nothing) => {}
     }
   }

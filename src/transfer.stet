@@ -6,9 +6,9 @@ import ./wire { ChunkSize, Offer, Response, Request }
 
 // A few chunks are kept in flight, to hide a satellite's round trip. They're sized to take about
 // `target_delay` in all, which is about the longest that a check-in waits behind a photograph.
-const max_in_flight = 4
+pub const max_in_flight = 4
 pub const target_delay = 4s
-const min_chunk_bytes = 256
+pub const min_chunk_bytes = 256
 
 // A link may be far slower than its settings say, so a call begins with small chunks.
 const max_first_chunk_bytes = 4096
@@ -57,7 +57,17 @@ pub type Transfer {
   }
 
 pub fn Transfer.new(speed: Speed, now: MonotonicTime) -> Transfer {
-  Transfer { chunk_size: speed.clamp(min_chunk_bytes, max_first_chunk_bytes), quiet_since: now }
+  Transfer { chunk_size: first_chunk_size(speed), quiet_since: now }
+}
+
+pub fn first_chunk_size(speed: Speed) -> ChunkSize {
+  speed.clamp(min_chunk_bytes, max_first_chunk_bytes)
+}
+
+// Returns the size to use after a full chunk has been answered with this delay.
+pub fn next_chunk_size(size: ChunkSize, delay: Duration) -> ChunkSize {
+  fitting = size * target_delay.ms() / max(delay, target_delay / 2).ms()
+  fitting.clamp(min_chunk_bytes, wire.max_chunk_bytes)
 }
 
 // Returns the most of a link's allowance that a request and its response can use.
@@ -225,10 +235,7 @@ pub fn Transfer.hear(edit self, response: Response, now: MonotonicTime) -> News 
 fn Transfer.measure(edit self, size: ChunkSize, sent_at: MonotonicTime, now: MonotonicTime) {
   @sampled_bytes += size
   @sampled_time += now - @quiet_since
-
-  delay = max(now - sent_at, target_delay / 2)
-  fitting = size * target_delay.ms() / delay.ms()
-  @chunk_size = fitting.clamp(min_chunk_bytes, wire.max_chunk_bytes)
+  @chunk_size = next_chunk_size(size, now - sent_at)
 }
 
 // Returns the speed since the last sample, once there has been enough traffic to tell.
