@@ -1,12 +1,13 @@
 // Decides which links are worth paying for just now, and what each should carry. It uses no ports,
 // and is asked again whenever anything changes.
 import ./config { HangUpTime, Link }
+import ./fetcher
 import ./item { Kind }
 import ./ledger { Purpose, purpose_of }
 import ./tariff { Money }
 import ./transfer
 
-part planner_rules, planner_lemmas
+part reply_planner, planner_rules, planner_lemmas
 
 // An item that's waiting.
 pub data Job { kind: Kind, bytes_left: Size, due_in: Duration? }
@@ -17,10 +18,12 @@ pub type Stage =
   | dialing(wait: Duration)    // it should be answered after this long
   | online(elapsed: Duration)  // it was answered this long ago
 
-// What a call has sent of a draft or a photograph, and the desk has yet to answer for.
+// What a call has sent of a draft or a photograph, or asked for of a reply, and the desk has yet to
+// answer for.
 pub type Unanswered =
   | nothing
-  | work(job: Size?)  // it's no longer a job if it was canceled, set aside or delivered meanwhile
+  | work(job: Size?)   // it's no longer a job if it was canceled, set aside or delivered meanwhile
+  | reply(job: Size?)  // none for a page of the list
 
 // A link as it is now. A job is named by its position in the list.
 pub data Route {
@@ -36,9 +39,10 @@ pub data Route {
   paid_for: Size? = none,    // the job that the current call last bought units for
   is_put_off: Bool = false,  // that job's deadline is now later than it was then
   unanswered: Unanswered = :nothing,
+  fetching: Size? = none,  // a position in the list of replies
 }
 
-pub data Funds { for_check_ins: Money, for_work: Money }
+pub data Funds { for_check_ins: Money, for_work: Money, for_replies: Money = 0 }
 
 fn Funds.for_job(self, job: Job) -> Money {
   if purpose_of(job.kind) is :check_in { @for_check_ins } else { @for_work }
@@ -619,9 +623,9 @@ pub fn order_for(
 
   // A check-in can't overtake work that's in flight, so its unit would be spent on that work. The
   // work pays if it would in its own right. Otherwise the call ends, and a new one is dialed.
-  if payer is some(first) and jobs[first].kind is :check_in and route.unanswered is :work(ahead) {
+  if payer is some(first) and jobs[first].kind is :check_in and route.unanswered is not :nothing {
     payer = copy open.first_where(
-      at => ahead == at
+      at => route.unanswered == :work(at)
         and jobs[at].kind is not :check_in
         and (urgent[at] == this or takes_as_routine(at, jobs[at], this, routes, funds))
     )

@@ -300,3 +300,58 @@ test "a deadline passes lost work on a cheap link only if that spares an expensi
   expect payers([lost, draft(700s)], [call, satellite]) == "mobile 0"
   expect orders([lost, draft(240s)], [call, on_satellite])[0].cargo == 0
 }
+
+const warning = ReplyJob { is_urgent: true, size: 1000, bytes_left: 1000 }
+const notes = ReplyJob { is_urgent: false, size: 200_000, bytes_left: 200_000 }
+
+// Returns the replies' order for the last of the routes.
+fn reply_order(
+  jobs: [Job],
+  replies: [ReplyJob],
+  routes: [Route],
+  for_replies: Money = 0,
+  for_work: Money = 50,
+) -> ReplyOrder {
+  (this, funds) = (routes.size - 1, Funds { for_check_ins: for_work + 10, for_work, for_replies })
+  own = order_for(this, jobs, routes, funds, 1m)
+  reply_order_for(this, own, jobs, replies, routes, funds, 1m)
+}
+
+test "asking and fetching go after check-ins and deadlines that can't wait, and before the rest" {
+  first = each(check_in(0s), check_in(1h), draft(200s))
+  expect reply_order([first], [warning], [on_satellite]) == ReplyOrder {}
+  expect reply_order([each(draft(0s), draft(1h), photo)], [warning], [on_satellite]).cargo == 0
+}
+
+test "a reply that buys nothing only passes work that would, if it's urgent and short" {
+  on_mobile = Route { ..mobile, stage: :online(10s), units_bought: 1, paid_for: 0 }
+  long = Job { ..each(photo, draft(10h), draft(0s)), bytes_left: 5_000_000 }
+  short = Job { ..photo, bytes_left: 5000 }
+  reply = each(notes, ReplyJob { ..warning, size: 1001 }, ReplyJob { ..warning, is_urgent: false })
+  expect reply_order([long], [reply, warning], [on_mobile]).cargo == 1
+  expect reply_order([short], [reply, warning], [on_mobile]).cargo == 0
+}
+
+test "a reply that the data can't finish, beside her deadlines, lets the next one by" {
+  low = Route { ..on_satellite, bytes_used: 700_000 }
+  expect reply_order([photo], [notes, warning], [low]).cargo == 0
+  expect reply_order([draft(1h)], [notes, warning], [low]).cargo == 1
+  expect reply_order([], [warning], [Route { ..low, bytes_used: 989_000 }]).cargo is none
+}
+
+test "a reply doesn't take paid time from a deadline that couldn't afford another call" {
+  expect reply_order([draft(1h)], [notes], [on_satellite], for_work: 2).cargo == 0
+  expect reply_order([draft(1h)], [notes], [on_satellite], for_work: 1.99).cargo is none
+}
+
+test "a reply is left to the call that's fetching it" {
+  expect reply_order(
+    [],
+    [notes, notes],
+    [Route { ..on_satellite, fetching: 0 }, on_satellite],
+  ).cargo == 1
+}
+
+test "a check-in doesn't pay while it's behind a reply" {
+  expect payers([check_in(0s)], [Route { ..on_satellite, unanswered: :reply(0) }]) == ""
+}

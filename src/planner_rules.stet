@@ -32,7 +32,7 @@ pub proof fn deadlines_get_a_call(
 
 // The order has a payer, whose money can start a call. It's this job or one before it, unless this
 // one has to yield. The exceptions are a dial that's under way for another job, a check-in that's
-// stuck behind work, and lost work whose money another link may need.
+// stuck behind work or a reply, and lost work whose money another link may need.
 spec fn pays_for(
   order: Order,
   at: Size,
@@ -43,7 +43,7 @@ spec fn pays_for(
   funds: Funds,
 ) -> Bool {
   route = routes.get(this) else return false
-  is_stuck = route.unanswered is :work(_) and any other, job in jobs {
+  is_stuck = route.unanswered is not :nothing and any other, job in jobs {
     job.kind is :check_in and planned.urgent.get(other) is some(needed) and needed == this
   }
 

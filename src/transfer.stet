@@ -17,7 +17,7 @@ const max_first_chunk_bytes = 4096
 const sample_time = 15s
 
 pub const offer_traffic = wire.max_offer_bytes + wire.max_response_bytes
-const chunk_overhead = wire.max_chunk_line_bytes + wire.max_response_bytes
+pub const chunk_overhead = wire.max_chunk_line_bytes + wire.max_response_bytes
 
 // With this much allowance left, a link can offer any item and send some of it.
 pub const min_room = 512
