@@ -5,6 +5,7 @@ import ./history { Delivery, Entry, History }
 import ./item { Id }
 import ./journal { Journal }
 import ./ledger { Call, Ledger, Purpose }
+import ./reply { Reply }
 
 pub type Books {
   pub readonly past: History,
@@ -122,4 +123,9 @@ pub fn Books.note_delivery(edit self, delivery: Delivery) {
   claim if succeeds { Journal.save(entry: Entry.delivered(delivery)) returned _ }
 
   @record(:delivered(delivery))
+}
+
+pub fn Books.note_heard(edit self, listed: [Reply]) {
+  changed = listed.filter(reply => @past.replies.by_id.get(reply.id) != reply)
+  if not changed.is_empty() { @record(:heard(changed)) }
 }

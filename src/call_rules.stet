@@ -124,14 +124,25 @@ spec fn bytes_carried(keeper: Keeper, at: Int) -> Int {
     + live.bytes_used
 }
 
-// Whatever was sent or booked for this kind of item is within the link's allowance. If it's a draft
-// or a photograph, it leaves all of the part that's kept for check-ins.
-spec fn keeps_allowance(before: Keeper, after: Keeper, at: Int, kind: Kind) -> Bool {
+// Whatever was sent or booked for this purpose is within the link's allowance. If that's work or
+// replies, it leaves all of the part that's kept for check-ins.
+spec fn keeps_allowance(before: Keeper, after: Keeper, at: Int, purpose: Purpose) -> Bool {
   line = before.lines.get(at) else return true
   allowance = line.link.allowance else return true
-  limit = if kind is :check_in { Int(allowance) } else { allowance - line.link.check_in_allowance }
+  limit = if purpose is :check_in {
+    Int(allowance)
+  } else {
+    allowance - line.link.check_in_allowance
+  }
+
   bytes_carried(after, at) <= max(bytes_carried(before, at), limit)
     and bytes_booked(after, at) <= max(bytes_booked(before, at), limit)
+}
+
+// No work, and no part of a reply or of their list, is ahead of whatever's sent next.
+spec fn is_clear(line: Line) -> Bool {
+  live = line.call else return true
+  live.transfer.unanswered_work() is none and not live.fetcher.is_busy()
 }
 
 spec fn is_dialing(line: Line) -> Bool { line.call is some(live) and live.answered_at is none }
@@ -144,7 +155,7 @@ spec fn is_route_of(keeper: Keeper, at: Int, route: Route) -> Bool {
     and route.hang_up_time == keeper.settings.hang_up_time
     and (line.call is not none or route.stage is :idle | :unusable)
     and (route.stage is not :dialing(_) or is_dialing(line))
-    and (route.unanswered is :nothing) == (line.call?.transfer.unanswered_work() is none)
+    and (route.unanswered is :nothing) == is_clear(line)
     and route.bytes_used
       == bytes_carried(keeper, at) - (line.call?.transfer.traffic_in_flight() else 0)
     and match line.call {

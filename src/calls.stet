@@ -45,9 +45,9 @@ fn Keeper.dial_if_worthwhile(edit self, at: Size) {
 
 // Returns when the call's meter next has to be looked at.
 fn Keeper.tend_call(edit self, at: Size) -> MonotonicTime? {
-  // Check-ins' money never buys a unit while a draft or a photograph has the line.
+  // Check-ins' money never buys a unit while a draft, a photograph or a reply has the line.
   claim before Books.extend_call(_, _, _, purpose) {
-    purpose is :work or (old self).live(at).transfer.unanswered_work() is none
+    purpose is not :check_in or is_clear(old @lines[at])
   }
 
   claim is_charged_to_payer(old self, self, at)
@@ -89,6 +89,7 @@ fn Keeper.tend_call(edit self, at: Size) -> MonotonicTime? {
   }
 
   order = @order_for(at)
+  reply_order = @reply_order_for(at, order)
   payer = order.payer.map(job => @backlog.items[job])
   cargo = order.cargo.map(job => @backlog.items[job])
   answered_at = @live(at).answered_at else {
@@ -102,7 +103,8 @@ fn Keeper.tend_call(edit self, at: Size) -> MonotonicTime? {
   }
 
   @live(at).carrying = cargo?.id
-  if cargo is some(item) { @send(at, item) }
+  if reply_order.turn is some(turn) { @fetch(at, turn, payer is none) }
+  if cargo is some(item) and not @live(at).fetcher.is_busy() { @send(at, item) }
   wake_at
 }
 
@@ -169,7 +171,7 @@ fn Keeper.keep_paying(
 fn Keeper.send(edit self, at: Size, item: Item) {
   proved require is_answered(self, at)
   claim has_same_terms(old self, self, at)
-  claim keeps_allowance(old self, self, at, item.kind)
+  claim keeps_allowance(old self, self, at, ledger.purpose_of(item.kind))
 
   // What's sent is the transfer's request for this item, and the part of the item that it names.
   claim before Keeper.transmit(_, _, bytes, _, _) {
@@ -182,7 +184,7 @@ fn Keeper.send(edit self, at: Size, item: Item) {
 
   loop {
     invariant has_same_terms(old self, self, at)
-    invariant keeps_allowance(old self, self, at, item.kind)
+    invariant keeps_allowance(old self, self, at, ledger.purpose_of(item.kind))
 
     room = planner.room(@lines[at].link, @bytes_used(@lines[at]), ledger.purpose_of(item.kind))
     request = @live(at).transfer.next_request(item, room, Clock.monotonic()) else return
@@ -245,8 +247,9 @@ fn Keeper.hear(edit self, at: Size, bytes: [u8]) {
         @books.note_progress(item.id, 0)
         if not @backlog.deserves_retry(item.id) { @set_aside(item, "it arrived damaged twice") }
       }
-      :news(:garbled) | :tidings(_) => @hang_up(at, :dropped)
+      :news(:garbled) => @hang_up(at, :dropped)
       :news(:nothing) => {}
+      :tidings(tidings) => @hear_tidings(at, tidings)
     }
   }
 }

@@ -8,7 +8,8 @@ import system
 import ./check_ins
 import ./config { Config }
 import ./history { History }
-import ./item { Item, Kind, Name }
+import ./inbox { Inbox }
+import ./item { Id, Item, Kind, Name }
 import ./journal
 import ./mailbag { Mailbag, Queued }
 import ./outbox { Outbox }
@@ -90,6 +91,18 @@ pub fn show_outbox(folder: Path) {
     past.last_contact.map(last => check_ins.next_due(last, settings.check_in_every, now))
   items = waiting_items(Outbox.open(folder), past)
   io.write_stdout(report.outbox(items, past, settings, check_in_due))
+}
+
+pub fn show_inbox(folder: Path) {
+  _ = load_config(folder)
+  replies = journal.read(folder).replies
+  var fetched = Map<Id, Size>()
+  for id, reply in replies.by_id {
+    is_received = replies.received.has(id)
+    fetched[id] = if is_received { reply.size } else { Inbox { folder }.bytes_saved(reply.offer()) }
+  }
+
+  io.write_stdout(report.replies(replies, fetched))
 }
 
 pub fn show_links(folder: Path) {

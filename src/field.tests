@@ -7,6 +7,7 @@ import tasks
 import server/scenarios { HostProcess, read_file, run_command, start_command, wait, write_file }
 import ./desk
 import ./main
+import ./wire
 
 pub const settings = """
   \{
@@ -66,6 +67,7 @@ pub data Bill {
   from: MonotonicTime,
   to: MonotonicTime,
   bytes: Int = 0,
+  bytes_back: Int = 0,         // from the desk
   was_put_down: Bool = false,  // its dialer lived to end it
 }
 
@@ -75,7 +77,7 @@ pub fn Bill.units(self) -> Int {
   units
 }
 
-pub shared port Field = Carriers { set, conditions, answer, carry, put_down, bills }
+pub shared port Field = Carriers { set, conditions, answer, carry, carry_back, put_down, bills }
 
 pub type Carriers { links: Map<Carrier, Conditions> = Map(), calls: List<Bill> = [] }
 
@@ -98,16 +100,18 @@ pub fn Carriers.carry(edit self, call: Size, bytes: Int, now: MonotonicTime) {
   @calls[call].to = now
 }
 
+pub fn Carriers.carry_back(edit self, call: Size, bytes: Int) { @calls[call].bytes_back += bytes }
+
 pub fn Carriers.put_down(edit self, call: Size, now: MonotonicTime) {
   @calls[call].to = now
   @calls[call].was_put_down = true
 }
 
-// Delivers the keeper's bytes to the desk at the link's speed.
-type SlowInput { call: Size, carrier: Carrier }
+// Delivers the keeper's bytes to the desk, and the desk's to the keeper, at the link's speed.
+type SlowLink { call: Size, carrier: Carrier }
 
 // Waits until the link is moving. Returns none if the call ends first.
-fn SlowInput.speed(self) -> Int? {
+fn SlowLink.speed(self) -> Int? {
   loop {
     speed = Field.conditions(@carrier).speed else @carrier.speed
     if speed > 0 { return speed }
@@ -115,7 +119,32 @@ fn SlowInput.speed(self) -> Int? {
   }
 }
 
-SlowInput is Stdin {
+SlowLink is Stdout {
+  forward write, flush
+
+  fn write_unbuffered(self, bytes: [u8], more_ms: Int) -> Stdout.write_unbuffered {
+    var rest = bytes
+    while not rest.is_empty() {
+      var size = rest.size
+
+      // A single line crosses while the desk is already reading the next request.
+      if bytes.size > wire.max_response_bytes {
+        speed = @speed() else return :canceled
+        size = min(size, speed.ceil_div(2))
+        if tasks.sleep(1s * size / speed) is not :woke { return :canceled }
+      }
+
+      Field.carry_back(@call, size)
+      written = Stdout.write_unbuffered(rest[..size], more_ms)
+      if written is not :done { return written }
+      rest = rest[size..]
+    }
+
+    :done
+  }
+}
+
+SlowLink is Stdin {
   fn read(self, max_bytes: Int) -> Stdin.read {
     speed = @speed() else return :canceled
     input = Stdin.read(min(max_bytes, speed))
@@ -163,7 +192,7 @@ fn place_call(carrier: Carrier, conditions: Conditions) {
   tasks.limit_waits(
     conditions.drops_after,
     () => tasks.cancel_when(
-      () => with Stdin = SlowInput { call, carrier } {
+      () => with Stdin = SlowLink { call, carrier }, Stdout = SlowLink { call, carrier } {
         desk.serve("news") catch _ {}
       },
       () => hold_line(call, conditions.garbles_after),
@@ -231,6 +260,18 @@ pub fn check_in_now(message: Str) {
 
 pub fn has_arrived(name: Str, size: Size) -> Bool {
   read_file("news/inbox/{name}") == contents(name, size)
+}
+
+// `arguments` is such as "warning --urgent".
+pub fn queue_reply(arguments: Str, size: Size) {
+  name = arguments.cut(' ').0
+  write_file(name, contents(name, size))
+  write_file("news/.folder", "")
+  expect run_command("news reply {arguments}").exit_code == 0
+}
+
+pub fn has_received(name: Str, size: Size) -> Bool {
+  read_file("field/inbox/{name}") == contents(name, size)
 }
 
 pub fn printed_by(command: Str) -> Text { run_command("field {command}").stdout }

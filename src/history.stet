@@ -2,6 +2,7 @@
 import json { Json }
 import ./item { Id, Item }
 import ./ledger { Call, Ledger }
+import ./reply { Replies, Reply }
 
 // The desk has confirmed that it has all of this item.
 pub data Delivery is Json { item: Item, link: Text, at: Moment }
@@ -11,6 +12,7 @@ pub type Entry =
   | call(number: Size, call: Call)  // a new call, or a later state of one
   | progress(id: Id, bytes: Size)   // the desk has this much of an item
   | delivered(Delivery)
+  | heard(List<Reply>)  // the desk has listed these
 
 pub Entry is Json { is_saved = true }
 
@@ -18,6 +20,7 @@ pub type History {
   pub ledger: Ledger,
   pub readonly deliveries: Map<Id, Delivery> = Map(),
   pub readonly progress: Map<Id, Size> = Map(),
+  pub readonly replies: Replies = Replies.new(),
   // When the editors last had a check-in, or else when the keeper first ran.
   pub readonly last_contact: Moment? = none,
 }
@@ -38,6 +41,7 @@ pub fn History.apply(edit self, entry: Entry) -> Bool {
       _ = @progress.swap_remove(delivery.item.id)
       if delivery.item.kind is :check_in { @last_contact = delivery.at }
     }
+    :heard(listed) => for reply in listed { @replies.put(reply) }
   }
 
   true

@@ -19,6 +19,11 @@ pub fn Inbox.make_folders(self) {
 fn Inbox.partial(self, offer: Offer) -> Path { "{@folder}/partial/{offer.id}" }
 fn Inbox.receipt(self, offer: Offer) -> Path { "{@folder}/receipts/{offer.id}" }
 
+pub fn Inbox.bytes_saved(self, offer: Offer) -> Size {
+  if io.stat(@receipt(offer)) is not none { return offer.size }
+  min(io.stat(@partial(offer))?.size else 0, offer.size)
+}
+
 // Saves whichever of these bytes are the next that the item needs.
 pub fn Inbox.receive(self, offer: Offer, offset: Size, bytes: [u8]) -> Response {
   // An item is only given a receipt, put in the inbox or confirmed once it has matched its id, now

@@ -13,20 +13,23 @@ import ./call { LiveCall }
 import ./check_ins
 import ./config { Config, Link }
 import ./dialer { Dialer }
+import ./fetcher { Tidings }
 import ./history { Delivery }
+import ./incoming { Incoming }
 import ./item { Id, Item, Kind }
 import ./ledger { Call, Ledger, Outcome, Purpose }
 import ./line { Line }
 import ./meter
 import ./notices { Notices, say }
 import ./outbox { Outbox }
-import ./planner { Funds, Job, Order, Route }
+import ./planner { Funds, Job, Order, ReplyOrder, Route, Turn }
+import ./reply_wire { Query }
 import ./report
 import ./transfer { News, Transfer }
 import ./wire
 import ./words
 
-part calls, call_rules
+part calls, fetching, call_rules
 
 // The longest that the loop sleeps. Deadlines are on the wall clock, which can jump.
 const tick = 1s
@@ -35,6 +38,7 @@ type Keeper {
   settings: Config,
   outbox: Outbox,
   backlog: Backlog,
+  incoming: Incoming,
   books: Books,
   dialer: Dialer,
   lines: List<Line>,
@@ -78,7 +82,7 @@ pub fn run(folder: Path, settings: Config, program: cli.Setting) {
   claim never uses Books.close_call except [Keeper.end_call]
   claim never uses Books.book_bytes except [Keeper.transmit]
   claim never uses Dialer.send except [Keeper.transmit]
-  claim never uses Keeper.transmit except [Keeper.send]
+  claim never uses Keeper.transmit except [Keeper.send, Keeper.fetch]
   claim never uses Keeper.finish_item except [Keeper.hear]
   claim never uses Books.note_delivery except [Keeper.finish_item]
   claim never uses Outbox.remove except [Keeper.finish_item, Keeper.load_item]
@@ -88,6 +92,7 @@ pub fn run(folder: Path, settings: Config, program: cli.Setting) {
     books: Books.open(folder, settings.budget, Clock.now()),
     outbox: Outbox.open(folder),
     backlog: Backlog.new(),
+    incoming: Incoming.new(),
     dialer: Dialer.new(program, settings.hang_up_time),
     lines: settings.links.map(link => Line.new(link)),
   }
@@ -318,9 +323,9 @@ fn Keeper.tend_idle_line(edit self, at: Size) {
 }
 
 fn Keeper.order_for(self, at: Size) -> Order {
-  // A check-in is never asked to pay while it's behind other work.
+  // A check-in is never asked to pay while it's behind other work or a reply.
   claim if result.payer is some(payer) and @backlog.items[payer].kind is :check_in {
-    @lines[at].call?.transfer.unanswered_work() is none
+    is_clear(@lines[at])
   }
 
   // An expensive link is only dialed, or kept open, for a check-in or a deadline.
@@ -384,6 +389,7 @@ fn Keeper.route(self, at: Size) -> Route {
     is_put_off: @backlog.is_put_off(live.paid_for),
     unanswered: match live.transfer.unanswered_work() {
       some(id) => :work(@backlog.position(id))
+      none if live.fetcher.is_busy() => :reply(none)
       none => :nothing
     },
   }

@@ -20,6 +20,7 @@ type Command =
   | check_in(message: Text, Due)   // queue a check-in
   | cancel(name: Text)             // take an item out of the outbox
   | outbox                         // list what's waiting
+  | inbox                          // list the replies that the keeper has heard of
   | links                          // list the links and their prices
   | ledger                         // list the costs and the confirmed deliveries
   | desk                           // at the newsroom, answer one call on standard input
@@ -56,6 +57,7 @@ fn run(folder: Path, command: Command) {
     :check_in(message, due) => commands.queue_check_in(folder, message, due.deadline())
     :cancel(name) => commands.cancel(folder, name)
     :outbox => commands.show_outbox(folder)
+    :inbox => commands.show_inbox(folder)
     :links => commands.show_links(folder)
     :ledger => commands.show_ledger(folder)
     :desk => desk.serve(folder)

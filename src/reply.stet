@@ -1,6 +1,7 @@
 // The things that her editors send back.
 import json { Json }
 import ./item { Id, Name }
+import ./wire { Offer }
 
 // Each time that the editors queue a reply, it gets a higher revision than any before.
 pub data Reply is Json {
@@ -11,6 +12,8 @@ pub data Reply is Json {
   place: Size,  // its first revision
   revision: Size,
 }
+
+pub fn Reply.offer(self) -> Offer { Offer { id: @id, size: @size, name: @name } }
 
 // All the replies that one end knows of, and when each was received.
 pub type Replies {

@@ -7,8 +7,10 @@ pub data ReplyJob { is_urgent: Bool, size: Size, bytes_left: Size }
 // An urgent reply that's no longer than this passes work, even if it can't pay.
 const max_short_reply_bytes = 1000
 
+type Bytes = Int where it >= 0
+
 // A call may be used for replies for this long, and has to leave this much of the link's data.
-pub data Turn { time: Duration, kept_bytes: Int }
+pub data Turn { time: Duration, kept_bytes: Bytes }
 
 // `payer` and `cargo` are replies, and take the place of those in the order for her items. With no
 // `turn`, the keeper doesn't even ask.
@@ -42,7 +44,7 @@ fn Route.new_call_price(self, load: Load, delay: Duration = 0s) -> Money {
 // What her queued items need of one link.
 data Share {
   check_ins: Load,  // these would go first on any call
-  kept_bytes: Int = 0,
+  kept_bytes: Bytes = 0,
   is_tight: Bool = false,  // the money might not cover its deadlines if they lost their call
 }
 

@@ -4,7 +4,7 @@ import unicode
 import ./check_ins
 import ./config { Config, Link }
 import ./history { History }
-import ./item { Item }
+import ./item { Id, Item }
 import ./ledger { Ledger, purpose_of }
 import ./planner { Job }
 import ./reply { Replies }
@@ -95,19 +95,25 @@ pub fn forecast(item: Item, past: History, settings: Config) -> Text {
   lines
 }
 
-pub fn replies(all: Replies) -> Text {
+// At her end, `fetched` has each reply's bytes so far.
+pub fn replies(all: Replies, fetched: Map<Id, Size>? = none) -> Text {
   if all.by_id.is_empty() { return "There are no replies.\n" }
   var rows: List<List<Text>> = [["REPLY", "BYTES", "PRIORITY", "RECEIVED"]]
   for reply in all.oldest_first() {
-    rows.push([
+    var row: List<Text> = [
       printf.replace_control_chars(reply.name),
       reply.size.with_commas(),
       if reply.is_urgent { "urgent" } else { "routine" },
       all.received.get(reply.id).map(at => words.moment(at)) else "not yet",
-    ])
+    ]
+
+    if fetched is some(bytes) { row.insert(2, bytes[reply.id].with_commas()) }
+    rows.push(row)
   }
 
-  unicode.format_table(rows, [:left, :right])
+  if fetched is none { return unicode.format_table(rows, [:left, :right]) }
+  rows[0].insert(2, "FETCHED")
+  unicode.format_table(rows, [:left, :right, :right])
 }
 
 pub fn ledger(past: History, settings: Config) -> Text {
