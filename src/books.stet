@@ -129,3 +129,5 @@ pub fn Books.note_heard(edit self, listed: [Reply]) {
   changed = listed.filter(reply => @past.replies.by_id.get(reply.id) != reply)
   if not changed.is_empty() { @record(:heard(changed)) }
 }
+
+pub fn Books.note_received(edit self, id: Id, now: Moment) { @record(:received(id, now)) }

@@ -16,6 +16,7 @@ pub type LiveCall {
   pub purpose: Purpose,         // what its latest units were bought for
   pub paid_for: Item,           // and for which item, as it was then
   pub carrying: Id? = none,
+  pub fetching: Id? = none,
   pub readonly bytes_used: Size = 0,
   pub has_delivered_bytes: Bool = false,
   pub transfer: Transfer,
@@ -102,6 +103,10 @@ pub fn LiveCall.count_traffic(edit self, bytes: Size) {
   proved require @answered_at is not none
 
   @bytes_used += bytes
+}
+
+pub fn LiveCall.traffic_in_flight(self) -> Int {
+  @transfer.traffic_in_flight() + @fetcher.traffic_in_flight()
 }
 
 // Says whether the dial, or the desk, has taken too long to answer.

@@ -156,8 +156,7 @@ spec fn is_route_of(keeper: Keeper, at: Int, route: Route) -> Bool {
     and (line.call is not none or route.stage is :idle | :unusable)
     and (route.stage is not :dialing(_) or is_dialing(line))
     and (route.unanswered is :nothing) == is_clear(line)
-    and route.bytes_used
-      == bytes_carried(keeper, at) - (line.call?.transfer.traffic_in_flight() else 0)
+    and route.bytes_used == bytes_carried(keeper, at) - (line.call?.traffic_in_flight() else 0)
     and match line.call {
       some(live) => route.units_bought == keeper.books.past.ledger.calls[live.number].units()
       none => route.units_bought == 0

@@ -91,7 +91,8 @@ fn Keeper.tend_call(edit self, at: Size) -> MonotonicTime? {
   order = @order_for(at)
   reply_order = @reply_order_for(at, order)
   payer = order.payer.map(job => @backlog.items[job])
-  cargo = order.cargo.map(job => @backlog.items[job])
+  wanted = reply_order.cargo.map(job => @incoming.wanted[job])
+  cargo = if wanted is none { order.cargo.map(job => @backlog.items[job]) } else { none }
   answered_at = @live(at).answered_at else {
     if payer is none { @hang_up(at, :hung_up) }
     return none
@@ -103,7 +104,8 @@ fn Keeper.tend_call(edit self, at: Size) -> MonotonicTime? {
   }
 
   @live(at).carrying = cargo?.id
-  if reply_order.turn is some(turn) { @fetch(at, turn, payer is none) }
+  @live(at).fetching = wanted?.reply.id
+  if reply_order.turn is some(turn) { @fetch(at, turn, wanted, payer is not none) }
   if cargo is some(item) and not @live(at).fetcher.is_busy() { @send(at, item) }
   wake_at
 }

@@ -274,6 +274,10 @@ pub fn has_received(name: Str, size: Size) -> Bool {
   read_file("field/inbox/{name}") == contents(name, size)
 }
 
+pub fn at_newsroom() -> Text { run_command("news replies").stdout }
+
+pub fn bytes_fetched() -> Int { Field.bills().sum(bill => bill.bytes_back) }
+
 pub fn printed_by(command: Str) -> Text { run_command("field {command}").stdout }
 
 pub fn bills_of(carrier: Carrier) -> List<Bill> {

@@ -12,7 +12,8 @@ pub type Entry =
   | call(number: Size, call: Call)  // a new call, or a later state of one
   | progress(id: Id, bytes: Size)   // the desk has this much of an item
   | delivered(Delivery)
-  | heard(List<Reply>)  // the desk has listed these
+  | heard(List<Reply>)            // the desk has listed these
+  | received(id: Id, at: Moment)  // this reply is safe in her inbox
 
 pub Entry is Json { is_saved = true }
 
@@ -42,6 +43,7 @@ pub fn History.apply(edit self, entry: Entry) -> Bool {
       if delivery.item.kind is :check_in { @last_contact = delivery.at }
     }
     :heard(listed) => for reply in listed { @replies.put(reply) }
+    :received(id, at) => @replies.note_received(id, at)
   }
 
   true

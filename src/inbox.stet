@@ -24,6 +24,28 @@ pub fn Inbox.bytes_saved(self, offer: Offer) -> Size {
   min(io.stat(@partial(offer))?.size else 0, offer.size)
 }
 
+// Like `receive`, but leaves the checking for later. Returns how much of the item is now saved.
+pub fn Inbox.keep(self, offer: Offer, offset: Size, bytes: [u8]) -> Size {
+  // Each byte is saved at its own offset, once.
+  claim before io.Appender.add(part, added) {
+    offset <= part.size < offset + bytes.size and added == bytes[part.size - offset..]
+  }
+
+  if offset == 0 { io.make_folders("{@folder}/partial") }
+  @append(offer, offset, bytes).size catch e {
+    // The ledger is on the same disk, and nothing can be sent without it.
+    if e.reason is :full { io.remove(@partial(offer)) }
+    fail e
+  }
+}
+
+fn Inbox.append(self, offer: Offer, offset: Size, bytes: [u8]) -> io.Appender {
+  var part = io.open_appender(@partial(offer))
+  if offset <= part.size < offset + bytes.size { part.add(bytes[part.size - offset..]) }
+  part.sync()
+  part
+}
+
 // Saves whichever of these bytes are the next that the item needs.
 pub fn Inbox.receive(self, offer: Offer, offset: Size, bytes: [u8]) -> Response {
   // An item is only given a receipt, put in the inbox or confirmed once it has matched its id, now
@@ -53,9 +75,7 @@ pub fn Inbox.receive(self, offer: Offer, offset: Size, bytes: [u8]) -> Response 
   _lock = io.lock("{@folder}/")
   receipt = @receipt(offer)
   if not io.exists(receipt) {
-    var part = io.open_appender(@partial(offer))
-    if offset <= part.size < offset + bytes.size { part.add(bytes[part.size - offset..]) }
-    part.sync()
+    part = @append(offer, offset, bytes)
     if part.size < offer.size { return :have(part.size) }
 
     // If an earlier call's sync failed, its bytes may read back and yet not be on the disk. The

@@ -11,11 +11,13 @@ import ./backlog { Backlog }
 import ./books { Books }
 import ./call { LiveCall }
 import ./check_ins
+import ./checker { Arrival, Arrivals, Checked, Verdicts }
 import ./config { Config, Link }
 import ./dialer { Dialer }
-import ./fetcher { Tidings }
+import ./fetcher { Piece, Tidings }
 import ./history { Delivery }
-import ./incoming { Incoming }
+import ./inbox { Inbox }
+import ./incoming { Incoming, Wanted }
 import ./item { Id, Item, Kind }
 import ./ledger { Call, Ledger, Outcome, Purpose }
 import ./line { Line }
@@ -23,6 +25,7 @@ import ./meter
 import ./notices { Notices, say }
 import ./outbox { Outbox }
 import ./planner { Funds, Job, Order, ReplyOrder, Route, Turn }
+import ./reply { Reply }
 import ./reply_wire { Query }
 import ./report
 import ./transfer { News, Transfer }
@@ -38,6 +41,7 @@ type Keeper {
   settings: Config,
   outbox: Outbox,
   backlog: Backlog,
+  inbox: Inbox,
   incoming: Incoming,
   books: Books,
   dialer: Dialer,
@@ -86,21 +90,32 @@ pub fn run(folder: Path, settings: Config, program: cli.Setting) {
   claim never uses Keeper.finish_item except [Keeper.hear]
   claim never uses Books.note_delivery except [Keeper.finish_item]
   claim never uses Outbox.remove except [Keeper.finish_item, Keeper.load_item]
+  claim never uses Books.note_received except [Keeper.finish_reply]
+  claim never uses Incoming.owe_confirmation except [Keeper.take_up]
 
   var keeper = Keeper {
     settings,
     books: Books.open(folder, settings.budget, Clock.now()),
     outbox: Outbox.open(folder),
     backlog: Backlog.new(),
+    inbox: Inbox { folder },
     incoming: Incoming.new(),
     dialer: Dialer.new(program, settings.hang_up_time),
     lines: settings.links.map(link => Line.new(link)),
   }
 
-  with Notices = notices.new_queue() {
+  with Notices = notices.new_queue(),
+      Arrivals = checker.new_queue<Arrival>(),
+      Verdicts = checker.new_queue<Checked>() {
     // Ctrl-Z stops it too, since a suspended keeper would leave its calls open.
     sockets.receive_signals([:int, :term, :hup, :quit, :tstp], signals => {
-      tasks.cancel_when(() => keeper.run(signals), notices.print_all)
+      tasks.cancel_when(
+        () => tasks.cancel_when(
+          () => keeper.run(signals),
+          () => checker.check_all(Inbox { folder }),
+        ),
+        notices.print_all,
+      )
     })
   }
 }
@@ -121,6 +136,7 @@ fn Keeper.watch(edit self, signals: sockets.SignalQueue) {
   // The watch begins before the first listing, so that no item can arrive unseen between the two.
   var watch = file_watch.watch_tree(@outbox.folder, [])
   @load_all_items()
+  @load_replies()
   loop {
     @write_check_in_if_needed()
     for name in @backlog.newly_late(@check_in_due(), Clock.now()) { say("{name} is overdue") }
@@ -129,11 +145,12 @@ fn Keeper.watch(edit self, signals: sockets.SignalQueue) {
     (changes, signal) = tasks.limit_waits(pause, () => @wait(edit watch, signals))
     for change in changes { @handle_change(change) }
     @handle_dialer_events()
+    while checker.next() is some(checked) { @finish_reply(checked) }
     if signal is not none { return @end_all_calls() }
   }
 }
 
-// Waits until a dialer has news, the outbox changes or a signal arrives.
+// Waits until a dialer has news, the outbox changes, a reply is checked or a signal arrives.
 fn Keeper.wait(
   edit self,
   edit watch: file_watch.TreeWatch,
@@ -144,7 +161,7 @@ fn Keeper.wait(
     edit @dialer.children,
     () => tasks.cancel_when_with(
       edit signal,
-      () => watch.next() else [],
+      () => tasks.cancel_when(() => watch.next() else [], checker.wait),
       (edit received) => { received = signals.next() },
     ),
     (edit children) => children.wait(),
@@ -266,7 +283,11 @@ fn Keeper.handle_dialer_events(edit self) {
   while @dialer.children.next() is some(event) {
     match event {
       :exited(:probe(at), result) => @end_probe(at, result.status)
-      :exited(:call(at), _) => @end_call(at)
+      :exited(:call(at), _) => {
+        last_piece = @live(at).fetcher.last_piece()
+        if last_piece is some(piece) { @keep_piece(at, piece) }
+        @end_call(at)
+      }
       :output(:call(at), bytes) => @hear(at, bytes)
       :output(:probe(_), _) | :error(_, _) | :writable(_) => {}
     }
@@ -381,15 +402,16 @@ fn Keeper.route(self, at: Size) -> Route {
   live = line.call else return route
   Route {
     ..route,
-    bytes_used: route.bytes_used - live.transfer.traffic_in_flight(),
+    bytes_used: route.bytes_used - live.traffic_in_flight(),
     units_bought: @books.call(live.number).units(),
     carrying: @backlog.position(live.carrying),
+    fetching: @incoming.position(live.fetching),
     accepted: @backlog.position(live.transfer.accepted()),
     paid_for: @backlog.position(live.paid_for.id),
     is_put_off: @backlog.is_put_off(live.paid_for),
     unanswered: match live.transfer.unanswered_work() {
       some(id) => :work(@backlog.position(id))
-      none if live.fetcher.is_busy() => :reply(none)
+      none if live.fetcher.is_busy() => :reply(@incoming.position(live.fetcher.unanswered_reply()))
       none => :nothing
     },
   }

@@ -108,7 +108,7 @@ pub fn Line.end_call(edit self, booked: ledger.Call, now: MonotonicTime) -> ledg
     @bad_spell.calls += 1
     @bad_spell.time += @resting_until - live.dialed_at
     if live.has_delivered_bytes {
-      @bad_spell.bytes += live.bytes_used - live.transfer.traffic_in_flight()
+      @bad_spell.bytes += live.bytes_used - live.traffic_in_flight()
     }
   }
 

@@ -1,8 +1,9 @@
 // These tests run the real keeper and the real desk, while the editors queue replies.
-import server/scenarios { wait }
+import server/scenarios { read_file, wait, write_file }
 import ./field {
-  Carrier, Carriers, Conditions, Field, check_in_now, enqueue, in_the_field, pass_minutes,
-  printed_by, queue_reply, start_keeper, stop, units_billed,
+  Carrier, Carriers, Conditions, Field, check_in_now, at_newsroom, bytes_fetched, enqueue,
+  has_arrived, has_received, in_the_field, pass_minutes, printed_by, queue_reply, start_keeper,
+  stop, units_billed,
 }
 
 with scenarios, Field = Carriers.new()
@@ -23,13 +24,21 @@ test "the keeper never dials to ask, and asks every 20 seconds on a call that it
     wait(3s)
     expect printed_by("inbox") == """
       REPLY    BYTES  FETCHED  PRIORITY  RECEIVED
-      edit     1,300        0  routine   not yet
-      warning     37        0  urgent    not yet
+      edit     1,300    1,300  routine   2027-03-01T09:02:04Z
+      warning     37       37  urgent    2027-03-01T09:02:24Z
 
       """
     pass_minutes(2)
     stop(keeper)
     expect units_billed(:handset) == [3]
+      and has_received("edit", 1300)
+      and has_received("warning", 37)
+    expect keeper.stdout().contains("handset: received warning")
+      and not at_newsroom().contains("not yet")
+
+    // They aren't deliveries, and don't count as contact.
+    expect not printed_by("ledger").contains("warning")
+    expect printed_by("outbox").ends_with("due at 2027-03-01T15:02:03Z.\n")
   })
 }
 
@@ -45,5 +54,55 @@ test "it asks in the middle of a photograph, unless that can still be in time an
     wait(20s)
     stop(keeper)
     expect printed_by("inbox").contains("edit") == asks
+  })
+}
+
+test "urgent replies come first, then the oldest, then her photograph, and none replaces a file" {
+  in_the_field(Carrier.handset.settings(), () => {
+    Field.set(:handset, Conditions {})
+    write_file("field/inbox/edit", "hers")
+    for (arguments, size) in [("edit", 9000), ("query", 40), ("map --urgent", 5000), ("blank", 0)] {
+      queue_reply(arguments, size)
+    }
+
+    enqueue("photo a.jpg", 100)
+    check_in_now("All well")
+    keeper = start_keeper()
+    pass_minutes(1)
+    stop(keeper)
+    names = keeper.stdout().words().filter(word => word is "edit" | "query" | "map" | "a.jpg")
+    expect names.join(" ") == "map edit query a.jpg" and has_arrived("a.jpg", 100)
+    expect read_file("field/inbox/edit") == "hers" and has_received("blank", 0)
+    expect read_file("field/inbox/2-edit") == read_file("edit")
+  })
+}
+
+test "a long reply fills check-ins' calls for free, and resumes on any link" {
+  in_the_field(() => {
+    queue_reply("edit", 100_000)
+    keeper = start_keeper()
+    for carrier in [Carrier.satellite, :mobile] {
+      expect at_newsroom().contains("not yet") and read_file("field/inbox/edit") is none
+      Field.set(carrier, Conditions {})
+      check_in_now("All well")
+      pass_minutes(2)
+    }
+
+    stop(keeper)
+    expect has_received("edit", 100_000) and Field.bills()[0].bytes_back > 50_000
+    expect bytes_fetched() < 101_500 and field.cents_billed() == 201
+  })
+}
+
+test "none of a reply is fetched if the data can't finish it, and the next one still comes" {
+  in_the_field(field.handset_with(50_000), () => {
+    Field.set(:handset, Conditions {})
+    queue_reply("map --urgent", 45_000)
+    queue_reply("edit", 41_000)
+    check_in_now("All well")
+    keeper = start_keeper()
+    pass_minutes(2)
+    stop(keeper)
+    expect printed_by("inbox").contains("45,000        0") and has_received("edit", 41_000)
   })
 }
