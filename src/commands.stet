@@ -98,8 +98,14 @@ pub fn show_inbox(folder: Path) {
   replies = journal.read(folder).replies
   var fetched = Map<Id, Size>()
   for id, reply in replies.by_id {
-    is_received = replies.received.has(id)
-    fetched[id] = if is_received { reply.size } else { Inbox { folder }.bytes_saved(reply.offer()) }
+    if replies.received.has(id) {
+      fetched[id] = reply.size
+    } else {
+      fetched[id] = Inbox { folder }.bytes_saved(reply.offer()) catch e {
+        Log.line("keeper: what was fetched of a reply can't be read: {e}")
+        0
+      }
+    }
   }
 
   io.write_stdout(report.replies(replies, fetched))
