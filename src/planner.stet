@@ -39,7 +39,12 @@ pub data Route {
   paid_for: Size? = none,    // the job that the current call last bought units for
   is_put_off: Bool = false,  // that job's deadline is now later than it was then
   unanswered: Unanswered = :nothing,
-  fetching: Size? = none,  // a position in the list of replies
+  // A reply is named by its position in the list of replies.
+  fetching: Size? = none,
+  is_for_reply: Bool = false,    // the current call's latest units were bought for one
+  paid_for_reply: Size? = none,  // that reply, if it's still wanted
+  reply_bytes: Size = 0,         // and what's left of it
+  rests_from_replies: Bool = false,
 }
 
 pub data Funds { for_check_ins: Money, for_work: Money, for_replies: Money = 0 }
@@ -425,7 +430,11 @@ fn plan(jobs: [Job], routes: [Route], funds: Funds, margin: Duration) -> Plan {
       is_last_call = route.stage is :online(_)
         and job.kind is not :check_in
         and not routes.any(other => other.could_finish_later(job, loads[best], funds))
-      last_chance = route.last_chance(loads[best], margin)
+
+      // Once it has taken the line from a reply, it doesn't give it back a few seconds at a time.
+      reply_time = Load { bytes: route.reply_bytes }.time_at(route.link.speed)
+      last_chance =
+        route.last_chance(loads[best], margin + if route.carrying == at { reply_time } else { 0s })
       if standing is :passing(_) or is_begun or is_last_call or due_in <= last_chance {
         needed = best
       }
@@ -488,14 +497,19 @@ fn would_starve_others(
   has_others and routes[this].quote(Load {}.plus(job), routes[this].hang_up_time) > max(left, 0)
 }
 
-// Says whether a cheaper link that's working could take the job. Of two at one price, the earlier
-// counts as cheaper, so that both aren't dialed for the same job.
-fn is_undercut(at: Size, job: Job, this: Size, routes: [Route], funds: Funds) -> Bool {
+// Says whether `other` is cheaper, and hasn't been failing. Of two at one price, the earlier counts
+// as cheaper, so that both aren't dialed for the same job.
+fn is_preferred(other: Size, this: Size, routes: [Route]) -> Bool {
+  rival = routes[other].link
   link = routes[this].link
+  routes[other].failures == 0
+    and (rival.is_cheaper_than(link) or (other < this and not link.is_cheaper_than(rival)))
+}
+
+// Says whether a cheaper link that's working could take the job.
+fn is_undercut(at: Size, job: Job, this: Size, routes: [Route], funds: Funds) -> Bool {
   for other, route in routes {
-    is_cheaper =
-      route.link.is_cheaper_than(link) or (other < this and not link.is_cheaper_than(route.link))
-    if is_cheaper and route.failures == 0 and route.can_begin(at, job, funds) { return true }
+    if is_preferred(other, this, routes) and route.can_begin(at, job, funds) { return true }
   }
 
   false
@@ -609,14 +623,14 @@ pub fn order_for(
   routine = copy open.first_where(at => takes_as_routine(at, jobs[at], this, routes, funds))
 
   // A dial goes on for as long as its own job needs it, since it was paid for from that job's
-  // money.
+  // money. One for a reply also goes on for an urgent job, which mustn't lose time by it.
   var payer = if route.stage is :dialing(_) {
     copy open.first_where(
       at => route.paid_for == at
         and (route.link.is_cheap
           or urgent[at] == this
           or (jobs[at].due_in is not none and not route.is_put_off))
-    )
+    ) else (if route.is_for_reply { pressing } else { none })
   } else {
     pressing else routine
   }

@@ -355,3 +355,70 @@ test "a reply is left to the call that's fetching it" {
 test "a check-in doesn't pay while it's behind a reply" {
   expect payers([check_in(0s)], [Route { ..on_satellite, unanswered: :reply(0) }]) == ""
 }
+
+const map = ReplyJob { ..notes, is_urgent: true }
+
+test "a routine reply only pays for the cheapest cheap link, and only within its budget" {
+  tariff = Tariff { ..mobile.link.tariff, unit_price: 0 }
+  wifi = Route { ..mobile, link: Link { ..mobile.link, name: "wifi", tariff } }
+  expect reply_order([], [notes], [each(satellite, on_satellite)], 50).payer is none
+  expect reply_order([photo], [notes], [mobile], 0.05).payer == 0
+  expect reply_order([], [notes], [mobile], 0.04).payer is none
+  expect reply_order([], [notes], [wifi, mobile], 50).payer is none
+  expect reply_order([], [notes], [mobile, wifi], 0).payer == 0
+}
+
+test "an urgent reply dials the cheapest link that works, if the money would finish it" {
+  expect reply_order([], [map], [no_mobile, satellite], 4).payer == 0
+  expect reply_order([], [map, warning], [no_mobile, satellite], 3.99).payer == 1
+  expect reply_order([], [map], [mobile, satellite], 50).payer is none
+  expect reply_order([], [warning], [on_satellite, mobile], 50).payer is none
+
+  failing = Route { ..mobile, failures: 1 }
+  expect reply_order([], [map], [failing, satellite], 4).payer == 0
+  expect reply_order([], [map], [satellite, failing], 4).payer is none
+  expect reply_order([], [map], [satellite, failing], 4.05).payer == 0
+}
+
+test "a reply leaves the money that a deadline needs, even on a link with no signal" {
+  // Only the satellite has the data for the draft, which costs 2.00 there.
+  small = Route { ..mobile, link: Link { ..mobile.link, allowance: 50_000 } }
+  routes = [each(satellite, Route { ..satellite, stage: :unusable }), small]
+  jobs = [draft(each(0s, 48h))]
+  expect reply_order(jobs, [warning], routes, 2, for_work: 2.04).payer is none
+  expect reply_order(jobs, [warning], routes, 2, for_work: 2.05).payer == 0
+}
+
+test "a reply's dial is given up for a cheaper link, unless an urgent job now needs it" {
+  dialing = Route {
+    ..satellite,
+    stage: :dialing(20s),
+    units_bought: 2,
+    is_for_reply: true,
+    paid_for_reply: 0,
+  }
+
+  expect reply_order([], [warning], [no_mobile, dialing]).payer == 0
+  expect reply_order([], [warning], [mobile, dialing]).payer is none
+  expect payers([check_in(0s)], [dialing]) == "satellite 0" and payers([photo], [dialing]) == ""
+}
+
+test "a reply doesn't keep a unit that a check-in booked, and no longer needs" {
+  ending = Route { ..on_satellite, stage: :online(118s), units_bought: 3, hang_up_time: 4s }
+  expect reply_order([], [map], [ending], 50).payer is none
+  expect reply_order([], [map], [Route { ..ending, is_for_reply: true }], 50).payer == 0
+}
+
+test "only the reply that a check-in is stuck behind pays for the wait" {
+  behind = Route { ..on_satellite, unanswered: :reply(0) }
+  expect reply_order([check_in(0s)], [map], [behind], 50) == ReplyOrder { payer: 0 }
+  expect reply_order([check_in(0s)], [each(map, notes)], [behind], 1) == ReplyOrder {}
+  ahead = each(Unanswered.reply(1), :reply(none), :work(none))
+  expect reply_order([check_in(0s)], [map, notes], [Route { ..behind, unanswered: ahead }], 50)
+    == ReplyOrder {}
+
+  // The last of the money couldn't start another call.
+  funds = Funds { for_check_ins: 1, for_work: 1, for_replies: 1 }
+  own = order_for(0, [check_in(0s)], [behind], funds, 1m)
+  expect reply_order_for(0, own, [check_in(0s)], [map], [behind], funds, 1m).payer == 0
+}

@@ -126,12 +126,158 @@ fn Route.has_free_time_for(self, load: Load) -> Bool {
   @time_needed(load) <= @time_left(@link.tariff.units_for(elapsed))
 }
 
+// Says whether one of her items has booked a unit that hasn't begun. A reply mustn't keep the call
+// for that, since it wouldn't be the one that's charged.
+fn Route.has_unit_to_give_back(self) -> Bool {
+  @stage is :online(elapsed)
+    and not @is_for_reply
+    and @units_bought > @link.tariff.units_for(elapsed)
+}
+
+// A call that only fills its time with the reply gives way to one that was bought for it.
 fn is_fetched_elsewhere(at: Size, this: Size, routes: [Route]) -> Bool {
   for other, route in routes {
-    if other != this and route.stage is :online(_) and route.fetching == at { return true }
+    gives_way = routes[this].paid_for_reply == at and route.paid_for_reply != at
+    if other != this and route.stage is :online(_) and route.fetching == at and not gives_way {
+      return true
+    }
   }
 
   false
+}
+
+// Returns the price of a new call's first units, or of an open call's next.
+fn Route.next_price(self) -> Money {
+  max(@quote(Load {}, @hang_up_time + 1us), @link.tariff.unit_price)
+}
+
+fn Route.can_fetch(self, reply: ReplyJob, share: Share) -> Bool {
+  @has_data_for(reply, share) and not (@stage is :idle and @rests_from_replies)
+}
+
+// Returns what it would add to the bill to finish the reply, if the link and the money can do that.
+fn Route.price_to_fetch(self, at: Size, reply: ReplyJob, share: Share, money: Money) -> Money? {
+  if not @can_fetch(reply, share) { return none }
+
+  // Once it has paid, it isn't given up for the time that it was allowed to spare.
+  is_begun = @stage is :online(_) and @paid_for_reply == at
+  extra_time = if is_begun { @hang_up_time - leeway } else { @hang_up_time }
+  price = @quote(share.check_ins.plus_reply(reply), extra_time)
+  if price <= money { price } else { none }
+}
+
+// Returns the link that would finish an urgent reply cheapest, and its price. But one that keeps
+// failing gives way to one that doesn't.
+fn cheapest_route(
+  at: Size,
+  reply: ReplyJob,
+  routes: [Route],
+  shares: [Share],
+  money: Money,
+) -> (Size, Money)? {
+  var best: (Size, Money)? = none, best_rank = (0, Money.units(0), true, true)
+  for link, route in routes {
+    price = route.price_to_fetch(at, reply, shares[link], money) else continue
+
+    // Its own dial would cost nothing if it were given up.
+    is_its_call = route.paid_for_reply == at
+    cost = if is_its_call and route.stage is :dialing(_) { price + route.booked() } else { price }
+    rank = (Int(route.failures), cost, not is_its_call, route.stage is :idle)
+    if best is none or rank < best_rank { (best, best_rank) = ((link, price), rank) }
+  }
+
+  best
+}
+
+fn Route.booked(self) -> Money { @link.tariff.unit_price * @units_bought }
+
+// Says whether this is the cheapest cheap link that's working, and could begin the reply.
+fn fetches_as_routine(
+  reply: ReplyJob,
+  this: Size,
+  routes: [Route],
+  shares: [Share],
+  money: Money,
+) -> Bool {
+  if not routes[this].link.is_cheap or not routes[this].can_fetch(reply, shares[this]) {
+    return false
+  }
+
+  for other, route in routes {
+    can_begin = route.can_fetch(reply, shares[other]) and route.next_price() <= money
+    if can_begin and is_preferred(other, this, routes) { return false }
+  }
+
+  true
+}
+
+fn Route.time_to_fetch(self, reply: ReplyJob) -> Duration {
+  Load {}.plus_reply(reply).time_at(@speed)
+}
+
+// Returns the first reply that would dial the link or buy its next unit, and be done within `time`.
+fn Spare.buyer(self, this: Size, replies: [ReplyJob], routes: [Route], time: Duration) -> Size? {
+  route = routes[this]
+  next_price = route.next_price()
+  var money = @money
+  for at, reply in replies {
+    if next_price > money { return none }
+    if reply.is_urgent {
+      (best, price) = cheapest_route(at, reply, routes, @shares, money) else continue
+      if best != this {
+        money -= price
+        is_retried = may_win_back(best, this, routes) and next_price <= money
+        if not is_retried or route.price_to_fetch(at, reply, @shares[this], money) is none {
+          continue
+        }
+      }
+    } else if not fetches_as_routine(reply, this, routes, @shares, money)
+        or is_fetched_elsewhere(at, this, routes) {
+      continue
+    }
+
+    if route.time_to_fetch(reply) <= time { return at }
+  }
+
+  none
+}
+
+// A dial for a reply goes on for as long as one would make it again.
+fn buyer_of_dial(
+  this: Size,
+  jobs: [Job],
+  replies: [ReplyJob],
+  routes: [Route],
+  funds: Funds,
+) -> Size? {
+  if not routes[this].is_for_reply { return none }
+  booked = routes[this].booked()
+  refunded = Funds {
+    for_check_ins: funds.for_check_ins + booked,
+    for_work: funds.for_work + booked,
+    for_replies: funds.for_replies + booked,
+  }
+
+  var undialed = copy routes
+  undialed[this] = routes[this].between_calls()
+  spare = spare_for_replies(jobs, plan(jobs, undialed, refunded, 0s), undialed, refunded)
+  spare.buyer(this, replies, undialed, forever)
+}
+
+// Returns the reply that a check-in is stuck behind, if it pays for the wait. It does if it would
+// buy the unit in its own right, or to save a check-in that couldn't afford a new call.
+fn Route.buyer_ahead_of(
+  self,
+  check_in: Job,
+  buyer: Size?,
+  replies: [ReplyJob],
+  funds: Funds,
+) -> Size? {
+  :reply(some(ahead)) = @unanswered else return none
+  saves_check_in = (replies[ahead].is_urgent or @link.is_cheap)
+    and @next_price() <= funds.for_replies
+    and @new_call_price(Load {}.plus(check_in)) > funds.for_check_ins
+  if buyer == ahead or saves_check_in { ahead } else { none }
 }
 
 // Returns what replies get of the route at `this`, whose order for her items is `own`. The replies
@@ -146,43 +292,71 @@ pub fn reply_order_for(
   margin: Duration,
 ) -> ReplyOrder {
   route = routes[this]
-  if own.cargo is some(cargo)
-      and jobs[cargo].kind is :check_in
-      and (own.payer is not none or route.can_deliver(cargo, jobs[cargo], funds)) {
-    return ReplyOrder {}
+  if route.stage is :unusable { return ReplyOrder {} }
+  if route.stage is :dialing(_) {
+    if own.payer is not none { return ReplyOrder {} }
+    return ReplyOrder { payer: buyer_of_dial(this, jobs, replies, routes, funds) }
   }
 
+  // A check-in that the money can't finish only gets time that nothing else wants.
+  has_check_in = own.cargo is some(first)
+    and jobs[first].kind is :check_in
+    and (own.payer is not none or route.can_deliver(first, jobs[first], funds))
   planned = plan(jobs, routes, funds, margin)
   time = if own.cargo is none { forever } else { slack(this, route, jobs, planned, margin) }
-  if time <= 0s { return ReplyOrder {} }
+  if own.payer is not none and (has_check_in or time <= 0s) { return ReplyOrder {} }
+
   spare = spare_for_replies(jobs, planned, routes, funds)
   share = spare.shares[this]
-  if share.is_tight and own.cargo is not none { return ReplyOrder {} }
-
-  var open = List<Size>()
-  for at, reply in replies {
-    is_in_time = own.payer is none or Load {}.plus_reply(reply).time_at(route.speed) <= time
-    if is_in_time
-        and route.has_data_for(reply, share)
-        and not is_fetched_elsewhere(at, this, routes) {
-      open.push(at)
-    }
+  longest = if own.payer is none { forever } else { time }
+  payer = if own.payer is none and route.has_unit_to_give_back() {
+    none
+  } else {
+    spare.buyer(this, replies, routes, longest)
   }
 
-  // A reply mustn't make these buy a unit.
-  paying = load_of(
+  if own.cargo is some(first) {
+    if has_check_in and time <= 0s {
+      return ReplyOrder { payer: route.buyer_ahead_of(jobs[first], payer, replies, funds) }
+    }
+
+    if time <= 0s or share.is_tight { return ReplyOrder {} }
+    if has_check_in { return ReplyOrder { payer } }
+  }
+
+  // A reply that buys nothing mustn't make these buy a unit, or take the time that they've bought.
+  var paying = load_of(
     jobs,
     (at, _) => own.payer is not none and (route.link.is_cheap or planned.urgent[at] == this),
   )
 
+  var open = List<Size>()
+  holder = payer else route.paid_for_reply
+  for at, reply in replies {
+    is_free = at == payer or not is_fetched_elsewhere(at, this, routes)
+    if is_free and route.has_data_for(reply, share) and route.time_to_fetch(reply) <= longest {
+      open.push(at)
+      if at == holder {
+        paying = paying.plus_reply(reply)
+        break
+      }
+    }
+  }
+
   cargo = copy open.first_where(
-    at => paying.jobs == 0
+    at => at == holder
+      or paying.jobs == 0
       or (replies[at].is_urgent and replies[at].size <= max_short_reply_bytes)
       or route.has_free_time_for(paying.plus_reply(replies[at]))
   )
 
   // A deadline's last chance allows for one more chunk. With no payer, the line should be clear by
   // the end of the paid time, in case a check-in then needs the next unit.
-  paid_time = if own.payer is none { route.time_left(route.units_bought) } else { forever }
-  ReplyOrder { cargo, turn: Turn { time: min(time + 1s, paid_time), kept_bytes: share.kept_bytes } }
+  is_ending = payer is none and (own.payer is none or route.is_for_reply)
+  paid_time = if is_ending { route.time_left(route.units_bought) } else { forever }
+  ReplyOrder {
+    payer,
+    cargo,
+    turn: Turn { time: min(time + 1s, paid_time), kept_bytes: share.kept_bytes },
+  }
 }
