@@ -3,10 +3,28 @@ import ./config { Link }
 import ./fetcher { Fetcher, Tidings }
 import ./item { Id, Item }
 import ./ledger { Outcome, Purpose }
+import ./reply { Reply }
 import ./reply_wire
 import ./tariff { Tariff }
 import ./transfer { News, Transfer }
 import ./wire
+
+// What makes a call, or its next unit, worth buying.
+pub type Payer = item(Item) | reply(Reply)
+
+pub fn Payer.purpose(self) -> Purpose {
+  match self {
+    :item(item) => ledger.purpose_of(item.kind)
+    :reply(_) => :reply
+  }
+}
+
+pub fn Payer.name(self) -> Text {
+  match self {
+    :item(item) => item.name
+    :reply(reply) => reply.name
+  }
+}
 
 pub type LiveCall {
   pub readonly number: Size,  // in the ledger
@@ -14,7 +32,7 @@ pub type LiveCall {
   pub readonly answered_at: MonotonicTime? = none,
   pub ending: Outcome? = none,  // why the keeper is hanging up
   pub purpose: Purpose,         // what its latest units were bought for
-  pub paid_for: Item,           // and for which item, as it was then
+  pub paid_for: Payer,          // and for which item or reply, as it was then
   pub carrying: Id? = none,
   pub fetching: Id? = none,
   pub readonly bytes_used: Size = 0,
@@ -35,7 +53,7 @@ pub fn LiveCall.new(
   link: Link,
   number: Size,
   purpose: Purpose,
-  paid_for: Item,
+  paid_for: Payer,
   now: MonotonicTime,
 ) -> LiveCall {
   LiveCall {

@@ -26,38 +26,44 @@ spec fn owes_all_its_units(keeper: Keeper, at: Int, time: MonotonicTime) -> Bool
   meter.are_all_owed(line.link.tariff, units, (time - answered_at).micros())
 }
 
-// Whatever was spent was put down to the payer's kind of item. If that's a draft or a photograph,
-// the reserve is untouched, and with no payer nothing was spent.
-spec fn is_charged_to(payer: Item?, before: Books, after: Books) -> Bool {
+spec fn purpose_for(payer: Payer) -> Purpose {
+  :item(item) = payer else return :reply
+  if item.kind is :check_in { :check_in } else { :work }
+}
+
+// Whatever was spent was put down to the payer's kind. Unless that's a check-in, the reserve is
+// untouched. Replies keep to their budget, and with no payer nothing was spent.
+spec fn is_charged_to(payer: Payer?, before: Books, after: Books) -> Bool {
   (was, now) = (before.past.ledger, after.past.ledger)
-  match payer?.kind {
-    some(:check_in) => now.spent_on_work == was.spent_on_work
-    some(:draft | :photo) => ledger.keeps_reserve(was, now, before.budget)
-    none =>
-      now.spent_on_check_ins == was.spent_on_check_ins and now.spent_on_work == was.spent_on_work
+  spares_work = now.spent_on_work == was.spent_on_work
+  spares_replies = now.spent_on_replies == was.spent_on_replies
+  buyer = payer
+    else return spares_work and spares_replies and now.spent_on_check_ins == was.spent_on_check_ins
+  match purpose_for(buyer) {
+    :check_in => spares_work and spares_replies
+    :work => spares_replies and ledger.keeps_reserve(was, now, before.budget)
+    :reply => spares_work
+      and ledger.keeps_reserve(was, now, before.budget)
+      and ledger.keeps_reply_budget(was, now, before.budget)
   }
 }
 
-// The payer is the one in the planner's order for this link.
+// The payer is the one in the planner's orders for this link.
 spec fn is_charged_to_payer(before: Keeper, after: Keeper, at: Size) -> Bool {
   is_charged_to(none, before.books, after.books)
-    or any Keeper.order_for(_, line) returned order {
-      line == at
-        and order.payer is some(payer)
-        and is_charged_to(before.backlog.items.get(payer), before.books, after.books)
+    or any Keeper.choose(_, line) returned choice {
+      line == at and is_charged_to(choice.payer, before.books, after.books)
     }
 }
 
-// The link's call has the planner's payer, from these items, as the one that bought its latest
-// units.
-spec fn is_bought_by_payer(keeper: Keeper, at: Size, items: [Item]) -> Bool {
-  any Keeper.order_for returned order {
-    order.payer is some(payer)
-      and items.get(payer) is some(item)
+// The link's call has the planner's payer as the one that bought its latest units.
+spec fn is_bought_by_payer(keeper: Keeper, at: Size) -> Bool {
+  any Keeper.choose returned choice {
+    choice.payer is some(payer)
       and keeper.lines.get(at) is some(line)
       and line.call is some(live)
-      and live.paid_for == item
-      and (live.purpose is :check_in) == (item.kind is :check_in)
+      and live.paid_for == payer
+      and live.purpose == purpose_for(payer)
   }
 }
 
@@ -67,6 +73,7 @@ spec fn has_same_terms(before: Keeper, after: Keeper, at: Int) -> Bool {
   now = after.books.past.ledger
   now.spent_on_check_ins == was.spent_on_check_ins
     and now.spent_on_work == was.spent_on_work
+    and now.spent_on_replies == was.spent_on_replies
     and before.lines.get(at) is some(line)
     and line.call is some(first)
     and after.lines.get(at) is some(later)

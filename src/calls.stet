@@ -20,26 +20,23 @@ fn Keeper.dial_if_worthwhile(edit self, at: Size) {
     dialed.tariff.unit_price * meter.first_units(dialed.tariff, (old @settings).hang_up_time)
   claim fails
     or Dialer.call(line: at, link: dialed) called
-    or any Keeper.order_for(_, line) returned order {
+    or any Keeper.choose(_, line) returned choice {
       line == at
-        and if order.payer is some(payer) {
-          price > (old @books.past.ledger).funds(
-            @settings.budget,
-            ledger.purpose_of((old @backlog.items)[payer].kind),
-          )
+        and if choice.payer is some(payer) {
+          price > (old @books.past.ledger).funds(@settings.budget, purpose_for(payer))
         }
     }
 
   // The call remembers who paid, for the planner and for its bill.
-  claim fails or not Dialer.call called or is_bought_by_payer(self, at, old @backlog.items)
+  claim fails or not Dialer.call called or is_bought_by_payer(self, at)
 
-  payer = @backlog.items[@order_for(at).payer else return]
+  payer = @choose(at).payer else return
   link = @lines[at].link
-  purpose = ledger.purpose_of(payer.kind)
+  purpose = payer.purpose()
   units = meter.first_units(link.tariff, @settings.hang_up_time)
   number = @books.open_call(link, units, purpose, Clock.now()) else return
   @dialer.call(at, link)
-  say("{link.name}: dialing for {payer.name}")
+  say("{link.name}: dialing for {payer.name()}")
   @lines[at].call = LiveCall.new(link, number, purpose, payer, Clock.monotonic())
 }
 
@@ -51,9 +48,7 @@ fn Keeper.tend_call(edit self, at: Size) -> MonotonicTime? {
   }
 
   claim is_charged_to_payer(old self, self, at)
-  claim fails
-    or not Books.extend_call returned true
-    or is_bought_by_payer(self, at, old @backlog.items)
+  claim fails or not Books.extend_call returned true or is_bought_by_payer(self, at)
 
   // The call is hanging up, or else will be looked at again while there's still time to.
   claim if succeeds {
@@ -68,12 +63,12 @@ fn Keeper.tend_call(edit self, at: Size) -> MonotonicTime? {
     line == at
       and (LiveCall.is_stalled returned true
         or Books.extend_call returned false
-        or any Keeper.order_for(_, asked) returned order { asked == at and order.payer is none })
+        or any Keeper.choose(_, asked) returned choice { asked == at and choice.payer is none })
   }
 
   // And it only buys a unit, even a free one, if the planner has a payer.
   claim before Books.extend_call(_, _, _, _) {
-    last Keeper.order_for(_, at) returned order and order.payer is not none
+    last Keeper.choose(_, at) returned choice and choice.payer is not none
   }
 
   // If it has begun hanging up, its dialer has been told.
@@ -88,11 +83,7 @@ fn Keeper.tend_call(edit self, at: Size) -> MonotonicTime? {
     return none
   }
 
-  order = @order_for(at)
-  reply_order = @reply_order_for(at, order)
-  payer = order.payer.map(job => @backlog.items[job])
-  wanted = reply_order.cargo.map(job => @incoming.wanted[job])
-  cargo = if wanted is none { order.cargo.map(job => @backlog.items[job]) } else { none }
+  Choice { payer, cargo, wanted, turn } = @choose(at)
   answered_at = @live(at).answered_at else {
     if payer is none { @hang_up(at, :hung_up) }
     return none
@@ -105,7 +96,7 @@ fn Keeper.tend_call(edit self, at: Size) -> MonotonicTime? {
 
   @live(at).carrying = cargo?.id
   @live(at).fetching = wanted?.reply.id
-  if reply_order.turn is some(turn) { @fetch(at, turn, wanted, payer is not none) }
+  if turn is some(given) { @fetch(at, given, wanted, payer is not none) }
   if cargo is some(item) and not @live(at).fetcher.is_busy() { @send(at, item) }
   wake_at
 }
@@ -116,7 +107,7 @@ fn Keeper.keep_paying(
   edit self,
   at: Size,
   answered_at: MonotonicTime,
-  payer: Item?,
+  payer: Payer?,
 ) -> MonotonicTime? {
   proved require at < @lines.size
     and @lines[at].call is some(live)
@@ -159,11 +150,11 @@ fn Keeper.keep_paying(
     :stay(time) => now + time
     :hang_up => none
     :buy(units) => {
-      item = payer else panic("only a call that's needed buys a unit")
-      purpose = ledger.purpose_of(item.kind)
+      buyer = payer else panic("only a call that's needed buys a unit")
+      purpose = buyer.purpose()
       if not @books.extend_call(number, units, purpose) { return none }
       @live(at).purpose = purpose
-      @live(at).paid_for = item
+      @live(at).paid_for = buyer
       now
     }
   }

@@ -50,6 +50,10 @@ pub fn handset_with(allowance: Int, for_work: Int = 0) -> Text {
   Carrier.handset.settings(for_work).replace("2000}", "2000, \"allowance_bytes\": {allowance}}")
 }
 
+pub fn with_reply_budget(config: Str, amount: Str) -> Text {
+  config.replace(`"links"`, "\"reply_budget\": {amount}, \"links\"")
+}
+
 // How a link is behaving. A call keeps the conditions that it was dialed in, apart from the speed.
 pub data Conditions {
   has_signal: Bool = true,

@@ -7,6 +7,8 @@ import ./reply_wire { Heard }
 
 pub data Wanted { reply: Reply, fetched: Size } where fetched < reply.size
 
+pub fn Wanted.bytes_left(self) -> Size { @reply.size - @fetched }
+
 pub type Incoming {
   pub readonly wanted: List<Wanted> = [],   // urgent ones first, and then the oldest
   pub readonly unconfirmed: List<Id> = [],  // received, but the desk doesn't know
@@ -63,6 +65,6 @@ pub fn Incoming.jobs(self) -> List<ReplyJob> {
   @wanted.map(each => ReplyJob {
     is_urgent: each.reply.is_urgent,
     size: each.reply.size,
-    bytes_left: each.reply.size - each.fetched,
+    bytes_left: each.bytes_left(),
   })
 }

@@ -9,7 +9,7 @@ import tasks
 import unix
 import ./backlog { Backlog }
 import ./books { Books }
-import ./call { LiveCall }
+import ./call { LiveCall, Payer }
 import ./check_ins
 import ./checker { Arrival, Arrivals, Checked, Verdicts }
 import ./config { Config, Link }
@@ -343,6 +343,40 @@ fn Keeper.tend_idle_line(edit self, at: Size) {
   if is_ready and @lines.all(line => line.has_signal is not none) { @dial_if_worthwhile(at) }
 }
 
+// What's to be done with a link, for her items and the replies together.
+data Choice { payer: Payer?, cargo: Item?, wanted: Wanted?, turn: Turn? }
+
+fn Keeper.choose(self, at: Size) -> Choice {
+  // The payer is the one that the planner has named.
+  claim last Keeper.order_for(_, at) returned own
+    and last Keeper.reply_order_for(_, at, own) returned for_replies
+    and match result.payer {
+      some(:reply(reply)) => for_replies.payer is some(job) and reply == @incoming.wanted[job].reply
+      some(:item(item)) =>
+        for_replies.payer is none and own.payer is some(job) and item == @backlog.items[job]
+      none => for_replies.payer is none and own.payer is none
+    }
+
+  claim if result.payer is some(:item(item)) and item.kind is :check_in { is_clear(@lines[at]) }
+
+  // An expensive link is only dialed, or kept open, for a check-in, a deadline or an urgent reply.
+  claim @lines[at].link.is_cheap or match result.payer {
+    some(:item(item)) => item.kind is :check_in or item.deadline is not none
+    some(:reply(reply)) => reply.is_urgent
+    none => true
+  }
+
+  own = @order_for(at)
+  for_replies = @reply_order_for(at, own)
+  Choice {
+    payer: for_replies.payer.map(job => Payer.reply(@incoming.wanted[job].reply))
+      else own.payer.map(job => Payer.item(@backlog.items[job])),
+    cargo: if for_replies.cargo is none { own.cargo.map(job => @backlog.items[job]) } else { none },
+    wanted: for_replies.cargo.map(job => @incoming.wanted[job]),
+    turn: for_replies.turn,
+  }
+}
+
 fn Keeper.order_for(self, at: Size) -> Order {
   // A check-in is never asked to pay while it's behind other work or a reply.
   claim if result.payer is some(payer) and @backlog.items[payer].kind is :check_in {
@@ -376,6 +410,7 @@ fn Keeper.funds(self) -> Funds {
   Funds {
     for_check_ins: books.funds(@settings.budget, :check_in),
     for_work: books.funds(@settings.budget, :work),
+    for_replies: books.funds(@settings.budget, :reply),
   }
 }
 
@@ -397,9 +432,12 @@ fn Keeper.route(self, at: Size) -> Route {
     failures: line.recent_failures(now),
     bytes_used: @bytes_used(line),
     hang_up_time: @settings.hang_up_time,
+    rests_from_replies: line.rests_from_replies(now),
   }
 
   live = line.call else return route
+  item: Item? = if live.paid_for is :item(payer) { payer } else { none }
+  paid_for_reply = if live.paid_for is :reply(payer) { @incoming.position(payer.id) } else { none }
   Route {
     ..route,
     bytes_used: route.bytes_used - live.traffic_in_flight(),
@@ -407,8 +445,11 @@ fn Keeper.route(self, at: Size) -> Route {
     carrying: @backlog.position(live.carrying),
     fetching: @incoming.position(live.fetching),
     accepted: @backlog.position(live.transfer.accepted()),
-    paid_for: @backlog.position(live.paid_for.id),
-    is_put_off: @backlog.is_put_off(live.paid_for),
+    paid_for: @backlog.position(item?.id),
+    is_put_off: item is some(payer) and @backlog.is_put_off(payer),
+    is_for_reply: live.paid_for is :reply(_),
+    paid_for_reply,
+    reply_bytes: paid_for_reply.map(job => @incoming.wanted[job].bytes_left()) else 0,
     unanswered: match live.transfer.unanswered_work() {
       some(id) => :work(@backlog.position(id))
       none if live.fetcher.is_busy() => :reply(@incoming.position(live.fetcher.unanswered_reply()))

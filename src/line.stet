@@ -30,6 +30,9 @@ pub type Line {
   wasted_calls: Size = 0,
   unanswered_dials: Size = 0,  // in a row
   resting_until: MonotonicTime = MonotonicTime.distant_past(),
+  // Calls for replies have their own rests, which mustn't keep her items from the link.
+  wasted_reply_calls: Size = 0,
+  replies_resting_until: MonotonicTime = MonotonicTime.distant_past(),
   measured: (Int, MonotonicTime)? = none,
   bad_spell: BadSpell = BadSpell {},
 }
@@ -68,12 +71,15 @@ pub fn Line.recent_failures(self, now: MonotonicTime) -> Size {
 
 fn Line.has_failed_lately(self, now: MonotonicTime) -> Bool { now - @resting_until < memory }
 
+pub fn Line.rests_from_replies(self, now: MonotonicTime) -> Bool { now < @replies_resting_until }
+
 // Says whether its last two dials went unanswered.
 pub fn Line.is_not_answering(self) -> Bool { @unanswered_dials >= 2 and @call?.answered_at is none }
 
-// The desk has confirmed bytes that it didn't have, so the link works.
+// One end has bytes that it didn't have, so the link works.
 pub fn Line.note_progress(edit self, now: MonotonicTime) {
-  (@failures, @wasted_calls) = (0, 0)
+  (@failures, @wasted_calls, @wasted_reply_calls) = (0, 0, 0)
+  @replies_resting_until = now
   if edit @call is some(live) {
     live.has_delivered_bytes = true
     is_steady = live.answered_at is some(at) and now - at >= steady_time
@@ -97,7 +103,20 @@ pub fn Line.end_call(edit self, booked: ledger.Call, now: MonotonicTime) -> ledg
   if live.answered_at is none { @unanswered_dials += 1 }
   if not @has_failed_lately(now) { @bad_spell = BadSpell {} }
   @failures += 1
-  if bill.cost() > 0 and not live.has_delivered_bytes {
+  is_wasted = bill.cost() > 0 and not live.has_delivered_bytes
+  if booked.reply_units == booked.units() {
+    if is_wasted { @wasted_reply_calls += 1 }
+    rest = if is_wasted {
+      nth_rest(rests_after_waste, @wasted_reply_calls)
+    } else {
+      nth_rest(rests, @failures)
+    }
+
+    (@resting_until, @replies_resting_until) = (now, now + rest)
+    return bill
+  }
+
+  if is_wasted {
     @wasted_calls += 1
     @resting_until = now + nth_rest(rests_after_waste, @wasted_calls)
   } else {

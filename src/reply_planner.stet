@@ -7,6 +7,9 @@ pub data ReplyJob { is_urgent: Bool, size: Size, bytes_left: Size }
 // An urgent reply that's no longer than this passes work, even if it can't pay.
 const max_short_reply_bytes = 1000
 
+// The meter is read no later than this after the planner's clock.
+const planning_time = 200ms
+
 type Bytes = Int where it >= 0
 
 // A call may be used for replies for this long, and has to leave this much of the link's data.
@@ -126,12 +129,9 @@ fn Route.has_free_time_for(self, load: Load) -> Bool {
   @time_needed(load) <= @time_left(@link.tariff.units_for(elapsed))
 }
 
-// Says whether one of her items has booked a unit that hasn't begun. A reply mustn't keep the call
-// for that, since it wouldn't be the one that's charged.
+// Says whether the call has booked a unit that hasn't begun.
 fn Route.has_unit_to_give_back(self) -> Bool {
-  @stage is :online(elapsed)
-    and not @is_for_reply
-    and @units_bought > @link.tariff.units_for(elapsed)
+  @stage is :online(elapsed) and @units_bought > @link.tariff.units_for(elapsed)
 }
 
 // A call that only fills its time with the reply gives way to one that was bought for it.
@@ -309,7 +309,9 @@ pub fn reply_order_for(
   spare = spare_for_replies(jobs, planned, routes, funds)
   share = spare.shares[this]
   longest = if own.payer is none { forever } else { time }
-  payer = if own.payer is none and route.has_unit_to_give_back() {
+
+  // A reply mustn't keep the call for a unit that one of her items would be charged for.
+  payer = if own.payer is none and not route.is_for_reply and route.has_unit_to_give_back() {
     none
   } else {
     spare.buyer(this, replies, routes, longest)
@@ -350,12 +352,20 @@ pub fn reply_order_for(
       or route.has_free_time_for(paying.plus_reply(replies[at]))
   )
 
+  // One that has booked the last unit that it can afford still needs it, but mustn't buy another.
+  needs_last_unit = own.payer is none
+    and route.has_unit_to_give_back()
+    and route.time_left(route.units_bought) > planning_time
+    and holder is some(at)
+    and open.has(at)
+    and (replies[at].is_urgent or route.link.is_cheap)
+
   // A deadline's last chance allows for one more chunk. With no payer, the line should be clear by
   // the end of the paid time, in case a check-in then needs the next unit.
   is_ending = payer is none and (own.payer is none or route.is_for_reply)
   paid_time = if is_ending { route.time_left(route.units_bought) } else { forever }
   ReplyOrder {
-    payer,
+    payer: if needs_last_unit { holder } else { payer },
     cargo,
     turn: Turn { time: min(time + 1s, paid_time), kept_bytes: share.kept_bytes },
   }
