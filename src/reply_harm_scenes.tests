@@ -1,0 +1,195 @@
+// These tests look for any harm that replies can do to her check-ins, deadlines, money or data.
+import server/scenarios { read_file, wait }
+import ./field {
+  Carrier, Carriers, Conditions, Field, cents_billed, cents_in_ledger, cents_spent, check_in_now,
+  enqueue, has_received, in_the_field, pass_minutes, printed_by, queue_reply, start_keeper, stop,
+  with_reply_budget,
+}
+import ./tariff { Money }
+
+with scenarios, Field = Carriers.new()
+
+type Seconds = Int where 0 <= it <= 90
+type Kilobytes = Int where 1 <= it <= 100
+type Units = Int where 0 <= it <= 12
+
+fn priority(is_urgent: Bool) -> Text {
+  if is_urgent { " --urgent" } else { "" }
+}
+
+fn Carrier.price_of(self, units: Int) -> Text { "{Money.units(units * @cents)}" }
+
+test "whenever it's queued, a story that has the time to go alone isn't late for a reply" (
+  pause: Seconds,
+  spare: Seconds,
+  kilobytes: Kilobytes,
+  units: Units,
+  has_margin: Bool,
+) {
+  set_time_limit(120s)
+  carrier = each(Carrier.handset, Carrier.mobile)
+  timings = if has_margin { "" } else { `"deadline_margin": "0s", "hang_up_time": "200ms", ` }
+  config = carrier.settings(for_work: 45).replace(`"links"`, timings + `"links"`)
+  in_the_field(with_reply_budget(config, carrier.price_of(units)), () => {
+    Field.set(carrier, Conditions {})
+    queue_reply("map --urgent", carrier.speed * 100)
+    check_in_now("All well")
+    keeper = start_keeper()
+    wait(1s * pause)
+
+    // Ten seconds cover the dial or the chunks in flight, and the round trips.
+    size = kilobytes * 1000
+    enqueue("draft story --within {size / carrier.speed + 10 + spare}s", size)
+    pass_minutes(4)
+    stop(keeper)
+    expect printed_by("ledger").contains("000  met")
+    if units >= 9 { expect has_received("map", carrier.speed * 100) }
+  })
+}
+
+test "a reply of any size leaves the money and the data that a later deadline needs" (
+  kilobytes: Kilobytes,
+  spare_kilobytes: Kilobytes,
+  spare_units: Units,
+  is_urgent: Bool,
+) {
+  set_time_limit(120s)
+
+  // The story takes 2.00, and 137,000 bytes with the check-in.
+  data = "\"allowance_bytes\": {135_000 + spare_kilobytes * 3000}, \"check_in_bytes\": 0"
+  config = Carrier.handset.settings()
+    .replace(`"budget": 15`, "\"budget\": {Carrier.handset.price_of(34 + spare_units)}")
+    .replace("2000}", "2000, {data}}")
+  in_the_field(with_reply_budget(config, "50"), () => {
+    Field.set(:handset, Conditions {})
+    queue_reply("map{priority(is_urgent)}", kilobytes * 3000)
+    enqueue("draft story --within 10m", 130_000)
+    check_in_now("All well")
+    keeper = start_keeper()
+    pass_minutes(6)
+    stop(keeper)
+    expect printed_by("ledger").contains("130,000  met")
+  })
+}
+
+type Speed = Int where 100 <= it <= 5000
+type Spells = List<(Seconds, Speed)> where 1 <= it.size <= 3
+
+test "however the link slows behind a reply, no check-in costs more than a call of its own" (
+  spells: Spells,
+  is_urgent: Bool,
+  units: Units,
+) {
+  set_time_limit(120s)
+  carrier = each(Carrier.broadband, Carrier.handset, Carrier.mobile)
+  in_the_field(with_reply_budget(carrier.settings(for_work: 30), carrier.price_of(units)), () => {
+    Field.set(carrier, Conditions {})
+    queue_reply("map{priority(is_urgent)}", min(carrier.speed * 100, 900_000))
+    check_in_now("first")
+    keeper = start_keeper()
+    for at, (pause, speed) in spells {
+      wait(carrier.dial_delay + 1s * pause)
+      Field.set(carrier, Conditions { speed })
+      check_in_now("number {at}")
+    }
+
+    pass_minutes(3)
+    stop(keeper)
+    (check_ins, on_replies) = (spells.size + 1, cents_in_ledger("Budget") - left_or_spent_by_her())
+    expect cents_in_ledger("Spent on check-ins") <= check_ins * carrier.minimum * carrier.cents
+    expect on_replies <= units * carrier.cents and cents_spent() + on_replies == cents_billed()
+    expect printed_by("ledger").count(" check-in-") == check_ins
+  })
+}
+
+fn left_or_spent_by_her() -> Int {
+  cents_spent() + cents_in_ledger("Reserved for check-ins") + cents_in_ledger("Left for anything")
+}
+
+test "a check-in that can only afford one more unit isn't lost behind a reply that's filling time" {
+  in_the_field(Carrier.handset.settings().replace(": 15,", ": 2,"), () => {
+    Field.set(:handset, Conditions {})
+    queue_reply("edit", 300_000)
+    check_in_now("first")
+    keeper = start_keeper()
+    wait(54s + 500ms * each(0..10))
+    check_in_now("second")
+    pass_minutes(1)
+    stop(keeper)
+    expect printed_by("ledger").count(" check-in-") == 2
+  })
+}
+
+type Weather = clear | none_at_all | slow | drops(Seconds) | unanswered
+
+type Step =
+  | weather(is_mobile: Bool, Weather)
+  | reply(kilobytes: Kilobytes, is_urgent: Bool)
+  | photo(kilobytes: Kilobytes, within: Seconds?)
+  | check_in
+  | pause(Seconds)
+  | restart
+
+type Steps = List<Step> where it.size <= 12
+
+fn conditions(weather: Weather) -> Conditions {
+  match weather {
+    :clear => Conditions {}
+    :none_at_all => Conditions { has_signal: false }
+    :slow => Conditions { speed: 300 }
+    :drops(seconds) => Conditions { drops_after: 1s * seconds + 500ms }
+    :unanswered => Conditions { answers: false }
+  }
+}
+
+fn shows_as_received(listing: Str, name: Str) -> Bool {
+  listing.lines().any(line => line.starts_with("{name} ") and not line.ends_with("not yet"))
+}
+
+test "on any day, replies keep to their budget and to work's data, and each lands once" (
+  steps: Steps,
+  units: Units,
+) {
+  set_time_limit(120s)
+  config = field.settings.replace("1000}", `1000, "allowance_bytes": 100000}`)
+  in_the_field(with_reply_budget(config, "{units}.03"), () => {
+    Field.set(:satellite, Conditions {})
+    var keeper = start_keeper(), replies = List<(Text, Size)>()
+    day = [Step.reply(70, true), :check_in, :pause(30)] + steps
+    for at, step in day {
+      match step {
+        :weather(is_mobile, weather) =>
+          Field.set(if is_mobile { :mobile } else { :satellite }, conditions(weather))
+        :reply(kilobytes, is_urgent) => {
+          queue_reply("r{at}{priority(is_urgent)}", kilobytes * 1000)
+          replies.push(("r{at}", kilobytes * 1000))
+        }
+        :photo(kilobytes, within) => enqueue(
+          "photo p{at}{within.map(seconds => " --within {seconds}s") else ""}",
+          kilobytes * 1000,
+        )
+        :check_in => check_in_now("number {at}")
+        :pause(seconds) => wait(1s * seconds)
+        :restart => {
+          stop(keeper)
+          keeper = start_keeper()
+          wait(1s)  // It only handles SIGTERM once it has started.
+        }
+      }
+    }
+
+    pass_minutes(4)
+    stop(keeper)
+    on_replies = cents_in_ledger("Spent on replies")
+    expect cents_spent() + on_replies == cents_billed() and on_replies <= units * 100 + 3
+    expect cents_in_ledger("Spent on drafts and photos") + on_replies <= 1400
+    carried = field.bills_of(:satellite).sum(bill => bill.bytes + bill.bytes_back)
+    expect carried <= 90_000 + 300 * day.count(step => step is :check_in)
+    (hers, theirs) = (printed_by("inbox"), field.at_newsroom())
+    for (name, size) in replies {
+      expect shows_as_received(hers, name) == has_received(name, size)
+      expect shows_as_received(hers, name) or not shows_as_received(theirs, name)
+      expect read_file("field/inbox/2-{name}") is none
+    }
+  })
+}
