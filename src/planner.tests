@@ -422,3 +422,14 @@ test "only the reply that a check-in is stuck behind pays for the wait" {
   own = order_for(0, [check_in(0s)], [behind], funds, 1m)
   expect reply_order_for(0, own, [check_in(0s)], [map], [behind], funds, 1m).payer == 0
 }
+
+test "late work that's short of money doesn't stop the keeper from asking" {
+  order = reply_order([draft(0s)], [warning], [on_satellite], for_work: 1)
+  expect order.turn is not none and order.cargo is none
+}
+
+test "late work on a working link doesn't keep money for a quicker one with no signal" {
+  crawling = Route { ..mobile, speed: 100, stage: :online(10s), units_bought: 1 }
+  routes = [Route { ..satellite, stage: :unusable }, crawling]
+  expect reply_order([draft(0s)], [warning], routes, 2, for_work: 2).payer == 0
+}

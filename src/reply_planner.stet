@@ -47,51 +47,53 @@ fn Route.new_call_price(self, load: Load, delay: Duration = 0s) -> Money {
 // What her queued items need of one link.
 data Share {
   check_ins: Load,  // these would go first on any call
-  kept_bytes: Bytes = 0,
-  is_tight: Bool = false,  // the money might not cover its deadlines if they lost their call
+  work: Load,       // the deadlines that are counting on it
+  kept_bytes: Bytes,
 }
 
-// The money that replies can have, and each link's share.
-data Spare { money: Money, shares: List<Share> }
+data Spare {
+  money: Money,  // that replies can have
+  shares: List<Share>,
+  is_tight: Bool,  // the money might not cover the deadlines if they were held up
+}
+
+// Returns the link that each job is counting on. If no working link will do, that may be one that
+// isn't working just now.
+fn links_counted_on(jobs: [Job], planned: Plan, routes: [Route], funds: Funds) -> List<Size?> {
+  later = plan(jobs, routes.map(route => route.between_calls()), funds, 0s).standings
+  List.filled_by(jobs.size, at => match (planned.standings[at], later[at]) {
+    (:in_turn(link) | :passing(link), _) | (:lost(some(link)), :lost(_)) => some(link)
+    else => later[at].route()
+  })
+}
 
 // Each deadline is priced as a new call, since a reply may take the time that's paid for.
-fn Spare.keep_for(edit self, jobs: [Job], standings: [Standing], routes: [Route], funds: Funds) {
-  var for_check_ins: Money = 0, for_work: Money = 0, if_delayed: Money = 0, with_work = List<Size>()
+fn spare_for_replies(jobs: [Job], planned: Plan, routes: [Route], funds: Funds) -> Spare {
+  counted_on = links_counted_on(jobs, planned, routes, funds)
+  var for_check_ins: Money = 0, for_work: Money = 0, if_delayed: Money = 0, shares = List<Share>()
   for link, route in routes {
-    check_ins = load_of(jobs, (at, job) => job.kind is :check_in and standings[at].route() == link)
-    work = load_of(jobs, (at, job) => job.kind is not :check_in and standings[at].route() == link)
-    for_check_ins += route.new_call_price(check_ins)
+    due = load_of(jobs, (at, job) => job.kind is :check_in and counted_on[at] == link)
+    work = load_of(jobs, (at, job) => job.kind is not :check_in and counted_on[at] == link)
+    for_check_ins += route.new_call_price(due)
     for_work += route.new_call_price(work)
     if_delayed += route.new_call_price(work, leeway)
-    if work.jobs > 0 { with_work.push(link) }
 
-    edit share = @shares[link]
-    share.kept_bytes = max(share.kept_bytes, route.data_for(share.check_ins) + route.data_for(work))
+    check_ins =
+      load_of(jobs, (at, job) => job.kind is :check_in and route.can_deliver(at, job, funds))
+    shares.push(Share {
+      check_ins,
+      work,
+      kept_bytes: route.data_for(check_ins) + route.data_for(work),
+    })
   }
 
   // Check-ins spend the reserve first.
-  left = min(funds.for_work, funds.for_check_ins - for_check_ins)
-  @money = min(@money, max(left - for_work, 0))
-  if if_delayed > max(left, 0) {
-    for link in with_work { @shares[link].is_tight = true }
+  left = max(min(funds.for_work, funds.for_check_ins - for_check_ins), 0)
+  Spare {
+    money: min(funds.for_replies, max(left - for_work, 0)),
+    shares,
+    is_tight: if_delayed > left,
   }
-}
-
-fn spare_for_replies(jobs: [Job], planned: Plan, routes: [Route], funds: Funds) -> Spare {
-  shares = routes.map(route => Share {
-    check_ins: load_of(
-      jobs,
-      (at, job) => job.kind is :check_in and route.can_deliver(at, job, funds),
-    ),
-  })
-
-  var spare = Spare { money: funds.for_replies, shares }
-  spare.keep_for(jobs, planned.standings, routes, funds)
-
-  // A deadline may be waiting for a link that isn't working just now.
-  later = routes.map(route => route.between_calls())
-  spare.keep_for(jobs, plan(jobs, later, funds, 0s).standings, later, funds)
-  spare
 }
 
 // Returns how long the link can be kept from the deadlines that it can still meet.
@@ -322,8 +324,15 @@ pub fn reply_order_for(
       return ReplyOrder { payer: route.buyer_ahead_of(jobs[first], payer, replies, funds) }
     }
 
-    if time <= 0s or share.is_tight { return ReplyOrder {} }
+    if time <= 0s { return ReplyOrder {} }
     if has_check_in { return ReplyOrder { payer } }
+
+    // A deadline that's short of money keeps the line. If it's paying and in time, it can't even
+    // wait for a page of the list.
+    if spare.is_tight and share.work.jobs > 0 {
+      if own.payer is some(job) and planned.standings[job] is :in_turn(_) { return ReplyOrder {} }
+      return ReplyOrder { turn: Turn { time: 0s, kept_bytes: share.kept_bytes } }
+    }
   }
 
   // A reply that buys nothing mustn't make these buy a unit, or take the time that they've bought.
