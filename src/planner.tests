@@ -433,3 +433,9 @@ test "late work on a working link doesn't keep money for a quicker one with no s
   routes = [Route { ..satellite, stage: :unusable }, crawling]
   expect reply_order([draft(0s)], [warning], routes, 2, for_work: 2).payer == 0
 }
+
+test "late work keeps its money, though a link with no signal would be in time" {
+  routes = [no_mobile, satellite]
+  expect reply_order([draft(1m)], [warning], routes, 2, for_work: 3.99).payer is none
+  expect reply_order([draft(1m)], [warning], routes, 2, for_work: 4.05).payer == 0
+}

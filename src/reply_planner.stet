@@ -57,23 +57,24 @@ data Spare {
   is_tight: Bool,  // the money might not cover the deadlines if they were held up
 }
 
-// Returns the link that each job is counting on. If no working link will do, that may be one that
-// isn't working just now.
-fn links_counted_on(jobs: [Job], planned: Plan, routes: [Route], funds: Funds) -> List<Size?> {
-  later = plan(jobs, routes.map(route => route.between_calls()), funds, 0s).standings
-  List.filled_by(jobs.size, at => match (planned.standings[at], later[at]) {
-    (:in_turn(link) | :passing(link), _) | (:lost(some(link)), :lost(_)) => some(link)
-    else => later[at].route()
-  })
+// Says whether a job is counting on the link. If no working link will be in time, it also counts on
+// the one that it would have `later`, when they all work.
+fn counts_on(link: Size, now: Standing, later: Standing) -> Bool {
+  now.route() == link or match (now, later) {
+    (:in_turn(_) | :passing(_), _) | (:lost(some(_)), :lost(_)) => false
+    else => later.route() == link
+  }
 }
 
 // Each deadline is priced as a new call, since a reply may take the time that's paid for.
 fn spare_for_replies(jobs: [Job], planned: Plan, routes: [Route], funds: Funds) -> Spare {
-  counted_on = links_counted_on(jobs, planned, routes, funds)
+  now = planned.standings
+  later = plan(jobs, routes.map(route => route.between_calls()), funds, 0s).standings
   var for_check_ins: Money = 0, for_work: Money = 0, if_delayed: Money = 0, shares = List<Share>()
   for link, route in routes {
-    due = load_of(jobs, (at, job) => job.kind is :check_in and counted_on[at] == link)
-    work = load_of(jobs, (at, job) => job.kind is not :check_in and counted_on[at] == link)
+    due = load_of(jobs, (at, job) => job.kind is :check_in and counts_on(link, now[at], later[at]))
+    work =
+      load_of(jobs, (at, job) => job.kind is not :check_in and counts_on(link, now[at], later[at]))
     for_check_ins += route.new_call_price(due)
     for_work += route.new_call_price(work)
     if_delayed += route.new_call_price(work, leeway)
