@@ -36,6 +36,8 @@ pub fn Backlog.put(edit self, take item: Item) {
 }
 
 pub fn Backlog.remove(edit self, id: Id) {
+  claim every item in @items { item.id != id and (old @items).has(item) }
+
   @items.retain(item => item.id != id)
   _ = @rejected.swap_remove(id)
   _ = @reported_late.swap_remove(id)

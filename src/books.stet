@@ -109,6 +109,8 @@ pub fn Books.close_call(edit self, number: Size, bill: Call) {
 
 // Progress is only saved now and then. It's for planning, and the desk has the last word on it.
 pub fn Books.note_progress(edit self, id: Id, bytes: Size) {
+  claim identical(@past.deliveries, old @past.deliveries)
+
   _ = @past.apply(:progress(id, bytes))
   _ = @unsaved_progress.add(id)
 }

@@ -169,3 +169,11 @@ spec fn is_route_of(keeper: Keeper, at: Int, route: Route) -> Bool {
       none => route.units_bought == 0
     }
 }
+
+// Nothing was charged or delivered, and her next check-in hasn't moved.
+spec fn leaves_her_items(before: Keeper, after: Keeper) -> Bool {
+  identical(after.backlog, before.backlog)
+    and identical(after.books.past.ledger, before.books.past.ledger)
+    and identical(after.books.past.deliveries, before.books.past.deliveries)
+    and after.books.past.last_contact == before.books.past.last_contact
+}

@@ -228,22 +228,30 @@ fn Keeper.hear(edit self, at: Size, bytes: [u8]) {
   for event in @live(at).hear(bytes, Clock.monotonic()) {
     match event {
       :answered => say("{@lines[at].link.name}: connected")
-      :news(:progress(item, confirmed)) => {
-        if confirmed > @books.past.bytes_confirmed(item) {
-          @lines[at].note_progress(Clock.monotonic())
-        }
-
-        @books.note_progress(item.id, confirmed)
-      }
-      :news(:delivered(item)) => @finish_item(at, item)
-      :news(:rejected(item)) => {
-        @books.note_progress(item.id, 0)
-        if not @backlog.deserves_retry(item.id) { @set_aside(item, "it arrived damaged twice") }
-      }
-      :news(:garbled) => @hang_up(at, :dropped)
-      :news(:nothing) => {}
+      :news(news) => @hear_news(at, news)
       :tidings(tidings) => @hear_tidings(at, tidings)
     }
+  }
+}
+
+fn Keeper.hear_news(edit self, at: Size, news: News) {
+  claim before Keeper.finish_item(_, _, item) { news == :delivered(item) }
+
+  match news {
+    :progress(item, confirmed) => {
+      if confirmed > @books.past.bytes_confirmed(item) {
+        @lines[at].note_progress(Clock.monotonic())
+      }
+
+      @books.note_progress(item.id, confirmed)
+    }
+    :delivered(item) => @finish_item(at, item)
+    :rejected(item) => {
+      @books.note_progress(item.id, 0)
+      if not @backlog.deserves_retry(item.id) { @set_aside(item, "it arrived damaged twice") }
+    }
+    :garbled => @hang_up(at, :dropped)
+    :nothing => {}
   }
 }
 

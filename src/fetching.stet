@@ -2,6 +2,11 @@
 part of keeper
 
 fn Keeper.reply_order_for(self, at: Size, own: Order) -> ReplyOrder {
+  claim if result.payer is some(payer) {
+    payer < @incoming.wanted.size
+      and (@lines[at].link.is_cheap or @incoming.wanted[payer].reply.is_urgent)
+  }
+
   // Planning takes time, so it's skipped if there's nothing to fetch or ask.
   if @incoming.wanted.is_empty() and @next_errand(at, true, Int.max_value()) is none {
     return ReplyOrder {}
@@ -64,6 +69,8 @@ fn Keeper.next_query(
 }
 
 fn Keeper.hear_tidings(edit self, at: Size, tidings: Tidings) {
+  claim leaves_her_items(old self, self)
+
   match tidings {
     :listed(page) => {
       news = @incoming.hear(page)
@@ -127,6 +134,7 @@ fn Keeper.keep_piece(edit self, at: Size, piece: Piece) {
 }
 
 fn Keeper.finish_reply(edit self, checked: Checked) {
+  claim leaves_her_items(old self, self)
   claim before Books.note_received(_, id, _) {
     id == checked.arrival.offer.id and checked.verdict is :safe
   }

@@ -269,3 +269,27 @@ spec fn is_no_better(
             arrival(routes[best], with_job(loads[best], job)) <= due_in.micros()
           })
 }
+
+// The job can be in time, and needs this link at once. That's not known of one that a cheap link's
+// call was bought for, which counts as urgent however distant its deadline.
+spec fn needs_now(at: Int, this: Size, route: Route, planned: Plan) -> Bool {
+  planned.urgent.get(at) is some(needed) and needed == this and match planned.standings.get(at) {
+    some(:passing(link)) => link == this
+    some(:in_turn(link)) =>
+      link == this and not (route.link.is_cheap and route.paid_for is some(job) and job == at)
+    else => false
+  }
+}
+
+// Nothing is asked or fetched, and her items' payer stands.
+spec fn gives_way(for_replies: ReplyOrder, own: Order) -> Bool {
+  for_replies.cargo is none
+    and for_replies.turn is none
+    and (for_replies.payer is none or own.payer is none)
+}
+
+// The rest of the reply fits in the link's data, without the part that's kept for check-ins.
+spec fn has_data_to_fetch(route: Route, reply: ReplyJob) -> Bool {
+  allowance = route.link.allowance else return true
+  route.bytes_used + reply.bytes_left + route.link.check_in_allowance <= allowance
+}

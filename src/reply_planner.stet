@@ -68,6 +68,8 @@ fn counts_on(link: Size, now: Standing, later: Standing) -> Bool {
 
 // Each deadline is priced as a new call, since a reply may take the time that's paid for.
 fn spare_for_replies(jobs: [Job], planned: Plan, routes: [Route], funds: Funds) -> Spare {
+  claim result.money <= funds.for_replies
+
   now = planned.standings
   later = plan(jobs, routes.map(route => route.between_calls()), funds, 0s).standings
   var for_check_ins: Money = 0, for_work: Money = 0, if_delayed: Money = 0, shares = List<Share>()
@@ -99,6 +101,8 @@ fn spare_for_replies(jobs: [Job], planned: Plan, routes: [Route], funds: Funds) 
 
 // Returns how long the link can be kept from the deadlines that it can still meet.
 fn slack(this: Size, route: Route, jobs: [Job], planned: Plan, margin: Duration) -> Duration {
+  claim result <= 0s or every at in 0..jobs.size { not needs_now(at, this, route, planned) }
+
   var load = Load {}, least: Duration = forever
   for at, job in jobs {
     standing = planned.standings[at]
@@ -140,8 +144,8 @@ fn Route.has_unit_to_give_back(self) -> Bool {
 // A call that only fills its time with the reply gives way to one that was bought for it.
 fn is_fetched_elsewhere(at: Size, this: Size, routes: [Route]) -> Bool {
   for other, route in routes {
-    gives_way = routes[this].paid_for_reply == at and route.paid_for_reply != at
-    if other != this and route.stage is :online(_) and route.fetching == at and not gives_way {
+    is_filling = routes[this].paid_for_reply == at and route.paid_for_reply != at
+    if other != this and route.stage is :online(_) and route.fetching == at and not is_filling {
       return true
     }
   }
@@ -220,6 +224,13 @@ fn Route.time_to_fetch(self, reply: ReplyJob) -> Duration {
 
 // Returns the first reply that would dial the link or buy its next unit, and be done within `time`.
 fn Spare.buyer(self, this: Size, replies: [ReplyJob], routes: [Route], time: Duration) -> Size? {
+  require this < routes.size
+  claim if result is some(at) {
+    at < replies.size
+      and (routes[this].link.is_cheap or replies[at].is_urgent)
+      and routes[this].link.tariff.unit_price * first_units(routes[this]) <= @money
+  }
+
   route = routes[this]
   next_price = route.next_price()
   var money = @money
@@ -283,6 +294,46 @@ fn Route.buyer_ahead_of(
   if buyer == ahead or saves_check_in { ahead } else { none }
 }
 
+// Returns the replies that the link has the data for, and could fetch within `time`.
+fn open_replies(
+  this: Size,
+  payer: Size?,
+  replies: [ReplyJob],
+  routes: [Route],
+  share: Share,
+  time: Duration,
+) -> List<Size> {
+  require this < routes.size
+  claim every at in result {
+    at < replies.size and has_data_to_fetch(routes[this], replies[at])
+  }
+
+  route = routes[this]
+  var open = List<Size>()
+  for at, reply in replies {
+    is_free = at == payer or not is_fetched_elsewhere(at, this, routes)
+    if is_free and route.has_data_for(reply, share) and route.time_to_fetch(reply) <= time {
+      open.push(at)
+    }
+  }
+
+  open
+}
+
+// Returns the reply to fetch. One that buys nothing mustn't take the time that the `holder` or this
+// `work` is paying for.
+fn Route.next_reply(self, open: [Size], holder: Size?, replies: [ReplyJob], work: Load) -> Size? {
+  claim if result is some(at) { open.has(at) }
+
+  paying = if holder is some(at) and open.has(at) { work.plus_reply(replies[at]) } else { work }
+  copy open.first_where(
+    at => at == holder
+      or paying.jobs == 0
+      or (replies[at].is_urgent and replies[at].size <= max_short_reply_bytes)
+      or @has_free_time_for(paying.plus_reply(replies[at]))
+  )
+}
+
 // Returns what replies get of the route at `this`, whose order for her items is `own`. The replies
 // are in order of priority.
 pub fn reply_order_for(
@@ -294,6 +345,34 @@ pub fn reply_order_for(
   funds: Funds,
   margin: Duration,
 ) -> ReplyOrder {
+  // An expensive link is never dialed, or kept open, for a routine reply.
+  claim if result.payer is some(payer) {
+    payer < replies.size and (routes[this].link.is_cheap or replies[payer].is_urgent)
+  }
+
+  // A reply only dials, perhaps in an item's place, if its own money can start the call.
+  claim if result.payer is not none and routes[this].stage is :idle {
+    routes[this].link.tariff.unit_price * first_units(routes[this]) <= funds.for_replies
+  }
+
+  // None of a reply is fetched on a link whose data would run out before its end.
+  claim if result.cargo is some(cargo) {
+    cargo < replies.size and has_data_to_fetch(routes[this], replies[cargo])
+  }
+
+  // Replies get nothing of a call that a check-in is paying for.
+  claim if own.payer is not none
+      and own.cargo is some(cargo)
+      and jobs.get(cargo)?.kind is some(:check_in) {
+    gives_way(result, own)
+  }
+
+  // Nor of one that a check-in or a savable deadline needs now.
+  claim if plan(jobs, routes, funds, margin) returns planned and own.cargo is not none {
+    gives_way(result, own)
+      or every at in 0..jobs.size { not needs_now(at, this, routes[this], planned) }
+  }
+
   route = routes[this]
   if route.stage is :unusable { return ReplyOrder {} }
   if route.stage is :dialing(_) {
@@ -336,31 +415,14 @@ pub fn reply_order_for(
     }
   }
 
-  // A reply that buys nothing mustn't make these buy a unit, or take the time that they've bought.
-  var paying = load_of(
+  work = load_of(
     jobs,
     (at, _) => own.payer is not none and (route.link.is_cheap or planned.urgent[at] == this),
   )
 
-  var open = List<Size>()
   holder = payer else route.paid_for_reply
-  for at, reply in replies {
-    is_free = at == payer or not is_fetched_elsewhere(at, this, routes)
-    if is_free and route.has_data_for(reply, share) and route.time_to_fetch(reply) <= longest {
-      open.push(at)
-      if at == holder {
-        paying = paying.plus_reply(reply)
-        break
-      }
-    }
-  }
-
-  cargo = copy open.first_where(
-    at => at == holder
-      or paying.jobs == 0
-      or (replies[at].is_urgent and replies[at].size <= max_short_reply_bytes)
-      or route.has_free_time_for(paying.plus_reply(replies[at]))
-  )
+  open = open_replies(this, payer, replies, routes, share, longest)
+  cargo = route.next_reply(open, holder, replies, work)
 
   // One that has booked the last unit that it can afford still needs it, but mustn't buy another.
   needs_last_unit = own.payer is none
