@@ -7,13 +7,13 @@ import io
 import json { Json }
 import ./item { Id, Name }
 import ./outbox
-import ./reply { Replies, Reply }
+import ./reply { FileSize, Replies, Reply }
 import ./reply_wire { Answer, Heard, Query }
 import ./wire
 
 pub data Mailbag { folder: Path }
 
-pub data Queued { id: Id, name: Name, size: Size, is_urgent: Bool, at: Moment }
+pub data Queued { id: Id, name: Name, size: FileSize, is_urgent: Bool, at: Moment }
 
 type Entry = queued(Queued) | received(id: Id, at: Moment)
 Entry is Json { is_saved = true }

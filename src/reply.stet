@@ -3,11 +3,14 @@ import json { Json }
 import ./item { Id, Name }
 import ./wire { Offer }
 
+// The bound is far above any real file, and keeps a damaged figure from overflowing the estimates.
+pub type FileSize = Int where 0 <= it <= 1 << 48
+
 // Each time that the editors queue a reply, it gets a higher revision than any before.
 pub data Reply is Json {
   id: Id,
   name: Name,
-  size: Size,
+  size: FileSize,
   is_urgent: Bool,
   place: Size,  // its first revision
   revision: Size,

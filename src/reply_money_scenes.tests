@@ -120,3 +120,18 @@ test "calls that a reply has wasted don't keep a check-in from the link" {
     expect printed_by("ledger").count(" check-in-") == 2
   })
 }
+
+test "on a link that bills by the second, an urgent reply is finished with the last of its money" {
+  config =
+    handset("15").replace(`"20s"`, `"1s"`).replace(`"minimum_units": 3`, `"minimum_units": 27`)
+  in_the_field(config, () => {
+    Field.set(:handset, Conditions {})
+    queue_reply("map --urgent", 96_000)
+    check_in_now("All well")
+    keeper = start_keeper()
+    pass_minutes(2)
+    stop(keeper)
+    expect has_received("map", 96_000) and Field.bills().size == 1
+    expect cents_in_ledger("Spent on check-ins") == 1350
+  })
+}

@@ -162,3 +162,24 @@ test "whatever fails, a reply only shows as received once it's in her inbox, and
     expect printed_by("inbox").ends_with("Z\n") and at_newsroom().ends_with("Z\n")
   })
 }
+
+test "a reply whose size is damaged at the newsroom stops nothing else" {
+  in_the_field(field.with_reply_budget(Carrier.handset.settings(for_work: 5), "5"), () => {
+    Field.set(:handset, Conditions {})
+    queue_reply("edit --urgent", 9000)
+    log = read_file("news/replies.jsonl") else ""
+    write_file("news/replies.jsonl", log.replace(":9000,", ":{each(0, 8999, 1 << 48, 1 << 56)},"))
+    queue_reply("query", 40)
+    _ = one_call("All well")
+    expect has_received("query", 40) and read_file("field/inbox/edit") is none
+  })
+}
+
+test "a reply that noise spoils twice at the same byte stops dialing" {
+  in_the_field(field.with_reply_budget(Carrier.handset.settings(for_work: 20), "20"), () => {
+    Field.set(:handset, Conditions { garbles_after: 1s })
+    queue_reply("edit --urgent", 9000)
+    expect one_call("All well").contains("set edit aside, since it arrived damaged twice")
+    expect Field.bills().size == 2
+  })
+}

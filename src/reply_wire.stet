@@ -1,7 +1,7 @@
 // What the keeper and the desk say to each other about replies. These queries share a call with
 // wire's requests, and the desk answers them all in order.
 import ./item { Id, Name }
-import ./reply { Reply }
+import ./reply { FileSize, Reply }
 import ./wire { ChunkSize, parse_size }
 
 // The latest revisions that the keeper has heard of. There are two, so that urgent replies can be
@@ -82,7 +82,7 @@ pub fn parse_listing(line: [u8]) -> Reply? {
   Reply {
     id: try Id.of(id),
     name: try Name.of(name),
-    size: try parse_size(size),
+    size: try FileSize.of(try parse_size(size)),
     is_urgent: priority == "U",
     place: try parse_size(place),
     revision: try parse_size(revision),
@@ -131,7 +131,11 @@ test "each query and answer reads back" (
   expect parse_answer(answer.line().trim_suffix("\n")) == answer
 }
 
-test "a listing reads back, and is within its bound" (size: Size, place: Size, is_urgent: Bool) {
+test "a listing reads back, and is within its bound" (
+  size: FileSize,
+  place: Size,
+  is_urgent: Bool,
+) {
   name: Name = each(" a b ", "é".repeat(127) + "x")
   listed = Reply { id: item.id_of(name, ""), name, size, is_urgent, place, revision: 1 << 56 }
   line = listing(listed)
