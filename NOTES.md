@@ -5,6 +5,9 @@
   nothing, though a routine one would buy what it could, as a routine draft does.
 - **Should a short urgent reply pass a long one that's older?** Here it only does if it would buy a
   unit and the long one wouldn't. So with no `reply_budget`, a warning can wait for several calls.
+- **Should a check-in ever pay to wait behind a reply?** Here it never does. So if the link suddenly
+  slows behind a reply that can't pay, and the money would cover one more unit but not a new call,
+  that check-in waits for a cheaper link. Rules 11 and 13 clash there, and 11 is kept.
 
 ## Rules that must always hold
 1. Photographs and drafts never use the money or the data kept for my check-ins, however the link's
@@ -102,14 +105,23 @@
 - A reply that buys nothing still passes work, or another reply, that would, if they all fit in the
   paid time with half as much again to spare. One that bought the latest units may use them.
 - The 1,000 bytes that let an urgent reply pass are its whole size, and not what's left of it.
-- Replies, and asking, leave each queued deadline and check-in the money and the data for a new call,
-  even if it's late or its link has no signal. If the money is that tight, the deadline goes first.
+- Replies, and asking, leave each queued deadline and check-in the money and the data for a new
+  call, even if it's late or its link has no signal. If the money is that tight, the deadline goes
+  first.
 - For an urgent reply, a link whose calls have been failing gives way to one whose calls haven't. A
   cheap one is still tried, if the money covers both. A dial is given up if a cheaper link turns up.
-- After a failed call that was only for a reply, the link rests from replies, and not from her items.
+- A reply's dial goes on, at the replies' cost, if a check-in or a deadline has come to need it. A
+  reply doesn't keep a call for a unit that one of her items booked and no longer needs. It dials
+  again.
+- After a failed call that was only for a reply, the link rests from replies, and not from her
+  items.
 - A check-in that's stuck behind a reply is treated as one behind work. But if it couldn't afford a
-  new call, that reply buys the unit within `reply_budget`, unless it's routine on an expensive link.
-- A long list of replies comes a page at a time, urgent ones first. While work is paying, or an urgent
-  reply is coming, each ask only brings one page.
+  new call, that reply buys the unit within `reply_budget`, unless it's routine on an expensive
+  link.
+- A long list of replies comes a page at a time, urgent ones first. While work is paying, or an
+  urgent reply is coming, each ask only brings one page.
+- A reply that was whole when the keeper stopped lands at its next start, and is logged with no
+  link.
+- A damaged line of the newsroom's replies.jsonl is skipped. Queue that reply again.
 - A reply is also damaged twice if noise on the line spoils it twice at the same byte.
 - If her disk fills while a reply is coming, what has come is thrown away, to leave the ledger room.

@@ -3,14 +3,16 @@ Keeps a correspondent in touch over patchy mobile and costly satellite links. It
 and all her links at once, holds routine items for a cheap link, dials an expensive one for a
 deadline or a check-in, and fills the time that it has bought with other work. Broken transfers
 resume on any link, and a ledger shows what each call cost and what the newsroom has confirmed.
+The same calls bring back her editors' replies.
 
 ## Try it
 Build it with `stet build`. The demo's links are pretend, and its newsroom is a local folder.
 
     export KEEPER="$PWD/tmp/main" DEMO="$PWD/demo"
-    cd "$(mktemp -d)" && mkdir field && cp "$DEMO/keeper.json" field
+    cd "$(mktemp -d)" && mkdir field newsroom && cp "$DEMO/keeper.json" field
     echo "The bridge is open again." > story.txt
     head -c 300000 /dev/urandom > bridge.jpg
+    echo "Who says so?" > query.txt && "$KEEPER" newsroom reply query.txt
 
     touch signal-satellite                         # there's no mobile signal
     "$KEEPER" field run --dialer "$DEMO/dial" &
@@ -18,24 +20,29 @@ Build it with `stet build`. The demo's links are pretend, and its newsroom is a 
     "$KEEPER" field draft story.txt --within 2m    # this dials, and the photograph rides along
     sleep 10; kill $!; wait
     "$KEEPER" field ledger
-    ls newsroom/inbox
+    ls newsroom/inbox field/inbox
 
 ## Commands
-Each begins with the folder that has keeper.json. They work whether or not `run` is running.
+Each begins with the folder that has keeper.json, or for the last three, with the newsroom's. They
+work whether or not `run` is running.
 
 | Command | What it does |
 |-|-|
-| `run --dialer PROGRAM` | Sends what's queued. Ctrl-C, Ctrl-Z or SIGTERM hangs up and stops it |
+| `run --dialer PROGRAM` | Sends what's queued, and fetches replies. Ctrl-C, Ctrl-Z or SIGTERM hangs up and stops it |
 | `draft FILE...`, `photo FILE...` | Queues copies of the files. `--within 45m` or `--by 2027-06-04T18:00:00Z` sets a deadline, and prints what it may cost. Queue a file again to change its deadline |
 | `check-in MESSAGE` | Queues a check-in. It's due when the editors next expect one, unless you give it an earlier deadline |
 | `cancel NAME` | Takes the items of that name out of the outbox |
 | `outbox`, `links`, `ledger` | List what's waiting, the prices and the data left, and the costs and deliveries |
+| `inbox` | Lists the replies that the keeper has heard of, and how much of each it has fetched |
 | `desk` | At the newsroom, answers one call on standard input and output, and saves what arrives in the folder's inbox/ |
+| `reply FILE... [--urgent]` | At the newsroom, queues copies of the files for her. Queue one again to change its priority |
+| `replies` | At the newsroom, lists the replies, and when each was confirmed |
 
 If no check-in is waiting in the last quarter of the interval, the keeper writes an automatic one.
 It also does if a link with a signal has the money and the data for that, and no link with a signal
 has them for any check-in that's waiting. Two automatic ones never wait, and yours stays queued
-until it can go. None of a check-in is sent on a link whose data can't finish it, even in paid time.
+until it can go. A link whose last two dials went unanswered doesn't hold up the automatic one.
+None of a check-in is sent on a link whose data can't finish it, even in paid time.
 That's an estimate, so on a link far slower than its settings one can be begun and then left.
 
 If a link has no call open, and lacks the money or the data to send the rest of a check-in alone on
@@ -48,6 +55,7 @@ if that one can still be met and otherwise wouldn't be. Then it resumes, and is 
 both are lost, or the later is safe, the order stays, and check-ins still go first. **The keeper's
 estimates decide:** the dial, three seconds for each item, and the bytes at the link's speed as
 lately measured, or else as set, with no margin. If they're wrong, a deadline can still be missed.
+A deadline also passes lost work on a cheap link if that meets it and spares an expensive call.
 
 An item whose deadline you put off still fills paid time, but buys another unit only if its new
 deadline needs it: if it can't wait, or the money or the data wouldn't stretch to a later call.
@@ -55,14 +63,36 @@ deadline needs it: if it can't wait, or the money or the data wouldn't stretch t
 If a link slows, a check-in can get stuck behind work that's already on its way. It never pays to
 wait there: unless that work is worth the next unit itself, the keeper hangs up and dials again.
 
+## Replies
+**Update the desk first.** An old desk ends the call when it's asked for replies, so routine work
+wouldn't get through. **A newsroom folder's replies are for one correspondent,** and go to whichever
+keeper asks, so give each her own folder.
+
+The keeper asks what's waiting on every answered call, and every 20 seconds, as paid time and data
+allow. It never dials or buys a unit just to ask or confirm, so **even an urgent reply waits for
+your next call.** Asking and fetching go after check-ins, and savable deadlines that can't wait, and
+before your other work. Urgent replies go first, then the oldest, and a broken one resumes on any
+link. Once it's whole and checked, it's saved in your folder's inbox/, replacing nothing, and is
+confirmed to the desk. One that's damaged twice, or can't be read or saved, is set aside until the
+keeper restarts.
+
+Any reply fills spare paid time for free. Within `reply_budget`, a routine one is also paid for as a
+routine draft is. An urgent one buys units or dials at once, on the working link that would finish
+it cheapest, if the money would finish it. A reply only passes work that would buy the next unit if
+it would buy that unit instead, or is urgent and 1,000 bytes at most. It leaves queued deadlines the
+money and data that they need, and a check-in never pays to wait behind it. Both directions count
+against the allowance, and none of a reply is fetched on a link whose data can't finish it.
+
 ## Limits
 - A check-in that's stuck behind work doesn't buy a unit, even if the money would pay for one more
-  but not for a new call's minimum. It then waits for a cheaper link or a larger budget.
+  but not for a new call's minimum. It then waits for a cheaper link or a larger budget. A reply
+  that can't pay aims to be off the line by then, but can do the same if the link suddenly slows.
 - A deadline waits until the last safe moment for the link that it counts on. If that link doesn't
   answer, only `deadline_margin` is left for a slower one.
 - Only the keeper knows when a call's paid time ends. While it's frozen the call runs on, and the
-  carrier's extra units can break into the reserve or pass the budget.
-- No data is kept for later deadlines, so work that fills a call can use all but `check_in_bytes`.
+  carrier's extra units can break into the reserve or pass either budget.
+- Work that fills a call keeps no data for later deadlines, and can use all but `check_in_bytes`.
+  Replies keep none for those that you have yet to queue.
 - A damaged last line of the ledger is dropped, with any charge in it.
 
 ## Settings
@@ -71,6 +101,7 @@ wait there: unless that work is worth the next unit itself, the keeper hangs up 
 | Setting | Meaning |
 |-|-|
 | `budget`, `check_in_reserve` | The money for the whole assignment, and the part of it that only check-ins may spend |
+| `reply_budget` (0) | The most that replies may cost in all, dropped calls included. It's spent from what's left for anything, and sets nothing aside |
 | `check_in_every` | The longest that the editors should wait between check-ins |
 | `cheap_price_per_mb` | A link is cheap if a megabyte costs no more than this at its full speed |
 | `deadline_margin` (5m) | How early an item should arrive. Half its sending time is allowed on top |
@@ -101,13 +132,14 @@ These are **proved,** for every input. Each ends with what's only tested.
 
 - **The budget.** No purchase of units takes the total past the budget, and none that fits is
   refused. A call's first units are journaled before it's dialed, and each later one as it's bought.
-  Closing a call that ended within its paid time takes nothing more, for check-ins or for work. Only
+  Closing a call that ended within its paid time takes nothing more, for any purpose. Only
   the bill for one that ran over can. Reading the journal back after a crash is tested.
-- **The reserve.** Each unit that the running keeper buys is put down to the item that the planner
-  asked to pay for it. One for a draft or a photograph leaves the whole reserve to check-ins. When a
-  check-in pays, the planner picks a check-in to send, and the keeper never buys it another unit
-  while a request for work is unanswered on that call. Sending the planner's pick, and dialing again
-  for a check-in that was stuck, are tested.
+- **The reserve.** Each unit that the running keeper buys is put down to the item or reply that the
+  planner asked to pay for it. One for a draft, a photograph or a reply leaves the whole reserve to
+  check-ins, and one for a reply keeps within `reply_budget`. When a check-in pays, the planner
+  picks a check-in to send, and the keeper never buys it another unit while a request for work, or
+  for part of a reply, is unanswered on that call. Sending the planner's pick, and dialing again for
+  a check-in that was stuck, are tested.
 - **Whole units.** An answered call is billed the fewest whole units that cover it and its minimum,
   whether it was hung up or dropped. One that wasn't answered is billed none. The totals are the sum
   of the calls. Spotting the dialer's CONNECT and its exit is tested.
@@ -118,24 +150,25 @@ These are **proved,** for every input. Each ends with what's only tested.
   100 ms away. The planner never pays for a link that has nothing to send, and nothing that was
   delivered is still waiting. That the keeper wakes when it means to, that it acts on that early
   ending, and that the dialer gets its signal and its time, are tested.
-- **Routine items.** An expensive link is only dialed, or given another unit, for a check-in or an
-  item with a deadline, and the planner never asks for its dial to go on for anything else. Giving
-  that dial up, which links count as cheap, and sending routine items on them, are tested.
+- **Routine items.** An expensive link is only dialed, or given another unit, for a check-in, an
+  item with a deadline or an urgent reply, and the planner never asks for its dial to go on for
+  anything else. Giving that dial up, which links count as cheap, and sending routine items on them,
+  are tested.
 - **Deadlines and check-ins.** Suppose that no link that an item could use has time to spare for it,
   and that a working link has the money and the data for it and for the check-ins and deadlines
-  ahead of it, counting the hang-up and the likely requests and responses. Then the planner gives it a
-  link, one that's in time by its estimates if that one would be, and has that link paid for. The
+  ahead of it, counting the hang-up and the likely requests and responses. Then the planner gives it
+  a link, one that's in time by its estimates if that one would be, and has that link paid for. The
   exceptions are a link that's being dialed for something else, one where a check-in is stuck behind
-  work, and one where lost work comes first while another link has work that can be in time. Apart
-  from the item that's paying, the planner only puts one ahead of a link's first urgent item if that
-  one's money and data would cover both, or it's lost and has to yield. The keeper gives the planner
-  the ledger's money and data, and when it asks about an idle link, it dials if there's a payer
-  whose money can start the call. In the last quarter of the interval it writes a check-in, unless
-  one is waiting or it wrote one within a quarter. Once it has run, her own is saved with a deadline
-  within the current interval. Asking about each link in good time, its signal, speed, failures,
-  rests and bytes in flight, the order of the items, when the next check-in is due, choosing the
-  cheapest link and really arriving in time are tested. So is buying no more for a deadline that's
-  put off.
+  work or a reply, and one where lost work comes first while another link has work that can be in
+  time. Apart from the item that's paying, the planner only puts one ahead of a link's first urgent
+  item if that one's money and data would cover both, or it's lost and has to yield. The keeper
+  gives the planner the ledger's money and data, and when it asks about an idle link, it dials if
+  there's a payer whose money can start the call. In the last quarter of the interval it writes a
+  check-in, unless one is waiting or it wrote one within a quarter. Once it has run, her own is
+  saved with a deadline within the current interval. Asking about each link in good time, its
+  signal, speed, failures, rests and bytes in flight, the order of the items, when the next check-in
+  is due, choosing the cheapest link and really arriving in time are tested. So is buying no more
+  for a deadline that's put off.
 - **Long check-ins.** The planner never picks a check-in for a link whose data, by its estimate,
   wouldn't cover the rest of it. The keeper only writes an automatic one after a search of the
   outbox has found none. That search, writing one while hers can't go, buying nothing for one that
@@ -145,11 +178,11 @@ These are **proved,** for every input. Each ends with what's only tested.
   ahead. Once it has found that a later deadline has to pass on a link, it picks none of the lost
   work before that one for the link. Finding which have to pass, and when lost work has to leave its
   money to another link, are tested.
-- **Allowances.** Every request is counted with the longest response that the desk can give, and those
-  bytes are booked in the journal before it's sent. No request takes a link's total, over all its
-  calls, past the allowance, and none for work takes it into the part that's kept for check-ins.
-  That part is your figure, or else a tenth and 100,000 at most. Closing a call keeps the total.
-  Carrying it from one run to the next is tested.
+- **Allowances.** Every request, including those about replies, is counted with the longest response
+  that the desk can give, and those bytes are booked in the journal before it's sent. No request
+  takes a link's total, over all its calls, past the allowance, and none for work or replies takes
+  it into the part that's kept for check-ins. That part is your figure, or else a tenth and 100,000
+  at most. Closing a call keeps the total. Carrying it from one run to the next is tested.
 - **Resuming.** An item goes on from the byte that the desk answers its offer with. Until it's next
   offered, it never goes back, and only skips what the desk says that it has. Each chunk is sent
   with the bytes that were read for it. The desk adds bytes only at their own offset, and asks for
@@ -160,6 +193,18 @@ These are **proved,** for every input. Each ends with what's only tested.
   in the inbox, once it has a receipt, and only writes one after its checksum has matched. Hashing
   the right file, never replacing one in the inbox, and surviving kills, power cuts and failing
   disks are tested.
+- **Replies' turn.** The planner gives replies none of a call while a check-in is paying for it, or
+  a check-in or a savable deadline needs that link at once, and doesn't change who pays for those.
+  The exception is an item that a cheap link's call was bought for. It never picks a reply whose
+  remaining bytes are more than the link's data outside `check_in_bytes`. That exception, leaving
+  later deadlines their time, money and data, which reply goes or pays, its link, and asking every
+  20 seconds are tested.
+- **Receiving.** The keeper only records a reply as received on its checker's word, which is only
+  given once the code that the desk also uses has said DONE for it. It only owes the desk a
+  confirmation for one that's recorded, and the desk only records one when it's told of that id.
+  Hearing of, saving and recording a reply change no charge or delivery, and don't move the last
+  contact. Sending just the confirmations that are owed, resuming, landing once through crashes, and
+  setting a reply aside are tested.
 
 Most of the tests run the real keeper and desk against simulated carriers that work out their own
 bills. The scripts in test/ use real processes, signals and large files. It hasn't been tried with a
@@ -174,8 +219,11 @@ that return.
 |-|-|
 | tariff, ledger, meter | The money: billing units, the budget, and when to hang up |
 | planner, backlog, check_ins | What to send, when, and on which link |
+| reply_planner, incoming | The same for replies |
 | keeper, calls, line, call, dialer, notices | The running loop, and each link's state and child processes |
+| fetching, checker | A reply's way to her inbox |
 | call_rules, planner_rules, planner_lemmas | The terms and steps of the proofs about calls and deadlines |
 | wire, transfer, desk | The protocol and its two ends |
-| item, outbox, history, journal, books | What's saved |
+| reply_wire, fetcher, mailbag | The same for replies |
+| item, reply, outbox, inbox, history, journal, books | What's saved |
 | main, commands, config, report, words | The command line, the settings and the tables |

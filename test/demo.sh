@@ -3,10 +3,11 @@
 set -e
 . "$(dirname "$0")/helpers.sh"
 
-mkdir field
+mkdir field newsroom
 cp "$demo/keeper.json" field
 echo "The bridge is open again." > story.txt
 head -c 300000 /dev/urandom > bridge.jpg
+echo "Who says so?" > query.txt && "$KEEPER" newsroom reply query.txt
 touch signal-satellite
 start_keeper "$demo/dial"
 
@@ -16,6 +17,7 @@ shows ledger 'No calls have been answered' || fail "a routine photograph dialed 
 
 "$KEEPER" field draft story.txt --within 2m
 within 60 shows outbox 'Nothing is waiting'
+within 10 cmp query.txt field/inbox/query.txt
 stop_keeper
 cmp story.txt newsroom/inbox/story.txt
 cmp bridge.jpg newsroom/inbox/bridge.jpg
