@@ -101,6 +101,9 @@ fn as_part(bytes: [u8]) -> List<u8> {
 // Lists the replies that are waiting, and have been queued since the keeper last heard.
 fn Mailbag.list_since(self, heard: Heard) -> Text {
   replies = @replies()
+
+  // The keeper won't ask about these again, and a run that was killed may not have synced the last.
+  if not replies.by_id.is_empty() { io.sync(@log()) }
   replies.by_id.values()
     .filter(reply => not replies.received.has(reply.id) and not heard.has(reply))
     .sorted_by(reply => (not reply.is_urgent, reply.revision))

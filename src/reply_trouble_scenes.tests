@@ -183,3 +183,20 @@ test "a reply that noise spoils twice at the same byte stops dialing" {
     expect Field.bills().size == 2
   })
 }
+
+test "a confirmation that a killed desk hadn't synced isn't lost in a later power cut" {
+  in_the_field(() => {
+    Field.set(:mobile, Conditions {})
+    queue_reply("edit", 6000)
+    check_in_now("first")
+    simulate(replay: "crash(Disk.sync_yielding, 52), power_loss(end_of_command, 2)", () => {
+      first = start_keeper()
+      wait(6s)
+      first.signal(:term)
+      _ = first.wait_for_exit(1m)
+    })
+
+    _ = one_call("second")
+    expect at_newsroom().ends_with("Z\n")
+  })
+}
