@@ -203,8 +203,8 @@ These are **proved,** for every input. Each ends with what's only tested.
   given once the code that the desk also uses has said DONE for it. It only owes the desk a
   confirmation for one that's recorded, and the desk only records one when it's told of that id.
   Hearing of, saving and recording a reply change no charge or delivery, and don't move the last
-  contact. Sending just the confirmations that are owed, resuming, landing once through crashes, and
-  setting a reply aside are tested.
+  contact. Passing the checker's word between tasks, sending just the confirmations that are owed,
+  resuming, landing once through crashes, and setting a reply aside are tested.
 
 Most of the tests run the real keeper and desk against simulated carriers that work out their own
 bills. The scripts in test/ use real processes, signals and large files. It hasn't been tried with a

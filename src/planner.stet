@@ -409,6 +409,7 @@ fn plan(jobs: [Job], routes: [Route], funds: Funds, margin: Duration) -> Plan {
   var loads = List.filled(routes.size, Load {}), timely_loads = copy loads
   var urgent = List<Size?>(), standings = List<Standing>()
   for at, job in jobs {
+    // Later jobs never change what the earlier ones were given.
     invariant every done in 0..at { is_served(done, urgent[done], jobs, routes, funds, margin) }
     invariant every load in loads { is_part_of(work_in(load), due_work(jobs[..at])) }
     invariant every load in timely_loads { is_part_of(work_in(load), due_work(jobs[..at])) }
