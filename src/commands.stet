@@ -121,6 +121,7 @@ pub fn show_ledger(folder: Path) {
 
 pub fn queue_replies(folder: Path, files: [cli.File], is_urgent: Bool) {
   bag = Mailbag.open(folder)
+  bag.rewrite_log()
   replies = bag.replies()
   for named in files {
     file = io.open(named.path())

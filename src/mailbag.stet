@@ -35,6 +35,14 @@ fn Mailbag.copy_of(self, id: Id) -> Path { "{@folder}/replies/{id}" }
 
 fn Mailbag.record(self, entry: Entry) { io.append_lines(@log(), "{json.encode(entry)}\n") }
 
+// If an earlier sync failed, a power cut could lose what's added next, so the log is written
+// afresh.
+pub fn Mailbag.rewrite_log(self) {
+  if not io.exists(@log()) { return }
+  turn = io.open_appender(@log())
+  io.save_with(@log(), add => turn.file.read_with(add))
+}
+
 pub fn Mailbag.add(self, queued: Queued, file: io.File) {
   io.make_folders("{@folder}/replies")
   io.save_with(@copy_of(queued.id), add => outbox.copy_unchanged(file, queued.name, queued.id, add))

@@ -97,6 +97,15 @@ test "whatever fails, a reply that's listed has its copy, and one that was queue
   })
 }
 
+test "a reply that's queued after a failed sync isn't lost in a power cut" {
+  with_newsroom(() => {
+    faults = "error(Disk.sync_yielding, 5, failed(other)), error(Disk.size, 1, failed(other)), late_power_loss(after_failed_sync, 1)"
+    _ = simulate(replay: faults, () => run_command("newsroom reply query.txt"))
+    _ = printed_by("reply warning.txt")
+    expect printed_by("replies").contains("warning.txt")
+  })
+}
+
 const warning = item.id_of("warning.txt", "The north road is closed. Turn back.\n")
 
 // Asks for a page of the list, and returns its names.
