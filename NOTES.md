@@ -1,13 +1,11 @@
 # Notes
 
 ## Open questions
-- **Should an urgent reply that the money can't finish be paid for on a cheap link?** Here it buys
-  nothing, though a routine one would buy what it could, as a routine draft does.
-- **Should a short urgent reply pass a long one that's older?** Here it only does if it would buy a
-  unit and the long one wouldn't. So with no `reply_budget`, a warning can wait for several calls.
-- **Should a check-in ever pay to wait behind a reply?** Here it never does. So if the link suddenly
-  slows behind a reply that can't pay, and the money would cover one more unit but not a new call,
-  that check-in waits for a cheaper link. Rules 11 and 13 clash there, and 11 is kept.
+- **Should she be told when there's no money to ask?** Asking is paid for from `reply_budget`, which
+  is 0 unless she sets it. Once that's spent, only a free link is dialed to ask, though `links`
+  still names every cheap one, and nothing warns her.
+- **Should asking leave some of `reply_budget` for fetching?** Here it can spend it all. At the
+  demo's prices, asking every 15 minutes spends 6.00 in about 31 hours.
 
 ## Rules that must always hold
 1. Photographs and drafts never use the money or the data kept for my check-ins, however the link's
@@ -22,10 +20,13 @@
 8. My dialer always gets its chance to put the line down before the next unit begins.
 9. A check-in that can't be sent never stops one that can.
 10. Work that will be late anyway never costs me a deadline that the keeper estimates it could meet.
-11. Replies never buy more than `reply_budget`, or use the money or data kept for my check-ins.
+11. Replies, and asking for them, never buy more than `reply_budget`, or use the money or data kept
+    for my check-ins.
 12. A reply shows as received, at either end, only once it's whole and safe in my inbox, and it
     lands there once.
 13. A reply never costs me a check-in or a deadline that the keeper estimates it could meet.
+14. The keeper only dials just to ask on a cheap link, and only with `ask_every` set.
+15. Within one run, it never dials just to ask sooner than `ask_every` after the last answered ask.
 
 ## Other rules
 - Check-ins go first, then items by deadline, and then routine drafts and photographs, oldest first.
@@ -104,7 +105,9 @@
 - Replies pass a check-in that the money can't finish, since that only fills spare time.
 - A reply that buys nothing still passes work, or another reply, that would, if they all fit in the
   paid time with half as much again to spare. One that bought the latest units may use them.
-- The 1,000 bytes that let an urgent reply pass are its whole size, and not what's left of it.
+- The 1,000 bytes that let an urgent reply pass are its whole size, and not what's left of it. The
+  longer reply that it passes goes on paying for the call.
+- An urgent reply that the money can't finish buys nothing, even on a cheap link.
 - Replies, and asking, leave each queued deadline and check-in the money and the data for a new
   call, even if it's late or its link has no signal. If the money is that tight, the deadline goes
   first.
@@ -119,9 +122,24 @@
   new call, that reply buys the unit within `reply_budget`, unless it's routine on an expensive
   link.
 - A long list of replies comes a page at a time, urgent ones first. While work is paying, or an
-  urgent reply is coming, each ask only brings one page.
+  urgent reply is coming, each ask only brings one page. But a long urgent reply waits until all the
+  urgent ones are listed.
 - A reply that was whole when the keeper stopped lands at its next start, and is logged with no
   link.
 - A damaged line of the newsroom's replies.jsonl is skipped. Queue that reply again.
 - A reply is also damaged twice if noise on the line spoils it twice at the same byte.
 - If her disk fills while a reply is coming, what has come is thrown away, to leave the ledger room.
+
+## Other rules, for dialing to ask
+- A link is passed over if it's resting, even just from replies, or lacks the money to start a call,
+  or the data to ask and hear of one reply. After two failures in a row, it gives way to a cheap
+  link with fewer.
+- The keeper also waits for a call that's hanging up, or that another link is about to dial.
+- The dial is given up if another call's ask is answered first, or if a deadline or a check-in comes
+  to need its money or data elsewhere.
+- Any answer counts, even the desk's saying that it can't read its list, or one whose list is then
+  cut off. A call that drops after that has failed, but hasn't wasted its money.
+- A call whose first units run out with no answer, and nothing else through, has failed and wasted
+  its money, though the ledger says `hung up`.
+- Units that were booked only to outlast `hang_up_time` are kept until the answer and the first page
+  of the list have come, and then given up if nothing would pay for them.
