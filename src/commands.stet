@@ -112,7 +112,7 @@ pub fn show_inbox(folder: Path) {
 }
 
 pub fn show_links(folder: Path) {
-  io.write_stdout(report.links(load_config(folder).links, journal.read(folder).ledger))
+  io.write_stdout(report.links(load_config(folder), journal.read(folder).ledger))
 }
 
 pub fn show_ledger(folder: Path) {

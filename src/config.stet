@@ -34,7 +34,8 @@ pub data Config {
   deadline_margin: Duration,  // how early an item should arrive
   hang_up_time: HangUpTime,   // how long before a unit begins to start hanging up
   probe_every: Duration,
-  patience: Duration,  // how long to wait for a response, or for a dial that's overdue
+  patience: Duration,    // how long to wait for a response, or for a dial that's overdue
+  ask_every: Duration?,  // how long to go without an answered ask before dialing for one
   links: List<Link>,
 }
 
@@ -50,12 +51,14 @@ data ConfigFile is Json {
   hang_up_time: Span = time.NanoDuration.of(4s),
   probe_every: Span = time.NanoDuration.of(10s),
   patience: Span = time.NanoDuration.of(45s),
+  ask_every: Span? = none,
   links: List<LinkEntry>,
 }
   where check_in_reserve <= budget, "check_in_reserve is more than the budget",
     check_in_every.duration() >= 1s, "check_in_every is under 1s",
     probe_every.duration() >= 1s, "probe_every is under 1s",
     patience.duration() >= 1s, "patience is under 1s",
+    (ask_every?.duration() else forever) >= 1s, "ask_every is under 1s",
     100ms <= hang_up_time.duration() <= 1m, "hang_up_time isn't from 100ms to 1m",
     not links.is_empty(), "there are no links",
     has_distinct_names(links), "two links have the same name"
@@ -126,6 +129,7 @@ pub fn parse(text: [u8]) -> Config {
     hang_up_time: file.hang_up_time.duration(),
     probe_every: file.probe_every.duration(),
     patience: file.patience.duration(),
+    ask_every: file.ask_every?.duration(),
     links: file.links.map(entry => entry.link(file.cheap_price_per_mb)),
   }
 }

@@ -25,6 +25,66 @@ test "links shows what each link is dialed for" with scenarios {
   })
 }
 
+const mobile = `{"name": "mobile", "dial_delay": "1s", "unit": "1m", "unit_price": 0.05,`
+  + `"bytes_per_second": 40000, "allowance_bytes": 500000000}`
+
+const sat = `{"name": "sat", "dial_delay": "3s", "unit": "20s", "unit_price": 0.5,`
+  + `"minimum_units": 3, "bytes_per_second": 2000}`
+
+const wifi = `{"name": "wifi", "dial_delay": "2s", "unit": "90s", "unit_price": 0,`
+  + `"bytes_per_second": 100000}`
+
+const edge = `{"name": "edge", "dial_delay": "1s", "unit": "10s", "unit_price": 0.1,`
+  + `"bytes_per_second": 100000}`
+
+fn links_asking_every(interval: Str, links: [Str]) -> CommandResult {
+  write_file(
+    "field/keeper.json",
+    """
+      \{"budget": 60, "check_in_reserve": 15, "check_in_every": "6h", "cheap_price_per_mb": 0.1,
+       "reply_budget": 6, "ask_every": "{interval}", "links": [{links.join(",")}]}
+      """,
+  )
+  run_command("field links")
+}
+
+test "with ask_every, links ends by naming the cheap ones" with scenarios {
+  with_keeper(() => {
+    expect links_asking_every("15m", [mobile, sat, wifi]).stdout == """
+      LINK    FOR        DIALS IN   UNIT  PRICE  MINIMUM   BYTES LEFT
+      mobile  anything         1s   1m0s   0.05     0.05  500,000,000
+      sat     deadlines        3s    20s   0.50     1.50          any
+      wifi    anything         2s  1m30s   0.00     0.00          any
+      May dial every 15m0s to ask for replies: mobile, wifi
+
+      """
+    expect run_command("field outbox").stdout == "Nothing is waiting.\n"
+
+    expect links_asking_every(each("90s", "90.9s"), [sat]).stdout == """
+      LINK  FOR        DIALS IN  UNIT  PRICE  MINIMUM  BYTES LEFT
+      sat   deadlines        3s   20s   0.50     1.50         any
+      May dial every 1m30s to ask for replies: no link
+
+      """
+
+    over = edge.replace("edge", "over").replace("100000", "99999")
+    expect links_asking_every("1s", [over, edge]).stdout == """
+      LINK  FOR        DIALS IN  UNIT  PRICE  MINIMUM  BYTES LEFT
+      over  deadlines        1s   10s   0.10     0.10         any
+      edge  anything         1s   10s   0.10     0.10         any
+      May dial every 1s to ask for replies: edge
+
+      """
+  })
+}
+
+test "an ask_every under 1s is refused by name" with scenarios {
+  with_keeper(() => {
+    refusal = links_asking_every(each("999ms", "0s", "-1m", "often"), [mobile, sat])
+    expect refusal.exit_code == 1 and refusal.stdout == "" and refusal.stderr.contains("ask_every")
+  })
+}
+
 test "missing or wrong settings are reported" with scenarios {
   with_keeper(() => {
     expect run_command("elsewhere links") == CommandResult {

@@ -2,7 +2,7 @@
 import printf
 import unicode
 import ./check_ins
-import ./config { Config, Link }
+import ./config { Config }
 import ./history { History }
 import ./item { Id, Item }
 import ./ledger { Ledger, purpose_of }
@@ -10,11 +10,11 @@ import ./planner { Job }
 import ./reply { Replies }
 import ./words
 
-pub fn links(all: [Link], books: Ledger) -> Text {
+pub fn links(settings: Config, books: Ledger) -> Text {
   var rows: List<List<Text>> = [
     ["LINK", "FOR", "DIALS IN", "UNIT", "PRICE", "MINIMUM", "BYTES LEFT"],
   ]
-  for link in all {
+  for link in settings.links {
     rows.push([
       link.name,
       if link.is_cheap { "anything" } else { "deadlines" },
@@ -27,6 +27,14 @@ pub fn links(all: [Link], books: Ledger) -> Text {
   }
 
   unicode.format_table(rows, [:left, :left, :right, :right, :right, :right, :right])
+    + asking(settings)
+}
+
+fn asking(settings: Config) -> Text {
+  interval = settings.ask_every else return ""
+  cheap = settings.links.filter(link => link.is_cheap).map(link => link.name)
+  names: Text = if cheap.is_empty() { "no link" } else { cheap.join(", ") }
+  "May dial every {words.duration(interval)} to ask for replies: {names}\n"
 }
 
 // No check-in is due until the keeper has first run.
