@@ -302,6 +302,7 @@ test "a deadline passes lost work on a cheap link only if that spares an expensi
 }
 
 const warning = ReplyJob { is_urgent: true, size: 1000, bytes_left: 1000 }
+const query = ReplyJob { ..warning, is_urgent: false }
 const notes = ReplyJob { is_urgent: false, size: 200_000, bytes_left: 200_000 }
 
 // Returns the replies' order for the last of the routes.
@@ -327,15 +328,16 @@ test "a reply that buys nothing only passes work that would, if it's urgent and 
   on_mobile = Route { ..mobile, stage: :online(10s), units_bought: 1, paid_for: 0 }
   long = Job { ..each(photo, draft(10h), draft(0s)), bytes_left: 5_000_000 }
   short = Job { ..photo, bytes_left: 5000 }
-  reply = each(notes, ReplyJob { ..warning, size: 1001 }, ReplyJob { ..warning, is_urgent: false })
+  reply = each(notes, ReplyJob { ..warning, size: 1001 }, query)
   expect reply_order([long], [reply, warning], [on_mobile]).cargo == 1
-  expect reply_order([short], [reply, warning], [on_mobile]).cargo == 0
+  expect reply_order([short], [reply, warning], [on_mobile]).cargo == 1
+  expect reply_order([short], [reply, query], [on_mobile]).cargo == 0
 }
 
 test "a reply that the data can't finish, beside her deadlines, lets the next one by" {
   low = Route { ..on_satellite, bytes_used: 700_000 }
-  expect reply_order([photo], [notes, warning], [low]).cargo == 0
-  expect reply_order([draft(1h)], [notes, warning], [low]).cargo == 1
+  expect reply_order([photo], [notes, query], [low]).cargo == 0
+  expect reply_order([draft(1h)], [notes, each(query, warning)], [low]).cargo == 1
   expect reply_order([], [warning], [Route { ..low, bytes_used: 989_000 }]).cargo is none
 }
 
@@ -438,4 +440,20 @@ test "late work keeps its money, though a link with no signal would be in time" 
   routes = [no_mobile, satellite]
   expect reply_order([draft(1m)], [warning], routes, 2, for_work: 3.99).payer is none
   expect reply_order([draft(1m)], [warning], routes, 2, for_work: 4.05).payer == 0
+}
+
+test "the oldest short urgent reply passes a longer one, which goes on paying" {
+  call = Route { ..on_satellite, fetching: 0, is_for_reply: true, paid_for_reply: 0 }
+  longer = each(map, ReplyJob { ..map, bytes_left: 1 }, ReplyJob { ..warning, size: 1001 })
+  replies = [longer, warning, ReplyJob { is_urgent: true, size: 1, bytes_left: 1 }]
+  expect reply_order([], replies, [call]).cargo == 1
+  order = reply_order([], replies, [call], 50)
+  expect order.cargo == 1 and order.payer == 0
+  expect reply_order([], [map, query], [call]).cargo == 0
+}
+
+test "a short reply that has passed the buyer pays for a check-in's wait behind it" {
+  behind = Route { ..on_satellite, unanswered: :reply(1) }
+  expect reply_order([check_in(0s)], [map, warning], [behind], 50) == ReplyOrder { payer: 1 }
+  expect reply_order([check_in(0s)], [map, warning], [behind], 0) == ReplyOrder {}
 }

@@ -4,8 +4,8 @@ part of planner
 // A reply that's waiting.
 pub data ReplyJob { is_urgent: Bool, size: Size, bytes_left: Size }
 
-// An urgent reply that's no longer than this passes work, even if it can't pay.
-const max_short_reply_bytes = 1000
+// Such a reply passes work and any longer reply, even if it can't pay.
+pub fn ReplyJob.is_short_and_urgent(self) -> Bool { @is_urgent and @size <= 1000 }
 
 // The meter is read no later than this after the planner's clock.
 const planning_time = 200ms
@@ -291,7 +291,8 @@ fn Route.buyer_ahead_of(
   saves_check_in = (replies[ahead].is_urgent or @link.is_cheap)
     and @next_price() <= funds.for_replies
     and @new_call_price(Load {}.plus(check_in)) > funds.for_check_ins
-  if buyer == ahead or saves_check_in { ahead } else { none }
+  has_passed_buyer = buyer is not none and replies[ahead].is_short_and_urgent()
+  if buyer == ahead or has_passed_buyer or saves_check_in { ahead } else { none }
 }
 
 // Returns the replies that the link has the data for, and could fetch within `time`.
@@ -320,17 +321,15 @@ fn open_replies(
   open
 }
 
-// Returns the reply to fetch. One that buys nothing mustn't take the time that the `holder` or this
-// `work` is paying for.
+// Returns the reply to fetch. Unless it's short and urgent, one that buys nothing mustn't take the
+// time that the `holder` or this `work` is paying for.
 fn Route.next_reply(self, open: [Size], holder: Size?, replies: [ReplyJob], work: Load) -> Size? {
   claim if result is some(at) { open.has(at) }
 
+  if open.first_where(at => replies[at].is_short_and_urgent()) is some(at) { return at }
   paying = if holder is some(at) and open.has(at) { work.plus_reply(replies[at]) } else { work }
   copy open.first_where(
-    at => at == holder
-      or paying.jobs == 0
-      or (replies[at].is_urgent and replies[at].size <= max_short_reply_bytes)
-      or @has_free_time_for(paying.plus_reply(replies[at]))
+    at => at == holder or paying.jobs == 0 or @has_free_time_for(paying.plus_reply(replies[at]))
   )
 }
 

@@ -106,3 +106,35 @@ test "none of a reply is fetched if the data can't finish it, and the next one s
     expect printed_by("inbox").contains("45,000        0") and has_received("edit", 41_000)
   })
 }
+
+test "a check-in's call receives a short warning first, and fills its time with an older map" {
+  in_the_field(Carrier.handset.settings(for_work: 45), () => {
+    Field.set(:handset, Conditions {})
+    queue_reply("map --urgent", 500_000)
+    queue_reply("warning --urgent", 40)
+    check_in_now("All well")
+    keeper = start_keeper()
+    wait(3.9s)
+    expect has_received("warning", 40) and printed_by("inbox").contains("500,000        0")
+    pass_minutes(2)
+    stop(keeper)
+    expect bytes_fetched() > 100_000 and field.cents_billed() == 150
+  })
+}
+
+test "a short warning passes a map in mid-transfer, which resumes and costs no more" {
+  in_the_field(field.with_reply_budget(Carrier.handset.settings(for_work: 45), "1.50"), () => {
+    Field.set(:handset, Conditions {})
+    queue_reply("map --urgent", 200_000)
+    check_in_now("All well")
+    keeper = start_keeper()
+    wait(each(10s, 30s, 60s))
+    queue_reply("warning --urgent", 1000)
+    wait(30s)
+    expect has_received("warning", 1000) and not has_received("map", 200_000)
+    pass_minutes(2)
+    stop(keeper)
+    expect has_received("map", 200_000) and units_billed(:handset) == [6]
+    expect bytes_fetched() < 204_000
+  })
+}
