@@ -42,6 +42,8 @@ pub type Fetcher {
   unlisted: Size = 0,              // what's left of the desk's list
   has_new_list: Bool = false,      // none of it has been asked for yet
   confirmations: Set<Id> = Set(),  // those sent on this call
+  // The desk lists urgent replies first, so more may follow a page that ended with one.
+  pub readonly may_list_urgent: Bool = false,
 }
 
 pub fn Fetcher.new(speed: Speed, now: MonotonicTime) -> Fetcher {
@@ -211,6 +213,7 @@ fn Fetcher.read_page(edit self, page: [u8]) -> Tidings {
   var replies = List<Reply>()
   for line in page.split('\n') { replies.push(reply_wire.parse_listing(line) else break) }
   @unlisted = if replies.is_empty() { 0 } else { max(@unlisted - page.size, 0) }
+  @may_list_urgent = replies.last()?.is_urgent else false
   :listed(replies)
 }
 

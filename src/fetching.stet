@@ -62,10 +62,12 @@ fn Keeper.next_query(
 ) -> Query? {
   claim if result is some(query) { query.traffic() <= room }
 
-  some(Wanted { reply, fetched }) = wanted else return @next_errand(at, not is_needed, room)
-  spare = room - fetcher.traffic_for(reply.size - fetched, @lines[at].link.speed)
-  @next_errand(at, not reply.is_urgent, spare)
-    else @live(at).fetcher.next_chunk(reply, fetched, room, time)
+  next = wanted else return @next_errand(at, not is_needed, room)
+  spare = room - fetcher.traffic_for(next.bytes_left(), @lines[at].link.speed)
+  may_be_passed = not next.reply.is_urgent
+    or (@live(at).fetcher.may_list_urgent and not next.job().is_short_and_urgent())
+  @next_errand(at, may_be_passed, spare)
+    else @live(at).fetcher.next_chunk(next.reply, next.fetched, room, time)
 }
 
 fn Keeper.hear_tidings(edit self, at: Size, tidings: Tidings) {

@@ -9,6 +9,10 @@ pub data Wanted { reply: Reply, fetched: Size } where fetched < reply.size
 
 pub fn Wanted.bytes_left(self) -> Size { @reply.size - @fetched }
 
+pub fn Wanted.job(self) -> ReplyJob {
+  ReplyJob { is_urgent: @reply.is_urgent, size: @reply.size, bytes_left: @bytes_left() }
+}
+
 pub type Incoming {
   pub readonly wanted: List<Wanted> = [],   // urgent ones first, and then the oldest
   pub readonly unconfirmed: List<Id> = [],  // received, but the desk doesn't know
@@ -62,9 +66,5 @@ pub fn Incoming.jobs(self) -> List<ReplyJob> {
   claim result.size == @wanted.size
     and every at, job in result { job.is_urgent == @wanted[at].reply.is_urgent }
 
-  @wanted.map(each => ReplyJob {
-    is_urgent: each.reply.is_urgent,
-    size: each.reply.size,
-    bytes_left: each.bytes_left(),
-  })
+  @wanted.map(each => each.job())
 }

@@ -138,3 +138,20 @@ test "a short warning passes a map in mid-transfer, which resumes and costs no m
     expect bytes_fetched() < 204_000
   })
 }
+
+test "a long urgent reply waits for the pages of urgent ones, and not for those of routine ones" {
+  in_the_field(Carrier.handset.settings(), () => {
+    Field.set(:handset, Conditions {})
+    queue_reply("map --urgent", 500_000)
+    padding = "x".repeat(200)
+    for number in 0..20 { queue_reply("urgent{number}{padding} --urgent", 1001) }
+    queue_reply("warning --urgent", 40)
+    for number in 0..80 { queue_reply("routine{number}{padding}", 1) }
+    check_in_now("All well")
+    keeper = start_keeper()
+    wait(10s)
+    stop(keeper)
+    expect has_received("warning", 40) and keeper.stdout().count("received") == 1
+    expect not printed_by("inbox").contains("500,000        0")
+  })
+}
