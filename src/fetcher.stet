@@ -13,6 +13,9 @@ const max_page_bytes = 4096
 // The most that a query and its answer add to the part that they carry.
 const overhead = reply_wire.max_query_bytes + wire.max_response_bytes
 
+// The most that it takes to ask, and to hear of one reply.
+pub const ask_traffic = 2 * overhead + reply_wire.max_listing_bytes
+
 // As a call drops, its modem may add up to this much of its own, such as NO CARRIER.
 const max_last_words = 64
 

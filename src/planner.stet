@@ -7,7 +7,7 @@ import ./ledger { Purpose, purpose_of }
 import ./tariff { Money }
 import ./transfer
 
-part reply_planner, planner_rules, planner_lemmas
+part reply_planner, ask_planner, planner_rules, planner_lemmas
 
 // An item that's waiting.
 pub data Job { kind: Kind, bytes_left: Size, due_in: Duration? }

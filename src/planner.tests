@@ -360,14 +360,15 @@ test "a check-in doesn't pay while it's behind a reply" {
 
 const map = ReplyJob { ..notes, is_urgent: true }
 
+const free = Tariff { ..mobile.link.tariff, unit_price: 0 }
+const free_wifi = Route { ..mobile, link: Link { ..mobile.link, name: "wifi", tariff: free } }
+
 test "a routine reply only pays for the cheapest cheap link, and only within its budget" {
-  tariff = Tariff { ..mobile.link.tariff, unit_price: 0 }
-  wifi = Route { ..mobile, link: Link { ..mobile.link, name: "wifi", tariff } }
   expect reply_order([], [notes], [each(satellite, on_satellite)], 50).payer is none
   expect reply_order([photo], [notes], [mobile], 0.05).payer == 0
   expect reply_order([], [notes], [mobile], 0.04).payer is none
-  expect reply_order([], [notes], [wifi, mobile], 50).payer is none
-  expect reply_order([], [notes], [mobile, wifi], 0).payer == 0
+  expect reply_order([], [notes], [free_wifi, mobile], 50).payer is none
+  expect reply_order([], [notes], [mobile, free_wifi], 0).payer == 0
 }
 
 test "an urgent reply dials the cheapest link that works, if the money would finish it" {
@@ -456,4 +457,70 @@ test "a short reply that has passed the buyer pays for a check-in's wait behind 
   behind = Route { ..on_satellite, unanswered: :reply(1) }
   expect reply_order([check_in(0s)], [map, warning], [behind], 50) == ReplyOrder { payer: 1 }
   expect reply_order([check_in(0s)], [map, warning], [behind], 0) == ReplyOrder {}
+}
+
+// Names each link that would be dialed to ask.
+fn askers(
+  routes: [Route],
+  jobs: [Job] = [],
+  replies: [ReplyJob] = [],
+  for_replies: Money = 6,
+  for_work: Money = 50,
+) -> Text {
+  funds = Funds { for_check_ins: for_work + 10, for_work, for_replies: min(for_replies, for_work) }
+  var found = List<Text>()
+  for at, route in routes {
+    if dials_to_ask(at, jobs, replies, routes, funds, 1m) { found.push(route.link.name) }
+  }
+
+  found.join(", ")
+}
+
+fn Route.with_allowance(self, allowance: Size) -> Route {
+  Route { ..self, link: Link { ..@link, allowance, check_in_allowance: 1000 } }
+}
+
+test "only the cheapest cheap link that's working is dialed to ask, and only one of two alike" {
+  expect askers([satellite, mobile, free_wifi]) == "wifi" and askers([mobile, mobile]) == "mobile"
+  expect askers([satellite, no_mobile]) == ""
+
+  out_of_order = each(
+    Route { ..free_wifi, stage: :unusable },
+    Route { ..free_wifi, rests_from_replies: true },
+    Route { ..free_wifi, failures: 2 },
+    free_wifi.with_allowance(1607),
+  )
+
+  expect askers([out_of_order, mobile]) == "mobile"
+  expect askers([mobile, each(Route { ..free_wifi, failures: 1 }, free_wifi.with_allowance(1608))])
+    == "wifi"
+  expect askers([satellite, Route { ..mobile, failures: 9 }]) == "mobile"
+}
+
+test "asking takes the replies' money for a call's first units" {
+  slow_to_hang_up = Route { ..mobile, hang_up_time: 1m }
+  expect askers([mobile], for_replies: 0.05) == "mobile"
+    and askers([mobile], for_replies: 0.04) == ""
+  expect askers([slow_to_hang_up], for_replies: 0.09) == ""
+  expect askers([mobile, free_wifi], for_replies: 0) == "wifi"
+}
+
+test "a dial to ask leaves the money that a deadline needs, even one that's queued meanwhile" {
+  // Only the satellite has the data for the draft, which costs 2.00 there.
+  small = mobile.with_allowance(50_000)
+  dialing = Route { ..small, stage: :dialing(1s), units_bought: 1, is_for_reply: true }
+  expect askers([dialing, satellite], [draft(48h)], for_work: 2) == "mobile"
+  expect askers([dialing, satellite], [draft(48h)], for_work: 1.99) == ""
+
+  // This takes 11.00, which is 1.00 more than the reserve.
+  long = Job { ..check_in(6h), bytes_left: 600_000 }
+  expect askers([small, satellite], [long], for_work: 1.05) == "mobile"
+  expect askers([small, satellite], [long], for_work: 1.04) == ""
+}
+
+test "nothing is dialed to ask if another link is about to be, and can afford to" {
+  small = mobile.with_allowance(50_000)
+  expect askers([small, satellite], [Job { ..check_in(0s), bytes_left: 97_000 }]) == ""
+  expect askers([small, satellite], replies: [map]) == ""
+  expect askers([small, satellite], replies: [notes]) == "mobile"
 }

@@ -256,15 +256,8 @@ fn Spare.buyer(self, this: Size, replies: [ReplyJob], routes: [Route], time: Dur
   none
 }
 
-// A dial for a reply goes on for as long as one would make it again.
-fn buyer_of_dial(
-  this: Size,
-  jobs: [Job],
-  replies: [ReplyJob],
-  routes: [Route],
-  funds: Funds,
-) -> Size? {
-  if not routes[this].is_for_reply { return none }
+// Returns the routes, and what replies could have, if their dial at `this` hadn't been made.
+fn without_dial(this: Size, jobs: [Job], routes: [Route], funds: Funds) -> (List<Route>, Spare) {
   booked = routes[this].booked()
   refunded = Funds {
     for_check_ins: funds.for_check_ins + booked,
@@ -275,6 +268,19 @@ fn buyer_of_dial(
   var undialed = copy routes
   undialed[this] = routes[this].between_calls()
   spare = spare_for_replies(jobs, plan(jobs, undialed, refunded, 0s), undialed, refunded)
+  (undialed, spare)
+}
+
+// A dial for a reply goes on for as long as one would make it again.
+fn buyer_of_dial(
+  this: Size,
+  jobs: [Job],
+  replies: [ReplyJob],
+  routes: [Route],
+  funds: Funds,
+) -> Size? {
+  if not routes[this].is_for_reply { return none }
+  (undialed, spare) = without_dial(this, jobs, routes, funds)
   spare.buyer(this, replies, undialed, forever)
 }
 
