@@ -9,20 +9,21 @@ import ./tariff { Tariff }
 import ./transfer { News, Transfer }
 import ./wire
 
-// What makes a call, or its next unit, worth buying.
-pub type Payer = item(Item) | reply(Reply)
+// What makes a call, or its next unit, worth buying. An ask only buys a call's first units.
+pub type Payer = item(Item) | reply(Reply) | ask
 
 pub fn Payer.purpose(self) -> Purpose {
   match self {
     :item(item) => ledger.purpose_of(item.kind)
-    :reply(_) => :reply
+    :reply(_) | :ask => :reply
   }
 }
 
-pub fn Payer.name(self) -> Text {
+pub fn Payer.reason(self) -> Text {
   match self {
-    :item(item) => item.name
-    :reply(reply) => reply.name
+    :item(item) => "for {item.name}"
+    :reply(reply) => "for {reply.name}"
+    :ask => "to ask for replies"
   }
 }
 

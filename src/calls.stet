@@ -36,7 +36,7 @@ fn Keeper.dial_if_worthwhile(edit self, at: Size) {
   units = meter.first_units(link.tariff, @settings.hang_up_time)
   number = @books.open_call(link, units, purpose, Clock.now()) else return
   @dialer.call(at, link)
-  say("{link.name}: dialing for {payer.name()}")
+  say("{link.name}: dialing {payer.reason()}")
   @lines[at].call = LiveCall.new(link, number, purpose, payer, Clock.monotonic())
 }
 

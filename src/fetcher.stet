@@ -7,7 +7,7 @@ import ./reply_wire { Answer, Heard, Query, part_end }
 import ./transfer { max_in_flight, min_chunk_bytes }
 import ./wire { ChunkSize }
 
-const ask_every = 20s
+const time_between_asks = 20s
 const max_page_bytes = 4096
 
 // The most that a query and its answer add to the part that they carry.
@@ -22,6 +22,7 @@ const max_last_words = 64
 pub data Piece { id: Id, offset: Size, bytes: List<u8> }
 
 pub type Tidings =
+  | ask_answered
   | listed(List<Reply>)
   | fetched(Piece)
   | spoiled(id: Id, offset: Size)  // noise got into this part, so nothing after it can be trusted
@@ -98,7 +99,7 @@ pub fn Fetcher.next_errand(
     :confirm(id)
   } else if @in_flight.any(sent => sent.query is :ask(_) | :list(_, _)) {
     return none
-  } else if now - @asked_at >= ask_every and not @has_new_list {
+  } else if now - @asked_at >= time_between_asks and not @has_new_list {
     :ask(heard)
   } else if @has_new_list or is_time_to_list {
     // A long list leaves some data for the replies in it.
@@ -175,12 +176,13 @@ pub fn Fetcher.hear(edit self, answer: Answer, now: MonotonicTime) -> Tidings {
   match (@in_flight.remove(0).query, answer) {
     (:ask(_), :news(size)) => {
       (@unlisted, @has_new_list) = (size, size > 0)
-      :nothing
+      :ask_answered
     }
+    (:ask(_), :sorry) => :ask_answered
     (:confirm(id), :noted) => :confirmed(id)
     (:get(id, _, _), :sorry) => :unreadable(id)
     (:list(_, _), :sorry) => @read_page([])
-    (:ask(_) | :confirm(_), :sorry) => :nothing
+    (:confirm(_), :sorry) => :nothing
     else => :garbled
   }
 }

@@ -49,7 +49,8 @@ test "it confirms once a call, asks every 20 seconds, and takes a page for each 
   now = Clock.monotonic()
   var fetcher = Fetcher.new(1000, now)
   expect fetcher.errands(now) == "GOT {id}\nASK 0 0\n" and not fetcher.is_busy()
-  expect fetcher.hear(:sorry, now) == :nothing and fetcher.hear(:news(0), now) == :nothing
+  expect fetcher.hear(:sorry, now) == :nothing
+    and fetcher.hear(each(Answer.news(0), :sorry), now) == :ask_answered
   expect fetcher.errands(now + 19s, true) == "" and fetcher.errands(now + 20s) == "ASK 0 0\n"
   _ = fetcher.hear(:news(5000), now)
   expect fetcher.errands(now + 21s) == "LIST 0 0 1000\n" and fetcher.is_busy()

@@ -24,6 +24,20 @@ fn Keeper.reply_order_for(self, at: Size, own: Order) -> ReplyOrder {
   )
 }
 
+// Says whether the link is worth a call just to ask for replies.
+fn Keeper.is_needed_to_ask(self, at: Size) -> Bool {
+  interval = @settings.ask_every else return false
+  if @ask_answered_at is some(time) and Clock.monotonic() - time < interval { return false }
+  may_dial = match @lines[at].call {
+    some(live) => live.paid_for is :ask and live.answered_at is none
+    none => @lines.all(line => line.call is none)
+  }
+
+  if not may_dial { return false }
+  jobs = @backlog.jobs(@books.past, @check_in_due(), Clock.now())
+  planner.dials_to_ask(at, jobs, @incoming.jobs(), @routes(), @funds(), @settings.deadline_margin)
+}
+
 fn Keeper.next_errand(self, at: Size, is_time_to_list: Bool, room: Int) -> Query? {
   live = try @lines[at].call
   live.fetcher.next_errand(
@@ -74,6 +88,7 @@ fn Keeper.hear_tidings(edit self, at: Size, tidings: Tidings) {
   claim leaves_her_items(old self, self)
 
   match tidings {
+    :ask_answered => @ask_answered_at = Clock.monotonic()
     :listed(page) => {
       news = @incoming.hear(page)
       @books.note_heard(news)

@@ -27,6 +27,7 @@ pub table Carrier | dial_delay: Duration | unit: Duration | minimum: Int | cents
   mobile          | 2s                   | 20s            | 1            | 1          | 5000
   broadband       | 2s                   | 20s            | 1            | 200        | 30_000
   handset         | 3s                   | 20s            | 3            | 50         | 2000
+  cellular        | 1s                   | 1m             | 1            | 5          | 40_000
 }
 
 // Settings for one link, with the default timings. Unless `for_work` adds to the budget, it's all
@@ -52,6 +53,18 @@ pub fn handset_with(allowance: Int, for_work: Int = 0) -> Text {
 
 pub fn with_reply_budget(config: Str, amount: Str) -> Text {
   config.replace(`"links"`, "\"reply_budget\": {amount}, \"links\"")
+}
+
+pub fn with_ask_every(config: Str, interval: Str) -> Text {
+  config.replace(`"links"`, "\"ask_every\": \"{interval}\", \"links\"")
+}
+
+const demo: [u8] = embed "../demo/keeper.json"
+
+// The demo's settings, with each link named for the carrier that has its terms.
+pub fn demo_asking(interval: Str, reply_budget: Str = "6") -> Text {
+  config = demo.utf8_lossy().replace("mobile", "cellular").replace("satellite", "handset")
+  with_ask_every(with_reply_budget(config, reply_budget), interval)
 }
 
 // How a link is behaving. A call keeps the conditions that it was dialed in, apart from the speed.

@@ -47,6 +47,7 @@ type Keeper {
   dialer: Dialer,
   lines: List<Line>,
   wrote_check_in_at: MonotonicTime = MonotonicTime.distant_past(),
+  ask_answered_at: MonotonicTime? = none,  // the latest in this run, on any link
   reported_shortages: Set<(Id, Text)> = Set(),
 }
   claim @books.budget == @settings.budget
@@ -354,7 +355,7 @@ fn Keeper.choose(self, at: Size) -> Choice {
       some(:reply(reply)) => for_replies.payer is some(job) and reply == @incoming.wanted[job].reply
       some(:item(item)) =>
         for_replies.payer is none and own.payer is some(job) and item == @backlog.items[job]
-      none => for_replies.payer is none and own.payer is none
+      some(:ask) | none => for_replies.payer is none and own.payer is none
     }
 
   claim if result.payer is some(:item(item)) and item.kind is :check_in { is_clear(@lines[at]) }
@@ -363,6 +364,7 @@ fn Keeper.choose(self, at: Size) -> Choice {
   claim @lines[at].link.is_cheap or match result.payer {
     some(:item(item)) => item.kind is :check_in or item.deadline is not none
     some(:reply(reply)) => reply.is_urgent
+    some(:ask) => false
     none => true
   }
 
@@ -370,7 +372,8 @@ fn Keeper.choose(self, at: Size) -> Choice {
   for_replies = @reply_order_for(at, own)
   Choice {
     payer: for_replies.payer.map(job => Payer.reply(@incoming.wanted[job].reply))
-      else own.payer.map(job => Payer.item(@backlog.items[job])),
+      else own.payer.map(job => Payer.item(@backlog.items[job]))
+      else (if @is_needed_to_ask(at) { Payer.ask } else { none }),
     cargo: if for_replies.cargo is none { own.cargo.map(job => @backlog.items[job]) } else { none },
     wanted: for_replies.cargo.map(job => @incoming.wanted[job]),
     turn: for_replies.turn,
@@ -447,7 +450,7 @@ fn Keeper.route(self, at: Size) -> Route {
     accepted: @backlog.position(live.transfer.accepted()),
     paid_for: @backlog.position(item?.id),
     is_put_off: item is some(payer) and @backlog.is_put_off(payer),
-    is_for_reply: live.paid_for is :reply(_),
+    is_for_reply: live.purpose is :reply,
     paid_for_reply,
     reply_bytes: paid_for_reply.map(job => @incoming.wanted[job].bytes_left()) else 0,
     unanswered: match live.transfer.unanswered_work() {

@@ -41,7 +41,7 @@ pub data Route {
   unanswered: Unanswered = :nothing,
   // A reply is named by its position in the list of replies.
   fetching: Size? = none,
-  is_for_reply: Bool = false,    // the current call's latest units were bought for one
+  is_for_reply: Bool = false,    // the current call's latest units were bought for one, or to ask
   paid_for_reply: Size? = none,  // that reply, if it's still wanted
   reply_bytes: Size = 0,         // and what's left of it
   rests_from_replies: Bool = false,

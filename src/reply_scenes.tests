@@ -8,7 +8,7 @@ import ./field {
 
 with scenarios, Field = Carriers.new()
 
-test "the keeper never dials to ask, and asks every 20 seconds on a call that it has" {
+test "without ask_every it never dials to ask, and asks every 20 seconds on a call that it has" {
   in_the_field(Carrier.handset.settings(), () => {
     Field.set(:handset, Conditions {})
     queue_reply("edit", 1300)

@@ -1,0 +1,127 @@
+// These tests run the real keeper with `ask_every` set.
+import server/scenarios { wait }
+import ./field {
+  Carriers, Conditions, Field, cents_billed, cents_in_ledger, check_in_now, demo_asking, enqueue,
+  has_arrived, has_received, in_the_field, pass_minutes, printed_by, queue_reply, start_keeper,
+  stop, units_billed,
+}
+
+with scenarios, Field = Carriers.new()
+
+test "with nothing to send, mobile is dialed three times in 40 minutes, and brings any reply" {
+  has_reply = each(false, true)
+  in_the_field(demo_asking("15m"), () => {
+    Field.set(:cellular, Conditions {})
+    Field.set(:handset, Conditions {})
+    keeper = start_keeper()
+    wait(2s)
+    expect Field.bills().size == 1
+    outbox = printed_by("outbox")
+    pass_minutes(5)
+    if has_reply { queue_reply("query", 300) }
+    pass_minutes(12)
+    expect Field.bills().size == 2 and has_received("query", 300) == has_reply
+    expect not field.at_newsroom().contains("not yet")
+
+    pass_minutes(23)
+    stop(keeper)
+    expect keeper.stdout().count(" cellular: dialing to ask for replies\n") == 3
+    expect units_billed(:cellular) == [1, 1, 1] and cents_billed() == 15
+    expect cents_in_ledger("Spent on replies") == 15 and printed_by("outbox") == outbox
+  })
+}
+
+test "the satellite is never dialed to ask, and asks that were missed aren't made up" {
+  in_the_field(demo_asking("15m"), () => {
+    Field.set(:handset, Conditions {})
+    keeper = start_keeper()
+    pass_minutes(60)
+    expect not keeper.stdout().contains("dialing")
+    Field.set(:cellular, Conditions {})
+    pass_minutes(10)
+    stop(keeper)
+    expect units_billed(:cellular) == [1] and cents_billed() == 5
+  })
+}
+
+test "a draft's call asks too, and the next dial to ask comes 15 minutes after its last" {
+  in_the_field(demo_asking("15m"), () => {
+    Field.set(:cellular, Conditions {})
+    Field.set(:handset, Conditions {})
+    keeper = start_keeper()
+    pass_minutes(10)
+    enqueue("draft story", 4000)
+    pass_minutes(30)
+    stop(keeper)
+    expect has_arrived("story", 4000) and units_billed(:cellular) == [1, 1, 1]
+    expect cents_in_ledger("Spent on drafts and photos") == 5
+    expect cents_in_ledger("Spent on replies") == 10
+
+    // Its last ask is 40 seconds in, and the dial takes one more.
+    expect 15m + 41s <= Field.bills()[2].from - Field.bills()[1].from <= 15m + 44s
+  })
+}
+
+// Mobile has the data to ask, but not to send a check-in.
+const short_of_data = demo_asking("15m").replace("500000000", "800")
+
+test "it waits for a call on another link, and then only dials if that one didn't ask" {
+  answers = each(true, false)
+  in_the_field(short_of_data, () => {
+    Field.set(:handset, Conditions { answers, hangs_up_in: 2s })
+    check_in_now("All well")
+    keeper = start_keeper()
+    wait(1s)
+    Field.set(:cellular, Conditions {})
+    wait(49s)
+    expect keeper.stdout().count("dialing") == 1
+    pass_minutes(1)
+    stop(keeper)
+    expect units_billed(:cellular).is_empty() == answers
+  })
+}
+
+test "a dial to ask is given up if another call's ask is answered first" {
+  in_the_field(short_of_data, () => {
+    Field.set(:cellular, Conditions { answers: false })
+    Field.set(:handset, Conditions {})
+    keeper = start_keeper()
+    wait(1s)
+    check_in_now("All well")
+    wait(6s)
+    expect keeper.stdout().contains("cellular: the dial ended without a charge")
+    stop(keeper)
+    expect printed_by("ledger").contains(" check-in-") and cents_billed() == 150
+  })
+}
+
+test "a call to ask carries what's queued meanwhile, which pays for any more units" {
+  (is_hers, on_replies) = each((true, 5), (false, 10))
+  in_the_field(demo_asking("15m"), () => {
+    Field.set(:cellular, Conditions { speed: 2000 })
+    keeper = start_keeper()
+    wait(500ms)
+    if is_hers { enqueue("photo a", 150_000) } else { queue_reply("a", 150_000) }
+    check_in_now("All well")
+    pass_minutes(3)
+    stop(keeper)
+    expect if is_hers { has_arrived("a", 150_000) } else { has_received("a", 150_000) }
+    expect printed_by("ledger").contains(" check-in-") and keeper.stdout().count("dialing") == 1
+    expect units_billed(:cellular) == [2] and cents_in_ledger("Spent on replies") == on_replies
+    expect cents_in_ledger("Spent on check-ins") == 0
+  })
+}
+
+test "each run asks at its start, for as long as reply_budget lasts" {
+  (budget, calls) = each(("0", 0), ("0.14", 2), ("0.15", 3))
+  in_the_field(demo_asking("15m", budget), () => {
+    Field.set(:cellular, Conditions {})
+    for _ in 0..4 {
+      keeper = start_keeper()
+      wait(5s)
+      stop(keeper)
+    }
+
+    expect Field.bills().size == calls
+  })
+}
