@@ -139,7 +139,7 @@
   to need its money or data elsewhere.
 - Any answer counts, even the desk's saying that it can't read its list, or one whose list is then
   cut off. A call that drops after that has failed, but hasn't wasted its money.
-- A call whose first units run out with no answer, and nothing else through, has failed and wasted
-  its money, though the ledger says `hung up`.
+- A call whose first units run out with no answer, and nothing else through, rests the link as a
+  failed one does. But the ledger says `hung up`, and her deadlines still count on that link.
 - Units that were booked only to outlast `hang_up_time` are kept until the answer and the first page
   of the list have come, and then given up if nothing would pay for them.

@@ -1,9 +1,9 @@
 // These tests run the real keeper with `ask_every` set.
-import server/scenarios { wait }
+import server/scenarios { wait, write_file }
 import ./field {
-  Carriers, Conditions, Field, cents_billed, cents_in_ledger, check_in_now, demo_asking, enqueue,
-  has_arrived, has_received, in_the_field, pass_minutes, printed_by, queue_reply, start_keeper,
-  stop, units_billed,
+  Carrier, Carriers, Conditions, Field, cents_billed, cents_in_ledger, check_in_now, demo_asking,
+  enqueue, has_arrived, has_received, in_the_field, pass_minutes, printed_by, queue_reply,
+  start_keeper, stop, units_billed,
 }
 
 with scenarios, Field = Carriers.new()
@@ -123,5 +123,74 @@ test "each run asks at its start, for as long as reply_budget lasts" {
     }
 
     expect Field.bills().size == calls
+  })
+}
+
+fn asking_on(carrier: Carrier, interval: Str) -> Text {
+  field.with_ask_every(field.with_reply_budget(carrier.settings(for_work: 45), "6"), interval)
+}
+
+// Returns the whole seconds from the end of each call until the next was dialed.
+fn rests() -> List<Int> {
+  bills = Field.bills()
+  List.filled_by(
+    bills.size - 1,
+    at => (bills[at + 1].from - bills[at + 1].carrier.dial_delay - bills[at].to).seconds(),
+  )
+}
+
+test "calls that bring no answer are spaced ever further apart, and don't hold up a check-in" {
+  set_time_limit(120s)
+
+  // The second's only unit is over before the keeper's patience is.
+  carrier = each(Carrier.cellular, Carrier.mobile)
+  trouble = each(Conditions { speed: 0 }, Conditions { speed: 0, drops_after: 2s })
+  in_the_field(asking_on(carrier, "15m"), () => {
+    Field.set(carrier, trouble)
+    keeper = start_keeper()
+    pass_minutes(12)
+    expect rests() == [15, 60, 240]
+
+    Field.set(carrier, Conditions {})
+    check_in_now("All well")
+    wait(5s)
+    stop(keeper)
+    expect printed_by("ledger").contains(" check-in-")
+  })
+}
+
+test "a call that drops after hearing that nothing waits hasn't wasted its money" {
+  in_the_field(demo_asking("30s"), () => {
+    Field.set(:cellular, Conditions { drops_after: 10s })
+    keeper = start_keeper()
+    wait(150s)
+    stop(keeper)
+    expect rests().size == 4 and rests().all(rest => rest is 20 | 21)
+  })
+}
+
+test "a desk that can't read its list has still answered" {
+  in_the_field(demo_asking("15m"), () => {
+    Field.set(:cellular, Conditions {})
+    write_file("news/replies.jsonl/in-the-way", "")
+    keeper = start_keeper()
+    pass_minutes(10)
+    stop(keeper)
+    expect units_billed(:cellular) == [1]
+  })
+}
+
+test "if the cheapest link brings no answer, the next cheap one is dialed" {
+  trouble = each(Conditions { answers: false }, Conditions { speed: 0 })
+  config = demo_asking("15m").replace("0.10", "100")
+  in_the_field(config, () => {
+    Field.set(:cellular, trouble)
+    Field.set(:handset, Conditions {})
+    queue_reply("query", 300)
+    keeper = start_keeper()
+    pass_minutes(5)
+    stop(keeper)
+    expect keeper.stdout().count("cellular: dialing") == 1 and units_billed(:handset) == [3]
+    expect has_received("query", 300)
   })
 }

@@ -88,7 +88,11 @@ fn Keeper.hear_tidings(edit self, at: Size, tidings: Tidings) {
   claim leaves_her_items(old self, self)
 
   match tidings {
-    :ask_answered => @ask_answered_at = Clock.monotonic()
+    :ask_answered => {
+      now = Clock.monotonic()
+      @ask_answered_at = now
+      @lines[at].note_ask_answered(now)
+    }
     :listed(page) => {
       news = @incoming.hear(page)
       @books.note_heard(news)

@@ -32,6 +32,7 @@ pub type Line {
   resting_until: MonotonicTime = MonotonicTime.distant_past(),
   // Calls for replies have their own rests, which mustn't keep her items from the link.
   wasted_reply_calls: Size = 0,
+  unanswered_asks: Size = 0,  // calls to ask whose time ran out
   replies_resting_until: MonotonicTime = MonotonicTime.distant_past(),
   measured: (Int, MonotonicTime)? = none,
   bad_spell: BadSpell = BadSpell {},
@@ -78,7 +79,7 @@ pub fn Line.is_not_answering(self) -> Bool { @unanswered_dials >= 2 and @call?.a
 
 // One end has bytes that it didn't have, so the link works.
 pub fn Line.note_progress(edit self, now: MonotonicTime) {
-  (@failures, @wasted_calls, @wasted_reply_calls) = (0, 0, 0)
+  (@failures, @wasted_calls, @wasted_reply_calls, @unanswered_asks) = (0, 0, 0, 0)
   @replies_resting_until = now
   if edit @call is some(live) {
     live.has_delivered_bytes = true
@@ -88,8 +89,22 @@ pub fn Line.note_progress(edit self, now: MonotonicTime) {
   }
 }
 
+// The answer is all that a call to ask was for. Any other has yet to do its job.
+pub fn Line.note_ask_answered(edit self, now: MonotonicTime) {
+  if @call is some(live) and live.paid_for is :ask { @note_progress(now) }
+}
+
 fn nth_rest(schedule: [Duration], count: Size) -> Duration {
   schedule[min(count, schedule.size) - 1]
+}
+
+fn Line.rest_from_replies(edit self, is_wasted: Bool, now: MonotonicTime) {
+  if is_wasted {
+    @wasted_reply_calls += 1
+    @replies_resting_until = now + nth_rest(rests_after_waste, @wasted_reply_calls)
+  } else {
+    @replies_resting_until = now + nth_rest(rests, @failures + @unanswered_asks)
+  }
 }
 
 // Ends the call, and returns its bill. `booked` is the ledger's entry for it.
@@ -98,21 +113,23 @@ pub fn Line.end_call(edit self, booked: ledger.Call, now: MonotonicTime) -> ledg
   bill = live.bill(booked, @link.tariff, now)
   @probe_at = now
   if live.answered_at is not none { @unanswered_dials = 0 }
-  if live.ending is some(:hung_up) { return bill }
+  is_wasted = bill.cost() > 0 and not live.has_delivered_bytes
+  if live.ending is some(:hung_up) {
+    // An ask can run out of time on a link that works, so this doesn't count against her items.
+    if live.paid_for is :ask and live.answered_at is not none and not live.has_delivered_bytes {
+      @unanswered_asks += 1
+      @rest_from_replies(is_wasted, now)
+    }
+
+    return bill
+  }
 
   if live.answered_at is none { @unanswered_dials += 1 }
   if not @has_failed_lately(now) { @bad_spell = BadSpell {} }
   @failures += 1
-  is_wasted = bill.cost() > 0 and not live.has_delivered_bytes
   if booked.reply_units == booked.units() {
-    if is_wasted { @wasted_reply_calls += 1 }
-    rest = if is_wasted {
-      nth_rest(rests_after_waste, @wasted_reply_calls)
-    } else {
-      nth_rest(rests, @failures)
-    }
-
-    (@resting_until, @replies_resting_until) = (now, now + rest)
+    @resting_until = now
+    @rest_from_replies(is_wasted, now)
     return bill
   }
 

@@ -115,3 +115,15 @@ test "a link isn't answering from its second unanswered dial in a row, until it 
   _ = line.end_call(booked, now)
   expect not line.is_not_answering()
 }
+
+test "a free call to ask that runs out of time rests the link from replies, and isn't held against it" {
+  now = Clock.monotonic()
+  var line = Line.new(satellite)
+  for rest in [5s, 10s, 20s] {
+    line.dial(["CONNECT\n"], now)
+    if edit line.call is some(live) { (live.paid_for, live.ending) = (:ask, :hung_up) }
+    _ = line.end_call(ledger.Call { ..booked, unit_price: 0 }, now)
+    expect line.replies_resting_until == now + rest
+    expect line.stage(now) is :idle and line.recent_failures(now) == 0
+  }
+}
