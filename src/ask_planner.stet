@@ -54,9 +54,6 @@ pub fn dials_to_ask(
   funds: Funds,
   margin: Duration,
 ) -> Bool {
-  claim if result { routes[this].link.is_cheap }
-
-  if not routes[this].link.is_cheap { return false }
   if routes[this].stage is :dialing(_) {
     (undialed, spare) = without_dial(this, jobs, routes, funds)
     return undialed[this].can_ask(spare.shares[this], spare.money)

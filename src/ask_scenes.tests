@@ -194,3 +194,30 @@ test "if the cheapest link brings no answer, the next cheap one is dialed" {
     expect has_received("query", 300)
   })
 }
+
+test "on a link that bills by the second, the call lasts until it has heard, and no longer" {
+  has_reply = each(false, true)
+  in_the_field(asking_on(:metered, "15m"), () => {
+    Field.set(:metered, Conditions { speed: 1000 })
+    if has_reply { queue_reply("query", 300) }
+    keeper = start_keeper()
+    pass_minutes(2)
+    expect has_received("query", 300) == has_reply
+
+    // No unit is kept just to confirm, so the next call does that.
+    pass_minutes(14)
+    stop(keeper)
+    expect not field.at_newsroom().contains("not yet")
+    expect units_billed(:metered) == [1, 1] and cents_in_ledger("Spent on replies") == 2
+  })
+}
+
+test "an ask buys no unit to wait for its answer" {
+  in_the_field(asking_on(:mobile, "15m"), () => {
+    Field.set(:mobile, Conditions { speed: 0 })
+    keeper = start_keeper()
+    wait(30s)
+    stop(keeper)
+    expect units_billed(:mobile) == [1]
+  })
+}

@@ -31,6 +31,8 @@ spec fn purpose_for(payer: Payer) -> Purpose {
   if item.kind is :check_in { :check_in } else { :work }
 }
 
+spec fn would_buy(payer: Payer?) -> Bool { payer is some(:item(_) | :reply(_)) }
+
 // Whatever was spent was put down to the payer's kind. Unless that's a check-in, the reserve is
 // untouched. Replies keep to their budget, and with no payer nothing was spent.
 spec fn is_charged_to(payer: Payer?, before: Books, after: Books) -> Bool {

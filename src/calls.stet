@@ -63,12 +63,14 @@ fn Keeper.tend_call(edit self, at: Size) -> MonotonicTime? {
     line == at
       and (LiveCall.is_stalled returned true
         or Books.extend_call returned false
-        or any Keeper.choose(_, asked) returned choice { asked == at and choice.payer is none })
+        or any Keeper.choose(_, asked) returned choice {
+          asked == at and not would_buy(choice.payer)
+        })
   }
 
-  // And it only buys a unit, even a free one, if the planner has a payer.
+  // And it only buys a unit, even a free one, for an item or a reply that the planner has named.
   claim before Books.extend_call(_, _, _, _) {
-    last Keeper.choose(_, at) returned choice and choice.payer is not none
+    last Keeper.choose(_, at) returned choice and would_buy(choice.payer)
   }
 
   // If it has begun hanging up, its dialer has been told.
@@ -118,8 +120,8 @@ fn Keeper.keep_paying(
   claim if succeeds and result is some(time) { can_be_left_until(self, at, instant(time)) }
 
   // Until it's time to hang up, the call stays as it is, if it has a payer or staying costs
-  // nothing. Then it ends, unless a payer needs it and the money allows, in which case it buys just
-  // enough to go on.
+  // nothing. Then it ends, unless an item or a reply needs it and the money allows, in which case
+  // it buys just enough to go on.
   spec limit = hang_up_by(old self, at) else 0
   claim if succeeds {
     any Clock.monotonic returned now {
@@ -127,9 +129,9 @@ fn Keeper.keep_paying(
         (result is not none) == (payer is not none or owes_all_its_units(old self, at, now))
           and hang_up_by(self, at) == limit
       } else if result is none {
-        payer is none or Books.extend_call returned false
+        not would_buy(payer) or Books.extend_call returned false
       } else {
-        payer is not none
+        would_buy(payer)
           and hang_up_by(self, at) is some(later)
           and 0 < later - instant(now) <= @lines[at].link.tariff.unit.micros()
       }
@@ -151,6 +153,7 @@ fn Keeper.keep_paying(
     :hang_up => none
     :buy(units) => {
       buyer = payer else panic("only a call that's needed buys a unit")
+      if buyer is :ask { return none }
       purpose = buyer.purpose()
       if not @books.extend_call(number, units, purpose) { return none }
       @live(at).purpose = purpose

@@ -73,6 +73,13 @@ pub fn Fetcher.waiting_since(self) -> MonotonicTime? {
 // Says whether some of a reply, or a page of the list, is on its way. Nothing can overtake it.
 pub fn Fetcher.is_busy(self) -> Bool { @in_flight.any(sent => sent.query.part_size() > 0) }
 
+// Says whether the call has yet to ask, or is waiting for an ask's answer or a page of the list.
+pub fn Fetcher.is_asking(self) -> Bool {
+  @asked_at == MonotonicTime.distant_past() or @has_new_list or @awaits_news()
+}
+
+fn Fetcher.awaits_news(self) -> Bool { @in_flight.any(sent => sent.query is :ask(_) | :list(_, _)) }
+
 pub fn Fetcher.unanswered_reply(self) -> Id? {
   for sent in @in_flight {
     if sent.query is :get(id, _, _) { return id }
@@ -97,7 +104,7 @@ pub fn Fetcher.next_errand(
   if @in_flight.size >= max_in_flight * 2 { return none }
   query: Query = if unconfirmed.first_where(id => not @confirmations.has(id)) is some(id) {
     :confirm(id)
-  } else if @in_flight.any(sent => sent.query is :ask(_) | :list(_, _)) {
+  } else if @awaits_news() {
     return none
   } else if now - @asked_at >= time_between_asks and not @has_new_list {
     :ask(heard)

@@ -27,13 +27,17 @@ fn Keeper.reply_order_for(self, at: Size, own: Order) -> ReplyOrder {
 // Says whether the link is worth a call just to ask for replies.
 fn Keeper.is_needed_to_ask(self, at: Size) -> Bool {
   interval = @settings.ask_every else return false
-  if @ask_answered_at is some(time) and Clock.monotonic() - time < interval { return false }
-  may_dial = match @lines[at].call {
-    some(live) => live.paid_for is :ask and live.answered_at is none
-    none => @lines.all(line => line.call is none)
+  if not @lines[at].link.is_cheap { return false }
+  if @lines[at].call is some(live) {
+    if live.paid_for is not :ask { return false }
+
+    // Otherwise the meter would at once give up any units that were booked beyond the minimum.
+    if live.answered_at is not none { return live.fetcher.is_asking() }
+  } else if @lines.any(line => line.call is not none) {
+    return false
   }
 
-  if not may_dial { return false }
+  if @ask_answered_at is some(time) and Clock.monotonic() - time < interval { return false }
   jobs = @backlog.jobs(@books.past, @check_in_due(), Clock.now())
   planner.dials_to_ask(at, jobs, @incoming.jobs(), @routes(), @funds(), @settings.deadline_margin)
 }

@@ -28,6 +28,7 @@ pub table Carrier | dial_delay: Duration | unit: Duration | minimum: Int | cents
   broadband       | 2s                   | 20s            | 1            | 200        | 30_000
   handset         | 3s                   | 20s            | 3            | 50         | 2000
   cellular        | 1s                   | 1m             | 1            | 5          | 40_000
+  metered         | 1s                   | 1s             | 1            | 1          | 40_000
 }
 
 // Settings for one link, with the default timings. Unless `for_work` adds to the budget, it's all
