@@ -85,8 +85,9 @@ pub data Bill {
   from: MonotonicTime,
   to: MonotonicTime,
   bytes: Int = 0,
-  bytes_back: Int = 0,         // from the desk
-  was_put_down: Bool = false,  // its dialer lived to end it
+  bytes_back: Int = 0,                     // from the desk
+  was_put_down: Bool = false,              // its dialer lived to end it
+  answered_ask_at: MonotonicTime? = none,  // the latest
 }
 
 pub fn Bill.units(self) -> Int {
@@ -95,7 +96,16 @@ pub fn Bill.units(self) -> Int {
   units
 }
 
-pub shared port Field = Carriers { set, conditions, answer, carry, carry_back, put_down, bills }
+pub shared port Field = Carriers {
+  set,
+  conditions,
+  answer,
+  carry,
+  carry_back,
+  answer_ask,
+  put_down,
+  bills,
+}
 
 pub type Carriers { links: Map<Carrier, Conditions> = Map(), calls: List<Bill> = [] }
 
@@ -120,6 +130,10 @@ pub fn Carriers.carry(edit self, call: Size, bytes: Int, now: MonotonicTime) {
 
 pub fn Carriers.carry_back(edit self, call: Size, bytes: Int) { @calls[call].bytes_back += bytes }
 
+pub fn Carriers.answer_ask(edit self, call: Size, now: MonotonicTime) {
+  @calls[call].answered_ask_at = now
+}
+
 pub fn Carriers.put_down(edit self, call: Size, now: MonotonicTime) {
   @calls[call].to = now
   @calls[call].was_put_down = true
@@ -141,6 +155,7 @@ SlowLink is Stdout {
   forward write, flush
 
   fn write_unbuffered(self, bytes: [u8], more_ms: Int) -> Stdout.write_unbuffered {
+    if bytes.starts_with("NEWS ") { Field.answer_ask(@call, Clock.monotonic()) }
     var rest = bytes
     while not rest.is_empty() {
       var size = rest.size

@@ -1,9 +1,10 @@
 // These tests look for any harm that replies can do to her check-ins, deadlines, money or data.
+import time
 import server/scenarios { read_file, wait }
 import ./field {
   Carrier, Carriers, Conditions, Field, cents_billed, cents_in_ledger, cents_spent, check_in_now,
   enqueue, has_received, in_the_field, pass_minutes, printed_by, queue_reply, start_keeper, stop,
-  with_reply_budget,
+  with_ask_every, with_reply_budget,
 }
 import ./tariff { Money }
 
@@ -146,50 +147,118 @@ fn shows_as_received(listing: Str, name: Str) -> Bool {
   listing.lines().any(line => line.starts_with("{name} ") and not line.ends_with("not yet"))
 }
 
+data Run { started_at: MonotonicTime, log: Text }
+
+fn day_settings(units: Units) -> Text {
+  config = field.settings.replace("1000}", `1000, "allowance_bytes": 100000}`)
+  with_reply_budget(config, "{units}.03")
+}
+
+// Takes the steps, checks the money, the data and the inbox, and returns each run of the keeper.
+fn check_day(day: [Step], units: Units) -> List<Run> {
+  Field.set(:satellite, Conditions {})
+  var keeper = start_keeper(), replies = List<(Text, Size)>()
+  var runs = List<Run>(), started_at = Clock.monotonic()
+  for at, step in day {
+    match step {
+      :weather(is_mobile, weather) =>
+        Field.set(if is_mobile { :mobile } else { :satellite }, conditions(weather))
+      :reply(kilobytes, is_urgent) => {
+        queue_reply("r{at}{priority(is_urgent)}", kilobytes * 1000)
+        replies.push(("r{at}", kilobytes * 1000))
+      }
+      :photo(kilobytes, within) => enqueue(
+        "photo p{at}{within.map(seconds => " --within {seconds}s") else ""}",
+        kilobytes * 1000,
+      )
+      :check_in => check_in_now("number {at}")
+      :pause(seconds) => wait(1s * seconds)
+      :restart => {
+        stop(keeper)
+        runs.push(Run { started_at, log: keeper.stdout() })
+        (started_at, keeper) = (Clock.monotonic(), start_keeper())
+        wait(1s)  // It only handles SIGTERM once it has started.
+      }
+    }
+  }
+
+  pass_minutes(4)
+  stop(keeper)
+  on_replies = cents_in_ledger("Spent on replies")
+  expect cents_spent() + on_replies == cents_billed() and on_replies <= units * 100 + 3
+  expect cents_in_ledger("Spent on drafts and photos") + on_replies <= 1400
+  carried = field.bills_of(:satellite).sum(bill => bill.bytes + bill.bytes_back)
+  expect carried <= 90_000 + 300 * day.count(step => step is :check_in)
+  (hers, theirs) = (printed_by("inbox"), field.at_newsroom())
+  for (name, size) in replies {
+    expect shows_as_received(hers, name) == has_received(name, size)
+    expect shows_as_received(hers, name) or not shows_as_received(theirs, name)
+    expect read_file("field/inbox/2-{name}") is none
+  }
+
+  runs + [Run { started_at, log: keeper.stdout() }]
+}
+
 test "on any day, replies keep to their budget and to work's data, and each lands once" (
   steps: Steps,
   units: Units,
 ) {
   set_time_limit(120s)
-  config = field.settings.replace("1000}", `1000, "allowance_bytes": 100000}`)
-  in_the_field(with_reply_budget(config, "{units}.03"), () => {
-    Field.set(:satellite, Conditions {})
-    var keeper = start_keeper(), replies = List<(Text, Size)>()
-    day = [Step.reply(70, true), :check_in, :pause(30)] + steps
-    for at, step in day {
-      match step {
-        :weather(is_mobile, weather) =>
-          Field.set(if is_mobile { :mobile } else { :satellite }, conditions(weather))
-        :reply(kilobytes, is_urgent) => {
-          queue_reply("r{at}{priority(is_urgent)}", kilobytes * 1000)
-          replies.push(("r{at}", kilobytes * 1000))
-        }
-        :photo(kilobytes, within) => enqueue(
-          "photo p{at}{within.map(seconds => " --within {seconds}s") else ""}",
-          kilobytes * 1000,
-        )
-        :check_in => check_in_now("number {at}")
-        :pause(seconds) => wait(1s * seconds)
-        :restart => {
-          stop(keeper)
-          keeper = start_keeper()
-          wait(1s)  // It only handles SIGTERM once it has started.
+  in_the_field(day_settings(units), () => {
+    _ = check_day([Step.reply(70, true), :check_in, :pause(30)] + steps, units)
+  })
+}
+
+test "on any day, only mobile is dialed to ask, and never too soon or during a call" (
+  steps: Steps,
+  units: Units,
+  seconds: Seconds,
+) {
+  set_time_limit(120s)
+  interval = 1s + 1s * seconds
+  in_the_field(with_ask_every(day_settings(units), "{interval}"), () => {
+    (began, began_at) = (Clock.monotonic(), Clock.now())
+    Field.set(:mobile, Conditions {})
+    var dials = 0
+    for run in check_day([Step.pause(1)] + steps, units) {
+      for line in run.log.lines().filter(each => each.ends_with("dialing to ask for replies")) {
+        expect line.contains(" mobile: ")
+        dials += 1
+
+        // The log's times are rounded down to the second.
+        logged_at = time.parse(line.cut(' ').0) else panic("each line begins with its time")
+        dialed_by = began + (logged_at - began_at) + 1s
+        for bill in Field.bills().filter(each => run.started_at <= each.from < dialed_by) {
+          expect bill.to < dialed_by
+          if bill.answered_ask_at is some(answered) { expect answered + interval < dialed_by }
         }
       }
     }
 
-    pass_minutes(4)
+    expect dials > 0
+  })
+}
+
+test "however often it asks, it leaves the money that a later check-in needs" (
+  seconds: Seconds,
+  spare_cents: Units,
+) {
+  set_time_limit(120s)
+
+  // Only the satellite has the data for it. It costs 3.00 there, and the reserve is 1.00.
+  config = field.settings
+    .replace("5000}", `5000, "allowance_bytes": 50000}`)
+    .replace(`"budget": 20`, "\"budget\": {Money.units(300 + spare_cents)}")
+    .replace(`"check_in_reserve": 6`, `"check_in_reserve": 1`)
+  in_the_field(with_ask_every(with_reply_budget(config, "9"), "{seconds + 1}s"), () => {
+    Field.set(:mobile, Conditions {})
+    _ = printed_by("check-in {"x".repeat(70_000)} --within 10m")
+    keeper = start_keeper()
+    pass_minutes(5)
+    Field.set(:satellite, Conditions {})
+    pass_minutes(5)
     stop(keeper)
-    on_replies = cents_in_ledger("Spent on replies")
-    expect cents_spent() + on_replies == cents_billed() and on_replies <= units * 100 + 3
-    expect cents_in_ledger("Spent on drafts and photos") + on_replies <= 1400
-    carried = field.bills_of(:satellite).sum(bill => bill.bytes + bill.bytes_back)
-    expect carried <= 90_000 + 300 * day.count(step => step is :check_in)
-    (hers, theirs) = (printed_by("inbox"), field.at_newsroom())
-    for (name, size) in replies {
-      expect shows_as_received(hers, name) == has_received(name, size)
-      expect shows_as_received(hers, name) or not shows_as_received(theirs, name)
-      expect read_file("field/inbox/2-{name}") is none
-    }
+    expect printed_by("ledger").contains("  met\n")
+    expect cents_in_ledger("Spent on replies") >= min(spare_cents, 3)
   })
 }
