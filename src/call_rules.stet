@@ -179,3 +179,15 @@ spec fn leaves_her_items(before: Keeper, after: Keeper) -> Bool {
     and identical(after.books.past.deliveries, before.books.past.deliveries)
     and after.books.past.last_contact == before.books.past.last_contact
 }
+
+// She has set `ask_every`, and that long has passed since any answer. The link is cheap, and none
+// has a call.
+spec fn may_dial_to_ask(keeper: Keeper, at: Int) -> Bool {
+  keeper.settings.ask_every is some(interval)
+    and keeper.lines.get(at) is some(line)
+    and line.link.is_cheap
+    and keeper.lines.all(each => each.call is none)
+    and if keeper.ask_answered_at is some(answered_at) {
+      any Clock.monotonic returned now { now - answered_at >= interval }
+    }
+}

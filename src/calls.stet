@@ -30,7 +30,39 @@ fn Keeper.dial_if_worthwhile(edit self, at: Size) {
   // The call remembers who paid, for the planner and for its bill.
   claim fails or not Dialer.call called or is_bought_by_payer(self, at)
 
-  payer = @choose(at).payer else return
+  // It only dials just to ask where and when she has allowed that.
+  claim if (old @lines[at]).call is none
+      and @lines[at].call is some(live)
+      and live.paid_for is :ask {
+    may_dial_to_ask(old self, at)
+  }
+
+  if @choose(at).payer is some(payer) { @dial(at, payer) }
+}
+
+// Does nothing if the payer's money can't start the call.
+fn Keeper.dial(edit self, at: Size, payer: Payer) {
+  require at < @lines.size
+  claim leaves_other_calls(old self, self, at)
+  claim before Dialer.call(_, _, _) { Books.open_call returned some(_) }
+  claim is_charged_to(payer, old @books, @books)
+
+  spec dialed = (old @lines[at]).link
+  spec price =
+    dialed.tariff.unit_price * meter.first_units(dialed.tariff, (old @settings).hang_up_time)
+  claim fails
+    or Dialer.call(line: at, link: dialed) called
+    or price > (old @books.past.ledger).funds(@settings.budget, purpose_for(payer))
+
+  claim if succeeds and Dialer.call called {
+    @lines[at].call is some(live)
+      and live.paid_for == payer
+      and live.purpose == purpose_for(payer)
+      and live.answered_at is none
+  } else {
+    identical(@lines, old @lines)
+  }
+
   link = @lines[at].link
   purpose = payer.purpose()
   units = meter.first_units(link.tariff, @settings.hang_up_time)

@@ -26,6 +26,9 @@ fn Keeper.reply_order_for(self, at: Size, own: Order) -> ReplyOrder {
 
 // Says whether the link is worth a call just to ask for replies.
 fn Keeper.is_needed_to_ask(self, at: Size) -> Bool {
+  claim if result { @lines[at].link.is_cheap }
+  claim if result and @lines[at].call is none { may_dial_to_ask(self, at) }
+
   interval = @settings.ask_every else return false
   if not @lines[at].link.is_cheap { return false }
   if @lines[at].call is some(live) {
@@ -90,6 +93,9 @@ fn Keeper.next_query(
 
 fn Keeper.hear_tidings(edit self, at: Size, tidings: Tidings) {
   claim leaves_her_items(old self, self)
+  claim if tidings is :ask_answered {
+    any Clock.monotonic returned now { @ask_answered_at == now }
+  }
 
   match tidings {
     :ask_answered => {

@@ -359,6 +359,7 @@ fn Keeper.choose(self, at: Size) -> Choice {
     }
 
   claim if result.payer is some(:item(item)) and item.kind is :check_in { is_clear(@lines[at]) }
+  claim if result.payer is some(:ask) and @lines[at].call is none { may_dial_to_ask(self, at) }
 
   // An expensive link is only dialed, or kept open, for a check-in, a deadline or an urgent reply.
   claim @lines[at].link.is_cheap or match result.payer {

@@ -330,7 +330,13 @@ fn open_replies(
 // Returns the reply to fetch. Unless it's short and urgent, one that buys nothing mustn't take the
 // time that the `holder` or this `work` is paying for.
 fn Route.next_reply(self, open: [Size], holder: Size?, replies: [ReplyJob], work: Load) -> Size? {
+  proved require every at in open { at < replies.size }
   claim if result is some(at) { open.has(at) }
+
+  // No longer reply goes while an urgent one of 1,000 bytes at most could.
+  claim if open.any(at => replies[at].is_urgent and replies[at].size <= 1000) {
+    result is some(at) and replies[at].is_urgent and replies[at].size <= 1000
+  }
 
   if open.first_where(at => replies[at].is_short_and_urgent()) is some(at) { return at }
   paying = if holder is some(at) and open.has(at) { work.plus_reply(replies[at]) } else { work }
