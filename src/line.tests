@@ -116,7 +116,7 @@ test "a link isn't answering from its second unanswered dial in a row, until it 
   expect not line.is_not_answering()
 }
 
-test "a free call to ask that runs out of time rests the link from replies, and isn't held against it" {
+test "a free call to ask that runs out of time only rests the link from replies" {
   now = Clock.monotonic()
   var line = Line.new(satellite)
   for rest in [5s, 10s, 20s] {

@@ -518,6 +518,12 @@ test "a dial to ask leaves the money that a deadline needs, even one that's queu
   expect askers([small, satellite], [long], for_work: 1.04) == ""
 }
 
+test "a dial to ask is given up if a deadline comes to need the link's data" {
+  (allowance, expected) = each((99_800, "mobile"), (99_500, ""))
+  dialing = Route { ..mobile, stage: :dialing(1s), units_bought: 1, is_for_reply: true }
+  expect askers([dialing.with_allowance(allowance)], [draft(48h)]) == expected
+}
+
 test "nothing is dialed to ask if another link is about to be, and can afford to" {
   small = mobile.with_allowance(50_000)
   expect askers([small, satellite], [Job { ..check_in(0s), bytes_left: 97_000 }]) == ""
