@@ -6,6 +6,8 @@
   still names every cheap one, and nothing warns her.
 - **Should asking leave some of `reply_budget` for fetching?** Here it can spend it all. At the
   demo's prices, asking every 15 minutes spends 6.00 in about 31 hours.
+- **Should an ask buy a unit to wait for its answer?** Here it never does. On a link that bills by
+  the second with no minimum, it has one second, so a slow sign-in would waste every such call.
 
 ## Rules that must always hold
 1. Photographs and drafts never use the money or the data kept for my check-ins, however the link's
@@ -136,7 +138,7 @@
   link with fewer.
 - The keeper also waits for a call that's hanging up, or that another link is about to dial.
 - The dial is given up if another call's ask is answered first, or if a deadline or a check-in comes
-  to need its money or data elsewhere.
+  to need its money or data.
 - Any answer counts, even the desk's saying that it can't read its list, or one whose list is then
   cut off. A call that drops after that has failed, but hasn't wasted its money.
 - A call whose first units run out with no answer, and nothing else through, rests the link as a

@@ -69,9 +69,10 @@ wouldn't get through. **A newsroom folder's replies are for one correspondent,**
 keeper asks, so give each her own folder.
 
 The keeper asks what's waiting on every answered call, and every 20 seconds, as paid time and data
-allow. It never dials or buys a unit just to ask or confirm, so **even an urgent reply waits for
-your next call.** Asking and fetching go after check-ins, and savable deadlines that can't wait, and
-before your other work. Urgent replies go first, then the oldest, and a broken one resumes on any
+allow. It never buys another unit just to ask or confirm, and **without `ask_every`, even an urgent
+reply waits for your next call.** Asking and fetching go after check-ins, and savable deadlines that
+can't wait, and before your other work. Urgent replies of 1,000 bytes at most go first, even in
+mid-transfer, then other urgent ones, then the rest, each oldest first. A broken one resumes on any
 link. Once it's whole and checked, it's saved in your folder's inbox/, replacing nothing, and is
 confirmed to the desk. One that's damaged twice, or can't be read or saved, is set aside until the
 keeper restarts.
@@ -83,10 +84,20 @@ it would buy that unit instead, or is urgent and 1,000 bytes at most. It leaves 
 money and data that they need, and a check-in never pays to wait behind it. Both directions count
 against the allowance, and none of a reply is fetched on a link whose data can't finish it.
 
+With `ask_every`, the keeper dials the cheapest cheap link that's working, just to ask, when the
+desk hasn't answered an ask for that long, or at all since `run` started. It waits while any call is
+open or being dialed. That buys just the units that a call starts with, **from `reply_budget`, so
+set that too** unless the link is free. From there it's a call like any other. If it fails, the link
+rests from replies and asking, but not from your items.
+
 ## Limits
 - A check-in that's stuck behind work doesn't buy a unit, even if the money would pay for one more
-  but not for a new call's minimum. It then waits for a cheaper link or a larger budget. A reply
-  that can't pay aims to be off the line by then, but can do the same if the link suddenly slows.
+  but not for a new call's minimum. It then waits for a cheaper link or a larger budget.
+- A check-in never pays to wait behind a reply either. A reply that can't pay aims to be off the
+  line by then, but can strand a check-in in the same way if the link suddenly slows.
+- Asking can use up `reply_budget`. Then only a free link is dialed to ask, and you aren't told.
+- A call to ask has its first units, less `hang_up_time`, to get its answer. With short units and no
+  minimum, that can be a second, which may be too little to sign in.
 - A deadline waits until the last safe moment for the link that it counts on. If that link doesn't
   answer, only `deadline_margin` is left for a slower one.
 - Only the keeper knows when a call's paid time ends. While it's frozen the call runs on, and the
@@ -101,7 +112,8 @@ against the allowance, and none of a reply is fetched on a link whose data can't
 | Setting | Meaning |
 |-|-|
 | `budget`, `check_in_reserve` | The money for the whole assignment, and the part of it that only check-ins may spend |
-| `reply_budget` (0) | The most that replies may cost in all, dropped calls included. It's spent from what's left for anything, and sets nothing aside |
+| `reply_budget` (0) | The most that replies may cost in all, dials to ask and dropped calls included. It's spent from what's left for anything, and sets nothing aside |
+| `ask_every` (never) | How long to go without an answered ask before dialing a cheap link to ask for replies. At least 1s. `links` names those that it may dial |
 | `check_in_every` | The longest that the editors should wait between check-ins |
 | `cheap_price_per_mb` | A link is cheap if a megabyte costs no more than this at its full speed |
 | `deadline_margin` (5m) | How early an item should arrive. Half its sending time is allowed on top |
@@ -134,18 +146,18 @@ These are **proved,** for every input. Each ends with what's only tested.
   refused. A call's first units are journaled before it's dialed, and each later one as it's bought.
   Closing a call that ended within its paid time takes nothing more, for any purpose. Only
   the bill for one that ran over can. Reading the journal back after a crash is tested.
-- **The reserve.** Each unit that the running keeper buys is put down to the item or reply that the
-  planner asked to pay for it. One for a draft, a photograph or a reply leaves the whole reserve to
-  check-ins, and one for a reply keeps within `reply_budget`. When a check-in pays, the planner
-  picks a check-in to send, and the keeper never buys it another unit while a request for work, or
-  for part of a reply, is unanswered on that call. Sending the planner's pick, and dialing again for
-  a check-in that was stuck, are tested.
+- **The reserve.** Each unit that the running keeper buys is put down to the item, reply or ask that
+  was chosen to pay for it. One for anything but a check-in leaves the whole reserve to check-ins,
+  and one for a reply or an ask keeps within `reply_budget`. When a check-in pays, the planner picks
+  a check-in to send, and the keeper never buys it another unit while a request for work, or for
+  part of a reply, is unanswered on that call. Sending the planner's pick, and dialing again for a
+  check-in that was stuck, are tested.
 - **Whole units.** An answered call is billed the fewest whole units that cover it and its minimum,
   whether it was hung up or dropped. One that wasn't answered is billed none. The totals are the sum
   of the calls. Spotting the dialer's CONNECT and its exit is tested.
 - **Hanging up.** Each time the keeper has tended its links, every answered call has been told to
   hang up, or is due another look while there's still `hang_up_time` left of what's paid for. At
-  that point it buys just enough to go on if the planner has a payer and the money allows, and
+  that point it buys just enough to go on if an item or a reply is paying and the money allows, and
   otherwise hangs up. With no payer, its meter also ends a call whose last booked unit is more than
   100 ms away. The planner never pays for a link that has nothing to send, and nothing that was
   delivered is still waiting. That the keeper wakes when it means to, that it acts on that early
@@ -196,9 +208,15 @@ These are **proved,** for every input. Each ends with what's only tested.
 - **Replies' turn.** The planner gives replies none of a call while a check-in is paying for it, or
   a check-in or a savable deadline needs that link at once, and doesn't change who pays for those.
   The exception is an item that a cheap link's call was bought for. It never picks a reply whose
-  remaining bytes are more than the link's data outside `check_in_bytes`. That exception, leaving
-  later deadlines their time, money and data, which reply goes or pays, its link, and asking every
-  20 seconds are tested.
+  remaining bytes are more than the link's data outside `check_in_bytes`. Of those that it finds a
+  call could fetch, it never picks a longer one over an urgent one of 1,000 bytes at most. That
+  exception, leaving later deadlines their time, money and data, finding those replies, the rest of
+  their order, which pays, its link, and asking every 20 seconds are tested.
+- **Dialing to ask.** The keeper only dials just to ask with `ask_every` set, on a cheap link, while
+  no link has a call, and at least `ask_every` after the last answer that it has noted in this run.
+  It never buys such a call another unit just to ask. Spotting the desk's answer and keeping its
+  time, dialing when an ask is due, choosing the link, resting it, and leaving queued items their
+  money and data are tested.
 - **Receiving.** The keeper only records a reply as received on its checker's word, which is only
   given once the code that the desk also uses has said DONE for it. It only owes the desk a
   confirmation for one that's recorded, and the desk only records one when it's told of that id.
