@@ -4,8 +4,8 @@ set -e
 . "$(dirname "$0")/helpers.sh"
 
 mkdir field newsroom
-settings='"reply_budget": 6, "ask_every": "5s", "hang_up_time": "1s"'
-sed "s/0\.10/1/; s/\"1m\"/\"4s\"/; s/\"links\"/$settings, &/" "$demo/keeper.json" \
+settings='"reply_budget": 6, "ask_every": "15s"'
+sed "s/0\.10/1/; s/\"1m\"/\"10s\"/; s/\"links\"/$settings, &/" "$demo/keeper.json" \
   > field/keeper.json
 touch signal-mobile signal-satellite
 start_keeper "$demo/dial"
