@@ -140,56 +140,67 @@ Whenever the keeper ends a call, the dialer gets SIGTERM and three quarters of `
 however much is unsent and even if it has stopped reading. Only then is it killed.
 
 ## How we know it works
-These are **proved,** for every input. Each ends with what's only tested.
+These are **proved,** for every input. Each ends with what's only tested. The planner is the part
+that chooses what each link sends, and its payer: the item, reply or ask that the call is kept for.
+That the keeper sends what the planner chose is only tested. [REVIEWS.md](REVIEWS.md) has known bugs
+in what isn't proved.
 
-- **The budget.** No purchase of units takes the total past the budget, and none that fits is
-  refused. A call's first units are journaled before it's dialed, and each later one as it's bought.
-  Closing a call that ended within its paid time takes nothing more, for any purpose. Only
-  the bill for one that ran over can. Reading the journal back after a crash is tested.
-- **The reserve.** Each unit that the running keeper buys is put down to the item, reply or ask that
-  was chosen to pay for it. One for anything but a check-in leaves the whole reserve to check-ins,
-  and one for a reply or an ask keeps within `reply_budget`. When a check-in pays, the planner picks
-  a check-in to send, and the keeper never buys it another unit while a request for work, or for
-  part of a reply, is unanswered on that call. Sending the planner's pick, and dialing again for a
-  check-in that was stuck, are tested.
-- **Whole units.** An answered call is billed the fewest whole units that cover it and its minimum,
-  whether it was hung up or dropped. One that wasn't answered is billed none. The totals are the sum
-  of the calls. Spotting the dialer's CONNECT and its exit is tested.
-- **Hanging up.** Each time the keeper has tended its links, every answered call has been told to
-  hang up, or is due another look while there's still `hang_up_time` left of what's paid for. At
-  that point it buys just enough to go on if an item or a reply is paying and the money allows, and
-  otherwise hangs up. With no payer, its meter also ends a call whose last booked unit is more than
-  100 ms away. The planner never pays for a link that has nothing to send, and nothing that was
-  delivered is still waiting. That the keeper wakes when it means to, that it acts on that early
-  ending, and that the dialer gets its signal and its time, are tested.
+- **The budget.** No purchase of units takes the total past the budget. A call's first units are
+  journaled before it's dialed, and each later one as it's bought. Closing a call that ended within
+  its paid time takes nothing more. Only the bill for one that ran over can. The ledger refuses no
+  purchase that the payer's money covers, though the planner may not ask for it. Reading the journal
+  back after a crash is tested.
+- **The reserve.** Each unit is put down to its payer when it's bought, which is `hang_up_time`
+  before it begins. One for anything but a check-in leaves the whole reserve to check-ins, and one
+  for a reply or an ask keeps within `reply_budget`. When a check-in pays, the planner picks a
+  check-in to send, and the keeper never buys it another unit while it's stuck behind work or a
+  reply. **That doesn't stop work from keeping a unit that a check-in bought and no longer needs,**
+  at the reserve's cost. Dialing again for a check-in that was stuck is tested.
+- **Whole units.** When the keeper sees an answered call end, it bills the fewest whole units that
+  cover it and its minimum, whether it was hung up or dropped. It bills none for a dial that it sees
+  go unanswered. The totals are the sum of the calls. Spotting the dialer's CONNECT and its exit is
+  tested. So is charging a call that a crash cut off, which pays for all that it had bought.
+- **Hanging up.** The keeper always plans to look at an answered call while there's still
+  `hang_up_time` left of what's paid for. At that point it buys just enough to go on if an item or a
+  reply is paying and the money allows, and otherwise hangs up. With no payer, it decides to end the
+  call at once if a unit that it has bought is still more than 100 ms away. Her items only pay for a
+  link that has one of them to send, and none that was delivered is still waiting. That a reply only
+  pays while there's one to fetch, that the keeper wakes when it means to, that it acts on that
+  early ending, and that the dialer gets its signal and its time, are tested.
 - **Routine items.** An expensive link is only dialed, or given another unit, for a check-in, an
   item with a deadline or an urgent reply, and the planner never asks for its dial to go on for
   anything else. Giving that dial up, which links count as cheap, and sending routine items on them,
   are tested.
-- **Deadlines and check-ins.** Suppose that no link that an item could use has time to spare for it,
-  and that a working link has the money and the data for it and for the check-ins and deadlines
-  ahead of it, counting the hang-up and the likely requests and responses. Then the planner gives it
-  a link, one that's in time by its estimates if that one would be, and has that link paid for. The
-  exceptions are a link that's being dialed for something else, one where a check-in is stuck behind
-  work or a reply, and one where lost work comes first while another link has work that can be in
-  time. Apart from the item that's paying, the planner only puts one ahead of a link's first urgent
-  item if that one's money and data would cover both, or it's lost and has to yield. The keeper
-  gives the planner the ledger's money and data, and when it asks about an idle link, it dials if
-  there's a payer whose money can start the call. In the last quarter of the interval it writes a
-  check-in, unless one is waiting or it wrote one within a quarter. Once it has run, her own is
-  saved with a deadline within the current interval. Asking about each link in good time, its
-  signal, speed, failures, rests and bytes in flight, the order of the items, when the next check-in
-  is due, choosing the cheapest link and really arriving in time are tested. So is buying no more
-  for a deadline that's put off.
+- **Deadlines and check-ins.**
+  - Once an item can't wait, the planner gives it a link, provided that a working link has the money
+    and the data for it and for all the check-ins and deadlines ahead of it. **For a draft or a
+    photograph, all of those have to fit outside what's kept for check-ins,** even check-ins that
+    aren't due for hours.
+  - If that link would send them all in time, by the estimates, the item gets a link that would be
+    in time for it alone.
+  - Its link gets a payer, unless it's being dialed for something else, a check-in is stuck on it,
+    or lost work comes first on it while another link has work that can be in time.
+  - Apart from the payer, no item goes ahead of a link's first urgent one, unless that one's money
+    and data would cover both, or it's lost and has to yield. **Another link can still spend its
+    money.**
+  - The planner is given the ledger's money and data for her items. When the keeper considers an
+    idle link, it dials if there's a payer whose money can start the call.
+  - In the last quarter of the interval the keeper writes a check-in, unless one is waiting or it
+    wrote one within a quarter. Once it has run, her own is saved with a deadline within the current
+    interval.
+  - Considering each link in good time, its signal, speed, failures, rests and bytes in flight, the
+    order of the items, when the next check-in is due, choosing the cheapest link and really
+    arriving in time are tested. So is buying no more for a deadline that's put off.
 - **Long check-ins.** The planner never picks a check-in for a link whose data, by its estimate,
   wouldn't cover the rest of it. The keeper only writes an automatic one after a search of the
   outbox has found none. That search, writing one while hers can't go, buying nothing for one that
   the money can't finish, and the warnings are tested.
-- **Lost deadlines.** The planner never counts a check-in as lost, nor work that a link with the
-  money and the data would deliver in time, with half its sending time to spare and no lost work
-  ahead. Once it has found that a later deadline has to pass on a link, it picks none of the lost
-  work before that one for the link. Finding which have to pass, and when lost work has to leave its
-  money to another link, are tested.
+- **Lost deadlines.** Work is lost if the planner expects it to be late anyway. It never counts a
+  check-in as lost, nor work that a link with the money and the data would deliver in time, with
+  half its sending time to spare. Once it has found that a later deadline has to pass on a link, it
+  picks none of the lost work before that one for the link. Adding up what's ahead of an item
+  without the lost work, finding which have to pass, and when lost work has to leave its money to
+  another link, are tested.
 - **Allowances.** Every request, including those about replies, is counted with the longest response
   that the desk can give, and those bytes are booked in the journal before it's sent. No request
   takes a link's total, over all its calls, past the allowance, and none for work or replies takes
@@ -208,15 +219,16 @@ These are **proved,** for every input. Each ends with what's only tested.
 - **Replies' turn.** The planner gives replies none of a call while a check-in is paying for it, or
   a check-in or a savable deadline needs that link at once, and doesn't change who pays for those.
   The exception is an item that a cheap link's call was bought for. It never picks a reply whose
-  remaining bytes are more than the link's data outside `check_in_bytes`. Of those that it finds a
-  call could fetch, it never picks a longer one over an urgent one of 1,000 bytes at most. That
-  exception, leaving later deadlines their time, money and data, finding those replies, the rest of
-  their order, which pays, its link, and asking every 20 seconds are tested.
+  remaining bytes are more than the link's data outside `check_in_bytes`. Its step for choosing
+  among the replies that a call could fetch never picks a longer one over an urgent one of 1,000
+  bytes at most. That exception, giving the planner the right sizes, finding those replies, acting
+  on that step's choice, the rest of their order, which pays, its link, asking every 20 seconds, and
+  leaving later deadlines their time, money and data are tested.
 - **Dialing to ask.** The keeper only dials just to ask with `ask_every` set, on a cheap link, while
   no link has a call, and at least `ask_every` after the last answer that it has noted in this run.
   It never buys such a call another unit just to ask. Spotting the desk's answer and keeping its
-  time, dialing when an ask is due, choosing the link, resting it, and leaving queued items their
-  money and data are tested.
+  time, dialing when an ask is due, choosing the link, buying only a call's first units, resting the
+  link, and leaving queued items their money and data are tested.
 - **Receiving.** The keeper only records a reply as received on its checker's word, which is only
   given once the code that the desk also uses has said DONE for it. It only owes the desk a
   confirmation for one that's recorded, and the desk only records one when it's told of that id.
