@@ -93,3 +93,118 @@ I saw each of these. README.md or NOTES.md names or allows them, but they could 
   probe that hangs. Urgent replies of 1,000 and 1,001 bytes behind a map.
 - A cut outbox file, a replaced ledger, a pipe given as a draft, and an inbox or outbox that's a
   link to somewhere outside the folder are all refused with a message.
+
+## 2027-01-08, at 58a1641
+The same code, so the bugs above stand. I looked at two links competing, links that slow or keep
+dropping, lost confirmations, and a desk that fails. The dialer is of the same kind as above. The
+settings are demo/keeper.json's, and **both links have a signal,** unless a case says otherwise.
+Numbered rules are those of NOTES.md.
+
+### Bugs, worst first
+6. **Two expensive links are dialed and hung up in a loop, which is paid for and sends nothing.**
+   - Input: remove mobile, and after the satellite list `{"name": "roaming", "dial_delay": "1s",
+     "unit": "1s", "unit_price": 0.03, "bytes_per_second": 2000}`. With `run` going, give
+     `check-in fine`, and then `draft d.txt --within 1m`, of 80,000 bytes. demo/dial shows it.
+   - Right: it's delivered in time (rule 5). Without the check-in, one call does that.
+   - Seen: each second, both links dial for the draft. Roaming connects, the satellite's dial is
+     given up, and roaming hangs up too. After five minutes there had been 594 dials, 10.53 was
+     spent, and neither item was delivered. 4,000 bytes `--within 10s` does the same.
+
+7. **Four minutes of dropped calls spend most of her money on a photograph that could have waited.**
+   - Input: only the satellite has a signal. For five minutes, each call drops 3 s after CONNECT.
+     Queue a photograph of 1,000,000 bytes `--within 1h`, quoted at 13.00, and a draft of 6,000
+     `--within 2m`.
+   - Right: once the draft is through, the photograph waits, as it does on a steady link. It has an
+     hour, and at 1.50 for about 6,000 bytes, no money of hers could finish it on such calls. By
+     NOTES.md, "for a deadline, the money has to cover the item".
+   - Seen: 21 calls for the photograph, 5 s apart, cost 31.50 and sent 122,710 bytes. When the link
+     recovered, the rest needed 11.50 and only 10.50 was left, so it was stranded.
+   - A slow link does it too. With `budget` 24.00 and the satellite at 200 bytes a second, queue
+     200,000 bytes `--within 25m`, and check in `--within 0s`. After a minute at that speed, the
+     photograph bought 7.50 of units, and was given up at 67,296 bytes.
+
+8. **One lost confirmation nearly doubles the editors' wait for a check-in, unnoticed.**
+   - Input: `check_in_every` 2m, and `deadline_margin` 5s. Give `check-in fine`. Mobile drops after
+     the desk has saved it but before DONE gets back, and then has no signal.
+   - Right: the editors get another within 2m, "the longest that the editors should wait". If DONE
+     gets back, they wait 1m51s.
+   - Seen: just before the interval ends, the satellite is dialed for the old check-in. That costs
+     1.50, brings the editors nothing, and starts a new interval. They waited 3m39s, and the ledger
+     says `met` for both. At the demo's interval, that would be nearly 12 hours.
+
+9. **A link that connects but carries nothing stops every check-in.**
+   - Input: `check_in_every` 1m, `deadline_margin` 5s, and the satellite's `allowance_bytes` and
+     `check_in_bytes` both 2,000. Check in with 1,500 letters, for which only mobile has the data.
+     Mobile prints CONNECT, but never reaches the desk, and either drops or stalls.
+   - Right: an automatic check-in goes by satellite, as it does if mobile's dials go unanswered.
+     Rule 9 is "A check-in that can't be sent never stops one that can."
+   - Seen: in six intervals, none was written, and the satellite was never dialed.
+
+10. **One file that the desk can't save blocks the files behind it, and makes a check-in late.**
+    - Input: only mobile has a signal. The desk can't write a file of over 200,000 bytes (I set its
+      RLIMIT_FSIZE). Queue routine photographs of 300,000 and then 20,000 bytes. After 100 s, check
+      in `--within 1m`.
+    - Right: the small photograph and the check-in go, since the link works and the desk can take
+      them. Items that are damaged or unreadable, and replies that can't be saved, are set aside.
+    - Seen: seven calls for the large one ended as `dropped`, and the small one was never begun.
+      The check-in missed by 3m1s, while the link rested. By NOTES.md, such rests grow to an hour.
+    - On the satellite alone, such a photograph with a deadline spent 6.00 in two minutes, and then
+      a check-in `--within 0s` wasn't dialed in the 90 s that I waited.
+
+11. **A deadline is missed on a slow mobile link while the satellite is idle.**
+    - Input: mobile is sending a routine photograph of 5,000,000 bytes. After 20 s it slows to 1,100
+      bytes a second. A second later, give `check-in help --within 1m`.
+    - Right: it's in time (rule 5). The satellite, or a new mobile call, needs a few seconds.
+    - Seen: it waited 2m10s behind the photograph, and missed by 1m10s. Nothing else was dialed. A
+      draft of 4,000 bytes `--within 2m` missed by 14 s.
+    - Small files do it too. With mobile at 150 bytes a second, six drafts of 4,000 bytes
+      `--within 2m` took 28 s each, yet the satellite was only dialed with 14 s to go, and one
+      missed by 19 s. Six of 4,200 bytes were all delivered in a minute.
+
+12. **A paid satellite call stops sending, sits idle, and is then dialed again for the same file.**
+    - Input: mobile runs at 150 bytes a second. Queue a draft of 48,000 bytes `--within 3m`.
+    - Right: once the satellite is up, it finishes the draft in about 22 s of its paid minute, for
+      1.50. SPEC.md has the keeper fill the minutes that it has bought.
+    - Seen: the desk's copy stopped at 40,274 bytes, with over 30 s of paid time left. The satellite
+      hung up, and was dialed 11 s later for 4 s of work. It cost 3.00, in each of two runs.
+
+13. **The order of the links in keeper.json decides whether a needless satellite call is made.**
+    - Input: list the satellite first, with a `dial_delay` of 30s. Mobile has `bytes_per_second`
+      3,000 and `unit_price` 0.01, and `probe_every` is 2s. Queue a photograph of 100,000 bytes
+      `--within 5m`. Mobile only gets its signal 3 s after the start.
+    - Right: the satellite's dial is given up, and mobile delivers it at 38 s for 0.01, as it does
+      when it's listed first. "A deadline is left to the cheapest link that would meet it."
+    - Seen: the dial went on for 24 s while mobile was sending. The satellite then took the
+      photograph over, and delivered it at 43 s, for 1.51 in all. With mobile listed first and a
+      `unit` of 35s, the same happens.
+
+### For the owner to decide
+- **Should `desk` refuse a folder that's missing, or is hers?** With `newsrom` mistyped in the
+  dialer, it made that folder. With `field`, it used her own inbox. Either way, a draft and a
+  check-in showed as delivered and left her outbox. `reply` refuses both folders.
+- **Should a forecast count the other deadlines?** With `budget` 18.00 and only the satellite, three
+  photographs of 100,000 bytes were queued by one command, `--within 90s`. Each was quoted at 56s
+  and 1.50, with no warning. The second was late, and there was no money for the third.
+- **Should a check-in's call stay to ask?** On a free link with a `unit` of 1s and no `ask_every`,
+  five check-ins made five calls, and none heard of an urgent warning.
+- **Should queuing a reply again retry it?** A warning couldn't be read at the newsroom for 5 s, and
+  was set aside. The editors queued it again during the same call, and it still didn't come.
+- **Is being a little less late worth the satellite?** With 20 overdue photographs of 200,000 bytes,
+  it was dialed for 1.50 and delivered none. Mobile delivered them all in 100 s, for 0.10.
+- **Should a dial that's given up be followed by a rest?** For 100 photographs of 10,000 bytes
+  `--within 5m`, the satellite was dialed and given up 88 times in 19 s. Mobile sent them in 44 s.
+  With a `dial_delay` of 0s, it answered, and cost 1.50.
+- **Should one slow minute commit a distant deadline?** With only the satellite, a check-in's call
+  ran at a tenth of its speed for a minute. A photograph of 500,000 bytes `--within 1h` began to buy
+  units, and went on after the link recovered, for 6.50. It could have waited for mobile.
+- **Should she be told when a deadline is removed?** Queuing a file again without `--within`, as
+  `photo *.jpg` would, makes it routine, and only prints `queued`.
+
+### What held
+- Sixty random runs of 140 s, with up to three links, bad conditions, replies and cancellations. No
+  panic, damaged file, or overspent budget or allowance. The units matched the dialer's own count,
+  apart from calls that ended within 10 ms of a unit's start. One run led to bug 6.
+- Hidden, odd and non-UTF-8 names in both directions, a folder or a draft reached through a link, a
+  dialer with a space in its path, and a torn last line of replies.jsonl.
+- Canceling an item whose last bytes are in flight, and SIGHUP under `nohup`.
+- Prices with three decimals, a setting given twice, and a time with no zone are refused.
