@@ -29,23 +29,31 @@ pub table Carrier | dial_delay: Duration | unit: Duration | minimum: Int | cents
   handset         | 3s                   | 20s            | 3            | 50         | 2000
   cellular        | 1s                   | 1m             | 1            | 5          | 40_000
   metered         | 1s                   | 1s             | 1            | 1          | 40_000
+  roaming         | 1s                   | 1s             | 1            | 3          | 2000
+  payphone        | 1s                   | 1m             | 1            | 100        | 2000
 }
 
-// Settings for one link, with the default timings. Unless `for_work` adds to the budget, it's all
-// reserved for check-ins.
-pub fn Carrier.settings(self, for_work: Int = 0) -> Text {
+fn Carrier.link(self) -> Text {
+  """
+    \{"name": "{@name}", "dial_delay": "{@dial_delay}", "unit": "{@unit}",
+     "unit_price": {@cents / 100}.{(@cents % 100).zero_pad(2)}, "minimum_units": {@minimum},
+     "bytes_per_second": {@speed}}
+    """
+}
+
+// Settings for these links, with the default timings. Unless `for_work` adds to the budget, it's
+// all reserved for check-ins.
+pub fn settings_for(carriers: [Carrier], for_work: Int) -> Text {
   """
     \{
       "budget": {15 + for_work}, "check_in_reserve": 15, "check_in_every": "6h",
       "cheap_price_per_mb": 0.50,
-      "links": [
-        \{"name": "{@name}", "dial_delay": "{@dial_delay}", "unit": "{@unit}",
-         "unit_price": {@cents / 100}.{(@cents % 100).zero_pad(2)}, "minimum_units": {@minimum},
-         "bytes_per_second": {@speed}}
-      ]
+      "links": [{carriers.map(carrier => carrier.link()).join(", ")}]
     }
     """
 }
+
+pub fn Carrier.settings(self, for_work: Int = 0) -> Text { settings_for([self], for_work) }
 
 // Settings for the handset alone, with an allowance and no `check_in_bytes`.
 pub fn handset_with(allowance: Int, for_work: Int = 0) -> Text {
@@ -258,6 +266,10 @@ fn dial() -> u8 {
 pub fn in_the_field(config: Str = settings, scene: fn()) {
   files: [(Str, [u8])] = [("field/keeper.json", config)]
   scenarios.run(main.main, autostart: false, files: files, other_programs: _ => dial(), scene)
+}
+
+pub fn give_signal(carriers: [Carrier]) {
+  for carrier in carriers { Field.set(carrier, Conditions {}) }
 }
 
 pub fn start_keeper() -> HostProcess { start_command("field run --dialer dial") }
