@@ -1,3 +1,4 @@
+import ./meter
 import ./tariff { Tariff }
 
 const mobile = Route {
@@ -299,6 +300,58 @@ test "a deadline passes lost work on a cheap link only if that spares an expensi
   expect payers([lost, draft(each(240s, 500s))], [call, each(satellite, dialing)]) == "mobile 1"
   expect payers([lost, draft(700s)], [call, satellite]) == "mobile 0"
   expect orders([lost, draft(240s)], [call, on_satellite])[0].cargo == 0
+}
+
+data Rival { dial_seconds: Count, is_by_second: Bool, cents: Count }
+
+fn Rival.route(self) -> Route {
+  tariff = if @is_by_second {
+    Tariff { unit: 1s, unit_price: Money.units(@cents), minimum_units: 1 }
+  } else {
+    Tariff { unit: 20s, unit_price: Money.units(@cents * 10), minimum_units: 3 }
+  }
+
+  link = Link { ..satellite.link, dial_delay: 1s * @dial_seconds, tariff }
+  Route { ..satellite, link, hang_up_time: 4s }
+}
+
+// A deadline of about the time that the item needs, where a few seconds decide between the links.
+data CloseCall { kilobytes: Cents, spare_seconds: Cents }
+type CloseCalls = List<CloseCall> where 1 <= it.size <= 3
+
+test "a dial never drives its own item to another link" (
+  rivals: [Rival; 2],
+  check_in_seconds: Seconds?,
+  drafts: CloseCalls,
+) {
+  jobs = [check_in(check_in_seconds.map(seconds => 1s * seconds) else 6h)]
+    + drafts
+      .map(close => (close.kilobytes * 3 / 2 + close.spare_seconds, close.kilobytes))
+      .sorted()
+      .map(((seconds, kilobytes)) => Job { ..draft(1s * seconds), bytes_left: kilobytes * 1000 })
+
+  // Nothing changes but the keeper's own dials.
+  var routes = rivals.map(rival => rival.route())
+  for at in [0, 1, 0] {
+    route = routes[at]
+    if route.stage is :idle and orders(jobs, routes)[at].payer is some(job) {
+      expect routes[1 - at].paid_for != job
+      units_bought = meter.first_units(route.link.tariff, route.hang_up_time)
+      routes[at] = Route {
+        ..route,
+        stage: :dialing(route.link.dial_delay),
+        units_bought,
+        paid_for: job,
+      }
+    }
+  }
+
+  // Whichever is answered first is still wanted.
+  first = each(0, 1)
+  if routes[first].stage is :dialing(_) {
+    routes[first].stage = :online(0s)
+    expect orders(jobs, routes)[first].payer is not none
+  }
 }
 
 const warning = ReplyJob { is_urgent: true, size: 1000, bytes_left: 1000 }

@@ -22,3 +22,34 @@ test "one roaming call delivers a draft and a check-in that was waiting" {
     expect has_arrived("story", 80_000) and printed_by("ledger").count(" met\n") == 2
   })
 }
+
+type Bytes = Int where 1 <= it <= 90_000
+type Seconds = Int where 0 <= it <= 20
+
+data Draft { size: Bytes, spare_seconds: Seconds }
+type Drafts = List<Draft> where 1 <= it.size <= 2
+
+test "on two steady links, everything that's due arrives, and no link dials twice for an item" (
+  check_in_seconds: Seconds?,
+  drafts: Drafts,
+) {
+  set_time_limit(120s)
+  other = each(Carrier.roaming, Carrier.payphone)
+  links = each([Carrier.handset, other], [other, Carrier.handset])
+  in_the_field(settings_for(links, 45), () => {
+    give_signal(links)
+    due = check_in_seconds.map(seconds => " --within {seconds}s") else ""
+    expect run_command("field check-in fine{due}").exit_code == 0
+
+    // Each has about the time that it needs, so a few seconds decide between the links.
+    for at, draft in drafts {
+      enqueue("draft f{at} --within {draft.size * 3 / 4000 + draft.spare_seconds}s", draft.size)
+    }
+
+    keeper = start_keeper()
+    pass_minutes(2)
+    stop(keeper)
+    expect keeper.stdout().count("dialing") <= links.size * (drafts.size + 1)
+    expect printed_by("outbox").starts_with("Nothing is waiting")
+  })
+}
