@@ -68,6 +68,10 @@
 - A deadline is left to the cheapest link that would meet it, or else to the quickest. A link whose
   calls have been failing gives way to one whose calls haven't, though one failure is overlooked if
   both would be late. Failures lapse ten minutes after the link's rest, unless two wasted money.
+- A check-in that can wait counts as going first on every link, but not where that would leave a
+  deadline short of money or data.
+- An item doesn't count a dial that's under way for a later item as already paid for. An item that
+  an expensive call should get through in time only leaves it for a link with time to spare.
 - After two calls fail with work to do, a link's speed is taken to be what they got through, over
   their time with dials and rests, until it has worked for a minute or ten have passed. Calls that
   got nothing through only count so on a cheap link, and only until it gets something through.

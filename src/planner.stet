@@ -229,6 +229,13 @@ fn Route.leaves_enough(self, at: Size, pressing: Size?, jobs: [Job], funds: Fund
   at == first or @can_finish(jobs[first], Load {}.plus(jobs[at]).plus(jobs[first]), funds)
 }
 
+// Returns the price by which the job at `at` compares this link with others. A dial for a later job
+// isn't a bargain. Moving in ahead could drive that job away, and the dial would go with it.
+fn Route.price_for(self, at: Size, load: Load) -> Money {
+  is_for_later = @stage is :dialing(_) and @paid_for is some(other) and other > at
+  if is_for_later { @between_calls().quote(load) } else { @quote(load) }
+}
+
 // Returns the link to count on for a deadline: the cheapest that would meet it, or else the
 // quickest. But one that keeps failing gives way to one that doesn't.
 fn best_route(
@@ -268,7 +275,14 @@ fn best_route(
 
     // One failure isn't a reason to be later still.
     failures = if lateness > 0s { max(route.failures - 1, 0) } else { Int(route.failures) }
-    rank = (lateness > 0s, failures, lateness, route.quote(load))
+
+    // Nor is a paid call left for another that's also at risk, while it should still be in time.
+    is_on_course = not route.link.is_cheap
+      and route.stage is :online(_)
+      and route.paid_for == position
+      and route.time_expected(load) <= due_in
+    risk = if is_on_course { 0s } else { lateness }
+    rank = (lateness > 0s, failures, risk, route.price_for(position, load))
     if best is none or rank < best_rank { (best, best_rank) = (at, rank) }
   }
 
@@ -385,6 +399,27 @@ fn standing_of(
   if is_in_time { :passing(best) } else { :lost(in_turn) }
 }
 
+// Returns what would go ahead of the job on each link. The check-ins that are `waiting` dial
+// nothing, but go first on whichever link is dialed, if they leave the job its money and data.
+fn loads_ahead(
+  job: Job,
+  loads: [Load],
+  waiting: Load,
+  routes: [Route],
+  funds: Funds,
+) -> List<Load> {
+  require loads.size == routes.size
+
+  List.filled_by(loads.size, at => {
+    both = Load { jobs: loads[at].jobs + waiting.jobs, bytes: loads[at].bytes + waiting.bytes }
+    if waiting.jobs > 0 and routes[at].can_finish(job, both.plus(job), funds) {
+      both
+    } else {
+      loads[at]
+    }
+  })
+}
+
 // For each job, the link that it needs if it can't wait any longer, and how it stands.
 data Plan { urgent: List<Size?>, standings: List<Standing> }
 
@@ -406,38 +441,45 @@ fn plan(jobs: [Job], routes: [Route], funds: Funds, margin: Duration) -> Plan {
 
   claim every at in 0..jobs.size { agrees(jobs[at], result.standings[at], result.urgent[at]) }
 
-  var loads = List.filled(routes.size, Load {}), timely_loads = copy loads
+  var loads = List.filled(routes.size, Load {}), timely_loads = copy loads, waiting = Load {}
   var urgent = List<Size?>(), standings = List<Standing>()
   for at, job in jobs {
     // Later jobs never change what the earlier ones were given.
     invariant every done in 0..at { is_served(done, urgent[done], jobs, routes, funds, margin) }
-    invariant every load in loads { is_part_of(work_in(load), due_work(jobs[..at])) }
-    invariant every load in timely_loads { is_part_of(work_in(load), due_work(jobs[..at])) }
+    invariant every load in loads { is_part_of(joined(load, waiting), due_work(jobs[..at])) }
+    invariant every load in timely_loads { is_part_of(joined(load, waiting), due_work(jobs[..at])) }
 
-    proof if job.due_in is not none {
-      each_load_is_easier(routes, loads, job, due_work(jobs[..=at]), funds)
-      each_load_is_easier(routes, timely_loads, job, due_work(jobs[..=at]), funds)
-    }
+    var standing = Standing.unplanned, needed: Size? = none
+    if job.due_in is some(due_in) {
+      ahead = loads_ahead(job, loads, waiting, routes, funds)
+      timely_ahead = loads_ahead(job, timely_loads, waiting, routes, funds)
+      proof each_load_is_easier(routes, ahead, job, due_work(jobs[..=at]), funds)
+      proof each_load_is_easier(routes, timely_ahead, job, due_work(jobs[..=at]), funds)
 
-    standing = standing_of(at, job, routes, loads, timely_loads, funds, margin)
-    var needed: Size? = none
-    if job.due_in is some(due_in) and standing.route() is some(best) {
-      route = routes[best]
-      loads[best] = loads[best].plus(job)
-      if standing is not :lost(_) { timely_loads[best] = timely_loads[best].plus(job) }
+      standing = standing_of(at, job, routes, ahead, timely_ahead, funds, margin)
+      if standing.route() is some(best) {
+        (route, load) = (routes[best], ahead[best].plus(job))
 
-      // A job that the call was bought for goes on to its end, or it would pay to dial again.
-      is_begun = route.paid_for == at and not route.is_put_off
-      is_last_call = route.stage is :online(_)
-        and job.kind is not :check_in
-        and not routes.any(other => other.could_finish_later(job, loads[best], funds))
+        // A job that the call was bought for goes on to its end, or it would pay to dial again.
+        is_begun = route.paid_for == at and not route.is_put_off
+        is_last_call = route.stage is :online(_)
+          and job.kind is not :check_in
+          and not routes.any(other => other.could_finish_later(job, load, funds))
 
-      // Once it has taken the line from a reply, it doesn't give it back a few seconds at a time.
-      reply_time = Load { bytes: route.reply_bytes }.time_at(route.link.speed)
-      last_chance =
-        route.last_chance(loads[best], margin + if route.carrying == at { reply_time } else { 0s })
-      if standing is :passing(_) or is_begun or is_last_call or due_in <= last_chance {
-        needed = best
+        // Once it has taken the line from a reply, it doesn't give it back a few seconds at a time.
+        reply_time = Load { bytes: route.reply_bytes }.time_at(route.link.speed)
+        last_chance =
+          route.last_chance(load, margin + if route.carrying == at { reply_time } else { 0s })
+        if standing is :passing(_) or is_begun or is_last_call or due_in <= last_chance {
+          needed = best
+        }
+
+        if job.kind is :check_in and needed is none {
+          waiting = waiting.plus(job)
+        } else {
+          loads[best] = loads[best].plus(job)
+          if standing is not :lost(_) { timely_loads[best] = timely_loads[best].plus(job) }
+        }
       }
     }
 

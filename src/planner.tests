@@ -346,12 +346,22 @@ test "a dial never drives its own item to another link" (
     }
   }
 
-  // Whichever is answered first is still wanted.
+  // Whichever is answered first is still wanted, unless its job has joined an earlier one's dial.
   first = each(0, 1)
   if routes[first].stage is :dialing(_) {
     routes[first].stage = :online(0s)
-    expect orders(jobs, routes)[first].payer is not none
+    may_have_joined = routes[1 - first].paid_for is some(other)
+      and routes[first].paid_for is some(own)
+      and other < own
+    expect orders(jobs, routes)[first].payer is not none or may_have_joined
   }
+}
+
+test "a paid call that should be in time isn't left for a link that's only a little quicker" {
+  quick = Route { ..satellite, link: Link { ..satellite.link, name: "quick", dial_delay: 1s } }
+  call = Route { ..on_satellite, speed: 950, paid_for: 0, carrying: 0 }
+  expect payers([draft(106s)], [call, quick]) == "satellite 0"
+  expect payers([draft(each(105s, 152s))], [call, quick]) == "quick 0"
 }
 
 const warning = ReplyJob { is_urgent: true, size: 1000, bytes_left: 1000 }

@@ -5,6 +5,10 @@ spec fn is_part_of(less: Work, more: Work) -> Bool {
   0 <= less.jobs <= more.jobs and 0 <= less.bytes <= more.bytes
 }
 
+spec fn joined(one: Load, other: Load) -> Work {
+  Work { jobs: one.jobs + other.jobs, bytes: one.bytes + other.bytes }
+}
+
 spec fn is_easier(route: Route, less: Work, more: Work, kind: Kind, funds: Funds) -> Bool {
   arrival(route, less) <= arrival(route, more)
     and (can_afford(route, less, kind, funds) or not can_afford(route, more, kind, funds))

@@ -8,7 +8,7 @@ import ./field {
 with scenarios, Field = Carriers.new()
 
 test "one roaming call delivers a draft and a check-in that was waiting" {
-  (roaming, cents) = each((Carrier.roaming, 123), (Carrier.payphone, 100))
+  (roaming, cents) = each((Carrier.roaming, 126), (Carrier.payphone, 100))
   links = each([Carrier.handset, roaming], [roaming, Carrier.handset])
   in_the_field(settings_for(links, 45), () => {
     give_signal(links)
@@ -29,7 +29,7 @@ type Seconds = Int where 0 <= it <= 20
 data Draft { size: Bytes, spare_seconds: Seconds }
 type Drafts = List<Draft> where 1 <= it.size <= 2
 
-test "on two steady links, everything that's due arrives, and no link dials twice for an item" (
+test "on two steady links, everything arrives, in one call at most for each link and item" (
   check_in_seconds: Seconds?,
   drafts: Drafts,
 ) {
@@ -49,7 +49,20 @@ test "on two steady links, everything that's due arrives, and no link dials twic
     keeper = start_keeper()
     pass_minutes(2)
     stop(keeper)
-    expect keeper.stdout().count("dialing") <= links.size * (drafts.size + 1)
+    expect Field.bills().size <= links.size * (drafts.size + 1)
     expect printed_by("outbox").starts_with("Nothing is waiting")
+  })
+}
+
+test "a waiting check-in doesn't stop a deadline that the money only covers alone" {
+  links: List<Carrier> = each([:handset], [:handset, :roaming])
+  in_the_field(settings_for(links, 45).replace(": 60,", ": 16.50,"), () => {
+    give_signal(links)
+    expect run_command("field check-in fine").exit_code == 0
+    enqueue("photo a.jpg --within 2m", 104_000)
+    keeper = start_keeper()
+    pass_minutes(2)
+    stop(keeper)
+    expect printed_by("ledger").contains("104,000  met") and cents_billed() == 150
   })
 }
