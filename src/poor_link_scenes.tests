@@ -1,0 +1,52 @@
+// These tests run the real keeper on an expensive link that keeps dropping, or is slow.
+import server/scenarios
+import ./field {
+  Carrier, Carriers, Conditions, Field, cents_billed, check_in_now, enqueue, has_arrived,
+  in_the_field, pass_minutes, printed_by, start_keeper, stop, units_billed,
+}
+
+with scenarios, Field = Carriers.new()
+
+// It has the terms of the demo's satellite.
+const settings = Carrier.handset.settings(for_work: 45)
+const dropping = Conditions { speed: 1900, drops_after: 3s }
+
+test "a photograph that the money couldn't finish on dropped calls waits for the link to recover" {
+  set_time_limit(120s)
+  in_the_field(settings, () => {
+    Field.set(:handset, dropping)
+    enqueue("photo a.jpg --within 1h", 1_000_000)
+    enqueue("draft story --within 2m", 6000)
+    keeper = start_keeper()
+    pass_minutes(each(5, 20))
+    expect has_arrived("story", 6000) and cents_billed() == 300
+
+    Field.set(:handset, Conditions {})
+    pass_minutes(55)
+    stop(keeper)
+    expect printed_by("ledger").contains("1,000,000  met") and cents_billed() <= 1650
+  })
+}
+
+test "a photograph that the money couldn't finish on a slow link only fills a check-in's call" {
+  in_the_field(Carrier.handset.settings(for_work: 9), () => {
+    Field.set(:handset, Conditions { speed: 200 })
+    enqueue("photo a.jpg --within 25m", 200_000)
+    check_in_now("All well")
+    keeper = start_keeper()
+    pass_minutes(10)
+    stop(keeper)
+    expect units_billed(:handset) == [3] and Field.bills()[0].bytes > 10_000
+  })
+}
+
+test "a photograph is still delivered on calls that drop, if the money covers them" {
+  in_the_field(settings, () => {
+    Field.set(:handset, Conditions { drops_after: 8s })
+    enqueue("photo a.jpg --within 1m", 100_000)
+    keeper = start_keeper()
+    pass_minutes(3)
+    stop(keeper)
+    expect has_arrived("a.jpg", 100_000) and printed_by("ledger").contains("missed by")
+  })
+}
