@@ -50,3 +50,31 @@ test "a photograph is still delivered on calls that drop, if the money covers th
     expect has_arrived("a.jpg", 100_000) and printed_by("ledger").contains("missed by")
   })
 }
+
+type Speed = Int where 200 <= it <= 2000
+type Seconds = Int where 2 <= it <= 55
+
+test "however poor the link, work that the money covers arrives, and other work costs two calls" (
+  speed: Speed,
+  lasts: Seconds?,
+  is_draft: Bool,
+) {
+  set_time_limit(120s)
+
+  // The money buys eight minutes, or eight calls that drop. This takes half of it, or twice.
+  (minimums, is_covered) = each((4, true), (16, false))
+  size = speed * (lasts else 60) * minimums
+  in_the_field(Carrier.handset.settings(for_work: 12), () => {
+    Field.set(:handset, Conditions {
+      speed,
+      drops_after: lasts.map(time => 1s * time) else forever,
+    })
+
+    enqueue("{if is_draft { "draft" } else { "photo" }} work --within 0s", size)
+    keeper = start_keeper()
+    pass_minutes(9)
+    stop(keeper)
+    expect has_arrived("work", size) == is_covered
+    if not is_covered { expect cents_billed() <= 300 }
+  })
+}
