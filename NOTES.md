@@ -16,7 +16,8 @@
 3. Every call is charged in whole billing units, and at least its minimum, even if it drops or the
    keeper crashes.
 4. A paid link with nothing left to send is closed before its next unit begins.
-5. I never pay an expensive link for a routine item, and I do for a deadline that needs it.
+5. I never pay an expensive link for a routine item, and I do for a deadline that needs it, if the
+   money would finish it on calls like the latest ones.
 6. Nothing leaves my outbox, or shows as delivered, until the desk has confirmed every byte.
 7. A broken transfer resumes where it stopped.
 8. My dialer always gets its chance to put the line down before the next unit begins.
@@ -75,6 +76,9 @@
 - After two calls fail with work to do, a link's speed is taken to be what they got through, over
   their time with dials and rests, until it has worked for a minute or ten have passed. Calls that
   got nothing through only count so on a cheap link, and only until it gets something through.
+- A call that stalls or is garbled counts as dropped, whatever it was dialed for. One that drops
+  with none of her items in flight is taken to have had the link's speed. An unanswered dial isn't a
+  call, and a restart forgets them all. A slow call's speed counts even if it's the only one.
 - A cheap link that has failed is tried again, even for an item that an expensive call is sending.
 - Routine items are paid for only on the cheapest cheap link that's working and can be afforded.
 - An idle call stays open for the time that's already charged, in case more work comes. A unit
@@ -115,8 +119,8 @@
   longer reply that it passes goes on paying for the call.
 - An urgent reply that the money can't finish buys nothing, even on a cheap link.
 - Replies, and asking, leave each queued deadline and check-in the money and the data for a new
-  call, even if it's late or its link has no signal. If the money is that tight, the deadline goes
-  first.
+  call, even if it's late, or its link has no signal or keeps dropping. If the money is that tight,
+  the deadline goes first.
 - For an urgent reply, a link whose calls have been failing gives way to one whose calls haven't. A
   cheap one is still tried, if the money covers both. A dial is given up if a cheaper link turns up.
 - A reply's dial goes on, at the replies' cost, if a check-in or a deadline has come to need it. A

@@ -57,6 +57,12 @@ estimates decide:** the dial, three seconds for each item, and the bytes at the 
 lately measured, or else as set, with no margin. If they're wrong, a deadline can still be missed.
 A deadline also passes lost work on a cheap link if that meets it and spares an expensive call.
 
+A draft or a photograph buys nothing on an expensive link unless the money would finish it on calls
+like the latest ones. That's at the speed last measured, or **after two dropped calls,** on calls of
+their average length and bytes, each with its minimum. It still fills paid time. It's judged afresh
+**ten minutes** after the last drop or measurement, or as soon as a call outlasts both of those that
+dropped. Check-ins try regardless.
+
 An item whose deadline you put off still fills paid time, but buys another unit only if its new
 deadline needs it: if it can't wait, or the money or the data wouldn't stretch to a later call.
 
@@ -100,6 +106,8 @@ rests from replies and asking, but not from your items.
   minimum, that can be a second, which may be too little to sign in.
 - A deadline waits until the last safe moment for the link that it counts on. If that link doesn't
   answer, only `deadline_margin` is left for a slower one.
+- Work can wait out those ten minutes, and miss its deadline, on a link that has already recovered.
+  If the link hasn't, work that can't wait may buy two more calls each time to find that out.
 - Only the keeper knows when a call's paid time ends. While it's frozen the call runs on, and the
   carrier's extra units can break into the reserve or pass either budget.
 - Work that fills a call keeps no data for later deadlines, and can use all but `check_in_bytes`.

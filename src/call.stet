@@ -38,6 +38,7 @@ pub type LiveCall {
   pub fetching: Id? = none,
   pub readonly bytes_used: Size = 0,
   pub has_delivered_bytes: Bool = false,
+  pub new_bytes: Int = 0,  // of items and replies, which it has found the other end to have gained
   pub transfer: Transfer,
   pub fetcher: Fetcher,
   heard_at: MonotonicTime = MonotonicTime.distant_past(),  // when the desk last finished an answer

@@ -274,10 +274,8 @@ fn Keeper.hear_news(edit self, at: Size, news: News) {
 
   match news {
     :progress(item, confirmed) => {
-      if confirmed > @books.past.bytes_confirmed(item) {
-        @lines[at].note_progress(Clock.monotonic())
-      }
-
+      gained = confirmed - @books.past.bytes_confirmed(item)
+      if gained > 0 { @lines[at].note_progress(gained, Clock.monotonic()) }
       @books.note_progress(item.id, confirmed)
     }
     :delivered(item) => @finish_item(at, item)
@@ -294,8 +292,11 @@ fn Keeper.finish_item(edit self, at: Size, offered: Item) {
   claim before Books.note_delivery(_, delivery) { delivery.item.id == offered.id }
   claim before Outbox.remove(_, id) { id == offered.id and Books.note_delivery returned _ }
 
-  @lines[at].note_progress(Clock.monotonic())
-  if @books.past.deliveries.has(offered.id) { return }  // Another call confirmed it first.
+  // Another call may have confirmed it first.
+  is_recorded = @books.past.deliveries.has(offered.id)
+  gained = if is_recorded { 0 } else { offered.size - @books.past.bytes_confirmed(offered) }
+  @lines[at].note_progress(gained, Clock.monotonic())
+  if is_recorded { return }
 
   // She may have changed its deadline since it was offered.
   var item = copy offered

@@ -160,7 +160,7 @@ fn Keeper.keep_piece(edit self, at: Size, piece: Piece) {
     return @set_reply_aside(reply.id, "it can't be saved: {e}")
   }
 
-  if saved > fetched { @lines[at].note_progress(Clock.monotonic()) }
+  if saved > fetched { @lines[at].note_progress(saved - fetched, Clock.monotonic()) }
   @note_fetched(reply, saved, @lines[at].link.name)
 }
 

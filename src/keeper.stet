@@ -433,6 +433,7 @@ fn Keeper.route(self, at: Size) -> Route {
     link: line.link,
     stage: line.stage(now),
     speed: line.speed(now),
+    record: line.record(now),
     failures: line.recent_failures(now),
     bytes_used: @bytes_used(line),
     hang_up_time: @settings.hang_up_time,

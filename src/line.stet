@@ -3,7 +3,7 @@
 import ./call { LiveCall }
 import ./config { Link }
 import ./ledger
-import ./planner { Stage }
+import ./planner { CallLength, Record, Stage }
 
 // Conditions change, so a measured speed or a failure only counts for this long.
 const memory = 10m
@@ -21,6 +21,9 @@ const steady_time = 1m
 // dials and rests.
 data BadSpell { calls: Size = 0, bytes: Int = 0, time: Duration = 0s }
 
+// An answered call that the keeper didn't choose to end.
+data Drop { length: CallLength, bytes: Int }
+
 pub type Line {
   pub readonly link: Link,
   pub has_signal: Bool? = none,  // none until the first probe has ended
@@ -36,6 +39,8 @@ pub type Line {
   replies_resting_until: MonotonicTime = MonotonicTime.distant_past(),
   measured: (Int, MonotonicTime)? = none,
   bad_spell: BadSpell = BadSpell {},
+  drops: List<Drop> = [],  // the last two at most
+  dropped_at: MonotonicTime = MonotonicTime.distant_past(),
 }
 
 pub fn Line.new(link: Link) -> Line { Line { link } }
@@ -51,16 +56,37 @@ pub fn Line.stage(self, now: MonotonicTime) -> Stage {
 }
 
 pub fn Line.speed(self, now: MonotonicTime) -> Int {
-  while_up = if @measured is some((speed, at)) and now - at < memory { speed } else { @link.speed }
+  while_up = @measured_speed(now) else @link.speed
   min(while_up, @speed_over_bad_spell(now) else while_up)
 }
 
+fn Line.measured_speed(self, now: MonotonicTime) -> Int? {
+  if @measured is some((speed, at)) and now - at < memory { speed } else { none }
+}
+
+// Two drops set the pattern, until a call outlasts them both.
+pub fn Line.record(self, now: MonotonicTime) -> Record {
+  is_outlasted = @call?.answered_at is some(at) and @outlasts_drops(now - at)
+  if @drops is [one, other] and @has_dropped_lately(now) and not is_outlasted {
+    // A call's last bytes are only confirmed on the next, so the first may seem worse than it was.
+    as_other = other.bytes * min(one.length, other.length).ms() / other.length.ms()
+    return :dropping((one.length + other.length) / 2, (max(one.bytes, as_other) + other.bytes) / 2)
+  }
+
+  :steady(@measured_speed(now) else return :unknown)
+}
+
+fn Line.outlasts_drops(self, length: Duration) -> Bool { @drops.all(drop => length > drop.length) }
+
+fn Line.has_dropped_lately(self, now: MonotonicTime) -> Bool { now - @dropped_at < memory }
+
 // A link that keeps failing is only as quick as its calls have been all told. An expensive one that
 // got nothing through is left out, or it would seem so slow that it's dialed days before a
-// deadline.
+// deadline. So is one whose drops no longer count against its price.
 fn Line.speed_over_bad_spell(self, now: MonotonicTime) -> Int? {
   BadSpell { calls, bytes, time } = @bad_spell
-  if calls < 2 or not @has_failed_lately(now) or (bytes == 0 and not @link.is_cheap) { return none }
+  if calls < 2 or not @has_failed_lately(now) { return none }
+  if not @link.is_cheap and (bytes == 0 or not @has_dropped_lately(now)) { return none }
   max(bytes * 1000 / time.ms(), 1)
 }
 
@@ -78,11 +104,12 @@ pub fn Line.rests_from_replies(self, now: MonotonicTime) -> Bool { now < @replie
 pub fn Line.is_not_answering(self) -> Bool { @unanswered_dials >= 2 and @call?.answered_at is none }
 
 // One end has bytes that it didn't have, so the link works.
-pub fn Line.note_progress(edit self, now: MonotonicTime) {
+pub fn Line.note_progress(edit self, bytes: Int, now: MonotonicTime) {
   (@failures, @wasted_calls, @wasted_reply_calls, @unanswered_asks) = (0, 0, 0, 0)
   @replies_resting_until = now
   if edit @call is some(live) {
     live.has_delivered_bytes = true
+    live.new_bytes += bytes
     is_steady = live.answered_at is some(at) and now - at >= steady_time
     if is_steady or @bad_spell.bytes == 0 { @bad_spell = BadSpell {} }
     if live.transfer.take_speed_sample() is some(speed) { @measured = (speed, now) }
@@ -91,7 +118,7 @@ pub fn Line.note_progress(edit self, now: MonotonicTime) {
 
 // The answer is all that a call to ask was for. Any other has yet to do its job.
 pub fn Line.note_ask_answered(edit self, now: MonotonicTime) {
-  if @call is some(live) and live.paid_for is :ask { @note_progress(now) }
+  if @call is some(live) and live.paid_for is :ask { @note_progress(0, now) }
 }
 
 fn nth_rest(schedule: [Duration], count: Size) -> Duration {
@@ -107,12 +134,31 @@ fn Line.rest_from_replies(edit self, is_wasted: Bool, now: MonotonicTime) {
   }
 }
 
+fn Line.note_length(edit self, live: LiveCall, length: Duration, now: MonotonicTime) {
+  if live.ending is some(:hung_up) {
+    if @outlasts_drops(length) { @drops = [] }
+    return
+  }
+
+  // A call that dropped with nothing to send only shows how long they last.
+  speed = @measured_speed(now) else @link.speed
+  is_idle = live.transfer.waiting_since() is none
+  bytes = if is_idle { speed * length.ms() / 1000 } else { live.new_bytes }
+  drop = Drop { length: max(length, 1ms), bytes }
+  @drops = if @has_dropped_lately(live.dialed_at) { @drops.last_items(1) + [drop] } else { [drop] }
+  @dropped_at = now
+}
+
 // Ends the call, and returns its bill. `booked` is the ledger's entry for it.
 pub fn Line.end_call(edit self, booked: ledger.Call, now: MonotonicTime) -> ledger.Call {
   live = @call.take() else panic("only a call that was dialed can end")
   bill = live.bill(booked, @link.tariff, now)
   @probe_at = now
-  if live.answered_at is not none { @unanswered_dials = 0 }
+  if live.answered_at is not none {
+    @unanswered_dials = 0
+    @note_length(live, bill.length, now)
+  }
+
   is_wasted = bill.cost() > 0 and not live.has_delivered_bytes
   if live.ending is some(:hung_up) {
     // An ask can run out of time on a link that works, so this doesn't count against her items.

@@ -78,7 +78,7 @@ test "calls that waste money are spaced far apart, until one delivers something"
   }
 
   line.dial(["CONNECT\n"], now)
-  line.note_progress(now)
+  line.note_progress(1, now)
   _ = line.end_call(booked, now)
   expect line.rest(now) == 5s
 }
@@ -126,4 +126,56 @@ test "a free call to ask that runs out of time only rests the link from replies"
     expect line.replies_resting_until == now + rest
     expect line.stage(now) is :idle and line.recent_failures(now) == 0
   }
+}
+
+// Makes a call that has an offer unanswered when it ends.
+fn Line.carry(
+  edit self,
+  bytes: Int,
+  from: MonotonicTime,
+  length: Duration,
+  ending: ledger.Outcome?,
+) {
+  @dial(["CONNECT\n"], from)
+  @note_progress(bytes, from)
+  if edit @call is some(live) {
+    _ = live.transfer.next_request(story, 1000, from)
+    live.ending = ending
+  }
+
+  _ = @end_call(booked, from + length)
+}
+
+test "two drops are judged by for ten minutes, and then it takes two more" {
+  now = Clock.monotonic()
+  var line = Line.new(satellite)
+  for start in [now, now + 11m] {
+    line.carry(each(0, 1500), start, 2s, none)
+    expect line.record(start + 2s) is :unknown
+    line.carry(3000, start + 56s, 4s, each(none, ledger.Outcome.stalled))
+    expect line.record(start + 11m - 1ms) == :dropping(3s, 2250)
+    expect line.record(start + 11m) is :unknown and line.speed(start + 11m) == 1000
+  }
+}
+
+test "a call that drops while it's idle is taken to have had the link's speed" {
+  now = Clock.monotonic()
+  var line = Line.new(satellite)
+  for _ in 0..2 {
+    line.dial(["CONNECT\n"], now)
+    _ = line.end_call(booked, now + 5s)
+  }
+
+  expect line.record(now + 5s) == :dropping(5s, 5000)
+}
+
+test "only a call that outlasts both drops shows that the link has recovered" {
+  now = Clock.monotonic()
+  var line = Line.new(satellite)
+  for length in [4s, 2s] { line.carry(1000, now, length, none) }
+  line.carry(1000, now, 4s, :hung_up)
+  line.dial(["CONNECT\n"], now)
+  expect line.record(now + 4s) is :dropping(_, _) and line.record(now + 5s) is :unknown
+  line.carry(1000, now, 5s, :hung_up)
+  expect line.record(now + 5s) is :unknown
 }

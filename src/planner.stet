@@ -1,6 +1,6 @@
 // Decides which links are worth paying for just now, and what each should carry. It uses no ports,
 // and is asked again whenever anything changes.
-import ./config { HangUpTime, Link }
+import ./config { HangUpTime, Link, Speed }
 import ./fetcher
 import ./item { Kind }
 import ./ledger { Purpose, purpose_of }
@@ -25,11 +25,20 @@ pub type Unanswered =
   | work(job: Size?)   // it's no longer a job if it was canceled, set aside or delivered meanwhile
   | reply(job: Size?)  // none for a page of the list
 
+// What a link's latest calls have been like.
+pub type Record =
+  | unknown
+  | steady(speed: Speed)
+  | dropping(length: CallLength, bytes: Size)  // what each has lasted, and got through
+
+pub type CallLength = Duration where it >= 1ms
+
 // A link as it is now. A job is named by its position in the list.
 pub data Route {
   link: Link,
   stage: Stage,
   speed: Int,  // as lately measured, or else from the settings
+  record: Record = :unknown,
   failures: Size = 0,  // its recent calls that went wrong since it last delivered any bytes
   bytes_used: Int = 0,  // leaving out those in flight, which are still in their job's `bytes_left`
   units_bought: Int = 0,  // for the current call
@@ -190,6 +199,34 @@ fn Route.can_finish(self, job: Job, load: Load, funds: Funds) -> Bool {
   @can_carry(job) and has_room and @quote(load, extra_time) <= funds.for_job(job)
 }
 
+// Says whether the job is work that the money wouldn't finish on an expensive link, if its calls
+// went on like the latest ones. An open call may seem to be behind by its chunks in flight.
+fn Route.would_strand(self, job: Job, funds: Funds) -> Bool {
+  claim if has_money_to_end(self, job, funds) { not result }
+
+  if @link.is_cheap or job.kind is :check_in { return false }
+  tariff = @link.tariff
+  so_far = if @stage is :online(elapsed) { elapsed - transfer.target_delay } else { time_per_job }
+  units = match @record {
+    :unknown => return false
+    :steady(speed) => {
+      sending = Duration.from_ms((job.bytes_left * 1000).ceil_div(speed))
+      tariff.units_for(so_far + sending + @hang_up_time)
+    }
+    :dropping(_, 0) => return true
+    :dropping(length, bytes) => {
+      // What the latest calls got through already allows for their round trips.
+      used = if @stage is :online(_) { max(so_far.ms(), 0) } else { 0 }
+      time = used + (job.bytes_left * length.ms()).ceil_div(bytes)
+      whole_calls = max(time - 1, 0) / length.ms()
+      last_call = Duration.from_ms(time - whole_calls * length.ms())
+      whole_calls * tariff.units_for(length) + tariff.units_for(last_call)
+    }
+  }
+
+  tariff.unit_price * (units - @units_bought) > funds.for_work
+}
+
 // Says whether the link has the money and the data for this job, if it sent nothing else.
 fn Route.can_deliver(self, at: Size, job: Job, funds: Funds) -> Bool {
   not @would_cut_short(at, job) and @can_finish(job, Load {}.plus(job), funds)
@@ -271,6 +308,7 @@ fn best_route(
 
     load = loads[at].plus(job)
     if route.would_cut_short(position, job) or not route.can_finish(job, load, funds) { continue }
+    if route.would_strand(job, funds) { continue }
     lateness = max(route.time_needed(load) - due_in, 0s)
 
     // One failure isn't a reason to be later still.
@@ -372,6 +410,7 @@ fn standing_of(
       and due_in.micros() < far_future {
     every other, route in routes {
       not can_afford(route, with_job(timely_loads[other], job), job.kind, funds)
+        or not has_money_to_end(route, job, funds)
         or not is_in_time(route, with_job(timely_loads[other], job), job)
     }
   }

@@ -364,6 +364,27 @@ test "a paid call that should be in time isn't left for a link that's only a lit
   expect payers([draft(each(105s, 152s))], [call, quick]) == "quick 0"
 }
 
+test "work on an expensive link is priced on calls like the latest, each with its minimum" {
+  (record, price) = each(
+    (Record.steady(100), Money.units(1700)),
+    (:dropping(10s, 10_000), 20),
+    (:dropping(170s, 48_000), 8),
+    (:dropping(1h, 3_600_000), 2),
+  )
+
+  poor = Route { ..satellite, record }
+  expect payers([draft(0s)], [poor], for_work: price) == "satellite 0"
+  expect payers([draft(0s)], [poor], for_work: price - 0.01) == ""
+}
+
+test "calls that get nothing through stop neither a check-in, a cheap link nor the filling of time" {
+  record = Record.dropping(3s, 0)
+  expect payers([check_in(0s)], [Route { ..satellite, record }]) == "satellite 0"
+  expect payers([draft(0s)], [Route { ..mobile, record }]) == "mobile 0"
+  expect orders([draft(0s)], [Route { ..on_satellite, record }])
+    == [Order { payer: none, cargo: 0 }]
+}
+
 const warning = ReplyJob { is_urgent: true, size: 1000, bytes_left: 1000 }
 const query = ReplyJob { ..warning, is_urgent: false }
 const notes = ReplyJob { is_urgent: false, size: 200_000, bytes_left: 200_000 }
@@ -449,7 +470,8 @@ test "an urgent reply dials the cheapest link that works, if the money would fin
 test "a reply leaves the money that a deadline needs, even on a link with no signal" {
   // Only the satellite has the data for the draft, which costs 2.00 there.
   small = Route { ..mobile, link: Link { ..mobile.link, allowance: 50_000 } }
-  routes = [each(satellite, Route { ..satellite, stage: :unusable }), small]
+  dropping = Route { ..satellite, record: :dropping(3s, 0) }
+  routes = [each(satellite, Route { ..satellite, stage: :unusable }, dropping), small]
   jobs = [draft(each(0s, 48h))]
   expect reply_order(jobs, [warning], routes, 2, for_work: 2.04).payer is none
   expect reply_order(jobs, [warning], routes, 2, for_work: 2.05).payer == 0

@@ -17,7 +17,8 @@ pub proof fn deadlines_get_a_call(
   // The check-ins and earlier deadlines may go first on that link, so they count too.
   require routes.has(affordable),
     can_afford(affordable, due_work(jobs[..=at]), jobs[at].kind, funds),
-    has_data_to_end(affordable, at, jobs[at])
+    has_data_to_end(affordable, at, jobs[at]),
+    has_money_to_end(affordable, jobs[at], funds)
 
   claim if plan(jobs, routes, funds, margin) returns planned {
     planned.urgent[at] is some(this)
@@ -200,6 +201,30 @@ spec fn has_data_to_end(route: Route, at: Int, job: Job) -> Bool {
     or route.bytes_used + chunk_traffic(route, job.bytes_left) + extra <= allowance
 }
 
+// If the job is work and the link is expensive, the money would finish it on calls like the latest.
+spec fn has_money_to_end(route: Route, job: Job, funds: Funds) -> Bool {
+  opaque
+  if route.link.is_cheap or job.kind is :check_in { return true }
+  units = match route.record {
+    :unknown => return true
+    :steady(speed) => units_in(route, other_time(route) + sending_time(alone(job), speed))
+    :dropping(_, 0) => return false
+    :dropping(length, bytes) => {
+      used = if route.stage is :online(elapsed) { max(elapsed.ms() - 4000, 0) } else { 0 }
+      time = used + (job.bytes_left * length.ms()).ceil_div(bytes)
+      calls = max(time - 1, 0) / length.ms()
+      calls * units_in(route, length.micros())
+        + units_in(route, (time - calls * length.ms()) * 1000)
+    }
+  }
+
+  route.link.tariff.unit_price * (units - route.units_bought) <= funds.for_work
+}
+
+spec fn units_in(route: Route, length: Int) -> Int {
+  max(length.ceil_div(route.link.tariff.unit.micros()), route.link.tariff.minimum_units)
+}
+
 spec fn chunk_traffic(route: Route, bytes: Int) -> Int {
   bytes + 72 * (bytes / max(min(route.link.speed, 262_144), 256))
 }
@@ -232,7 +257,8 @@ spec fn is_served(
   every route in routes {
     if cannot_wait(job, routes, funds, margin)
         and can_afford(route, work, job.kind, funds)
-        and has_data_to_end(route, at, job) {
+        and has_data_to_end(route, at, job)
+        and has_money_to_end(route, job, funds) {
       given is some(best)
         and best < routes.size
         and can_start(routes[best], job, funds)
@@ -261,6 +287,7 @@ spec fn is_no_better(
   work = with_job(loads.get(other) else Load {}, job)
   not can_afford(route, work, job.kind, funds)
     or not has_data_to_end(route, position, job)
+    or not has_money_to_end(route, job, funds)
     or (chosen is some(best)
       and best < routes.size
       and best < loads.size

@@ -62,8 +62,9 @@ test "however poor the link, work that the money covers arrives, and other work 
   set_time_limit(120s)
 
   // The money buys eight minutes, or eight calls that drop. This takes half of it, or twice.
-  (minimums, is_covered) = each((4, true), (16, false))
-  size = speed * (lasts else 60) * minimums
+  // A simulated drop loses the chunk that's arriving, and a second goes on the offer.
+  (is_covered, seconds) = (each(true, false), lasts else 60)
+  size = if is_covered { max(speed * (seconds - 1) - 4000, 0) * 4 } else { speed * seconds * 16 }
   in_the_field(Carrier.handset.settings(for_work: 12), () => {
     Field.set(:handset, Conditions {
       speed,

@@ -71,7 +71,8 @@ fn spare_for_replies(jobs: [Job], planned: Plan, routes: [Route], funds: Funds) 
   claim result.money <= funds.for_replies
 
   now = planned.standings
-  later = plan(jobs, routes.map(route => route.between_calls()), funds, 0s).standings
+  recovered = routes.map(route => Route { ..route.between_calls(), record: :unknown })
+  later = plan(jobs, recovered, funds, 0s).standings
   var for_check_ins: Money = 0, for_work: Money = 0, if_delayed: Money = 0, shares = List<Share>()
   for link, route in routes {
     due = load_of(jobs, (at, job) => job.kind is :check_in and counts_on(link, now[at], later[at]))

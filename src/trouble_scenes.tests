@@ -81,7 +81,11 @@ test "a desk that never answers doesn't drain the budget" {
     write_file("news", "a file, where the desk needs a folder")
     enqueue("draft story --within 0s", 2000)
     keeper = start_keeper()
-    pass_minutes(15)
+    pass_minutes(10)
+    expect units_billed(:satellite) == [2, 2]
+
+    // The link is then judged afresh, and its rests go on growing.
+    pass_minutes(20)
     expect units_billed(:satellite) == [2, 2, 2, 2] and cents_spent() == 800
     stop(keeper)
   })
