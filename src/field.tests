@@ -84,6 +84,7 @@ pub data Conditions {
   speed: Int? = none,  // at 0, the dialer stops reading
   drops_after: Duration = forever,
   garbles_after: Duration = forever,
+  fades_at_done: Bool = false,  // the desk's first DONE is lost, with the call and the signal
   hangs_up_in: Duration = 0s,  // how long the dialer takes to put the line down, from SIGTERM
 }
 
@@ -113,9 +114,15 @@ pub shared port Field = Carriers {
   answer_ask,
   put_down,
   bills,
+  save,
+  saves,
 }
 
-pub type Carriers { links: Map<Carrier, Conditions> = Map(), calls: List<Bill> = [] }
+pub type Carriers {
+  links: Map<Carrier, Conditions> = Map(),
+  calls: List<Bill> = [],
+  saved_at: Map<Text, MonotonicTime> = Map(),
+}
 
 pub fn Carriers.new() -> Carriers { Carriers {} }
 pub fn Carriers.set(edit self, carrier: Carrier, to: Conditions) { @links[carrier] = to }
@@ -142,6 +149,13 @@ pub fn Carriers.answer_ask(edit self, call: Size, now: MonotonicTime) {
   @calls[call].answered_ask_at = now
 }
 
+pub fn Carriers.save(edit self, confirmation: Text, now: MonotonicTime) {
+  _ = @saved_at.get_or_insert(confirmation, now)
+}
+
+// Returns when the desk first had each item, whatever the keeper heard.
+pub fn Carriers.saves(self) -> List<MonotonicTime> { @saved_at.values() }
+
 pub fn Carriers.put_down(edit self, call: Size, now: MonotonicTime) {
   @calls[call].to = now
   @calls[call].was_put_down = true
@@ -164,6 +178,14 @@ SlowLink is Stdout {
 
   fn write_unbuffered(self, bytes: [u8], more_ms: Int) -> Stdout.write_unbuffered {
     if bytes.starts_with("NEWS ") { Field.answer_ask(@call, Clock.monotonic()) }
+    if bytes.starts_with("DONE ") {
+      Field.save(bytes.utf8_lossy(), Clock.monotonic())
+      if Field.conditions(@carrier).fades_at_done {
+        Field.set(@carrier, Conditions { has_signal: false })
+        return :canceled
+      }
+    }
+
     var rest = bytes
     while not rest.is_empty() {
       var size = rest.size
