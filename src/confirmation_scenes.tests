@@ -36,3 +36,42 @@ test "after a lost confirmation, the editors still have the next check-in within
     expect Field.saves().size == 2 and printed_by("ledger").count(" check-in-") == 2
   })
 }
+
+type Seconds = Int where 1 <= it <= 100
+type Mobile = works | fades | is_gone
+
+// After a pause, the mobile link changes, and she may check in or restart the keeper.
+data Spell { pause: Seconds, mobile: Mobile, checks_in: Bool, restarts: Bool }
+type Spells = List<Spell> where it.size <= 4
+
+test "whichever confirmations are lost, the editors never wait longer than the interval" (
+  spells: Spells,
+) {
+  set_time_limit(120s)
+
+  // The margin leaves time for a restart, or for a dial to a link that has just gone.
+  in_the_field(settings.replace(`"5s"`, `"20s"`), () => {
+    Field.set(:handset, Conditions {})
+    var keeper = start_keeper()
+    for at, spell in spells {
+      wait(1s * spell.pause)
+      Field.set(:cellular, Conditions {
+        has_signal: spell.mobile is not :is_gone,
+        fades_at_done: spell.mobile is :fades,
+      })
+
+      if spell.checks_in {
+        expect run_command("field check-in 'number {at}'").exit_code == 0
+      }
+
+      if spell.restarts {
+        stop(keeper)
+        keeper = start_keeper()
+      }
+    }
+
+    pass_minutes(5)
+    stop(keeper)
+    expect longest_wait() <= 2m
+  })
+}
