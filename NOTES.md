@@ -30,6 +30,7 @@
 13. A reply never costs me a check-in or a deadline that the keeper estimates it could meet.
 14. The keeper only dials just to ask on a cheap link, and only with `ask_every` set.
 15. Within one run, it never dials just to ask sooner than `ask_every` after the last answered ask.
+16. A lost confirmation never puts off my next check-in.
 
 ## Other rules
 - Check-ins go first, then items by deadline, and then routine drafts and photographs, oldest first.

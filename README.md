@@ -45,6 +45,11 @@ until it can go. A link whose last two dials went unanswered doesn't hold up the
 None of a check-in is sent on a link whose data can't finish it, even in paid time.
 That's an estimate, so on a link far slower than its settings one can be begun and then left.
 
+The interval runs from the last check-in's confirmation. But if the desk already had it, as after a
+lost confirmation, or if it's over ten seconds since the desk said that it didn't, the keeper can't
+know when it arrived. The interval then runs from when it was written, unless that would make the
+next one due sooner than it already was.
+
 If a link has no call open, and lacks the money or the data to send the rest of a check-in alone on
 a new one, you're told so, signal or not: `sat has too little money left for NAME`, or `data` if
 only that's short. `check-in` prints these lines for the new one, `outbox` for all, and `run` logs

@@ -102,7 +102,7 @@ pub fn LiveCall.hear(edit self, bytes: [u8], now: MonotonicTime) -> List<Event> 
 // The desk has said DONE for each item that these events deliver.
 spec fn are_confirmed(events: [Event]) -> Bool {
   every event in events {
-    if event is :news(:delivered(item)) { wire.parse_response returned some(:done(item.id)) }
+    if event is :news(:delivered(item, _)) { wire.parse_response returned some(:done(item.id)) }
   }
 }
 

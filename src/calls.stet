@@ -258,7 +258,9 @@ fn Keeper.transmit(edit self, at: Size, bytes: [u8], traffic: Size, room: Int) {
 }
 
 fn Keeper.hear(edit self, at: Size, bytes: [u8]) {
-  claim before Keeper.finish_item(_, _, item) { wire.parse_response returned some(:done(item.id)) }
+  claim before Keeper.finish_item(_, _, item, _) {
+    wire.parse_response returned some(:done(item.id))
+  }
 
   for event in @live(at).hear(bytes, Clock.monotonic()) {
     match event {
@@ -270,7 +272,9 @@ fn Keeper.hear(edit self, at: Size, bytes: [u8]) {
 }
 
 fn Keeper.hear_news(edit self, at: Size, news: News) {
-  claim before Keeper.finish_item(_, _, item) { news == :delivered(item) }
+  claim before Keeper.finish_item(_, _, item, may_be_earlier) {
+    news == :delivered(item, may_be_earlier)
+  }
 
   match news {
     :progress(item, confirmed) => {
@@ -278,7 +282,7 @@ fn Keeper.hear_news(edit self, at: Size, news: News) {
       if gained > 0 { @lines[at].note_progress(gained, Clock.monotonic()) }
       @books.note_progress(item.id, confirmed)
     }
-    :delivered(item) => @finish_item(at, item)
+    :delivered(item, may_be_earlier) => @finish_item(at, item, may_be_earlier)
     :rejected(item) => {
       @books.note_progress(item.id, 0)
       if not @backlog.deserves_retry(item.id) { @set_aside(item, "it arrived damaged twice") }
@@ -288,8 +292,11 @@ fn Keeper.hear_news(edit self, at: Size, news: News) {
   }
 }
 
-fn Keeper.finish_item(edit self, at: Size, offered: Item) {
-  claim before Books.note_delivery(_, delivery) { delivery.item.id == offered.id }
+fn Keeper.finish_item(edit self, at: Size, offered: Item, may_be_earlier: Bool) {
+  claim before Books.note_delivery(_, delivery) {
+    delivery.item.id == offered.id and delivery.may_be_earlier == may_be_earlier
+  }
+
   claim before Outbox.remove(_, id) { id == offered.id and Books.note_delivery returned _ }
 
   // Another call may have confirmed it first.
@@ -303,9 +310,10 @@ fn Keeper.finish_item(edit self, at: Size, offered: Item) {
   if @backlog.position(item.id) is some(job) { item = @backlog.items[job] }
   item.deadline = check_ins.deadline(item, @check_in_due())
   @backlog.remove(item.id)
-  @books.note_delivery(Delivery { item, link: @lines[at].link.name, at: Clock.now() })
+  link = @lines[at].link.name
+  @books.note_delivery(Delivery { item, link, at: Clock.now(), may_be_earlier })
   @outbox.remove(item.id)
-  say("{@lines[at].link.name}: delivered {item.name}")
+  say("{link}: delivered {item.name}")
 }
 
 // The item stays in the outbox, and is tried again if it's queued again or the keeper restarts.

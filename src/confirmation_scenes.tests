@@ -75,3 +75,16 @@ test "whichever confirmations are lost, the editors never wait longer than the i
     expect longest_wait() <= 2m
   })
 }
+
+test "a check-in whose first call dropped before it arrived counts from its arrival" {
+  in_the_field(settings, () => {
+    Field.set(:cellular, Conditions { speed: 0, drops_after: 2s })
+    expect run_command("field check-in fine").exit_code == 0
+    keeper = start_keeper()
+    wait(10s)
+    Field.set(:cellular, Conditions {})
+    wait(20s)
+    stop(keeper)
+    expect Field.bills().size == 2 and printed_by("outbox").ends_with("T09:02:19Z.\n")
+  })
+}

@@ -85,7 +85,7 @@ pub data Conditions {
   drops_after: Duration = forever,
   garbles_after: Duration = forever,
   fades_at_done: Bool = false,  // the desk's first DONE is lost, with the call and the signal
-  hangs_up_in: Duration = 0s,  // how long the dialer takes to put the line down, from SIGTERM
+  hangs_up_in: Duration = 0s,   // how long the dialer takes to put the line down, from SIGTERM
 }
 
 // An answered call, as its carrier saw it.

@@ -5,7 +5,21 @@ import ./ledger { Call, Ledger }
 import ./reply { Replies, Reply }
 
 // The desk has confirmed that it has all of this item.
-pub data Delivery is Json { item: Item, link: Text, at: Moment }
+pub data Delivery is Json {
+  item: Item,
+  link: Text,
+  at: Moment,
+  may_be_earlier: Bool = false,  // the desk may have had it since any time after it was queued
+}
+
+// Returns when to count the editors' wait from, once this check-in has been confirmed.
+fn Delivery.contact(self, last_contact: Moment?) -> Moment? {
+  if not @may_be_earlier { return @at }
+
+  // If the clock has been set back since it was written, that time says nothing.
+  written = @item.queued_at
+  if written > @at { last_contact } else { max(last_contact else written, written) }
+}
 
 pub type Entry =
   | began(at: Moment)               // the keeper ran for the first time
@@ -22,7 +36,8 @@ pub type History {
   pub readonly deliveries: Map<Id, Delivery> = Map(),
   pub readonly progress: Map<Id, Size> = Map(),
   pub readonly replies: Replies = Replies.new(),
-  // When the editors last had a check-in, or else when the keeper first ran.
+  // When the editors last had a check-in, or the earliest that they may have. Before the first,
+  // it's when the keeper first ran.
   pub readonly last_contact: Moment? = none,
 }
 
@@ -30,6 +45,14 @@ pub fn History.new() -> History { History { ledger: Ledger.new() } }
 
 // Returns false if the entry can't follow the earlier ones.
 pub fn History.apply(edit self, entry: Entry) -> Bool {
+  // A check-in that may have arrived earlier never brings the next one forward, and never buys more
+  // time than it would have by arriving as soon as it was written.
+  claim if entry is :delivered(delivery)
+      and delivery.may_be_earlier
+      and old @last_contact is some(before) {
+    @last_contact is some(after) and before <= after <= max(before, delivery.item.queued_at)
+  }
+
   match entry {
     :began(at) => @last_contact = at
     :call(number, call) => {
@@ -40,7 +63,7 @@ pub fn History.apply(edit self, entry: Entry) -> Bool {
     :delivered(delivery) => {
       @deliveries[delivery.item.id] = delivery
       _ = @progress.swap_remove(delivery.item.id)
-      if delivery.item.kind is :check_in { @last_contact = delivery.at }
+      if delivery.item.kind is :check_in { @last_contact = delivery.contact(@last_contact) }
     }
     :heard(listed) => for reply in listed { @replies.put(reply) }
     :received(id, at) => @replies.note_received(id, at)

@@ -190,6 +190,30 @@ fn write_ledger() {
   write_file("field/ledger.jsonl", entries.map(entry => "{json.encode(entry)}\n").join(""))
 }
 
+test "the next check-in is counted from the last one's arrival, or else from its writing"
+    with scenarios {
+  (written, may_be_earlier, due) =
+    each((2h, false, "09"), (2h, true, "08"), (0h, true, "07"), (4h, true, "07"))
+  with_keeper(() => {
+    start = Moment.epoch()
+    note = Item {
+      id: item.id_of("a", ""),
+      name: "a",
+      kind: :check_in,
+      size: 0,
+      queued_at: start + written,
+    }
+
+    entries: [Entry] = [
+      :began(start + 1h),
+      :delivered(Delivery { item: note, link: "satellite", at: start + 3h, may_be_earlier }),
+    ]
+
+    write_file("field/ledger.jsonl", entries.map(entry => "{json.encode(entry)}\n").join(""))
+    expect run_command("field outbox").stdout.ends_with("due at 1970-01-01T{due}:00:00Z.\n")
+  })
+}
+
 test "the ledger shows costs and confirmed deliveries" with scenarios {
   with_keeper(() => {
     expect run_command("field ledger").stdout.starts_with("No calls have been answered.\n")

@@ -16,6 +16,9 @@ const max_first_chunk_bytes = 4096
 // The link's speed is measured over stretches of at least this long.
 const sample_time = 15s
 
+// A confirmation only shows when an item arrived if the desk still lacked it this recently.
+const prompt_time = 10s
+
 pub const offer_traffic = wire.max_offer_bytes + wire.max_response_bytes
 pub const chunk_overhead = wire.max_chunk_line_bytes + wire.max_response_bytes
 
@@ -24,8 +27,8 @@ pub const min_room = 512
 
 pub type News =
   | progress(item: Item, bytes: Size)
-  | delivered(Item)
-  | rejected(Item)  // the desk has thrown away what it had
+  | delivered(item: Item, may_be_earlier: Bool)  // the desk may have had it for some time
+  | rejected(Item)                               // the desk has thrown away what it had
   | nothing
   | garbled  // no working desk would respond so
 
@@ -41,6 +44,7 @@ pub type Transfer {
   in_flight: Deque<InFlight> = Deque(),
   chunk_size: ChunkSize,
   quiet_since: MonotonicTime,
+  lacked_at: MonotonicTime = MonotonicTime.distant_past(),  // the desk's latest HAVE
   sampled_bytes: Size = 0,
   sampled_time: Duration = 0s,
   // The item that each unanswered request was made for, oldest first.
@@ -176,7 +180,7 @@ pub fn Transfer.withdraw_chunk(edit self) {
 
 pub fn Transfer.hear(edit self, response: Response, now: MonotonicTime) -> News {
   // Only the desk's word, about that very item, makes a delivery.
-  claim if result is :delivered(item) { response == :done(item.id) }
+  claim if result is :delivered(item, _) { response == :done(item.id) }
 
   claim @awaited == (old @awaited)[min(old @awaited.size, 1)..]
 
@@ -217,11 +221,12 @@ pub fn Transfer.hear(edit self, response: Response, now: MonotonicTime) -> News 
     :have(bytes) if bytes >= item.size => :garbled
     :done(_) => {
       @position = :finished
-      :delivered(item)
+      :delivered(item, answered.request is :offer(_) or now - @lacked_at > prompt_time)
     }
     :have(bytes) if bytes >= sent_end => {
       // The desk is ahead of us if another call has been carrying the same item.
       @position = :at(if @position is :at(next) { max(next, bytes) } else { bytes })
+      @lacked_at = now
       :progress(item, bytes)
     }
     :have(_) | :bad => {

@@ -27,8 +27,18 @@ test "a transfer resumes where the desk says, and ends when it confirms" {
   expect transfer.requests(a, now) == "DATA 3500 1000\nDATA 4500 500\n"
   expect transfer.hear(:have(4500), now) == :progress(a, 4500)
   expect transfer.waiting_since() is not none
-  expect transfer.hear(:done(a.id), now) == :delivered(a)
+  expect transfer.hear(:done(a.id), now) == :delivered(a, false)
   expect transfer.waiting_since() is none
+}
+
+test "a confirmation only dates an arrival if the desk lacked the item just before" {
+  (a, b, now) = (photo("a", 10), photo("b", 10), Clock.monotonic())
+  var transfer = resumed(a, 0, now)
+  (delay, may_be_earlier) = each((10s, false), (11s, true))
+  _ = transfer.requests(a, now + each(0s, delay))
+  expect transfer.hear(:done(a.id), now + delay) == :delivered(a, may_be_earlier)
+  _ = transfer.requests(b, now + delay)
+  expect transfer.hear(:done(b.id), now + delay) == :delivered(b, true)
 }
 
 test "another item waits only for the chunks in flight" {
@@ -49,7 +59,7 @@ test "what another call has carried is skipped, and delivered only once" {
   _ = transfer.requests(a, now)
   _ = transfer.hear(:have(49_900), now)
   expect transfer.requests(a, now) == "DATA 49900 100\n"
-  expect transfer.hear(:done(a.id), now) == :delivered(a)
+  expect transfer.hear(:done(a.id), now) == :delivered(a, false)
   expect transfer.hear(:done(a.id), now) == :nothing
 }
 
@@ -144,7 +154,7 @@ test "a transfer agrees with a plain list of requests, and always gets to the en
       :answer => if far.answer() is some(response) {
         news = transfer.hear(response, now)
         expect news is not :garbled
-        if news is :delivered(delivered) { expect response == :done(delivered.id) }
+        if news is :delivered(delivered, _) { expect response == :done(delivered.id) }
       }
       :other_call_sends(wanted) => {
         far.saved[Int(wanted)] = min(far.saved[Int(wanted)] + 1500, wanted.item().size)
@@ -162,7 +172,7 @@ test "a transfer agrees with a plain list of requests, and always gets to the en
   lacking = wanted.item().size - far.saved[Int(wanted)]
   var next_call = Transfer.new(1000, now), sent = 0, news = News.nothing
   far.on_the_way = Deque()
-  while news is not :delivered(_) {
+  while news is not :delivered(_, _) {
     while next_call.next_request(wanted.item(), plenty, now) is some(request) {
       if request is :chunk(_, size) { sent += size }
       far.on_the_way.push_back((wanted, request))
