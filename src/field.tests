@@ -82,6 +82,7 @@ pub data Conditions {
   probe_takes: Duration = 0s,
   answers: Bool = true,
   speed: Int? = none,  // at 0, the dialer stops reading
+  round_trip: Duration = 0s,  // how long each of the desk's responses to an item is held up
   drops_after: Duration = forever,
   garbles_after: Duration = forever,
   fades_at_done: Bool = false,  // the desk's first DONE is lost, with the call and the signal
@@ -184,6 +185,11 @@ SlowLink is Stdout {
         Field.set(@carrier, Conditions { has_signal: false })
         return :canceled
       }
+    }
+
+    round_trip = Field.conditions(@carrier).round_trip
+    if round_trip > 0s and (bytes.starts_with("HAVE ") or bytes.starts_with("DONE ")) {
+      if tasks.sleep(round_trip) is not :woke { return :canceled }
     }
 
     var rest = bytes

@@ -1,4 +1,4 @@
-// These tests run the real keeper while a check-in waits behind other work on a link that slows.
+// These tests run the real keeper while check-ins share their calls with other work.
 import server/scenarios { becomes_true, main_host, run_command, wait }
 import ./field {
   Carrier, Carriers, Conditions, Field, cents_billed, cents_spent, cents_in_ledger, check_in_now,
@@ -119,5 +119,55 @@ test "whatever else is sent, no check-in costs more than a call of its own" (
     expect cents_in_ledger("Spent on check-ins") <= check_ins * carrier.minimum * carrier.cents
     expect cents_in_ledger("Spent on drafts and photos") <= for_work * 100
     expect check_ins_delivered() == check_ins and cents_spent() == cents_billed()
+  })
+}
+
+test "a waiting photograph doesn't keep the seconds that a check-in booked" {
+  in_the_field(Carrier.roaming.settings(), () => {
+    Field.set(:roaming, Conditions {})
+    enqueue("photo a.jpg --within 48h", 6000)
+    check_in_now("All well")
+    keeper = start_keeper()
+    pass_minutes(1)
+    stop(keeper)
+    expect check_ins_delivered() == 1 and cents_billed() == 3 and cents_spent() == 3
+  })
+}
+
+// She checks in again just in time to book the call's next unit, which it then doesn't need.
+fn check_in_twice(carrier: Carrier, photo: Str, size: Size) {
+  Field.set(carrier, Conditions { round_trip: 1s })
+  check_in_now("first")
+  keeper = start_keeper()
+  wait(carrier.dial_delay + 55s)
+  check_in_now("second")
+  enqueue(photo, size)
+  wait(3s)
+  expect check_ins_delivered() == 2
+  pass_minutes(3)
+  stop(keeper)
+}
+
+test "a photograph doesn't keep the unit that a check-in booked, on any kind of link" {
+  (carrier, photo, size, cents) = each(
+    (Carrier.handset, "photo a.jpg --within 48h", 30_000, 150),
+    (Carrier.cellular, "photo a.jpg", 3_000_000, 5),
+  )
+
+  in_the_field(carrier.settings(), () => {
+    check_in_twice(carrier, photo, size)
+    expect cents_billed() == cents and cents_spent() == cents
+  })
+}
+
+test "a photograph that needs a check-in's unit pays for it, and keeps the call" {
+  // With no reserve, the money for it is what the check-in gives back.
+  reserve = each("1.50", "0")
+  config = Carrier.handset.settings()
+    .replace(`15, "check_in_reserve": 15`, "2, \"check_in_reserve\": {reserve}")
+  in_the_field(config, () => {
+    check_in_twice(:handset, "photo a.jpg --within 1m", 6000)
+    expect has_arrived("a.jpg", 6000) and units_billed(:handset) == [4]
+    expect cents_in_ledger("Spent on check-ins") == 150 and cents_spent() == 200
   })
 }
