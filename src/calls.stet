@@ -151,6 +151,12 @@ fn Keeper.keep_paying(
   claim leaves_other_calls(old self, self, at)
   claim if succeeds and result is some(time) { can_be_left_until(self, at, instant(time)) }
 
+  // Only a check-in keeps a call open for a unit that check-ins have booked and could still save.
+  claim if succeeds and result is not none and @lines[at].call?.purpose is some(:check_in) {
+    (payer is some(buyer) and purpose_for(buyer) is :check_in)
+      or any Clock.monotonic returned now { owes_all_its_units(self, at, now) }
+  }
+
   // Until it's time to hang up, the call stays as it is, if it has a payer or staying costs
   // nothing. Then it ends, unless an item or a reply needs it and the money allows, in which case
   // it buys just enough to go on.

@@ -171,3 +171,28 @@ test "a photograph that needs a check-in's unit pays for it, and keeps the call"
     expect cents_in_ledger("Spent on check-ins") == 150 and cents_spent() == 200
   })
 }
+
+type MessageBytes = Int where 1 <= it <= 20_000
+type PhotoBytes = Int where 1 <= it <= 100_000
+
+test "on a link that bills by the second, check-ins pay for no second that begins after them" (
+  message: MessageBytes,
+  photo: PhotoBytes,
+  has_money_for_work: Bool,
+) {
+  set_time_limit(120s)
+  (carrier, due) =
+    (each(Carrier.roaming, Carrier.metered), each("", " --within 0s", " --within 48h"))
+  in_the_field(carrier.settings(if has_money_for_work { 1 } else { 0 }), () => {
+    Field.set(carrier, Conditions {})
+    enqueue("photo a.jpg{due}", photo)
+    check_in_now("x".repeat(message))
+    keeper = start_keeper()
+    pass_minutes(1)
+    stop(keeper)
+
+    // The keeper takes a moment to hear, and can't give up a unit in its last 100 ms.
+    needed = Field.saves()[0] - Field.bills()[0].from + 200ms
+    expect cents_in_ledger("Spent on check-ins") <= needed.ms().ceil_div(1000) * carrier.cents
+  })
+}
