@@ -10,8 +10,8 @@
   the second with no minimum, it has one second, so a slow sign-in would waste every such call.
 
 ## Rules that must always hold
-1. Photographs and drafts never use the money or the data kept for my check-ins, however the link's
-   speed changes.
+1. Only check-ins spend my reserve. Photographs and drafts never use the money or the data kept for
+   my check-ins, however the link's speed changes, and whoever booked the unit.
 2. The keeper never buys more than my budget, or sends more than a link's data allowance.
 3. Every call is charged in whole billing units, and at least its minimum, even if it drops or the
    keeper crashes.
@@ -85,6 +85,8 @@
 - An idle call stays open for the time that's already charged, in case more work comes. A unit
   that's booked but hasn't begun is given up as soon as nothing would pay for it, unless it's within
   100 ms. If the dialer is too slow for that, the unit is charged and goes unused.
+- Work or a reply that keeps a call for the units that a check-in booked buys them all at once. If
+  it can't, the call ends.
 - A dial is given up if its item is delivered, canceled or taken by another call meanwhile, or on an
   expensive link, if it's made routine or put off until it can wait.
 - The item that a unit was bought for goes on paying to its end, unless its deadline is put off.

@@ -71,6 +71,9 @@ dropped. Check-ins try regardless.
 An item whose deadline you put off still fills paid time, but buys another unit only if its new
 deadline needs it: if it can't wait, or the money or the data wouldn't stretch to a later call.
 
+A unit that a check-in booked and no longer needs is given up, unless something else buys it from
+outside the reserve, or it's too late: in the last 100 ms, or if your dialer is slow to hang up.
+
 If a link slows, a check-in can get stuck behind work that's already on its way. It never pays to
 wait there: unless that work is worth the next unit itself, the keeper hangs up and dials again.
 

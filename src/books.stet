@@ -22,7 +22,7 @@ pub type Books {
       and ledger.leaves_reserve(old @past.ledger, @past.ledger, @budget)
   }
 
-  claim every pub method except [open_call, extend_call, book_bytes, close_call] {
+  claim every pub method except [open_call, extend_call, hand_over, book_bytes, close_call] {
     identical(@past.ledger, old @past.ledger)
   }
 
@@ -73,6 +73,15 @@ pub fn Books.extend_call(edit self, number: Size, units: Size, purpose: Purpose)
   claim if succeeds and result { Ledger.extend returned true and is_saved(self, number) }
 
   if not @past.ledger.extend(@budget, number, units, purpose) { return false }
+  @journal.save(:call(number, @call(number)))
+  true
+}
+
+// Returns false if the budget doesn't allow it.
+pub fn Books.hand_over(edit self, number: Size, units: Size, purpose: Purpose) -> Bool {
+  claim if succeeds and result { Ledger.hand_over returned true and is_saved(self, number) }
+
+  if not @past.ledger.hand_over(@budget, number, units, purpose) { return false }
   @journal.save(:call(number, @call(number)))
   true
 }

@@ -34,6 +34,7 @@ pub type LiveCall {
   pub ending: Outcome? = none,  // why the keeper is hanging up
   pub purpose: Purpose,         // what its latest units were bought for
   pub paid_for: Payer,          // and for which item or reply, as it was then
+  pub earlier_units: Size = 0,  // those that were bought before it had that purpose
   pub carrying: Id? = none,
   pub fetching: Id? = none,
   pub readonly bytes_used: Size = 0,
@@ -117,6 +118,13 @@ fn LiveCall.hear_line(edit self, line: [u8], now: MonotonicTime) -> Event? {
   if reply_wire.parse_answer(line) is some(answer) { return :tidings(@fetcher.hear(answer, now)) }
   response = wire.parse_response(line) else return :news(:garbled)
   :news(@transfer.hear(response, now))
+}
+
+// `payer` has bought the units that follow these.
+pub fn LiveCall.note_purchase(edit self, payer: Payer, units_before: Size) {
+  if payer.purpose() != @purpose { @earlier_units = units_before }
+  @purpose = payer.purpose()
+  @paid_for = payer
 }
 
 pub fn LiveCall.count_traffic(edit self, bytes: Size) {

@@ -95,6 +95,7 @@ fn Keeper.tend_call(edit self, at: Size) -> MonotonicTime? {
     line == at
       and (LiveCall.is_stalled returned true
         or Books.extend_call returned false
+        or Books.hand_over returned false
         or any Keeper.choose(_, asked) returned choice {
           asked == at and not would_buy(choice.payer)
         })
@@ -159,9 +160,10 @@ fn Keeper.keep_paying(
 
   // Until it's time to hang up, the call stays as it is, if it has a payer or staying costs
   // nothing. Then it ends, unless an item or a reply needs it and the money allows, in which case
-  // it buys just enough to go on.
+  // it buys just enough to go on. It ends early if the payer can't buy a check-in's units.
   spec limit = hang_up_by(old self, at) else 0
-  claim if succeeds {
+  claim if Books.hand_over returned false { fails or result is none }
+  claim if succeeds and not Books.hand_over returned false {
     any Clock.monotonic returned now {
       if instant(now) < limit {
         (result is not none) == (payer is not none or owes_all_its_units(old self, at, now))
@@ -177,25 +179,36 @@ fn Keeper.keep_paying(
   }
 
   now = Clock.monotonic()
-  number = @live(at).number
-  verdict = meter.decide(
-    @lines[at].link.tariff,
-    @books.call(number).units(),
-    now - answered_at,
+  (number, tariff, elapsed) = (@live(at).number, @lines[at].link.tariff, now - answered_at)
+  bought: Size = @books.call(number).units()
+
+  // Anything else that needs the units that check-ins have booked has to buy them itself.
+  kept = max(meter.units_owed(tariff, elapsed), @live(at).earlier_units)
+  var has_changed_hands = false
+  if payer is some(buyer)
+      and buyer.purpose() is not :check_in
+      and @live(at).purpose is :check_in
+      and kept < bought {
+    if not @books.hand_over(number, bought - kept, buyer.purpose()) { return none }
+    @live(at).note_purchase(buyer, kept)
+    has_changed_hands = true
+  }
+
+  match meter.decide(
+    tariff,
+    bought,
+    elapsed,
     @settings.hang_up_time,
     is_needed: payer is not none,
-  )
-
-  match verdict {
-    :stay(time) => now + time
+  ) {
+    // The planner took those units to be free, so it's asked again before they begin.
+    :stay(time) => if has_changed_hands { now } else { now + time }
     :hang_up => none
     :buy(units) => {
       buyer = payer else panic("only a call that's needed buys a unit")
       if buyer is :ask { return none }
-      purpose = buyer.purpose()
-      if not @books.extend_call(number, units, purpose) { return none }
-      @live(at).purpose = purpose
-      @live(at).paid_for = buyer
+      if not @books.extend_call(number, units, buyer.purpose()) { return none }
+      @live(at).note_purchase(buyer, bought)
       now
     }
   }

@@ -81,7 +81,7 @@ pub data Conditions {
   has_signal: Bool = true,
   probe_takes: Duration = 0s,
   answers: Bool = true,
-  speed: Int? = none,  // at 0, the dialer stops reading
+  speed: Int? = none,         // at 0, the dialer stops reading
   round_trip: Duration = 0s,  // how long each of the desk's responses to an item is held up
   drops_after: Duration = forever,
   garbles_after: Duration = forever,

@@ -231,6 +231,35 @@ pub fn Ledger.extend(
   true
 }
 
+// Has another purpose buy some of the units that check-ins booked for a call. Returns false if the
+// budget doesn't allow it, even with their price given back.
+pub fn Ledger.hand_over(
+  edit self,
+  budget: Budget,
+  number: Size,
+  units: Size,
+  purpose: Purpose,
+) -> Bool {
+  require number < @calls.size, units <= @calls[number].check_in_units, purpose is not :check_in
+  spec price = old @calls[number].unit_price * units
+  claim if result {
+    @spent_on_check_ins == old @spent_on_check_ins - price
+      and @calls[number].units() == (old @calls[number]).units()
+  } else {
+    @calls == old @calls
+  }
+
+  claim keeps_budget(old self, self, budget)
+  claim keeps_reply_budget(old self, self, budget)
+  claim keeps_reserve(old self, self, budget)
+
+  booked = copy @calls[number]
+  @put(number, Call { ..booked, check_in_units: booked.check_in_units - units })
+  if @extend(budget, number, units, purpose) { return true }
+  @put(number, booked)
+  false
+}
+
 // The cost was put down to this purpose, and nothing to the others.
 spec fn is_charged(before: Ledger, after: Ledger, cost: Money, purpose: Purpose) -> Bool {
   on_check_ins = after.spent_on_check_ins - before.spent_on_check_ins
@@ -259,7 +288,7 @@ pub spec fn keeps_reply_budget(before: Ledger, after: Ledger, budget: Budget) ->
 // None of it was put down to check-ins, and if anything was spent, the whole reserve is still
 // theirs.
 pub spec fn keeps_reserve(before: Ledger, after: Ledger, budget: Budget) -> Bool {
-  after.spent_on_check_ins == before.spent_on_check_ins and leaves_reserve(before, after, budget)
+  after.spent_on_check_ins <= before.spent_on_check_ins and leaves_reserve(before, after, budget)
 }
 
 // Either nothing was spent on work or replies, or all that they have cost is outside the reserve.

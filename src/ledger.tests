@@ -35,6 +35,17 @@ test "check-ins spend the reserve first, and then what work has left" {
   expect ledger.reserve_left(budget) == 0 and ledger.funds(budget, :work) == 4
 }
 
+test "work only takes over a check-in's units with money from outside the reserve" {
+  // With five, check-ins have gone past the reserve, and hold the last of work's money.
+  booked: Size = each(4, 5)
+  var ledger = Ledger.new()
+  expect ledger.dial(5, :work) == 0 and ledger.dial(booked, :check_in) == 1
+  expect not ledger.hand_over(budget, 1, 2, :work) and not ledger.hand_over(budget, 1, 1, :reply)
+  expect ledger.calls[1].check_in_units == booked
+  expect ledger.hand_over(budget, 1, 1, :work) and ledger.spent_on_work == 6
+  expect ledger.spent() == Money.units(500 + booked * 100)
+}
+
 test "a free link can be dialed when the budget is overspent" {
   var ledger = Ledger.new()
   ledger.put(0, Call { link: "old", dialed_at: Moment.epoch(), unit_price: 1, work_units: 12 })

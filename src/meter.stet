@@ -24,6 +24,11 @@ pub fn first_units(tariff: Tariff, hang_up_time: Duration) -> Size {
   units_needed(tariff, 0s, hang_up_time)
 }
 
+// Returns how many units it's too late to give up.
+pub fn units_owed(tariff: Tariff, elapsed: Duration) -> Size {
+  units_needed(tariff, elapsed, quickest_hang_up)
+}
+
 // The carrier would charge all these units, even if the call were hung up after this many
 // microseconds.
 pub spec fn are_all_owed(tariff: Tariff, units: Int, elapsed: Int) -> Bool {
@@ -58,10 +63,7 @@ pub fn decide(
     0 < spare + units * tariff.unit.micros() <= tariff.unit.micros()
   }
 
-  if not is_needed and units_needed(tariff, elapsed, quickest_hang_up) < units_bought {
-    return :hang_up
-  }
-
+  if not is_needed and units_owed(tariff, elapsed) < units_bought { return :hang_up }
   missing = units_needed(tariff, elapsed, hang_up_time) - units_bought
   if missing <= 0 {
     return :stay(tariff.unit * units_bought - elapsed - hang_up_time)
