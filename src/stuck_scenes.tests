@@ -44,3 +44,46 @@ test "if mobile doesn't slow, it goes on the open call, and nothing else is dial
     expect printed_by("ledger").count(" met\n") == 1 and keeper.stdout().count("dialing") == 1
   })
 }
+
+type Speed = Int where 0 <= it <= 4000
+type Seconds = Int where 2 <= it <= 20
+type Ahead = routine_photo | urgent_photo | reply
+
+test "whatever is ahead, and however the link slows, what's due is in time if a new call would be" (
+  speed: Speed,
+  pause: Seconds,
+  ahead: Ahead,
+  is_check_in: Bool,
+  has_small_margin: Bool,
+) {
+  set_time_limit(120s)
+
+  // A link that's alone has to be quick enough for the draft.
+  (carriers, slowed): (List<Carrier>, Int) =
+    each((links, speed), ([:broadband, :handset], speed), ([:cellular], speed + 500))
+  var config = field.with_reply_budget(settings_for(carriers, 90), "40")
+  if has_small_margin {
+    config = config.replace(`"links"`, `"deadline_margin": "10s", "links"`)
+  }
+
+  in_the_field(config, () => {
+    give_signal(carriers)
+    match ahead {
+      :routine_photo => enqueue("photo a.jpg", 1_500_000)
+      :urgent_photo => enqueue("photo a.jpg --within 5m", 1_500_000)
+      :reply => {
+        field.queue_reply("map --urgent", 1_500_000)
+        enqueue("draft first --within 0s", 1)
+      }
+    }
+
+    keeper = start_keeper()
+    wait(1s * pause)
+    Field.set(carriers[0], Conditions { speed: slowed })
+    queue_due(is_check_in)
+    pass_minutes(2)
+    stop(keeper)
+    name = if is_check_in { " check-in-" } else { " story " }
+    expect printed_by("ledger").lines().any(line => line.contains(name) and line.ends_with(" met"))
+  })
+}
