@@ -64,9 +64,13 @@
   made it necessary, so work that fills a check-in's call is free, and so is the reverse.
 - A check-in never buys a unit while it's waiting behind a draft or a photograph that the desk has
   yet to answer for on that call, even one that's since been canceled. If that very item would buy
-  the unit in its own right, it does, from outside the reserve. Otherwise the call is closed before
-  the unit begins, and the check-in goes first on a new call, with no rest between them, even if
-  that call's minimum costs more than the unit would have, or more than is left.
+  the unit in its own right, it does, from outside the reserve, until the call is given up as stuck.
+  Otherwise the call is closed before the unit begins, and the check-in goes first on a new call,
+  with no rest between them, even if that call's minimum costs more than the unit would have, or
+  more than is left.
+- A stuck call is given up once waiting would lose any link that could still be in time, allowing
+  for `deadline_margin`. Its link then counts one failure, but doesn't rest. Work that will be late
+  anyway doesn't end a call that another deadline is counting on.
 - A deadline is left to the cheapest link that would meet it, or else to the quickest. A link whose
   calls have been failing gives way to one whose calls haven't, though one failure is overlooked if
   both would be late. Failures lapse ten minutes after the link's rest, unless two wasted money.

@@ -77,6 +77,11 @@ outside the reserve, or it's too late: in the last 100 ms, or if your dialer is 
 If a link slows, a check-in can get stuck behind work that's already on its way. It never pays to
 wait there: unless that work is worth the next unit itself, the keeper hangs up and dials again.
 
+A check-in or a deadline that can't wait stops counting on a call once something that it's stuck
+behind has gone unanswered for **ten seconds.** The keeper hangs up, and sends it on a new call. It
+may dial both that link and another, in case the first is dead. It keeps the call if the money
+wouldn't pay for a new one, or if it's expensive, no other link would do and the item is late anyway.
+
 ## Replies
 **Update the desk first.** An old desk ends the call when it's asked for replies, so routine work
 wouldn't get through. **A newsroom folder's replies are for one correspondent,** and go to whichever
@@ -109,6 +114,8 @@ rests from replies and asking, but not from your items.
   but not for a new call's minimum. It then waits for a cheaper link or a larger budget.
 - A check-in never pays to wait behind a reply either. A reply that can't pay aims to be off the
   line by then, but can strand a check-in in the same way if the link suddenly slows.
+- The ten seconds are for waiting behind something else. An item that's itself crawling has
+  `patience` for each response, and otherwise only moves once the link's speed has been measured.
 - Asking can use up `reply_budget`. Then only a free link is dialed to ask, and you aren't told.
 - A call to ask has its first units, less `hang_up_time`, to get its answer. With short units and no
   minimum, that can be a second, which may be too little to sign in.

@@ -27,14 +27,18 @@ pub fn Payer.reason(self) -> Text {
   }
 }
 
+// What's in flight should take about four seconds. If it takes this long, the call is stuck.
+const longest_hold_up = 10s
+
 pub type LiveCall {
   pub readonly number: Size,  // in the ledger
   pub readonly dialed_at: MonotonicTime,
   pub readonly answered_at: MonotonicTime? = none,
-  pub ending: Outcome? = none,  // why the keeper is hanging up
-  pub purpose: Purpose,         // what its latest units were bought for
-  pub paid_for: Payer,          // and for which item or reply, as it was then
-  pub earlier_units: Size = 0,  // those that were bought before it had that purpose
+  pub ending: Outcome? = none,    // why the keeper is hanging up
+  pub is_given_up: Bool = false,  // it's doing so because the call is stuck
+  pub purpose: Purpose,           // what its latest units were bought for
+  pub paid_for: Payer,            // and for which item or reply, as it was then
+  pub earlier_units: Size = 0,    // those that were bought before it had that purpose
   pub carrying: Id? = none,
   pub fetching: Id? = none,
   pub readonly bytes_used: Size = 0,
@@ -135,6 +139,12 @@ pub fn LiveCall.count_traffic(edit self, bytes: Size) {
 
 pub fn LiveCall.traffic_in_flight(self) -> Int {
   @transfer.traffic_in_flight() + @fetcher.traffic_in_flight()
+}
+
+// Says whether this item is waiting behind a request or a query that's long unanswered.
+pub fn LiveCall.is_stuck_for(self, next: Id, now: MonotonicTime) -> Bool {
+  since = min(@transfer.in_way_since(next) else now, @fetcher.busy_since() else now)
+  now - since >= longest_hold_up
 }
 
 // Says whether the dial, or the desk, has taken too long to answer.

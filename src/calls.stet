@@ -90,10 +90,11 @@ fn Keeper.tend_call(edit self, at: Size) -> MonotonicTime? {
     }
   }
 
-  // It only ends a call that has stalled, or that the planner or the money has given up.
+  // It only ends a call that has stalled or is stuck, or that the planner or the money gives up.
   claim before Dialer.hang_up(_, line) {
     line == at
       and (LiveCall.is_stalled returned true
+        or (LiveCall.is_stuck_for returned true and Keeper.needs_new_call returned true)
         or Books.extend_call returned false
         or Books.hand_over returned false
         or any Keeper.choose(_, asked) returned choice {
@@ -121,6 +122,13 @@ fn Keeper.tend_call(edit self, at: Size) -> MonotonicTime? {
   Choice { payer, cargo, wanted, turn } = @choose(at)
   answered_at = @live(at).answered_at else {
     if payer is none { @hang_up(at, :hung_up) }
+    return none
+  }
+
+  is_stuck = cargo is some(next) and @live(at).is_stuck_for(next.id, Clock.monotonic())
+  if is_stuck and @needs_new_call(at) {
+    @live(at).is_given_up = true
+    @hang_up(at, :hung_up)
     return none
   }
 

@@ -73,6 +73,11 @@ pub fn Fetcher.waiting_since(self) -> MonotonicTime? {
 // Says whether some of a reply, or a page of the list, is on its way. Nothing can overtake it.
 pub fn Fetcher.is_busy(self) -> Bool { @in_flight.any(sent => sent.query.part_size() > 0) }
 
+// Returns when the oldest of those was asked for.
+pub fn Fetcher.busy_since(self) -> MonotonicTime? {
+  @in_flight.first_where(sent => sent.query.part_size() > 0)?.sent_at
+}
+
 // Says whether the call has yet to ask, or is waiting for an ask's answer or a page of the list.
 pub fn Fetcher.is_asking(self) -> Bool {
   @asked_at == MonotonicTime.distant_past() or @has_new_list or @awaits_news()

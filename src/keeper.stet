@@ -409,6 +409,11 @@ fn Keeper.order_for(self, at: Size) -> Order {
   planner.order_for(at, jobs, @routes(), @funds(), @settings.deadline_margin)
 }
 
+fn Keeper.needs_new_call(self, at: Size) -> Bool {
+  jobs = @backlog.jobs(@books.past, @check_in_due(), Clock.now())
+  planner.needs_new_call(at, jobs, @routes(), @funds(), @settings.deadline_margin)
+}
+
 fn Keeper.funds(self) -> Funds {
   books = @books.past.ledger
   Funds {

@@ -160,7 +160,7 @@ pub fn Line.end_call(edit self, booked: ledger.Call, now: MonotonicTime) -> ledg
   }
 
   is_wasted = bill.cost() > 0 and not live.has_delivered_bytes
-  if live.ending is some(:hung_up) {
+  if live.ending is some(:hung_up) and not live.is_given_up {
     // An ask can run out of time on a link that works, so this doesn't count against her items.
     if live.paid_for is :ask and live.answered_at is not none and not live.has_delivered_bytes {
       @unanswered_asks += 1
@@ -173,6 +173,13 @@ pub fn Line.end_call(edit self, booked: ledger.Call, now: MonotonicTime) -> ledg
   if live.answered_at is none { @unanswered_dials += 1 }
   if not @has_failed_lately(now) { @bad_spell = BadSpell {} }
   @failures += 1
+
+  // A stuck call's link is tried again at once, but another is counted on in case it's dead.
+  if live.is_given_up {
+    @resting_until = now
+    return bill
+  }
+
   if booked.reply_units == booked.units() {
     @resting_until = now
     @rest_from_replies(is_wasted, now)

@@ -619,6 +619,49 @@ fn may_win_back(needed: Size?, this: Size, routes: [Route]) -> Bool {
   routes[this].link.is_cheap and routes[this].failures > 0 and not routes[other].link.is_cheap
 }
 
+// Says whether to end the call at `this`, which is stuck, for a job that's counting on it and can't
+// wait. Nobody knows how long the call will take to clear, so only new calls are estimated.
+pub fn needs_new_call(
+  this: Size,
+  jobs: [Job],
+  routes: [Route],
+  funds: Funds,
+  margin: Duration,
+) -> Bool {
+  standings = plan(jobs, routes, funds, margin).standings
+  stuck = routes[this]
+  var choices = copy routes
+  choices[this] = stuck.between_calls()
+  timely_work = load_of(
+    jobs,
+    (at, job) => job.kind is not :check_in
+      and standings[at] is :in_turn(route) | :passing(route)
+      and route == this,
+  )
+
+  var load = Load {}
+  for at, job in jobs {
+    if standings[at].route() != this { continue }
+    load = load.plus(job)
+    if stuck.unanswered == :work(at) { continue }
+    due_in = job.due_in else continue
+    for other, route in choices {
+      if not route.can_deliver(at, job, funds) or route.would_strand(job, funds) { continue }
+      if due_in > route.last_chance(load, margin) { continue }
+      if route.time_expected(Load {}.plus(job)) <= due_in { return true }
+
+      // Being less late isn't worth a second expensive minimum here, or another job's deadline.
+      is_late_here = due_in < choices[this].time_expected(Load {}.plus(job))
+      is_worth_it = stuck.link.is_cheap or other != this
+      if is_late_here and is_worth_it and (job.kind is :check_in or timely_work.jobs == 0) {
+        return true
+      }
+    }
+  }
+
+  false
+}
+
 // Returns the order for the route at `this`. The jobs are in order of priority.
 pub fn order_for(
   this: Size,

@@ -385,6 +385,37 @@ test "calls that get nothing through stop neither a check-in, a cheap link nor t
     == [Order { payer: none, cargo: 0 }]
 }
 
+// Says whether the first route's call would be ended, if it were stuck on the last job.
+fn gives_up(jobs: [Job], routes: [Route], for_work: Money = 50) -> Bool {
+  var stuck = copy routes
+  stuck[0].unanswered = :work(jobs.size - 1)
+  needs_new_call(0, jobs, stuck, Funds { for_check_ins: for_work + 10, for_work }, 1m)
+}
+
+const on_mobile_call = Route { ..mobile, stage: :online(10s), units_bought: 1 }
+
+test "a stuck call is ended once waiting would lose any link that could be in time" {
+  expect gives_up([draft(250s), photo], [on_mobile_call, satellite])
+  expect not gives_up([draft(251s), photo], [on_mobile_call, satellite])
+  expect not gives_up([draft(250s), photo], [on_mobile_call])
+  expect gives_up(
+    [each(draft(70s), draft(0s), check_in(1m), check_in(0s)), photo],
+    [on_mobile_call],
+  )
+}
+
+test "a stuck call isn't ended for the work that it's sending, or without the money for another" {
+  expect not gives_up([check_in(1h), draft(10s)], [on_mobile_call, satellite])
+  expect gives_up([draft(200s), photo], [on_satellite], for_work: 2)
+  expect not gives_up([draft(200s), photo], [on_satellite], for_work: 1.99)
+}
+
+test "a stuck call isn't ended for what's late anyway, at the cost of a minimum or a deadline" {
+  expect not gives_up([check_in(0s), photo], [on_satellite])
+  expect gives_up([check_in(0s), photo], [on_satellite, mobile])
+  expect not gives_up([draft(0s), draft(1h)], [on_mobile_call])
+}
+
 const warning = ReplyJob { is_urgent: true, size: 1000, bytes_left: 1000 }
 const query = ReplyJob { ..warning, is_urgent: false }
 const notes = ReplyJob { is_urgent: false, size: 200_000, bytes_left: 200_000 }

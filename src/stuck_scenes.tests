@@ -46,7 +46,7 @@ test "if mobile doesn't slow, it goes on the open call, and nothing else is dial
 }
 
 type Speed = Int where 0 <= it <= 4000
-type Seconds = Int where 2 <= it <= 20
+type Seconds = Int where 1 <= it <= 20
 type Ahead = routine_photo | urgent_photo | reply
 
 test "whatever is ahead, and however the link slows, what's due is in time if a new call would be" (
@@ -78,12 +78,26 @@ test "whatever is ahead, and however the link slows, what's due is in time if a 
     }
 
     keeper = start_keeper()
-    wait(1s * pause)
+    wait(carriers[0].dial_delay + 1s * pause)
     Field.set(carriers[0], Conditions { speed: slowed })
     queue_due(is_check_in)
     pass_minutes(2)
     stop(keeper)
     name = if is_check_in { " check-in-" } else { " story " }
     expect printed_by("ledger").lines().any(line => line.contains(name) and line.ends_with(" met"))
+  })
+}
+
+test "a check-in with hours to spare waits for a stuck call to clear" {
+  in_the_field(settings_for(links, 45), () => {
+    give_signal(links)
+    enqueue("photo a.jpg", 5_000_000)
+    keeper = start_keeper()
+    wait(21s)
+    Field.set(:cellular, Conditions { speed: 1100 })
+    expect run_command("field check-in fine").exit_code == 0
+    pass_minutes(4)
+    stop(keeper)
+    expect printed_by("ledger").count(" met\n") == 1 and keeper.stdout().count("dialing") == 1
   })
 }

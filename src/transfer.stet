@@ -109,6 +109,11 @@ pub fn Transfer.unanswered_work(self) -> Id? {
   if @in_flight.is_empty() or item.kind is :check_in { none } else { item.id }
 }
 
+// Returns when the oldest unanswered request was made, if it was for some other item.
+pub fn Transfer.in_way_since(self, wanted: Id) -> MonotonicTime? {
+  if @item?.id == wanted { none } else { @in_flight.first()?.sent_at }
+}
+
 // Returns the item whose offer the desk has answered, so that only its chunks are left to send.
 pub fn Transfer.accepted(self) -> Id? {
   if @position is :at(_) { @item?.id } else { none }
