@@ -399,3 +399,16 @@ test "no automatic check-in is written for a link that isn't answering for hers"
     expect not keeper.stdout().contains("automatic")
   })
 }
+
+test "an automatic check-in that's overdue when it's written is reported once" {
+  in_the_field(settings, () => {
+    first = start_keeper()
+    pass_minutes(1)
+    stop(first)
+    move_clock(1h)
+    keeper = start_keeper()
+    pass_minutes(1)
+    stop(keeper)
+    expect keeper.stdout().count("is overdue") == 1
+  })
+}
