@@ -46,3 +46,22 @@ test "a check-in is due when the editors expect it, unless its own deadline is s
   jobs = backlog.jobs(History.new(), Moment.epoch() + 6h, Moment.epoch())
   expect jobs.filter_map(job => job.due_in) == [1h, 6h, 6h]
 }
+
+type Step = load | set_aside | put_off | look
+
+test "however often an item is loaded, each of its deadlines is reported once" (steps: List<Step>) {
+  var backlog = Backlog.new(), due = 1s, reports = 0, seen = Set<Duration>()
+  for step in steps {
+    if step is :put_off { due += 1s }
+    match step {
+      :load | :put_off => backlog.put(queued("a", :check_in, due))
+      :set_aside => backlog.remove(item.id_of("a", ""))
+      :look => {
+        reports += backlog.newly_late(Moment.epoch() + 24h, Moment.epoch() + 48h).size
+        if not backlog.items.is_empty() { _ = seen.add(due) }
+      }
+    }
+  }
+
+  expect reports == seen.size
+}
