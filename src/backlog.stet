@@ -7,7 +7,7 @@ import ./planner { Job }
 pub type Backlog {
   pub readonly items: List<Item> = [],
   rejected: Set<Id> = Set(),
-  reported_late: Set<Id> = Set(),
+  reported_late: Set<Item> = Set(),  // as they were queued, so loading one again changes nothing
 }
 
 pub fn Backlog.new() -> Backlog { Backlog {} }
@@ -40,7 +40,11 @@ pub fn Backlog.remove(edit self, id: Id) {
 
   @items.retain(item => item.id != id)
   _ = @rejected.swap_remove(id)
-  _ = @reported_late.swap_remove(id)
+}
+
+pub fn Backlog.clear(edit self) {
+  @items = []
+  @rejected = Set()
 }
 
 // Notes that the desk threw the item away, and returns whether to send it again. Once may be the
@@ -52,7 +56,7 @@ pub fn Backlog.newly_late(edit self, check_in_due: Moment, now: Moment) -> List<
   var names = List<Text>()
   for item in @items {
     is_late = check_ins.deadline(item, check_in_due) is some(deadline) and deadline < now
-    if is_late and @reported_late.add(item.id) { names.push(item.name) }
+    if is_late and @reported_late.add(item) { names.push(item.name) }
   }
 
   names

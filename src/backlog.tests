@@ -47,7 +47,7 @@ test "a check-in is due when the editors expect it, unless its own deadline is s
   expect jobs.filter_map(job => job.due_in) == [1h, 6h, 6h]
 }
 
-type Step = load | set_aside | put_off | look
+type Step = load | set_aside | clear | put_off | look
 
 test "however often an item is loaded, each of its deadlines is reported once" (steps: List<Step>) {
   var backlog = Backlog.new(), due = 1s, reports = 0, seen = Set<Duration>()
@@ -56,6 +56,7 @@ test "however often an item is loaded, each of its deadlines is reported once" (
     match step {
       :load | :put_off => backlog.put(queued("a", :check_in, due))
       :set_aside => backlog.remove(item.id_of("a", ""))
+      :clear => backlog.clear()
       :look => {
         reports += backlog.newly_late(Moment.epoch() + 24h, Moment.epoch() + 48h).size
         if not backlog.items.is_empty() { _ = seen.add(due) }

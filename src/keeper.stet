@@ -180,7 +180,7 @@ fn Keeper.end_all_calls(edit self) {
 }
 
 fn Keeper.load_all_items(edit self) {
-  @backlog = Backlog.new()
+  @backlog.clear()
   for id in @outbox.ids() { @load_item(id) }
 }
 
