@@ -221,3 +221,15 @@ test "an ask buys no unit to wait for its answer" {
     expect units_billed(:mobile) == [1]
   })
 }
+
+test "the keeper says once, after the last call that it can afford, that it can't ask" {
+  in_the_field(demo_asking("15m", "0.10"), () => {
+    Field.set(:cellular, Conditions {})
+    Field.set(:handset, Conditions {})
+    keeper = start_keeper()
+    pass_minutes(60)
+    stop(keeper)
+    expect units_billed(:cellular) == [1, 1] and keeper.stdout().count("too little") == 1
+    expect keeper.stdout().ends_with(" cellular has too little money left to ask for replies\n")
+  })
+}

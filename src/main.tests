@@ -78,6 +78,50 @@ test "with ask_every, links ends by naming the cheap ones" with scenarios {
   })
 }
 
+const timed = `{"name": "timed", "dial_delay": "1s", "unit": "1s", "unit_price": 0.01,`
+  + `"bytes_per_second": 1000000}`
+
+// Returns what `links` prints below its table, once replies and work have had these mobile units.
+fn asking_lines(money: Str, links: [Str], reply_units: Size = 0, work_units: Size = 0) -> Text {
+  write_file(
+    "field/keeper.json",
+    """
+      \{{money}, "check_in_reserve": 15, "check_in_every": "6h", "cheap_price_per_mb": 0.1,
+       "ask_every": "15m", "links": [{links.join(",")}]}
+      """,
+  )
+
+  call = Call {
+    link: "mobile",
+    dialed_at: Moment.epoch(),
+    unit_price: 0.05,
+    reply_units,
+    work_units,
+    outcome: :hung_up,
+  }
+
+  write_file("field/ledger.jsonl", "{json.encode(Entry.call(0, call))}\n")
+  run_command("field links").stdout.lines()[links.size + 1..].join("\n")
+}
+
+test "links names apart the cheap links that there's no money to ask on" with scenarios {
+  may_dial = "May dial every 15m0s to ask for replies:"
+  lacks = "has too little money left to ask for replies"
+  with_keeper(() => {
+    expect asking_lines(`"budget": 60`, [mobile, sat, wifi]) == "{may_dial} wifi\nmobile {lacks}"
+    expect asking_lines(`"budget": 60, "reply_budget": 0.15`, [mobile, sat], reply_units: 2)
+      == "{may_dial} mobile"
+    expect asking_lines(`"budget": 60, "reply_budget": 0.14`, [mobile, sat], reply_units: 2)
+      == "{may_dial} no link\nmobile {lacks}"
+    expect asking_lines(`"budget": 15.14, "reply_budget": 6`, [mobile, sat], work_units: 2)
+      == "{may_dial} no link\nmobile {lacks}"
+    expect asking_lines(`"budget": 60, "reply_budget": 0.03`, [timed, sat, mobile])
+      == "{may_dial} no link\ntimed {lacks}\nmobile {lacks}"
+    expect asking_lines(`"budget": 60, "reply_budget": 0.05`, [mobile, sat, wifi], reply_units: 2)
+      == "{may_dial} wifi\nmobile {lacks}"
+  })
+}
+
 test "an ask_every under 1s is refused by name" with scenarios {
   with_keeper(() => {
     refusal = links_asking_every(each("999ms", "0s", "-1m", "often"), [mobile, sat])
