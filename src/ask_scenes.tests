@@ -233,3 +233,29 @@ test "the keeper says once, after the last call that it can afford, that it can'
     expect keeper.stdout().ends_with(" cellular has too little money left to ask for replies\n")
   })
 }
+
+type Cents = Int where 0 <= it <= 12
+type Seconds = Int where 1 <= it <= 30
+
+test "a cheap link is dialed to ask exactly when links and the log say that it may be" (
+  for_replies: Cents,
+  for_anything: Cents,
+  hang_up: Seconds,
+) {
+  carrier = each(Carrier.cellular, Carrier.mobile, Carrier.metered)
+  config = field.with_reply_budget(carrier.settings(), "0.{for_replies.zero_pad(2)}").replace(
+    `"budget": 15`,
+    "\"hang_up_time\": \"{hang_up}s\", \"budget\": 15.{for_anything.zero_pad(2)}",
+  )
+  in_the_field(field.with_ask_every(config, "15m"), () => {
+    Field.set(carrier, Conditions {})
+    listed = printed_by("links")
+    keeper = start_keeper()
+    wait(500ms)
+    is_dialed = keeper.stdout().contains("dialing to ask")
+    expect listed.contains("replies: {carrier.name}") == is_dialed
+    expect listed.contains("too little") != is_dialed
+    expect keeper.stdout().contains("too little") != is_dialed
+    stop(keeper)
+  })
+}
