@@ -1,13 +1,11 @@
 # Notes
 
 ## Open questions
-- **Should she be told when there's no money to ask?** Asking is paid for from `reply_budget`, which
-  is 0 unless she sets it. Once that's spent, only a free link is dialed to ask, though `links`
-  still names every cheap one, and nothing warns her.
-- **Should asking leave some of `reply_budget` for fetching?** Here it can spend it all. At the
-  demo's prices, asking every 15 minutes spends 6.00 in about 31 hours.
-- **Should an ask buy a unit to wait for its answer?** Here it never does. On a link that bills by
-  the second with no minimum, it has one second, so a slow sign-in would waste every such call.
+- **Should calls that get nothing through hold a deadline back for ten minutes?** Here they do, on an
+  expensive link, since no money would finish it on such calls. A short draft can then miss its
+  deadline after a brief fault at the desk.
+- **Should a check-in leave a call on which it's crawling by itself?** Here the ten seconds only
+  apply behind something else, since a slow sign-in would look the same.
 
 ## Rules that must always hold
 1. Only check-ins spend my reserve. Photographs and drafts never use the money or the data kept for
@@ -158,5 +156,6 @@
   cut off. A call that drops after that has failed, but hasn't wasted its money.
 - A call whose first units run out with no answer, and nothing else through, rests the link as a
   failed one does. But the ledger says `hung up`, and her deadlines still count on that link.
+- Asking may spend all of `reply_budget`, and never buys a unit to wait for its answer.
 - Units that were booked only to outlast `hang_up_time` are kept until the answer and the first page
   of the list have come, and then given up if nothing would pay for them.

@@ -109,6 +109,10 @@ open or being dialed. That buys just the units that a call starts with, **from `
 set that too** unless the link is free. From there it's a call like any other. If it fails, the link
 rests from replies and asking, but not from your items.
 
+If a cheap link's first units cost more than is left of `reply_budget`, or for anything, `links`
+says `mobile has too little money left to ask for replies`, and `run` logs that once, when the link
+has no call open. That takes no account of what's queued, which can also keep a link from asking.
+
 ## Limits
 - A check-in that's stuck behind work doesn't buy a unit, even if the money would pay for one more
   but not for a new call's minimum. It then waits for a cheaper link or a larger budget.
@@ -116,7 +120,7 @@ rests from replies and asking, but not from your items.
   line by then, but can strand a check-in in the same way if the link suddenly slows.
 - The ten seconds are for waiting behind something else. An item that's itself crawling has
   `patience` for each response, and otherwise only moves once the link's speed has been measured.
-- Asking can use up `reply_budget`. Then only a free link is dialed to ask, and you aren't told.
+- Asking can use up `reply_budget`. Then only a free link is dialed to ask.
 - A call to ask has its first units, less `hang_up_time`, to get its answer. With short units and no
   minimum, that can be a second, which may be too little to sign in.
 - A deadline waits until the last safe moment for the link that it counts on. If that link doesn't

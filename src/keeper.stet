@@ -49,6 +49,7 @@ type Keeper {
   wrote_check_in_at: MonotonicTime = MonotonicTime.distant_past(),
   ask_answered_at: MonotonicTime? = none,  // the latest in this run, on any link
   reported_shortages: Set<(Id, Text)> = Set(),
+  reported_ask_shortages: Set<Text> = Set(),
 }
   claim @books.budget == @settings.budget
 
@@ -269,6 +270,12 @@ fn Keeper.report_shortages(edit self) {
     for line in report.shortages(item, @books.past, @settings) {
       if @reported_shortages.add((item.id, line)) { say(line) }
     }
+  }
+
+  for line in @lines {
+    if line.call is not none { continue }
+    warning = report.shortage_for_asking(line.link, @books.past.ledger, @settings) else continue
+    if @reported_ask_shortages.add(warning) { say(warning) }
   }
 }
 

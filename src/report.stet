@@ -2,10 +2,11 @@
 import printf
 import unicode
 import ./check_ins
-import ./config { Config }
+import ./config { Config, Link }
 import ./history { History }
 import ./item { Id, Item }
 import ./ledger { Ledger, purpose_of }
+import ./meter
 import ./planner { Job }
 import ./reply { Replies }
 import ./words
@@ -27,14 +28,30 @@ pub fn links(settings: Config, books: Ledger) -> Text {
   }
 
   unicode.format_table(rows, [:left, :left, :right, :right, :right, :right, :right])
-    + asking(settings)
+    + asking(settings, books)
 }
 
-fn asking(settings: Config) -> Text {
+fn asking(settings: Config, books: Ledger) -> Text {
   interval = settings.ask_every else return ""
-  cheap = settings.links.filter(link => link.is_cheap).map(link => link.name)
-  names: Text = if cheap.is_empty() { "no link" } else { cheap.join(", ") }
-  "May dial every {words.duration(interval)} to ask for replies: {names}\n"
+  var able = List<Text>(), warnings = ""
+  for link in settings.links {
+    if shortage_for_asking(link, books, settings) is some(line) {
+      warnings.add("{line}\n")
+    } else if link.is_cheap {
+      able.push(link.name)
+    }
+  }
+
+  names: Text = if able.is_empty() { "no link" } else { able.join(", ") }
+  "May dial every {words.duration(interval)} to ask for replies: {names}\n{warnings}"
+}
+
+// Returns a line about a link that would be dialed to ask, if there were the money to start a call.
+pub fn shortage_for_asking(link: Link, books: Ledger, settings: Config) -> Text? {
+  if settings.ask_every is none or not link.is_cheap { return none }
+  price = link.tariff.unit_price * meter.first_units(link.tariff, settings.hang_up_time)
+  if price <= books.funds(settings.budget, :reply) { return none }
+  "{link.name} has too little money left to ask for replies"
 }
 
 // No check-in is due until the keeper has first run.
