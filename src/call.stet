@@ -30,6 +30,8 @@ pub fn Payer.reason(self) -> Text {
 // What's in flight should take about four seconds. If it takes this long, the call is stuck.
 const longest_hold_up = 10s
 
+type Units = Int where it >= 1
+
 pub type LiveCall {
   pub readonly number: Size,  // in the ledger
   pub readonly dialed_at: MonotonicTime,
@@ -38,7 +40,7 @@ pub type LiveCall {
   pub is_given_up: Bool = false,  // it's doing so because the call is stuck
   pub purpose: Purpose,           // what its latest units were bought for
   pub paid_for: Payer,            // and for which item or reply, as it was then
-  pub earlier_units: Size = 0,    // those that were bought before it had that purpose
+  pub latest_units: Units,        // how many in a row have been bought for that purpose
   pub carrying: Id? = none,
   pub fetching: Id? = none,
   pub readonly bytes_used: Size = 0,
@@ -61,6 +63,7 @@ pub fn LiveCall.new(
   number: Size,
   purpose: Purpose,
   paid_for: Payer,
+  units: Units,
   now: MonotonicTime,
 ) -> LiveCall {
   LiveCall {
@@ -68,6 +71,7 @@ pub fn LiveCall.new(
     dialed_at: now,
     purpose,
     paid_for,
+    latest_units: units,
     transfer: Transfer.new(link.speed, now),
     fetcher: Fetcher.new(link.speed, now),
   }
@@ -124,9 +128,8 @@ fn LiveCall.hear_line(edit self, line: [u8], now: MonotonicTime) -> Event? {
   :news(@transfer.hear(response, now))
 }
 
-// `payer` has bought the units that follow these.
-pub fn LiveCall.note_purchase(edit self, payer: Payer, units_before: Size) {
-  if payer.purpose() != @purpose { @earlier_units = units_before }
+pub fn LiveCall.note_purchase(edit self, payer: Payer, units: Units) {
+  @latest_units = if payer.purpose() == @purpose { @latest_units + units } else { units }
   @purpose = payer.purpose()
   @paid_for = payer
 }

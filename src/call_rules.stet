@@ -26,6 +26,19 @@ spec fn owes_all_its_units(keeper: Keeper, at: Int, time: MonotonicTime) -> Bool
   meter.are_all_owed(line.link.tariff, units, (time - answered_at).micros())
 }
 
+// The call's latest units aren't check-ins', or else it's too late to give any of them up.
+spec fn spares_check_ins(keeper: Keeper, at: Int) -> Bool {
+  keeper.lines.get(at)?.call?.purpose is not some(:check_in)
+    or any Clock.monotonic returned now { owes_all_its_units(keeper, at, now) }
+}
+
+spec fn is_going_on(keeper: Keeper, at: Int, answered_at: MonotonicTime) -> Bool {
+  keeper.lines.get(at) is some(line)
+    and line.call is some(live)
+    and live.answered_at == answered_at
+    and live.ending is none
+}
+
 spec fn purpose_for(payer: Payer) -> Purpose {
   :item(item) = payer else return :reply
   if item.kind is :check_in { :check_in } else { :work }
@@ -61,12 +74,15 @@ spec fn is_charged_to_payer(before: Keeper, after: Keeper, at: Size) -> Bool {
 // The link's call has the planner's payer as the one that bought its latest units.
 spec fn is_bought_by_payer(keeper: Keeper, at: Size) -> Bool {
   any Keeper.choose returned choice {
-    choice.payer is some(payer)
-      and keeper.lines.get(at) is some(line)
-      and line.call is some(live)
-      and live.paid_for == payer
-      and live.purpose == purpose_for(payer)
+    choice.payer is some(payer) and is_bought_by(payer, keeper, at)
   }
+}
+
+spec fn is_bought_by(payer: Payer, keeper: Keeper, at: Size) -> Bool {
+  keeper.lines.get(at) is some(line)
+    and line.call is some(live)
+    and live.paid_for == payer
+    and live.purpose == purpose_for(payer)
 }
 
 // Nothing was bought or given back, and the link's call is on the same terms as before.

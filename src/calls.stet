@@ -69,7 +69,7 @@ fn Keeper.dial(edit self, at: Size, payer: Payer) {
   number = @books.open_call(link, units, purpose, Clock.now()) else return
   @dialer.call(at, link)
   say("{link.name}: dialing {payer.reason()}")
-  @lines[at].call = LiveCall.new(link, number, purpose, payer, Clock.monotonic())
+  @lines[at].call = LiveCall.new(link, number, purpose, payer, units, Clock.monotonic())
 }
 
 // Returns when the call's meter next has to be looked at.
@@ -94,7 +94,7 @@ fn Keeper.tend_call(edit self, at: Size) -> MonotonicTime? {
   claim before Dialer.hang_up(_, line) {
     line == at
       and (LiveCall.is_stalled returned true
-        or (LiveCall.is_stuck_for returned true and Keeper.needs_new_call returned true)
+        or Keeper.is_stuck returned true
         or Books.extend_call returned false
         or Books.hand_over returned false
         or any Keeper.choose(_, asked) returned choice {
@@ -119,59 +119,119 @@ fn Keeper.tend_call(edit self, at: Size) -> MonotonicTime? {
     return none
   }
 
-  Choice { payer, cargo, wanted, turn } = @choose(at)
+  choice = @choose(at)
   answered_at = @live(at).answered_at else {
-    if payer is none { @hang_up(at, :hung_up) }
+    if choice.payer is none { @hang_up(at, :hung_up) }
     return none
   }
 
-  is_stuck = cargo is some(next) and @live(at).is_stuck_for(next.id, Clock.monotonic())
-  if is_stuck and @needs_new_call(at) {
+  if @is_stuck(at, choice.cargo) {
     @live(at).is_given_up = true
     @hang_up(at, :hung_up)
     return none
   }
 
-  wake_at = @keep_paying(at, answered_at, payer) else {
+  wake_at = @keep_paying(at, answered_at, choice.payer) else {
     @hang_up(at, :hung_up)
     return none
   }
 
+  @carry(at, choice)
+  wake_at
+}
+
+fn Keeper.carry(edit self, at: Size, choice: Choice) {
+  proved require is_answered(self, at)
+  claim has_same_terms(old self, self, at)
+
+  Choice { payer, cargo, wanted, turn } = choice
   @live(at).carrying = cargo?.id
   @live(at).fetching = wanted?.reply.id
   if turn is some(given) { @fetch(at, given, wanted, payer is not none) }
   if cargo is some(item) and not @live(at).fetcher.is_busy() { @send(at, item) }
-  wake_at
 }
 
-// Buys the next unit if it's time to, and `payer` needs it. Returns when to ask again, or none if
-// the call has to end.
+// Returns when to ask again, or none if the call has to end.
 fn Keeper.keep_paying(
   edit self,
   at: Size,
   answered_at: MonotonicTime,
   payer: Payer?,
 ) -> MonotonicTime? {
-  proved require at < @lines.size
-    and @lines[at].call is some(live)
-    and live.answered_at == answered_at
-    and live.ending is none
+  proved require is_going_on(self, at, answered_at)
+  claim is_going_on(self, at, answered_at)
   claim is_charged_to(payer, old @books, @books)
   claim leaves_other_calls(old self, self, at)
   claim if succeeds and result is some(time) { can_be_left_until(self, at, instant(time)) }
 
-  // Only a check-in keeps a call open for a unit that check-ins have booked and could still save.
-  claim if succeeds and result is not none and @lines[at].call?.purpose is some(:check_in) {
-    (payer is some(buyer) and purpose_for(buyer) is :check_in)
-      or any Clock.monotonic returned now { owes_all_its_units(self, at, now) }
+  claim if succeeds and result is none {
+    not would_buy(payer) or Books.extend_call returned false or Books.hand_over returned false
   }
+
+  claim if succeeds and Books.extend_call returned true {
+    payer is some(buyer) and is_bought_by(buyer, self, at)
+  }
+
+  // Only a check-in keeps a call open for a unit that check-ins have booked and could still save.
+  claim if succeeds and result is not none {
+    spares_check_ins(self, at) or (payer is some(buyer) and purpose_for(buyer) is :check_in)
+  }
+
+  buyer = payer else return @run_meter(at, answered_at, payer)
+  held = if buyer.purpose() is :check_in { 0 } else { @units_held_by_check_ins(at, answered_at) }
+  if held == 0 { return @run_meter(at, answered_at, payer) }
+  if not @hand_over(at, buyer, held) { return none }
+
+  // The planner took those units to be free, so it's asked again at once.
+  min(try @run_meter(at, answered_at, payer), Clock.monotonic())
+}
+
+// Returns how many of the call's booked units check-ins would be spared if it ended now.
+fn Keeper.units_held_by_check_ins(self, at: Size, answered_at: MonotonicTime) -> Size {
+  proved require is_going_on(self, at, answered_at)
+  claim if result == 0 { spares_check_ins(self, at) }
+
+  live = @live(at)
+  if live.purpose is not :check_in { return 0 }
+  owed = meter.units_owed(@lines[at].link.tariff, Clock.monotonic() - answered_at)
+  (@books.call(live.number).units() - owed).clamp(0, live.latest_units)
+}
+
+// Has `buyer` pay for the call's latest units, in place of check-ins. Returns false if it can't.
+fn Keeper.hand_over(edit self, at: Size, buyer: Payer, units: Size) -> Bool {
+  proved require is_answered(self, at), purpose_for(buyer) is not :check_in, units > 0
+  claim is_charged_to(buyer, old @books, @books)
+  claim leaves_other_calls(old self, self, at) and hang_up_by(self, at) == hang_up_by(old self, at)
+  claim if succeeds and result { @lines[at].call?.purpose == purpose_for(buyer) }
+
+  if not @books.hand_over(@live(at).number, units, buyer.purpose()) { return false }
+  @live(at).note_purchase(buyer, units)
+  true
+}
+
+// Buys the next unit if it's time to, and `payer` needs it. Its result is as for `keep_paying`.
+fn Keeper.run_meter(
+  edit self,
+  at: Size,
+  answered_at: MonotonicTime,
+  payer: Payer?,
+) -> MonotonicTime? {
+  proved require is_going_on(self, at, answered_at)
+  claim is_going_on(self, at, answered_at)
+  claim is_charged_to(payer, old @books, @books)
+  claim leaves_other_calls(old self, self, at)
+  claim if succeeds and result is some(time) { can_be_left_until(self, at, instant(time)) }
+
+  // Without a payer it isn't kept for a unit that could be given up, and only the payer buys one.
+  claim if succeeds and result is not none and payer is none { spares_check_ins(self, at) }
+  claim identical(@lines, old @lines) and identical(@books.past.ledger, old @books.past.ledger)
+    or (payer is some(buyer) and (fails or @lines[at].call?.purpose == purpose_for(buyer)))
 
   // Until it's time to hang up, the call stays as it is, if it has a payer or staying costs
   // nothing. Then it ends, unless an item or a reply needs it and the money allows, in which case
-  // it buys just enough to go on. It ends early if the payer can't buy a check-in's units.
+  // it buys just enough to go on.
   spec limit = hang_up_by(old self, at) else 0
-  claim if Books.hand_over returned false { fails or result is none }
-  claim if succeeds and not Books.hand_over returned false {
+  claim if succeeds {
     any Clock.monotonic returned now {
       if instant(now) < limit {
         (result is not none) == (payer is not none or owes_all_its_units(old self, at, now))
@@ -187,36 +247,23 @@ fn Keeper.keep_paying(
   }
 
   now = Clock.monotonic()
-  (number, tariff, elapsed) = (@live(at).number, @lines[at].link.tariff, now - answered_at)
-  bought: Size = @books.call(number).units()
-
-  // Anything else that needs the units that check-ins have booked has to buy them itself.
-  kept = max(meter.units_owed(tariff, elapsed), @live(at).earlier_units)
-  var has_changed_hands = false
-  if payer is some(buyer)
-      and buyer.purpose() is not :check_in
-      and @live(at).purpose is :check_in
-      and kept < bought {
-    if not @books.hand_over(number, bought - kept, buyer.purpose()) { return none }
-    @live(at).note_purchase(buyer, kept)
-    has_changed_hands = true
-  }
-
-  match meter.decide(
-    tariff,
-    bought,
-    elapsed,
+  number = @live(at).number
+  verdict = meter.decide(
+    @lines[at].link.tariff,
+    @books.call(number).units(),
+    now - answered_at,
     @settings.hang_up_time,
     is_needed: payer is not none,
-  ) {
-    // The planner took those units to be free, so it's asked again before they begin.
-    :stay(time) => if has_changed_hands { now } else { now + time }
+  )
+
+  match verdict {
+    :stay(time) => now + time
     :hang_up => none
     :buy(units) => {
       buyer = payer else panic("only a call that's needed buys a unit")
       if buyer is :ask { return none }
       if not @books.extend_call(number, units, buyer.purpose()) { return none }
-      @live(at).note_purchase(buyer, bought)
+      @live(at).note_purchase(buyer, units)
       now
     }
   }

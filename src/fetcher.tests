@@ -97,7 +97,7 @@ fn fetching_call(now: MonotonicTime) -> LiveCall {
   }
 
   story = Item { id, name: "story", kind: :draft, size: 0, queued_at: Moment.epoch() }
-  var live = LiveCall.new(link, 0, :work, :item(story), now)
+  var live = LiveCall.new(link, 0, :work, :item(story), 1, now)
   _ = live.hear("CONNECT\n", now)
   _ = live.fetcher.chunks(contents.size, 0)
   live

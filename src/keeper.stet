@@ -416,7 +416,14 @@ fn Keeper.order_for(self, at: Size) -> Order {
   planner.order_for(at, jobs, @routes(), @funds(), @settings.deadline_margin)
 }
 
-fn Keeper.needs_new_call(self, at: Size) -> Bool {
+// Says whether the link's call should be given up, for holding back what can't wait.
+fn Keeper.is_stuck(self, at: Size, cargo: Item?) -> Bool {
+  claim if result {
+    LiveCall.is_stuck_for returned true and planner.needs_new_call returned true
+  }
+
+  next = cargo else return false
+  if not @live(at).is_stuck_for(next.id, Clock.monotonic()) { return false }
   jobs = @backlog.jobs(@books.past, @check_in_due(), Clock.now())
   planner.needs_new_call(at, jobs, @routes(), @funds(), @settings.deadline_margin)
 }

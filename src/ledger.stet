@@ -242,9 +242,13 @@ pub fn Ledger.hand_over(
 ) -> Bool {
   require number < @calls.size, units <= @calls[number].check_in_units, purpose is not :check_in
   spec price = old @calls[number].unit_price * units
+  spec was = old @calls[number]
   claim if result {
     @spent_on_check_ins == old @spent_on_check_ins - price
-      and @calls[number].units() == (old @calls[number]).units()
+      and @calls == (old @calls).with_item_at(
+        number,
+        Call { ..was, check_in_units: was.check_in_units - units }.extended(units, purpose),
+      )
   } else {
     @calls == old @calls
   }

@@ -29,7 +29,7 @@ const booked = ledger.Call {
 
 // Dials, and has the dialer print these pieces.
 fn Line.dial(edit self, printed: [Str], now: MonotonicTime) {
-  var live = LiveCall.new(@link, 0, :work, :item(story), now)
+  var live = LiveCall.new(@link, 0, :work, :item(story), 4, now)
   for piece in printed { _ = live.hear(piece, now) }
   (@has_signal, @call) = (true, live)
 }
@@ -85,7 +85,7 @@ test "calls that waste money are spaced far apart, until one delivers something"
 
 test "a dial that takes too long has stalled, but a call with no reply owed hasn't" {
   now = Clock.monotonic()
-  var live = LiveCall.new(satellite, 0, :work, :item(story), now)
+  var live = LiveCall.new(satellite, 0, :work, :item(story), 4, now)
   expect not live.is_stalled(satellite, 45s, now + 75s)
     and live.is_stalled(satellite, 45s, now + 76s)
   _ = live.hear("CONNECT\n", now)
@@ -94,7 +94,7 @@ test "a dial that takes too long has stalled, but a call with no reply owed hasn
 
 test "once a call is answered, anything but a reply is garbled" {
   now = Clock.monotonic()
-  var live = LiveCall.new(satellite, 0, :work, :item(story), now)
+  var live = LiveCall.new(satellite, 0, :work, :item(story), 4, now)
   expect live.hear("CONNECT\nNO CARRIER\n", now) == [:answered, :news(:garbled)]
 }
 

@@ -200,31 +200,49 @@ fn Route.can_finish(self, job: Job, load: Load, funds: Funds) -> Bool {
 }
 
 // Says whether the job is work that the money wouldn't finish on an expensive link, if its calls
-// went on like the latest ones. An open call may seem to be behind by its chunks in flight.
+// went on like the latest ones.
 fn Route.would_strand(self, job: Job, funds: Funds) -> Bool {
   claim if has_money_to_end(self, job, funds) { not result }
 
   if @link.is_cheap or job.kind is :check_in { return false }
-  tariff = @link.tariff
-  so_far = if @stage is :online(elapsed) { elapsed - transfer.target_delay } else { time_per_job }
   units = match @record {
     :unknown => return false
-    :steady(speed) => {
-      sending = Duration.from_ms((job.bytes_left * 1000).ceil_div(speed))
-      tariff.units_for(so_far + sending + @hang_up_time)
-    }
+    :steady(speed) => @units_at(speed, job)
     :dropping(_, 0) => return true
-    :dropping(length, bytes) => {
-      // What the latest calls got through already allows for their round trips.
-      used = if @stage is :online(_) { max(so_far.ms(), 0) } else { 0 }
-      time = used + (job.bytes_left * length.ms()).ceil_div(bytes)
-      whole_calls = max(time - 1, 0) / length.ms()
-      last_call = Duration.from_ms(time - whole_calls * length.ms())
-      whole_calls * tariff.units_for(length) + tariff.units_for(last_call)
-    }
+    :dropping(length, bytes) => @units_between_drops(length, bytes, job)
   }
 
-  tariff.unit_price * (units - @units_bought) > funds.for_work
+  @link.tariff.unit_price * (units - @units_bought) > funds.for_work
+}
+
+// Returns the units that one call would have by the job's end, with the leeway for an open one.
+fn Route.units_at(self, speed: Speed, job: Job) -> Int {
+  claim result <= units_in(self, other_time(self) + sending_time(alone(job), speed))
+
+  (elapsed, extra_time) = match @stage {
+    :online(time) => (time, @hang_up_time - leeway)
+    else => (0s, @hang_up_time)
+  }
+
+  @link.tariff.units_for(elapsed + extra_time + Load {}.plus(job).time_at(speed))
+}
+
+// Returns the units of all the calls that the job would take, from the start of any that's open.
+// `bytes` is what each gets through, so it allows for the round trips already.
+fn Route.units_between_drops(self, length: CallLength, bytes: Size, job: Job) -> Int {
+  require bytes > 0
+  claim result <= units_on_dropping_calls(self, length, bytes, job)
+
+  used = if @stage is :online(elapsed) {
+    max(elapsed.ms() - transfer.target_delay.ms(), 0)
+  } else {
+    0
+  }
+
+  time = used + (job.bytes_left * length.ms()).ceil_div(bytes)
+  whole_calls = max(time - 1, 0) / length.ms()
+  last_call = Duration.from_ms(time - whole_calls * length.ms())
+  whole_calls * @link.tariff.units_for(length) + @link.tariff.units_for(last_call)
 }
 
 // Says whether the link has the money and the data for this job, if it sent nothing else.

@@ -209,16 +209,17 @@ spec fn has_money_to_end(route: Route, job: Job, funds: Funds) -> Bool {
     :unknown => return true
     :steady(speed) => units_in(route, other_time(route) + sending_time(alone(job), speed))
     :dropping(_, 0) => return false
-    :dropping(length, bytes) => {
-      used = if route.stage is :online(elapsed) { max(elapsed.ms() - 4000, 0) } else { 0 }
-      time = used + (job.bytes_left * length.ms()).ceil_div(bytes)
-      calls = max(time - 1, 0) / length.ms()
-      calls * units_in(route, length.micros())
-        + units_in(route, (time - calls * length.ms()) * 1000)
-    }
+    :dropping(length, bytes) => units_on_dropping_calls(route, length, bytes, job)
   }
 
   route.link.tariff.unit_price * (units - route.units_bought) <= funds.for_work
+}
+
+spec fn units_on_dropping_calls(route: Route, length: CallLength, bytes: Int, job: Job) -> Int {
+  used = if route.stage is :online(elapsed) { max(elapsed.ms() - 4000, 0) } else { 0 }
+  time = used + (job.bytes_left * length.ms()).ceil_div(max(bytes, 1))
+  calls = max(time - 1, 0) / length.ms()
+  calls * units_in(route, length.micros()) + units_in(route, (time - calls * length.ms()) * 1000)
 }
 
 spec fn units_in(route: Route, length: Int) -> Int {
