@@ -189,6 +189,14 @@ pub fn Transfer.hear(edit self, response: Response, now: MonotonicTime) -> News 
 
   claim @awaited == (old @awaited)[min(old @awaited.size, 1)..]
 
+  // An item isn't taken to be thrown away while the desk is keeping what it's sent.
+  claim if result is :rejected(_)
+      and response is :have(bytes)
+      and old @in_flight.first() is some(first)
+      and first.request is :chunk(offset, _) {
+    bytes <= offset
+  }
+
   // An item resumes at the very byte that the desk asks for.
   claim if old @item is some(item) and response is :have(bytes) and bytes < item.size {
     if old @position is :offered and old @awaited.size > 0 { @next_byte_of(item) == bytes }
