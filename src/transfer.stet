@@ -242,6 +242,11 @@ pub fn Transfer.hear(edit self, response: Response, now: MonotonicTime) -> News 
       @lacked_at = now
       :progress(item, bytes)
     }
+    // The call is dropping, and the desk has kept the part of the chunk that reached it.
+    :have(bytes) if answered.request is :chunk(offset, _) and bytes > offset => {
+      @position = :finished
+      :progress(item, bytes)
+    }
     :have(_) | :bad => {
       @position = :finished
       :rejected(item)
