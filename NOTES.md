@@ -1,8 +1,8 @@
 # Notes
 
 ## Open questions
-- **Should calls that get nothing through hold a deadline back for ten minutes?** Here they do, on an
-  expensive link, since no money would finish it on such calls. A short draft can then miss its
+- **Should calls that get nothing through hold a deadline back for ten minutes?** Here they do, on
+  an expensive link, since no money would finish it on such calls. A short draft can then miss its
   deadline after a brief fault at the desk.
 - **Should a check-in leave a call on which it's crawling by itself?** Here the ten seconds only
   apply behind something else, since a slow sign-in would look the same.

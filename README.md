@@ -80,7 +80,8 @@ wait there: unless that work is worth the next unit itself, the keeper hangs up 
 A check-in or a deadline that can't wait stops counting on a call once something that it's stuck
 behind has gone unanswered for **ten seconds.** The keeper hangs up, and sends it on a new call. It
 may dial both that link and another, in case the first is dead. It keeps the call if the money
-wouldn't pay for a new one, or if it's expensive, no other link would do and the item is late anyway.
+wouldn't pay for a new one, or if it's expensive, no other link would do and the item is late
+anyway.
 
 ## Replies
 **Update the desk first.** An old desk ends the call when it's asked for replies, so routine work
@@ -181,8 +182,10 @@ in what isn't proved.
   before it begins. One for anything but a check-in leaves the whole reserve to check-ins, and one
   for a reply or an ask keeps within `reply_budget`. When a check-in pays, the planner picks a
   check-in to send, and the keeper never buys it another unit while it's stuck behind work or a
-  reply. **That doesn't stop work from keeping a unit that a check-in bought and no longer needs,**
-  at the reserve's cost. Dialing again for a check-in that was stuck is tested.
+  reply. If a check-in bought a call's latest units, and one can still be given up, the keeper only
+  decides to keep the call if a check-in is paying, or the new payer has bought units from them
+  within its own money. That it buys all of those and no others, and dialing again for a check-in
+  that was stuck, are tested.
 - **Whole units.** When the keeper sees an answered call end, it bills the fewest whole units that
   cover it and its minimum, whether it was hung up or dropped. It bills none for a dial that it sees
   go unanswered. The totals are the sum of the calls. Spotting the dialer's CONNECT and its exit is
@@ -201,8 +204,9 @@ in what isn't proved.
 - **Deadlines and check-ins.**
   - Once an item can't wait, the planner gives it a link, provided that a working link has the money
     and the data for it and for all the check-ins and deadlines ahead of it. **For a draft or a
-    photograph, all of those have to fit outside what's kept for check-ins,** even check-ins that
-    aren't due for hours.
+    photograph, all of those have to fit outside what's kept for check-ins,** and on an expensive
+    link, the money has to finish it on calls like the latest ones. That a check-in which can wait
+    needn't fit too is only tested.
   - If that link would send them all in time, by the estimates, the item gets a link that would be
     in time for it alone.
   - Its link gets a payer, unless it's being dialed for something else, a check-in is stuck on it,
@@ -217,17 +221,22 @@ in what isn't proved.
     interval.
   - Considering each link in good time, its signal, speed, failures, rests and bytes in flight, the
     order of the items, when the next check-in is due, choosing the cheapest link and really
-    arriving in time are tested. So is buying no more for a deadline that's put off.
+    arriving in time are tested. So are buying no more for a deadline that's put off, judging the
+    latest calls, buying nothing for work that they wouldn't finish, giving up a stuck call, and
+    that two links don't keep trading an item.
+- **Lost confirmations.** A check-in that's recorded as possibly having arrived earlier never moves
+  the start of the interval back, or past the time when it was written. Telling which those are, and
+  sending the next in time, are tested.
 - **Long check-ins.** The planner never picks a check-in for a link whose data, by its estimate,
   wouldn't cover the rest of it. The keeper only writes an automatic one after a search of the
   outbox has found none. That search, writing one while hers can't go, buying nothing for one that
   the money can't finish, and the warnings are tested.
 - **Lost deadlines.** Work is lost if the planner expects it to be late anyway. It never counts a
-  check-in as lost, nor work that a link with the money and the data would deliver in time, with
-  half its sending time to spare. Once it has found that a later deadline has to pass on a link, it
-  picks none of the lost work before that one for the link. Adding up what's ahead of an item
-  without the lost work, finding which have to pass, and when lost work has to leave its money to
-  another link, are tested.
+  check-in as lost, nor work that a link with the data and the money, even on calls like its latest,
+  would deliver in time, with half its sending time to spare. Once it has found that a later
+  deadline has to pass on a link, it picks none of the lost work before that one for the link.
+  Adding up what's ahead of an item without the lost work, finding which have to pass, and when lost
+  work has to leave its money to another link, are tested.
 - **Allowances.** Every request, including those about replies, is counted with the longest response
   that the desk can give, and those bytes are booked in the journal before it's sent. No request
   takes a link's total, over all its calls, past the allowance, and none for work or replies takes

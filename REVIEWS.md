@@ -1,4 +1,7 @@
 # Reviews
+Bugs 1, 3, 6, 7 and 8 have since been fixed, and so has 11, apart from its case of six small drafts.
+She is now also told when there's no money to ask. The other bugs and questions haven't been taken
+up.
 
 ## 2027-01-08, at aa58406
 I ran the built program and its real desk, through a dialer that limits the speed, adds delay, drops
