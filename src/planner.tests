@@ -357,6 +357,11 @@ test "a dial never drives its own item to another link" (
   }
 }
 
+test "a check-in that can wait doesn't take the data that a deadline needs" {
+  jobs = [Job { ..check_in(6h), bytes_left: 1500 }, Job { ..draft(1m), bytes_left: 4000 }]
+  expect payers(jobs, [Route { ..satellite, bytes_used: 984_000 }]) == "satellite 1"
+}
+
 test "a paid call that should be in time isn't left for a link that's only a little quicker" {
   quick = Route { ..satellite, link: Link { ..satellite.link, name: "quick", dial_delay: 1s } }
   call = Route { ..on_satellite, speed: 950, paid_for: 0, carrying: 0 }
