@@ -4,16 +4,14 @@ import ./field {
   Carriers, Conditions, Field, check_in_now, enqueue, in_the_field, pass_minutes, printed_by,
   start_keeper, stop,
 }
+import ./setup { Carrier, Settings, handset_with }
 
 with scenarios, Field = Carriers.new()
 
 const allowance = 60_000
 const kept_for_check_ins = 3000
 
-const settings = field.settings.replace(
-  "5000}",
-  `5000, "allowance_bytes": ` + "{allowance}" + `, "check_in_bytes": ` + "{kept_for_check_ins}}",
-)
+const settings = setup.usual.with_link(Carrier.mobile.link(allowance, kept_for_check_ins))
 
 fn bytes_carried() -> Int { Field.bills().sum(bill => bill.bytes) }
 
@@ -39,7 +37,7 @@ test "however calls and runs end, work stops at the data that's kept for check-i
       })
 
       troubled = start_keeper()
-      wait(field.Carrier.mobile.dial_delay + 1s * seconds + 500ms)
+      wait(Carrier.mobile.dial_delay + 1s * seconds + 500ms)
       match trouble {
         :drop | :restart => stop(troubled)
         :kill => troubled.signal(:kill)
@@ -68,11 +66,12 @@ test "however calls and runs end, work stops at the data that's kept for check-i
   })
 }
 
-const limited_satellite =
-  field.settings.replace("1000}", `1000, "allowance_bytes": 100000, "check_in_bytes": 0}`)
+fn limited_satellite(limit: Int = 100_000) -> Settings {
+  setup.usual.with_link(Carrier.satellite.link(allowance: limit, check_in_bytes: 0))
+}
 
 test "a deadline that only just fits the allowance is sent to its end" {
-  in_the_field(limited_satellite, () => {
+  in_the_field(limited_satellite(), () => {
     Field.set(:satellite, Conditions {})
     enqueue("draft story --within 0s", 91_000)
     keeper = start_keeper()
@@ -83,7 +82,7 @@ test "a deadline that only just fits the allowance is sent to its end" {
 }
 
 test "a deadline isn't dialed for if its requests and replies wouldn't fit the allowance" {
-  in_the_field(limited_satellite, () => {
+  in_the_field(limited_satellite(), () => {
     Field.set(:satellite, Conditions {})
     enqueue("draft story --within 0s", 98_000)
     keeper = start_keeper()
@@ -105,7 +104,7 @@ test "on a steady link, a deadline is delivered, or else she was warned and pays
 ) {
   set_time_limit(120s)
   limit = size + size * spare_percent / 100 + spare_bytes
-  in_the_field(limited_satellite.replace("100000", "{limit}"), () => {
+  in_the_field(limited_satellite(limit), () => {
     Field.set(:satellite, Conditions {})
     enqueue("draft story", size)
     was_warned = printed_by("draft story --within 0s").contains("it won't be dialed")
@@ -119,7 +118,7 @@ test "on a steady link, a deadline is delivered, or else she was warned and pays
 }
 
 test "a deadline that can't fit the allowance buys no units on a check-in's call" {
-  in_the_field(limited_satellite, () => {
+  in_the_field(limited_satellite(), () => {
     Field.set(:satellite, Conditions {})
     enqueue("draft story --within 1m", 94_000)
     check_in_now("All well")
@@ -131,7 +130,7 @@ test "a deadline that can't fit the allowance buys no units on a check-in's call
 }
 
 test "a photograph that fills a check-in's call leaves data for the next, with none set aside" {
-  in_the_field(field.handset_with(100_000), () => {
+  in_the_field(handset_with(100_000), () => {
     Field.set(:handset, Conditions {})
     enqueue("photo a.jpg", 300_000)
     keeper = start_keeper()

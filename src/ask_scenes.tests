@@ -1,16 +1,18 @@
 // These tests run the real keeper with `ask_every` set.
 import server/scenarios { wait, write_file }
 import ./field {
-  Carrier, Carriers, Conditions, Field, cents_billed, cents_in_ledger, check_in_now, demo_asking,
-  enqueue, has_arrived, has_received, in_the_field, pass_minutes, printed_by, queue_reply,
-  start_keeper, stop, units_billed,
+  Carriers, Conditions, Field, cents_billed, cents_in_ledger, check_in_now, enqueue, has_arrived,
+  has_received, in_the_field, pass_minutes, printed_by, queue_reply, start_keeper, stop,
+  units_billed,
 }
+import ./setup { Carrier, Settings, demo_asking }
+import ./tariff { Money }
 
 with scenarios, Field = Carriers.new()
 
 test "with nothing to send, mobile is dialed three times in 40 minutes, and brings any reply" {
   has_reply = each(false, true)
-  in_the_field(demo_asking("15m"), () => {
+  in_the_field(demo_asking(15m), () => {
     Field.set(:cellular, Conditions {})
     Field.set(:handset, Conditions {})
     keeper = start_keeper()
@@ -32,7 +34,7 @@ test "with nothing to send, mobile is dialed three times in 40 minutes, and brin
 }
 
 test "the satellite is never dialed to ask, and asks that were missed aren't made up" {
-  in_the_field(demo_asking("15m"), () => {
+  in_the_field(demo_asking(15m), () => {
     Field.set(:handset, Conditions {})
     keeper = start_keeper()
     pass_minutes(60)
@@ -45,7 +47,7 @@ test "the satellite is never dialed to ask, and asks that were missed aren't mad
 }
 
 test "a draft's call asks too, and the next dial to ask comes 15 minutes after its last" {
-  in_the_field(demo_asking("15m"), () => {
+  in_the_field(demo_asking(15m), () => {
     Field.set(:cellular, Conditions {})
     Field.set(:handset, Conditions {})
     keeper = start_keeper()
@@ -63,7 +65,7 @@ test "a draft's call asks too, and the next dial to ask comes 15 minutes after i
 }
 
 // Mobile has the data to ask, but not to send a check-in.
-const short_of_data = demo_asking("15m").replace("500000000", "800")
+const short_of_data = demo_asking(15m).with_link(Carrier.cellular.link(allowance: 800))
 
 test "it waits for a call on another link, and then only dials if that one didn't ask" {
   answers = each(true, false)
@@ -97,7 +99,7 @@ test "a dial to ask is given up if another call's ask is answered first" {
 
 test "a call to ask carries what's queued meanwhile, which pays for any more units" {
   (is_hers, on_replies) = each((true, 5), (false, 10))
-  in_the_field(demo_asking("15m"), () => {
+  in_the_field(demo_asking(15m), () => {
     Field.set(:cellular, Conditions { speed: 2000 })
     keeper = start_keeper()
     wait(500ms)
@@ -113,8 +115,8 @@ test "a call to ask carries what's queued meanwhile, which pays for any more uni
 }
 
 test "each run asks at its start, for as long as reply_budget lasts" {
-  (budget, calls) = each(("0", 0), ("0.14", 2), ("0.15", 3))
-  in_the_field(demo_asking("15m", budget), () => {
+  (budget, calls): (Money, Int) = each((0, 0), (0.14, 2), (0.15, 3))
+  in_the_field(demo_asking(15m, budget), () => {
     Field.set(:cellular, Conditions {})
     for _ in 0..4 {
       keeper = start_keeper()
@@ -126,8 +128,8 @@ test "each run asks at its start, for as long as reply_budget lasts" {
   })
 }
 
-fn asking_on(carrier: Carrier, interval: Str) -> Text {
-  field.with_ask_every(field.with_reply_budget(carrier.settings(for_work: 45), "6"), interval)
+fn asking_on(carrier: Carrier, ask_every: Duration) -> Settings {
+  Settings { ..carrier.settings(for_work: 45), reply_budget: 6, ask_every }
 }
 
 // Returns the whole seconds from the end of each call until the next was dialed.
@@ -145,7 +147,7 @@ test "calls that bring no answer are spaced ever further apart, and don't hold u
   // The second's only unit is over before the keeper's patience is.
   carrier = each(Carrier.cellular, Carrier.mobile)
   trouble = each(Conditions { speed: 0 }, Conditions { speed: 0, drops_after: 2s })
-  in_the_field(asking_on(carrier, "15m"), () => {
+  in_the_field(asking_on(carrier, 15m), () => {
     Field.set(carrier, trouble)
     keeper = start_keeper()
     pass_minutes(12)
@@ -160,7 +162,7 @@ test "calls that bring no answer are spaced ever further apart, and don't hold u
 }
 
 test "a call that drops after hearing that nothing waits hasn't wasted its money" {
-  in_the_field(demo_asking("30s"), () => {
+  in_the_field(demo_asking(30s), () => {
     Field.set(:cellular, Conditions { drops_after: 10s })
     keeper = start_keeper()
     wait(150s)
@@ -170,7 +172,7 @@ test "a call that drops after hearing that nothing waits hasn't wasted its money
 }
 
 test "a desk that can't read its list has still answered" {
-  in_the_field(demo_asking("15m"), () => {
+  in_the_field(demo_asking(15m), () => {
     Field.set(:cellular, Conditions {})
     write_file("news/replies.jsonl/in-the-way", "")
     keeper = start_keeper()
@@ -182,7 +184,7 @@ test "a desk that can't read its list has still answered" {
 
 test "if the cheapest link brings no answer, the next cheap one is dialed" {
   trouble = each(Conditions { answers: false }, Conditions { speed: 0 })
-  config = demo_asking("15m").replace("0.10", "100")
+  config = Settings { ..demo_asking(15m), cheap_price_per_mb: 100 }
   in_the_field(config, () => {
     Field.set(:cellular, trouble)
     Field.set(:handset, Conditions {})
@@ -197,7 +199,7 @@ test "if the cheapest link brings no answer, the next cheap one is dialed" {
 
 test "on a link that bills by the second, the call lasts until it has heard, and no longer" {
   has_reply = each(false, true)
-  in_the_field(asking_on(:metered, "15m"), () => {
+  in_the_field(asking_on(:metered, 15m), () => {
     Field.set(:metered, Conditions { speed: 1000 })
     if has_reply { queue_reply("query", 300) }
     keeper = start_keeper()
@@ -213,7 +215,7 @@ test "on a link that bills by the second, the call lasts until it has heard, and
 }
 
 test "an ask buys no unit to wait for its answer" {
-  in_the_field(asking_on(:mobile, "15m"), () => {
+  in_the_field(asking_on(:mobile, 15m), () => {
     Field.set(:mobile, Conditions { speed: 0 })
     keeper = start_keeper()
     wait(30s)
@@ -223,7 +225,7 @@ test "an ask buys no unit to wait for its answer" {
 }
 
 test "the keeper says once, after the last call that it can afford, that it can't ask" {
-  in_the_field(demo_asking("15m", "0.10"), () => {
+  in_the_field(demo_asking(15m, 0.10), () => {
     Field.set(:cellular, Conditions {})
     Field.set(:handset, Conditions {})
     keeper = start_keeper()
@@ -243,11 +245,15 @@ test "a cheap link is dialed to ask exactly when links and the log say that it m
   hang_up: Seconds,
 ) {
   carrier = each(Carrier.cellular, Carrier.mobile, Carrier.metered)
-  config = field.with_reply_budget(carrier.settings(), "0.{for_replies.zero_pad(2)}").replace(
-    `"budget": 15`,
-    "\"hang_up_time\": \"{hang_up}s\", \"budget\": 15.{for_anything.zero_pad(2)}",
-  )
-  in_the_field(field.with_ask_every(config, "15m"), () => {
+  config = Settings {
+    ..carrier.settings(),
+    budget: 15 + Money.units(for_anything),
+    reply_budget: Money.units(for_replies),
+    hang_up_time: 1s * hang_up,
+    ask_every: 15m,
+  }
+
+  in_the_field(config, () => {
     Field.set(carrier, Conditions {})
     listed = printed_by("links")
     keeper = start_keeper()

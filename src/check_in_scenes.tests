@@ -4,12 +4,12 @@ import ./field {
   Carriers, Conditions, Field, cents_billed, cents_in_ledger, enqueue, has_arrived, in_the_field,
   pass_minutes, printed_by, start_keeper, stop, units_billed,
 }
-import ./tariff
+import ./setup { Carrier, Settings, handset_with, settings_for }
 
 with scenarios, Field = Carriers.new()
 
 const long_message = "x".repeat(6000)
-const settings = field.settings.replace("24h", "10m")
+const settings = Settings { ..setup.usual, check_in_every: 10m }
 
 fn check_ins_received() -> List<Text> {
   main_host().edit_disk(disk => disk.files.filter_map((path, contents) => {
@@ -64,7 +64,7 @@ test "photographs run out of money at the reserve, and check-ins go on" {
 }
 
 test "a photograph can't use the data that's kept for check-ins" {
-  limited = settings.replace("5000}", `5000, "allowance_bytes": 50000, "check_in_bytes": 2000}`)
+  limited = settings.with_link(Carrier.mobile.link(allowance: 50_000, check_in_bytes: 2000))
   in_the_field(limited, () => {
     Field.set(:mobile, Conditions {})
     enqueue("photo a.jpg", 100_000)
@@ -106,18 +106,12 @@ test "an automatic check-in that she cancels isn't written again at once" {
 
 test "a due check-in isn't left to a link whose first units it can't afford" {
   // Broadband is quicker, and one unit would do. But with 20 s to hang up, a call starts with two.
-  two_links = """
-    \{
-      "budget": 3, "check_in_reserve": 3, "check_in_every": "6h", "cheap_price_per_mb": 0.50,
-      "hang_up_time": "20s",
-      "links": [
-        \{"name": "broadband", "dial_delay": "2s", "unit": "20s", "unit_price": 2,
-         "bytes_per_second": 30000},
-        \{"name": "handset", "dial_delay": "3s", "unit": "20s", "unit_price": 0.50,
-         "minimum_units": 3, "bytes_per_second": 2000}
-      ]
-    }
-    """
+  two_links = Settings {
+    ..settings_for([:broadband, :handset], 0),
+    budget: 3,
+    check_in_reserve: 3,
+    hang_up_time: 20s,
+  }
 
   in_the_field(two_links, () => {
     Field.set(:broadband, Conditions {})
@@ -151,7 +145,7 @@ test "a clock that starts at the same time twice still sends a check-in each tim
 }
 
 test "a short check-in gets through when the one before it is too long for the money" {
-  in_the_field(settings.replace(`20, "check_in_reserve": 6`, `3, "check_in_reserve": 3`), () => {
+  in_the_field(Settings { ..settings, budget: 3, check_in_reserve: 3 }, () => {
     Field.set(:satellite, Conditions {})
     field.check_in_now("x".repeat(100_000))
     pass_minutes(1)
@@ -167,7 +161,7 @@ test "a short check-in gets through when the one before it is too long for the m
 
 test "her check-in isn't put off for a whole interval when another arrives just before it" {
   // With so long a hang-up, a call has only a second that's free to fill.
-  in_the_field(settings.replace(`"1m",`, `"1m", "hang_up_time": "59s",`), () => {
+  in_the_field(Settings { ..settings, hang_up_time: 59s }, () => {
     keeper = start_keeper()
     pass_minutes(11)
     expect run_command("field check-in {"x".repeat(2000)}").exit_code == 0
@@ -180,12 +174,12 @@ test "her check-in isn't put off for a whole interval when another arrives just 
 }
 
 // The satellite has this allowance, and the mobile link has no limit.
-fn with_allowance(bytes: Int) -> Text {
-  settings.replace("1000}", "1000, \"allowance_bytes\": {bytes}}")
+fn with_allowance(bytes: Int) -> Settings {
+  settings.with_link(Carrier.satellite.link(allowance: bytes))
 }
 
 test "automatic check-ins go while hers is too long for every link that has a signal" {
-  config = each(field.handset_with(5000).replace("6h", "10m"), with_allowance(5000))
+  config = each(Settings { ..handset_with(5000), check_in_every: 10m }, with_allowance(5000))
   in_the_field(config, () => {
     Field.set(:satellite, Conditions {})
     Field.set(:handset, Conditions {})
@@ -199,7 +193,7 @@ test "automatic check-ins go while hers is too long for every link that has a si
 }
 
 test "a check-in that the data can't finish doesn't fill a short one's call" {
-  in_the_field(field.handset_with(5000), () => {
+  in_the_field(handset_with(5000), () => {
     Field.set(:handset, Conditions {})
     keeper = start_keeper()
     for message in [long_message, "first", "second"] {
@@ -213,7 +207,7 @@ test "a check-in that the data can't finish doesn't fill a short one's call" {
 }
 
 test "a check-in that the money can't finish doesn't spend it all on a cheap link" {
-  in_the_field(settings.replace(`20, "check_in_reserve": 6`, `0.01, "check_in_reserve": 0`), () => {
+  in_the_field(Settings { ..settings, budget: 0.01, check_in_reserve: 0 }, () => {
     Field.set(:mobile, Conditions {})
     keeper = start_keeper()
     for message in ["x".repeat(100_000), "All well"] {
@@ -230,7 +224,7 @@ type SpareBytes = Int where 0 <= it <= 1500
 
 test "in paid time, a check-in of any length is either delivered or not begun" (spare: SpareBytes) {
   set_time_limit(120s)
-  in_the_field(field.handset_with(5000), () => {
+  in_the_field(handset_with(5000), () => {
     Field.set(:handset, Conditions {})
     field.check_in_now("All well")
     wait(1s)
@@ -355,14 +349,12 @@ test "on any link, a check-in is delivered, or else she was told why and pays no
   units: Units,
 ) {
   set_time_limit(120s)
-  carrier = each(field.Carrier.handset, field.Carrier.mobile)
-  money = tariff.Money.units(units * carrier.cents)
-  config = carrier.settings()
-    .replace(": 15,", ": {money},")
-    .replace(
-      "{carrier.speed}}",
-      "{carrier.speed}, \"allowance_bytes\": {size * percent / 100 + spare}}",
-    )
+  carrier = each(Carrier.handset, Carrier.mobile)
+  config = Settings {
+    budget: carrier.price_of(units),
+    check_in_reserve: carrier.price_of(units),
+    links: [carrier.link(allowance: size * percent / 100 + spare)],
+  }
 
   in_the_field(config, () => {
     Field.set(carrier, Conditions {})

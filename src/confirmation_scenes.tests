@@ -1,13 +1,17 @@
 // These tests run the real keeper while the confirmations of check-ins get lost.
 import server/scenarios { run_command, wait }
 import ./field {
-  Carrier, Carriers, Conditions, Field, in_the_field, pass_minutes, printed_by, start_keeper, stop,
+  Carriers, Conditions, Field, in_the_field, pass_minutes, printed_by, start_keeper, stop,
 }
+import ./setup { Settings, settings_for }
 
 with scenarios, Field = Carriers.new()
 
-const settings = field.settings_for([Carrier.cellular, :handset], 45)
-  .replace(`"6h"`, `"2m", "deadline_margin": "5s"`)
+const settings = Settings {
+  ..settings_for([:cellular, :handset], 45),
+  check_in_every: 2m,
+  deadline_margin: 5s,
+}
 
 // Returns the longest that the editors have gone without a check-in, since their first.
 fn longest_wait() -> Duration {
@@ -50,7 +54,7 @@ test "whichever confirmations are lost, the editors never wait longer than the i
   set_time_limit(120s)
 
   // The margin leaves time for a restart, or for a dial to a link that has just gone.
-  in_the_field(settings.replace(`"5s"`, `"20s"`), () => {
+  in_the_field(Settings { ..settings, deadline_margin: 20s }, () => {
     Field.set(:handset, Conditions {})
     var keeper = start_keeper()
     for at, spell in spells {

@@ -1,9 +1,10 @@
 // These tests run the real keeper with deadlines that are already lost, or that she puts off.
 import server/scenarios { wait }
 import ./field {
-  Carrier, Carriers, Conditions, Field, cents_spent, enqueue, has_arrived, in_the_field,
-  pass_minutes, printed_by, start_keeper, stop, units_billed,
+  Carriers, Conditions, Field, cents_spent, enqueue, has_arrived, in_the_field, pass_minutes,
+  printed_by, start_keeper, stop, units_billed,
 }
+import ./setup { Carrier, Settings, handset_with, settings_for }
 
 with scenarios, Field = Carriers.new()
 
@@ -45,8 +46,8 @@ test "a check-in goes first, and the order stays if the later deadline is lost t
 test "a photograph that will be late anyway doesn't take the money or the data that a story needs" {
   config = each(
     Carrier.handset.settings(for_work: 4),
-    field.handset_with(300_000, for_work: 45),
-    Carrier.mobile.settings(for_work: 45).replace("5000}", `5000, "allowance_bytes": 100000}`),
+    handset_with(300_000, for_work: 45),
+    Carrier.mobile.settings(for_work: 45).with_link(Carrier.mobile.link(allowance: 100_000)),
   )
 
   in_the_field(config, () => {
@@ -72,8 +73,8 @@ test "whenever it's queued, a story that has the time to go alone isn't late for
 ) {
   set_time_limit(120s)
   carrier = each(Carrier.handset, Carrier.mobile)
-  margin = if has_margin { "" } else { `"deadline_margin": "0s", ` }
-  in_the_field(carrier.settings(for_work: 45).replace(`"links"`, margin + `"links"`), () => {
+  deadline_margin: Duration? = if has_margin { none } else { 0s }
+  in_the_field(Settings { ..carrier.settings(for_work: 45), deadline_margin }, () => {
     Field.set(carrier, Conditions {})
     enqueue("photo a.jpg --within 0s", carrier.speed * 100)
     keeper = start_keeper()
@@ -155,12 +156,6 @@ test "a story isn't left behind a lost photograph when the money would only just
   })
 }
 
-fn with_satellite(config: Str) -> Text {
-  satellite = `{"name": "satellite", "dial_delay": "20s", "unit": "30s", "unit_price": 1, `
-    + `"minimum_units": 2, "bytes_per_second": 1000}`
-  config.replace("]", ", {satellite}]")
-}
-
 type Amount = Int where 1 <= it <= 7
 type PhotoKilobytes = Int where 100 <= it <= 200
 
@@ -169,7 +164,7 @@ test "whatever the money, a story that it covers isn't late for a lost photograp
   kilobytes: PhotoKilobytes,
 ) {
   set_time_limit(120s)
-  in_the_field(with_satellite(Carrier.handset.settings(for_work)), () => {
+  in_the_field(settings_for([:handset, :satellite], for_work), () => {
     Field.set(:handset, Conditions {})
     Field.set(:satellite, Conditions {})
     enqueue("photo a.jpg --within 0s", kilobytes * 1000)
@@ -185,7 +180,8 @@ test "whatever the money, a story that it covers isn't late for a lost photograp
 test "a lost photograph on one link doesn't spend what a story needs on another" {
   // The story is too long for the handset's allowance, and costs 7.00 by satellite.
   for_work = each(7..=10)
-  in_the_field(with_satellite(field.handset_with(130_000, for_work)), () => {
+  both = settings_for([:handset, :satellite], for_work)
+  in_the_field(both.with_link(Carrier.handset.link(allowance: 130_000)), () => {
     Field.set(:handset, Conditions {})
     Field.set(:satellite, Conditions {})
     enqueue("photo a.jpg --within 0s", 100_000)

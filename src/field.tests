@@ -7,74 +7,8 @@ import tasks
 import server/scenarios { HostProcess, read_file, run_command, start_command, wait, write_file }
 import ./desk
 import ./main
+import ./setup { Carrier, Settings }
 import ./wire
-
-pub const settings = """
-  \{
-    "budget": 20, "check_in_reserve": 6, "check_in_every": "24h", "cheap_price_per_mb": 0.50,
-    "deadline_margin": "1m",
-    "links": [
-      \{"name": "satellite", "dial_delay": "20s", "unit": "30s", "unit_price": 1,
-       "minimum_units": 2, "bytes_per_second": 1000},
-      \{"name": "mobile", "dial_delay": "2s", "unit": "20s", "unit_price": 0.01,
-       "bytes_per_second": 5000}
-    ]
-  }
-  """
-
-pub table Carrier | dial_delay: Duration | unit: Duration | minimum: Int | cents: Int | speed: Int {
-  satellite       | 20s                  | 30s            | 2            | 100        | 1000
-  mobile          | 2s                   | 20s            | 1            | 1          | 5000
-  broadband       | 2s                   | 20s            | 1            | 200        | 30_000
-  handset         | 3s                   | 20s            | 3            | 50         | 2000
-  cellular        | 1s                   | 1m             | 1            | 5          | 40_000
-  metered         | 1s                   | 1s             | 1            | 1          | 40_000
-  roaming         | 1s                   | 1s             | 1            | 3          | 2000
-  payphone        | 1s                   | 1m             | 1            | 100        | 2000
-}
-
-fn Carrier.link(self) -> Text {
-  """
-    \{"name": "{@name}", "dial_delay": "{@dial_delay}", "unit": "{@unit}",
-     "unit_price": {@cents / 100}.{(@cents % 100).zero_pad(2)}, "minimum_units": {@minimum},
-     "bytes_per_second": {@speed}}
-    """
-}
-
-// Settings for these links, with the default timings. Unless `for_work` adds to the budget, it's
-// all reserved for check-ins.
-pub fn settings_for(carriers: [Carrier], for_work: Int) -> Text {
-  """
-    \{
-      "budget": {15 + for_work}, "check_in_reserve": 15, "check_in_every": "6h",
-      "cheap_price_per_mb": 0.50,
-      "links": [{carriers.map(carrier => carrier.link()).join(", ")}]
-    }
-    """
-}
-
-pub fn Carrier.settings(self, for_work: Int = 0) -> Text { settings_for([self], for_work) }
-
-// Settings for the handset alone, with an allowance and no `check_in_bytes`.
-pub fn handset_with(allowance: Int, for_work: Int = 0) -> Text {
-  Carrier.handset.settings(for_work).replace("2000}", "2000, \"allowance_bytes\": {allowance}}")
-}
-
-pub fn with_reply_budget(config: Str, amount: Str) -> Text {
-  config.replace(`"links"`, "\"reply_budget\": {amount}, \"links\"")
-}
-
-pub fn with_ask_every(config: Str, interval: Str) -> Text {
-  config.replace(`"links"`, "\"ask_every\": \"{interval}\", \"links\"")
-}
-
-const demo: [u8] = embed "../demo/keeper.json"
-
-// The demo's settings, with each link named for the carrier that has its terms.
-pub fn demo_asking(interval: Str, reply_budget: Str = "6") -> Text {
-  config = demo.utf8_lossy().replace("mobile", "cellular").replace("satellite", "handset")
-  with_ask_every(with_reply_budget(config, reply_budget), interval)
-}
 
 // How a link is behaving. A call keeps the conditions that it was dialed in, apart from the speed.
 pub data Conditions {
@@ -291,7 +225,8 @@ fn dial() -> u8 {
   0
 }
 
-pub fn in_the_field(config: Str = settings, scene: fn()) {
+pub fn in_the_field(settings: Settings = setup.usual, scene: fn()) {
+  config = settings.json()
   files: [(Str, [u8])] = [("field/keeper.json", config)]
   scenarios.run(main.main, autostart: false, files: files, other_programs: _ => dial(), scene)
 }

@@ -1,9 +1,10 @@
 // These tests run the real keeper, and watch how its calls end from the dialer's side.
 import server/scenarios { becomes_true, run_command, set_disk_fault, wait }
 import ./field {
-  Carrier, Carriers, Conditions, Field, cents_billed, cents_spent, pass_minutes, check_in_now,
-  enqueue, in_the_field, printed_by, start_keeper, stop, units_billed,
+  Carriers, Conditions, Field, cents_billed, cents_spent, pass_minutes, check_in_now, enqueue,
+  in_the_field, printed_by, start_keeper, stop, units_billed,
 }
+import ./setup { Carrier, Settings }
 
 with scenarios, Field = Carriers.new()
 
@@ -86,7 +87,7 @@ test "however a call is ended, the dialer has time to put the line down within w
 }
 
 test "a hang-up that's shorter than the keeper's longest sleep still starts in time" {
-  hasty = field.settings.replace(`"1m",`, `"1m", "hang_up_time": "200ms",`)
+  hasty = Settings { ..setup.usual, hang_up_time: 200ms }
   in_the_field(hasty, () => {
     Field.set(:satellite, Conditions { hangs_up_in: 100ms })
 

@@ -4,6 +4,8 @@ import ./field {
   Carriers, Conditions, Field, bills_of, cents_billed, cents_spent, enqueue, has_arrived,
   in_the_field, pass_minutes, printed_by, start_keeper, stop, units_billed,
 }
+import ./setup { Carrier, LinkSettings, Settings }
+import ./tariff { Money }
 
 with scenarios, Field = Carriers.new()
 
@@ -151,11 +153,9 @@ test "on a cheap link, a nearer deadline goes ahead of the one that the call was
 }
 
 // Work has this much money, and hanging up takes this long.
-fn tight_settings(for_work: Int, hang_up_time: Duration) -> Text {
-  field.settings.replace(
-    `"budget": 20,`,
-    "\"budget\": {6 + for_work}, \"hang_up_time\": \"{hang_up_time}\",",
-  )
+fn tight_settings(for_work: Int, hang_up_time: Duration) -> Settings {
+  budget = setup.usual.check_in_reserve + Money.units(for_work * 100)
+  Settings { ..setup.usual, budget, hang_up_time }
 }
 
 test "a deadline isn't dialed for if the money would make it hang up before its end" {
@@ -194,7 +194,8 @@ test "however tight the money, a deadline is delivered, or else she was warned a
   // The requests' lines and the desk's writes take a few percent of the carrier's speed.
   speed = 950
   size = (units * 30 - spare) * speed
-  in_the_field(tight_settings(units, 1s * hang_up).replace("1000}", "{speed}}"), () => {
+  satellite = LinkSettings { ..Carrier.satellite.link(), bytes_per_second: speed }
+  in_the_field(tight_settings(units, 1s * hang_up).with_link(satellite), () => {
     Field.set(:satellite, Conditions {})
     enqueue("draft story", size)
     was_warned = printed_by("draft story --within 0s").contains("it won't be dialed")
@@ -209,7 +210,8 @@ test "however tight the money, a deadline is delivered, or else she was warned a
 
 test "a routine item isn't left to a cheaper link whose minimum it can't afford" {
   // By the byte the satellite is now the cheapest, but its minimum is 2.00.
-  in_the_field(tight_settings(1, 4s).replace("1000}", "10000000}"), () => {
+  satellite = LinkSettings { ..Carrier.satellite.link(), bytes_per_second: 10_000_000 }
+  in_the_field(tight_settings(1, 4s).with_link(satellite), () => {
     Field.set(:satellite, Conditions {})
     Field.set(:mobile, Conditions {})
     enqueue("photo a.jpg", 2000)
@@ -221,7 +223,7 @@ test "a routine item isn't left to a cheaper link whose minimum it can't afford"
 }
 
 test "a call isn't closed on a deadline that a new call would be too late for" {
-  in_the_field(field.settings.replace(`"1m"`, `"5s"`), () => {
+  in_the_field(Settings { ..setup.usual, deadline_margin: 5s }, () => {
     Field.set(:satellite, Conditions { hangs_up_in: 2s })
     field.check_in_now("All well")
     enqueue("draft story --within 96s", 58_000)

@@ -1,9 +1,10 @@
 // These tests run the real keeper on an expensive link that keeps dropping, or is slow.
 import server/scenarios
 import ./field {
-  Carrier, Carriers, Conditions, Field, cents_billed, check_in_now, enqueue, has_arrived,
-  in_the_field, pass_minutes, printed_by, start_keeper, stop, units_billed,
+  Carriers, Conditions, Field, cents_billed, check_in_now, enqueue, has_arrived, in_the_field,
+  pass_minutes, printed_by, start_keeper, stop, units_billed,
 }
+import ./setup { Carrier }
 
 with scenarios, Field = Carriers.new()
 

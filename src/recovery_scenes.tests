@@ -4,6 +4,7 @@ import ./field {
   Carriers, Conditions, Field, check_in_now, enqueue, has_arrived, in_the_field, pass_minutes,
   printed_by, start_keeper, stop, units_billed,
 }
+import ./setup { Settings }
 
 with scenarios, Field = Carriers.new()
 
@@ -23,7 +24,7 @@ test "a satellite that once dropped a call is still dialed when the mobile link 
 }
 
 test "a mobile link that comes back takes a deadline off the satellite" {
-  in_the_field(field.settings.replace(`"1m"`, `"5m"`), () => {
+  in_the_field(Settings { ..setup.usual, deadline_margin: 5m }, () => {
     Field.set(:satellite, Conditions {})
     Field.set(:mobile, Conditions { drops_after: 3s })
     enqueue("draft story --within 10m", 300_000)
@@ -76,7 +77,7 @@ test "whatever went wrong with the mobile link, the satellite stops soon after i
   seconds: Seconds,
 ) {
   set_time_limit(120s)
-  in_the_field(field.settings.replace(`"1m"`, `"5m"`), () => {
+  in_the_field(Settings { ..setup.usual, deadline_margin: 5m }, () => {
     Field.set(:satellite, Conditions {})
     Field.set(:mobile, trouble.conditions())
     enqueue("draft story --within 11m", 400_000)

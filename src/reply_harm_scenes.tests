@@ -2,10 +2,10 @@
 import time
 import server/scenarios { read_file, wait }
 import ./field {
-  Carrier, Carriers, Conditions, Field, cents_billed, cents_in_ledger, cents_spent, check_in_now,
-  enqueue, has_received, in_the_field, pass_minutes, printed_by, queue_reply, start_keeper, stop,
-  with_ask_every, with_reply_budget,
+  Carriers, Conditions, Field, cents_billed, cents_in_ledger, cents_spent, check_in_now, enqueue,
+  has_received, in_the_field, pass_minutes, printed_by, queue_reply, start_keeper, stop,
 }
+import ./setup { Carrier, Settings }
 import ./tariff { Money }
 
 with scenarios, Field = Carriers.new()
@@ -18,8 +18,6 @@ fn priority(is_urgent: Bool) -> Text {
   if is_urgent { " --urgent" } else { "" }
 }
 
-fn Carrier.price_of(self, units: Int) -> Text { "{Money.units(units * @cents)}" }
-
 test "whenever it's queued, a story that has the time to go alone isn't late for a reply" (
   pause: Seconds,
   spare: Seconds,
@@ -29,9 +27,12 @@ test "whenever it's queued, a story that has the time to go alone isn't late for
 ) {
   set_time_limit(120s)
   carrier = each(Carrier.handset, Carrier.mobile)
-  timings = if has_margin { "" } else { `"deadline_margin": "0s", "hang_up_time": "200ms", ` }
-  config = carrier.settings(for_work: 45).replace(`"links"`, timings + `"links"`)
-  in_the_field(with_reply_budget(config, carrier.price_of(units)), () => {
+  var config = Settings { ..carrier.settings(for_work: 45), reply_budget: carrier.price_of(units) }
+  if not has_margin {
+    config = Settings { ..config, deadline_margin: 0s, hang_up_time: 200ms }
+  }
+
+  in_the_field(config, () => {
     Field.set(carrier, Conditions {})
     queue_reply("map --urgent", carrier.speed * 100)
     check_in_now("All well")
@@ -57,11 +58,14 @@ test "a reply of any size leaves the money and the data that a later deadline ne
   set_time_limit(120s)
 
   // The story takes 2.00, and 137,000 bytes with the check-in.
-  data = "\"allowance_bytes\": {135_000 + spare_kilobytes * 3000}, \"check_in_bytes\": 0"
-  config = Carrier.handset.settings()
-    .replace(`"budget": 15`, "\"budget\": {Carrier.handset.price_of(34 + spare_units)}")
-    .replace("2000}", "2000, {data}}")
-  in_the_field(with_reply_budget(config, "50"), () => {
+  config = Settings {
+    ..Carrier.handset.settings(),
+    budget: Carrier.handset.price_of(34 + spare_units),
+    reply_budget: 50,
+    links: [Carrier.handset.link(allowance: 135_000 + spare_kilobytes * 3000, check_in_bytes: 0)],
+  }
+
+  in_the_field(config, () => {
     Field.set(:handset, Conditions {})
     queue_reply("map{priority(is_urgent)}", kilobytes * 3000)
     enqueue("draft story --within 10m", 130_000)
@@ -83,7 +87,8 @@ test "however the link slows behind a reply, no check-in costs more than a call 
 ) {
   set_time_limit(120s)
   carrier = each(Carrier.broadband, Carrier.handset, Carrier.mobile)
-  in_the_field(with_reply_budget(carrier.settings(for_work: 30), carrier.price_of(units)), () => {
+  config = Settings { ..carrier.settings(for_work: 30), reply_budget: carrier.price_of(units) }
+  in_the_field(config, () => {
     Field.set(carrier, Conditions {})
     queue_reply("map{priority(is_urgent)}", min(carrier.speed * 100, 900_000))
     check_in_now("first")
@@ -108,7 +113,7 @@ fn left_or_spent_by_her() -> Int {
 }
 
 test "a check-in that can only afford one more unit isn't lost behind a reply that's filling time" {
-  in_the_field(Carrier.handset.settings().replace(": 15,", ": 2,"), () => {
+  in_the_field(Settings { ..Carrier.handset.settings(), budget: 2, check_in_reserve: 2 }, () => {
     Field.set(:handset, Conditions {})
     queue_reply("edit", 300_000)
     check_in_now("first")
@@ -149,9 +154,9 @@ fn shows_as_received(listing: Str, name: Str) -> Bool {
 
 data Run { started_at: MonotonicTime, log: Text }
 
-fn day_settings(units: Units) -> Text {
-  config = field.settings.replace("1000}", `1000, "allowance_bytes": 100000}`)
-  with_reply_budget(config, "{units}.03")
+fn day_settings(units: Units) -> Settings {
+  limited = setup.usual.with_link(Carrier.satellite.link(allowance: 100_000))
+  Settings { ..limited, reply_budget: Carrier.satellite.price_of(units) + 0.03 }
 }
 
 // Takes the steps, checks the money, the data and the inbox, and returns each run of the keeper.
@@ -216,7 +221,7 @@ test "on any day, only mobile is dialed to ask, and never too soon or during a c
 ) {
   set_time_limit(120s)
   interval = 1s + 1s * seconds
-  in_the_field(with_ask_every(day_settings(units), "{interval}"), () => {
+  in_the_field(Settings { ..day_settings(units), ask_every: interval }, () => {
     (began, began_at) = (Clock.monotonic(), Clock.now())
     Field.set(:mobile, Conditions {})
     var dials = 0
@@ -246,11 +251,15 @@ test "however often it asks, it leaves the money that a later check-in needs" (
   set_time_limit(120s)
 
   // Only the satellite has the data for it. It costs 3.00 there, and the reserve is 1.00.
-  config = field.settings
-    .replace("5000}", `5000, "allowance_bytes": 50000}`)
-    .replace(`"budget": 20`, "\"budget\": {Money.units(300 + spare_cents)}")
-    .replace(`"check_in_reserve": 6`, `"check_in_reserve": 1`)
-  in_the_field(with_ask_every(with_reply_budget(config, "9"), "{seconds + 1}s"), () => {
+  config = Settings {
+    ..setup.usual.with_link(Carrier.mobile.link(allowance: 50_000)),
+    budget: 3 + Money.units(spare_cents),
+    check_in_reserve: 1,
+    reply_budget: 9,
+    ask_every: 1s + 1s * seconds,
+  }
+
+  in_the_field(config, () => {
     Field.set(:mobile, Conditions {})
     _ = printed_by("check-in {"x".repeat(70_000)} --within 10m")
     keeper = start_keeper()

@@ -1,27 +1,29 @@
 // These tests run the real keeper with a budget for replies.
 import server/scenarios { wait }
 import ./field {
-  Carrier, Carriers, Conditions, Field, cents_billed, cents_in_ledger, check_in_now, enqueue,
-  has_arrived, has_received, in_the_field, pass_minutes, printed_by, queue_reply, start_keeper,
-  stop, units_billed, with_reply_budget,
+  Carriers, Conditions, Field, cents_billed, cents_in_ledger, check_in_now, enqueue, has_arrived,
+  has_received, in_the_field, pass_minutes, printed_by, queue_reply, start_keeper, stop,
+  units_billed,
 }
+import ./setup { Carrier, LinkSettings, Settings }
+import ./tariff { Money }
 
 with scenarios, Field = Carriers.new()
 
-const two_links = with_reply_budget(field.settings, "10")
+const two_links = Settings { ..setup.usual, reply_budget: 10 }
 
-fn handset(reply_budget: Str, for_work: Int = 45) -> Text {
-  with_reply_budget(Carrier.handset.settings(for_work), reply_budget)
+fn handset(reply_budget: Money, for_work: Int = 45) -> Settings {
+  Settings { ..Carrier.handset.settings(for_work), reply_budget }
 }
 
 fn cents_on_replies() -> Int { cents_in_ledger("Spent on replies") }
 
 test "only an urgent reply buys units on an expensive call, and only if the money would finish it" {
   (priority, config, cents) = each(
-    (" --urgent", handset("1.50"), 150),
-    (" --urgent", handset("1.49"), 0),
-    (" --urgent", handset("6", for_work: 1), 0),
-    ("", handset("6"), 0),
+    (" --urgent", handset(1.50), 150),
+    (" --urgent", handset(1.49), 0),
+    (" --urgent", handset(6, for_work: 1), 0),
+    ("", handset(6), 0),
   )
 
   in_the_field(config, () => {
@@ -54,7 +56,7 @@ test "a reply that's been heard of dials a cheap link when one turns up, and goe
 }
 
 test "an urgent reply dials again after a drop or a restart, and its budget pays for each call" {
-  (budget, units) = each(("3", 3), ("2.99", 2))
+  (budget, units): (Money, Int) = each((3, 3), (2.99, 2))
   in_the_field(handset(budget), () => {
     Field.set(:handset, Conditions { drops_after: 20s })
     queue_reply("map --urgent", 100_000)
@@ -89,7 +91,7 @@ test "with no budget, only a short urgent reply passes a photograph that's buyin
 }
 
 test "a reply that the editors make routine stops buying units" {
-  in_the_field(handset("20"), () => {
+  in_the_field(handset(20), () => {
     Field.set(:handset, Conditions {})
     queue_reply("map --urgent", 600_000)
     check_in_now("All well")
@@ -103,7 +105,7 @@ test "a reply that the editors make routine stops buying units" {
 }
 
 test "calls that a reply has wasted don't keep a check-in from the link" {
-  in_the_field(handset("20"), () => {
+  in_the_field(handset(20), () => {
     Field.set(:handset, Conditions { drops_after: 5s })
     queue_reply("map --urgent", 100_000)
     check_in_now("first")
@@ -122,9 +124,8 @@ test "calls that a reply has wasted don't keep a check-in from the link" {
 }
 
 test "on a link that bills by the second, an urgent reply is finished with the last of its money" {
-  config =
-    handset("15").replace(`"20s"`, `"1s"`).replace(`"minimum_units": 3`, `"minimum_units": 27`)
-  in_the_field(config, () => {
+  by_second = LinkSettings { ..Carrier.handset.link(), unit: 1s, minimum_units: 27 }
+  in_the_field(handset(15).with_link(by_second), () => {
     Field.set(:handset, Conditions {})
     queue_reply("map --urgent", 96_000)
     check_in_now("All well")

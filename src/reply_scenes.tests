@@ -1,10 +1,11 @@
 // These tests run the real keeper and the real desk, while the editors queue replies.
 import server/scenarios { read_file, wait, write_file }
 import ./field {
-  Carrier, Carriers, Conditions, Field, check_in_now, at_newsroom, bytes_fetched, enqueue,
-  has_arrived, has_received, in_the_field, pass_minutes, printed_by, queue_reply, start_keeper,
-  stop, units_billed,
+  Carriers, Conditions, Field, check_in_now, at_newsroom, bytes_fetched, enqueue, has_arrived,
+  has_received, in_the_field, pass_minutes, printed_by, queue_reply, start_keeper, stop,
+  units_billed,
 }
+import ./setup { Carrier, Settings, handset_with }
 
 with scenarios, Field = Carriers.new()
 
@@ -95,7 +96,7 @@ test "a long reply fills check-ins' calls for free, and resumes on any link" {
 }
 
 test "none of a reply is fetched if the data can't finish it, and the next one still comes" {
-  in_the_field(field.handset_with(50_000), () => {
+  in_the_field(handset_with(50_000), () => {
     Field.set(:handset, Conditions {})
     queue_reply("map --urgent", 45_000)
     queue_reply("edit", 41_000)
@@ -123,7 +124,7 @@ test "a check-in's call receives a short warning first, and fills its time with 
 }
 
 test "a short warning passes a map in mid-transfer, which resumes and costs no more" {
-  in_the_field(field.with_reply_budget(Carrier.handset.settings(for_work: 45), "1.50"), () => {
+  in_the_field(Settings { ..Carrier.handset.settings(for_work: 45), reply_budget: 1.50 }, () => {
     Field.set(:handset, Conditions {})
     queue_reply("map --urgent", 200_000)
     check_in_now("All well")

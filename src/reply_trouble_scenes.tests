@@ -1,11 +1,11 @@
 // These tests fetch replies while links, files and the machine itself go wrong.
 import server/scenarios { main_host, power_loss, read_file, remove_file, wait, write_file }
 import ./field {
-  Carrier, Carriers, Conditions, Field, at_newsroom, bytes_fetched, check_in_now, enqueue,
-  has_arrived, has_received, in_the_field, pass_minutes, printed_by, queue_reply, start_keeper,
-  stop,
+  Carriers, Conditions, Field, at_newsroom, bytes_fetched, check_in_now, enqueue, has_arrived,
+  has_received, in_the_field, pass_minutes, printed_by, queue_reply, start_keeper, stop,
 }
 import ./item
+import ./setup { Carrier, Settings }
 
 with scenarios, Field = Carriers.new()
 
@@ -164,7 +164,7 @@ test "whatever fails, a reply only shows as received once it's in her inbox, and
 }
 
 test "a reply whose size is damaged at the newsroom stops nothing else" {
-  in_the_field(field.with_reply_budget(Carrier.handset.settings(for_work: 5), "5"), () => {
+  in_the_field(Settings { ..Carrier.handset.settings(for_work: 5), reply_budget: 5 }, () => {
     Field.set(:handset, Conditions {})
     queue_reply("edit --urgent", 9000)
     log = read_file("news/replies.jsonl") else ""
@@ -176,7 +176,7 @@ test "a reply whose size is damaged at the newsroom stops nothing else" {
 }
 
 test "a reply that noise spoils twice at the same byte stops dialing" {
-  in_the_field(field.with_reply_budget(Carrier.handset.settings(for_work: 20), "20"), () => {
+  in_the_field(Settings { ..Carrier.handset.settings(for_work: 20), reply_budget: 20 }, () => {
     Field.set(:handset, Conditions { garbles_after: 1s })
     queue_reply("edit --urgent", 9000)
     expect one_call("All well").contains("set edit aside, since it arrived damaged twice")

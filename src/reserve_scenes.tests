@@ -1,9 +1,11 @@
 // These tests run the real keeper while check-ins share their calls with other work.
 import server/scenarios { becomes_true, main_host, run_command, wait }
 import ./field {
-  Carrier, Carriers, Conditions, Field, cents_billed, cents_spent, cents_in_ledger, check_in_now,
-  enqueue, has_arrived, in_the_field, pass_minutes, printed_by, start_keeper, stop, units_billed,
+  Carriers, Conditions, Field, cents_billed, cents_spent, cents_in_ledger, check_in_now, enqueue,
+  has_arrived, in_the_field, pass_minutes, printed_by, start_keeper, stop, units_billed,
 }
+import ./setup { Carrier, Settings }
+import ./tariff { Money }
 
 with scenarios, Field = Carriers.new()
 
@@ -162,10 +164,8 @@ test "a photograph doesn't keep the unit that a check-in booked, on any kind of 
 
 test "a photograph that needs a check-in's unit pays for it, and keeps the call" {
   // With no reserve, the money for it is what the check-in gives back.
-  reserve = each("1.50", "0")
-  config = Carrier.handset.settings()
-    .replace(`15, "check_in_reserve": 15`, "2, \"check_in_reserve\": {reserve}")
-  in_the_field(config, () => {
+  check_in_reserve: Money = each(1.50, 0)
+  in_the_field(Settings { ..Carrier.handset.settings(), budget: 2, check_in_reserve }, () => {
     check_in_twice(:handset, "photo a.jpg --within 1m", 6000)
     expect has_arrived("a.jpg", 6000) and units_billed(:handset) == [4]
     expect cents_in_ledger("Spent on check-ins") == 150 and cents_spent() == 200

@@ -1,9 +1,10 @@
 // These tests run the real keeper with two expensive links that could each take a deadline.
 import server/scenarios { run_command, wait }
 import ./field {
-  Carrier, Carriers, Field, cents_billed, enqueue, give_signal, has_arrived, in_the_field,
-  pass_minutes, printed_by, settings_for, start_keeper, stop,
+  Carriers, Field, cents_billed, enqueue, give_signal, has_arrived, in_the_field, pass_minutes,
+  printed_by, start_keeper, stop,
 }
+import ./setup { Carrier, Settings, settings_for }
 
 with scenarios, Field = Carriers.new()
 
@@ -56,7 +57,7 @@ test "on two steady links, everything arrives, in one call at most for each link
 
 test "a waiting check-in doesn't stop a deadline that the money only covers alone" {
   links: List<Carrier> = each([:handset], [:handset, :roaming])
-  in_the_field(settings_for(links, 45).replace(": 60,", ": 16.50,"), () => {
+  in_the_field(Settings { ..settings_for(links, 45), budget: 16.50 }, () => {
     give_signal(links)
     expect run_command("field check-in fine").exit_code == 0
     enqueue("photo a.jpg --within 2m", 104_000)

@@ -1,9 +1,10 @@
 // These tests run the real keeper while something that's due waits behind a photograph.
 import server/scenarios { run_command, wait }
 import ./field {
-  Carrier, Carriers, Conditions, Field, cents_billed, cents_spent, enqueue, give_signal,
-  in_the_field, pass_minutes, printed_by, settings_for, start_keeper, stop,
+  Carriers, Conditions, Field, cents_billed, cents_spent, enqueue, give_signal, in_the_field,
+  pass_minutes, printed_by, start_keeper, stop,
 }
+import ./setup { Carrier, Settings, settings_for }
 
 with scenarios, Field = Carriers.new()
 
@@ -61,12 +62,8 @@ test "whatever is ahead, and however the link slows, what's due is in time if a 
   // A link that's alone has to be quick enough for the draft.
   (carriers, slowed): (List<Carrier>, Int) =
     each((links, speed), ([:broadband, :handset], speed), ([:cellular], speed + 500))
-  var config = field.with_reply_budget(settings_for(carriers, 90), "40")
-  if has_small_margin {
-    config = config.replace(`"links"`, `"deadline_margin": "10s", "links"`)
-  }
-
-  in_the_field(config, () => {
+  deadline_margin: Duration? = if has_small_margin { 10s } else { none }
+  in_the_field(Settings { ..settings_for(carriers, 90), reply_budget: 40, deadline_margin }, () => {
     give_signal(carriers)
     match ahead {
       :routine_photo => enqueue("photo a.jpg", 1_500_000)

@@ -7,6 +7,7 @@ import ./field {
   in_the_field, pass_minutes, printed_by, start_keeper, stop, units_billed,
 }
 import ./item
+import ./setup { Carrier }
 
 with scenarios, Field = Carriers.new()
 
@@ -185,7 +186,7 @@ type Seconds = Int where 0 <= it <= 150
 type Weather = clear | none_at_all | slow | drops(Seconds) | unanswered
 
 type Step =
-  | weather(field.Carrier, Weather)
+  | weather(Carrier, Weather)
   | draft(kilobytes: Kilobytes, within: Seconds?)
   | photo(kilobytes: Kilobytes, within: Seconds?)
   | check_in
