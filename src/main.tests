@@ -6,6 +6,7 @@ import server/scenarios {
 import ./history { Delivery, Entry }
 import ./item { Item }
 import ./ledger { Call }
+import ./setup { LinkSettings, Settings }
 
 const demo: [u8] = embed "../demo/keeper.json"
 
@@ -13,6 +14,8 @@ fn with_keeper(scene: fn()) {
   files: [(Str, [u8])] = [("field/keeper.json", demo), ("story", "words"), ("card/a.jpg", "pixels")]
   scenarios.run(main, autostart: false, files: files, scene)
 }
+
+fn write_settings(settings: Settings) { write_file("field/keeper.json", settings.json()) }
 
 test "links shows what each link is dialed for" with scenarios {
   with_keeper(() => {
@@ -36,6 +39,10 @@ const wifi = `{"name": "wifi", "dial_delay": "2s", "unit": "90s", "unit_price": 
 
 const edge = `{"name": "edge", "dial_delay": "1s", "unit": "10s", "unit_price": 0.1,`
   + `"bytes_per_second": 100000}`
+
+// It's just too slow to be cheap.
+const over = `{"name": "over", "dial_delay": "1s", "unit": "10s", "unit_price": 0.1,`
+  + `"bytes_per_second": 99999}`
 
 fn links_asking_every(interval: Str, links: [Str]) -> CommandResult {
   write_file(
@@ -67,7 +74,6 @@ test "with ask_every, links ends by naming the cheap ones" with scenarios {
 
       """
 
-    over = edge.replace("edge", "over").replace("100000", "99999")
     expect links_asking_every("1s", [over, edge]).stdout == """
       LINK  FOR        DIALS IN  UNIT  PRICE  MINIMUM  BYTES LEFT
       over  deadlines        1s   10s   0.10     0.10         any
@@ -136,7 +142,7 @@ test "missing or wrong settings are reported" with scenarios {
       stderr: "keeper: \"elsewhere/keeper.json\": no such file or folder\n",
     }
 
-    write_file("field/keeper.json", demo.replace("15.00", "99"))
+    write_settings(Settings { ..setup.demo, check_in_reserve: 99 })
     expect run_command("field links") == CommandResult {
       exit_code: 1,
       stderr: "keeper: keeper.json: check_in_reserve is more than the budget\n",
@@ -296,10 +302,11 @@ test "queuing for a deadline warns if the satellite would be late, or won't be d
     write_file("b.jpg", "x".repeat(200_000))
     expect run_command("field photo b.jpg --within 1m").stdout
       .ends_with("about 1m46s and cost 3.00, and arrive late\n")
-    write_file("field/keeper.json", demo.replace("60.00", "17.99"))
+    write_settings(Settings { ..setup.demo, budget: 17.99 })
     expect run_command("field photo b.jpg --within 1h").stdout
       .ends_with("cost 3.00, but only 2.99 is left, so it won't be dialed\n")
-    write_file("field/keeper.json", demo.replace("5000000,", "250000,"))
+    satellite = LinkSettings { ..setup.demo.links[1], allowance_bytes: 250_000 }
+    write_settings(setup.demo.with_link(satellite))
     expect run_command("field photo b.jpg --within 1h").stdout
       .ends_with("but its allowance is too small, so it won't be dialed\n")
   })
@@ -308,22 +315,28 @@ test "queuing for a deadline warns if the satellite would be late, or won't be d
 test "queuing for a deadline warns if the money would pay the bill, but can't start the call"
     with scenarios {
   with_keeper(() => {
-    write_file("field/keeper.json", demo.replace("60.00,", `16.50, "hang_up_time": "1m",`))
+    write_settings(Settings { ..setup.demo, budget: 16.50, hang_up_time: 1m })
     expect run_command("field draft story --within 1h").stdout
       .ends_with("cost 1.50, but dialing takes 2.00 and only 1.50 is left, so it won't be dialed\n")
   })
 }
 
+// A ledger's line for a call of seven units, of which three were for a check-in.
+fn call_line(other_units: Str) -> Text {
+  `{"call":[0,{"link":"sat","dialed_at":"2026-01-08T10:00:00Z","unit_price":0.5,"check_in_units":3,`
+    + other_units
+    + `,"bytes":253072,"length":136000,"outcome":"hung_up"}]}`
+    + "\n"
+}
+
 test "the ledger has a line for replies if they have a budget, or have cost something"
     with scenarios {
   with_keeper(() => {
-    settings = `{"budget":60,"check_in_reserve":15,"check_in_every":"6h","cheap_price_per_mb":0.1,`
-      + `"reply_budget":6,"links":[{"name":"sat","dial_delay":"2s","unit":"20s","unit_price":0.5,`
-      + `"minimum_units":3,"bytes_per_second":2000}]}`
-    call = `{"call":[0,{"link":"sat","dialed_at":"2026-01-08T10:00:00Z","unit_price":0.5,`
-      + `"check_in_units":3,"work_units":4,"bytes":253072,"length":136000,"outcome":"hung_up"}]}`
-    write_file("field/keeper.json", settings)
-    write_file("field/ledger.jsonl", `{"began":"2026-01-08T10:00:00Z"}` + "\n{call}\n")
+    link = LinkSettings { ..setup.Carrier.handset.link(), name: "sat", dial_delay: 2s }
+    settings = Settings { ..setup.demo, reply_budget: 6, links: [link] }
+    write_settings(settings)
+    began = `{"began":"2026-01-08T10:00:00Z"}`
+    write_file("field/ledger.jsonl", "{began}\n{call_line(`"work_units":4`)}")
     expect run_command("field ledger").stdout == """
       DIALED                LINK  LENGTH  UNITS  COST  FOR CHECK-INS    BYTES  ENDING
       2026-01-08T10:00:00Z  sat    2m16s      7  3.50           1.50  253,072  hung up
@@ -339,9 +352,9 @@ test "the ledger has a line for replies if they have a budget, or have cost some
 
       """
 
-    write_file("field/keeper.json", settings.replace(`"reply_budget":6`, `"reply_budget":0`))
+    write_settings(Settings { ..settings, reply_budget: 0 })
     expect not run_command("field ledger").stdout.contains("replies")
-    write_file("field/ledger.jsonl", call.replace(`:4,`, `:1,"reply_units":3,`) + "\n")
+    write_file("field/ledger.jsonl", call_line(`"work_units":1,"reply_units":3`))
     expect run_command("field ledger").stdout.ends_with("""
       Spent on drafts and photos   0.50
       Spent on replies             1.50
@@ -350,7 +363,7 @@ test "the ledger has a line for replies if they have a budget, or have cost some
 
       """)
 
-    write_file("field/keeper.json", settings.replace(`"reply_budget":6`, `"reply_budget":-1`))
+    write_settings(Settings { ..settings, reply_budget: -1 })
     refused = run_command("field ledger")
     expect refused.exit_code == 1
       and refused.stdout == ""

@@ -2,25 +2,17 @@
 import server/scenarios { CommandResult, run_command, write_file }
 import ./item { Name }
 import ./main
+import ./setup { Carrier, LinkSettings, Settings }
 
 with scenarios
 
 const story = "The bridge is open again.\n"
 
-// `more` is any other settings, each after a comma.
-fn link(name: Str, more: Str = "", price: Str = "0.5", minimum: Int = 3) -> Text {
-  """
-    \{"name":"{name}","dial_delay":"2s","unit":"20s","unit_price":{price},
-    "minimum_units":{minimum},"bytes_per_second":2000{more}}
-    """
+fn link(name: Str, allowance: Int? = none, check_in_bytes: Int? = none) -> LinkSettings {
+  LinkSettings { ..Carrier.handset.link(allowance, check_in_bytes), name, dial_delay: 2s }
 }
 
-fn settings(links: [Text], budget: Str = "60", reserve: Str = "15") -> Text {
-  """
-    \{"budget":{budget},"check_in_reserve":{reserve},"check_in_every":"6h",
-    "cheap_price_per_mb":0.1,"links":[{links.join(",")}]}
-    """
-}
+fn settings(links: [LinkSettings]) -> Settings { Settings { ..setup.demo, links } }
 
 // A ledger's line for a check-in's call on sat, which cost 1.50.
 fn call_of(bytes: Int, outcome: Str = "hung_up") -> Text {
@@ -29,10 +21,11 @@ fn call_of(bytes: Int, outcome: Str = "hung_up") -> Text {
     + "\"bytes\":{bytes},\"outcome\":\"{outcome}\"}]}\n"
 }
 
-fn with_folder(config: Str, entries: Str, scene: fn()) {
+fn with_folder(config: Settings, entries: Str, scene: fn()) {
   ledger = `{"began":"2026-01-08T10:00:00Z"}` + "\n{entries}"
+  written = config.json()
   files: [(Str, [u8])] = [
-    ("field/keeper.json", config),
+    ("field/keeper.json", written),
     ("field/ledger.jsonl", ledger),
     ("story.txt", story),
   ]
@@ -47,13 +40,14 @@ fn expect_output(command: Str, stdout: Str) {
 const story_forecast = "queued story.txt\n  by sat it would take about 5s and cost 1.50"
 
 test "a draft can't count on the data that's kept for check-ins by default" {
-  (allowance, used, caveat) = each(
-    ("100000", 89_500, ", but its allowance is too small, so it won't be dialed"),
-    (`100000,"check_in_bytes":0`, 89_500, ""),
-    ("5000000", 4_890_000, ""),
+  too_small = ", but its allowance is too small, so it won't be dialed"
+  (limited, used, caveat) = each(
+    (link("sat", allowance: 100_000), 89_500, too_small),
+    (link("sat", allowance: 100_000, check_in_bytes: 0), 89_500, ""),
+    (link("sat", allowance: 5_000_000), 4_890_000, ""),
   )
 
-  with_folder(settings([link("sat", ",\"allowance_bytes\":{allowance}")]), call_of(used), () => {
+  with_folder(settings([limited]), call_of(used), () => {
     expect_output("draft story.txt --within 1h", "{story_forecast}{caveat}\n")
   })
 }
@@ -76,10 +70,11 @@ fn queue_two_check_ins() {
   queue_at("10:06:00", "check_in", short, "Written at 2026-01-08T10:06:00Z\nSafe.\n", "16:00:00")
 }
 
-const sat = link("sat", `,"allowance_bytes":100000`)
+const sat = link("sat", allowance: 100_000)
 
 test "outbox names a link with too little data for a check-in, but not for a draft" {
-  with_folder(settings([link("mobile", price: "0"), sat]), call_of(98_500), () => {
+  free = LinkSettings { ..link("mobile"), unit_price: 0 }
+  with_folder(settings([free, sat]), call_of(98_500), () => {
     queue_two_check_ins()
     queue_at("10:07:00", "draft", "story.txt", story, "12:00:00")
     expect_output(
@@ -97,9 +92,10 @@ test "outbox names a link with too little data for a check-in, but not for a dra
   })
 }
 
+const backup = LinkSettings { ..link("backup", allowance: 1500), minimum_units: 1 }
+
 // After one call, the money can't start another on sat.
-const nearly_spent =
-  settings([sat, link("backup", `,"allowance_bytes":1500`, minimum: 1)], "2.5", "2.5")
+const nearly_spent = Settings { ..settings([sat, backup]), budget: 2.50, check_in_reserve: 2.50 }
 
 test "outbox names money before data, by check-in and then by link" {
   with_folder(nearly_spent, call_of(98_500), () => {
