@@ -1,18 +1,8 @@
 import io
 import system { FakeDisk }
-import ./tariff { Tariff }
+import ./samples { satellite }
 
 with Fs, Disk, FileInfo, FileControl = FakeDisk.new()
-
-const satellite = Link {
-  name: "satellite",
-  dial_delay: 30s,
-  tariff: Tariff { unit: 1m, unit_price: 1, minimum_units: 2 },
-  speed: 1000,
-  allowance: none,
-  check_in_allowance: 0,
-  is_cheap: false,
-}
 
 fn open_books(now: Moment) -> Books {
   io.make_folders("field")

@@ -1,7 +1,7 @@
 // These tests run the real keeper with deadlines that are already lost, or that she puts off.
 import server/scenarios { wait }
 import ./field {
-  Carriers, Conditions, Field, cents_spent, enqueue, has_arrived, in_the_field, pass_minutes,
+  Carriers, Conditions, Field, cents_on_her_items, enqueue, has_arrived, in_the_field, pass_minutes,
   printed_by, start_keeper, stop, units_billed,
 }
 import ./setup { Carrier, Settings, handset_with, settings_for }
@@ -25,7 +25,7 @@ test "a photograph that will be late anyway lets a story pass, and one call send
     pass_minutes(3)
     stop(keeper)
     expect printed_by("ledger").contains("4,000  met") and has_arrived("a.jpg", 240_000)
-    expect units_billed(:handset) == [7] and cents_spent() == 350
+    expect units_billed(:handset) == [7] and cents_on_her_items() == 350
   })
 }
 
@@ -98,7 +98,7 @@ test "a photograph whose deadline is put off fills its paid time, and buys no mo
     enqueue("photo a.jpg --within 48h", 300_000)
     pass_minutes(3)
     stop(keeper)
-    expect units_billed(:handset) == [3] and cents_spent() == 150
+    expect units_billed(:handset) == [3] and cents_on_her_items() == 150
     expect Field.bills()[0].bytes > 105_000
   })
 }

@@ -1,7 +1,6 @@
 import ./call { Event, LiveCall }
-import ./config { Link }
 import ./item { Item }
-import ./tariff { Tariff }
+import ./samples { satellite }
 
 const plenty = 1 << 40
 const id = item.id_of("edit", "")
@@ -86,18 +85,8 @@ const contents = "DONE {id}\nPART 1\nEND\n".repeat(4)
 
 // Returns an answered call that has asked for all of `contents`.
 fn fetching_call(now: MonotonicTime) -> LiveCall {
-  link = Link {
-    name: "satellite",
-    dial_delay: 30s,
-    tariff: Tariff { unit: 1m, unit_price: 1, minimum_units: 2 },
-    speed: 1000,
-    allowance: none,
-    check_in_allowance: 0,
-    is_cheap: false,
-  }
-
   story = Item { id, name: "story", kind: :draft, size: 0, queued_at: Moment.epoch() }
-  var live = LiveCall.new(link, 0, :work, :item(story), 1, now)
+  var live = LiveCall.new(satellite, 0, :work, :item(story), 1, now)
   _ = live.hear("CONNECT\n", now)
   _ = live.fetcher.chunks(contents.size, 0)
   live

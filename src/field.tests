@@ -23,6 +23,22 @@ pub data Conditions {
   hangs_up_in: Duration = 0s,   // how long the dialer takes to put the line down, from SIGTERM
 }
 
+pub type CallSeconds = Int where 0 <= it <= 150
+
+// The conditions that a drawn day goes through.
+pub type Weather = clear | none_at_all | slow | drops(CallSeconds) | unanswered
+
+pub fn Weather.conditions(self) -> Conditions {
+  match self {
+    :clear => Conditions {}
+    :none_at_all => Conditions { has_signal: false }
+    :slow => Conditions { speed: 300 }
+    // Half a second keeps a drop away from a unit's edge, where two clocks may fairly disagree.
+    :drops(seconds) => Conditions { drops_after: 1s * seconds + 500ms }
+    :unanswered => Conditions { answers: false }
+  }
+}
+
 // An answered call, as its carrier saw it.
 pub data Bill {
   carrier: Carrier,
@@ -304,6 +320,7 @@ pub fn cents_in_ledger(label: Str) -> Int {
   line.trim_prefix(label).trim().replace(".", "").to_int() else panic("it's an amount")
 }
 
-pub fn cents_spent() -> Int {
+// What the ledger has for her check-ins, drafts and photographs. Replies have a line of their own.
+pub fn cents_on_her_items() -> Int {
   cents_in_ledger("Spent on check-ins") + cents_in_ledger("Spent on drafts and photos")
 }

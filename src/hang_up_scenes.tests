@@ -1,8 +1,8 @@
 // These tests run the real keeper, and watch how its calls end from the dialer's side.
 import server/scenarios { becomes_true, run_command, set_disk_fault, wait }
 import ./field {
-  Carriers, Conditions, Field, cents_billed, cents_spent, pass_minutes, check_in_now, enqueue,
-  in_the_field, printed_by, start_keeper, stop, units_billed,
+  Carriers, Conditions, Field, cents_billed, cents_on_her_items, pass_minutes, check_in_now,
+  enqueue, in_the_field, printed_by, start_keeper, stop, units_billed,
 }
 import ./setup { Carrier, Settings }
 
@@ -19,7 +19,7 @@ test "a dialer that's busy with a photograph gets to put the line down" {
     wait(each(14s, 30s))
     stop(keeper)
     expect Field.bills().map(bill => bill.was_put_down) == [true]
-    expect units_billed(:broadband) == [1] and cents_spent() == 200
+    expect units_billed(:broadband) == [1] and cents_on_her_items() == 200
     expect printed_by("ledger").contains("hung up")
   })
 }
@@ -35,7 +35,7 @@ test "a keeper that fails lets all its dialers put their lines down, each in tim
     set_disk_fault(:full)
     expect keeper.wait_for_exit(1m) == 1
     set_disk_fault(:ok)
-    expect Field.bills().all(bill => bill.was_put_down) and cents_billed() <= cents_spent()
+    expect Field.bills().all(bill => bill.was_put_down) and cents_billed() <= cents_on_her_items()
   })
 }
 
@@ -82,7 +82,7 @@ test "however a call is ended, the dialer has time to put the line down within w
     pass_minutes(3)
     set_disk_fault(:ok)
     expect Field.bills().map(bill => bill.was_put_down) == [true]
-    expect cents_billed() <= cents_spent() <= for_work * 100
+    expect cents_billed() <= cents_on_her_items() <= for_work * 100
   })
 }
 
@@ -97,7 +97,7 @@ test "a hang-up that's shorter than the keeper's longest sleep still starts in t
     pass_minutes(2)
     stop(keeper)
     expect Field.bills().map(bill => bill.was_put_down) == [true]
-    expect units_billed(:satellite) == [2] and cents_spent() == 200
+    expect units_billed(:satellite) == [2] and cents_on_her_items() == 200
   })
 }
 
@@ -117,6 +117,6 @@ test "a call that finishes just after booking its next unit is closed before tha
     pass_minutes(3)
     stop(keeper)
     expect keeper.stdout().contains("09:01:17Z satellite: delivered")
-    expect units_billed(:satellite) == [2] and cents_spent() == 200
+    expect units_billed(:satellite) == [2] and cents_on_her_items() == 200
   })
 }

@@ -1,7 +1,7 @@
 // These tests run the real keeper and the real desk in a simulated field.
 import server/scenarios { run_command, wait }
 import ./field {
-  Carriers, Conditions, Field, bills_of, cents_billed, cents_spent, enqueue, has_arrived,
+  Carriers, Conditions, Field, bills_of, cents_billed, cents_on_her_items, enqueue, has_arrived,
   in_the_field, pass_minutes, printed_by, start_keeper, stop, units_billed,
 }
 import ./setup { Carrier, LinkSettings, Settings }
@@ -20,7 +20,9 @@ test "a routine item is held until a cheap link has a signal" {
     Field.set(:mobile, Conditions {})
     pass_minutes(1)
     expect has_arrived("a.jpg", 30_000) and printed_by("outbox").starts_with("Nothing is waiting.")
-    expect units_billed(:mobile) == [1] and units_billed(:satellite) == [] and cents_spent() == 1
+    expect units_billed(:mobile) == [1]
+      and units_billed(:satellite) == []
+      and cents_on_her_items() == 1
     stop(keeper)
     expect keeper.stdout().contains("mobile: delivered a.jpg")
   })
@@ -36,7 +38,7 @@ test "the satellite is dialed in time for a deadline, and closed before its next
 
     pass_minutes(4)
     expect has_arrived("story", 70_000) and printed_by("ledger").contains("70,000  met")
-    expect units_billed(:satellite) == [3] and cents_spent() == 300
+    expect units_billed(:satellite) == [3] and cents_on_her_items() == 300
     stop(keeper)
   })
 }
@@ -65,7 +67,7 @@ test "a transfer resumes after each dropped call, and each is charged" {
     keeper = start_keeper()
     pass_minutes(4)
     expect has_arrived("story", 60_000) and Field.bills().sum(bill => bill.bytes) < 65_000
-    expect units_billed(:satellite) == [2, 2, 2] and cents_spent() == 600
+    expect units_billed(:satellite) == [2, 2, 2] and cents_on_her_items() == 600
     expect printed_by("ledger").count("dropped") == 3
     stop(keeper)
   })
@@ -79,7 +81,7 @@ test "Ctrl-C hangs up and settles the call" {
     wait(90s)
     stop(keeper)
     pass_minutes(2)
-    expect units_billed(:satellite) == [3] and cents_spent() == 300
+    expect units_billed(:satellite) == [3] and cents_on_her_items() == 300
     expect printed_by("ledger").contains("hung up")
   })
 }
@@ -218,7 +220,7 @@ test "a routine item isn't left to a cheaper link whose minimum it can't afford"
     keeper = start_keeper()
     pass_minutes(1)
     stop(keeper)
-    expect has_arrived("a.jpg", 2000) and cents_spent() == 1
+    expect has_arrived("a.jpg", 2000) and cents_on_her_items() == 1
   })
 }
 

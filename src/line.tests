@@ -1,5 +1,5 @@
 import ./item
-import ./tariff { Tariff }
+import ./samples { satellite }
 
 const story = item.Item {
   id: item.id_of("a", ""),
@@ -7,16 +7,6 @@ const story = item.Item {
   kind: :draft,
   size: 0,
   queued_at: Moment.epoch(),
-}
-
-const satellite = Link {
-  name: "satellite",
-  dial_delay: 30s,
-  tariff: Tariff { unit: 1m, unit_price: 1, minimum_units: 2 },
-  speed: 1000,
-  allowance: none,
-  check_in_allowance: 0,
-  is_cheap: false,
 }
 
 const booked = ledger.Call {

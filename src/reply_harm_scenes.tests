@@ -2,8 +2,9 @@
 import time
 import server/scenarios { read_file, wait }
 import ./field {
-  Carriers, Conditions, Field, cents_billed, cents_in_ledger, cents_spent, check_in_now, enqueue,
-  has_received, in_the_field, pass_minutes, printed_by, queue_reply, start_keeper, stop,
+  Carriers, Conditions, Field, Weather, cents_billed, cents_in_ledger, cents_on_her_items,
+  check_in_now, enqueue, has_received, in_the_field, pass_minutes, printed_by, queue_reply,
+  start_keeper, stop,
 }
 import ./setup { Carrier, Settings }
 import ./tariff { Money }
@@ -103,13 +104,16 @@ test "however the link slows behind a reply, no check-in costs more than a call 
     stop(keeper)
     (check_ins, on_replies) = (spells.size + 1, cents_in_ledger("Budget") - left_or_spent_by_her())
     expect cents_in_ledger("Spent on check-ins") <= check_ins * carrier.minimum * carrier.cents
-    expect on_replies <= units * carrier.cents and cents_spent() + on_replies == cents_billed()
+    expect on_replies <= units * carrier.cents
+      and cents_on_her_items() + on_replies == cents_billed()
     expect printed_by("ledger").count(" check-in-") == check_ins
   })
 }
 
 fn left_or_spent_by_her() -> Int {
-  cents_spent() + cents_in_ledger("Reserved for check-ins") + cents_in_ledger("Left for anything")
+  cents_on_her_items()
+    + cents_in_ledger("Reserved for check-ins")
+    + cents_in_ledger("Left for anything")
 }
 
 test "a check-in that can only afford one more unit isn't lost behind a reply that's filling time" {
@@ -126,8 +130,6 @@ test "a check-in that can only afford one more unit isn't lost behind a reply th
   })
 }
 
-type Weather = clear | none_at_all | slow | drops(Seconds) | unanswered
-
 type Step =
   | weather(is_mobile: Bool, Weather)
   | reply(kilobytes: Kilobytes, is_urgent: Bool)
@@ -137,16 +139,6 @@ type Step =
   | restart
 
 type Steps = List<Step> where it.size <= 12
-
-fn conditions(weather: Weather) -> Conditions {
-  match weather {
-    :clear => Conditions {}
-    :none_at_all => Conditions { has_signal: false }
-    :slow => Conditions { speed: 300 }
-    :drops(seconds) => Conditions { drops_after: 1s * seconds + 500ms }
-    :unanswered => Conditions { answers: false }
-  }
-}
 
 fn shows_as_received(listing: Str, name: Str) -> Bool {
   listing.lines().any(line => line.starts_with("{name} ") and not line.ends_with("not yet"))
@@ -167,7 +159,7 @@ fn check_day(day: [Step], units: Units) -> List<Run> {
   for at, step in day {
     match step {
       :weather(is_mobile, weather) =>
-        Field.set(if is_mobile { :mobile } else { :satellite }, conditions(weather))
+        Field.set(if is_mobile { :mobile } else { :satellite }, weather.conditions())
       :reply(kilobytes, is_urgent) => {
         queue_reply("r{at}{priority(is_urgent)}", kilobytes * 1000)
         replies.push(("r{at}", kilobytes * 1000))
@@ -190,7 +182,7 @@ fn check_day(day: [Step], units: Units) -> List<Run> {
   pass_minutes(4)
   stop(keeper)
   on_replies = cents_in_ledger("Spent on replies")
-  expect cents_spent() + on_replies == cents_billed() and on_replies <= units * 100 + 3
+  expect cents_on_her_items() + on_replies == cents_billed() and on_replies <= units * 100 + 3
   expect cents_in_ledger("Spent on drafts and photos") + on_replies <= 1400
   carried = field.bills_of(:satellite).sum(bill => bill.bytes + bill.bytes_back)
   expect carried <= 90_000 + 300 * day.count(step => step is :check_in)

@@ -1,8 +1,8 @@
 // These tests run the real keeper while check-ins share their calls with other work.
 import server/scenarios { becomes_true, main_host, run_command, wait }
 import ./field {
-  Carriers, Conditions, Field, cents_billed, cents_spent, cents_in_ledger, check_in_now, enqueue,
-  has_arrived, in_the_field, pass_minutes, printed_by, start_keeper, stop, units_billed,
+  Carriers, Conditions, Field, cents_billed, cents_on_her_items, cents_in_ledger, check_in_now,
+  enqueue, has_arrived, in_the_field, pass_minutes, printed_by, start_keeper, stop, units_billed,
 }
 import ./setup { Carrier, Settings }
 import ./tariff { Money }
@@ -66,7 +66,7 @@ test "a deadline's photograph pays for the units that a check-in spends waiting 
     stop(keeper)
     expect check_ins_delivered() == 1 and has_arrived("a.jpg", 450_000)
     expect Field.bills().size == 1 and cents_in_ledger("Spent on check-ins") == 0
-    expect cents_spent() == cents_billed()
+    expect cents_on_her_items() == cents_billed()
   })
 }
 
@@ -120,7 +120,7 @@ test "whatever else is sent, no check-in costs more than a call of its own" (
     check_ins = spells.size + 1
     expect cents_in_ledger("Spent on check-ins") <= check_ins * carrier.minimum * carrier.cents
     expect cents_in_ledger("Spent on drafts and photos") <= for_work * 100
-    expect check_ins_delivered() == check_ins and cents_spent() == cents_billed()
+    expect check_ins_delivered() == check_ins and cents_on_her_items() == cents_billed()
   })
 }
 
@@ -132,7 +132,7 @@ test "a waiting photograph doesn't keep the seconds that a check-in booked" {
     keeper = start_keeper()
     pass_minutes(1)
     stop(keeper)
-    expect check_ins_delivered() == 1 and cents_billed() == 3 and cents_spent() == 3
+    expect check_ins_delivered() == 1 and cents_billed() == 3 and cents_on_her_items() == 3
   })
 }
 
@@ -158,7 +158,7 @@ test "a photograph doesn't keep the unit that a check-in booked, on any kind of 
 
   in_the_field(carrier.settings(), () => {
     check_in_twice(carrier, photo, size)
-    expect cents_billed() == cents and cents_spent() == cents
+    expect cents_billed() == cents and cents_on_her_items() == cents
   })
 }
 
@@ -168,7 +168,7 @@ test "a photograph that needs a check-in's unit pays for it, and keeps the call"
   in_the_field(Settings { ..Carrier.handset.settings(), budget: 2, check_in_reserve }, () => {
     check_in_twice(:handset, "photo a.jpg --within 1m", 6000)
     expect has_arrived("a.jpg", 6000) and units_billed(:handset) == [4]
-    expect cents_in_ledger("Spent on check-ins") == 150 and cents_spent() == 200
+    expect cents_in_ledger("Spent on check-ins") == 150 and cents_on_her_items() == 200
   })
 }
 

@@ -1,7 +1,7 @@
 // These tests run the real keeper while something that's due waits behind a photograph.
 import server/scenarios { run_command, wait }
 import ./field {
-  Carriers, Conditions, Field, cents_billed, cents_spent, enqueue, give_signal, in_the_field,
+  Carriers, Conditions, Field, cents_billed, cents_on_her_items, enqueue, give_signal, in_the_field,
   pass_minutes, printed_by, start_keeper, stop,
 }
 import ./setup { Carrier, Settings, settings_for }
@@ -28,7 +28,7 @@ test "a check-in or a draft is in time when mobile slows under a photograph" {
     queue_due(is_check_in)
     pass_minutes(3)
     stop(keeper)
-    expect printed_by("ledger").count(" met\n") == 1 and cents_spent() == cents_billed()
+    expect printed_by("ledger").count(" met\n") == 1 and cents_on_her_items() == cents_billed()
   })
 }
 

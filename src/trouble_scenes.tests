@@ -3,8 +3,8 @@ import server/scenarios {
   main_host, power_loss, read_file, run_command, set_disk_fault, wait, write_file,
 }
 import ./field {
-  Carriers, Conditions, Field, bills_of, cents_billed, cents_spent, enqueue, has_arrived,
-  in_the_field, pass_minutes, printed_by, start_keeper, stop, units_billed,
+  Carriers, Conditions, Field, Weather, bills_of, cents_billed, cents_on_her_items, enqueue,
+  has_arrived, in_the_field, pass_minutes, printed_by, start_keeper, stop, units_billed,
 }
 import ./item
 import ./setup { Carrier }
@@ -29,7 +29,7 @@ test "the satellite meets a deadline when the mobile link crawls, hangs, drops o
     expect has_arrived("story", 80_000) and printed_by("ledger").contains("80,000  met")
     expect bills_of(:satellite).size == 1
     stop(keeper)
-    expect cents_spent() == cents_billed()
+    expect cents_on_her_items() == cents_billed()
   })
 }
 
@@ -61,7 +61,7 @@ test "a satellite dial is given up, for nothing, when the mobile link comes back
     stop(keeper)
     expect has_arrived("story", 2000) and units_billed(:satellite) == []
     expect keeper.stdout().contains("satellite: dialing for story")
-      and cents_spent() == cents_billed()
+      and cents_on_her_items() == cents_billed()
   })
 }
 
@@ -71,7 +71,7 @@ test "a dialer that won't hang up is killed before the next unit" {
     enqueue("draft story --within 0s", 2000)
     keeper = start_keeper()
     pass_minutes(3)
-    expect units_billed(:satellite) == [2] and cents_spent() == 200
+    expect units_billed(:satellite) == [2] and cents_on_her_items() == 200
     stop(keeper)
   })
 }
@@ -87,7 +87,7 @@ test "a desk that never answers doesn't drain the budget" {
 
     // The link is then judged afresh, and its rests go on growing.
     pass_minutes(20)
-    expect units_billed(:satellite) == [2, 2, 2, 2] and cents_spent() == 800
+    expect units_billed(:satellite) == [2, 2, 2, 2] and cents_on_her_items() == 800
     stop(keeper)
   })
 }
@@ -138,7 +138,7 @@ test "a keeper that can't write its ledger hangs up, and buys nothing more" {
     pass_minutes(2)
     expect keeper.exit_code() == 1 and keeper.stderr().contains("ledger.jsonl")
     set_disk_fault(:ok)
-    expect units_billed(:satellite) == [2] and cents_spent() == 200
+    expect units_billed(:satellite) == [2] and cents_on_her_items() == 200
   })
 }
 
@@ -150,7 +150,7 @@ test "after a kill or a power cut in a call, the charge stands and the transfer 
     wait(each(30s, 79s, 100s))
     if each(true, false) { first.signal(:kill) } else { power_loss() }
     pass_minutes(1)
-    expect 0 <= cents_spent() - cents_billed() <= 100
+    expect 0 <= cents_on_her_items() - cents_billed() <= 100
 
     second = start_keeper()
     pass_minutes(4)
@@ -171,7 +171,7 @@ test "whatever fails, no charge is forgotten and each item arrives once" {
       _ = first.wait_for_exit(1m)
     })
 
-    expect cents_spent() >= cents_billed()
+    expect cents_on_her_items() >= cents_billed()
     second = start_keeper()
     pass_minutes(1)
     stop(second)
@@ -183,7 +183,6 @@ test "whatever fails, no charge is forgotten and each item arrives once" {
 
 type Kilobytes = Int where 0 <= it <= 60
 type Seconds = Int where 0 <= it <= 150
-type Weather = clear | none_at_all | slow | drops(Seconds) | unanswered
 
 type Step =
   | weather(Carrier, Weather)
@@ -194,17 +193,6 @@ type Step =
 
 type Steps = List<Step> where it.size <= 12
 
-fn conditions(weather: Weather) -> Conditions {
-  match weather {
-    :clear => Conditions {}
-    :none_at_all => Conditions { has_signal: false }
-    :slow => Conditions { speed: 300 }
-    // Half a second keeps a drop away from a unit's edge, where two clocks may fairly disagree.
-    :drops(seconds) => Conditions { drops_after: 1s * seconds + 500ms }
-    :unanswered => Conditions { answers: false }
-  }
-}
-
 test "on any day, the ledger matches the carriers' bills and keeps to the budget" (steps: Steps) {
   set_time_limit(120s)
   in_the_field(() => {
@@ -213,7 +201,7 @@ test "on any day, the ledger matches the carriers' bills and keeps to the budget
     var files = List<(Text, Size)>()
     for at, step in steps {
       match step {
-        :weather(carrier, weather) => Field.set(carrier, conditions(weather))
+        :weather(carrier, weather) => Field.set(carrier, weather.conditions())
         :draft(kilobytes, within) | :photo(kilobytes, within) => {
           due = within.map(seconds => " --within {seconds}s") else ""
           enqueue(
@@ -229,7 +217,7 @@ test "on any day, the ledger matches the carriers' bills and keeps to the budget
 
     pass_minutes(4)
     stop(keeper)
-    expect cents_spent() == cents_billed() and cents_billed() <= 2000
+    expect cents_on_her_items() == cents_billed() and cents_billed() <= 2000
     expect field.cents_in_ledger("Spent on drafts and photos") <= 1400
     if not steps.has(:check_in) { expect cents_billed() <= 1400 }
     for (name, size) in files {
@@ -288,7 +276,7 @@ test "a satellite dial is given up when its item is queued again as routine" {
     pass_minutes(2)
     stop(keeper)
     expect keeper.stdout().contains("satellite: dialing for a.jpg")
-    expect units_billed(:satellite) == [] and cents_spent() == 0
+    expect units_billed(:satellite) == [] and cents_on_her_items() == 0
   })
 }
 
