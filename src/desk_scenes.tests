@@ -110,3 +110,14 @@ test "a photograph that's cut off in mid-chunk resumes on the next call" {
       == CommandResult { exit_code: 0, stdout: "HAVE 13\nDONE {bridge}\n" }
   })
 }
+
+test "an item that was thrown away can be sent again on the same call" {
+  with_desk(() => {
+    story = "4c2c9149f78960fab43eaa3159a84858"
+    offered = "OFFER {story} 26 story.txt\n"
+    damaged = "{offered}DATA 0 26\nThe bridge is shut again.\n"
+    whole = "{offered}DATA 0 26\nThe bridge is open again.\n"
+    expect run_command("news desk", input: "{damaged}{whole}{offered}")
+      == CommandResult { exit_code: 0, stdout: "HAVE 0\nBAD\nHAVE 0\nDONE {story}\nDONE {story}\n" }
+  })
+}

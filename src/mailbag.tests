@@ -151,3 +151,26 @@ test "replies that can't be read or confirmed don't end the call" {
       == "SORRY\nSORRY\nSORRY\nHAVE 0\n"
   })
 }
+
+test "one call lists, finishes and confirms a reply, which then isn't queued again" {
+  with_newsroom(() => {
+    id = "f4557ede75feb41f2bc93da797d014e9"
+    queued = `{"queued":{"id":"f4557ede75feb41f2bc93da797d014e9","name":"warning.txt","size":37,`
+      + `"is_urgent":true,"at":"2026-01-08T10:00:00Z"}}`
+    write_file("newsroom/replies.jsonl", "{queued}\n")
+    write_file("newsroom/replies/{id}", "The north road is closed. Turn back.\n")
+    expect printed_by("desk", "ASK 0 0\nLIST 0 0 400\nGET {id} 26 11\nGOT {id}\nASK 0 0\n") == """
+      NEWS 78
+      PART 78
+      {id} U 1767866400000 1767866400000 37/warning.txt
+      END
+      PART 11
+      Turn back.
+      END
+      NOTED
+      NEWS 0
+
+      """
+    expect printed_by("reply warning.txt") == "warning.txt has already been received\n"
+  })
+}

@@ -161,3 +161,36 @@ test "progress beyond an item's size is listed and forecast as nothing sent" {
     expect_output("draft story.txt --within 1h", "{story_forecast}\n")
   })
 }
+
+test "a forecast has a line for each expensive link, with its own caveat" {
+  links = [
+    setup.demo.links[0],
+    LinkSettings { ..Carrier.payphone.link(), name: "slow", dial_delay: 30s, bytes_per_second: 50 },
+    LinkSettings { ..Carrier.handset.link(), name: "dear", unit_price: 1 },
+    LinkSettings { ..Carrier.roaming.link(), name: "timed", unit_price: 0.30 },
+  ]
+
+  with_folder(Settings { ..settings(links), budget: 17 }, "", () => {
+    write_file("long.txt", story.repeat(100))
+    expect_output(
+      "draft long.txt --within 1m",
+      "queued long.txt\n"
+        + "  by slow it would take about 1m25s and cost 1.00, and arrive late\n"
+        + "  by dear it would take about 7s and cost 3.00, "
+        + "but only 2.00 is left, so it won't be dialed\n"
+        + "  by timed it would take about 5s and cost 1.50, "
+        + "but dialing takes 2.70 and only 2.00 is left, so it won't be dialed\n",
+    )
+  })
+}
+
+test "cancel names each version of a file that it takes out" {
+  with_folder(settings([link("sat")]), "", () => {
+    queue_at("10:05:00", "draft", "story.txt", story)
+    queue_at("10:06:00", "draft", "story.txt", "The bridge is shut.\n")
+    queue_at("10:07:00", "draft", "notes.txt", "Who says so?\n")
+    expect_output("cancel story.txt", "canceled story.txt\ncanceled story.txt\n")
+    listed = run_command("field outbox").stdout
+    expect listed.contains("notes.txt") and not listed.contains("story.txt")
+  })
+}
