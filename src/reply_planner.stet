@@ -23,27 +23,6 @@ fn Load.plus_reply(self, reply: ReplyJob) -> Load {
   Load { jobs: @jobs + 1, bytes: @bytes + reply.bytes_left }
 }
 
-fn load_of(jobs: [Job], is_included: fn(Size, Job) -> Bool) -> Load {
-  var load = Load {}
-  for at, job in jobs {
-    if is_included(at, job) { load = load.plus(job) }
-  }
-
-  load
-}
-
-// Returns the data that a new call needs for the load.
-fn Route.data_for(self, load: Load) -> Int {
-  if load.jobs == 0 { return 0 }
-  load.jobs * (transfer.offer_traffic + transfer.chunk_overhead)
-    + transfer.likely_traffic(load.bytes, @link.speed)
-    + transfer.min_room
-}
-
-fn Route.new_call_price(self, load: Load, delay: Duration = 0s) -> Money {
-  if load.jobs == 0 { 0 } else { @between_calls().quote(load, @hang_up_time + delay) }
-}
-
 // What her queued items need of one link.
 data Share {
   check_ins: Load,  // these would go first on any call
@@ -125,23 +104,6 @@ fn Route.has_data_for(self, reply: ReplyJob, share: Share) -> Bool {
   @stage is not :unusable and needed <= room(@link, @bytes_used, :reply)
 }
 
-// Returns how long an answered call can go on, if it's only to be charged this many units.
-fn Route.time_left(self, units: Int) -> Duration {
-  :online(elapsed) = @stage else return 0s
-  @link.tariff.unit * units - elapsed - @hang_up_time
-}
-
-// Says whether the load would be done within the units that have begun, even with bad luck.
-fn Route.has_free_time_for(self, load: Load) -> Bool {
-  :online(elapsed) = @stage else return false
-  @time_needed(load) <= @time_left(@link.tariff.units_for(elapsed))
-}
-
-// Says whether the call has booked a unit that hasn't begun.
-fn Route.has_unit_to_give_back(self) -> Bool {
-  @stage is :online(elapsed) and @units_bought > @link.tariff.units_for(elapsed)
-}
-
 // A call that only fills its time with the reply gives way to one that was bought for it.
 fn is_fetched_elsewhere(at: Size, this: Size, routes: [Route]) -> Bool {
   for other, route in routes {
@@ -152,11 +114,6 @@ fn is_fetched_elsewhere(at: Size, this: Size, routes: [Route]) -> Bool {
   }
 
   false
-}
-
-// Returns the price of a new call's first units, or of an open call's next.
-fn Route.next_price(self) -> Money {
-  max(@quote(Load {}, @hang_up_time + 1us), @link.tariff.unit_price)
 }
 
 fn Route.can_fetch(self, reply: ReplyJob, share: Share) -> Bool {
@@ -196,8 +153,6 @@ fn cheapest_route(
 
   best
 }
-
-fn Route.booked(self) -> Money { @link.tariff.unit_price * @units_bought }
 
 // Says whether this is the cheapest cheap link that's working, and could begin the reply.
 fn fetches_as_routine(
