@@ -42,7 +42,10 @@ fn best_route(
     }
 
     load = loads[at].plus(job)
-    if route.would_cut_short(position, job) or not route.can_finish(job, load, funds) { continue }
+    if route.would_cut_short(position, job) or not route.can_finish_load(job, load, funds) {
+      continue
+    }
+
     if route.would_strand(job, funds) { continue }
     lateness = max(route.time_needed(load) - due_in, 0s)
 
@@ -94,10 +97,10 @@ fn cheap_way_past(
   for cheap, route in routes {
     if not route.link.is_cheap or loads[cheap] == timely_loads[cheap] { continue }
     (in_turn, passing) = (loads[cheap].plus(job), timely_loads[cheap].plus(job))
-    is_safe =
-      route.time_expected(in_turn) <= due_in and route.can_finish_safely(job, in_turn, funds)
+    is_safe = route.time_expected(in_turn) <= due_in
+      and route.can_finish_load_without_leeway(job, in_turn, funds)
     if can_wait and is_safe and route.carrying != at { continue }
-    if not route.can_finish(job, passing, funds) or route.time_expected(passing) > due_in {
+    if not route.can_finish_load(job, passing, funds) or route.time_expected(passing) > due_in {
       continue
     }
 
@@ -155,7 +158,8 @@ fn standing_of(
   if job.kind is :check_in { return :in_turn(in_turn else return :unplanned) }
   if in_turn is some(best) {
     (route, load) = (routes[best], loads[best].plus(job))
-    has_means = loads[best] == timely_loads[best] or route.can_finish_safely(job, load, funds)
+    has_means =
+      loads[best] == timely_loads[best] or route.can_finish_load_without_leeway(job, load, funds)
     if has_means and route.time_expected(load) <= due_in {
       is_paid_for = route.stage is :online(_) and route.quote(load, route.hang_up_time) == 0
       if route.link.is_cheap or is_paid_for { return :in_turn(best) }
@@ -186,7 +190,7 @@ fn loads_ahead(
 
   List.filled_by(loads.size, at => {
     both = Load { jobs: loads[at].jobs + waiting.jobs, bytes: loads[at].bytes + waiting.bytes }
-    if waiting.jobs > 0 and routes[at].can_finish(job, both.plus(job), funds) {
+    if waiting.jobs > 0 and routes[at].can_finish_load(job, both.plus(job), funds) {
       both
     } else {
       loads[at]
@@ -238,7 +242,7 @@ fn plan(jobs: [Job], routes: [Route], funds: Funds, margin: Duration) -> Plan {
         is_begun = route.paid_for == at and not route.is_put_off
         is_last_call = route.stage is :online(_)
           and job.kind is not :check_in
-          and not routes.any(other => other.could_finish_later(job, load, funds))
+          and not routes.any(other => other.can_finish_load_on_next_call(job, load, funds))
 
         // Once it has taken the line from a reply, it doesn't give it back a few seconds at a time.
         reply_time = Load { bytes: route.reply_bytes }.time_at(route.link.speed)

@@ -249,7 +249,7 @@ fn Keeper.is_only_way_to_check_in(self, message: Str) -> Bool {
     if line.has_signal != true { continue }
     if @has_means_for_a_check_in(at, jobs) {
       if not line.is_not_answering() { return false }
-    } else if @route(at).has_means_for(jobs.size, automatic, @funds()) {
+    } else if @route(at).can_finish_alone_once_usable(jobs.size, automatic, @funds()) {
       has_way = true
     }
   }
@@ -259,7 +259,9 @@ fn Keeper.is_only_way_to_check_in(self, message: Str) -> Bool {
 
 fn Keeper.has_means_for_a_check_in(self, at: Size, jobs: [Job]) -> Bool {
   for position, job in jobs {
-    if job.kind is :check_in and @route(at).has_means_for(position, job, @funds()) { return true }
+    if job.kind is :check_in and @route(at).can_finish_alone_once_usable(position, job, @funds()) {
+      return true
+    }
   }
 
   false

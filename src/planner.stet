@@ -25,7 +25,7 @@ pub data Order { payer: Size?, cargo: Size? }
 // Says whether sending this job next would leave the money and the data to finish `pressing`.
 fn Route.leaves_enough(self, at: Size, pressing: Size?, jobs: [Job], funds: Funds) -> Bool {
   first = pressing else return true
-  at == first or @can_finish(jobs[first], Load {}.plus(jobs[at]).plus(jobs[first]), funds)
+  at == first or @can_finish_load(jobs[first], Load {}.plus(jobs[at]).plus(jobs[first]), funds)
 }
 
 // Returns the open jobs, without the lost work that has to let a later one pass on this link. Lost
@@ -90,7 +90,7 @@ fn is_preferred(other: Size, this: Size, routes: [Route]) -> Bool {
 // Says whether a cheaper link that's working could take the job.
 fn is_undercut(at: Size, job: Job, this: Size, routes: [Route], funds: Funds) -> Bool {
   for other, route in routes {
-    if is_preferred(other, this, routes) and route.can_begin(at, job, funds) { return true }
+    if is_preferred(other, this, routes) and route.can_pay_to_start(at, job, funds) { return true }
   }
 
   false
@@ -145,7 +145,7 @@ pub fn needs_new_call(
     if stuck.unanswered == :work(at) { continue }
     due_in = job.due_in else continue
     for other, route in choices {
-      if not route.can_deliver(at, job, funds) or route.would_strand(job, funds) { continue }
+      if not route.can_finish_alone(at, job, funds) or route.would_strand(job, funds) { continue }
       if due_in > route.last_chance(load, margin) { continue }
       if route.time_expected(Load {}.plus(job)) <= due_in { return true }
 
@@ -227,8 +227,8 @@ pub fn order_for(
     is_free = urgent[at] == this
       or may_win_back(urgent[at], this, routes)
       or not is_taken(at, urgent[at], this, routes)
-    if not is_free or not route.can_carry(job) or route.would_cut_short(at, job) { continue }
-    if job.kind is :check_in and urgent[at] != this and not route.can_deliver(at, job, funds) {
+    if not is_free or not route.can_send_part_of(job) or route.would_cut_short(at, job) { continue }
+    if job.kind is :check_in and urgent[at] != this and not route.can_finish_alone(at, job, funds) {
       unaffordable = unaffordable else at
     } else {
       open.push(at)

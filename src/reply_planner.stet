@@ -62,7 +62,7 @@ fn spare_for_replies(jobs: [Job], planned: Plan, routes: [Route], funds: Funds) 
     if_delayed += route.new_call_price(work, leeway)
 
     check_ins =
-      load_of(jobs, (at, job) => job.kind is :check_in and route.can_deliver(at, job, funds))
+      load_of(jobs, (at, job) => job.kind is :check_in and route.can_finish_alone(at, job, funds))
     shares.push(Share {
       check_ins,
       work,
@@ -167,8 +167,8 @@ fn fetches_as_routine(
   }
 
   for other, route in routes {
-    can_begin = route.can_fetch(reply, shares[other]) and route.next_price() <= money
-    if can_begin and is_preferred(other, this, routes) { return false }
+    could_take_it = route.can_fetch(reply, shares[other]) and route.next_price() <= money
+    if could_take_it and is_preferred(other, this, routes) { return false }
   }
 
   true
@@ -350,7 +350,7 @@ pub fn reply_order_for(
   // A check-in that the money can't finish only gets time that nothing else wants.
   has_check_in = own.cargo is some(first)
     and jobs[first].kind is :check_in
-    and (own.payer is not none or route.can_deliver(first, jobs[first], funds))
+    and (own.payer is not none or route.can_finish_alone(first, jobs[first], funds))
   planned = plan(jobs, routes, funds, margin)
   time = if own.cargo is none { forever } else { slack(this, route, jobs, planned, margin) }
   if own.payer is not none and (has_check_in or time <= 0s) { return ReplyOrder {} }

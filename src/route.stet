@@ -159,7 +159,8 @@ pub fn fits(link: Link, bytes: Size, room: Int) -> Bool {
 
 fn Route.room_for(self, job: Job) -> Int { room(@link, @bytes_used, purpose_of(job.kind)) }
 
-fn Route.can_carry(self, job: Job) -> Bool {
+// Says whether the link is working, and has the data to offer the job and send some of it.
+fn Route.can_send_part_of(self, job: Job) -> Bool {
   @stage is not :unusable and @room_for(job) >= transfer.min_room
 }
 
@@ -186,13 +187,13 @@ fn Route.data_for(self, load: Load) -> Int {
 
 // Says whether the link has the data for some of the job, and the money to be open for it. A
 // check-in needs them for all of it.
-fn Route.can_begin(self, at: Size, job: Job, funds: Funds) -> Bool {
-  if job.kind is :check_in { return @can_deliver(at, job, funds) }
-  @can_carry(job) and @quote(Load {}, @hang_up_time + 1us) <= funds.for_job(job)
+fn Route.can_pay_to_start(self, at: Size, job: Job, funds: Funds) -> Bool {
+  if job.kind is :check_in { return @can_finish_alone(at, job, funds) }
+  @can_send_part_of(job) and @quote(Load {}, @hang_up_time + 1us) <= funds.for_job(job)
 }
 
-// It's not worth starting what the money or the allowance looks too small to finish.
-fn Route.can_finish(self, job: Job, load: Load, funds: Funds) -> Bool {
+// Says whether the money and the data that `job` may use look enough for all of the load.
+fn Route.can_finish_load(self, job: Job, load: Load, funds: Funds) -> Bool {
   claim if can_afford(self, work_in(load), job.kind, funds) { result }
   claim if result {
     can_afford(self, work_in(load), job.kind, funds) or is_endless(self, work_in(load))
@@ -207,24 +208,24 @@ fn Route.can_finish(self, job: Job, load: Load, funds: Funds) -> Bool {
     (@hang_up_time, fits(@link, load.bytes, @room_for(job)))
   }
 
-  @can_carry(job) and has_room and @quote(load, extra_time) <= funds.for_job(job)
+  @can_send_part_of(job) and has_room and @quote(load, extra_time) <= funds.for_job(job)
 }
 
 // Says whether the link has the money and the data for this job, if it sent nothing else.
-fn Route.can_deliver(self, at: Size, job: Job, funds: Funds) -> Bool {
-  not @would_cut_short(at, job) and @can_finish(job, Load {}.plus(job), funds)
+fn Route.can_finish_alone(self, at: Size, job: Job, funds: Funds) -> Bool {
+  not @would_cut_short(at, job) and @can_finish_load(job, Load {}.plus(job), funds)
 }
 
 // Says whether the link has the money and the data for the job at `at`, on its current call or, if
 // it's resting or hanging up, on its next.
-pub fn Route.has_means_for(self, at: Size, job: Job, funds: Funds) -> Bool {
+pub fn Route.can_finish_alone_once_usable(self, at: Size, job: Job, funds: Funds) -> Bool {
   route = if @stage is :unusable { @between_calls() } else { self }
-  route.can_deliver(at, job, funds)
+  route.can_finish_alone(at, job, funds)
 }
 
 // Says whether the load could be finished without the leeway that an open call is given.
-fn Route.can_finish_safely(self, job: Job, load: Load, funds: Funds) -> Bool {
-  @can_finish(job, Load { ..load, bytes: load.bytes + @leeway_bytes() }, funds)
+fn Route.can_finish_load_without_leeway(self, job: Job, load: Load, funds: Funds) -> Bool {
+  @can_finish_load(job, Load { ..load, bytes: load.bytes + @leeway_bytes() }, funds)
 }
 
 fn Route.leeway_bytes(self) -> Size {
@@ -232,11 +233,10 @@ fn Route.leeway_bytes(self) -> Size {
 }
 
 // Says whether a later call could finish the load. Hanging up would waste the chunks in flight.
-fn Route.could_finish_later(self, job: Job, load: Load, funds: Funds) -> Bool {
-  if @stage is not :online(_) { return @can_finish(job, load, funds) }
-  Route { ..@between_calls(), bytes_used: @bytes_used + @leeway_bytes() }.can_finish(
-    job, load, funds,
-  )
+fn Route.can_finish_load_on_next_call(self, job: Job, load: Load, funds: Funds) -> Bool {
+  if @stage is not :online(_) { return @can_finish_load(job, load, funds) }
+  next_call = Route { ..@between_calls(), bytes_used: @bytes_used + @leeway_bytes() }
+  next_call.can_finish_load(job, load, funds)
 }
 
 // Says whether the job is work that the money wouldn't finish on an expensive link, if its calls
