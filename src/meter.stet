@@ -13,7 +13,8 @@ const max_call_length = 24h * 36_500
 // No hang-up is quicker than this, so a unit that's nearer can't be given up.
 const quickest_hang_up = 100ms
 
-// Returns how many units a call needs in order to stay open at this point.
+// Returns how many units a call needs in order to stay open at this point. A call whose units would
+// run out just as its hang-up ended has no time to spare, so one more microsecond has to fit.
 pub fn units_needed(tariff: Tariff, elapsed: Duration, hang_up_time: Duration) -> Size {
   tariff.units_for(elapsed + hang_up_time + 1us)
 }

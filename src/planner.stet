@@ -4,6 +4,7 @@ import ./config { HangUpTime, Link, Speed }
 import ./fetcher
 import ./item { Kind }
 import ./ledger { Purpose, purpose_of }
+import ./meter
 import ./tariff { Money }
 import ./transfer
 

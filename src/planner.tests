@@ -1,4 +1,3 @@
-import ./meter
 import ./tariff { Tariff }
 
 const mobile = Route {

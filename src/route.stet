@@ -49,6 +49,10 @@ fn Route.between_calls(self) -> Route {
   Route { ..self, stage: :idle, units_bought: 0, accepted: none }
 }
 
+fn Route.elapsed(self) -> Duration {
+  if @stage is :online(time) { time } else { 0s }
+}
+
 // Some jobs that a link is to send, one after another.
 data Load { jobs: Size = 0, bytes: Size = 0 }
 
@@ -107,8 +111,11 @@ fn Route.last_chance(self, load: Load, margin: Duration) -> Duration {
 // Returns what the load would add to the bill. It goes by the settings' speed, or one slow call
 // could make a link look too dear to ever be tried again.
 fn Route.quote(self, load: Load, extra_time: Duration = 0s) -> Money {
-  elapsed = if @stage is :online(time) { time } else { 0s }
-  units = @link.tariff.units_for(elapsed + extra_time + load.time_at(@link.speed))
+  @price_up_to(@link.tariff.units_for(@elapsed() + extra_time + load.time_at(@link.speed)))
+}
+
+// Returns the price of those of the call's units that it has yet to buy.
+fn Route.price_up_to(self, units: Int) -> Money {
   @link.tariff.unit_price * max(units - @units_bought, 0)
 }
 
@@ -116,10 +123,14 @@ fn Route.new_call_price(self, load: Load, delay: Duration = 0s) -> Money {
   if load.jobs == 0 { 0 } else { @between_calls().quote(load, @hang_up_time + delay) }
 }
 
-// Returns the price of a new call's first units, or of an open call's next.
-fn Route.next_price(self) -> Money {
-  max(@quote(Load {}, @hang_up_time + 1us), @link.tariff.unit_price)
+// Returns the price of the units that the meter would ask for just now. With no call, those are a
+// call's first units.
+fn Route.price_to_be_open(self) -> Money {
+  @price_up_to(meter.units_needed(@link.tariff, @elapsed(), @hang_up_time))
 }
+
+// Returns the price of a new call's first units, or of an open call's next.
+fn Route.next_price(self) -> Money { max(@price_to_be_open(), @link.tariff.unit_price) }
 
 fn Route.booked(self) -> Money { @link.tariff.unit_price * @units_bought }
 
@@ -189,7 +200,7 @@ fn Route.data_for(self, load: Load) -> Int {
 // check-in needs them for all of it.
 fn Route.can_pay_to_start(self, at: Size, job: Job, funds: Funds) -> Bool {
   if job.kind is :check_in { return @can_finish_alone(at, job, funds) }
-  @can_send_part_of(job) and @quote(Load {}, @hang_up_time + 1us) <= funds.for_job(job)
+  @can_send_part_of(job) and @price_to_be_open() <= funds.for_job(job)
 }
 
 // Says whether the money and the data that `job` may use look enough for all of the load.
