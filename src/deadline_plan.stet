@@ -8,6 +8,12 @@ fn Route.price_for(self, at: Size, load: Load) -> Money {
   if is_for_later { @between_calls().quote(load) } else { @quote(load) }
 }
 
+// How well a link suits a deadline. The lowest is best, and each field settles a tie in those
+// above.
+data DeadlineRank { is_late: Bool, failures: Int, risk: Duration, price: Money }
+
+DeadlineRank is Ordered
+
 // Returns the link to count on for a deadline: the cheapest that would meet it, or else the
 // quickest. But one that keeps failing gives way to one that doesn't.
 fn best_route(
@@ -25,20 +31,20 @@ fn best_route(
     is_no_better(at, result, position, job, due_in, routes, loads, funds)
   }
 
-  var best: Size? = none, best_rank = (true, 0, 0s, Money.units(0))
+  var best: (Size, DeadlineRank)? = none
   for at, route in routes {
-    invariant if best is some(held) {
+    invariant if best is some((held, held_rank)) {
       held < at
         and can_start(routes[held], job, funds)
         and has_data_to_end(routes[held], position, job)
         and if is_sane(routes[held]) and due_in.micros() < far_future {
-          best_rank.0 == (arrival(routes[held], with_job(loads[held], job)) > due_in.micros())
+          held_rank.is_late == (arrival(routes[held], with_job(loads[held], job)) > due_in.micros())
         }
     }
 
     // None of the links so far beats the one that's held.
     invariant every done in 0..at {
-      is_no_better(done, best, position, job, due_in, routes, loads, funds)
+      is_no_better(done, best?.0, position, job, due_in, routes, loads, funds)
     }
 
     load = loads[at].plus(job)
@@ -57,12 +63,18 @@ fn best_route(
       and route.stage is :online(_)
       and route.paid_for == position
       and route.time_expected(load) <= due_in
-    risk = if is_on_course { 0s } else { lateness }
-    rank = (lateness > 0s, failures, risk, route.price_for(position, load))
-    if best is none or rank < best_rank { (best, best_rank) = (at, rank) }
+    rank = DeadlineRank {
+      is_late: lateness > 0s,
+      failures,
+      risk: if is_on_course { 0s } else { lateness },
+      price: route.price_for(position, load),
+    }
+
+    if best is some((_, held_rank)) and held_rank <= rank { continue }
+    best = (at, rank)
   }
 
-  best
+  best?.0
 }
 
 // How a job's deadline stands, and the link that it's counting on.

@@ -131,6 +131,11 @@ fn Route.price_to_fetch(self, at: Size, reply: ReplyJob, share: Share, money: Mo
   if price <= money { price } else { none }
 }
 
+// How well a link suits an urgent reply. As with a deadline's rank, the lowest is best.
+data ReplyRank { failures: Int, cost: Money, changes_call: Bool, needs_dial: Bool }
+
+ReplyRank is Ordered
+
 // Returns the link that would finish an urgent reply cheapest, and its price. But one that keeps
 // failing gives way to one that doesn't.
 fn cheapest_route(
@@ -140,15 +145,22 @@ fn cheapest_route(
   shares: [Share],
   money: Money,
 ) -> (Size, Money)? {
-  var best: (Size, Money)? = none, best_rank = (0, Money.units(0), true, true)
+  var best: (Size, Money)? = none, best_rank: ReplyRank? = none
   for link, route in routes {
     price = route.price_to_fetch(at, reply, shares[link], money) else continue
 
     // Its own dial would cost nothing if it were given up.
     is_its_call = route.paid_for_reply == at
     cost = if is_its_call and route.stage is :dialing(_) { price + route.booked() } else { price }
-    rank = (Int(route.failures), cost, not is_its_call, route.stage is :idle)
-    if best is none or rank < best_rank { (best, best_rank) = ((link, price), rank) }
+    rank = ReplyRank {
+      failures: route.failures,
+      cost,
+      changes_call: not is_its_call,
+      needs_dial: route.stage is :idle,
+    }
+
+    if best_rank is some(held) and held <= rank { continue }
+    (best, best_rank) = ((link, price), rank)
   }
 
   best
