@@ -162,6 +162,154 @@ pub fn needs_new_call(
   false
 }
 
+// The jobs that one link may send, in order of priority.
+data Shortlist {
+  open: List<Size>,
+  ready: List<Size>,    // the open ones that don't have to yield
+  pressing: Size?,      // the first ready one that needs this link now
+  unaffordable: Size?,  // the first check-in that the money couldn't finish, which isn't open
+}
+
+fn shortlist_for(
+  this: Size,
+  planned: Plan,
+  jobs: [Job],
+  routes: [Route],
+  funds: Funds,
+) -> Shortlist {
+  proved require planned.urgent.size == jobs.size and planned.standings.size == jobs.size
+  proved require every at in 0..jobs.size {
+    agrees(jobs[at], planned.standings[at], planned.urgent[at])
+  }
+
+  proved require every at, needed in planned.urgent {
+    if needed is some(best) {
+      best < routes.size
+        and can_start(routes[best], jobs[at], funds)
+        and has_data_to_end(routes[best], at, jobs[at])
+    }
+  }
+
+  // No job that needs this link comes before the pressing one, unless it has to yield.
+  claim every at in 0..jobs.size {
+    planned.urgent[at] != this
+      or (result.pressing is some(first)
+        and (first <= at or must_yield(at, this, planned.standings))
+        and planned.urgent[first] == this)
+  }
+
+  (route, urgent) = (routes[this], planned.urgent)
+  var open = List<Size>(), unaffordable: Size? = none
+  for at, job in jobs {
+    invariant every done in 0..at { urgent[done] != this or open.has(done) }
+    invariant every position in open { position < at and route.stage is not :unusable }
+    invariant every position in open { has_data_to_end(route, position, jobs[position]) }
+    invariant if unaffordable is some(position) {
+      position < at and has_data_to_end(route, position, jobs[position])
+    }
+
+    invariant open.is_sorted()
+
+    is_free = urgent[at] == this
+      or may_win_back(urgent[at], this, routes)
+      or not is_taken(at, urgent[at], this, routes)
+    if not is_free or not route.can_send_part_of(job) or route.would_cut_short(at, job) { continue }
+    if job.kind is :check_in and urgent[at] != this and not route.can_finish_alone(at, job, funds) {
+      unaffordable = unaffordable else at
+    } else {
+      open.push(at)
+    }
+  }
+
+  ready = without_yielding(open, this, planned.standings)
+  pressing = copy ready.first_where(at => urgent[at] == this)
+  Shortlist { open, ready, pressing, unaffordable }
+}
+
+// A dial goes on for as long as its own job needs it, since it was paid for from that job's money.
+// One for a reply also goes on for an urgent job, which mustn't lose time by it.
+fn Shortlist.job_needing_dial(self, this: Size, planned: Plan, jobs: [Job], route: Route) -> Size? {
+  copy @open.first_where(
+    at => route.paid_for == at
+      and (route.link.is_cheap
+        or planned.urgent[at] == this
+        or (jobs[at].due_in is not none and not route.is_put_off))
+  ) else (if route.is_for_reply { @pressing } else { none })
+}
+
+// Returns the job that would have the link's next units.
+fn Shortlist.first_in_line(
+  self,
+  this: Size,
+  planned: Plan,
+  jobs: [Job],
+  routes: [Route],
+  funds: Funds,
+) -> Size? {
+  route = routes[this]
+  if route.stage is :dialing(_) { return @job_needing_dial(this, planned, jobs, route) }
+  @pressing else copy @open.first_where(at => takes_as_routine(at, jobs[at], this, routes, funds))
+}
+
+// The links share one budget, so lost work also yields its money to a deadline on another.
+fn Shortlist.may_spend(
+  self,
+  at: Size,
+  this: Size,
+  planned: Plan,
+  jobs: [Job],
+  routes: [Route],
+  funds: Funds,
+) -> Bool {
+  planned.standings[at] is not :lost(_)
+    or not @ready.has(at)
+    or not would_starve_others(jobs[at], this, jobs, planned.standings, routes, funds)
+}
+
+fn Shortlist.payer(
+  self,
+  this: Size,
+  planned: Plan,
+  jobs: [Job],
+  routes: [Route],
+  funds: Funds,
+) -> Size? {
+  first = try @first_in_line(this, planned, jobs, routes, funds)
+  if jobs[first].kind is not :check_in {
+    return if @may_spend(first, this, planned, jobs, routes, funds) { first } else { none }
+  }
+
+  if routes[this].unanswered is :nothing { return first }
+
+  // A check-in can't overtake work that's in flight, so its unit would be spent on that work. The
+  // work pays if it would in its own right. Otherwise the call ends, and a new one is dialed.
+  copy @open.first_where(
+    at => routes[this].unanswered == :work(at)
+      and jobs[at].kind is not :check_in
+      and (planned.urgent[at] == this or takes_as_routine(at, jobs[at], this, routes, funds))
+      and @may_spend(at, this, planned, jobs, routes, funds)
+  )
+}
+
+fn Shortlist.cargo(self, payer: Size?, route: Route, jobs: [Job], funds: Funds) -> Size? {
+  check_in = copy @open.first_where(
+    at => jobs[at].kind is :check_in
+      and (at == payer or route.leaves_enough(at, @pressing, jobs, funds))
+  )
+
+  if check_in is not none { return check_in }
+
+  // A check-in that the money couldn't finish only gets time that no other job is paying for.
+  if @unaffordable is not none and payer is none and @pressing is none { return @unaffordable }
+
+  // A cheap link sends its jobs in order. An expensive one starts with what it's being paid for.
+  if route.link.is_cheap {
+    copy @ready.first_where(at => route.leaves_enough(at, @pressing, jobs, funds))
+  } else {
+    @pressing else copy @ready.first()
+  }
+}
+
 // Returns the order for the route at `this`. The jobs are in order of priority.
 pub fn order_for(
   this: Size,
@@ -210,86 +358,8 @@ pub fn order_for(
   claim result.payer is none or result.cargo is not none
   claim if result.cargo is some(cargo) { cargo < jobs.size }
 
-  Plan { urgent, standings } = plan(jobs, routes, funds, margin)
-  route = routes[this]
-
-  // A check-in that the money couldn't finish only gets time that no other job is paying for.
-  var open = List<Size>(), unaffordable: Size? = none
-  for at, job in jobs {
-    invariant every done in 0..at { urgent[done] != this or open.has(done) }
-    invariant every position in open { position < at and route.stage is not :unusable }
-    invariant every position in open { has_data_to_end(route, position, jobs[position]) }
-    invariant if unaffordable is some(position) {
-      position < at and has_data_to_end(route, position, jobs[position])
-    }
-
-    invariant open.is_sorted()
-
-    is_free = urgent[at] == this
-      or may_win_back(urgent[at], this, routes)
-      or not is_taken(at, urgent[at], this, routes)
-    if not is_free or not route.can_send_part_of(job) or route.would_cut_short(at, job) { continue }
-    if job.kind is :check_in and urgent[at] != this and not route.can_finish_alone(at, job, funds) {
-      unaffordable = unaffordable else at
-    } else {
-      open.push(at)
-    }
-  }
-
-  ready = without_yielding(open, this, standings)
-  pressing = copy ready.first_where(at => urgent[at] == this)
-  prove every at in 0..jobs.size {
-    urgent[at] != this
-      or (pressing is some(first)
-        and (first <= at or must_yield(at, this, standings))
-        and urgent[first] == this)
-  }
-
-  routine = copy open.first_where(at => takes_as_routine(at, jobs[at], this, routes, funds))
-
-  // A dial goes on for as long as its own job needs it, since it was paid for from that job's
-  // money. One for a reply also goes on for an urgent job, which mustn't lose time by it.
-  var payer = if route.stage is :dialing(_) {
-    copy open.first_where(
-      at => route.paid_for == at
-        and (route.link.is_cheap
-          or urgent[at] == this
-          or (jobs[at].due_in is not none and not route.is_put_off))
-    ) else (if route.is_for_reply { pressing } else { none })
-  } else {
-    pressing else routine
-  }
-
-  // A check-in can't overtake work that's in flight, so its unit would be spent on that work. The
-  // work pays if it would in its own right. Otherwise the call ends, and a new one is dialed.
-  if payer is some(first) and jobs[first].kind is :check_in and route.unanswered is not :nothing {
-    payer = copy open.first_where(
-      at => route.unanswered == :work(at)
-        and jobs[at].kind is not :check_in
-        and (urgent[at] == this or takes_as_routine(at, jobs[at], this, routes, funds))
-    )
-  }
-
-  // The links share one budget, so lost work also yields its money to a deadline on another.
-  if payer is some(first)
-      and standings[first] is :lost(_)
-      and ready.has(first)
-      and would_starve_others(jobs[first], this, jobs, standings, routes, funds) {
-    payer = none
-  }
-
-  check_in = copy open.first_where(
-    at => jobs[at].kind is :check_in
-      and (at == payer or route.leaves_enough(at, pressing, jobs, funds))
-  )
-
-  // A cheap link sends its jobs in order. An expensive one starts with what it's being paid for.
-  next = if route.link.is_cheap {
-    copy ready.first_where(at => route.leaves_enough(at, pressing, jobs, funds))
-  } else {
-    pressing else copy ready.first()
-  }
-
-  spare = if payer is none and pressing is none { unaffordable } else { none }
-  Order { payer, cargo: check_in else spare else next }
+  deadlines = plan(jobs, routes, funds, margin)
+  shortlist = shortlist_for(this, deadlines, jobs, routes, funds)
+  payer = shortlist.payer(this, deadlines, jobs, routes, funds)
+  Order { payer, cargo: shortlist.cargo(payer, routes[this], jobs, funds) }
 }
