@@ -78,9 +78,9 @@ pub fn shortages(item: Item, past: History, settings: Config) -> List<Text> {
   funds = past.ledger.funds(settings.budget, :check_in)
   var lines = List<Text>()
   for link in settings.links {
-    has_money = planner.estimate(link, job, settings.hang_up_time).to_book <= funds
-    room = planner.room(link, past.ledger.bytes_used(link.name), :check_in)
-    if has_money and planner.fits(link, job.bytes_left, room) { continue }
+    estimate = planner.estimate(link, past.ledger.bytes_used(link.name), job, settings.hang_up_time)
+    has_money = estimate.to_book <= funds
+    if has_money and estimate.has_data { continue }
     if past.ledger.has_open_call(link.name) { continue }
     lacking = if has_money { "data" } else { "money" }
     lines.push("{link.name} has too little {lacking} left for {item.name}")
@@ -94,18 +94,16 @@ pub fn forecast(item: Item, past: History, settings: Config) -> Text {
   deadline = item.deadline else return ""
   due_in = deadline - item.queued_at
   job = Job { kind: item.kind, bytes_left: item.size - past.bytes_confirmed(item), due_in }
-  purpose = purpose_of(item.kind)
-  funds = past.ledger.funds(settings.budget, purpose)
+  funds = past.ledger.funds(settings.budget, purpose_of(item.kind))
   var lines = ""
   for link in settings.links {
     if link.is_cheap { continue }
-    estimate = planner.estimate(link, job, settings.hang_up_time)
-    room = planner.room(link, past.ledger.bytes_used(link.name), purpose)
+    estimate = planner.estimate(link, past.ledger.bytes_used(link.name), job, settings.hang_up_time)
     caveat: Text = if estimate.cost > funds {
       ", but only {funds} is left, so it won't be dialed"
     } else if estimate.to_book > funds {
       ", but dialing takes {estimate.to_book} and only {funds} is left, so it won't be dialed"
-    } else if not planner.fits(link, job.bytes_left, room) {
+    } else if not estimate.has_data {
       ", but its allowance is too small, so it won't be dialed"
     } else if estimate.time > due_in {
       ", and arrive late"

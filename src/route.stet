@@ -164,7 +164,7 @@ pub fn room(link: Link, bytes_used: Int, purpose: Purpose) -> Int {
 }
 
 // Says whether a new call looks able to send this many bytes.
-pub fn fits(link: Link, bytes: Size, room: Int) -> Bool {
+fn fits(link: Link, bytes: Size, room: Int) -> Bool {
   transfer.offer_traffic + transfer.likely_traffic(bytes, link.speed) + transfer.min_room <= room
 }
 
