@@ -30,17 +30,24 @@ pub fn Payer.reason(self) -> Text {
 // What's in flight should take about four seconds. If it takes this long, the call is stuck.
 const longest_hold_up = 10s
 
+// Why the keeper is ending a call, and what the ledger then says of it.
+pub table Ending | outcome: Outcome {
+  unwanted       | :hung_up  // nothing would pay for it, or the keeper is stopping
+  stuck          | :hung_up  // it's holding back what can't wait
+  stalled        | :stalled  // the dial or the desk has outlasted `patience`
+  garbled        | :dropped
+}
+
 type Units = Int where it >= 1
 
 pub type LiveCall {
   pub readonly number: Size,  // in the ledger
   pub readonly dialed_at: MonotonicTime,
   pub readonly answered_at: MonotonicTime? = none,
-  pub ending: Outcome? = none,    // why the keeper is hanging up
-  pub is_given_up: Bool = false,  // it's doing so because the call is stuck
-  pub purpose: Purpose,           // what its latest units were bought for
-  pub paid_for: Payer,            // and for which item or reply, as it was then
-  pub latest_units: Units,        // how many in a row have been bought for that purpose
+  pub ending: Ending? = none,  // none unless the keeper is hanging up
+  pub purpose: Purpose,        // what its latest units were bought for
+  pub paid_for: Payer,         // and for which item or reply, as it was then
+  pub latest_units: Units,     // how many in a row have been bought for that purpose
   pub carrying: Id? = none,
   pub fetching: Id? = none,
   pub readonly bytes_used: Size = 0,
@@ -182,6 +189,6 @@ pub fn LiveCall.bill(self, booked: ledger.Call, tariff: Tariff, now: MonotonicTi
     ..booked.settled(tariff.units_for(length), @purpose),
     bytes: @bytes_used,
     length,
-    outcome: @ending else :dropped,
+    outcome: @ending?.outcome else :dropped,
   }
 }

@@ -121,18 +121,17 @@ fn Keeper.tend_call(edit self, at: Size) -> MonotonicTime? {
 
   choice = @choose(at)
   answered_at = @live(at).answered_at else {
-    if choice.payer is none { @hang_up(at, :hung_up) }
+    if choice.payer is none { @hang_up(at, :unwanted) }
     return none
   }
 
   if @is_stuck(at, choice.cargo) {
-    @live(at).is_given_up = true
-    @hang_up(at, :hung_up)
+    @hang_up(at, :stuck)
     return none
   }
 
   wake_at = @keep_paying(at, answered_at, choice.payer) else {
-    @hang_up(at, :hung_up)
+    @hang_up(at, :unwanted)
     return none
   }
 
@@ -361,7 +360,7 @@ fn Keeper.hear_news(edit self, at: Size, news: News) {
       @books.note_progress(item.id, 0)
       if not @backlog.deserves_retry(item.id) { @set_aside(item, "it arrived damaged twice") }
     }
-    :garbled => @hang_up(at, :dropped)
+    :garbled => @hang_up(at, :garbled)
     :nothing => {}
   }
 }
@@ -396,7 +395,7 @@ fn Keeper.set_aside(edit self, item: Item, reason: Str) {
   say("set {item.name} aside, since {reason}")
 }
 
-fn Keeper.hang_up(edit self, at: Size, reason: Outcome) {
+fn Keeper.hang_up(edit self, at: Size, reason: Ending) {
   if edit @lines[at].call is some(live) and live.ending is none {
     live.ending = reason
     @dialer.hang_up(at)

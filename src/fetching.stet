@@ -110,7 +110,7 @@ fn Keeper.hear_tidings(edit self, at: Size, tidings: Tidings) {
     }
     :fetched(piece) => @keep_piece(at, piece)
     :spoiled(id, offset) => {
-      @hang_up(at, :dropped)
+      @hang_up(at, :garbled)
       is_next = @incoming.position(id) is some(job) and @incoming.wanted[job].fetched == offset
       if is_next { @retry_reply(id, offset) }
     }
@@ -118,7 +118,7 @@ fn Keeper.hear_tidings(edit self, at: Size, tidings: Tidings) {
       @set_reply_aside(id, "it can't be read at the newsroom")
     }
     :confirmed(id) => @incoming.note_confirmed(id)
-    :garbled => @hang_up(at, :dropped)
+    :garbled => @hang_up(at, :garbled)
     :nothing => {}
   }
 }

@@ -9,7 +9,7 @@ import tasks
 import unix
 import ./backlog { Backlog }
 import ./books { Books }
-import ./call { LiveCall, Payer }
+import ./call { Ending, LiveCall, Payer }
 import ./check_ins
 import ./checker { Arrival, Arrivals, Checked, Verdicts }
 import ./config { Config, Link }
@@ -19,7 +19,7 @@ import ./history { Delivery }
 import ./inbox { Inbox }
 import ./incoming { Incoming, Wanted }
 import ./item { Id, Item, Kind }
-import ./ledger { Call, Ledger, Outcome, Purpose }
+import ./ledger { Call, Ledger, Purpose }
 import ./line { Line }
 import ./meter
 import ./notices { Notices, say }
@@ -125,7 +125,7 @@ pub fn run(folder: Path, settings: Config, program: cli.Setting) {
 fn Keeper.run(edit self, signals: sockets.SignalQueue) {
   @watch(signals) catch e {
     // The journal may be what failed, so these calls are left for the next run to find cut off.
-    for at in 0..@lines.size { @hang_up(at, :hung_up) }
+    for at in 0..@lines.size { @hang_up(at, :unwanted) }
     for at in 0..@lines.size { @dialer.wait_until_down(at) }
     notices.finish()
     fail e
@@ -173,7 +173,7 @@ fn Keeper.wait(
 }
 
 fn Keeper.end_all_calls(edit self) {
-  for at in 0..@lines.size { @hang_up(at, :hung_up) }
+  for at in 0..@lines.size { @hang_up(at, :unwanted) }
   while @lines.any(line => line.call is not none) {
     @dialer.children.wait()
     @handle_dialer_events()

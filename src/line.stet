@@ -135,7 +135,7 @@ fn Line.rest_from_replies(edit self, is_wasted: Bool, now: MonotonicTime) {
 }
 
 fn Line.note_length(edit self, live: LiveCall, length: Duration, now: MonotonicTime) {
-  if live.ending is some(:hung_up) {
+  if live.ending is some(:unwanted | :stuck) {
     if @outlasts_drops(length) { @drops = [] }
     return
   }
@@ -160,7 +160,7 @@ pub fn Line.end_call(edit self, booked: ledger.Call, now: MonotonicTime) -> ledg
   }
 
   is_wasted = bill.cost() > 0 and not live.has_delivered_bytes
-  if live.ending is some(:hung_up) and not live.is_given_up {
+  if live.ending is some(:unwanted) {
     // An ask can run out of time on a link that works, so this doesn't count against her items.
     if live.paid_for is :ask and live.answered_at is not none and not live.has_delivered_bytes {
       @unanswered_asks += 1
@@ -175,7 +175,7 @@ pub fn Line.end_call(edit self, booked: ledger.Call, now: MonotonicTime) -> ledg
   @failures += 1
 
   // A stuck call's link is tried again at once, but another is counted on in case it's dead.
-  if live.is_given_up {
+  if live.ending is some(:stuck) {
     @resting_until = now
     return bill
   }

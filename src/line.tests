@@ -1,3 +1,4 @@
+import ./call { Ending }
 import ./item
 import ./samples { satellite }
 
@@ -91,7 +92,7 @@ test "once a call is answered, anything but a reply is garbled" {
 test "a link isn't answering from its second unanswered dial in a row, until it next answers" {
   now = Clock.monotonic()
   var line = Line.new(satellite)
-  endings: [ledger.Outcome?] = [none, :hung_up, :stalled]
+  endings: [Ending?] = [none, :unwanted, :stalled]
   for ending in endings {
     expect not line.is_not_answering()
     line.dial([], now)
@@ -111,7 +112,7 @@ test "a free call to ask that runs out of time only rests the link from replies"
   var line = Line.new(satellite)
   for rest in [5s, 10s, 20s] {
     line.dial(["CONNECT\n"], now)
-    if edit line.call is some(live) { (live.paid_for, live.ending) = (:ask, :hung_up) }
+    if edit line.call is some(live) { (live.paid_for, live.ending) = (:ask, :unwanted) }
     _ = line.end_call(ledger.Call { ..booked, unit_price: 0 }, now)
     expect line.replies_resting_until == now + rest
     expect line.stage(now) is :idle and line.recent_failures(now) == 0
@@ -119,13 +120,7 @@ test "a free call to ask that runs out of time only rests the link from replies"
 }
 
 // Makes a call that has an offer unanswered when it ends.
-fn Line.carry(
-  edit self,
-  bytes: Int,
-  from: MonotonicTime,
-  length: Duration,
-  ending: ledger.Outcome?,
-) {
+fn Line.carry(edit self, bytes: Int, from: MonotonicTime, length: Duration, ending: Ending?) {
   @dial(["CONNECT\n"], from)
   @note_progress(bytes, from)
   if edit @call is some(live) {
@@ -142,7 +137,7 @@ test "two drops are judged by for ten minutes, and then it takes two more" {
   for start in [now, now + 11m] {
     line.carry(each(0, 1500), start, 2s, none)
     expect line.record(start + 2s) is :unknown
-    line.carry(3000, start + 56s, 4s, each(none, ledger.Outcome.stalled))
+    line.carry(3000, start + 56s, 4s, each(none, Ending.stalled))
     expect line.record(start + 11m - 1ms) == :dropping(3s, 2250)
     expect line.record(start + 11m) is :unknown and line.speed(start + 11m) == 1000
   }
@@ -163,9 +158,9 @@ test "only a call that outlasts both drops shows that the link has recovered" {
   now = Clock.monotonic()
   var line = Line.new(satellite)
   for length in [4s, 2s] { line.carry(1000, now, length, none) }
-  line.carry(1000, now, 4s, :hung_up)
+  line.carry(1000, now, 4s, :unwanted)
   line.dial(["CONNECT\n"], now)
   expect line.record(now + 4s) is :dropping(_, _) and line.record(now + 5s) is :unknown
-  line.carry(1000, now, 5s, :hung_up)
+  line.carry(1000, now, 5s, :unwanted)
   expect line.record(now + 5s) is :unknown
 }
