@@ -2,27 +2,14 @@
 // ports.
 import ./call { LiveCall }
 import ./config { Link }
+import ./failed_calls { BadSpell, Drop, Drops, memory }
 import ./ledger
-import ./planner { CallLength, Record, Stage }
-
-// Conditions change, so a measured speed or a failure only counts for this long.
-const memory = 10m
+import ./planner { Record, Stage }
 
 // How long a link rests after each failure in a row. The last repeats. Calls that cost money and
 // delivered nothing are spaced much further apart, or a desk that's down would drain the budget.
 const rests = [5s, 10s, 20s, 40s, 80s]
 const rests_after_waste = [15s, 1m, 4m, 16m, 1h]
-
-// A bad spell ends at its first progress. After one of its calls has made some and then failed, it
-// takes a call that's still making progress after this long.
-const steady_time = 1m
-
-// Calls that failed with work to do: what they got through, and the time that they took, with their
-// dials and rests.
-data BadSpell { calls: Size = 0, bytes: Int = 0, time: Duration = 0s }
-
-// An answered call that the keeper didn't choose to end.
-data Drop { length: CallLength, bytes: Int }
 
 pub type Line {
   pub readonly link: Link,
@@ -38,9 +25,8 @@ pub type Line {
   unanswered_asks: Size = 0,  // calls to ask whose time ran out
   replies_resting_until: MonotonicTime = MonotonicTime.distant_past(),
   measured: (Int, MonotonicTime)? = none,
-  bad_spell: BadSpell = BadSpell {},
-  drops: List<Drop> = [],  // the last two at most
-  dropped_at: MonotonicTime = MonotonicTime.distant_past(),
+  bad_spell: BadSpell = BadSpell.new(),
+  drops: Drops = Drops.new(),
 }
 
 pub fn Line.new(link: Link) -> Line { Line { link } }
@@ -66,28 +52,18 @@ fn Line.measured_speed(self, now: MonotonicTime) -> Int? {
 
 // Two drops set the pattern, until a call outlasts them both.
 pub fn Line.record(self, now: MonotonicTime) -> Record {
-  is_outlasted = @call?.answered_at is some(at) and @outlasts_drops(now - at)
-  if @drops is [one, other] and @has_dropped_lately(now) and not is_outlasted {
-    // A call's last bytes are only confirmed on the next, so the first may seem worse than it was.
-    as_other = other.bytes * min(one.length, other.length).ms() / other.length.ms()
-    return :dropping((one.length + other.length) / 2, (max(one.bytes, as_other) + other.bytes) / 2)
-  }
-
+  is_outlasted = @call?.answered_at is some(at) and @drops.are_outlasted_by(now - at)
+  if not is_outlasted and @drops.pattern(now) is some(pattern) { return pattern }
   :steady(@measured_speed(now) else return :unknown)
 }
-
-fn Line.outlasts_drops(self, length: Duration) -> Bool { @drops.all(drop => length > drop.length) }
-
-fn Line.has_dropped_lately(self, now: MonotonicTime) -> Bool { now - @dropped_at < memory }
 
 // A link that keeps failing is only as quick as its calls have been all told. An expensive one that
 // got nothing through is left out, or it would seem so slow that it's dialed days before a
 // deadline. So is one whose drops no longer count against its price.
 fn Line.speed_over_bad_spell(self, now: MonotonicTime) -> Int? {
-  BadSpell { calls, bytes, time } = @bad_spell
-  if calls < 2 or not @has_failed_lately(now) { return none }
-  if not @link.is_cheap and (bytes == 0 or not @has_dropped_lately(now)) { return none }
-  max(bytes * 1000 / time.ms(), 1)
+  if not @has_failed_lately(now) { return none }
+  if not @link.is_cheap and (@bad_spell.bytes == 0 or not @drops.are_recent(now)) { return none }
+  @bad_spell.speed()
 }
 
 // Returns the failures that still count against the link. They lapse, or it might never be tried
@@ -110,8 +86,10 @@ pub fn Line.note_progress(edit self, bytes: Int, now: MonotonicTime) {
   if edit @call is some(live) {
     live.has_delivered_bytes = true
     live.new_bytes += bytes
-    is_steady = live.answered_at is some(at) and now - at >= steady_time
-    if is_steady or @bad_spell.bytes == 0 { @bad_spell = BadSpell {} }
+    if @bad_spell.is_ended_by_progress(now - (live.answered_at else now)) {
+      @bad_spell = BadSpell.new()
+    }
+
     if live.transfer.take_speed_sample() is some(speed) { @measured = (speed, now) }
   }
 }
@@ -135,18 +113,13 @@ fn Line.rest_from_replies(edit self, is_wasted: Bool, now: MonotonicTime) {
 }
 
 fn Line.note_length(edit self, live: LiveCall, length: Duration, now: MonotonicTime) {
-  if live.ending is some(:unwanted | :stuck) {
-    if @outlasts_drops(length) { @drops = [] }
-    return
-  }
+  if live.ending is some(:unwanted | :stuck) { return @drops.note_hang_up(length) }
 
   // A call that dropped with nothing to send only shows how long they last.
   speed = @measured_speed(now) else @link.speed
   is_idle = live.transfer.waiting_since() is none
   bytes = if is_idle { speed * length.ms() / 1000 } else { live.new_bytes }
-  drop = Drop { length: max(length, 1ms), bytes }
-  @drops = if @has_dropped_lately(live.dialed_at) { @drops.last_items(1) + [drop] } else { [drop] }
-  @dropped_at = now
+  @drops.add(Drop { length: max(length, 1ms), bytes }, live.dialed_at, now)
 }
 
 // Ends the call, and returns its bill. `booked` is the ledger's entry for it.
@@ -171,7 +144,7 @@ pub fn Line.end_call(edit self, booked: ledger.Call, now: MonotonicTime) -> ledg
   }
 
   if live.answered_at is none { @unanswered_dials += 1 }
-  if not @has_failed_lately(now) { @bad_spell = BadSpell {} }
+  if not @has_failed_lately(now) { @bad_spell = BadSpell.new() }
   @failures += 1
 
   // A stuck call's link is tried again at once, but another is counted on in case it's dead.
@@ -194,11 +167,8 @@ pub fn Line.end_call(edit self, booked: ledger.Call, now: MonotonicTime) -> ledg
   }
 
   if live.answered_at is none or live.transfer.waiting_since() is not none {
-    @bad_spell.calls += 1
-    @bad_spell.time += @resting_until - live.dialed_at
-    if live.has_delivered_bytes {
-      @bad_spell.bytes += live.bytes_used - live.traffic_in_flight()
-    }
+    bytes = if live.has_delivered_bytes { live.bytes_used - live.traffic_in_flight() } else { 0 }
+    @bad_spell.add_call(bytes, @resting_until - live.dialed_at)
   }
 
   bill
