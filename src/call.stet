@@ -51,7 +51,8 @@ pub type LiveCall {
   pub carrying: Id? = none,
   pub fetching: Id? = none,
   pub readonly bytes_used: Size = 0,
-  pub has_delivered_bytes: Bool = false,
+  // It has moved an item or a reply on, or brought the answer that it was dialed for.
+  pub has_been_useful: Bool = false,
   pub new_bytes: Int = 0,  // of items and replies, which it has found the other end to have gained
   pub transfer: Transfer,
   pub fetcher: Fetcher,

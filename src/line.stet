@@ -79,24 +79,26 @@ pub fn Line.rests_from_replies(self, now: MonotonicTime) -> Bool { now < @replie
 // Says whether its last two dials went unanswered.
 pub fn Line.is_not_answering(self) -> Bool { @unanswered_dials >= 2 and @call?.answered_at is none }
 
-// One end has bytes that it didn't have, so the link works.
-pub fn Line.note_progress(edit self, bytes: Int, now: MonotonicTime) {
+// The call has got something done, so the link works.
+fn Line.note_success(edit self, now: MonotonicTime) {
   (@failures, @wasted_calls, @wasted_reply_calls, @unanswered_asks) = (0, 0, 0, 0)
   @replies_resting_until = now
-  if edit @call is some(live) {
-    live.has_delivered_bytes = true
-    live.new_bytes += bytes
-    if @bad_spell.is_ended_by_progress(now - (live.answered_at else now)) {
-      @bad_spell = BadSpell.new()
-    }
+  edit live = @call else return
+  live.has_been_useful = true
+  elapsed = now - (live.answered_at else now)
+  if @bad_spell.is_ended_by_progress(elapsed) { @bad_spell = BadSpell.new() }
+  if live.transfer.take_speed_sample() is some(speed) { @measured = (speed, now) }
+}
 
-    if live.transfer.take_speed_sample() is some(speed) { @measured = (speed, now) }
-  }
+// The other end has gained this many bytes, or has confirmed an item, which may have needed none.
+pub fn Line.note_progress(edit self, bytes: Int, now: MonotonicTime) {
+  if edit @call is some(live) { live.new_bytes += bytes }
+  @note_success(now)
 }
 
 // The answer is all that a call to ask was for. Any other has yet to do its job.
 pub fn Line.note_ask_answered(edit self, now: MonotonicTime) {
-  if @call is some(live) and live.paid_for is :ask { @note_progress(0, now) }
+  if @call is some(live) and live.paid_for is :ask { @note_success(now) }
 }
 
 fn nth_rest(schedule: [Duration], count: Size) -> Duration {
@@ -132,10 +134,10 @@ pub fn Line.end_call(edit self, booked: ledger.Call, now: MonotonicTime) -> ledg
     @note_length(live, bill.length, now)
   }
 
-  is_wasted = bill.cost() > 0 and not live.has_delivered_bytes
+  is_wasted = bill.cost() > 0 and not live.has_been_useful
   if live.ending is some(:unwanted) {
     // An ask can run out of time on a link that works, so this doesn't count against her items.
-    if live.paid_for is :ask and live.answered_at is not none and not live.has_delivered_bytes {
+    if live.paid_for is :ask and live.answered_at is not none and not live.has_been_useful {
       @unanswered_asks += 1
       @rest_from_replies(is_wasted, now)
     }
@@ -167,7 +169,7 @@ pub fn Line.end_call(edit self, booked: ledger.Call, now: MonotonicTime) -> ledg
   }
 
   if live.answered_at is none or live.transfer.waiting_since() is not none {
-    bytes = if live.has_delivered_bytes { live.bytes_used - live.traffic_in_flight() } else { 0 }
+    bytes = if live.has_been_useful { live.bytes_used - live.traffic_in_flight() } else { 0 }
     @bad_spell.add_call(bytes, @resting_until - live.dialed_at)
   }
 
