@@ -101,6 +101,89 @@ pub fn Line.note_ask_answered(edit self, now: MonotonicTime) {
   if @call is some(live) and live.paid_for is :ask { @note_success(now) }
 }
 
+// Ends the call, and returns its bill. `booked` is the ledger's entry for it.
+pub fn Line.end_call(edit self, booked: ledger.Call, now: MonotonicTime) -> ledger.Call {
+  live = @call.take() else panic("only a call that was dialed can end")
+  bill = live.bill(booked, @link.tariff, now)
+  @probe_at = now
+  if live.answered_at is not none { @note_answered_call(live, bill.length, now) }
+  if setback_of(live, booked) is some(setback) {
+    @note_setback(setback, live, is_wasted: bill.cost() > 0 and not live.has_been_useful, now: now)
+  }
+
+  bill
+}
+
+fn Line.note_answered_call(edit self, live: LiveCall, length: Duration, now: MonotonicTime) {
+  @unanswered_dials = 0
+  if live.ending is some(:unwanted | :stuck) { return @drops.note_hang_up(length) }
+
+  // A call that dropped with nothing to send only shows how long they last.
+  speed = @measured_speed(now) else @link.speed
+  is_idle = live.transfer.waiting_since() is none
+  bytes = if is_idle { speed * length.ms() / 1000 } else { live.new_bytes }
+  @drops.add(Drop { length: max(length, 1ms), bytes }, live.dialed_at, now)
+}
+
+// The ways in which a call can go wrong.
+type Setback =
+  | ask_ran_out  // its first units were over before the desk answered
+  | stuck
+  | failed_for_replies  // like `failed`, but none of its units were for her items
+  | failed              // it went unanswered, dropped, stalled or was garbled
+
+fn setback_of(live: LiveCall, booked: ledger.Call) -> Setback? {
+  match live.ending {
+    some(:unwanted) => {
+      was_asking = live.paid_for is :ask and live.answered_at is not none
+      if was_asking and not live.has_been_useful { :ask_ran_out } else { none }
+    }
+    some(:stuck) => :stuck
+    some(:stalled | :garbled) | none => if booked.reply_units == booked.units() {
+      :failed_for_replies
+    } else {
+      :failed
+    }
+  }
+}
+
+// A call `is_wasted` if it cost money, and got nothing done.
+fn Line.note_setback(
+  edit self,
+  setback: Setback,
+  live: LiveCall,
+  is_wasted: Bool,
+  now: MonotonicTime,
+) {
+  match setback {
+    // That can happen on a link that works, so it doesn't count against her items.
+    :ask_ran_out => {
+      @unanswered_asks += 1
+      @rest_from_replies(is_wasted, now)
+    }
+    // The link is tried again at once, but another is counted on in case it's dead.
+    :stuck => @count_failure(live, now)
+    :failed_for_replies => {
+      @count_failure(live, now)
+      @rest_from_replies(is_wasted, now)
+    }
+    :failed => {
+      @count_failure(live, now)
+      @rest_from_everything(is_wasted, now)
+      @add_to_bad_spell(live)
+    }
+  }
+}
+
+fn Line.count_failure(edit self, live: LiveCall, now: MonotonicTime) {
+  if live.answered_at is none { @unanswered_dials += 1 }
+  if not @has_failed_lately(now) { @bad_spell = BadSpell.new() }
+  @failures += 1
+
+  // Failures lapse from the end of the rest, even if that has no length.
+  @resting_until = now
+}
+
 fn nth_rest(schedule: [Duration], count: Size) -> Duration {
   schedule[min(count, schedule.size) - 1]
 }
@@ -114,64 +197,19 @@ fn Line.rest_from_replies(edit self, is_wasted: Bool, now: MonotonicTime) {
   }
 }
 
-fn Line.note_length(edit self, live: LiveCall, length: Duration, now: MonotonicTime) {
-  if live.ending is some(:unwanted | :stuck) { return @drops.note_hang_up(length) }
-
-  // A call that dropped with nothing to send only shows how long they last.
-  speed = @measured_speed(now) else @link.speed
-  is_idle = live.transfer.waiting_since() is none
-  bytes = if is_idle { speed * length.ms() / 1000 } else { live.new_bytes }
-  @drops.add(Drop { length: max(length, 1ms), bytes }, live.dialed_at, now)
-}
-
-// Ends the call, and returns its bill. `booked` is the ledger's entry for it.
-pub fn Line.end_call(edit self, booked: ledger.Call, now: MonotonicTime) -> ledger.Call {
-  live = @call.take() else panic("only a call that was dialed can end")
-  bill = live.bill(booked, @link.tariff, now)
-  @probe_at = now
-  if live.answered_at is not none {
-    @unanswered_dials = 0
-    @note_length(live, bill.length, now)
-  }
-
-  is_wasted = bill.cost() > 0 and not live.has_been_useful
-  if live.ending is some(:unwanted) {
-    // An ask can run out of time on a link that works, so this doesn't count against her items.
-    if live.paid_for is :ask and live.answered_at is not none and not live.has_been_useful {
-      @unanswered_asks += 1
-      @rest_from_replies(is_wasted, now)
-    }
-
-    return bill
-  }
-
-  if live.answered_at is none { @unanswered_dials += 1 }
-  if not @has_failed_lately(now) { @bad_spell = BadSpell.new() }
-  @failures += 1
-
-  // A stuck call's link is tried again at once, but another is counted on in case it's dead.
-  if live.ending is some(:stuck) {
-    @resting_until = now
-    return bill
-  }
-
-  if booked.reply_units == booked.units() {
-    @resting_until = now
-    @rest_from_replies(is_wasted, now)
-    return bill
-  }
-
+fn Line.rest_from_everything(edit self, is_wasted: Bool, now: MonotonicTime) {
   if is_wasted {
     @wasted_calls += 1
     @resting_until = now + nth_rest(rests_after_waste, @wasted_calls)
   } else {
     @resting_until = now + nth_rest(rests, @failures)
   }
+}
 
-  if live.answered_at is none or live.transfer.waiting_since() is not none {
-    bytes = if live.has_been_useful { live.bytes_used - live.traffic_in_flight() } else { 0 }
-    @bad_spell.add_call(bytes, @resting_until - live.dialed_at)
-  }
-
-  bill
+// The call's time includes its rest, so that has to be set first.
+fn Line.add_to_bad_spell(edit self, live: LiveCall) {
+  was_idle = live.answered_at is not none and live.transfer.waiting_since() is none
+  if was_idle { return }
+  bytes = if live.has_been_useful { live.bytes_used - live.traffic_in_flight() } else { 0 }
+  @bad_spell.add_call(bytes, @resting_until - live.dialed_at)
 }
