@@ -32,7 +32,7 @@ import ./transfer { News, Transfer }
 import ./wire
 import ./words
 
-part calls, fetching, call_rules
+part automatic_check_in, planner_view, calls, fetching, call_rules
 
 // The longest that the loop sleeps. Deadlines are on the wall clock, which can jump.
 const tick = 1s
@@ -198,75 +198,6 @@ fn Keeper.load_item(edit self, id: Id) {
   if found is some(item) { @backlog.put(item) } else { @backlog.remove(id) }
 }
 
-fn Keeper.check_in_due(self) -> Moment {
-  last_contact = @books.past.last_contact else panic("the books have the first run's time")
-  check_ins.next_due(last_contact, @settings.check_in_every, Clock.now())
-}
-
-fn Keeper.write_check_in_if_needed(edit self) {
-  // In the last quarter of the interval a check-in is waiting, unless one was written too lately.
-  spec quarter = (old @settings).check_in_every / 4
-  claim fails
-    or @backlog.items.any(item => item.kind is :check_in)
-    or any Clock.monotonic returned now { now - old @wrote_check_in_at < quarter }
-    or any Keeper.check_in_due returned due {
-      any Clock.now returned now { due - now > quarter }
-    }
-
-  // It only writes one after finding no automatic one in the outbox.
-  claim before Outbox.add_check_in(_, _, _, _, _) { Outbox.automatic_check_in returned none }
-
-  lead_time = check_ins.lead_time(@settings.check_in_every)
-  if @check_in_due() - Clock.now() > lead_time { return }
-
-  // If the last was canceled or set aside, another at once would probably be too.
-  if Clock.monotonic() - @wrote_check_in_at < lead_time { return }
-  message = check_ins.automatic_message(@backlog.items)
-  if @backlog.items.any(item => item.kind is :check_in) and not @is_only_way_to_check_in(message) {
-    return
-  }
-
-  @wrote_check_in_at = Clock.monotonic()
-
-  // Two never wait, so one that was set aside is tried again.
-  if @outbox.automatic_check_in(@books.past) is some(waiting) { return @backlog.put(waiting) }
-  written = @outbox.add_check_in(message, Clock.now(), none, @books.past)
-  @backlog.put(written)
-  say("wrote an automatic check-in, due at {words.moment(@check_in_due())}")
-}
-
-// Says whether a link with a signal could send this message but no check-in that's waiting, and the
-// only links that could send one of those aren't answering.
-fn Keeper.is_only_way_to_check_in(self, message: Str) -> Bool {
-  // A link that has yet to be probed may be about to take hers.
-  if @lines.any(line => line.has_signal is none) { return false }
-
-  jobs = @backlog.jobs(@books.past, @check_in_due(), Clock.now())
-  bytes_left = check_ins.contents(message, Clock.now()).size
-  automatic = Job { kind: :check_in, bytes_left, due_in: none }
-  var has_way = false
-  for at, line in @lines {
-    if line.has_signal != true { continue }
-    if @has_means_for_a_check_in(at, jobs) {
-      if not line.is_not_answering() { return false }
-    } else if @route(at).can_finish_alone_once_usable(jobs.size, automatic, @funds()) {
-      has_way = true
-    }
-  }
-
-  has_way
-}
-
-fn Keeper.has_means_for_a_check_in(self, at: Size, jobs: [Job]) -> Bool {
-  for position, job in jobs {
-    if job.kind is :check_in and @route(at).can_finish_alone_once_usable(position, job, @funds()) {
-      return true
-    }
-  }
-
-  false
-}
-
 fn Keeper.report_shortages(edit self) {
   for item in @backlog.items {
     for line in report.shortages(item, @books.past, @settings) {
@@ -351,142 +282,4 @@ fn Keeper.tend_idle_line(edit self, at: Size) {
   // Until every link has been probed, a cheaper one may be about to report its signal.
   is_ready = @lines[at].stage(Clock.monotonic()) is :idle
   if is_ready and @lines.all(line => line.has_signal is not none) { @dial_if_worthwhile(at) }
-}
-
-// What's to be done with a link, for her items and the replies together.
-data Choice { payer: Payer?, cargo: Item?, wanted: Wanted?, turn: Turn? }
-
-fn Keeper.choose(self, at: Size) -> Choice {
-  // The payer is the one that the planner has named.
-  claim last Keeper.order_for(_, at) returned own
-    and last Keeper.reply_order_for(_, at, own) returned for_replies
-    and match result.payer {
-      some(:reply(reply)) => for_replies.payer is some(job) and reply == @incoming.wanted[job].reply
-      some(:item(item)) =>
-        for_replies.payer is none and own.payer is some(job) and item == @backlog.items[job]
-      some(:ask) | none => for_replies.payer is none and own.payer is none
-    }
-
-  claim if result.payer is some(:item(item)) and item.kind is :check_in { is_clear(@lines[at]) }
-  claim if result.payer is some(:ask) and @lines[at].call is none { may_dial_to_ask(self, at) }
-
-  // An expensive link is only dialed, or kept open, for a check-in, a deadline or an urgent reply.
-  claim @lines[at].link.is_cheap or match result.payer {
-    some(:item(item)) => item.kind is :check_in or item.deadline is not none
-    some(:reply(reply)) => reply.is_urgent
-    some(:ask) => false
-    none => true
-  }
-
-  own = @order_for(at)
-  for_replies = @reply_order_for(at, own)
-  Choice {
-    payer: for_replies.payer.map(job => Payer.reply(@incoming.wanted[job].reply))
-      else own.payer.map(job => Payer.item(@backlog.items[job]))
-      else (if @is_needed_to_ask(at) { Payer.ask } else { none }),
-    cargo: if for_replies.cargo is none { own.cargo.map(job => @backlog.items[job]) } else { none },
-    wanted: for_replies.cargo.map(job => @incoming.wanted[job]),
-    turn: for_replies.turn,
-  }
-}
-
-fn Keeper.order_for(self, at: Size) -> Order {
-  // A check-in is never asked to pay while it's behind other work or a reply.
-  claim if result.payer is some(payer) and @backlog.items[payer].kind is :check_in {
-    is_clear(@lines[at])
-  }
-
-  // An expensive link is only dialed, or kept open, for a check-in or a deadline.
-  claim if result.payer is some(payer) and not @lines[at].link.is_cheap {
-    @backlog.items[payer].kind is :check_in or @backlog.items[payer].deadline is not none
-  }
-
-  // The order is the planner's, for the true items, money, links and data.
-  claim last planner.order_for returned order and order == result
-  claim before planner.order_for(this, jobs, routes, funds, margin) {
-    this == at
-      and margin == @settings.deadline_margin
-      and last Backlog.jobs returned listed
-      and jobs == listed
-      and funds.for_check_ins == @books.past.ledger.funds(@settings.budget, :check_in)
-      and funds.for_work == @books.past.ledger.funds(@settings.budget, :work)
-      and routes.size == @lines.size
-      and every line, route in routes { is_route_of(self, line, route) }
-  }
-
-  jobs = @backlog.jobs(@books.past, @check_in_due(), Clock.now())
-  planner.order_for(at, jobs, @routes(), @funds(), @settings.deadline_margin)
-}
-
-// Says whether the link's call should be given up, for holding back what can't wait.
-fn Keeper.is_stuck(self, at: Size, cargo: Item?) -> Bool {
-  claim if result {
-    LiveCall.is_stuck_for returned true and planner.needs_new_call returned true
-  }
-
-  next = cargo else return false
-  if not @live(at).is_stuck_for(next.id, Clock.monotonic()) { return false }
-  jobs = @backlog.jobs(@books.past, @check_in_due(), Clock.now())
-  planner.needs_new_call(at, jobs, @routes(), @funds(), @settings.deadline_margin)
-}
-
-fn Keeper.funds(self) -> Funds {
-  books = @books.past.ledger
-  Funds {
-    for_check_ins: books.funds(@settings.budget, :check_in),
-    for_work: books.funds(@settings.budget, :work),
-    for_replies: books.funds(@settings.budget, :reply),
-  }
-}
-
-fn Keeper.routes(self) -> List<Route> {
-  claim result.size == @lines.size and every at, route in result { is_route_of(self, at, route) }
-
-  List.filled_by(@lines.size, at => @route(at))
-}
-
-fn Keeper.route(self, at: Size) -> Route {
-  claim is_route_of(self, at, result)
-
-  line = @lines[at]
-  now = Clock.monotonic()
-  route = Route {
-    link: line.link,
-    stage: line.stage(now),
-    speed: line.speed(now),
-    record: line.record(now),
-    failures: line.recent_failures(now),
-    bytes_used: @bytes_used(line),
-    hang_up_time: @settings.hang_up_time,
-    rests_from_replies: line.rests_from_replies(now),
-  }
-
-  live = line.call else return route
-  item: Item? = if live.paid_for is :item(payer) { payer } else { none }
-  paid_for_reply = if live.paid_for is :reply(payer) { @incoming.position(payer.id) } else { none }
-  Route {
-    ..route,
-    bytes_used: route.bytes_used - live.traffic_in_flight(),
-    units_bought: @books.call(live.number).units(),
-    carrying: @backlog.position(live.carrying),
-    fetching: @incoming.position(live.fetching),
-    accepted: @backlog.position(live.transfer.accepted()),
-    paid_for: @backlog.position(item?.id),
-    is_put_off: item is some(payer) and @backlog.is_put_off(payer),
-    is_for_reply: live.purpose is :reply,
-    paid_for_reply,
-    reply_bytes: paid_for_reply.map(job => @incoming.wanted[job].bytes_left()) else 0,
-    unanswered: match live.transfer.unanswered_work() {
-      some(id) => :work(@backlog.position(id))
-      none if live.fetcher.is_busy() => :reply(@incoming.position(live.fetcher.unanswered_reply()))
-      none => :nothing
-    },
-  }
-}
-
-// The ledger has what's booked for an open call, which is more than it has used.
-fn Keeper.bytes_used(self, line: Line) -> Int {
-  booked = @books.past.ledger.bytes_used(line.link.name)
-  live = line.call else return booked
-  booked - @books.call(live.number).bytes + live.bytes_used
 }
