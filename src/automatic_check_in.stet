@@ -2,8 +2,8 @@
 part of keeper
 
 fn Keeper.check_in_due(self) -> Moment {
-  last_contact = @books.past.last_contact else panic("the books have the first run's time")
-  check_ins.next_due(last_contact, @settings.check_in_every, Clock.now())
+  @books.past.check_in_due(@settings.check_in_every, Clock.now())
+    else panic("the books have the first run's time")
 }
 
 fn Keeper.write_check_in_if_needed(edit self) {
@@ -44,7 +44,7 @@ fn Keeper.is_only_way_to_check_in(self, message: Str) -> Bool {
   // A link that has yet to be probed may be about to take hers.
   if @lines.any(line => line.has_signal is none) { return false }
 
-  jobs = @backlog.jobs(@books.past, @check_in_due(), Clock.now())
+  jobs = @jobs()
   bytes_left = check_ins.contents(message, Clock.now()).size
   automatic = Job { kind: :check_in, bytes_left, due_in: none }
   var has_way = false

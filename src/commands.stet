@@ -65,9 +65,7 @@ pub fn queue_check_in(folder: Path, message: Str, deadline: Moment?) {
 
   settings = load_config(folder)
   (past, now) = (journal.read(folder), Clock.now())
-  check_in_due =
-    past.last_contact.map(last => check_ins.next_due(last, settings.check_in_every, now))
-  due = check_ins.sooner(deadline, check_in_due)
+  due = check_ins.sooner(deadline, past.check_in_due(settings.check_in_every, now))
   queued = Outbox.open(folder).add_check_in(message, now, due, past)
   say("queued {queued.name}")
   for line in report.shortages(queued, past, settings) { say(line) }
@@ -86,9 +84,8 @@ pub fn cancel(folder: Path, name: Str) {
 
 pub fn show_outbox(folder: Path) {
   settings = load_config(folder)
-  (past, now) = (journal.read(folder), Clock.now())
-  check_in_due =
-    past.last_contact.map(last => check_ins.next_due(last, settings.check_in_every, now))
+  past = journal.read(folder)
+  check_in_due = past.check_in_due(settings.check_in_every, Clock.now())
   items = waiting_items(Outbox.open(folder), past)
   io.write_stdout(report.outbox(items, past, settings, check_in_due))
 }

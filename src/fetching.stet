@@ -12,11 +12,10 @@ fn Keeper.reply_order_for(self, at: Size, own: Order) -> ReplyOrder {
     return ReplyOrder {}
   }
 
-  jobs = @backlog.jobs(@books.past, @check_in_due(), Clock.now())
   planner.reply_order_for(
     at,
     own,
-    jobs,
+    @jobs(),
     @incoming.jobs(),
     @routes(),
     @funds(),
@@ -41,8 +40,14 @@ fn Keeper.is_needed_to_ask(self, at: Size) -> Bool {
   }
 
   if @ask_answered_at is some(time) and Clock.monotonic() - time < interval { return false }
-  jobs = @backlog.jobs(@books.past, @check_in_due(), Clock.now())
-  planner.dials_to_ask(at, jobs, @incoming.jobs(), @routes(), @funds(), @settings.deadline_margin)
+  planner.dials_to_ask(
+    at,
+    @jobs(),
+    @incoming.jobs(),
+    @routes(),
+    @funds(),
+    @settings.deadline_margin,
+  )
 }
 
 fn Keeper.next_errand(self, at: Size, is_time_to_list: Bool, room: Int) -> Query? {

@@ -1,5 +1,6 @@
 // All that the keeper remembers from one run to the next, and the entries that build it up.
 import json { Json }
+import ./check_ins
 import ./item { Id, Item }
 import ./ledger { Call, Ledger }
 import ./reply { Replies, Reply }
@@ -70,6 +71,11 @@ pub fn History.apply(edit self, entry: Entry) -> Bool {
   }
 
   true
+}
+
+// None is due until the keeper has first run.
+pub fn History.check_in_due(self, every: Duration, now: Moment) -> Moment? {
+  check_ins.next_due(try @last_contact, every, now)
 }
 
 pub fn History.bytes_confirmed(self, item: Item) -> Size {

@@ -63,8 +63,7 @@ fn Keeper.order_for(self, at: Size) -> Order {
       and every line, route in routes { is_route_of(self, line, route) }
   }
 
-  jobs = @backlog.jobs(@books.past, @check_in_due(), Clock.now())
-  planner.order_for(at, jobs, @routes(), @funds(), @settings.deadline_margin)
+  planner.order_for(at, @jobs(), @routes(), @funds(), @settings.deadline_margin)
 }
 
 // Says whether the link's call should be given up, for holding back what can't wait.
@@ -75,9 +74,10 @@ fn Keeper.is_stuck(self, at: Size, cargo: Item?) -> Bool {
 
   next = cargo else return false
   if not @live(at).is_stuck_for(next.id, Clock.monotonic()) { return false }
-  jobs = @backlog.jobs(@books.past, @check_in_due(), Clock.now())
-  planner.needs_new_call(at, jobs, @routes(), @funds(), @settings.deadline_margin)
+  planner.needs_new_call(at, @jobs(), @routes(), @funds(), @settings.deadline_margin)
 }
+
+fn Keeper.jobs(self) -> List<Job> { @backlog.jobs(@books.past, @check_in_due(), Clock.now()) }
 
 fn Keeper.funds(self) -> Funds {
   books = @books.past.ledger
