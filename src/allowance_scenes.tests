@@ -81,7 +81,7 @@ test "a deadline that only just fits the allowance is sent to its end" {
   })
 }
 
-test "a deadline isn't dialed for if its requests and replies wouldn't fit the allowance" {
+test "a deadline isn't dialed for if its requests and responses wouldn't fit the allowance" {
   in_the_field(limited_satellite(), () => {
     Field.set(:satellite, Conditions {})
     enqueue("draft story --within 0s", 98_000)

@@ -74,7 +74,7 @@ test "calls that waste money are spaced far apart, until one delivers something"
   expect line.rest(now) == 5s
 }
 
-test "a dial that takes too long has stalled, but a call with no reply owed hasn't" {
+test "a dial that takes too long has stalled, but a call with no response owed hasn't" {
   now = Clock.monotonic()
   var live = LiveCall.new(satellite, 0, :work, :item(story), 4, now)
   expect not live.is_stalled(satellite, 45s, now + 75s)
@@ -83,7 +83,7 @@ test "a dial that takes too long has stalled, but a call with no reply owed hasn
   expect not live.is_stalled(satellite, 45s, now + 1h)
 }
 
-test "once a call is answered, anything but a reply is garbled" {
+test "once a call is answered, anything but a response is garbled" {
   now = Clock.monotonic()
   var live = LiveCall.new(satellite, 0, :work, :item(story), 4, now)
   expect live.hear("CONNECT\nNO CARRIER\n", now) == [:answered, :news(:garbled)]

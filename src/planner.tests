@@ -532,7 +532,7 @@ test "a reply doesn't keep a unit that a check-in booked, and no longer needs" {
   expect reply_order([], [map], [Route { ..ending, is_for_reply: true }], 50).payer == 0
 }
 
-test "only the reply that a check-in is stuck behind pays for the wait" {
+test "only the reply that a check-in is waiting behind pays for the wait" {
   behind = Route { ..on_satellite, unanswered: :reply(0) }
   expect reply_order([check_in(0s)], [map], [behind], 50) == ReplyOrder { payer: 0 }
   expect reply_order([check_in(0s)], [each(map, notes)], [behind], 1) == ReplyOrder {}

@@ -33,7 +33,7 @@ pub proof fn deadlines_get_a_call(
 
 // The order has a payer, whose money can start a call. It's this job or one before it, unless this
 // one has to yield. The exceptions are a dial that's under way for another job, a check-in that's
-// stuck behind work or a reply, and lost work whose money another link may need.
+// waiting behind work or a reply, and lost work whose money another link may need.
 spec fn pays_for(
   order: Order,
   at: Size,
@@ -44,7 +44,7 @@ spec fn pays_for(
   funds: Funds,
 ) -> Bool {
   route = routes.get(this) else return false
-  is_stuck = route.unanswered is not :nothing and any other, job in jobs {
+  has_check_in_behind = route.unanswered is not :nothing and any other, job in jobs {
     job.kind is :check_in and planned.urgent.get(other) is some(needed) and needed == this
   }
 
@@ -53,7 +53,7 @@ spec fn pays_for(
       and not must_yield(first, this, planned.standings)
   }
 
-  if is_stuck or (may_be_held and order.payer is none) { return true }
+  if has_check_in_behind or (may_be_held and order.payer is none) { return true }
   if route.stage is :dialing(_) { return route.paid_for != at or order.payer == at }
   order.payer is some(payer)
     and (payer <= at or must_yield(at, this, planned.standings))

@@ -80,11 +80,11 @@ fn Keeper.is_stuck(self, at: Size, cargo: Item?) -> Bool {
 fn Keeper.jobs(self) -> List<Job> { @backlog.jobs(@books.past, @check_in_due(), Clock.now()) }
 
 fn Keeper.funds(self) -> Funds {
-  books = @books.past.ledger
+  spending = @books.past.ledger
   Funds {
-    for_check_ins: books.funds(@settings.budget, :check_in),
-    for_work: books.funds(@settings.budget, :work),
-    for_replies: books.funds(@settings.budget, :reply),
+    for_check_ins: spending.funds(@settings.budget, :check_in),
+    for_work: spending.funds(@settings.budget, :work),
+    for_replies: spending.funds(@settings.budget, :reply),
   }
 }
 

@@ -252,7 +252,7 @@ fn buyer_of_dial(
   spare.buyer(this, replies, undialed, forever)
 }
 
-// Returns the reply that a check-in is stuck behind, if it pays for the wait. It does if it would
+// Returns the reply that a check-in is waiting behind, if it pays for the wait. It does if it would
 // buy the unit in its own right, or to save a check-in that couldn't afford a new call.
 fn Route.buyer_ahead_of(
   self,

@@ -11,7 +11,7 @@ import ./planner { Job }
 import ./reply { Replies }
 import ./words
 
-pub fn links(settings: Config, books: Ledger) -> Text {
+pub fn links(settings: Config, spending: Ledger) -> Text {
   var rows: List<List<Text>> = [
     ["LINK", "FOR", "DIALS IN", "UNIT", "PRICE", "MINIMUM", "BYTES LEFT"],
   ]
@@ -23,19 +23,20 @@ pub fn links(settings: Config, books: Ledger) -> Text {
       words.duration(link.tariff.unit),
       "{link.tariff.unit_price}",
       "{link.tariff.minimum_charge()}",
-      link.allowance.map(bytes => (bytes - books.bytes_used(link.name)).with_commas()) else "any",
+      link.allowance.map(bytes => (bytes - spending.bytes_used(link.name)).with_commas())
+        else "any",
     ])
   }
 
   unicode.format_table(rows, [:left, :left, :right, :right, :right, :right, :right])
-    + asking(settings, books)
+    + asking(settings, spending)
 }
 
-fn asking(settings: Config, books: Ledger) -> Text {
+fn asking(settings: Config, spending: Ledger) -> Text {
   interval = settings.ask_every else return ""
   var able = List<Text>(), warnings = ""
   for link in settings.links {
-    if shortage_for_asking(link, books, settings) is some(line) {
+    if shortage_for_asking(link, spending, settings) is some(line) {
       warnings.add("{line}\n")
     } else if link.is_cheap {
       able.push(link.name)
@@ -47,10 +48,10 @@ fn asking(settings: Config, books: Ledger) -> Text {
 }
 
 // Returns a line about a link that would be dialed to ask, if there were the money to start a call.
-pub fn shortage_for_asking(link: Link, books: Ledger, settings: Config) -> Text? {
+pub fn shortage_for_asking(link: Link, spending: Ledger, settings: Config) -> Text? {
   if settings.ask_every is none or not link.is_cheap { return none }
   price = link.tariff.unit_price * meter.first_units(link.tariff, settings.hang_up_time)
-  if price <= books.funds(settings.budget, :reply) { return none }
+  if price <= spending.funds(settings.budget, :reply) { return none }
   "{link.name} has too little money left to ask for replies"
 }
 
@@ -144,11 +145,11 @@ pub fn ledger(past: History, settings: Config) -> Text {
 }
 
 // Dials that weren't answered cost nothing, and a patchy link has many, so they're only counted.
-fn calls(books: Ledger) -> Text {
+fn calls(spending: Ledger) -> Text {
   var rows: List<List<Text>> = [
     ["DIALED", "LINK", "LENGTH", "UNITS", "COST", "FOR CHECK-INS", "BYTES", "ENDING"],
   ]
-  for call in books.calls {
+  for call in spending.calls {
     if call.outcome is :unanswered { continue }
     rows.push([
       words.moment(call.dialed_at),
@@ -162,7 +163,7 @@ fn calls(books: Ledger) -> Text {
     ])
   }
 
-  unanswered = books.calls.count(call => call.outcome is :unanswered)
+  unanswered = spending.calls.count(call => call.outcome is :unanswered)
   footer = if unanswered == 0 { "" } else { "Not answered, and not charged: {unanswered}\n" }
   if rows.size == 1 { return "No calls have been answered.\n{footer}" }
   unicode.format_table(rows, [:left, :left, :right, :right, :right, :right, :right]) + footer
@@ -186,18 +187,18 @@ fn deliveries(past: History) -> Text {
   unicode.format_table(rows, [:left, :left, :left, :left, :right])
 }
 
-fn totals(books: Ledger, settings: Config) -> Text {
+fn totals(spending: Ledger, settings: Config) -> Text {
   var rows: List<List<Text>> = [
     ["Budget", "{settings.budget.total}"],
-    ["Spent on check-ins", "{books.spent_on_check_ins}"],
-    ["Spent on drafts and photos", "{books.spent_on_work}"],
+    ["Spent on check-ins", "{spending.spent_on_check_ins}"],
+    ["Spent on drafts and photos", "{spending.spent_on_work}"],
   ]
 
-  if settings.budget.replies > 0 or books.spent_on_replies > 0 {
-    rows.push(["Spent on replies", "{books.spent_on_replies}"])
+  if settings.budget.replies > 0 or spending.spent_on_replies > 0 {
+    rows.push(["Spent on replies", "{spending.spent_on_replies}"])
   }
 
-  rows.push(["Reserved for check-ins", "{books.reserve_left(settings.budget)}"])
-  rows.push(["Left for anything", "{books.funds(settings.budget, :work)}"])
+  rows.push(["Reserved for check-ins", "{spending.reserve_left(settings.budget)}"])
+  rows.push(["Left for anything", "{spending.funds(settings.budget, :work)}"])
   unicode.format_table(rows, [:left, :right])
 }

@@ -27,7 +27,7 @@ fn slow_down_and_check_in(carrier: Carrier, speed: Int) {
   check_in_now("second")
 }
 
-test "a check-in that's stuck behind a photograph goes first on a new call" {
+test "a check-in that's waiting behind a photograph goes first on a new call" {
   // The handset has the demo's satellite tariff.
   (carrier, slows_after, speed, units, cents) =
     each((Carrier.broadband, 10s, 1200, 1, 400), (Carrier.handset, 50s, 200, 3, 300))

@@ -72,7 +72,7 @@ test "an item that the desk has thrown away is offered afresh" {
   expect transfer.requests(a, now).starts_with("OFFER")
 }
 
-test "a reply that makes no sense is garbled" {
+test "a response that makes no sense is garbled" {
   (a, now) = (photo("a", 2000), Clock.monotonic())
   var transfer = resumed(a, 0, now)
   expect transfer.hear(:done(a.id), now) == :garbled
@@ -97,7 +97,7 @@ test "chunks grow on a quick link and shrink on a slow one, whose speed is measu
   expect transfer.chunk_size == 256 and transfer.take_speed_sample() == 100
 }
 
-test "work is unanswered from its offer until the reply to its last request" {
+test "work is unanswered from its offer until the response to its last request" {
   (a, now) = (photo("a", 2000), Clock.monotonic())
   check_in = Item { ..photo("b", 1), kind: :check_in }
   var transfer = Transfer.new(1000, now)

@@ -76,7 +76,7 @@ test "each request reads back, and is within its bound" (size: Size, chunk: Chun
   }
 }
 
-test "each reply reads back, and is within its bound" (size: Size) {
+test "each response reads back, and is within its bound" (size: Size) {
   for response in [Response.have(size), :done(item.id_of("a", "")), :bad] {
     line = response.line()
     expect parse_response(line.trim_suffix("\n")) == response and line.size <= max_response_bytes

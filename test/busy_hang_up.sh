@@ -12,14 +12,14 @@ cat > dial <<'END'
 echo $! > modem
 echo CONNECT
 dd bs=65536 count=200 status=none | "$KEEPER" newsroom desk
-touch stuck
+touch busy
 sleep 100
 END
 chmod +x dial
 head -c 20000000 /dev/urandom > a.jpg
 
 start_busy_call() {
-  rm -rf field newsroom stuck down
+  rm -rf field newsroom busy down
   mkdir field
   cat > field/keeper.json <<'END'
 {
@@ -31,7 +31,7 @@ END
   "$KEEPER" field photo a.jpg > /dev/null
   "$KEEPER" field check-in "All well" --within 0s > /dev/null
   start_keeper ./dial
-  within 20 test -e stuck
+  within 20 test -e busy
 }
 
 start_busy_call
