@@ -2,6 +2,16 @@
 // numbers, and share no helper with the planner. None of this runs.
 part of planner
 
+// These figures are stated afresh, so that a slip in the planner's own or the protocol's fails a
+// proof.
+const round_trips_micros = 3_000_000  // to offer an item and to confirm it
+const in_flight_micros = 4_000_000    // what the chunks in flight should take
+const offer_bytes = 360               // the longest offer, with its response
+const bytes_around_chunk = 72         // a chunk's line, and its response
+const bytes_to_spare = 512            // enough to offer any item and send some of it
+const smallest_chunk = 256
+const largest_chunk = 262_144
+
 // A check-in or a deadline that can't wait gets a call, on a link that's in time if an affordable
 // one would be. So if only the satellite would do, the satellite is dialed or kept open.
 pub proof fn deadlines_get_a_call(
@@ -111,8 +121,9 @@ spec fn due_work(jobs: [Job]) -> Work {
   }
 }
 
+// The time for the bytes is rounded up to the millisecond.
 spec fn sending_time(work: Work, speed: Int) -> Int {
-  3_000_000 * work.jobs + (work.bytes * 1000).ceil_div(max(speed, 1)) * 1000
+  round_trips_micros * work.jobs + (work.bytes * 1000).ceil_div(max(speed, 1)) * 1000
 }
 
 // How long until the link has sent the work, with half its sending time allowed on top.
@@ -131,13 +142,15 @@ spec fn money_for(kind: Kind, funds: Funds) -> Money {
   if kind is :check_in { funds.for_check_ins } else { funds.for_work }
 }
 
-// What a call's units have to cover besides its sending: the time so far, and the hang-up.
+// What a call's units have to cover besides its sending: the time so far, and the hang-up. An open
+// call is let off one item's round trips and the chunks in flight, which it may have behind it.
 spec fn other_time(route: Route) -> Int {
   hang_up = route.hang_up_time.micros()
-  if route.stage is :online(elapsed) { elapsed.micros() + hang_up - 7_000_000 } else { hang_up }
+  :online(elapsed) = route.stage else return hang_up
+  elapsed.micros() + hang_up - round_trips_micros - in_flight_micros
 }
 
-// The units that an idle link would have to buy before it's dialed.
+// The units that an idle link would have to buy before it's dialed. They have to outlast a hang-up.
 spec fn first_units(route: Route) -> Int {
   if route.stage is not :idle { return 0 }
   tariff = route.link.tariff
@@ -188,7 +201,12 @@ spec fn has_data(route: Route, bytes: Int, kind: Kind) -> Bool {
   allowance = route.link.allowance else return true
   kept = if kind is :check_in { 0 } else { route.link.check_in_allowance }
   traffic = chunk_traffic(route, bytes)
-  needed = if route.stage is :online(_) { max(traffic, 512) } else { 360 + traffic + 512 }
+  needed = if route.stage is :online(_) {
+    max(traffic, bytes_to_spare)
+  } else {
+    offer_bytes + traffic + bytes_to_spare
+  }
+
   route.bytes_used + needed + kept <= allowance
 }
 
@@ -196,7 +214,8 @@ spec fn has_data(route: Route, bytes: Int, kind: Kind) -> Bool {
 // accepted it, that includes its offer and some to spare.
 spec fn has_data_to_end(route: Route, at: Int, job: Job) -> Bool {
   allowance = route.link.allowance else return true
-  extra = if route.accepted is some(accepted) and accepted == at { 0 } else { 360 + 512 }
+  is_accepted = route.accepted is some(accepted) and accepted == at
+  extra = if is_accepted { 0 } else { offer_bytes + bytes_to_spare }
   job.kind is not :check_in
     or route.bytes_used + chunk_traffic(route, job.bytes_left) + extra <= allowance
 }
@@ -216,7 +235,12 @@ spec fn has_money_to_end(route: Route, job: Job, funds: Funds) -> Bool {
 }
 
 spec fn units_on_dropping_calls(route: Route, length: CallLength, bytes: Int, job: Job) -> Int {
-  used = if route.stage is :online(elapsed) { max(elapsed.ms() - 4000, 0) } else { 0 }
+  used = if route.stage is :online(elapsed) {
+    max(elapsed.ms() - in_flight_micros / 1000, 0)
+  } else {
+    0
+  }
+
   time = used + (job.bytes_left * length.ms()).ceil_div(max(bytes, 1))
   calls = max(time - 1, 0) / length.ms()
   calls * units_in(route, length.micros()) + units_in(route, (time - calls * length.ms()) * 1000)
@@ -226,8 +250,9 @@ spec fn units_in(route: Route, length: Int) -> Int {
   max(length.ceil_div(route.link.tariff.unit.micros()), route.link.tariff.minimum_units)
 }
 
+// Each chunk is taken to be a second's worth.
 spec fn chunk_traffic(route: Route, bytes: Int) -> Int {
-  bytes + 72 * (bytes / max(min(route.link.speed, 262_144), 256))
+  bytes + bytes_around_chunk * (bytes / max(min(route.link.speed, largest_chunk), smallest_chunk))
 }
 
 // No link that the job could use has time to spare, beyond the margin.
