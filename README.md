@@ -62,9 +62,10 @@ it runs in two ways:
 **Check the folder that your dialer gives `desk`.** It accepts a mistyped folder, or your own, and
 items then show as delivered that no editor has. Send a draft, and ask an editor if it came.
 
-The ledger's charges are only as true as the dialer's timing. Whenever the keeper ends a call, the
-dialer gets SIGTERM and three quarters of `hang_up_time`, however much is unsent and even if it has
-stopped reading. Only then is it killed. Stop the keeper before the computer sleeps.
+The ledger counts a call from CONNECT until the dialer exits, so its charges are only as true as
+those. Whenever the keeper ends a call, the dialer gets SIGTERM and three quarters of
+`hang_up_time`, however much is unsent and even if it has stopped reading. Only then is it killed.
+Stop the keeper before the computer sleeps.
 
 ## Commands
 Each command begins with your folder, or for the last three, with the newsroom's. They work whether

@@ -2,7 +2,7 @@
 import time
 import server/scenarios { read_file, wait }
 import ./field {
-  Carriers, Conditions, Field, Weather, cents_billed, cents_in_ledger, cents_on_her_items,
+  Bill, Carriers, Conditions, Field, Weather, cents_billed, cents_in_ledger, cents_on_her_items,
   check_in_now, enqueue, has_received, in_the_field, pass_minutes, printed_by, queue_reply,
   start_keeper, stop,
 }
@@ -81,6 +81,39 @@ test "a reply of any size leaves the money and the data that a later deadline ne
 type Speed = Int where 100 <= it <= 5000
 type Spells = List<(Seconds, Speed)> where 1 <= it.size <= 3
 
+// The keeper counts a call until it sees the dialer exit, which here is 14 ms after the line is
+// down.
+const exit_time = 20ms
+
+// This is more than `cents_billed` only if a call ended just before a unit would have begun.
+fn cents_until_dialers_exited() -> Int {
+  Field.bills().sum(bill => Bill { ..bill, to: bill.to + exit_time }.units() * bill.carrier.cents)
+}
+
+fn slowdown_settings(carrier: Carrier, units: Units) -> Settings {
+  Settings { ..carrier.settings(for_work: 30), reply_budget: carrier.price_of(units) }
+}
+
+fn check_slowdowns(carrier: Carrier, spells: Spells, is_urgent: Bool, units: Units) {
+  Field.set(carrier, Conditions {})
+  queue_reply("map{priority(is_urgent)}", min(carrier.speed * 100, 900_000))
+  check_in_now("first")
+  keeper = start_keeper()
+  for at, (pause, speed) in spells {
+    wait(carrier.dial_delay + 1s * pause)
+    Field.set(carrier, Conditions { speed })
+    check_in_now("number {at}")
+  }
+
+  pass_minutes(3)
+  stop(keeper)
+  (check_ins, on_replies) = (spells.size + 1, cents_in_ledger("Budget") - left_or_spent_by_her())
+  expect cents_in_ledger("Spent on check-ins") <= check_ins * carrier.minimum * carrier.cents
+  expect on_replies <= units * carrier.cents
+  expect cents_billed() <= cents_on_her_items() + on_replies <= cents_until_dialers_exited()
+  expect printed_by("ledger").count(" check-in-") == check_ins
+}
+
 test "however the link slows behind a reply, no check-in costs more than a call of its own" (
   spells: Spells,
   is_urgent: Bool,
@@ -88,25 +121,16 @@ test "however the link slows behind a reply, no check-in costs more than a call 
 ) {
   set_time_limit(120s)
   carrier = each(Carrier.broadband, Carrier.handset, Carrier.mobile)
-  config = Settings { ..carrier.settings(for_work: 30), reply_budget: carrier.price_of(units) }
-  in_the_field(config, () => {
-    Field.set(carrier, Conditions {})
-    queue_reply("map{priority(is_urgent)}", min(carrier.speed * 100, 900_000))
-    check_in_now("first")
-    keeper = start_keeper()
-    for at, (pause, speed) in spells {
-      wait(carrier.dial_delay + 1s * pause)
-      Field.set(carrier, Conditions { speed })
-      check_in_now("number {at}")
-    }
+  in_the_field(slowdown_settings(carrier, units), () => {
+    check_slowdowns(carrier, spells, is_urgent, units)
+  })
+}
 
-    pass_minutes(3)
-    stop(keeper)
-    (check_ins, on_replies) = (spells.size + 1, cents_in_ledger("Budget") - left_or_spent_by_her())
-    expect cents_in_ledger("Spent on check-ins") <= check_ins * carrier.minimum * carrier.cents
-    expect on_replies <= units * carrier.cents
-      and cents_on_her_items() + on_replies == cents_billed()
-    expect printed_by("ledger").count(" check-in-") == check_ins
+test "a unit that begins as the dialer is exiting is charged to the reply that booked it" {
+  in_the_field(slowdown_settings(:mobile, 1), () => {
+    check_slowdowns(:mobile, [(1, 120), (21, 100), (20, 100)], is_urgent: false, units: 1)
+    expect cents_billed() == 4 and cents_on_her_items() == 4
+    expect cents_in_ledger("Spent on replies") == 1
   })
 }
 
